@@ -1,0 +1,61 @@
+# Notes
+
+## Open questions
+The brief is silent on these. Each says what the app does until the owner decides otherwise.
+
+- **Who says who manages whom?** The two of them do: a manager asks, and the employee accepts. If staff could appoint managers, they could appoint themselves and read anyone's notes.
+- **Does a new manager see the old one's notes?** Yes, or a review after a handover would rest on part of the year. The old manager can then no longer read any of it.
+- **Which year is reviewed?** The calendar year, in calendar quarters. There's no setting for a fiscal year.
+- **What are "crowded" and "the last few weeks"?** The limits under "Figures and findings" are our own choice.
+
+## Rules that must always hold
+Who may see and do what:
+
+| Person | May see | May do |
+|-|-|-|
+| A visitor | Nothing | Join, and sign in |
+| Anyone who has joined | The requests that they've sent or been sent | Ask to be someone's manager |
+| An employee | Their own notes, responses, figures and signed reviews | Accept a manager, respond to a note, acknowledge a review |
+| Their manager | The same, and their own draft of a review | Write notes, propose a rating, sign a review, step down |
+| Staff and admins | The accounts, and who manages whom | Invite and disable people, and remove someone else's manager |
+
+1. Only I and my manager can read my notes, responses and reviews. Staff and admins can't.
+2. Nobody becomes my manager unless they asked and I accepted. I'm never my own manager.
+3. I can't drop or swap my manager to get a kinder one. They step down, or staff other than me remove them.
+4. Only my manager writes notes about me, and only under their own name.
+5. Nobody can edit or remove another person's words, whether a note, a response or a comment.
+6. A note that I've responded to can't be deleted, and my response keeps the wording that it answered.
+7. A note is never dated later than the day that it was marked.
+8. Each quarter is averaged by itself, and the quarters count equally, however many notes they have.
+9. A quarter without notes is shown as missing and left out of the average. It never counts as zero.
+10. Only my manager can sign my review, and it holds every note that counted in that year.
+11. A signed review never changes, and keeps its notes and responses as they were when it was signed.
+12. Nobody sees a draft of a review but the manager who wrote it.
+
+## Other rules
+
+### Managers
+- A request goes to an email address, and waits there if its owner hasn't joined yet. The sender isn't told whether they have. No mail is sent.
+- Someone can have 100 requests waiting for an answer.
+
+### Notes and responses
+- A note has a date, one of six qualities, a mark from 1 to 5, and up to 1,000 characters. A response has up to 1,000 too, and a note has at most one.
+- A note can be dated from January 1 of last year up to today, in the server's time zone. A notebook holds 500 notes a year.
+- A note without a response can be deleted. One with a response can be withdrawn: it stays readable, stops counting, and can't be edited again.
+- An edited note says so. Changing its date or its mark counts as marking it afresh on that day.
+
+### Figures and findings
+- Each quarter's average is rounded to two decimals, halves up. The year's result is the average of those, rounded in the same way, so that anyone can check it from the screen.
+- A quarter that hasn't begun is shown as still to come, and not as missing.
+- A quarter is crowded if it has at least 4 notes, over a third of the year's, and over twice the average of the other finished quarters.
+- The last six weeks are the 42 days that end today, or on December 31 once the year is over.
+- A review points out when over half of its notes are from those weeks.
+- A rating is off if it's more than half a point from the year's result. It leans on the last six weeks if their average is also at least halfway from the result to the rating.
+- A note that's marked more than 30 days after its date is pointed out as hindsight, since backdating can fill an empty quarter.
+- The employee sees the same figures and findings as the manager, apart from those about a draft's rating.
+
+### Reviews
+- Signing takes a rating from 1 to 5, a summary of up to 4,000 characters, and at least one note. Findings never stop it.
+- Signing is refused if the notes or the responses have changed since the manager saw them.
+- A year can be reviewed before it's over, and again later, up to 12 times. The newest review stands, and the earlier ones stay readable.
+- The employee can acknowledge each review once, with a comment if they like. That's final too.
