@@ -9,12 +9,30 @@ fn is_staff(tx: Tx) -> Bool { tx.role >= Role.staff.rank() }
 // ## Accounts and managers
 
 pub fn accounts_are_own(before: State, after: State, tx: Tx) -> Bool {
-  is_staff(tx) or after.names.all_changes(before.names, (id, _, _) => id == tx.user_id)
+  if is_staff(tx) { return true }
+  after.names.all_changes(before.names, (id, _, _) => id == tx.user_id)
+    and after.addresses.all_changes(before.addresses, (id, _, _) => id == tx.user_id)
+}
+
+pub fn requests_are_own(before: State, after: State, tx: Tx) -> Bool {
+  after.requests.all_changes(before.requests, (key, _, request) => {
+    (address, manager_id) = key
+    manager_id == tx.user_id or (request is none and before.addresses.get(tx.user_id) == address)
+  })
 }
 
 pub fn managers_are_accepted(before: State, after: State, tx: Tx) -> Bool {
   after.managers.all_changes(before.managers, (employee_id, _, new_manager) => {
     manager_id = new_manager else return true
-    employee_id == tx.user_id and manager_id != employee_id
+    employee_id == tx.user_id
+      and manager_id != employee_id
+      and before.has_asked(manager_id, employee_id)
+  })
+}
+
+pub fn managers_are_not_dropped(before: State, after: State, tx: Tx) -> Bool {
+  after.managers.all_changes(before.managers, (employee_id, old_manager, _) => {
+    manager_id = old_manager else return true
+    tx.user_id != employee_id and (tx.user_id == manager_id or is_staff(tx))
   })
 }

@@ -1,10 +1,15 @@
 // These tests break each rule on purpose. The mutations never do, so nothing else would notice if a
 // rule were weakened or removed.
 
-// Mia manages Eli.
+// Mia manages Eli. Sam has asked to manage Eli, and Ann too.
 fn sample_state() -> State {
   var sample = State {}
   sample.managers.put("eli", "mia")
+  for id in ["ann", "eli", "sam"] { sample.addresses.put(id, "{id}@example.com") }
+  for id in ["ann", "eli"] {
+    sample.requests.put(("{id}@example.com", "sam"), state.Request {})
+  }
+
   sample
 }
 
@@ -16,14 +21,32 @@ fn is_allowed(user_id: Str, role: Role = :member, make_edit: fn(edit State)) -> 
   tx.broken_rule is none
 }
 
-test "only staff can set someone else's name" {
+test "only staff can set someone else's name or address" {
+  expect not is_allowed("bo", db => db.addresses.put("ann", "bo@example.com"))
   expect is_allowed("ann", db => db.names.put("ann", "Ann"))
   expect not is_allowed("bo", db => db.names.put("ann", "Ann"))
   expect is_allowed("bo", :staff, db => db.names.put("ann", "Ann"))
 }
 
-test "only I can accept a manager, and it isn't me" {
-  expect is_allowed("ann", db => db.managers.put("ann", "mia"))
-  expect not is_allowed(each("mia", "bo"), :admin, db => db.managers.put("ann", "mia"))
-  expect not is_allowed("ann", db => db.managers.put("ann", "ann"))
+test "nobody asks or declines for someone else" {
+  expect is_allowed("mia", db => db.requests.put(("ann@example.com", "mia"), state.Request {}))
+  expect not is_allowed("ann", db => db.requests.put(("ann@example.com", "mia"), state.Request {}))
+  expect is_allowed(each("ann", "sam"), db => db.requests.remove(("ann@example.com", "sam")))
+  expect not is_allowed("eli", db => db.requests.remove(("ann@example.com", "sam")))
+}
+
+test "my manager asked, I accepted, and it isn't me" {
+  expect is_allowed("ann", db => db.managers.put("ann", "sam"))
+  expect not is_allowed(each("sam", "bo"), :admin, db => db.managers.put("ann", "sam"))
+  for manager_id in ["ann", "mia"] {
+    expect not is_allowed("ann", db => db.managers.put("ann", manager_id))
+  }
+}
+
+test "my manager steps down, or other staff remove them" {
+  expect is_allowed("mia", db => db.managers.remove("eli"))
+  expect is_allowed("bo", :staff, db => db.managers.remove("eli"))
+  expect not is_allowed("bo", db => db.managers.remove("eli"))
+  expect not is_allowed("eli", :admin, db => db.managers.remove("eli"))
+  expect not is_allowed("eli", db => db.managers.put("eli", "sam"))
 }

@@ -16,15 +16,49 @@ pub ManagerIndexes is store.Indexes<Text, Text> {
   fn add_keys(edit self, _employee_id: Text, manager_id: Text) { @manager.add(manager_id) }
 }
 
+// Someone's request to be a manager. Its key says all that there is to it.
+pub data Request {}
+pub data RequestIndexes { manager: store.Index<Text> }
+
+pub RequestIndexes is store.Indexes<(Text, Text), Request> {
+  fn add_keys(edit self, key: (Text, Text), _request: Request) { @manager.add(key.1) }
+}
+
 pub type State {
   // By user id. Show these to others, and not email addresses.
   pub names: store.Table<Text, UserName> = store.Table(),
+
+  // Email addresses in lower case, by user id. A query can't read them from the accounts.
+  pub addresses: store.Table<Text, Text> = store.Table(),
+
+  // By the employee's address, since they may not have joined yet, and the manager's id.
+  pub requests: store.Table<(Text, Text), Request, store.InMemory, RequestIndexes> = store.Table(),
 
   // The id of each employee's manager, by the employee's id.
   pub managers: store.Table<Text, Text, store.InMemory, ManagerIndexes> = store.Table(),
 }
 
 pub State is store.Tables
+
+pub fn State.add_person(edit self, id: Str, name: UserName, address: Str) {
+  @names.put(id, name)
+  @addresses.put(id, address.lower_ascii())
+}
+
+pub fn State.address_of(self, user_id: Str) -> Text {
+  @addresses.get(user_id) else panic("every account is added with its address")
+}
+
+pub fn State.has_asked(self, manager_id: Str, employee_id: Str) -> Bool {
+  @addresses.get(employee_id) is some(address) and @requests.has((address, manager_id))
+}
+
+pub fn State.manages(self, manager_id: Str, employee_id: Str) -> Bool {
+  // The rules and the code both call this, so only this claim would notice a mistake in it.
+  claim result == (@managers.row(employee_id) is some(saved) and saved == manager_id)
+
+  @managers.get(employee_id) == manager_id
+}
 
 pub const database = saved_state.Database<State>.new()
 
@@ -48,13 +82,21 @@ pub State is saved_state.Stored {
   // has `stet prove` show that no mutation can break that rule.
   fn rules(before: State, after: State, edit tx: saved_state.Tx) {
     // A new table won't compile until it's listed here. Give it a rule in rules.stet.
-    State { names: _, managers: _ } = after
+    State { names: _, addresses: _, requests: _, managers: _ } = after
 
     own_accounts = rules.accounts_are_own(before, after, tx)
-    tx.guard_rule("only staff can set someone else's name", own_accounts)
+    tx.guard_rule("only staff can set someone else's name or address", own_accounts)
+
+    own_requests = rules.requests_are_own(before, after, tx)
+    kept_requests = tx.keeps_rule("nobody asks or declines for someone else", own_requests)
+    proved require kept_requests
 
     accepted = rules.managers_are_accepted(before, after, tx)
-    kept_accepted = tx.keeps_rule("only I can accept a manager, and it isn't me", accepted)
+    kept_accepted = tx.keeps_rule("my manager asked, I accepted, and it isn't me", accepted)
     proved require kept_accepted
+
+    not_dropped = rules.managers_are_not_dropped(before, after, tx)
+    kept_managers = tx.keeps_rule("my manager steps down, or other staff remove them", not_dropped)
+    proved require kept_managers
   }
 }
