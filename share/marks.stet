@@ -1,0 +1,30 @@
+// What a note is about, and how it's marked.
+import time { Date }
+
+pub table Quality | label: Str {
+  reliability   | "Reliability"
+  craft         | "Craft"
+  teamwork      | "Teamwork"
+  communication | "Communication"
+  initiative    | "Initiative"
+  judgment      | "Judgment"
+}
+
+// A review's rating is on this scale too.
+pub type Mark = Int where 1 <= it <= 5, "Choose a mark from 1 to 5."
+
+pub const all_marks: List<Mark> = [1, 2, 3, 4, 5]
+
+pub table mark_label(mark: Mark) -> Str {
+  1 => "Poor"
+  2 => "Falls short"
+  3 => "Solid"
+  4 => "Strong"
+  5 => "Outstanding"
+}
+
+pub type Words = Text
+  where not it.is_blank() and it.char_count() <= 1_000, "Write something, in up to 1,000 characters."
+
+// What a manager saw, and the day on which it happened.
+pub data Observation { date: Date, quality: Quality, mark: Mark, text: Words }

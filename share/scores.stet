@@ -1,0 +1,82 @@
+// Turns a year's marks into its result. Each quarter is averaged by itself, and then the quarters
+// count equally, however many notes they have.
+import time { Date }
+import ./marks { Observation }
+
+// An average, in hundredths of a point.
+pub type Score = Int where 100 <= it <= 500
+
+pub type Quarter = Int where 1 <= it <= 4
+
+pub const all_quarters: List<Quarter> = [1, 2, 3, 4]
+
+pub fn quarter_of(date: Date) -> Quarter {
+  claim result * 3 - 2 <= date.month <= result * 3
+
+  (date.month + 2) / 3
+}
+
+pub fn score_text(hundredths: Int) -> Text {
+  require hundredths >= 0
+
+  "{hundredths / 100}.{(hundredths % 100).zero_pad(2)}"
+}
+
+fn mean(scores: [Score]) -> Score? {
+  claim (result is none) == scores.is_empty()
+
+  // It's the nearest hundredth to the true mean, and a half goes up.
+  claim if result is some(score) {
+    -scores.size < 2 * (score * scores.size - scores.sum(it => it)) <= scores.size
+  }
+
+  if scores.is_empty() { return none }
+  total: Int = scores.sum(it => it)
+  Score((2 * total + scores.size) / (2 * scores.size))
+}
+
+// The plain average, in which every note counts equally.
+pub fn average(notes: [Observation]) -> Score? {
+  claim (result is none) == notes.is_empty()
+
+  mean(notes.map(note => Score(note.mark * 100)))
+}
+
+pub fn in_quarter(notes: [Observation], quarter: Quarter) -> List<Observation> {
+  notes.filter(note => quarter_of(note.date) == quarter)
+}
+
+pub fn quarter_average(notes: [Observation], quarter: Quarter) -> Score? {
+  spec own = notes.filter(note => quarter_of(note.date) == quarter)
+
+  claim (result is none) == (every note in notes { quarter_of(note.date) != quarter })
+  claim if result is some(score) {
+    -own.size < 2 * (score * own.size - own.sum(note => note.mark * 100)) <= own.size
+  }
+
+  average(in_quarter(notes, quarter))
+}
+
+// `notes` are all from one year.
+pub fn year_result(notes: [Observation]) -> Score? {
+  spec counted = all_quarters.count(quarter => quarter_average(notes, quarter) is not none)
+  spec total = all_quarters.sum(quarter => quarter_average(notes, quarter) else 0)
+
+  claim (result is none) == notes.is_empty()
+
+  // It's the mean of the quarters that have notes, to the nearest hundredth.
+  claim if result is some(score) { -counted < 2 * (score * counted - total) <= counted }
+
+  // So a missing quarter can't drag anyone below their worst quarter, or lift them above their
+  // best.
+  claim if result is some(score) {
+    (any quarter in all_quarters {
+      quarter_average(notes, quarter) is some(low) and low <= score
+    })
+      and (any quarter in all_quarters {
+        quarter_average(notes, quarter) is some(high) and high >= score
+      })
+  }
+
+  mean(all_quarters.filter_map(quarter => quarter_average(notes, quarter)))
+}
