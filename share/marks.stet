@@ -2,12 +2,12 @@
 import time { Date }
 
 pub table Quality | label: Str {
-  reliability   | "Reliability"
-  craft         | "Craft"
-  teamwork      | "Teamwork"
-  communication | "Communication"
-  initiative    | "Initiative"
-  judgment      | "Judgment"
+  reliability     | "Reliability"
+  craft           | "Craft"
+  teamwork        | "Teamwork"
+  communication   | "Communication"
+  initiative      | "Initiative"
+  judgment        | "Judgment"
 }
 
 // A review's rating is on this scale too.
@@ -24,7 +24,8 @@ pub table mark_label(mark: Mark) -> Str {
 }
 
 pub type Words = Text
-  where not it.is_blank() and it.char_count() <= 1_000, "Write something, in up to 1,000 characters."
+  where not it.is_blank() and it.char_count() <= 1_000,
+    "Write something, in up to 1,000 characters."
 
 // What a manager saw, and the day on which it happened.
 pub data Observation { date: Date, quality: Quality, mark: Mark, text: Words }

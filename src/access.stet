@@ -2,6 +2,8 @@
 // test the user themselves.
 import calls
 import server/backend { User }
+import server/private_rows { Private, Reader }
+import ./records { Note }
 import ./roles
 import ./state { State }
 
@@ -34,4 +36,58 @@ pub fn check_may_accept(db: State, user: User, manager_id: Str) {
 pub fn check_may_end(user: User, employee_id: Str, manager_id: Str) {
   if user.id == employee_id { fail calls.forbidden("You can't remove your own manager.") }
   if user.id != manager_id { roles.check_at_least(user.role, :staff) }
+}
+
+// ## Notebooks
+
+// An employee's notebook, opened by someone who may read it. Only `open` can make one, and nothing
+// else can look inside a notebook's rows.
+pub check Notebook { pub readonly employee_id: Text, pub readonly user_id: Text, reader: Reader }
+
+pub fn open(db: State, user: User, employee_id: Str) -> Notebook {
+  claim succeeds == (user.id == employee_id or db.manages(user.id, employee_id))
+  claim if succeeds { result.reader.owner == employee_id }
+
+  if user.id != employee_id and not db.manages(user.id, employee_id) {
+    fail calls.not_found("Only an employee and their manager can open a notebook.")
+  }
+
+  Notebook { employee_id, user_id: user.id, reader: private_rows.read_as(employee_id) }
+}
+
+pub fn open_as_manager(db: State, user: User, employee_id: Str) -> Notebook {
+  notebook = open(db, user, employee_id)
+  if notebook.is_own() { fail calls.forbidden("Only your manager can do that.") }
+  notebook
+}
+
+pub fn Notebook.is_own(self) -> Bool { @user_id == @employee_id }
+
+pub fn Notebook.key(self, id: Str) -> (Text, Text) { (@employee_id, id) }
+
+// Every note, with its id, in the order that they were written.
+pub fn Notebook.notes(self, db: State) -> List<(Text, Note)> {
+  db.notes.all().under(@employee_id).keys().map(((_, id)) => (id, @note(db, id)))
+}
+
+pub fn Notebook.note(self, db: State, id: Str) -> Note {
+  @unseal(db.notes.get(@key(id))) else fail calls.not_found("That note has been deleted.")
+}
+
+// The page asks this too, so it offers only what the server would allow.
+pub fn Notebook.may_change(self, note: Note) -> Bool {
+  not @is_own() and note.author_id == @user_id
+}
+
+pub fn Notebook.note_to_change(self, db: State, id: Str) -> Note {
+  note = @note(db, id)
+  if not @may_change(note) { fail calls.forbidden("Only its author can change a note.") }
+  note
+}
+
+pub fn Notebook.seal<T>(self, take row: T) -> Private<T> { Private(@employee_id, row) }
+
+fn Notebook.unseal<T: Copy>(self, stored: Private<T>?) -> T? {
+  row = try stored
+  copy (try row.read(@reader))
 }

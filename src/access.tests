@@ -1,11 +1,14 @@
 import server/access_test { Customer }
 import server/scenarios { anonymous }
 import server/two_worlds
+import ../share/marks { Observation }
+import ../share/scores { observed }
 import ./account { joined, signed_in }
-import ./helpers { colleague, start_managing }
+import ./helpers { Colleague, colleague, mia_and_eli, staff_member, start_managing }
 import ./main { play }
 import ./people { invited }
 import ./managing
+import ./notes
 
 // This fails if a user can see or change what's another's, or use what's only for staff. It finds
 // each export by itself.
@@ -32,6 +35,23 @@ test "only staff can tell what a member's email address is" with scenarios {
   })
 }
 
+test "nobody else can tell what a note says, not even an admin or the manager's manager"
+    with scenarios {
+  set_time_limit(5m)
+  two_worlds.run(play, worlds => {
+    ((mia, eli), boss) = (mia_and_eli(), colleague("Boss"))
+    start_managing(boss, mia)
+    _ = worlds.secretly_either(
+      owner: mia.client,
+      outsiders: [boss.client, signed_in("admin"), anonymous()],
+      () => mia.client.post_call(Server.notes.add(eli.id, observed("2027-02-01", 5))),
+      () => mia.client.post_call(Server.notes.add(eli.id, observed("2026-05-01", 1))),
+    )
+
+    _ = mia.entries(eli)
+  })
+}
+
 // List what a lower role may use after `except`, so that a route that's added later is refused too.
 const only_for_admins = """
   /_calls/people/* except /_calls/people/list /_calls/people/invite /_calls/people/withdraw
@@ -41,20 +61,28 @@ const only_for_admins = """
 // This is called for each of two teams, on one server. If the test can't make an export work, it
 // prints a line to add here, and a release waits for that.
 fn set_up_users(name: Str) -> Customer {
+  (signed_out, admin) = (joined("old-{name}"), signed_in("admin"))
+  expect signed_out.post("/_calls/sign_out", "").status() == 204
+  ((clerk, _), leaver) = (invited("clerk-{name}", :staff), staff_member("left-{name}"))
+
   (manager, employee) = (colleague(name), colleague("employee-{name}"))
+  start_managing(leaver, manager)
   start_managing(manager, employee)
   manager.send(Server.managing.end(employee.id, manager.id))
   start_managing(manager, employee)
+  fill_notebook(name, manager, employee)
 
-  (signed_out, admin) = (joined("old-{name}"), signed_in("admin"))
-  expect signed_out.post("/_calls/sign_out", "").status() == 204
-  ((clerk, _), (leaver, leaver_id)) =
-    (invited("clerk-{name}", :staff), invited("left-{name}", :staff))
   Customer {
     people: [manager.client, employee.client],
     staff: [copy admin, copy clerk],
     staff_only: ["/_calls/people/*"],
     refused: [(signed_out, "/_calls/account/my_name"), (clerk, only_for_admins)],
-    leavers: [(leaver, admin.new_call(Server.people.set_disabled(leaver_id, true)))],
+    leavers: [(leaver.client, admin.new_call(Server.people.set_disabled(leaver.id, true)))],
   }
+}
+
+fn fill_notebook(name: Str, manager: Colleague, employee: Colleague) {
+  observation = Observation { ..observed("2027-02-01", 4), text: "A note by {name}" }
+  _ = manager.send(Server.notes.add(employee.id, observation))
+  _ = manager.entries(employee, 2027)
 }

@@ -1,10 +1,17 @@
 // The people whom most scenes are about.
-import calls { ExportCall }
+import calls { Edit, ExportCall }
 import email { Email }
 import test_tabs { BrowserTab }
+import time { Year }
 import server/scenarios { TestClient }
+import ../share/marks { Mark, Observation }
+import ../share/scores { observed }
 import ./account { joined }
+import ./entries { Entry }
 import ./managing
+import ./notebooks
+import ./notes
+import ./people { invited }
 
 pub data Colleague { client: TestClient, id: Text, address: Email }
 
@@ -13,6 +20,11 @@ pub fn address_of(name: Str) -> Email { Email.read("{name}@example.com") else ne
 pub fn colleague(name: Str) -> Colleague {
   client = joined(name)
   Colleague { client, id: client.send(Server.account.my_id()), address: address_of(name) }
+}
+
+pub fn staff_member(name: Str) -> Colleague {
+  (client, id) = invited(name, :staff)
+  Colleague { client, id, address: address_of(name) }
 }
 
 pub fn Colleague.send<T: Owned>(self, call: ExportCall<T>) -> T { @client.send(call) }
@@ -35,3 +47,21 @@ pub fn Colleague.refusal<T: Owned>(self, call: ExportCall<T>) -> Text {
   _ = @client.send(call) catch error { return error.message }
   "It wasn't refused."
 }
+
+// Adds a note, and returns its id.
+pub fn Colleague.note(self, about: Colleague, date: Str, mark: Mark = 3) -> Text {
+  @send(Server.notes.add(about.id, observed(date, mark)))
+}
+
+// A scene starts on March 1, 2027, so most notes are about the year that has just ended.
+pub fn Colleague.entries(self, about: Colleague, year: Year = 2026) -> List<Entry> {
+  @send(Server.notebooks.notes(about.id, year))
+}
+
+// The call that replaces the latest note.
+pub fn rewriting(about: Colleague, observation: Observation) -> ExportCall<Observation> {
+  entry = copy about.entries(about)[0]
+  Server.notes.update(about.id, entry.id, Edit.of(entry.evidence.observation, observation))
+}
+
+pub const not_your_notebook = "Only an employee and their manager can open a notebook."

@@ -1,8 +1,7 @@
 import tasks
 import server/scenarios
-import ./helpers { Colleague, address_of, colleague, mia_and_eli, start_managing }
+import ./helpers { Colleague, address_of, colleague, mia_and_eli, staff_member, start_managing }
 import ./main { play }
-import ./people { invited }
 import ./team
 
 with scenarios
@@ -68,8 +67,7 @@ test "a handover takes the old manager, the new one and the employee" {
 
 test "staff can remove anyone's manager but their own" {
   play(() => {
-    ((mia, eli), (client, id)) = (mia_and_eli(), invited("hal", :staff))
-    hal = Colleague { client, id, address: address_of("hal") }
+    ((mia, eli), hal) = (mia_and_eli(), staff_member("hal"))
     start_managing(mia, hal)
     expect hal.refusal(Server.managing.end(hal.id, mia.id)) == "You can't remove your own manager."
     hal.send(Server.managing.end(eli.id, mia.id))

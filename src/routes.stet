@@ -4,6 +4,8 @@ import server/http
 import ./account
 import ./account_mail
 import ./managing
+import ./notebooks
+import ./notes
 import ./people
 import ./reset
 import ./state { database }
@@ -20,6 +22,8 @@ pub fn config() -> http.Config {
 pub fn add(edit router: backend.Router) {
   account.add_routes(edit router)
   managing.add_routes(edit router)
+  notebooks.add_routes(edit router)
+  notes.add_routes(edit router)
   people.add_routes(edit router)
   reset.add_routes(edit router)
   team.add_routes(edit router)

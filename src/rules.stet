@@ -1,10 +1,18 @@
 // What each rule in `State.rules` means. Each function looks at the rows that one change has added,
 // edited or removed, and says whether its user was allowed to do that.
+import server/private_rows { Private }
 import server/saved_state { Tx }
+import ./records { Note }
 import ./roles { Role }
 import ./state { State }
 
 fn is_staff(tx: Tx) -> Bool { tx.role >= Role.staff.rank() }
+
+fn inside<T>(row: Private<T>) -> read T {
+  from row
+
+  row.read(private_rows.read_as(row.owner)) else never
+}
 
 // ## Accounts and managers
 
@@ -35,4 +43,25 @@ pub fn managers_are_not_dropped(before: State, after: State, tx: Tx) -> Bool {
     manager_id = old_manager else return true
     tx.user_id != employee_id and (tx.user_id == manager_id or is_staff(tx))
   })
+}
+
+// ## Notes and responses
+
+pub fn notes_are_the_managers(before: State, after: State, tx: Tx) -> Bool {
+  after.notes.all_changes(before.notes, (key, old_note, new_note) => {
+    (employee_id, _) = key
+    before.manages(tx.user_id, employee_id)
+      and is_written_by(old_note, tx.user_id)
+      and is_written_by(new_note, tx.user_id)
+      and belongs_to(new_note, employee_id)
+  })
+}
+
+// These two are true of a row that isn't there.
+fn is_written_by(note: Private<Note>?, author_id: Str) -> Bool {
+  inside(note else return true).author_id == author_id
+}
+
+fn belongs_to<T>(row: Private<T>?, owner_id: Str) -> Bool {
+  (row else return true).owner == owner_id
 }

@@ -1,7 +1,20 @@
 // These tests break each rule on purpose. The mutations never do, so nothing else would notice if a
 // rule were weakened or removed.
 
-// Mia manages Eli. Sam has asked to manage Eli, and Ann too.
+import ../share/scores { day, observed }
+
+fn note_by(author_id: Str, mark: Int = 3, owner: Str = "eli") -> Private<Note> {
+  observation = observed("2026-05-01", mark)
+  Private(owner, Note {
+    author_id,
+    observation,
+    marked_on: day("2026-05-01"),
+    saved_at: Moment.epoch(),
+  })
+}
+
+// Mia manages Eli, whose notebook has a note of hers and one of Sam's. Sam has asked to manage Eli
+// again, and Ann too.
 fn sample_state() -> State {
   var sample = State {}
   sample.managers.put("eli", "mia")
@@ -10,6 +23,7 @@ fn sample_state() -> State {
     sample.requests.put(("{id}@example.com", "sam"), state.Request {})
   }
 
+  for id in ["mia", "sam"] { sample.notes.put(("eli", "by {id}"), note_by(id)) }
   sample
 }
 
@@ -49,4 +63,17 @@ test "my manager steps down, or other staff remove them" {
   expect not is_allowed("bo", db => db.managers.remove("eli"))
   expect not is_allowed("eli", :admin, db => db.managers.remove("eli"))
   expect not is_allowed("eli", db => db.managers.put("eli", "sam"))
+}
+
+test "only my manager changes notes, and only their own" {
+  expect is_allowed("mia", db => db.notes.put(("eli", each("new", "by mia")), note_by("mia", 1)))
+  expect is_allowed("mia", db => db.notes.remove(("eli", "by mia")))
+  expect not is_allowed("mia", db => db.notes.put(("eli", "new"), note_by("sam")))
+  expect not is_allowed("mia", db => db.notes.put(("eli", "new"), note_by("mia", owner: "ann")))
+  expect not is_allowed("mia", db => db.notes.put(("eli", "by sam"), note_by("mia")))
+  expect not is_allowed("mia", db => db.notes.remove(("eli", "by sam")))
+  for id in ["eli", "sam"] {
+    expect not is_allowed(id, :admin, db => db.notes.put(("eli", "new"), note_by(id)))
+    expect not is_allowed(id, :admin, db => db.notes.put(("eli", "by sam"), note_by("sam", 5)))
+  }
 }

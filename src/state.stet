@@ -1,8 +1,10 @@
 // What the server saves. Rows are held in memory, and each change is synced to a log on disk before
 // the reply is sent.
 import server/members
+import server/private_rows { Private }
 import server/saved_state
 import server/store
+import ./records { Note }
 import ./roles { Role }
 import ./rules
 
@@ -36,6 +38,9 @@ pub type State {
 
   // The id of each employee's manager, by the employee's id.
   pub managers: store.Table<Text, Text, store.InMemory, ManagerIndexes> = store.Table(),
+
+  // A notebook's rows belong to its employee, and each key is their id and then the row's.
+  pub notes: store.Table<(Text, Text), Private<Note>> = store.Table(),
 }
 
 pub State is store.Tables
@@ -82,7 +87,7 @@ pub State is saved_state.Stored {
   // has `stet prove` show that no mutation can break that rule.
   fn rules(before: State, after: State, edit tx: saved_state.Tx) {
     // A new table won't compile until it's listed here. Give it a rule in rules.stet.
-    State { names: _, addresses: _, requests: _, managers: _ } = after
+    State { names: _, addresses: _, requests: _, managers: _, notes: _ } = after
 
     own_accounts = rules.accounts_are_own(before, after, tx)
     tx.guard_rule("only staff can set someone else's name or address", own_accounts)
@@ -98,5 +103,9 @@ pub State is saved_state.Stored {
     not_dropped = rules.managers_are_not_dropped(before, after, tx)
     kept_managers = tx.keeps_rule("my manager steps down, or other staff remove them", not_dropped)
     proved require kept_managers
+
+    own_notes = rules.notes_are_the_managers(before, after, tx)
+    kept_notes = tx.keeps_rule("only my manager changes notes, and only their own", own_notes)
+    proved require kept_notes
   }
 }

@@ -1,0 +1,83 @@
+// What a manager does with their notes.
+import calls { Edit, Seen }
+import time { Date }
+import server/backend { Now, ServerZone, Tx, User }
+import ../share/marks { Observation }
+import ./access { Notebook }
+import ./entries { Entry }
+import ./records { Note }
+import ./state { State }
+
+const max_notes_a_year = 500
+
+export mutation add(
+  user: User,
+  edit db: State,
+  edit tx: Tx,
+  now: Now,
+  zone: ServerZone,
+  employee_id: Text,
+  observation: Observation,
+) -> Text {
+  notebook = access.open_as_manager(db, user, employee_id)
+  today = zone.to_local(now).date
+  check_has_happened(observation.date, today)
+  check_year_takes_notes(db, notebook, observation.date.year, today)
+
+  id = tx.new_id()
+  note = Note { author_id: user.id, observation, marked_on: today, saved_at: now }
+  db.notes.insert(notebook.key(id), notebook.seal(note))
+  id
+}
+
+export mutation update(
+  user: User,
+  edit db: State,
+  now: Now,
+  zone: ServerZone,
+  employee_id: Text,
+  id: Text,
+  change: Edit<Observation>,
+) -> Observation {
+  notebook = access.open_as_manager(db, user, employee_id)
+  saved = notebook.note_to_change(db, id)
+  observation = change.over(saved.observation)
+  if observation == saved.observation { return observation }
+
+  today = zone.to_local(now).date
+  check_has_happened(observation.date, today)
+  if observation.date.year != saved.year() {
+    check_year_takes_notes(db, notebook, observation.date.year, today)
+  }
+
+  // Otherwise a mark that's lowered in December would pass for one that was given in March.
+  is_remarked =
+    observation.date != saved.observation.date or observation.mark != saved.observation.mark
+  marked_on = if is_remarked { today } else { saved.marked_on }
+  note = Note { ..saved, observation, marked_on, saved_at: now, is_edited: true }
+  db.notes.put(notebook.key(id), notebook.seal(note))
+  observation
+}
+
+export mutation delete(user: User, edit db: State, employee_id: Text, seen: Seen<Entry>) {
+  id = seen.value.id
+  notebook = access.open_as_manager(db, user, employee_id)
+  seen.check_unchanged(entries.current(db, notebook, id, notebook.note_to_change(db, id)))
+  db.notes.remove(notebook.key(id))
+}
+
+fn check_has_happened(date: Date, today: Date) {
+  if date > today {
+    fail calls.invalid("A note can't be dated in the future.", field: "date")
+  }
+}
+
+fn check_year_takes_notes(db: State, notebook: Notebook, year: time.Year, today: Date) {
+  if year < today.year - 1 {
+    fail calls.invalid("Choose a date from this year or last year.", field: "date")
+  }
+
+  if notebook.notes(db).count(((_, note)) => note.year() == year) >= max_notes_a_year {
+    fail calls.invalid("This notebook is full for {year}, with {max_notes_a_year} notes.")
+  }
+}

@@ -1,0 +1,124 @@
+import server/scenarios { anonymous, move_clock }
+import ../share/scores { day, observed }
+import ./account { signed_in }
+import ./helpers { colleague, mia_and_eli, not_your_notebook, rewriting, start_managing }
+import ./main { play }
+import ./managing
+import ./notebooks
+
+with scenarios
+
+test "both people read a year's notes, latest date first" {
+  play(() => {
+    (mia, eli) = mia_and_eli()
+    ids = ["2026-01-01", "2027-01-01", "2026-12-31", "2026-06-15"].map(date => mia.note(eli, date))
+    for reader in [copy mia, copy eli] {
+      expect reader.entries(eli).map(entry => entry.id) == [ids[2], ids[3], ids[0]]
+    }
+
+    expect mia.entries(mia).is_empty()
+  })
+}
+
+test "nobody else can read or write a notebook, not even an admin or the manager's manager" {
+  play(() => {
+    ((mia, eli), boss, peer) = (mia_and_eli(), colleague("Boss"), colleague("Peer"))
+    start_managing(boss, mia)
+    start_managing(mia, peer)
+    _ = mia.note(eli, "2026-05-01")
+    (reading, writing) =
+      (Server.notebooks.notes(eli.id, 2026), Server.notes.add(eli.id, observed("2026-05-02", 1)))
+    for outsider in [boss.client, peer.client, signed_in("admin")] {
+      expect outsider.send(reading) fails e and e.message == not_your_notebook
+      expect outsider.send(writing) fails e and e.message == not_your_notebook
+    }
+
+    expect anonymous().send(reading) fails e and e.kind is :signed_out
+  })
+}
+
+test "an employee can't write, edit or delete a note about themselves" {
+  play(() => {
+    (mia, eli) = mia_and_eli()
+    _ = mia.note(eli, "2026-05-01", 1)
+    (praise, entry, refused) =
+      (observed("2026-05-01", 5), copy eli.entries(eli)[0], "Only your manager can do that.")
+    expect not entry.may_change
+    expect eli.refusal(Server.notes.add(eli.id, praise)) == refused
+    expect eli.refusal(rewriting(eli, praise)) == refused
+    expect eli.refusal(Server.notes.delete(eli.id, Seen.of(entry))) == refused
+  })
+}
+
+test "a new manager reads the old one's notes but can't change them, and the old one is shut out" {
+  play(() => {
+    ((mia, eli), sam) = (mia_and_eli(), colleague("Sam"))
+    _ = mia.note(eli, "2026-05-01")
+    mia.send(Server.managing.end(eli.id, mia.id))
+    start_managing(sam, eli)
+
+    (entry, rewrite) = (copy sam.entries(eli)[0], rewriting(eli, observed("2026-05-01", 1)))
+    expect entry.author == "Mia" and not entry.may_change
+    expect sam.refusal(rewrite) == "Only its author can change a note."
+    expect sam.refusal(Server.notes.delete(eli.id, Seen.of(entry)))
+      == "Only its author can change a note."
+    expect mia.refusal(rewrite) == not_your_notebook
+    expect mia.refusal(Server.notebooks.notes(eli.id, 2026)) == not_your_notebook
+  })
+}
+
+test "a note is dated from the start of last year up to today, whether it's added or edited" {
+  play(() => {
+    (mia, eli) = mia_and_eli()
+    _ = (mia.note(eli, "2026-01-01"), mia.note(eli, "2027-03-01"))
+    for (date, reason) in [
+      ("2027-03-02", "in the future"),
+      ("2025-12-31", "this year or last year"),
+    ] {
+      expect mia.refusal(Server.notes.add(eli.id, observed(date, 3))).contains(reason)
+      expect mia.refusal(rewriting(eli, observed(date, 3))).contains(reason)
+    }
+  })
+}
+
+test "a new mark or date counts as marking a note afresh, but new wording doesn't" {
+  play(() => {
+    (mia, eli) = mia_and_eli()
+    _ = mia.note(eli, "2026-05-01", 4)
+    edits = [
+      (Observation { ..observed("2026-05-01", 4), text: "Reworded" }, "2027-03-01"),
+      (observed("2026-05-01", 2), "2027-03-03"),
+      (observed("2026-08-01", 2), "2027-03-04"),
+    ]
+
+    for (observation, marked_on) in edits {
+      move_clock(24h)
+      _ = mia.send(rewriting(eli, observation))
+      entry = copy eli.entries(eli)[0]
+      expect entry.is_edited and entry.evidence.marked_on == day(marked_on)
+    }
+  })
+}
+
+test "a screen that's out of date can't overwrite or delete an edit" {
+  play(() => {
+    (mia, eli) = mia_and_eli()
+    _ = mia.note(eli, "2026-05-01")
+    stale_edit = rewriting(eli, observed("2026-05-01", 1))
+    stale_delete = Server.notes.delete(eli.id, Seen.of(mia.entries(eli)[0]))
+    _ = mia.send(rewriting(eli, observed("2026-05-01", 5)))
+    expect mia.send(stale_edit) fails e and e.code == "changed_elsewhere"
+    expect mia.send(stale_delete) fails e and e.code == "changed_elsewhere"
+  })
+}
+
+test "a note is saved once, even if the server crashes or its disk fails" {
+  play(() => {
+    (mia, eli) = mia_and_eli()
+    adding = Server.notes.add(eli.id, observed("2026-05-01", 3))
+    same_call = mia.client.with_header("idempotency-key", "first-note")
+    _ = simulate(() => same_call.post_call(adding))
+    _ = same_call.send(adding)
+    expect eli.entries(eli).size == 1
+  })
+}
