@@ -3,7 +3,7 @@
 import calls
 import server/backend { User }
 import server/private_rows { Private, Reader }
-import ./records { Note }
+import ./records { Note, Response }
 import ./roles
 import ./state { State }
 
@@ -83,6 +83,10 @@ pub fn Notebook.note_to_change(self, db: State, id: Str) -> Note {
   note = @note(db, id)
   if not @may_change(note) { fail calls.forbidden("Only its author can change a note.") }
   note
+}
+
+pub fn Notebook.response(self, db: State, note_id: Str) -> Response? {
+  @unseal(db.responses.get(@key(note_id)))
 }
 
 pub fn Notebook.seal<T>(self, take row: T) -> Private<T> { Private(@employee_id, row) }

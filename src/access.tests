@@ -4,7 +4,7 @@ import server/two_worlds
 import ../share/marks { Observation }
 import ../share/scores { observed }
 import ./account { joined, signed_in }
-import ./helpers { Colleague, colleague, mia_and_eli, staff_member, start_managing }
+import ./helpers { Colleague, colleague, mia_and_eli, responding, staff_member, start_managing }
 import ./main { play }
 import ./people { invited }
 import ./managing
@@ -83,6 +83,8 @@ fn set_up_users(name: Str) -> Customer {
 
 fn fill_notebook(name: Str, manager: Colleague, employee: Colleague) {
   observation = Observation { ..observed("2027-02-01", 4), text: "A note by {name}" }
+  _ = manager.send(Server.notes.add(employee.id, observation))
+  employee.send(responding(employee, "A response to {name}", 2027))
   _ = manager.send(Server.notes.add(employee.id, observation))
   _ = manager.entries(employee, 2027)
 }

@@ -1,12 +1,23 @@
 // Notes as the page is sent them.
 import time { Year }
 import ../share/assessment { Evidence }
+import ../share/marks { Observation, Words }
 import ./access { Notebook }
 import ./account
-import ./records { Note }
+import ./records { Note, Response }
 import ./state { State }
 
-pub data Entry { key id: Text, author: Text, evidence: Evidence, is_edited: Bool, may_change: Bool }
+pub data ShownResponse { text: Words, answered: Observation, saved_at: Moment }
+
+pub data Entry {
+  key id: Text,
+  author: Text,
+  evidence: Evidence,
+  is_edited: Bool,
+  is_withdrawn: Bool,
+  response: ShownResponse?,
+  may_change: Bool,
+}
 
 pub fn current(db: State, notebook: Notebook, id: Str, note: Note) -> Entry {
   Entry {
@@ -14,8 +25,14 @@ pub fn current(db: State, notebook: Notebook, id: Str, note: Note) -> Entry {
     author: account.name_of(db, note.author_id),
     evidence: Evidence { observation: note.observation, marked_on: note.marked_on },
     is_edited: note.is_edited,
+    is_withdrawn: note.is_withdrawn,
+    response: notebook.response(db, id).map(it => shown_response(it)),
     may_change: notebook.may_change(note),
   }
+}
+
+fn shown_response(response: Response) -> ShownResponse {
+  ShownResponse { text: response.text, answered: response.answered, saved_at: response.saved_at }
 }
 
 // The latest date comes first.

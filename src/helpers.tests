@@ -1,10 +1,10 @@
 // The people whom most scenes are about.
-import calls { Edit, ExportCall }
+import calls { Edit, ExportCall, Seen }
 import email { Email }
 import test_tabs { BrowserTab }
 import time { Year }
 import server/scenarios { TestClient }
-import ../share/marks { Mark, Observation }
+import ../share/marks { Mark, Observation, Words }
 import ../share/scores { observed }
 import ./account { joined }
 import ./entries { Entry }
@@ -12,6 +12,7 @@ import ./managing
 import ./notebooks
 import ./notes
 import ./people { invited }
+import ./responses
 
 pub data Colleague { client: TestClient, id: Text, address: Email }
 
@@ -65,3 +66,9 @@ pub fn rewriting(about: Colleague, observation: Observation) -> ExportCall<Obser
 }
 
 pub const not_your_notebook = "Only an employee and their manager can open a notebook."
+
+// The call that responds to the latest note.
+pub fn responding(employee: Colleague, text: Words, year: Year = 2026) -> ExportCall<()> {
+  entry = copy employee.entries(employee, year)[0]
+  Server.responses.add(entry.id, Seen.of(entry.evidence.observation), text)
+}

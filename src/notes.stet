@@ -41,6 +41,10 @@ export mutation update(
 ) -> Observation {
   notebook = access.open_as_manager(db, user, employee_id)
   saved = notebook.note_to_change(db, id)
+  if saved.is_withdrawn {
+    fail calls.invalid("This note has been withdrawn, so it can't be edited.")
+  }
+
   observation = change.over(saved.observation)
   if observation == saved.observation { return observation }
 
@@ -63,7 +67,26 @@ export mutation delete(user: User, edit db: State, employee_id: Text, seen: Seen
   id = seen.value.id
   notebook = access.open_as_manager(db, user, employee_id)
   seen.check_unchanged(entries.current(db, notebook, id, notebook.note_to_change(db, id)))
+  if db.responses.has(notebook.key(id)) {
+    fail calls.invalid("Deleting this note would delete its response. Withdraw it instead.")
+  }
+
   db.notes.remove(notebook.key(id))
+}
+
+// The note stops counting, but it stays readable, and so does its response.
+export mutation withdraw(
+  user: User,
+  edit db: State,
+  now: Now,
+  employee_id: Text,
+  seen: Seen<Entry>,
+) {
+  id = seen.value.id
+  notebook = access.open_as_manager(db, user, employee_id)
+  saved = notebook.note_to_change(db, id)
+  seen.check_unchanged(entries.current(db, notebook, id, saved))
+  db.notes.put(notebook.key(id), notebook.seal(Note { ..saved, is_withdrawn: true, saved_at: now }))
 }
 
 fn check_has_happened(date: Date, today: Date) {

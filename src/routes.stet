@@ -8,6 +8,7 @@ import ./notebooks
 import ./notes
 import ./people
 import ./reset
+import ./responses
 import ./state { database }
 import ./team
 
@@ -26,6 +27,7 @@ pub fn add(edit router: backend.Router) {
   notes.add_routes(edit router)
   people.add_routes(edit router)
   reset.add_routes(edit router)
+  responses.add_routes(edit router)
   team.add_routes(edit router)
   backend.add_sign_out(edit router, database)
   router.background(() => account_mail.send_codes(database))

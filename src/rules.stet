@@ -57,6 +57,27 @@ pub fn notes_are_the_managers(before: State, after: State, tx: Tx) -> Bool {
   })
 }
 
+pub fn responses_are_the_employees(before: State, after: State, tx: Tx) -> Bool {
+  after.responses.all_changes(before.responses, (key, _, response) => {
+    (employee_id, _) = key
+    employee_id == tx.user_id and belongs_to(response, employee_id)
+  })
+}
+
+pub fn answered_notes_stay(before: State, after: State) -> Bool {
+  none_deleted = after.notes.all_changes(before.notes, (key, _, note) => {
+    note is not none or not after.responses.has(key)
+  })
+
+  wording_is_kept = after.responses.all_changes(before.responses, (key, old_response, response) => {
+    answered = inside(response else return true).answered
+    if old_response is some(earlier) { return answered == inside(earlier).answered }
+    after.notes.get(key) is some(note) and answered == inside(note).observation
+  })
+
+  none_deleted and wording_is_kept
+}
+
 // These two are true of a row that isn't there.
 fn is_written_by(note: Private<Note>?, author_id: Str) -> Bool {
   inside(note else return true).author_id == author_id

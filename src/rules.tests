@@ -2,6 +2,7 @@
 // rule were weakened or removed.
 
 import ../share/scores { day, observed }
+import ./records { Response }
 
 fn note_by(author_id: Str, mark: Int = 3, owner: Str = "eli") -> Private<Note> {
   observation = observed("2026-05-01", mark)
@@ -13,8 +14,16 @@ fn note_by(author_id: Str, mark: Int = 3, owner: Str = "eli") -> Private<Note> {
   })
 }
 
-// Mia manages Eli, whose notebook has a note of hers and one of Sam's. Sam has asked to manage Eli
-// again, and Ann too.
+fn response(text: Str, to_mark: Int = 3) -> Private<Response> {
+  Private("eli", Response {
+    text,
+    answered: observed("2026-05-01", to_mark),
+    saved_at: Moment.epoch(),
+  })
+}
+
+// Mia manages Eli, whose notebook has two notes of hers and one of Sam's. Sam has asked to manage
+// Eli again, and Ann too.
 fn sample_state() -> State {
   var sample = State {}
   sample.managers.put("eli", "mia")
@@ -24,6 +33,8 @@ fn sample_state() -> State {
   }
 
   for id in ["mia", "sam"] { sample.notes.put(("eli", "by {id}"), note_by(id)) }
+  sample.notes.put(("eli", "answered"), note_by("mia"))
+  sample.responses.put(("eli", "answered"), response("No"))
   sample
 }
 
@@ -75,5 +86,27 @@ test "only my manager changes notes, and only their own" {
   for id in ["eli", "sam"] {
     expect not is_allowed(id, :admin, db => db.notes.put(("eli", "new"), note_by(id)))
     expect not is_allowed(id, :admin, db => db.notes.put(("eli", "by sam"), note_by("sam", 5)))
+  }
+}
+
+test "only I can change my responses" {
+  for id in ["eli", "mia"] {
+    for note_id in ["answered", "by mia"] {
+      expect is_allowed(id, db => db.responses.put(("eli", note_id), response("Yes")))
+        == (id == "eli")
+    }
+
+    expect is_allowed(id, db => db.responses.remove(("eli", "answered"))) == (id == "eli")
+  }
+}
+
+test "a response keeps the note that it answered" {
+  expect not is_allowed("mia", db => db.notes.remove(("eli", "answered")))
+  expect not is_allowed("eli", db => db.responses.put(("eli", "no note"), response("Yes")))
+  for note_id in ["answered", "by mia"] {
+    expect not is_allowed(
+      "eli",
+      db => db.responses.put(("eli", note_id), response("Yes", to_mark: 5)),
+    )
   }
 }

@@ -4,7 +4,7 @@ import server/members
 import server/private_rows { Private }
 import server/saved_state
 import server/store
-import ./records { Note }
+import ./records { Note, Response }
 import ./roles { Role }
 import ./rules
 
@@ -41,6 +41,7 @@ pub type State {
 
   // A notebook's rows belong to its employee, and each key is their id and then the row's.
   pub notes: store.Table<(Text, Text), Private<Note>> = store.Table(),
+  pub responses: store.Table<(Text, Text), Private<Response>> = store.Table(),  // by its note's key
 }
 
 pub State is store.Tables
@@ -87,7 +88,7 @@ pub State is saved_state.Stored {
   // has `stet prove` show that no mutation can break that rule.
   fn rules(before: State, after: State, edit tx: saved_state.Tx) {
     // A new table won't compile until it's listed here. Give it a rule in rules.stet.
-    State { names: _, addresses: _, requests: _, managers: _, notes: _ } = after
+    State { names: _, addresses: _, requests: _, managers: _, notes: _, responses: _ } = after
 
     own_accounts = rules.accounts_are_own(before, after, tx)
     tx.guard_rule("only staff can set someone else's name or address", own_accounts)
@@ -107,5 +108,13 @@ pub State is saved_state.Stored {
     own_notes = rules.notes_are_the_managers(before, after, tx)
     kept_notes = tx.keeps_rule("only my manager changes notes, and only their own", own_notes)
     proved require kept_notes
+
+    own_responses = rules.responses_are_the_employees(before, after, tx)
+    kept_responses = tx.keeps_rule("only I can change my responses", own_responses)
+    proved require kept_responses
+
+    answered_stay = rules.answered_notes_stay(before, after)
+    kept_answered = tx.keeps_rule("a response keeps the note that it answered", answered_stay)
+    proved require kept_answered
   }
 }
