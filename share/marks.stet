@@ -29,3 +29,8 @@ pub type Words = Text
 
 // What a manager saw, and the day on which it happened.
 pub data Observation { date: Date, quality: Quality, mark: Mark, text: Words }
+
+pub type Summary = Text where it.char_count() <= 4_000, "Keep this to 4,000 characters."
+
+// A manager's verdict on a year, which may be unfinished.
+pub data Proposal { rating: Mark? = none, summary: Summary = "" }

@@ -1,9 +1,11 @@
 // Who may see and do what. Queries and mutations get their rows from these functions, and don't
 // test the user themselves.
 import calls
+import time { Year }
 import server/backend { User }
 import server/private_rows { Private, Reader }
-import ./records { Note, Response }
+import ../share/marks { Proposal }
+import ./records { Acknowledgment, Note, Response, Review }
 import ./roles
 import ./state { State }
 
@@ -42,17 +44,29 @@ pub fn check_may_end(user: User, employee_id: Str, manager_id: Str) {
 
 // An employee's notebook, opened by someone who may read it. Only `open` can make one, and nothing
 // else can look inside a notebook's rows.
-pub check Notebook { pub readonly employee_id: Text, pub readonly user_id: Text, reader: Reader }
+pub check Notebook {
+  pub readonly employee_id: Text,
+  pub readonly user_id: Text,
+  reader: Reader,
+  draft_reader: Reader,
+}
 
 pub fn open(db: State, user: User, employee_id: Str) -> Notebook {
   claim succeeds == (user.id == employee_id or db.manages(user.id, employee_id))
-  claim if succeeds { result.reader.owner == employee_id }
+  claim if succeeds {
+    result.reader.owner == employee_id and result.draft_reader.owner == user.id
+  }
 
   if user.id != employee_id and not db.manages(user.id, employee_id) {
     fail calls.not_found("Only an employee and their manager can open a notebook.")
   }
 
-  Notebook { employee_id, user_id: user.id, reader: private_rows.read_as(employee_id) }
+  Notebook {
+    employee_id,
+    user_id: user.id,
+    reader: private_rows.read_as(employee_id),
+    draft_reader: private_rows.read_as(user.id),
+  }
 }
 
 pub fn open_as_manager(db: State, user: User, employee_id: Str) -> Notebook {
@@ -87,6 +101,27 @@ pub fn Notebook.note_to_change(self, db: State, id: Str) -> Note {
 
 pub fn Notebook.response(self, db: State, note_id: Str) -> Response? {
   @unseal(db.responses.get(@key(note_id)))
+}
+
+// Every signed review, with its id, in the order that they were signed.
+pub fn Notebook.reviews(self, db: State) -> List<(Text, Review)> {
+  db.reviews.all().under(@employee_id).keys().map(((_, id)) => (id, @review(db, id)))
+}
+
+pub fn Notebook.review(self, db: State, id: Str) -> Review {
+  @unseal(db.reviews.get(@key(id))) else fail calls.not_found("There's no such review.")
+}
+
+pub fn Notebook.acknowledgment(self, db: State, review_id: Str) -> Acknowledgment? {
+  @unseal(db.acknowledgments.get(@key(review_id)))
+}
+
+pub fn Notebook.draft_key(self, year: Year) -> (Text, Text, Int) { (@user_id, @employee_id, year) }
+
+// The user's own draft of that year's review, which is blank if they have none.
+pub fn Notebook.draft(self, db: State, year: Year) -> Proposal {
+  stored = db.drafts.get(@draft_key(year)) else return Proposal {}
+  stored.read(@draft_reader)?.proposal else panic("a draft is saved under its owner's id")
 }
 
 pub fn Notebook.seal<T>(self, take row: T) -> Private<T> { Private(@employee_id, row) }

@@ -1,14 +1,18 @@
+import calls { Edit }
 import server/access_test { Customer }
 import server/scenarios { anonymous }
 import server/two_worlds
-import ../share/marks { Observation }
+import ../share/marks { Observation, Proposal }
 import ../share/scores { observed }
 import ./account { joined, signed_in }
-import ./helpers { Colleague, colleague, mia_and_eli, responding, staff_member, start_managing }
+import ./helpers {
+  Colleague, colleague, mia_and_eli, responding, signing, staff_member, start_managing,
+}
 import ./main { play }
 import ./people { invited }
 import ./managing
 import ./notes
+import ./reviews
 
 // This fails if a user can see or change what's another's, or use what's only for staff. It finds
 // each export by itself.
@@ -52,6 +56,21 @@ test "nobody else can tell what a note says, not even an admin or the manager's 
   })
 }
 
+test "an employee can't tell that their manager has a draft" with scenarios {
+  set_time_limit(5m)
+  two_worlds.run(play, worlds => {
+    (mia, eli) = mia_and_eli()
+    _ = mia.note(eli, "2026-05-01")
+    saving = Server.reviews.save_draft(eli.id, 2026, Edit.of(Proposal {}, Proposal { rating: 1 }))
+    _ = worlds.secretly(
+      owner: mia.client,
+      outsiders: [eli.client],
+      () => mia.client.post_call(saving),
+    )
+    _ = (eli.entries(eli), mia.entries(eli), eli.refusal(saving))
+  })
+}
+
 // List what a lower role may use after `except`, so that a route that's added later is refused too.
 const only_for_admins = """
   /_calls/people/* except /_calls/people/list /_calls/people/invite /_calls/people/withdraw
@@ -86,5 +105,9 @@ fn fill_notebook(name: Str, manager: Colleague, employee: Colleague) {
   _ = manager.send(Server.notes.add(employee.id, observation))
   employee.send(responding(employee, "A response to {name}", 2027))
   _ = manager.send(Server.notes.add(employee.id, observation))
-  _ = manager.entries(employee, 2027)
+  summary: marks.Summary = "A review by {name}"
+  id = manager.send(signing(manager, employee, summary: summary, year: 2027))
+  _ = manager.send(Server.reviews.signed(employee.id, id))
+  draft = Edit.of(Proposal {}, Proposal { summary })
+  _ = manager.send(Server.reviews.save_draft(employee.id, 2027, draft))
 }

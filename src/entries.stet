@@ -4,7 +4,7 @@ import ../share/assessment { Evidence }
 import ../share/marks { Observation, Words }
 import ./access { Notebook }
 import ./account
-import ./records { Note, Response }
+import ./records { Note, Response, Review }
 import ./state { State }
 
 pub data ShownResponse { text: Words, answered: Observation, saved_at: Moment }
@@ -19,15 +19,15 @@ pub data Entry {
   may_change: Bool,
 }
 
-pub fn current(db: State, notebook: Notebook, id: Str, note: Note) -> Entry {
+fn entry_for(db: State, id: Str, note: Note, response: Response?, may_change: Bool) -> Entry {
   Entry {
     id,
     author: account.name_of(db, note.author_id),
     evidence: Evidence { observation: note.observation, marked_on: note.marked_on },
     is_edited: note.is_edited,
     is_withdrawn: note.is_withdrawn,
-    response: notebook.response(db, id).map(it => shown_response(it)),
-    may_change: notebook.may_change(note),
+    response: response.map(it => shown_response(it)),
+    may_change,
   }
 }
 
@@ -35,11 +35,21 @@ fn shown_response(response: Response) -> ShownResponse {
   ShownResponse { text: response.text, answered: response.answered, saved_at: response.saved_at }
 }
 
-// The latest date comes first.
+pub fn current(db: State, notebook: Notebook, id: Str, note: Note) -> Entry {
+  entry_for(db, id, note, notebook.response(db, id), notebook.may_change(note))
+}
+
 pub fn of_year(db: State, notebook: Notebook, year: Year) -> List<Entry> {
-  notebook.notes(db)
-    .filter(((_, note)) => note.year() == year)
-    .map(((id, note)) => current(db, notebook, id, note))
-    .sorted_by(entry => entry.evidence.observation.date)
-    .reversed()
+  notes = notebook.notes(db).filter(((_, note)) => note.year() == year)
+  latest_first(notes.map(((id, note)) => current(db, notebook, id, note)))
+}
+
+pub fn kept_by(db: State, review: Review) -> List<Entry> {
+  latest_first(
+    review.notes.map(it => entry_for(db, it.id, it.note, it.response, may_change: false))
+  )
+}
+
+fn latest_first(entries: [Entry]) -> List<Entry> {
+  entries.sorted_by(entry => entry.evidence.observation.date).reversed()
 }

@@ -4,7 +4,7 @@ import email { Email }
 import test_tabs { BrowserTab }
 import time { Year }
 import server/scenarios { TestClient }
-import ../share/marks { Mark, Observation, Words }
+import ../share/marks { Mark, Observation, Proposal, Summary, Words }
 import ../share/scores { observed }
 import ./account { joined }
 import ./entries { Entry }
@@ -13,6 +13,7 @@ import ./notebooks
 import ./notes
 import ./people { invited }
 import ./responses
+import ./reviews
 
 pub data Colleague { client: TestClient, id: Text, address: Email }
 
@@ -56,7 +57,7 @@ pub fn Colleague.note(self, about: Colleague, date: Str, mark: Mark = 3) -> Text
 
 // A scene starts on March 1, 2027, so most notes are about the year that has just ended.
 pub fn Colleague.entries(self, about: Colleague, year: Year = 2026) -> List<Entry> {
-  @send(Server.notebooks.notes(about.id, year))
+  @send(Server.notebooks.one_year(about.id, year)).entries
 }
 
 // The call that replaces the latest note.
@@ -71,4 +72,16 @@ pub const not_your_notebook = "Only an employee and their manager can open a not
 pub fn responding(employee: Colleague, text: Words, year: Year = 2026) -> ExportCall<()> {
   entry = copy employee.entries(employee, year)[0]
   Server.responses.add(entry.id, Seen.of(entry.evidence.observation), text)
+}
+
+// The call that signs a year as the manager would see it now.
+pub fn signing(
+  manager: Colleague,
+  about: Colleague,
+  rating: Mark? = 4,
+  summary: Summary = "A good year",
+  year: Year = 2026,
+) -> ExportCall<Text> {
+  seen = Seen.of(manager.send(Server.notebooks.one_year(about.id, year)).fingerprint)
+  Server.reviews.sign(about.id, year, seen, Proposal { rating, summary })
 }

@@ -1,7 +1,11 @@
 // What an employee and their manager both read.
+import codec
+import json { Json }
+import sha256
 import time { Date, Year }
 import server/backend { Now, ServerZone, User }
-import ./access
+import ../share/marks { Mark, Proposal }
+import ./access { Notebook }
 import ./account
 import ./entries { Entry }
 import ./state { State }
@@ -24,6 +28,45 @@ export query cover(user: User, db: State, now: Now, zone: ServerZone, employee_i
   }
 }
 
-export query notes(user: User, db: State, employee_id: Text, year: Year) -> List<Entry> {
-  entries.of_year(db, access.open(db, user, employee_id), year)
+pub data ListedReview {
+  key id: Text,
+  rating: Mark,
+  signer: Text,
+  signed_on: Date,
+  is_acknowledged: Bool,
+}
+
+// The fingerprint stands for all that a signature depends on, which is too long to send back.
+pub data NotebookYear {
+  entries: List<Entry>,
+  reviews: List<ListedReview>,
+  draft: Proposal,
+  fingerprint: Text,
+}
+
+data Basis { entries: List<Entry>, review_count: Int, draft: Proposal }
+
+Basis is Json
+
+export query one_year(user: User, db: State, employee_id: Text, year: Year) -> NotebookYear {
+  read_year(db, access.open(db, user, employee_id), year)
+}
+
+pub fn read_year(db: State, notebook: Notebook, year: Year) -> NotebookYear {
+  (notes, draft) = (entries.of_year(db, notebook, year), notebook.draft(db, year))
+  reviews = reviews_of_year(db, notebook, year)
+  basis = json.encode(Basis { entries: notes, review_count: reviews.size, draft })
+  NotebookYear { entries: notes, reviews, draft, fingerprint: codec.hex(sha256.sha256(basis)) }
+}
+
+// The latest comes first.
+pub fn reviews_of_year(db: State, notebook: Notebook, year: Year) -> List<ListedReview> {
+  signed = notebook.reviews(db).filter(((_, review)) => review.year == year)
+  signed.reversed().map(((id, review)) => ListedReview {
+    id,
+    rating: review.rating,
+    signer: account.name_of(db, review.signer_id),
+    signed_on: review.signed_on,
+    is_acknowledged: notebook.acknowledgment(db, id) is not none,
+  })
 }

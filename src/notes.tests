@@ -27,7 +27,7 @@ test "nobody else can read or write a notebook, not even an admin or the manager
     start_managing(mia, peer)
     _ = mia.note(eli, "2026-05-01")
     (reading, writing) =
-      (Server.notebooks.notes(eli.id, 2026), Server.notes.add(eli.id, observed("2026-05-02", 1)))
+      (Server.notebooks.one_year(eli.id, 2026), Server.notes.add(eli.id, observed("2026-05-02", 1)))
     for outsider in [boss.client, peer.client, signed_in("admin")] {
       expect outsider.send(reading) fails e and e.message == not_your_notebook
       expect outsider.send(writing) fails e and e.message == not_your_notebook
@@ -63,7 +63,7 @@ test "a new manager reads the old one's notes but can't change them, and the old
     expect sam.refusal(Server.notes.delete(eli.id, Seen.of(entry)))
       == "Only its author can change a note."
     expect mia.refusal(rewrite) == not_your_notebook
-    expect mia.refusal(Server.notebooks.notes(eli.id, 2026)) == not_your_notebook
+    expect mia.refusal(Server.notebooks.one_year(eli.id, 2026)) == not_your_notebook
   })
 }
 

@@ -1,6 +1,6 @@
 // What a notebook holds.
 import time { Date }
-import ../share/marks { Observation, Words }
+import ../share/marks { Mark, Observation, Proposal, Summary, Words }
 
 // `marked_on` is the last day on which its date or its mark was set.
 pub data Note {
@@ -17,3 +17,21 @@ pub fn Note.year(self) -> time.Year { @observation.date.year }
 // `answered` is the note as it stood when the employee responded. Without it, a manager could turn
 // "I agree" into a confession by rewriting the note.
 pub data Response { text: Words, answered: Observation, saved_at: Moment }
+
+pub data ReviewDraft { proposal: Proposal }
+
+// A review holds copies, so nothing that happens in the notebook afterward can reach them.
+pub data KeptNote { id: Text, note: Note, response: Response? }
+
+pub data Review {
+  year: time.Year,
+  rating: Mark,
+  summary: Summary,
+  signer_id: Text,
+  signed_on: Date,
+  signed_at: Moment,
+  notes: List<KeptNote>,
+} where not notes.is_empty() and not summary.is_blank()
+
+// This says that the employee has read their review, and not that they agree with it.
+pub data Acknowledgment { comment: Summary, saved_at: Moment }

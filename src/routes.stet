@@ -9,6 +9,7 @@ import ./notes
 import ./people
 import ./reset
 import ./responses
+import ./reviews
 import ./state { database }
 import ./team
 
@@ -28,6 +29,7 @@ pub fn add(edit router: backend.Router) {
   people.add_routes(edit router)
   reset.add_routes(edit router)
   responses.add_routes(edit router)
+  reviews.add_routes(edit router)
   team.add_routes(edit router)
   backend.add_sign_out(edit router, database)
   router.background(() => account_mail.send_codes(database))

@@ -2,7 +2,7 @@
 // edited or removed, and says whether its user was allowed to do that.
 import server/private_rows { Private }
 import server/saved_state { Tx }
-import ./records { Note }
+import ./records { KeptNote, Note }
 import ./roles { Role }
 import ./state { State }
 
@@ -85,4 +85,53 @@ fn is_written_by(note: Private<Note>?, author_id: Str) -> Bool {
 
 fn belongs_to<T>(row: Private<T>?, owner_id: Str) -> Bool {
   (row else return true).owner == owner_id
+}
+
+// ## Reviews
+
+pub fn drafts_are_own(before: State, after: State, tx: Tx) -> Bool {
+  after.drafts.all_changes(before.drafts, (key, _, draft) => {
+    (manager_id, _, _) = key
+    manager_id == tx.user_id and belongs_to(draft, manager_id)
+  })
+}
+
+pub fn reviews_are_signed_for_good(before: State, after: State, tx: Tx) -> Bool {
+  after.reviews.all_changes(before.reviews, (key, old_review, new_review) => {
+    (employee_id, _) = key
+    review = new_review else return false
+    old_review is none
+      and before.manages(tx.user_id, employee_id)
+      and review.owner == employee_id
+      and inside(review).signer_id == tx.user_id
+  })
+}
+
+pub fn reviews_hold_their_notes(before: State, after: State) -> Bool {
+  after.reviews.all_changes(before.reviews, (key, _, new_review) => {
+    (employee_id, _) = key
+    review = inside(new_review else return true)
+    review.notes == counted_notes(before, employee_id, review.year)
+  })
+}
+
+// This doesn't share its code with signing, so that a slip in one is caught by the other.
+fn counted_notes(db: State, employee_id: Str, year: Int) -> List<KeptNote> {
+  var counted = List<KeptNote>()
+  for row in db.notes.all().under(employee_id) {
+    (key, stored) = (row.key(), row.value())
+    note = inside(stored)
+    if note.is_withdrawn or note.observation.date.year != year { continue }
+    response = db.responses.get(key).map(it => copy inside(it))
+    counted.push(KeptNote { id: key.1, note, response })
+  }
+
+  counted
+}
+
+pub fn acknowledgments_are_final(before: State, after: State, tx: Tx) -> Bool {
+  after.acknowledgments.all_changes(before.acknowledgments, (key, old_row, new_row) => {
+    (employee_id, _) = key
+    old_row is none and employee_id == tx.user_id and belongs_to(new_row, employee_id)
+  })
 }

@@ -1,8 +1,9 @@
 // These tests break each rule on purpose. The mutations never do, so nothing else would notice if a
 // rule were weakened or removed.
 
+import ../share/marks { Proposal }
 import ../share/scores { day, observed }
-import ./records { Response }
+import ./records { Acknowledgment, Response, Review, ReviewDraft }
 
 fn note_by(author_id: Str, mark: Int = 3, owner: Str = "eli") -> Private<Note> {
   observation = observed("2026-05-01", mark)
@@ -22,6 +23,25 @@ fn response(text: Str, to_mark: Int = 3) -> Private<Response> {
   })
 }
 
+fn review_by(signer_id: Str, notes: [KeptNote], rating: Int = 3) -> Private<Review> {
+  (signed_on, signed_at) = (day("2027-01-05"), Moment.epoch())
+  Private("eli", Review {
+    year: 2026,
+    rating,
+    summary: "Fine",
+    signer_id,
+    signed_on,
+    signed_at,
+    notes,
+  })
+}
+
+fn all_notes(db: State) -> List<KeptNote> { counted_notes(db, "eli", 2026) }
+
+fn acknowledgment(comment: Str) -> Private<Acknowledgment> {
+  Private("eli", Acknowledgment { comment, saved_at: Moment.epoch() })
+}
+
 // Mia manages Eli, whose notebook has two notes of hers and one of Sam's. Sam has asked to manage
 // Eli again, and Ann too.
 fn sample_state() -> State {
@@ -35,6 +55,11 @@ fn sample_state() -> State {
   for id in ["mia", "sam"] { sample.notes.put(("eli", "by {id}"), note_by(id)) }
   sample.notes.put(("eli", "answered"), note_by("mia"))
   sample.responses.put(("eli", "answered"), response("No"))
+  for id in ["read", "unread"] {
+    sample.reviews.put(("eli", id), review_by("mia", all_notes(sample)))
+  }
+
+  sample.acknowledgments.put(("eli", "read"), acknowledgment("Unfair"))
   sample
 }
 
@@ -109,4 +134,41 @@ test "a response keeps the note that it answered" {
       db => db.responses.put(("eli", note_id), response("Yes", to_mark: 5)),
     )
   }
+}
+
+test "a draft belongs to whoever wrote it" {
+  (key_id, owner) = (each("mia", "sam"), each("mia", "eli"))
+  draft = Private(owner, ReviewDraft { proposal: Proposal {} })
+  expect is_allowed("mia", db => db.drafts.put((key_id, "eli", 2026), draft))
+    == (key_id == "mia" and owner == "mia")
+}
+
+test "only my manager signs a review, and it's final" {
+  notes = all_notes(sample_state())
+  expect is_allowed("mia", db => db.reviews.put(("eli", "new"), review_by("mia", notes)))
+  expect not is_allowed(
+    each("mia", "sam"),
+    db => db.reviews.put(("eli", "new"), review_by("sam", notes)),
+  )
+  expect not is_allowed("mia", db => db.reviews.put(("eli", "read"), review_by("mia", notes, 1)))
+  expect not is_allowed(each("mia", "eli"), :admin, db => db.reviews.remove(("eli", "read")))
+}
+
+test "a review holds every note that counted, as it stood" {
+  notes = all_notes(sample_state())
+  expect notes.size == 3
+  for doctored in [
+    notes.filter(it => it.id != "by sam"),
+    notes.map(it => KeptNote { ..it, response: none }),
+  ] {
+    expect not is_allowed("mia", db => db.reviews.put(("eli", "new"), review_by("mia", doctored)))
+  }
+}
+
+test "only I acknowledge my review, and it's final" {
+  fair = acknowledgment("Fair")
+  expect is_allowed("eli", db => db.acknowledgments.put(("eli", "unread"), fair))
+  expect not is_allowed("mia", db => db.acknowledgments.put(("eli", "unread"), fair))
+  expect not is_allowed(each("eli", "mia"), db => db.acknowledgments.put(("eli", "read"), fair))
+  expect not is_allowed("eli", db => db.acknowledgments.remove(("eli", "read")))
 }

@@ -4,7 +4,7 @@ import server/members
 import server/private_rows { Private }
 import server/saved_state
 import server/store
-import ./records { Note, Response }
+import ./records { Acknowledgment, Note, Response, Review, ReviewDraft }
 import ./roles { Role }
 import ./rules
 
@@ -39,9 +39,15 @@ pub type State {
   // The id of each employee's manager, by the employee's id.
   pub managers: store.Table<Text, Text, store.InMemory, ManagerIndexes> = store.Table(),
 
-  // A notebook's rows belong to its employee, and each key is their id and then the row's.
+  // A notebook's rows belong to its employee, and each key is their id and then the row's. A
+  // response has the same key as its note, and an acknowledgment the same as its review.
   pub notes: store.Table<(Text, Text), Private<Note>> = store.Table(),
-  pub responses: store.Table<(Text, Text), Private<Response>> = store.Table(),  // by its note's key
+  pub responses: store.Table<(Text, Text), Private<Response>> = store.Table(),
+  pub reviews: store.Table<(Text, Text), Private<Review>> = store.Table(),
+  pub acknowledgments: store.Table<(Text, Text), Private<Acknowledgment>> = store.Table(),
+
+  // A draft belongs to its manager. The key is their id, the employee's id and the year.
+  pub drafts: store.Table<(Text, Text, Int), Private<ReviewDraft>> = store.Table(),
 }
 
 pub State is store.Tables
@@ -88,7 +94,17 @@ pub State is saved_state.Stored {
   // has `stet prove` show that no mutation can break that rule.
   fn rules(before: State, after: State, edit tx: saved_state.Tx) {
     // A new table won't compile until it's listed here. Give it a rule in rules.stet.
-    State { names: _, addresses: _, requests: _, managers: _, notes: _, responses: _ } = after
+    State {
+      names: _,
+      addresses: _,
+      requests: _,
+      managers: _,
+      notes: _,
+      responses: _,
+      reviews: _,
+      acknowledgments: _,
+      drafts: _,
+    } = after
 
     own_accounts = rules.accounts_are_own(before, after, tx)
     tx.guard_rule("only staff can set someone else's name or address", own_accounts)
@@ -116,5 +132,20 @@ pub State is saved_state.Stored {
     answered_stay = rules.answered_notes_stay(before, after)
     kept_answered = tx.keeps_rule("a response keeps the note that it answered", answered_stay)
     proved require kept_answered
+
+    own_drafts = rules.drafts_are_own(before, after, tx)
+    kept_drafts = tx.keeps_rule("a draft belongs to whoever wrote it", own_drafts)
+    proved require kept_drafts
+
+    final_reviews = rules.reviews_are_signed_for_good(before, after, tx)
+    kept_reviews = tx.keeps_rule("only my manager signs a review, and it's final", final_reviews)
+    proved require kept_reviews
+
+    complete = rules.reviews_hold_their_notes(before, after)
+    tx.guard_rule("a review holds every note that counted, as it stood", complete)
+
+    final_comments = rules.acknowledgments_are_final(before, after, tx)
+    kept_comments = tx.keeps_rule("only I acknowledge my review, and it's final", final_comments)
+    proved require kept_comments
   }
 }

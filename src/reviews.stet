@@ -1,0 +1,122 @@
+// Drafting a review, signing it, and reading one that's signed.
+import calls { Edit, Seen }
+import time { Date, Year }
+import server/backend { Now, ServerZone, Tx, User }
+import server/private_rows { Private }
+import ../share/marks { Mark, Proposal, Summary }
+import ./access { Notebook }
+import ./account
+import ./entries { Entry }
+import ./notebooks
+import ./records { Acknowledgment, KeptNote, Review, ReviewDraft }
+import ./state { State }
+
+// Each review copies a year's notes, so there has to be some limit.
+const max_reviews_a_year = 12
+
+export mutation save_draft(
+  user: User,
+  edit db: State,
+  employee_id: Text,
+  year: Year,
+  change: Edit<Proposal>,
+) -> Proposal {
+  notebook = access.open_as_manager(db, user, employee_id)
+  _ = notes_to_keep(db, notebook, year)
+  proposal = change.over(notebook.draft(db, year))
+  db.drafts.put(notebook.draft_key(year), Private(user.id, ReviewDraft { proposal }))
+  proposal
+}
+
+// `seen` is the fingerprint of the year as the manager saw it. Returns the review's id.
+export mutation sign(
+  user: User,
+  edit db: State,
+  edit tx: Tx,
+  zone: ServerZone,
+  employee_id: Text,
+  year: Year,
+  seen: Seen<Text>,
+  proposal: Proposal,
+) -> Text {
+  notebook = access.open_as_manager(db, user, employee_id)
+  current = notebooks.read_year(db, notebook, year)
+  seen.check_unchanged(
+    current.fingerprint,
+    message: "This year has changed since you saw it. Look it over, and sign again.",
+  )
+  if current.reviews.size >= max_reviews_a_year {
+    fail calls.invalid("A year can't have more than {max_reviews_a_year} signed reviews.")
+  }
+
+  notes = notes_to_keep(db, notebook, year)
+  rating = proposal.rating else fail calls.invalid("Choose a rating before you sign.")
+  summary = proposal.summary
+  if summary.is_blank() { fail calls.invalid("Write a summary before you sign.") }
+
+  (id, signed_on) = (tx.new_id(), zone.to_local(tx.now).date)
+  review = Review { year, rating, summary, signer_id: user.id, signed_on, signed_at: tx.now, notes }
+  db.reviews.insert(notebook.key(id), notebook.seal(review))
+  db.drafts.remove(notebook.draft_key(year))
+  id
+}
+
+fn notes_to_keep(db: State, notebook: Notebook, year: Year) -> List<KeptNote> {
+  counted = notebook.notes(db).filter(((_, note)) => note.year() == year and not note.is_withdrawn)
+  if counted.is_empty() {
+    fail calls.invalid("A review needs at least one note from {year}.")
+  }
+
+  counted.map(((id, note)) => KeptNote { id, note, response: notebook.response(db, id) })
+}
+
+export mutation acknowledge(user: User, edit db: State, now: Now, id: Text, comment: Summary) {
+  notebook = access.open(db, user, user.id)
+  _ = notebook.review(db, id)
+  if db.acknowledgments.has(notebook.key(id)) {
+    fail calls.invalid("You've already acknowledged this review.")
+  }
+
+  db.acknowledgments.insert(
+    notebook.key(id),
+    notebook.seal(Acknowledgment { comment, saved_at: now }),
+  )
+}
+
+pub data ShownAcknowledgment { comment: Text, on: Date }
+
+// `replaced_by` is the id of that year's latest review, unless it's this one.
+pub data SignedReview {
+  year: Year,
+  rating: Mark,
+  summary: Text,
+  signer: Text,
+  signed_on: Date,
+  entries: List<Entry>,
+  acknowledgment: ShownAcknowledgment?,
+  replaced_by: Text?,
+}
+
+export query signed(
+  user: User,
+  db: State,
+  zone: ServerZone,
+  employee_id: Text,
+  id: Text,
+) -> SignedReview {
+  notebook = access.open(db, user, employee_id)
+  review = notebook.review(db, id)
+  latest_id = notebook.reviews(db).last_where(((_, it)) => it.year == review.year)?.0
+
+  SignedReview {
+    year: review.year,
+    rating: review.rating,
+    summary: review.summary,
+    signer: account.name_of(db, review.signer_id),
+    signed_on: review.signed_on,
+    entries: entries.kept_by(db, review),
+    acknowledgment: notebook.acknowledgment(db, id)
+      .map(it => ShownAcknowledgment { comment: it.comment, on: zone.to_local(it.saved_at).date }),
+    replaced_by: if latest_id == id { none } else { latest_id },
+  }
+}
