@@ -1,10 +1,13 @@
 @import "stet/look";
+@import "./styles/marks.css";
+@import "./styles/notebook.css";
 
 /* Blue-black ink on warm paper. */
 @palette { color: #34508f; gray: warm }
 
 :root {
   --font-heading: "Iowan Old Style", Charter, "Palatino Linotype", Georgia, "Liberation Serif", serif;
+  --wash: color-mix(in srgb, var(--primary-text) 7%, transparent);
 }
 
 .account-link { display: flex; align-items: center; gap: .5rem; color: inherit; text-decoration: none }

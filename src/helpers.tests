@@ -85,3 +85,7 @@ pub fn signing(
   seen = Seen.of(manager.send(Server.notebooks.one_year(about.id, year)).fingerprint)
   Server.reviews.sign(about.id, year, seen, Proposal { rating, summary })
 }
+
+pub fn Colleague.open_notebook(self, about: Colleague, year: Year = 2026) -> BrowserTab {
+  @open_tab("/notebooks/{about.id}/{year}")
+}

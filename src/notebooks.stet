@@ -11,7 +11,7 @@ import ./entries { Entry }
 import ./state { State }
 
 // `years` are the ones that have notes or can be given some, latest first.
-pub data Cover { name: Text, manager: Text?, is_own: Bool, today: Date, years: List<Int> }
+pub data Cover { id: Text, name: Text, manager: Text?, is_own: Bool, today: Date, years: List<Int> }
 
 export query cover(user: User, db: State, now: Now, zone: ServerZone, employee_id: Text) -> Cover {
   notebook = access.open(db, user, employee_id)
@@ -20,6 +20,7 @@ export query cover(user: User, db: State, now: Now, zone: ServerZone, employee_i
   for (_, note) in notebook.notes(db) { years.add(note.year()) }
 
   Cover {
+    id: employee_id,
     name: account.name_of(db, employee_id),
     manager: db.managers.get(employee_id).map(id => account.name_of(db, id)),
     is_own: notebook.is_own(),

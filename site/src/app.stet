@@ -5,12 +5,13 @@ import site
 import ./layout { Porch }
 import ./account_screen
 import ./home_screen
+import ./notebook_screen
 import ./people_screen
 import ./reset_screens
 import ./sign_in { SignInForm }
 
-// The page's settings, which an ordinary app leaves as they are.
-const config = site.Config {}
+// Unsent notes are as private as saved ones, so they don't stay on a device after a sign-out.
+const config = site.Config { erase_unsent_at_sign_out: true }
 
 // This takes a screen's place if there's no such address, or if a query that the screen awaits is
 // refused.

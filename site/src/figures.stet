@@ -1,0 +1,24 @@
+// The figures that several screens show, and the words for them.
+import time { Date, Year }
+import ../../share/assessment { Assessment, Coverage }
+import ../../share/scores { Score, score_text }
+import ../../src/entries { Entry }
+
+pub fn counted(entries: [Entry]) -> List<Entry> { entries.filter(entry => not entry.is_withdrawn) }
+
+pub fn assess(entries: [Entry], year: Year, today: Date) -> Assessment {
+  assessment.assess(counted(entries).map(entry => entry.evidence), year, today)
+}
+
+pub fn score_or_dash(score: Score?) -> Text { score_text(score else return "–") }
+
+pub fn note_count(count: Int) -> Text { count.with_noun("note", "notes") }
+
+pub view CoverageBadge(coverage: Coverage) {
+  match coverage {
+    :to_come => <span class="badge">"To come"</span>
+    :missing => <span class="badge danger">"Missing"</span>
+    :crowded => <span class="badge warning">"Crowded"</span>
+    :covered => {}
+  }
+}

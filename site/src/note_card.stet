@@ -1,0 +1,85 @@
+// One note, with whatever the reader may do to it.
+import calls
+import locale
+import widgets/dialog
+import ../../src/entries { Entry }
+import ../../src/notebooks { Cover }
+import ../../src/notes
+import ./mark_views { MarkChip }
+import ./note_forms { EditNoteDialog }
+
+pub view NoteCard(cover: Cover, entry: Entry) {
+  live note = entry.evidence.observation
+
+  <li class="note" class.withdrawn={entry.is_withdrawn} id="note-{entry.id}" tabindex="-1">
+    <div class="note-head">
+      <MarkChip mark={@note.mark}/>
+      <span class="badge">{@note.quality.label}</span>
+      <span class="muted byline">
+        "{locale.date(@note.date, :month_and_day)} · {entry.author}"
+        if entry.is_edited { " · edited" }
+      </span>
+      if entry.is_withdrawn {
+        <span class="badge">"Withdrawn, and not counted"</span>
+      } else if entry.evidence.is_hindsight() {
+        <span class="badge warning">"Marked {entry.evidence.delay()} days later"</span>
+      }
+      if entry.may_change { <NoteButtons employee_id={cover.id} entry={entry}/> }
+    </div>
+    <p class="words">{@note.text}</p>
+  </li>
+}
+
+view NoteButtons(employee_id: Text, entry: Entry) {
+  live decision = calls.deciding_on(entry)
+  live day = locale.date(entry.evidence.observation.date, :month_and_day)
+  var is_editing = false
+
+  fn delete() {
+    detail = "It will stop counting. A review that's already signed keeps its copy."
+    if await dialog.confirm("Delete this note?", detail, accept: "Delete", is_destructive: true) {
+      await Server.notes.delete(employee_id, @decision.seen)
+    }
+  }
+
+  fn withdraw() {
+    detail =
+      "It has a response, so it will stay readable, but it will stop counting. You can't undo this."
+    if await dialog.confirm(
+      "Withdraw this note?",
+      detail,
+      accept: "Withdraw",
+      is_destructive: true,
+    ) {
+      await Server.notes.withdraw(employee_id, @decision.seen)
+    }
+  }
+
+  <div class="tools">
+    if not entry.is_withdrawn {
+      <button
+        class="ghost small"
+        aria-label="Edit the note of {@day}"
+        on.click={@is_editing = true}
+      >
+        "Edit"
+      </button>
+    }
+    if entry.response is none {
+      <button class="ghost small" aria-label="Delete the note of {@day}" on.click={await delete()}>
+        "Delete"
+      </button>
+    } else if not entry.is_withdrawn {
+      <button
+        class="ghost small"
+        aria-label="Withdraw the note of {@day}"
+        on.click={await withdraw()}
+      >
+        "Withdraw"
+      </button>
+    }
+  </div>
+  if @is_editing {
+    <EditNoteDialog employee_id={employee_id} entry={entry} on.close={@is_editing = false}/>
+  }
+}

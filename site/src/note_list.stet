@@ -1,0 +1,66 @@
+// A year's notes under their quarters, latest first.
+import text_search
+import ../../share/assessment { Assessment, QuarterFigures }
+import ../../share/marks { Quality }
+import ../../share/scores { quarter_of, score_text }
+import ../../src/entries { Entry }
+import ../../src/notebooks { Cover }
+import ./figures { CoverageBadge, note_count }
+import ./note_card { NoteCard }
+
+pub view SearchableNotes(cover: Cover, entries: List<Entry>, year: Assessment) {
+  var search = ""
+  var quality: Quality? = none
+  live found = entries.filter(entry => is_match(entry, @search.trim(), @quality))
+
+  if not entries.is_empty() {
+    <div class="row filters">
+      <input
+        type="search"
+        aria-label="Search the notes"
+        placeholder="Search the notes"
+        value={edit @search}
+      />
+      <select aria-label="Show one quality" value={edit @quality}>
+        <option value="">"All qualities"</option>
+        for choice in Quality.all { <option value={choice.name}>{choice.label}</option> }
+      </select>
+    </div>
+  }
+  <NoteList cover={cover} entries={@found} year={year}/>
+}
+
+fn is_match(entry: Entry, search: Str, quality: Quality?) -> Bool {
+  note = entry.evidence.observation
+  words = "{note.text}\n{entry.response?.text else ""}"
+  (quality is none or quality == note.quality) and text_search.contains(words, search)
+}
+
+// A quarter's figures are for all its notes, even if `entries` has only some.
+pub view NoteList(cover: Cover, entries: List<Entry>, year: Assessment) {
+  for figures in year.quarters.reversed() if figures.coverage is not :to_come {
+    listed = entries.filter(entry => quarter_of(entry.evidence.observation.date) == figures.quarter)
+    <div class="quarter">
+      <QuarterHeading figures={figures}/>
+      if not listed.is_empty() {
+        <ul class="notes">
+          for entry in listed { <NoteCard cover={cover} entry={entry}/> }
+        </ul>
+      } else if figures.coverage is :missing {
+        <p class="no-notes">"Nothing is noted in this quarter, so it's left out of the average."</p>
+      } else {
+        <p class="no-notes">"None of this quarter's notes match."</p>
+      }
+    </div>
+  }
+}
+
+view QuarterHeading(figures: QuarterFigures) {
+  <div class="quarter-heading">
+    <h3>"Q{figures.quarter}"</h3>
+    if figures.average is some(average) {
+      <small class="muted">"{score_text(average)} from {note_count(figures.count)}"</small>
+    }
+    <CoverageBadge coverage={figures.coverage}/>
+  </div>
+}

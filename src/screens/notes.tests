@@ -1,0 +1,104 @@
+import test_tabs { BrowserTab, css }
+import server/scenarios { becomes_true, wait }
+import /share/marks { Observation }
+import /share/scores { observed }
+import ../helpers { colleague, mia_and_eli, not_your_notebook }
+import ../main { play }
+import ../managing
+import ../notes
+
+with scenarios, test_tabs
+
+fn fill_in_note(tab: BrowserTab) {
+  tab.click("Write a note")
+  tab.type("What happened?", "Covered for Bo")
+  tab.type("Quality", "Teamwork")
+  tab.click("4 Strong")
+}
+
+test "a manager adds, edits and deletes a note, while the employee watches" {
+  play(() => {
+    (mia, eli) = mia_and_eli()
+    (tab, elis_tab) = (mia.open_notebook(eli, 2027), eli.open_notebook(eli, 2027))
+    fill_in_note(tab)
+    expect tab.value("When") == "2027-03-01"
+    tab.click("Add note")
+    expect becomes_true(15s, () => elis_tab.is_visible("Covered for Bo"))
+    expect elis_tab.texts(css(".note-head > *")) == ["4 Strong", "Teamwork", "Mar 1 · Mia"]
+    expect not elis_tab.is_visible("Write a note")
+
+    tab.click("Edit the note of Mar 1")
+    tab.type("When", "2027-01-10")
+    tab.click("5 Outstanding")
+    tab.click("Save note")
+    edited: List<Text> = [
+      "5 Outstanding",
+      "Teamwork",
+      "Jan 10 · Mia · edited",
+      "Marked 50 days later",
+    ]
+    expect becomes_true(15s, () => elis_tab.texts(css(".note-head > *")) == edited)
+
+    tab.click("Delete the note of Jan 10")
+    tab.click("Delete")
+    expect tab.texts(css(".quarter-heading > *")) == ["Q1", "Missing"]
+  })
+}
+
+test "a date in the future is explained, and what was typed stays" {
+  play(() => {
+    (mia, eli) = mia_and_eli()
+    tab = mia.open_notebook(eli, 2027)
+    fill_in_note(tab)
+    tab.type("When", "2027-03-02")
+    tab.click("Add note")
+    expect tab.texts(css(".field-error")) == ["A note can't be dated in the future."]
+    expect tab.value("What happened?") == "Covered for Bo"
+  })
+}
+
+test "a note is added once, whatever the network does" {
+  play(() => {
+    (mia, eli) = mia_and_eli()
+    tab = mia.open_notebook(eli, 2027)
+    fill_in_note(tab)
+    tab.set_network(each(:lost_request(1), :lost_reply(1), :repeat(5s)))
+    tab.click("Add note")
+    wait(45s)
+    expect tab.texts(css(".note .words")) == ["Covered for Bo"]
+  })
+}
+
+test "notes are listed under their quarters, and a search doesn't change the figures" {
+  play(() => {
+    (mia, eli) = mia_and_eli()
+    _ = (mia.note(eli, "2026-03-31", 2), mia.note(eli, "2026-10-01", 4))
+    _ = mia.send(Server.notes.add(eli.id, Observation {
+      ..observed("2026-01-05", 5),
+      quality: :craft,
+    }))
+
+    tab = eli.open_notebook(eli)
+    expect tab.texts(css(".note .words"))
+      == ["Seen on 2026-10-01", "Seen on 2026-03-31", "Seen on 2026-01-05"]
+
+    tab.type("Show one quality", "Reliability")
+    tab.type("Search the notes", "SEEN on 2026-0")
+    expect tab.texts(css(".note .words")) == ["Seen on 2026-03-31"]
+    expect tab.texts(css(".quarter-heading > *")).join(", ")
+      == "Q4, 4.00 from 1 note, Q3, Missing, Q2, Missing, Q1, 3.50 from 2 notes"
+  })
+}
+
+test "a stranger is told why a link doesn't open, and so is a manager who has just stepped down" {
+  play(() => {
+    (mia, eli) = mia_and_eli()
+    _ = mia.note(eli, "2026-03-31")
+    expect colleague("Sam").open_notebook(eli).is_visible(not_your_notebook)
+    tab = mia.open_notebook(eli)
+    expect tab.is_visible("Seen on 2026-03-31")
+    mia.send(Server.managing.end(eli.id, mia.id))
+    expect becomes_true(15s, () => tab.is_visible(not_your_notebook))
+    expect not tab.is_visible("Seen on 2026-03-31")
+  })
+}
