@@ -16,10 +16,11 @@ pub data Entry {
   is_edited: Bool,
   is_withdrawn: Bool,
   response: ShownResponse?,
-  may_change: Bool,
+  may_change: Bool = false,
+  may_respond: Bool = false,
 }
 
-fn entry_for(db: State, id: Str, note: Note, response: Response?, may_change: Bool) -> Entry {
+fn entry_for(db: State, id: Str, note: Note, response: Response?) -> Entry {
   Entry {
     id,
     author: account.name_of(db, note.author_id),
@@ -27,7 +28,6 @@ fn entry_for(db: State, id: Str, note: Note, response: Response?, may_change: Bo
     is_edited: note.is_edited,
     is_withdrawn: note.is_withdrawn,
     response: response.map(it => shown_response(it)),
-    may_change,
   }
 }
 
@@ -36,7 +36,8 @@ fn shown_response(response: Response) -> ShownResponse {
 }
 
 pub fn current(db: State, notebook: Notebook, id: Str, note: Note) -> Entry {
-  entry_for(db, id, note, notebook.response(db, id), notebook.may_change(note))
+  entry = entry_for(db, id, note, notebook.response(db, id))
+  Entry { ..entry, may_change: notebook.may_change(note), may_respond: notebook.is_own() }
 }
 
 pub fn of_year(db: State, notebook: Notebook, year: Year) -> List<Entry> {
@@ -45,9 +46,7 @@ pub fn of_year(db: State, notebook: Notebook, year: Year) -> List<Entry> {
 }
 
 pub fn kept_by(db: State, review: Review) -> List<Entry> {
-  latest_first(
-    review.notes.map(it => entry_for(db, it.id, it.note, it.response, may_change: false))
-  )
+  latest_first(review.notes.map(kept => entry_for(db, kept.id, kept.note, kept.response)))
 }
 
 fn latest_first(entries: [Entry]) -> List<Entry> {

@@ -7,6 +7,7 @@ import ../../src/notebooks { Cover }
 import ../../src/notes
 import ./mark_views { MarkChip }
 import ./note_forms { EditNoteDialog }
+import ./response_views { ResponseArea }
 
 pub view NoteCard(cover: Cover, entry: Entry) {
   live note = entry.evidence.observation
@@ -27,6 +28,7 @@ pub view NoteCard(cover: Cover, entry: Entry) {
       if entry.may_change { <NoteButtons employee_id={cover.id} entry={entry}/> }
     </div>
     <p class="words">{@note.text}</p>
+    <ResponseArea entry={entry} name={cover.name} may_respond={entry.may_respond}/>
   </li>
 }
 

@@ -28,6 +28,10 @@
 .withdrawn > .words { color: var(--muted-foreground); text-decoration: line-through }
 .withdrawn .mark { background: var(--muted); color: var(--muted-foreground) }
 
+.response { display: grid; gap: .25rem; max-width: 46rem; padding: .55rem .85rem .7rem; border-radius: var(--radius); background: var(--wash) }
+.earlier { padding-top: .4rem; border-top: 1px solid var(--border); font-size: .9em }
+.respond { justify-self: start; font-size: .9em; text-decoration: none }
+
 .note-dialog { width: 34rem }
 .note-dialog textarea { min-height: 6rem }
 .field-pair { display: grid; grid-template-columns: 1fr 1fr; gap: .75rem }
