@@ -1,4 +1,5 @@
 @import "stet/look";
+@import "./styles/chart.css";
 @import "./styles/marks.css";
 @import "./styles/notebook.css";
 
@@ -8,6 +9,9 @@
 :root {
   --font-heading: "Iowan Old Style", Charter, "Palatino Linotype", Georgia, "Liberation Serif", serif;
   --wash: color-mix(in srgb, var(--primary-text) 7%, transparent);
+  --recent: light-dark(#8a5a00, #e8b64f);
+  --recent-wash: light-dark(#f5c54233, #f5c5421f);
+  --hatching: repeating-linear-gradient(135deg, transparent 0 6px, #c9524833 6px 7px);
 }
 
 .account-link { display: flex; align-items: center; gap: .5rem; color: inherit; text-decoration: none }

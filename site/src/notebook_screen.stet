@@ -6,6 +6,7 @@ import ./figures
 import ./layout { Shell }
 import ./note_forms { NewNoteDialog }
 import ./note_list { SearchableNotes }
+import ./year_chart { YearChart }
 
 view NotebookScreen(id: Text, year: Year) at "/notebooks/{id}/{year}" in Shell {
   live cover = await Server.notebooks.cover(id)
@@ -14,6 +15,7 @@ view NotebookScreen(id: Text, year: Year) at "/notebooks/{id}/{year}" in Shell {
 
   <title>"{@cover.name}, {year}"</title>
   <NotebookHeader cover={@cover} year={year}/>
+  <YearChart entries={@pages.entries} year={@assessed} on.pick={Window.focus("note-{value}")}/>
   <SearchableNotes cover={@cover} entries={@pages.entries} year={@assessed}/>
 }
 
