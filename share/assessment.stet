@@ -24,7 +24,6 @@ pub data Assessment {
   quarters: List<QuarterFigures>,
   count: Size,
   result: Score?,
-  plain_average: Score?,
   recent_count: Size,
   recent_average: Score?,
   hindsight_count: Size,
@@ -47,7 +46,6 @@ pub fn assess(evidence: [Evidence], year: Year, today: Date) -> Assessment {
     }),
     count: notes.size,
     result: scores.year_result(notes),
-    plain_average: scores.average(notes),
     recent_count: recent.size,
     recent_average: scores.average(recent),
     hindsight_count: evidence.count(it => it.is_hindsight()),

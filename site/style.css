@@ -2,6 +2,7 @@
 @import "./styles/chart.css";
 @import "./styles/marks.css";
 @import "./styles/notebook.css";
+@import "./styles/review.css";
 
 /* Blue-black ink on warm paper. */
 @palette { color: #34508f; gray: warm }

@@ -1,22 +1,56 @@
 // One year of an employee's notebook, as they and their manager both see it.
 import icons { Icon }
 import time { Year }
+import widgets/tabs
 import ../../src/notebooks { Cover }
 import ./figures
 import ./layout { Shell }
 import ./note_forms { NewNoteDialog }
 import ./note_list { SearchableNotes }
+import ./quality_table { QualityTable }
+import ./review_tab { ReviewTab }
 import ./year_chart { YearChart }
 
-view NotebookScreen(id: Text, year: Year) at "/notebooks/{id}/{year}" in Shell {
+table Tab | label: Str {
+  notes   | "Notes"
+  review  | "Review"
+}
+
+view NotebookScreen(
+  id: Text,
+  year: Year,
+  edit tab: Tab = :notes,
+) at "/notebooks/{id}/{year}" in Shell {
   live cover = await Server.notebooks.cover(id)
   live pages = await Server.notebooks.one_year(id, year)
   live assessed = figures.assess(@pages.entries, year, @cover.today)
 
+  fn show_note(note_id: Str) {
+    @tab = :notes
+    Window.focus("note-{note_id}")
+  }
+
   <title>"{@cover.name}, {year}"</title>
   <NotebookHeader cover={@cover} year={year}/>
-  <YearChart entries={@pages.entries} year={@assessed} on.pick={Window.focus("note-{value}")}/>
-  <SearchableNotes cover={@cover} entries={@pages.entries} year={@assessed}/>
+  <tabs.Tabs
+    id="notebook"
+    aria-label="Notebook"
+    items={Tab.all}
+    selected={@tab}
+    on.select={@tab = value}
+  >
+    view label(item) { {item.label} }
+  </tabs.Tabs>
+  <tabs.Panel id="notebook" class="stack">
+    if @tab is :review {
+      <ReviewTab cover={@cover} pages={@pages} year={@assessed}/>
+    }
+    <YearChart entries={@pages.entries} year={@assessed} on.pick={show_note(value)}/>
+    match @tab {
+      :notes => <SearchableNotes cover={@cover} entries={@pages.entries} year={@assessed}/>
+      :review => <QualityTable entries={@pages.entries}/>
+    }
+  </tabs.Panel>
 }
 
 view NotebookHeader(cover: Cover, year: Year) {

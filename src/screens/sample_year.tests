@@ -1,6 +1,6 @@
 // A year that starts badly, goes quiet, and ends with a burst of praise. Worked out by hand:
 // - The quarters average 2.67, 2.50, nothing and 4.50, so the result is 3.22.
-// - The plain average is 40 / 11, or 3.64.
+// - A plain average of the notes would be 3.64.
 // - The last six weeks have 5 of the 11 notes, which average 4.80.
 import /share/marks { Mark, Observation, Quality, Words }
 import /share/scores { day }

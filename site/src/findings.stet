@@ -1,0 +1,113 @@
+// What a review points out, in words.
+import locale
+import ../../share/assessment { Assessment, Coverage, fit, hindsight_days }
+import ../../share/marks { Mark }
+import ../../share/scores { score_text }
+import ./figures { note_count, score_or_dash }
+
+type Tone = success | warning | danger
+
+data Finding { key title: Text, detail: Text, tone: Tone = :warning }
+
+pub view Findings(year: Assessment, rating: Mark?) {
+  <ul class="findings">
+    for finding in about_rating(year, rating) + about_quarters(year) + about_timing(year) {
+      <li>
+        <strong class="status {finding.tone.name}">{finding.title}</strong>
+        <p class="muted">{finding.detail}</p>
+      </li>
+    }
+  </ul>
+}
+
+fn about_rating(year: Assessment, proposed: Mark?) -> List<Finding> {
+  (some(rating), some(score)) = (proposed, year.result) else return []
+  gap = rating * 100 - score
+  side = if gap > 0 { "above" } else { "below" }
+  distance = "A {rating} is {score_text(gap.abs())} {side} the year's {score_text(score)}"
+
+  finding = match fit(rating, score, year.recent_average) {
+    :supported => Finding {
+      title: "The rating agrees with the year's result",
+      detail: "A {rating} is within half a point of {score_text(score)}.",
+      tone: :success,
+    }
+    :off => Finding {
+      title: "The rating is {side} the year's result",
+      detail: "{distance}.",
+      tone: :danger,
+    }
+    :leans_on_recent_weeks => Finding {
+      title: "The rating leans on the last six weeks",
+      detail: "{distance}, and those weeks average {score_or_dash(year.recent_average)}.",
+      tone: :danger,
+    }
+  }
+
+  [finding]
+}
+
+fn about_quarters(year: Assessment) -> List<Finding> {
+  var found = List<Finding>()
+  if subject(year, :missing) is some(they_are) {
+    found.push(Finding {
+      title: "{they_are} missing",
+      detail: "A quarter without notes is left out of the average, so the result says nothing about it.",
+    })
+  }
+
+  if subject(year, :to_come) is some(they_are) {
+    found.push(Finding {
+      title: "{they_are} still to come",
+      detail: "This covers only part of {year.year}.",
+    })
+  }
+
+  for figures in year.quarters_that_are(:crowded) {
+    found.push(Finding {
+      title: "Q{figures.quarter} is crowded",
+      detail: "It has {figures.count} of {note_count(year.count)}, but counts as just one quarter.",
+    })
+  }
+
+  if not found.is_empty() { return found }
+  [
+    Finding {
+      title: "All four quarters are covered",
+      detail: "None is missing or crowded.",
+      tone: :success,
+    },
+  ]
+}
+
+// The start of a sentence about the quarters with this coverage, such as "Q1 and Q3 are".
+fn subject(year: Assessment, coverage: Coverage) -> Text? {
+  names = year.quarters_that_are(coverage).map(figures => "Q{figures.quarter}")
+  if names.is_empty() { return none }
+  "{locale.list(names)} {if names.size == 1 { "is" } else { "are" }}"
+}
+
+fn about_timing(year: Assessment) -> List<Finding> {
+  var found = List<Finding>()
+  if year.is_mostly_recent() {
+    is_all = year.recent_count == year.count
+    found.push(Finding {
+      title: if is_all {
+        "Everything rests on the last six weeks"
+      } else {
+        "Most notes are from the last six weeks"
+      },
+      detail: "The weeks up to {locale.date(year.last_day)} have {year.recent_count} of {note_count(year.count)}.",
+      tone: if is_all { :danger } else { :warning },
+    })
+  }
+
+  if year.hindsight_count > 0 {
+    found.push(Finding {
+      title: "Marked in hindsight: {year.hindsight_count} of {note_count(year.count)}",
+      detail: "A mark that's given over {hindsight_days} days later can be colored by what came after.",
+    })
+  }
+
+  found
+}

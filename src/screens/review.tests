@@ -1,0 +1,94 @@
+import test_tabs { BrowserTab, css }
+import server/scenarios
+import ../helpers { mia_and_eli }
+import ../main { play }
+import ./chart { position }
+import ./sample_year { write_sample_year }
+
+with scenarios, test_tabs
+
+pub fn findings(tab: BrowserTab) -> List<Text> { tab.texts(css(".findings strong")) }
+
+test "the result stands beside the proposed rating, with what it rests on" {
+  play(() => {
+    (mia, eli) = mia_and_eli()
+    write_sample_year(mia, eli)
+    tab = mia.open_notebook(eli)
+    tab.click("Review")
+    tab.click("5 Outstanding")
+    expect tab.texts(css(".lane > b")) == ["3.22", "5", "4.80"]
+    expect tab.texts(css(".lane small")) == ["(2.67 + 2.50 + 4.50) ÷ 3", "Outstanding", "5 notes"]
+    expect [".whole-year i", ".rated i", ".recent i"].flat_map(it => position(tab, it))
+      == [55.5, 100.0, 95.0]
+    expect tab.texts(css(".findings li > *")) == [
+      "The rating leans on the last six weeks",
+      "A 5 is 1.78 above the year's 3.22, and those weeks average 4.80.",
+      "Q3 is missing",
+      "A quarter without notes is left out of the average, so the result says nothing about it.",
+      "Q4 is crowded",
+      "It has 6 of 11 notes, but counts as just one quarter.",
+      "Marked in hindsight: 11 of 11 notes",
+      "A mark that's given over 30 days later can be colored by what came after.",
+    ]
+
+    tab.click("3 Solid")
+    expect findings(tab)[0] == "The rating agrees with the year's result"
+    tab.click("2 Falls short")
+    expect tab.is_visible("A 2 is 1.22 below the year's 3.22.")
+
+    _ = (mia.note(eli, "2026-12-30"), mia.note(eli, "2026-12-31"))
+    tab.reload()
+    expect findings(tab).has("Most notes are from the last six weeks")
+    expect tab.is_visible("The weeks up to Dec 31, 2026 have 7 of 13 notes.")
+  })
+}
+
+test "each quality gives its own quarters equal weight" {
+  play(() => {
+    (mia, eli) = mia_and_eli()
+    write_sample_year(mia, eli)
+    tab = eli.open_notebook(eli)
+    tab.click("Review")
+    expect tab.texts(css("tbody tr > *")).chunks(7).map(row => row.join(" ")) == [
+      "Reliability 4 2.00 3.00 – 5.00 3.33",
+      "Craft 1 3.00 – – – 3.00",
+      "Teamwork 2 3.00 – – 4.00 3.50",
+      "Communication 2 – 2.00 – 5.00 3.50",
+      "Initiative 1 – – – 5.00 5.00",
+      "Judgment 1 – – – 3.00 3.00",
+    ]
+  })
+}
+
+test "an empty year, an even year and a year that has just begun each say what they are" {
+  play(() => {
+    (mia, eli) = mia_and_eli()
+    tab = mia.open_tab("/notebooks/{eli.id}/2026?tab=review")
+    expect tab.is_visible("A review is built from notes, and 2026 has none that count.")
+
+    for date in ["2026-01-05", "2026-04-05", "2026-07-05", "2026-12-05", "2027-02-20"] {
+      _ = mia.note(eli, date)
+    }
+
+    tab.reload()
+    expect findings(tab) == ["All four quarters are covered", "Marked in hindsight: 4 of 4 notes"]
+    tab.visit("/notebooks/{eli.id}/2027?tab=review")
+    expect findings(tab)
+      == ["Q2, Q3, and Q4 are still to come", "Everything rests on the last six weeks"]
+  })
+}
+
+test "a draft survives a look at the notes, and once it's saved it's on the manager's phone" {
+  play(() => {
+    (mia, eli) = mia_and_eli()
+    _ = mia.note(eli, "2026-01-05")
+    address = "/notebooks/{eli.id}/2026?tab=review"
+    tab = mia.open_tab(address)
+    tab.type("Summary", "Not sure yet")
+    tab.click(css("[role=tab]", text: "Notes"))
+    tab.click("Review")
+    tab.click("Save draft")
+    expect mia.client.open_tab(address, browser: "phone").value("Summary") == "Not sure yet"
+    expect not eli.open_tab(address).is_visible("Save draft")
+  })
+}
