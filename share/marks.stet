@@ -1,4 +1,5 @@
 // What a note is about, and how it's marked.
+import calls
 import time { Date }
 
 pub table Quality | label: Str {
@@ -34,3 +35,10 @@ pub type Summary = Text where it.char_count() <= 4_000, "Keep this to 4,000 char
 
 // A manager's verdict on a year, which may be unfinished.
 pub data Proposal { rating: Mark? = none, summary: Summary = "" }
+
+// Returns the rating if the proposal is ready to be signed, and otherwise says what's missing.
+pub fn Proposal.final_rating(self) -> Mark {
+  rating = @rating else fail calls.invalid("Choose a rating before you sign.")
+  if @summary.is_blank() { fail calls.invalid("Write a summary before you sign.") }
+  rating
+}

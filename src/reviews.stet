@@ -50,9 +50,7 @@ export mutation sign(
   }
 
   notes = notes_to_keep(db, notebook, year)
-  rating = proposal.rating else fail calls.invalid("Choose a rating before you sign.")
-  summary = proposal.summary
-  if summary.is_blank() { fail calls.invalid("Write a summary before you sign.") }
+  (rating, summary) = (proposal.final_rating(), proposal.summary)
 
   (id, signed_on) = (tx.new_id(), zone.to_local(tx.now).date)
   review = Review { year, rating, summary, signer_id: user.id, signed_on, signed_at: tx.now, notes }

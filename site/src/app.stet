@@ -9,6 +9,7 @@ import ./notebook_screen
 import ./people_screen
 import ./reset_screens
 import ./sign_in { SignInForm }
+import ./signed_review_screen
 
 // Unsent notes are as private as saved ones, so they don't stay on a device after a sign-out.
 const config = site.Config { erase_unsent_at_sign_out: true }

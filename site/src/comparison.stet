@@ -4,7 +4,8 @@ import ../../share/marks { Mark, all_marks, mark_label }
 import ../../share/scores { Score, score_text }
 import ./figures { note_count, score_or_dash }
 
-pub view Comparison(year: Assessment, rating: Mark?, rating_label: Str) {
+// Without a `rating_label`, there's no line for a rating.
+pub view Comparison(year: Assessment, rating: Mark? = none, rating_label: Text? = none) {
   <div class="comparison">
     <Lane
       class="whole-year"
@@ -13,13 +14,15 @@ pub view Comparison(year: Assessment, rating: Mark?, rating_label: Str) {
       figure={score_or_dash(year.result)}
       at={year.result}
     />
-    <Lane
-      class="rated"
-      label={rating_label}
-      detail={rating.map(mark => mark_label(mark)) else "None yet"}
-      figure={rating.map(mark => "{mark}") else "–"}
-      at={rating.map(mark => Score(mark * 100))}
-    />
+    if rating_label is some(label) {
+      <Lane
+        class="rated"
+        label={label}
+        detail={rating.map(mark => mark_label(mark)) else "None yet"}
+        figure={rating.map(mark => "{mark}") else "–"}
+        at={rating.map(mark => Score(mark * 100))}
+      />
+    }
     <Lane
       class="recent"
       label="The last six weeks"

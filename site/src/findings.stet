@@ -9,7 +9,7 @@ type Tone = success | warning | danger
 
 data Finding { key title: Text, detail: Text, tone: Tone = :warning }
 
-pub view Findings(year: Assessment, rating: Mark?) {
+pub view Findings(year: Assessment, rating: Mark? = none) {
   <ul class="findings">
     for finding in about_rating(year, rating) + about_quarters(year) + about_timing(year) {
       <li>

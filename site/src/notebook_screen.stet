@@ -24,6 +24,7 @@ view NotebookScreen(
   live cover = await Server.notebooks.cover(id)
   live pages = await Server.notebooks.one_year(id, year)
   live assessed = figures.assess(@pages.entries, year, @cover.today)
+  var is_revising = false
 
   fn show_note(note_id: Str) {
     @tab = :notes
@@ -43,7 +44,7 @@ view NotebookScreen(
   </tabs.Tabs>
   <tabs.Panel id="notebook" class="stack">
     if @tab is :review {
-      <ReviewTab cover={@cover} pages={@pages} year={@assessed}/>
+      <ReviewTab cover={@cover} pages={@pages} year={@assessed} is_revising={edit @is_revising}/>
     }
     <YearChart entries={@pages.entries} year={@assessed} on.pick={show_note(value)}/>
     match @tab {

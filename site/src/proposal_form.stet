@@ -1,9 +1,12 @@
-// Where a manager proposes a rating.
+// Where a manager proposes a rating, and signs it.
+import calls
 import drafts
 import editing { Draft }
+import router
+import widgets/dialog
 import widgets/toasts
 import ../../share/assessment { Assessment }
-import ../../share/marks { all_marks }
+import ../../share/marks { Proposal, all_marks, mark_label }
 import ../../src/notebooks { Cover, NotebookYear }
 import ../../src/reviews
 import ./comparison { Comparison }
@@ -13,6 +16,17 @@ import ./mark_views { MarkChoice }
 // The comparison follows the rating as it's chosen, before anything is saved.
 pub view ProposalForm(cover: Cover, pages: NotebookYear, year: Assessment) {
   var draft = Draft.of(pages.draft)
+  var is_signing = false
+  live decision = calls.deciding_on(pages.fingerprint)
+
+  // Returns the review's id, or none if the manager thinks better of it.
+  fn sign(proposal: Proposal) -> Text? {
+    rating = proposal.final_rating()
+    question = "Sign {cover.name}'s {year.year} review as {rating}, {mark_label(rating)}?"
+    detail = "They'll see your rating and your summary, beside these findings. A signed review can't be changed or deleted."
+    if not await dialog.confirm(question, detail, accept: "Sign") { return none }
+    await Server.reviews.sign(cover.id, year.year, @decision.seen, proposal)
+  }
 
   <div class="worksheet">
     <div class="card stack">
@@ -28,8 +42,13 @@ pub view ProposalForm(cover: Cover, pages: NotebookYear, year: Assessment) {
       edits={edit @draft}
       key={year.year}
       on.submit={
-        await Server.reviews.save_draft(cover.id, year.year, form)
-        toasts.show("Draft saved.", kind: :success)
+        if not @is_signing {
+          await Server.reviews.save_draft(cover.id, year.year, form)
+          toasts.show("Draft saved.", kind: :success)
+        } else if await sign(form) is some(id) {
+          form.reset()
+          router.push("/reviews/{cover.id}/{id}")
+        }
       }
     >
       <fieldset class="mark-picker">
@@ -52,7 +71,10 @@ pub view ProposalForm(cover: Cover, pages: NotebookYear, year: Assessment) {
       </div>
       <drafts.Autosave name="review"/>
       <p class="muted">"{cover.name} can't see this until you sign it."</p>
-      <footer><button>"Save draft"</button></footer>
+      <footer>
+        <button on.click={@is_signing = false}>"Save draft"</button>
+        <button class="primary" on.click={@is_signing = true}>"Sign the review"</button>
+      </footer>
     </form>
   </div>
 }

@@ -19,6 +19,16 @@
 .findings .status { font-size: 1em; font-weight: 600; white-space: normal }
 .findings p { margin-inline-start: 1em }
 
+.review-link { padding-block: .8rem; color: inherit; text-decoration: none }
+.review-link:hover { border-color: var(--primary-text) }
+.summary { font: 1.15rem/1.45 var(--font-heading) }
+.acknowledgment { margin-top: auto; padding-top: 1rem; border-top: 1px solid var(--border) }
+
+@media print {
+  .screen-only { display: none }
+  .worksheet { grid-template-columns: minmax(0, 1fr) }
+}
+
 @media screen and (max-width: 58rem) {
   .worksheet { grid-template-columns: minmax(0, 1fr) }
 }

@@ -1,0 +1,83 @@
+// A signed review. Its figures come from the notes that it kept, as of the day that it was signed.
+import icons { Icon }
+import locale
+import ../../src/notebooks { Cover }
+import ../../src/reviews { SignedReview }
+import ./comparison { Comparison }
+import ./figures
+import ./findings { Findings }
+import ./layout { Shell }
+import ./note_list { NoteList }
+import ./quality_table { QualityTable }
+import ./year_chart { YearChart }
+
+view SignedReviewScreen(employee_id: Text, id: Text) at "/reviews/{employee_id}/{id}" in Shell {
+  live cover = await Server.notebooks.cover(employee_id)
+  live review = await Server.reviews.signed(employee_id, id)
+  live assessed = figures.assess(@review.entries, @review.year, @review.signed_on)
+
+  <title>"{@cover.name}'s {@review.year} review"</title>
+  <header>
+    <hgroup>
+      <h1>"{@cover.name}'s {@review.year} review"</h1>
+      <p>"Signed by {@review.signer} on {locale.date(@review.signed_on, :long)}"</p>
+    </hgroup>
+    <a class="button ghost screen-only" href="/notebooks/{employee_id}/{@review.year}?tab=review">
+      "Open the notebook"
+    </a>
+    <button class="screen-only" on.click={Window.print()}>
+      <Icon name={icons.printer}/>"Print"
+    </button>
+  </header>
+  if @review.replaced_by is some(later_id) {
+    <p class="alert warning">
+      <span>
+        "This has been replaced by "
+        <a href="/reviews/{employee_id}/{later_id}">"a later review"</a> "."
+      </span>
+    </p>
+  }
+  <div class="worksheet">
+    <div class="card stack">
+      <Comparison year={@assessed} rating={@review.rating} rating_label="Signed rating"/>
+      <Findings year={@assessed} rating={@review.rating}/>
+    </div>
+    <div class="card stack">
+      <h2>"{@review.signer}'s summary"</h2>
+      <p class="words summary">{@review.summary}</p>
+      <Acknowledgment cover={@cover} id={id} review={@review}/>
+    </div>
+  </div>
+  <YearChart entries={@review.entries} year={@assessed} on.pick={Window.focus("note-{value}")}/>
+  <QualityTable entries={@review.entries}/>
+  <hgroup>
+    <h2>"The notes that it was based on"</h2>
+    <p>"They're kept as they were at signing, whatever has changed in the notebook since."</p>
+  </hgroup>
+  <NoteList cover={@cover} entries={@review.entries} year={@assessed}/>
+}
+
+view Acknowledgment(cover: Cover, id: Text, review: SignedReview) {
+  <div class="stack acknowledgment">
+    if review.acknowledgment is some(acknowledgment) {
+      <strong>"Acknowledged by {cover.name} on {locale.date(acknowledgment.on, :long)}"</strong>
+      if not acknowledgment.comment.is_blank() {
+        <p class="words summary">{acknowledgment.comment}</p>
+      }
+    } else if cover.is_own {
+      <form on.submit={await Server.reviews.acknowledge(id, form)}>
+        <div>
+          <label>
+            "Your comment, if you have one" <textarea name="comment" rows="3"></textarea>
+          </label>
+        </div>
+        <p class="muted">
+          "This says that you've read the review, and not that you agree. You can't change it afterward."
+        </p>
+        <button class="primary">"Acknowledge"</button>
+      </form>
+    } else {
+      <p class="muted">"{cover.name} hasn't acknowledged this yet."</p>
+    }
+  </div>
+}
