@@ -1,5 +1,6 @@
 @import "stet/look";
 @import "./styles/chart.css";
+@import "./styles/home.css";
 @import "./styles/marks.css";
 @import "./styles/notebook.css";
 @import "./styles/review.css";

@@ -84,6 +84,10 @@ pub fn Notebook.notes(self, db: State) -> List<(Text, Note)> {
   db.notes.all().under(@employee_id).keys().map(((_, id)) => (id, @note(db, id)))
 }
 
+pub fn Notebook.counted_notes(self, db: State, year: Int) -> List<(Text, Note)> {
+  @notes(db).filter(((_, note)) => note.year() == year and not note.is_withdrawn)
+}
+
 pub fn Notebook.note(self, db: State, id: Str) -> Note {
   @unseal(db.notes.get(@key(id))) else fail calls.not_found("That note has been deleted.")
 }

@@ -24,7 +24,7 @@ fn entry_for(db: State, id: Str, note: Note, response: Response?) -> Entry {
   Entry {
     id,
     author: account.name_of(db, note.author_id),
-    evidence: Evidence { observation: note.observation, marked_on: note.marked_on },
+    evidence: note.evidence(),
     is_edited: note.is_edited,
     is_withdrawn: note.is_withdrawn,
     response: response.map(it => shown_response(it)),

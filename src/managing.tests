@@ -7,7 +7,7 @@ import ./team
 with scenarios
 
 fn team_names(manager: Colleague) -> List<Text> {
-  manager.send(Server.team.list()).map(report => report.name)
+  manager.send(Server.team.overview(none)).reports.map(report => report.name)
 }
 
 test "a request waits for someone who hasn't joined, however their address is spelled" {

@@ -1,5 +1,6 @@
 // What a notebook holds.
 import time { Date }
+import ../share/assessment { Evidence }
 import ../share/marks { Mark, Observation, Proposal, Summary, Words }
 
 // `marked_on` is the last day on which its date or its mark was set.
@@ -13,6 +14,8 @@ pub data Note {
 } where observation.date <= marked_on
 
 pub fn Note.year(self) -> time.Year { @observation.date.year }
+
+pub fn Note.evidence(self) -> Evidence { Evidence { observation: @observation, marked_on: @marked_on } }
 
 // `answered` is the note as it stood when the employee responded. Without it, a manager could turn
 // "I agree" into a confession by rewriting the note.

@@ -60,7 +60,7 @@ export mutation sign(
 }
 
 fn notes_to_keep(db: State, notebook: Notebook, year: Year) -> List<KeptNote> {
-  counted = notebook.notes(db).filter(((_, note)) => note.year() == year and not note.is_withdrawn)
+  counted = notebook.counted_notes(db, year)
   if counted.is_empty() {
     fail calls.invalid("A review needs at least one note from {year}.")
   }

@@ -1,11 +1,54 @@
-// The people whom a user manages.
-import server/backend { User }
-import ./access
+// One year of every notebook that a user can open.
+import time { Date, Year }
+import server/backend { Now, ServerZone, User }
+import ../share/assessment { Assessment, assess }
+import ../share/marks { Proposal }
+import ./access { Notebook }
 import ./account
+import ./notebooks
 import ./state { State }
 
-pub data Report { key id: Text, name: Text }
+pub table Stage | label: Str {
+  not_started | "Not started"
+  drafted | "Draft"
+  signed | "Signed"
+  acknowledged | "Acknowledged"
+}
 
-export query list(user: User, db: State) -> List<Report> {
-  access.reports(db, user).map(id => Report { id, name: account.name_of(db, id) })
+pub data Glance { key id: Text, name: Text, assessed: Assessment, last_note: Date?, stage: Stage }
+
+pub data Overview { today: Date, year: Year, manager: Text?, own: Glance, reports: List<Glance> }
+
+// Without a `year`, this gives the current one.
+export query overview(user: User, db: State, now: Now, zone: ServerZone, year: Year?) -> Overview {
+  today = zone.to_local(now).date
+  shown = year else today.year
+
+  Overview {
+    today,
+    year: shown,
+    manager: db.managers.get(user.id).map(id => account.name_of(db, id)),
+    own: glance(db, access.open(db, user, user.id), shown, today),
+    reports: access.reports(db, user).map(id => glance(db, access.open(db, user, id), shown, today)),
+  }
+}
+
+fn glance(db: State, notebook: Notebook, year: Year, today: Date) -> Glance {
+  evidence = notebook.counted_notes(db, year).map(((_, note)) => note.evidence())
+
+  Glance {
+    id: notebook.employee_id,
+    name: account.name_of(db, notebook.employee_id),
+    assessed: assess(evidence, year, today),
+    last_note: evidence.map(it => it.observation.date).max(),
+    stage: stage(db, notebook, year),
+  }
+}
+
+fn stage(db: State, notebook: Notebook, year: Year) -> Stage {
+  if notebook.draft(db, year) != Proposal {} { return :drafted }
+  match notebooks.reviews_of_year(db, notebook, year).first() {
+    some(latest) => if latest.is_acknowledged { :acknowledged } else { :signed }
+    none => :not_started
+  }
 }

@@ -22,3 +22,21 @@ pub view CoverageBadge(coverage: Coverage) {
     :covered => {}
   }
 }
+
+pub view QuarterStrip(year: Assessment) {
+  <ol class="strip">
+    for figures in year.quarters {
+      <li class="is-{figures.coverage.name}">
+        <b>"Q{figures.quarter} {score_or_dash(figures.average)}"</b>
+        <small>
+          match figures.coverage {
+            :to_come => "to come"
+            :missing => "missing"
+            :covered => "{note_count(figures.count)}"
+            :crowded => "{figures.count}, crowded"
+          }
+        </small>
+      </li>
+    }
+  </ol>
+}

@@ -1,11 +1,51 @@
-// The first screen.
-import ../../src/team
+// The first screen: the user's team, and their own year.
+import time { Year }
+import ../../src/team { Overview }
+import ./figures { QuarterStrip, note_count, score_or_dash }
 import ./layout { Shell }
+import ./team_table { TeamTable }
 
-view HomeScreen() at "/" in Shell {
-  live reports = await Server.team.list()
+view HomeScreen(year: Year? = none) at "/" in Shell {
+  live overview = await Server.team.overview(year)
 
-  <h1>"Your team"</h1>
-  if @reports.is_empty() { <p class="empty">"You don't manage anyone yet."</p> }
-  for report in @reports { <p>{report.name}</p> }
+  <header>
+    <hgroup>
+      <h1>"{@overview.year} at a glance"</h1>
+      <p>"A few notes in every quarter make for a fair review."</p>
+    </hgroup>
+    <nav class="years" aria-label="Year">
+      for other in [@overview.today.year - 1, @overview.today.year] {
+        <a href="/?year={other}" aria-current={if other == @overview.year { "page" }}>"{other}"</a>
+      }
+    </nav>
+  </header>
+  <OwnYear overview={@overview}/>
+  <section>
+    <header><h2>"Your team"</h2></header>
+    if @overview.reports.is_empty() {
+      <p class="muted">"You don't manage anyone yet."</p>
+    } else {
+      <TeamTable overview={@overview}/>
+    }
+  </section>
+}
+
+view OwnYear(overview: Overview) {
+  live assessed = overview.own.assessed
+
+  <div class="card own-year">
+    <hgroup>
+      <h2>"Your own year"</h2>
+      if overview.manager is some(manager) {
+        <p>"Your manager is {manager}."</p>
+      } else {
+        <p>"You have no manager here. Ask yours to add you by your email address."</p>
+      }
+    </hgroup>
+    if overview.manager is not none or @assessed.count > 0 {
+      <QuarterStrip year={@assessed}/>
+      <p class="own-result"><b>{score_or_dash(@assessed.result)}</b> <small class="muted">{note_count(@assessed.count)}</small></p>
+    }
+    <a class="button" href="/notebooks/{overview.own.id}/{overview.year}">"Open your notebook"</a>
+  </div>
 }

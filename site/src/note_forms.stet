@@ -10,9 +10,9 @@ import ../../src/notes
 import ./layout { Field }
 import ./mark_views { MarkChoice }
 
-pub view NewNoteDialog(employee_id: Text, name: Text, date: Date?, on.close) {
-  var draft =
-    Draft<Observation>.blank().preset((edit new) => if date is some(day) { new.date.set(day) })
+// The date starts as today, unless the manager is looking at another year.
+pub view NewNoteDialog(employee_id: Text, name: Text, year: Int, today: Date, on.close) {
+  var draft = Draft<Observation>.blank().preset((edit new) => if year == today.year { new.date.set(today) })
 
   <dialog.AlertDialog class="note-dialog" aria-label="A note about {name}" on.close={on.close()}>
     <form

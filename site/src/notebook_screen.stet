@@ -81,7 +81,7 @@ view NotebookHeader(cover: Cover, year: Year) {
     <NewNoteDialog
       employee_id={cover.id}
       name={cover.name}
-      date={if year == cover.today.year { cover.today } else { none }}
+      year={year} today={cover.today}
       on.close={@is_writing = false}
     />
   }

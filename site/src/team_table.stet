@@ -1,0 +1,56 @@
+// The people whom the user manages, and how well each one's year is covered.
+import fields
+import icons { Icon }
+import locale
+import time { Date }
+import extra/data_table
+import ../../share/scores { Score }
+import ../../src/team { Glance, Overview }
+import ./figures { QuarterStrip, score_or_dash }
+import ./note_forms { NewNoteDialog }
+
+pub data TeamRow { id: Text, name: Text, result: Score?, last_note: Date?, review: Text }
+
+pub TeamRow is fields.Fields
+
+fn row_for(report: Glance) -> TeamRow {
+  Glance { id, name, assessed, last_note, stage } = report
+  TeamRow { id, name, result: assessed.result, last_note, review: stage.label }
+}
+
+pub view TeamTable(overview: Overview) {
+  var writing_about: TeamRow? = none
+  live columns = [
+    data_table.column("name", "Name", cell_class: "wrap"),
+    data_table.column("quarters", "Quarters", has_data: false),
+    data_table.column("result", "Result"),
+    data_table.column("last_note", "Last note"),
+    data_table.column("review", "Review"),
+    data_table.actions_column("Actions", 130),
+  ]
+  live table = data_table.table(overview.reports.map(it => row_for(it)), row => row.id, @columns, default_sort: "name", is_paged: false)
+
+  <data_table.Table table={@table} label="Your team" class="team" style.max-height="90vh">
+    view cell(row, field) {
+      match field {
+        "name" => <a class="person" href="/notebooks/{row.id}/{overview.year}">{row.name}</a>
+        "quarters" => {
+          for report in overview.reports if report.id == row.id { <QuarterStrip year={report.assessed}/> }
+        }
+        "result" => <strong>{score_or_dash(row.result)}</strong>
+        "last_note" => "{row.last_note.map(day => locale.relative_date(day, overview.today)) else "–"}"
+        "review" => <a href="/notebooks/{row.id}/{overview.year}?tab=review">{row.review}</a>
+        else => {
+          <div class="tools">
+            <button class="ghost small" aria-label="Write a note about {row.name}" on.click={@writing_about = row}>
+              <Icon name={icons.pen_line}/>"Note"
+            </button>
+          </div>
+        }
+      }
+    }
+  </data_table.Table>
+  if @writing_about is some(row) {
+    <NewNoteDialog employee_id={row.id} name={row.name} year={overview.year} today={overview.today} on.close={@writing_about = none}/>
+  }
+}

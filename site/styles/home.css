@@ -1,0 +1,14 @@
+.strip { display: grid; grid-template-columns: repeat(4, minmax(0, 5.4rem)); gap: .25rem; margin: 0; padding: 0; list-style: none }
+.strip li { display: grid; margin: 0; padding: .3rem .45rem; border: 1px solid transparent; border-radius: var(--radius); background: var(--wash); color: var(--foreground); font-size: .85rem; line-height: 1.3; text-align: start; white-space: nowrap }
+.strip small { color: var(--muted-foreground); font-size: .75rem }
+.strip .is-missing { border-color: #c9524855; background: var(--hatching) }
+.strip .is-crowded { background: var(--recent-wash) }
+.strip .is-to_come { border: 1px dashed var(--border); background: none; color: var(--muted-foreground) }
+
+.own-year { display: flex; flex-wrap: wrap; align-items: center; gap: 1rem 1.75rem }
+.own-year hgroup { flex: 1 1 12rem }
+.own-result { display: grid; text-align: center }
+.own-result b { color: var(--primary-text); font: 700 1.75rem/1 var(--font-heading) }
+
+.person { font: 700 1.1rem var(--font-heading); text-decoration: none; overflow-wrap: anywhere }
+.person:hover { text-decoration: underline }
