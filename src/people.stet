@@ -26,11 +26,14 @@ pub fn add_first_admin() {
   )
 }
 
+pub data Manager { id: Text, name: Text, may_remove: Bool }
+
 pub data Person {
   key id: Text,
   name: Text,
   email: Text,
   role: Role,
+  manager: Manager?,
   is_invited: Bool,
   is_disabled: Bool,
   may_change: Bool,
@@ -42,11 +45,17 @@ export query list(staff: Staff) -> List<Person> {
     name: account.name_of(database.state(), member.id),
     email: member.name,
     role: roles.with_rank(member.role),
+    manager: manager_of(database.state(), staff, member.id),
     is_invited: member.invited,
     is_disabled: member.disabled,
     may_change: member.role < staff.role
       or (member.role == staff.role and staff.role >= Role.admin.rank() and member.id != staff.id),
   })
+}
+
+fn manager_of(db: State, staff: Staff, employee_id: Str) -> Manager? {
+  id = try db.managers.get(employee_id)
+  Manager { id, name: account.name_of(db, id), may_remove: employee_id != staff.id }
 }
 
 // Adds a member, and mails them a link. Until they've used it, inviting them again sends a new one.

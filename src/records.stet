@@ -15,7 +15,9 @@ pub data Note {
 
 pub fn Note.year(self) -> time.Year { @observation.date.year }
 
-pub fn Note.evidence(self) -> Evidence { Evidence { observation: @observation, marked_on: @marked_on } }
+pub fn Note.evidence(self) -> Evidence {
+  Evidence { observation: @observation, marked_on: @marked_on }
+}
 
 // `answered` is the note as it stood when the employee responded. Without it, a manager could turn
 // "I agree" into a confession by rewriting the note.

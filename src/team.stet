@@ -9,10 +9,10 @@ import ./notebooks
 import ./state { State }
 
 pub table Stage | label: Str {
-  not_started | "Not started"
-  drafted | "Draft"
-  signed | "Signed"
-  acknowledged | "Acknowledged"
+  not_started   | "Not started"
+  drafted       | "Draft"
+  signed        | "Signed"
+  acknowledged  | "Acknowledged"
 }
 
 pub data Glance { key id: Text, name: Text, assessed: Assessment, last_note: Date?, stage: Stage }
@@ -29,7 +29,8 @@ export query overview(user: User, db: State, now: Now, zone: ServerZone, year: Y
     year: shown,
     manager: db.managers.get(user.id).map(id => account.name_of(db, id)),
     own: glance(db, access.open(db, user, user.id), shown, today),
-    reports: access.reports(db, user).map(id => glance(db, access.open(db, user, id), shown, today)),
+    reports: access.reports(db, user)
+      .map(id => glance(db, access.open(db, user, id), shown, today)),
   }
 }
 

@@ -1,12 +1,15 @@
 // The first screen: the user's team, and their own year.
 import time { Year }
+import ../../src/managing
 import ../../src/team { Overview }
 import ./figures { QuarterStrip, note_count, score_or_dash }
 import ./layout { Shell }
+import ./requests { AskButton, ReceivedRequest, SentRequests }
 import ./team_table { TeamTable }
 
 view HomeScreen(year: Year? = none) at "/" in Shell {
   live overview = await Server.team.overview(year)
+  live waiting = await Server.managing.requests()
 
   <header>
     <hgroup>
@@ -15,18 +18,24 @@ view HomeScreen(year: Year? = none) at "/" in Shell {
     </hgroup>
     <nav class="years" aria-label="Year">
       for other in [@overview.today.year - 1, @overview.today.year] {
-        <a href="/?year={other}" aria-current={if other == @overview.year { "page" }}>"{other}"</a>
+        <a href="/?year={other}" aria-current={if other == @overview.year { "page" }}>
+          "{other}"
+        </a>
       }
     </nav>
   </header>
+  for asker in @waiting.received {
+    <ReceivedRequest asker={asker} manager={@overview.manager}/>
+  }
   <OwnYear overview={@overview}/>
   <section>
-    <header><h2>"Your team"</h2></header>
+    <header><h2>"Your team"</h2><AskButton/></header>
     if @overview.reports.is_empty() {
       <p class="muted">"You don't manage anyone yet."</p>
     } else {
       <TeamTable overview={@overview}/>
     }
+    <SentRequests addresses={@waiting.sent}/>
   </section>
 }
 
@@ -44,7 +53,11 @@ view OwnYear(overview: Overview) {
     </hgroup>
     if overview.manager is not none or @assessed.count > 0 {
       <QuarterStrip year={@assessed}/>
-      <p class="own-result"><b>{score_or_dash(@assessed.result)}</b> <small class="muted">{note_count(@assessed.count)}</small></p>
+      <p class="own-result">
+        <b>{score_or_dash(@assessed.result)}</b> <small class="muted">
+          {note_count(@assessed.count)}
+        </small>
+      </p>
     }
     <a class="button" href="/notebooks/{overview.own.id}/{overview.year}">"Open your notebook"</a>
   </div>

@@ -12,7 +12,8 @@ import ./mark_views { MarkChoice }
 
 // The date starts as today, unless the manager is looking at another year.
 pub view NewNoteDialog(employee_id: Text, name: Text, year: Int, today: Date, on.close) {
-  var draft = Draft<Observation>.blank().preset((edit new) => if year == today.year { new.date.set(today) })
+  var draft =
+    Draft<Observation>.blank().preset((edit new) => if year == today.year { new.date.set(today) })
 
   <dialog.AlertDialog class="note-dialog" aria-label="A note about {name}" on.close={on.close()}>
     <form

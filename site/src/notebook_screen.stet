@@ -81,7 +81,8 @@ view NotebookHeader(cover: Cover, year: Year) {
     <NewNoteDialog
       employee_id={cover.id}
       name={cover.name}
-      year={year} today={cover.today}
+      year={year}
+      today={cover.today}
       on.close={@is_writing = false}
     />
   }

@@ -4,7 +4,10 @@ import icons { Icon }
 import locale
 import time { Date }
 import extra/data_table
+import widgets/dialog
+import widgets/menus
 import ../../share/scores { Score }
+import ../../src/managing
 import ../../src/team { Glance, Overview }
 import ./figures { QuarterStrip, score_or_dash }
 import ./note_forms { NewNoteDialog }
@@ -28,29 +31,63 @@ pub view TeamTable(overview: Overview) {
     data_table.column("review", "Review"),
     data_table.actions_column("Actions", 130),
   ]
-  live table = data_table.table(overview.reports.map(it => row_for(it)), row => row.id, @columns, default_sort: "name", is_paged: false)
+  live table = data_table.table(
+    overview.reports.map(it => row_for(it)),
+    row => row.id,
+    @columns,
+    default_sort: "name",
+    is_paged: false,
+  )
 
   <data_table.Table table={@table} label="Your team" class="team" style.max-height="90vh">
     view cell(row, field) {
       match field {
         "name" => <a class="person" href="/notebooks/{row.id}/{overview.year}">{row.name}</a>
         "quarters" => {
-          for report in overview.reports if report.id == row.id { <QuarterStrip year={report.assessed}/> }
+          for report in overview.reports if report.id == row.id {
+            <QuarterStrip year={report.assessed}/>
+          }
         }
         "result" => <strong>{score_or_dash(row.result)}</strong>
         "last_note" => "{row.last_note.map(day => locale.relative_date(day, overview.today)) else "–"}"
         "review" => <a href="/notebooks/{row.id}/{overview.year}?tab=review">{row.review}</a>
         else => {
           <div class="tools">
-            <button class="ghost small" aria-label="Write a note about {row.name}" on.click={@writing_about = row}>
+            <button
+              class="ghost small"
+              aria-label="Write a note about {row.name}"
+              on.click={@writing_about = row}
+            >
               <Icon name={icons.pen_line}/>"Note"
             </button>
+            <ReportMenu row={row} manager_id={overview.own.id}/>
           </div>
         }
       }
     }
   </data_table.Table>
   if @writing_about is some(row) {
-    <NewNoteDialog employee_id={row.id} name={row.name} year={overview.year} today={overview.today} on.close={@writing_about = none}/>
+    <NewNoteDialog
+      employee_id={row.id}
+      name={row.name}
+      year={overview.year}
+      today={overview.today}
+      on.close={@writing_about = none}
+    />
   }
+}
+
+view ReportMenu(row: TeamRow, manager_id: Text) {
+  fn step_down() {
+    question = "Step down as {row.name}'s manager?"
+    detail = "You won't be able to read their notebook. Your notes stay in it, for them and their next manager."
+    if await dialog.confirm(question, detail, accept: "Step down", is_destructive: true) {
+      await Server.managing.end(row.id, manager_id)
+    }
+  }
+
+  <menus.Menu class="ghost icon small" aria-label="More for {row.name}">
+    view label() { <Icon name={icons.ellipsis}/> }
+    <menus.MenuItem on.click={await step_down()}>"Step down as their manager"</menus.MenuItem>
+  </menus.Menu>
 }

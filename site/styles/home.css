@@ -12,3 +12,6 @@
 
 .person { font: 700 1.1rem var(--font-heading); text-decoration: none; overflow-wrap: anywhere }
 .person:hover { text-decoration: underline }
+
+.request { border-color: var(--primary-text); background: var(--wash) }
+.request hgroup { flex: 1 1 20rem; overflow-wrap: anywhere }

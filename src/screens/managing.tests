@@ -1,0 +1,58 @@
+import test_tabs { css, open_tab }
+import server/scenarios { becomes_true }
+import ../account { join_by_form, signed_in }
+import ../helpers { colleague, mia_and_eli }
+import ../main { play }
+import ../managing
+
+with scenarios, test_tabs
+
+test "a manager asks someone, who joins and accepts" {
+  play(() => {
+    mias_tab = colleague("Mia").open_tab("/")
+    for address in ["Eli@Example.com", "typo@example.com"] {
+      mias_tab.click("Add someone")
+      mias_tab.type("Their email", address)
+      mias_tab.click("Send request")
+    }
+
+    mias_tab.click("Cancel the request to typo@example.com")
+    tab = open_tab("/")
+    join_by_form(tab, "Eli")
+    tab.click("Accept mia@example.com")
+    expect tab.is_visible("Your manager is Mia.")
+    expect becomes_true(15s, () => mias_tab.texts(css(".team .person")) == ["Eli"])
+    expect not mias_tab.has_text(css("main"), "@example.com")
+  })
+}
+
+test "a new manager can be accepted once the old one has stepped down" {
+  play(() => {
+    (mia, eli) = mia_and_eli()
+    for name in ["Sam", "Bo"] { colleague(name).send(Server.managing.ask(eli.address)) }
+    tab = eli.open_tab("/")
+    tab.click("Decline bo@example.com")
+    expect tab.texts(css(".request :is(p, button)"))
+      == ["You can accept once Mia has stepped down.", "Decline"]
+
+    mias_tab = mia.open_tab("/")
+    mias_tab.click("More for Eli")
+    mias_tab.click("Step down as their manager")
+    mias_tab.click("Step down")
+    expect mias_tab.is_visible("You don't manage anyone yet.")
+    expect becomes_true(15s, () => tab.is_visible("Accept sam@example.com"))
+    tab.click("Accept sam@example.com")
+    expect tab.is_visible("Your manager is Sam.")
+  })
+}
+
+test "staff remove a manager who has left" {
+  play(() => {
+    ((_, eli), office) = (mia_and_eli(), signed_in("admin").open_tab("/people"))
+    office.click("Change Eli@example.com")
+    office.click("Remove their manager")
+    expect office.is_visible("Remove Mia as Eli's manager?")
+    office.click("Remove")
+    expect eli.open_tab("/").has_text(css(".own-year"), "You have no manager here.")
+  })
+}
