@@ -61,7 +61,7 @@ pub fn read_year(db: State, notebook: Notebook, year: Year) -> NotebookYear {
 }
 
 // The latest comes first.
-pub fn reviews_of_year(db: State, notebook: Notebook, year: Year) -> List<ListedReview> {
+pub fn reviews_of_year(db: State, notebook: Notebook, year: Int) -> List<ListedReview> {
   signed = notebook.reviews(db).filter(((_, review)) => review.year == year)
   signed.reversed().map(((id, review)) => ListedReview {
     id,

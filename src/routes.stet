@@ -4,6 +4,7 @@ import server/http
 import ./account
 import ./account_mail
 import ./managing
+import ./news
 import ./notebooks
 import ./notes
 import ./people
@@ -24,6 +25,7 @@ pub fn config() -> http.Config {
 pub fn add(edit router: backend.Router) {
   account.add_routes(edit router)
   managing.add_routes(edit router)
+  news.add_routes(edit router)
   notebooks.add_routes(edit router)
   notes.add_routes(edit router)
   people.add_routes(edit router)

@@ -1,15 +1,19 @@
 // The first screen: the user's team, and their own year.
 import time { Year }
 import ../../src/managing
+import ../../src/news
 import ../../src/team { Overview }
 import ./figures { QuarterStrip, note_count, score_or_dash }
 import ./layout { Shell }
+import ./news_views { Errands, News }
 import ./requests { AskButton, ReceivedRequest, SentRequests }
 import ./team_table { TeamTable }
 
 view HomeScreen(year: Year? = none) at "/" in Shell {
   live overview = await Server.team.overview(year)
   live waiting = await Server.managing.requests()
+  live errands = await Server.news.errands()
+  live latest = await Server.news.latest()
 
   <header>
     <hgroup>
@@ -27,6 +31,7 @@ view HomeScreen(year: Year? = none) at "/" in Shell {
   for asker in @waiting.received {
     <ReceivedRequest asker={asker} manager={@overview.manager}/>
   }
+  <Errands user_id={@overview.own.id} errands={@errands}/>
   <OwnYear overview={@overview}/>
   <section>
     <header><h2>"Your team"</h2><AskButton/></header>
@@ -37,6 +42,7 @@ view HomeScreen(year: Year? = none) at "/" in Shell {
     }
     <SentRequests addresses={@waiting.sent}/>
   </section>
+  <News items={@latest}/>
 }
 
 view OwnYear(overview: Overview) {

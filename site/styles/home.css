@@ -15,3 +15,12 @@
 
 .request { border-color: var(--primary-text); background: var(--wash) }
 .request hgroup { flex: 1 1 20rem; overflow-wrap: anywhere }
+
+.errands { display: flex; flex-wrap: wrap; gap: .5rem; padding: 0; list-style: none }
+.errands li { margin: 0 }
+.errands a { display: flex; align-items: center; gap: .5rem; padding: .5rem .9rem; border: 1px solid var(--primary-text); border-radius: 2rem; background: var(--wash); font-weight: 600; text-decoration: none; overflow-wrap: anywhere }
+.errands a:hover { background: var(--card) }
+
+.news div { flex: 1 1 0; min-width: 0 }
+.news a { font-weight: 600; text-decoration: none }
+.news small { overflow: hidden; text-overflow: ellipsis; white-space: nowrap }
