@@ -19,6 +19,17 @@
 .account-link { display: flex; align-items: center; gap: .5rem; color: inherit; text-decoration: none }
 .short-form { max-width: 28rem }
 
+main:has(> .welcome) { max-width: 68rem }
+.welcome { display: grid; gap: 1.5rem 4rem; align-content: center; align-items: center; min-height: 80dvh }
+.welcome h1 { font-size: clamp(2rem, 5vw, 3rem); line-height: 1.1 }
+.welcome hgroup p { margin-top: .6rem; font-size: 1.1rem }
+.welcome .strip { grid-template-columns: repeat(4, minmax(0, 1fr)) }
+
+@media (min-width: 58rem) {
+  .welcome { grid-template-columns: minmax(0, 1fr) 22rem }
+  .welcome .sign-in { grid-row: span 2 }
+}
+
 .sign-in { width: 100%; max-width: 24rem; margin-inline: auto }
 .signed-out { visibility: hidden }
 .sign-in-again { width: 26rem; border: 0; background: none; box-shadow: none }

@@ -8,8 +8,8 @@ import ./home_screen
 import ./notebook_screen
 import ./people_screen
 import ./reset_screens
-import ./sign_in { SignInForm }
 import ./signed_review_screen
+import ./welcome { Welcome }
 
 // Unsent notes are as private as saved ones, so they don't stay on a device after a sign-out.
 const config = site.Config { erase_unsent_at_sign_out: true }
@@ -19,7 +19,7 @@ const config = site.Config { erase_unsent_at_sign_out: true }
 view ErrorPage(error: CallError) at else in Porch {
   // If a session has just ended, the layout is already offering a sign-in.
   if error.kind is :signed_out and not Server.session_ended {
-    <SignInForm/>
+    <Welcome/>
   } else {
     <h1>{error.message}</h1>
     <a href="/">"Go to the home screen"</a>
