@@ -10,7 +10,7 @@
 
 :root {
   --font-heading: "Iowan Old Style", Charter, "Palatino Linotype", Georgia, "Liberation Serif", serif;
-  --wash: color-mix(in srgb, var(--primary-text) 7%, transparent);
+  --wash: color-mix(in srgb, var(--primary-text) 8%, var(--card));
   --recent: light-dark(#8a5a00, #e8b64f);
   --recent-wash: light-dark(#f5c54233, #f5c5421f);
   --hatching: repeating-linear-gradient(135deg, transparent 0 6px, #c9524833 6px 7px);
@@ -19,8 +19,7 @@
 .account-link { display: flex; align-items: center; gap: .5rem; color: inherit; text-decoration: none }
 .short-form { max-width: 28rem }
 
-main:has(> .welcome) { max-width: 68rem }
-.welcome { display: grid; gap: 1.5rem 4rem; align-content: center; align-items: center; min-height: 80dvh }
+.welcome { display: grid; gap: 1.5rem 4rem; align-content: center; align-items: center; max-width: 68rem; min-height: 100dvh; margin-inline: auto; padding: 2rem 1rem }
 .welcome h1 { font-size: clamp(2rem, 5vw, 3rem); line-height: 1.1 }
 .welcome hgroup p { margin-top: .6rem; font-size: 1.1rem }
 .welcome .strip { grid-template-columns: repeat(4, minmax(0, 1fr)) }

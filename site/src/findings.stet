@@ -1,4 +1,5 @@
 // What a review points out, in words.
+import icons { Icon }
 import locale
 import ../../share/assessment { Assessment, Coverage, fit, hindsight_days }
 import ../../share/marks { Mark }
@@ -12,8 +13,11 @@ data Finding { key title: Text, detail: Text, tone: Tone = :warning }
 pub view Findings(year: Assessment, rating: Mark? = none) {
   <ul class="findings">
     for finding in about_rating(year, rating) + about_quarters(year) + about_timing(year) {
-      <li>
-        <strong class="status {finding.tone.name}">{finding.title}</strong>
+      <li class="is-{finding.tone.name}">
+        <Icon
+          name={if finding.tone is :success { icons.circle_check } else { icons.triangle_alert }}
+        />
+        <strong>{finding.title}</strong>
         <p class="muted">{finding.detail}</p>
       </li>
     }

@@ -2,7 +2,9 @@
 import avatar { Avatar }
 import drafts
 import icons { Icon }
+import locale
 import router
+import time
 import widgets/dialog
 import widgets/toasts
 import widgets/tooltips
@@ -30,6 +32,9 @@ pub view Porch(children: view()) in Layout { <main class="flow narrow">children(
 pub view Shell(children: view()) in Layout {
   live name = await Server.account.my_name()
   live is_staff = await Server.account.is_staff()
+  live my_id = await Server.account.my_id()
+  var opened_at = Clock.now()
+  live this_year = (locale.local_date(@opened_at) else time.date(@opened_at)).year
 
   task live { await Server.follow_changes() }
 
@@ -39,6 +44,12 @@ pub view Shell(children: view()) in Layout {
       <nav>
         <a href="/" aria-current={if router.segments().is_empty() { "page" }}>
           <Icon name={icons.house}/>"Home"
+        </a>
+        <a
+          href="/notebooks/{@my_id}/{@this_year}"
+          aria-current={if router.segments().has(@my_id) { "page" }}
+        >
+          <Icon name={icons.book_open}/>"My notebook"
         </a>
         if @is_staff {
           <a href="/people" aria-current={if router.segments().has("people") { "page" }}>

@@ -45,10 +45,13 @@ pub view ProposalForm(cover: Cover, pages: NotebookYear, year: Assessment) {
         if not @is_signing {
           await Server.reviews.save_draft(cover.id, year.year, form)
           toasts.show("Draft saved.", kind: :success)
-        } else if await sign(form) is some(id) {
-          form.reset()
-          router.push("/reviews/{cover.id}/{id}")
+          return
         }
+
+        // allow(unchecked-edit): the fingerprint covers the saved draft that signing removes.
+        id = (await sign(form)) else return
+        form.reset()
+        router.push("/reviews/{cover.id}/{id}")
       }
     >
       <fieldset class="mark-picker">

@@ -36,7 +36,7 @@ pub view SentRequests(addresses: List<Text>) {
     for address in addresses {
       <li>
         <div>
-          {address}<small>"They'll see your request when they sign in with this address."</small>
+          {address}<small>"Waiting for them to sign in and accept"</small>
         </div>
         <button
           class="ghost small"

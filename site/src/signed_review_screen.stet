@@ -49,12 +49,17 @@ view SignedReviewScreen(employee_id: Text, id: Text) at "/reviews/{employee_id}/
     </div>
   </div>
   <YearChart entries={@review.entries} year={@assessed} on.pick={Window.focus("note-{value}")}/>
-  <QualityTable entries={@review.entries}/>
-  <hgroup>
-    <h2>"The notes that it was based on"</h2>
-    <p>"They're kept as they were at signing, whatever has changed in the notebook since."</p>
-  </hgroup>
-  <NoteList cover={@cover} entries={@review.entries} year={@assessed}/>
+  <section>
+    <h2>"By quality"</h2>
+    <QualityTable entries={@review.entries}/>
+  </section>
+  <section>
+    <hgroup>
+      <h2>"The notes that it was based on"</h2>
+      <p>"They're kept as they were at signing, whatever has changed in the notebook since."</p>
+    </hgroup>
+    <NoteList cover={@cover} entries={@review.entries} year={@assessed}/>
+  </section>
 }
 
 view Acknowledgment(cover: Cover, id: Text, review: SignedReview) {

@@ -36,10 +36,9 @@ pub view TeamTable(overview: Overview) {
     row => row.id,
     @columns,
     default_sort: "name",
-    is_paged: false,
   )
 
-  <data_table.Table table={@table} label="Your team" class="team" style.max-height="90vh">
+  <data_table.Table table={@table} label="Your team" class="team">
     view cell(row, field) {
       match field {
         "name" => <a class="person" href="/notebooks/{row.id}/{overview.year}">{row.name}</a>
@@ -66,6 +65,7 @@ pub view TeamTable(overview: Overview) {
       }
     }
   </data_table.Table>
+  if @table.page_count > 1 { <data_table.Footer table={@table}/> }
   if @writing_about is some(row) {
     <NewNoteDialog
       employee_id={row.id}

@@ -39,6 +39,7 @@ pub view YearChart(entries: List<Entry>, year: Assessment, on.pick: Text) {
     <div class="months" aria-hidden="true">
       for month in 1..=12 { <span>{locale.month_name(month, short: true)}</span> }
     </div>
+    <figcaption>"Each dot is a note, and each line is a quarter's average."</figcaption>
   </figure>
 }
 

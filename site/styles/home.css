@@ -7,16 +7,17 @@
 
 .own-year { display: flex; flex-wrap: wrap; align-items: center; gap: 1rem 1.75rem }
 .own-year hgroup { flex: 1 1 12rem }
-.own-result { display: grid; text-align: center }
+:is(.own-year, .request) hgroup p { margin-bottom: 0 }
+.own-result { display: grid; margin: 0; text-align: center }
 .own-result b { color: var(--primary-text); font: 700 1.75rem/1 var(--font-heading) }
 
 .person { font: 700 1.1rem var(--font-heading); text-decoration: none; overflow-wrap: anywhere }
 .person:hover { text-decoration: underline }
 
-.request { border-color: var(--primary-text); background: var(--wash) }
+.request { border-color: var(--primary-text); box-shadow: inset 4px 0 var(--primary-text) }
 .request hgroup { flex: 1 1 20rem; overflow-wrap: anywhere }
 
-.errands { display: flex; flex-wrap: wrap; gap: .5rem; padding: 0; list-style: none }
+.errands { display: flex; flex-wrap: wrap; gap: .5rem; margin-block: 1.25rem; padding: 0; list-style: none }
 .errands li { margin: 0 }
 .errands a { display: flex; align-items: center; gap: .5rem; padding: .5rem .9rem; border: 1px solid var(--primary-text); border-radius: 2rem; background: var(--wash); font-weight: 600; text-decoration: none; overflow-wrap: anywhere }
 .errands a:hover { background: var(--card) }
@@ -24,3 +25,7 @@
 .news div { flex: 1 1 0; min-width: 0 }
 .news a { font-weight: 600; text-decoration: none }
 .news small { overflow: hidden; text-overflow: ellipsis; white-space: nowrap }
+
+@media (max-width: 40rem) {
+  .team .strip { grid-template-columns: 1fr 1fr; width: 100% }
+}

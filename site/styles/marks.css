@@ -21,13 +21,13 @@
 
 .mark-chip { display: inline-flex; align-items: center; gap: .5em; font-weight: 600; white-space: nowrap }
 
-.mark-picker { display: grid; grid-template-columns: repeat(5, 1fr); gap: .35rem; min-width: 0; padding: 0; border: 0 }
+.mark-picker { display: grid; grid-template-columns: repeat(5, minmax(max-content, 1fr)); gap: .35rem; min-width: 0; padding: 0; border: 0 }
 .mark-picker label {
   position: relative;
   display: flex;
   justify-content: center;
   width: auto;
-  padding: .6rem .15rem .5rem;
+  padding: .6rem .3rem .5rem;
   border: 1px solid var(--border);
   border-radius: var(--radius);
   cursor: pointer;

@@ -1,6 +1,6 @@
-.worksheet { display: grid; grid-template-columns: minmax(0, 6fr) minmax(0, 5fr); gap: 1.25rem; align-items: start }
+.worksheet { display: grid; grid-template-columns: minmax(0, 6fr) minmax(0, 5fr); gap: 1.25rem }
 .worksheet.card { column-gap: 3rem }
-.worksheet textarea { min-height: 11rem }
+.worksheet > form textarea { min-height: 11rem }
 
 .comparison { display: grid; grid-template-columns: auto auto minmax(7rem, 1fr); gap: .7rem 1rem; padding-inline-end: .5rem; print-color-adjust: exact }
 .lane { display: grid; grid-column: 1 / -1; grid-template-columns: subgrid; align-items: center }
@@ -14,10 +14,13 @@
 .track i { position: absolute; top: 50%; width: 1.15rem; height: 1.15rem; translate: -50% -50%; border: 2px solid var(--card); border-radius: 50%; background: var(--lane); transition: left .2s }
 .ticks { display: flex; grid-column: -2; justify-content: space-between; margin: -1.1rem -.2rem 0; color: var(--muted-foreground); font-size: .75rem }
 
-.findings { display: grid; gap: .75rem; margin: 0; padding: 0; list-style: none }
-.stack > .findings { padding-top: 1rem; border-top: 1px solid var(--border) }
-.findings .status { font-size: 1em; font-weight: 600; white-space: normal }
-.findings p { margin-inline-start: 1em }
+.findings { display: grid; gap: .15rem; align-content: start; margin: 0; padding: 0; list-style: none }
+.stack > .findings { padding-top: .75rem; border-top: 1px solid var(--border) }
+.findings li { display: grid; grid-template-columns: auto 1fr; column-gap: .6rem; align-items: center; margin: 0; padding: .45rem .7rem; border-radius: var(--radius) }
+.findings p { grid-column: 2; font-size: .92em }
+.findings .is-success svg { color: light-dark(#23703f, #6fcf8f) }
+.findings .is-warning svg { color: var(--recent) }
+.findings .is-danger { background: #c952481a; color: light-dark(#a52f27, #ff9c92) }
 
 .review-link { padding-block: .8rem; color: inherit; text-decoration: none }
 .review-link:hover { border-color: var(--primary-text) }

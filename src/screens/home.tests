@@ -40,6 +40,8 @@ test "a manager sees each person's quarters and result, and each sees their own"
     elis_tab = eli.open_tab("/?year=2026")
     expect elis_tab.texts(css(".own-year .strip li > *")).join(" ") == quarters
     expect elis_tab.texts(css(".own-result > *")) == ["3.22", "11 notes"]
+    elis_tab.click("My notebook")
+    expect elis_tab.address() == "/notebooks/{eli.id}/2027"
   })
 }
 
