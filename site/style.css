@@ -11,9 +11,16 @@
 :root {
   --font-heading: "Iowan Old Style", Charter, "Palatino Linotype", Georgia, "Liberation Serif", serif;
   --wash: color-mix(in srgb, var(--primary-text) 8%, var(--card));
-  --recent: light-dark(#8a5a00, #e8b64f);
-  --recent-wash: light-dark(#f5c54233, #f5c5421f);
+  --recent: #8a5a00;
+  --recent-wash: #f5c54233;
+  --good: #23703f;
+  --bad: #a52f27;
   --hatching: repeating-linear-gradient(135deg, transparent 0 6px, #c9524833 6px 7px);
+}
+
+@media screen and (prefers-color-scheme: dark) {
+  :root { --recent: #e8b64f; --recent-wash: #f5c5421f; --good: #6fcf8f; --bad: #ff9c92 }
+  .dot { filter: brightness(1.35) }
 }
 
 .account-link { display: flex; align-items: center; gap: .5rem; color: inherit; text-decoration: none }

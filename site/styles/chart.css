@@ -23,7 +23,7 @@
 .recent-band { position: absolute; inset-block: 0; display: flex; align-items: end; justify-content: safe center; background: var(--recent-wash) }
 .recent-band span { padding: .1rem; color: var(--recent); font-size: .7rem; font-weight: 600; line-height: 1.1; text-align: center }
 
-.plot .dot { position: absolute; width: 1rem; min-width: 0; height: 1rem; min-height: 0; padding: 0; translate: -50% 50%; border: 2px solid var(--card); border-radius: 50%; background: light-dark(var(--mark), color-mix(in oklab, var(--mark), white 25%)) }
+.plot .dot { position: absolute; width: 1rem; min-width: 0; height: 1rem; min-height: 0; padding: 0; translate: -50% 50%; border: 2px solid var(--card); border-radius: 50%; background: var(--mark) }
 .plot .dot:is(:hover, :focus-visible) { z-index: 1; scale: 1.35 }
 
 .months { display: grid; grid-template-columns: repeat(12, minmax(0, 1fr)); padding-top: .3rem; color: var(--muted-foreground); font-size: .75rem; text-align: center; white-space: nowrap }

@@ -18,9 +18,9 @@
 .stack > .findings { padding-top: .75rem; border-top: 1px solid var(--border) }
 .findings li { display: grid; grid-template-columns: auto 1fr; column-gap: .6rem; align-items: center; margin: 0; padding: .45rem .7rem; border-radius: var(--radius) }
 .findings p { grid-column: 2; font-size: .92em }
-.findings .is-success svg { color: light-dark(#23703f, #6fcf8f) }
+.findings .is-success svg { color: var(--good) }
 .findings .is-warning svg { color: var(--recent) }
-.findings .is-danger { background: #c952481a; color: light-dark(#a52f27, #ff9c92) }
+.findings .is-danger { background: #c952481a; color: var(--bad) }
 
 .review-link { padding-block: .8rem; color: inherit; text-decoration: none }
 .review-link:hover { border-color: var(--primary-text) }
