@@ -36,6 +36,8 @@ pub type Summary = Text where it.char_count() <= 4_000, "Keep this to 4,000 char
 // A manager's verdict on a year, which may be unfinished.
 pub data Proposal { rating: Mark? = none, summary: Summary = "" }
 
+pub fn Proposal.is_blank(self) -> Bool { @rating is none and @summary.is_blank() }
+
 // Returns the rating if the proposal is ready to be signed, and otherwise says what's missing.
 pub fn Proposal.final_rating(self) -> Mark {
   rating = @rating else fail calls.invalid("Choose a rating before you sign.")

@@ -2,7 +2,6 @@
 import time { Date, Year }
 import server/backend { Now, ServerZone, User }
 import ../share/assessment { Assessment, assess }
-import ../share/marks { Proposal }
 import ./access { Notebook }
 import ./account
 import ./notebooks
@@ -47,7 +46,7 @@ fn glance(db: State, notebook: Notebook, year: Year, today: Date) -> Glance {
 }
 
 fn stage(db: State, notebook: Notebook, year: Year) -> Stage {
-  if notebook.draft(db, year) != Proposal {} { return :drafted }
+  if not notebook.draft(db, year).is_blank() { return :drafted }
   match notebooks.reviews_of_year(db, notebook, year).first() {
     some(latest) => if latest.is_acknowledged { :acknowledged } else { :signed }
     none => :not_started

@@ -2,7 +2,6 @@
 import icons { Icon }
 import locale
 import ../../share/assessment { Assessment }
-import ../../share/marks { Proposal }
 import ../../src/notebooks { Cover, ListedReview, NotebookYear }
 import ./comparison { Comparison }
 import ./findings { Findings }
@@ -10,7 +9,7 @@ import ./mark_views { MarkChip }
 import ./proposal_form { ProposalForm }
 
 pub view ReviewTab(cover: Cover, pages: NotebookYear, year: Assessment, edit is_revising: Bool) {
-  live wants_form = pages.reviews.is_empty() or pages.draft != Proposal {} or @is_revising
+  live wants_form = pages.reviews.is_empty() or not pages.draft.is_blank() or @is_revising
 
   for i, review in pages.reviews {
     <ReviewLink employee_id={cover.id} review={review} is_replaced={i > 0}/>

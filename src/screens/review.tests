@@ -92,3 +92,21 @@ test "a draft survives a look at the notes, and once it's saved it's on the mana
     expect not eli.open_tab(address).is_visible("Save draft")
   })
 }
+
+test "a manager discards a draft, and can then save another" {
+  play(() => {
+    (mia, eli) = mia_and_eli()
+    _ = mia.note(eli, "2026-01-05")
+    tab = mia.open_tab("/notebooks/{eli.id}/2026?tab=review")
+    tab.click("2 Falls short")
+    tab.click("Save draft")
+    tab.type("Summary", "Unsaved")
+    tab.click("Discard draft")
+    tab.click("Discard")
+    expect tab.value("Summary") == "" and tab.texts(css(".rated > b")) == ["–"]
+
+    tab.click("3 Solid")
+    tab.click("Save draft")
+    expect tab.is_visible("Discard draft")
+  })
+}
