@@ -8,10 +8,10 @@ import ../../src/notebooks { Cover }
 import ./figures { CoverageBadge, note_count }
 import ./note_card { NoteCard }
 
-pub view SearchableNotes(cover: Cover, entries: List<Entry>, year: Assessment) {
-  var search = ""
-  var quality: Quality? = none
-  live found = entries.filter(entry => is_match(entry, @search.trim(), @quality))
+pub data NoteFilter { search: Text = "", quality: Quality? = none }
+
+pub view SearchableNotes(cover: Cover, entries: List<Entry>, year: Assessment, edit filter: NoteFilter) {
+  live found = entries.filter(entry => @filter.matches(entry))
 
   if not entries.is_empty() {
     <div class="row filters">
@@ -19,9 +19,9 @@ pub view SearchableNotes(cover: Cover, entries: List<Entry>, year: Assessment) {
         type="search"
         aria-label="Search the notes"
         placeholder="Search the notes"
-        value={edit @search}
+        value={edit @filter.search}
       />
-      <select aria-label="Show one quality" value={edit @quality}>
+      <select aria-label="Show one quality" value={edit @filter.quality}>
         <option value="">"All qualities"</option>
         for choice in Quality.all { <option value={choice.name}>{choice.label}</option> }
       </select>
@@ -30,10 +30,10 @@ pub view SearchableNotes(cover: Cover, entries: List<Entry>, year: Assessment) {
   <NoteList cover={cover} entries={@found} year={year}/>
 }
 
-fn is_match(entry: Entry, search: Str, quality: Quality?) -> Bool {
+fn NoteFilter.matches(self, entry: Entry) -> Bool {
   note = entry.evidence.observation
   words = "{note.text}\n{entry.response?.text else ""}"
-  (quality is none or quality == note.quality) and text_search.contains(words, search)
+  (@quality is none or @quality == note.quality) and text_search.contains(words, @search.trim())
 }
 
 // A quarter's figures are for all its notes, even if `entries` has only some.

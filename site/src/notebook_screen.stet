@@ -6,7 +6,7 @@ import ../../src/notebooks { Cover }
 import ./figures
 import ./layout { Shell }
 import ./note_forms { NewNoteDialog }
-import ./note_list { SearchableNotes }
+import ./note_list { NoteFilter, SearchableNotes }
 import ./quality_table { QualityTable }
 import ./review_tab { ReviewTab }
 import ./year_chart { YearChart }
@@ -24,10 +24,12 @@ view NotebookScreen(
   live cover = await Server.notebooks.cover(id)
   live pages = await Server.notebooks.one_year(id, year)
   live assessed = figures.assess(@pages.entries, year, @cover.today)
+  var filter = NoteFilter {}
   var is_revising = false
 
   fn show_note(note_id: Str) {
     @tab = :notes
+    @filter = NoteFilter {}
     Window.focus("note-{note_id}")
   }
 
@@ -48,7 +50,7 @@ view NotebookScreen(
     }
     <YearChart entries={@pages.entries} year={@assessed} on.pick={show_note(value)}/>
     match @tab {
-      :notes => <SearchableNotes cover={@cover} entries={@pages.entries} year={@assessed}/>
+      :notes => <SearchableNotes cover={@cover} filter={edit @filter} entries={@pages.entries} year={@assessed}/>
       :review => <QualityTable entries={@pages.entries}/>
     }
   </tabs.Panel>

@@ -24,6 +24,8 @@ test "the chart shows each quarter's figures, and puts each line and dot in its 
     expect position(tab, ".dot.mark-4") == [93.4, 70.0]
     expect position(tab, ".recent-band") == [88.6, 11.4]
 
+    tab.type("Search the notes", "pallets")
+    tab.click("Review")
     tab.click("Jan 14, Reliability: Falls short")
     expect tab.is_focused(css("#note-{eli.entries(eli)[10].id}"))
   })
