@@ -1,0 +1,76 @@
+#!/usr/bin/env node
+// Fills one year of a notebook to every limit on the built server, and checks that it still answers.
+import assert from "node:assert/strict";
+import { spawn } from "node:child_process";
+import { setTimeout as sleep } from "node:timers/promises";
+
+const { PROGRAM, URL: site } = process.env;
+const year = new Date().getFullYear() - 1;
+const longest = (length) => "🌿".repeat(length);
+
+let log = "";
+const server = spawn(PROGRAM, { env: { ...process.env, SMTP: "log" }, timeout: 120_000 });
+for (const output of [server.stdout, server.stderr]) output.on("data", (text) => (log += text));
+
+async function waitFor(find) {
+  for (let tries = 0; tries < 300; tries++) {
+    const found = await find();
+    if (found) return found;
+    await sleep(100);
+  }
+  throw new Error(`Gave up waiting. The server logged:\n${log}`);
+}
+
+function post(path, args, cookie = "") {
+  const headers = { "content-type": "application/json", origin: site, cookie };
+  return fetch(`${site}/_calls/${path}`, { method: "POST", headers, body: JSON.stringify(args) });
+}
+
+// Returns a function that calls the server as the new member.
+async function join(name) {
+  const details = { name, email: `${name}@example.com`, password: "a-long-password" };
+  log = "";
+  await post("account/join", { ...details, code: null });
+  const [code] = await waitFor(() => log.match(/\b\w{4}-\w{4}-\w{4}\b/));
+  const joined = await post("account/join", { ...details, code });
+  const cookie = joined.headers.getSetCookie().map((it) => it.split(";")[0]).join("; ");
+
+  return async (path, args = {}) => {
+    const reply = await post(path, args, cookie);
+    if (!reply.ok) throw new Error(`${path}: ${await reply.text()}`);
+    return reply.json();
+  };
+}
+
+async function fillNotebook(mia, eli, employee_id) {
+  const observation = { date: `${year}-06-01`, quality: "craft", mark: 4, text: longest(1000) };
+  for (let count = 0; count < 500; count++) {
+    const note_id = await mia("notes/add", { employee_id, observation });
+    await eli("responses/add", { note_id, seen: observation, text: longest(1000) });
+  }
+  await assert.rejects(mia("notes/add", { employee_id, observation }), /notebook is full/);
+
+  for (let count = 0; count < 12; count++) {
+    const { fingerprint } = await mia("notebooks/one_year", { employee_id, year });
+    const proposal = { rating: 4, summary: longest(4000) };
+    const id = await mia("reviews/sign", { employee_id, year, seen: fingerprint, proposal });
+    assert.equal((await eli("reviews/signed", { employee_id, id })).entries.length, 500);
+  }
+}
+
+try {
+  await waitFor(() => fetch(`${site}/healthz`).catch(() => null));
+  const mia = await join("mia");
+  const eli = await join("eli");
+  await mia("managing/ask", { address: "eli@example.com" });
+  await eli("managing/accept", { manager_id: await mia("account/my_id") });
+  await fillNotebook(mia, eli, await eli("account/my_id"));
+
+  console.time("the home screen's queries");
+  assert.equal((await mia("team/overview", { year })).reports[0].assessed.result, 400);
+  assert.equal((await eli("news/latest")).length, 8);
+  assert.equal((await eli("news/errands")).length, 1);
+  console.timeEnd("the home screen's queries");
+} finally {
+  server.kill();
+}
