@@ -1,18 +1,21 @@
-import calls { Edit }
+import calls { Edit, Seen }
 import server/access_test { Customer }
+import server/request_search
 import server/scenarios { anonymous }
 import server/two_worlds
 import ../share/marks { Observation, Proposal }
 import ../share/scores { observed }
 import ./account { joined, signed_in }
 import ./helpers {
-  Colleague, colleague, mia_and_eli, responding, signing, staff_member, start_managing,
+  Colleague, colleague, mia_and_eli, responding, rewriting, signing, staff_member, start_managing,
 }
 import ./main { play }
 import ./people { invited }
 import ./managing
 import ./notes
 import ./reviews
+import ./responses
+import ./news
 
 // This fails if a user can see or change what's another's, or use what's only for staff. It finds
 // each export by itself.
@@ -24,7 +27,13 @@ test "each route keeps users apart" with scenarios {
   ])
 }
 
-// The test above lets a `:shared` route send anything. This one plays a scene twice, changing only
+// The rules are proved, so this is mainly a search for panics, and two seeds keep it quick.
+test "no request breaks a rule or panics" with scenarios {
+  set_time_limit(5m)
+  request_search.run(play, each(1, 2), set_up_users)
+}
+
+// The first test lets a `:shared` route send anything. This one plays a scene twice, changing only
 // a secret, and fails if any route then sends an outsider something different.
 test "only staff can tell what a member's email address is" with scenarios {
   set_time_limit(5m)
@@ -45,7 +54,7 @@ test "nobody else can tell what a note says, not even an admin or the manager's 
   two_worlds.run(play, worlds => {
     ((mia, eli), boss) = (mia_and_eli(), colleague("Boss"))
     start_managing(boss, mia)
-    _ = worlds.secretly_either(
+    added = worlds.secretly_either(
       owner: mia.client,
       outsiders: [boss.client, signed_in("admin"), anonymous()],
       () => mia.client.post_call(Server.notes.add(eli.id, observed("2027-02-01", 5))),
@@ -53,6 +62,13 @@ test "nobody else can tell what a note says, not even an admin or the manager's 
     )
 
     _ = mia.entries(eli)
+
+    // These would be answered differently if a guess were compared before the caller was checked.
+    (praise, blank) = (observed("2027-02-01", 5), Proposal {})
+    note_id = added.body.replace("\"", "")
+    _ = boss.refusal(Server.notes.update(eli.id, note_id, Edit.of(praise, praise)))
+    _ = boss.refusal(Server.reviews.save_draft(eli.id, 2026, Edit.of(blank, blank)))
+    _ = boss.refusal(Server.reviews.sign(eli.id, 2026, Seen<Text>.of(""), blank))
   })
 }
 
@@ -89,10 +105,14 @@ fn set_up_users(name: Str) -> Customer {
   start_managing(manager, employee)
   manager.send(Server.managing.end(employee.id, manager.id))
   start_managing(manager, employee)
+  take_back_a_note(manager, employee)
   fill_notebook(name, manager, employee)
 
+  // This replaces the manager's cookie, so they sign in again below.
+  manager.send(Server.account.change_password("a-password", "a-password"))
+
   Customer {
-    people: [manager.client, employee.client],
+    people: [signed_in(name), employee.client],
     staff: [copy admin, copy clerk],
     staff_only: ["/_calls/people/*"],
     refused: [(signed_out, "/_calls/account/my_name"), (clerk, only_for_admins)],
@@ -108,6 +128,20 @@ fn fill_notebook(name: Str, manager: Colleague, employee: Colleague) {
   summary: marks.Summary = "A review by {name}"
   id = manager.send(signing(manager, employee, summary: summary, year: 2027))
   _ = manager.send(Server.reviews.signed(employee.id, id))
-  draft = Edit.of(Proposal {}, Proposal { summary })
+  draft = Edit.of(Proposal {}, Proposal { rating: 3, summary })
   _ = manager.send(Server.reviews.save_draft(employee.id, 2027, draft))
+  manager.send(Server.reviews.discard_draft(employee.id, 2026, Seen.of(Proposal {})))
+  _ = manager.note(employee, "2026-05-01")
+  _ = manager.send(Server.news.errands())
+}
+
+// These calls only work in a state that the tests wouldn't find by themselves.
+fn take_back_a_note(manager: Colleague, employee: Colleague) {
+  id = manager.note(employee, "2026-05-01")
+  _ = manager.send(rewriting(employee, observed("2026-05-01", 2)))
+  employee.send(responding(employee, "No"))
+  _ = employee.send(Server.responses.update(id, Edit<marks.Words>.of("No", "Not me")))
+  manager.send(Server.notes.withdraw(employee.id, Seen.of(manager.entries(employee)[0])))
+  employee.send(Server.responses.delete(id, Seen<marks.Words>.of("Not me")))
+  manager.send(Server.notes.delete(employee.id, Seen.of(manager.entries(employee)[0])))
 }

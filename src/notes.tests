@@ -2,7 +2,7 @@ import server/scenarios { anonymous, move_clock }
 import ../share/scores { day, observed }
 import ./account { signed_in }
 import ./helpers { colleague, mia_and_eli, not_your_notebook, rewriting, start_managing }
-import ./main { play }
+import ./main { play, play_in_zone }
 import ./managing
 import ./notebooks
 
@@ -78,6 +78,15 @@ test "a note is dated from the start of last year up to today, whether it's adde
       expect mia.refusal(Server.notes.add(eli.id, observed(date, 3))).contains(reason)
       expect mia.refusal(rewriting(eli, observed(date, 3))).contains(reason)
     }
+  })
+}
+
+test "today is the date in the server's time zone" {
+  play_in_zone("HST10", () => {
+    (mia, eli) = mia_and_eli()
+    expect mia.refusal(Server.notes.add(eli.id, observed("2027-03-01", 3)))
+      .contains("in the future")
+    expect mia.send(Server.notebooks.cover(eli.id)).today == day("2027-02-28")
   })
 }
 

@@ -28,7 +28,13 @@ export mutation save_draft(
   proposal
 }
 
-export mutation discard_draft(user: User, edit db: State, employee_id: Text, year: Year, seen: Seen<Proposal>) {
+export mutation discard_draft(
+  user: User,
+  edit db: State,
+  employee_id: Text,
+  year: Year,
+  seen: Seen<Proposal>,
+) {
   notebook = access.open_as_manager(db, user, employee_id)
   seen.check_unchanged(notebook.draft(db, year))
   db.drafts.remove(notebook.draft_key(year))

@@ -1,0 +1,32 @@
+import test_tabs { css }
+import server/scenarios
+import ../helpers { mia_and_eli, responding, signing }
+import ../main { play }
+import ./sample_year { write_sample_year }
+
+test "every screen of a full year fits a phone" with scenarios, test_tabs {
+  set_time_limit(2m)
+  play(() => {
+    (mia, eli) = mia_and_eli()
+    write_sample_year(mia, eli)
+    eli.send(
+      responding(eli, "https://example.com/averylongaddressthathasnowhereatallforalinetobreakinit")
+    )
+    (review_id, notebook) = (mia.send(signing(mia, eli)), "/notebooks/{eli.id}/2026")
+
+    tab = mia.open_tab("/")
+    tab.resize(360, 740)
+    for path in [
+      Text("/?year=2026"),
+      "/reviews/{eli.id}/{review_id}",
+      notebook,
+      "{notebook}?tab=review",
+    ] {
+      tab.visit(path)
+      expect not tab.overflows_horizontally(css("html"))
+    }
+
+    tab.click("Review this year again")
+    expect not tab.overflows_horizontally(css("html"))
+  })
+}
