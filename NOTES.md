@@ -36,6 +36,7 @@ Who may see and do what:
 
 ### Managers
 - A request goes to an email address, and waits there if its owner hasn't joined yet. The sender isn't told whether they have. No mail is sent.
+- Stepping down hides the notebook at once. The manager's draft stays hidden from everyone, and is theirs again if they return.
 - Someone can have 100 requests waiting for an answer.
 
 ### Notes and responses
@@ -56,6 +57,11 @@ Who may see and do what:
 
 ### Reviews
 - Signing takes a rating from 1 to 5, a summary of up to 4,000 characters, and at least one note. Findings never stop it.
-- Signing is refused if the notes or the responses have changed since the manager saw them.
+- Signing is refused if the year's notes, responses, reviews or draft have changed since the manager saw them.
 - A year can be reviewed before it's over, and again later, up to 12 times. The newest review stands, and the earlier ones stay readable.
 - The employee can acknowledge each review once, with a comment if they like. That's final too.
+- Signing doesn't lock the notebook. Later changes move the notebook's figures, and not the review's.
+
+### The home screen
+- It reminds a manager of anyone whose last year has notes but no review, and an employee of a year's latest review until they acknowledge it.
+- It lists the last eight things that other people have done in the notebooks that the user can read.

@@ -10,7 +10,12 @@ import ./note_card { NoteCard }
 
 pub data NoteFilter { search: Text = "", quality: Quality? = none }
 
-pub view SearchableNotes(cover: Cover, entries: List<Entry>, year: Assessment, edit filter: NoteFilter) {
+pub view SearchableNotes(
+  cover: Cover,
+  entries: List<Entry>,
+  year: Assessment,
+  edit filter: NoteFilter,
+) {
   live found = entries.filter(entry => @filter.matches(entry))
 
   if not entries.is_empty() {

@@ -50,7 +50,12 @@ view NotebookScreen(
     }
     <YearChart entries={@pages.entries} year={@assessed} on.pick={show_note(value)}/>
     match @tab {
-      :notes => <SearchableNotes cover={@cover} filter={edit @filter} entries={@pages.entries} year={@assessed}/>
+      :notes => <SearchableNotes
+        cover={@cover}
+        filter={edit @filter}
+        entries={@pages.entries}
+        year={@assessed}
+      />
       :review => <QualityTable entries={@pages.entries}/>
     }
   </tabs.Panel>

@@ -84,7 +84,9 @@ pub view ProposalForm(cover: Cover, pages: NotebookYear, year: Assessment) {
       <drafts.Autosave name="review"/>
       <p class="muted">"{cover.name} can't see this until you sign it."</p>
       <footer>
-        if not pages.draft.is_blank() { <button type="button" class="ghost" on.click={await discard()}>"Discard draft"</button> }
+        if not pages.draft.is_blank() {
+          <button type="button" class="ghost" on.click={await discard()}>"Discard draft"</button>
+        }
         <button on.click={@is_signing = false}>"Save draft"</button>
         <button class="primary" on.click={@is_signing = true}>"Sign the review"</button>
       </footer>
