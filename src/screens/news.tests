@@ -16,10 +16,11 @@ test "last year's review waits for the manager, and then for the employee" {
     _ = mia.note(eli, "2026-05-01")
     expect errands(mia) == ["Review Eli's 2026"] and errands(eli).is_empty()
 
-    for _ in 0..2 { _ = mia.send(signing(mia, eli)) }
+    ids = List.filled_by(2, _ => mia.send(signing(mia, eli)))
     expect errands(mia).is_empty()
     tab = eli.open_tab("/")
     tab.click("Read and acknowledge your 2026 review")
+    expect tab.address().ends_with(ids[1])
     tab.click("Acknowledge")
     expect errands(eli).is_empty()
     expect mia.open_tab("/").texts(css(".news a")) == ["Eli acknowledged their review"]

@@ -58,5 +58,7 @@ test "an answered note shows its earlier wording, and stops counting when it's w
     tab.click("Withdraw the note of May 1")
     tab.click("Withdraw")
     expect tab.is_visible("4.00 from 1 note") and tab.is_visible("That wasn't me")
+    tab.click("Review")
+    expect tab.count(css(".dot")) == 1 and tab.texts(css("td strong"))[0] == "4.00"
   })
 }
