@@ -36,7 +36,10 @@ view HomeScreen(year: Year? = none) at "/" in Shell {
   <section>
     <header><h2>"Your team"</h2><AskButton/></header>
     if @overview.reports.is_empty() {
-      <p class="muted">"You don't manage anyone yet."</p>
+      <div class="empty">
+        <strong>"You don't manage anyone yet."</strong>
+        <p>"If people report to you, add each of them to start a notebook that just the two of you can read."</p>
+      </div>
     } else {
       <TeamTable overview={@overview}/>
     }
