@@ -23,10 +23,25 @@
   .dot { filter: brightness(1.35) }
 }
 
-.account-link { display: flex; align-items: center; gap: .5rem; color: inherit; text-decoration: none }
+.account-link {
+  display: flex;
+  align-items: center;
+  gap: .5rem;
+  color: inherit;
+  text-decoration: none;
+}
 .short-form { max-width: 28rem }
 
-.welcome { display: grid; gap: 1.5rem 4rem; align-content: center; align-items: center; max-width: 68rem; min-height: 100dvh; margin-inline: auto; padding: 2rem 1rem }
+.welcome {
+  display: grid;
+  gap: 1.5rem 4rem;
+  align-content: center;
+  align-items: center;
+  max-width: 68rem;
+  min-height: 100dvh;
+  margin-inline: auto;
+  padding: 2rem 1rem;
+}
 .welcome h1 { font-size: clamp(2rem, 5vw, 3rem); line-height: 1.1 }
 .welcome hgroup p { margin-top: .6rem; font-size: 1.1rem }
 .welcome .strip { grid-template-columns: repeat(4, minmax(0, 1fr)) }

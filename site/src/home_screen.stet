@@ -38,7 +38,9 @@ view HomeScreen(year: Year? = none) at "/" in Shell {
     if @overview.reports.is_empty() {
       <div class="empty">
         <strong>"You don't manage anyone yet."</strong>
-        <p>"If people report to you, add each of them to start a notebook that just the two of you can read."</p>
+        <p>
+          "If people report to you, add each of them to start a notebook that just the two of you can read."
+        </p>
       </div>
     } else {
       <TeamTable overview={@overview}/>
