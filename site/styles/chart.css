@@ -49,6 +49,7 @@
   background: var(--recent-wash);
 }
 .recent-band span {
+  white-space: nowrap;
   padding: .1rem;
   color: var(--recent);
   font-size: .7rem;
@@ -91,6 +92,7 @@
 @media screen and (max-width: 40rem) {
   .chart { padding-inline: 1.6rem .6rem }
   .chart-heads > div { flex-direction: column; padding-inline: .2rem 0 }
+  .recent-band span { white-space: normal }
   .months > :not(:nth-child(3n + 1)) { visibility: hidden }
   .plot .dot { width: .8rem; height: .8rem; border-width: 1px }
 }
