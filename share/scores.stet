@@ -30,6 +30,10 @@ fn mean(scores: [Score]) -> Score? {
     -scores.size < 2 * (score * scores.size - scores.sum(it => it)) <= scores.size
   }
 
+  claim if result is some(score) {
+    (any low in scores { low <= score }) and (any high in scores { high >= score })
+  }
+
   if scores.is_empty() { return none }
   total: Int = scores.sum(it => it)
   Score((2 * total + scores.size) / (2 * scores.size))
