@@ -26,6 +26,12 @@ pub fn addresses_asked(db: State, user: User) -> List<Text> {
 }
 
 pub fn check_may_accept(db: State, user: User, manager_id: Str) {
+  // The rules would hold if this refused everyone.
+  claim succeeds
+    == (manager_id != user.id
+      and db.has_asked(manager_id, user.id)
+      and db.managers.row(user.id) is none)
+
   if manager_id == user.id or not db.has_asked(manager_id, user.id) {
     fail calls.not_found("That request is no longer open.")
   }

@@ -93,6 +93,15 @@ test "my manager asked, I accepted, and it isn't me" {
   }
 }
 
+test "a request counts in one direction, and only for whoever it was sent to" {
+  expect not is_allowed("sam", db => db.managers.put("sam", "ann"))
+  expect not is_allowed("bo", db => db.managers.put("bo", "sam"))
+  expect not is_allowed("bo", db => {
+    db.addresses.put("bo", "ann@example.com")
+    db.managers.put("bo", "sam")
+  })
+}
+
 test "my manager steps down, or other staff remove them" {
   expect is_allowed("mia", db => db.managers.remove("eli"))
   expect is_allowed("bo", :staff, db => db.managers.remove("eli"))

@@ -62,6 +62,11 @@ pub fn State.address_of(self, user_id: Str) -> Text {
 }
 
 pub fn State.has_asked(self, manager_id: Str, employee_id: Str) -> Bool {
+  // The rules and the code both call this, so only this claim would notice a mistake in it.
+  claim result
+    == (@addresses.row(employee_id) is some(saved)
+      and @requests.row((saved, manager_id)) is not none)
+
   @addresses.get(employee_id) is some(address) and @requests.has((address, manager_id))
 }
 
