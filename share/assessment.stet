@@ -1,7 +1,8 @@
-// What a year's notes add up to, and where they're thin.
+// What a year's notes add up to, and where they're thin. The claims spell out the limits in
+// NOTES.md, and don't use the constants, so that a slip in one of those is noticed too.
 import time { Date, Year }
 import ./marks { Mark, Observation }
-import ./scores { Quarter, Score, all_quarters, quarter_of }
+import ./scores { Quarter, Score, all_quarters, quarter_average, quarter_of }
 
 pub const recent_days = 42
 pub const hindsight_days = 30
@@ -12,7 +13,12 @@ const half_a_point = 50
 pub data Evidence { observation: Observation, marked_on: Date }
 
 pub fn Evidence.delay(self) -> Int { time.days_between(@observation.date, @marked_on) }
-pub fn Evidence.is_hindsight(self) -> Bool { @delay() > hindsight_days }
+
+pub fn Evidence.is_hindsight(self) -> Bool {
+  claim result == (@marked_on.day_number() > @observation.date.day_number() + 30)
+
+  @delay() > hindsight_days
+}
 
 pub type Coverage = to_come | missing | covered | crowded
 
@@ -31,19 +37,44 @@ pub data Assessment {
 
 // `evidence` is all from `year`. For a signed review, `today` is the day that it was signed.
 pub fn assess(evidence: [Evidence], year: Year, today: Date) -> Assessment {
+  spec observations = evidence.map(it => it.observation)
+
+  claim result.year == year and result.count == evidence.size
+
+  // Each quarter is averaged by itself, and one without notes is missing once it has begun.
+  claim result.quarters.size == 4
+  claim every i in 0..4 {
+    result.quarters[i].quarter == i + 1
+      and describes_quarter(result.quarters[i], observations, year, today)
+  }
+
+  // The result is the mean of the averages that are shown, however many notes are behind each.
+  claim is_mean(
+    result.result,
+    result.quarters.sum(it => it.average else 0),
+    result.quarters.count(it => it.average is not none),
+  )
+
+  // So a missing quarter never drags anyone below their worst one, or lifts them above their best.
+  claim if result.result is some(score) {
+    (any worst in result.quarters { worst.average is some(low) and low <= score })
+      and (any best in result.quarters { best.average is some(high) and high >= score })
+  }
+
   notes = evidence.map(it => it.observation)
   last_day = min(today, Date { year, month: 12, day: 31 })
   recent = notes.filter(note => time.days_between(note.date, last_day) < recent_days)
+  quarters = all_quarters.map(quarter => figures_for(notes, year, quarter, today))
+
+  prove quarters.sum(it => it.average else 0)
+    == all_quarters.sum(quarter => quarter_average(notes, quarter) else 0)
+  prove quarters.count(it => it.average is not none)
+    == all_quarters.count(quarter => quarter_average(notes, quarter) is not none)
 
   Assessment {
     year,
     last_day,
-    quarters: all_quarters.map(quarter => QuarterFigures {
-      quarter,
-      count: scores.in_quarter(notes, quarter).size,
-      average: scores.quarter_average(notes, quarter),
-      coverage: coverage_of(notes, year, quarter, today),
-    }),
+    quarters,
     count: notes.size,
     result: scores.year_result(notes),
     recent_count: recent.size,
@@ -52,11 +83,47 @@ pub fn assess(evidence: [Evidence], year: Year, today: Date) -> Assessment {
   }
 }
 
+fn figures_for(notes: [Observation], year: Year, quarter: Quarter, today: Date) -> QuarterFigures {
+  claim result.quarter == quarter and result.average == quarter_average(notes, quarter)
+  claim describes_quarter(result, notes, year, today)
+
+  QuarterFigures {
+    quarter,
+    count: scores.in_quarter(notes, quarter).size,
+    average: quarter_average(notes, quarter),
+    coverage: coverage_of(notes, year, quarter, today),
+  }
+}
+
+spec fn describes_quarter(
+  figures: QuarterFigures,
+  notes: [Observation],
+  year: Year,
+  today: Date,
+) -> Bool {
+  opaque
+
+  own = notes.filter(note => quarter_of(note.date) == figures.quarter)
+  has_begun = year < today.year or (year == today.year and today.month > 3 * (figures.quarter - 1))
+
+  figures.count == own.size
+    and is_mean(figures.average, own.sum(note => note.mark * 100), own.size)
+    and (figures.coverage is :missing) == (own.is_empty() and has_begun)
+    and (figures.coverage is :to_come) == (own.is_empty() and not has_begun)
+}
+
+// Whether `shown` is the hundredth that's nearest to `total / count`, or is none if `count` is 0.
+spec fn is_mean(shown: Score?, total: Int, count: Int) -> Bool {
+  score = shown else return count == 0
+  -count < 2 * (score * count - total) <= count
+}
+
 fn coverage_of(notes: [Observation], year: Year, quarter: Quarter, today: Date) -> Coverage {
   spec own = notes.count(note => quarter_of(note.date) == quarter)
   spec has_begun = year < today.year or (year == today.year and today.month > 3 * (quarter - 1))
 
   claim (result is :missing) == (own == 0 and has_begun)
+  claim (result is :to_come) == (own == 0 and not has_begun)
 
   // A quarter that has no more than its fair share is never called crowded.
   claim if result is :crowded { own * 4 > notes.size }
