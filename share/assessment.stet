@@ -38,6 +38,8 @@ pub data Assessment {
 // `evidence` is all from `year`. For a signed review, `today` is the day that it was signed.
 pub fn assess(evidence: [Evidence], year: Year, today: Date) -> Assessment {
   spec observations = evidence.map(it => it.observation)
+  spec ends_on = if year < today.year { Date { year, month: 12, day: 31 } } else { today }
+  spec last_weeks = observations.filter(note => note.date.day_number() + 42 > ends_on.day_number())
 
   claim result.year == year and result.count == evidence.size
 
@@ -60,6 +62,10 @@ pub fn assess(evidence: [Evidence], year: Year, today: Date) -> Assessment {
     (any worst in result.quarters { worst.average is some(low) and low <= score })
       and (any best in result.quarters { best.average is some(high) and high >= score })
   }
+
+  claim result.last_day == ends_on and result.recent_count == last_weeks.size
+  claim is_mean(result.recent_average, last_weeks.sum(note => note.mark * 100), last_weeks.size)
+  claim result.hindsight_count == evidence.count(it => it.is_hindsight())
 
   notes = evidence.map(it => it.observation)
   last_day = min(today, Date { year, month: 12, day: 31 })
@@ -121,12 +127,21 @@ spec fn is_mean(shown: Score?, total: Int, count: Int) -> Bool {
 fn coverage_of(notes: [Observation], year: Year, quarter: Quarter, today: Date) -> Coverage {
   spec own = notes.count(note => quarter_of(note.date) == quarter)
   spec has_begun = year < today.year or (year == today.year and today.month > 3 * (quarter - 1))
+  spec finished = all_quarters.count(other => other != quarter and has_ended(year, other, today))
+  spec in_finished = notes.count(note => {
+    quarter_of(note.date) != quarter and has_ended(year, quarter_of(note.date), today)
+  })
 
   claim (result is :missing) == (own == 0 and has_begun)
   claim (result is :to_come) == (own == 0 and not has_begun)
+  claim (result is :crowded)
+    == (own >= 4 and own * 3 > notes.size and own * finished > 2 * in_finished)
 
   // A quarter that has no more than its fair share is never called crowded.
   claim if result is :crowded { own * 4 > notes.size }
+
+  // And one that has half of a finished year's notes never goes unremarked, unless they're few.
+  claim if year < today.year and own >= 4 and own * 2 >= notes.size { result is :crowded }
 
   current = (today.year, quarter_of(today))
   count = scores.in_quarter(notes, quarter).size
@@ -141,11 +156,19 @@ fn coverage_of(notes: [Observation], year: Year, quarter: Quarter, today: Date) 
   if count >= least_crowded and stands_out { :crowded } else { :covered }
 }
 
+spec fn has_ended(year: Year, quarter: Quarter, today: Date) -> Bool {
+  year < today.year or (year == today.year and today.month > 3 * quarter)
+}
+
 pub fn Assessment.quarters_that_are(self, coverage: Coverage) -> List<QuarterFigures> {
   @quarters.filter(it => it.coverage == coverage)
 }
 
-pub fn Assessment.is_mostly_recent(self) -> Bool { @recent_count * 2 > @count }
+pub fn Assessment.is_mostly_recent(self) -> Bool {
+  claim result == (@recent_count > @count - @recent_count)
+
+  @recent_count * 2 > @count
+}
 
 // How a proposed rating stands to the notes.
 pub type Fit = supported | off | leans_on_recent_weeks
@@ -155,6 +178,17 @@ pub fn fit(rating: Mark, year_result: Score, recent_average: Score?) -> Fit {
   claim (result is :supported) == (every other in 1..=5 {
     (rating * 100 - year_result).abs() <= (other * 100 - year_result).abs()
   })
+
+  // Any other leans on the last weeks just when they're as near to it as they are to the result.
+  claim (result is :leans_on_recent_weeks)
+    == (result is not :supported
+      and recent_average is some(weeks)
+      and (weeks - rating * 100).abs() <= (weeks - year_result).abs())
+
+  // So a rating that just repeats those weeks, a point or more from the result, is always caught.
+  claim if recent_average == rating * 100 and (rating * 100 - year_result).abs() >= 100 {
+    result is :leans_on_recent_weeks
+  }
 
   // Nobody is said to lean on weeks that point the other way.
   claim if result is :leans_on_recent_weeks {

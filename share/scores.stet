@@ -42,6 +42,9 @@ fn mean(scores: [Score]) -> Score? {
 // The plain average, in which every note counts equally.
 pub fn average(notes: [Observation]) -> Score? {
   claim (result is none) == notes.is_empty()
+  claim if result is some(score) {
+    -notes.size < 2 * (score * notes.size - notes.sum(note => note.mark * 100)) <= notes.size
+  }
 
   mean(notes.map(note => Score(note.mark * 100)))
 }
