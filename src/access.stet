@@ -60,6 +60,10 @@ pub check Notebook {
 pub fn open(db: State, user: User, employee_id: Str) -> Notebook {
   claim succeeds == (user.id == employee_id or db.manages(user.id, employee_id))
   claim if succeeds {
+    result.employee_id == employee_id and result.user_id == user.id
+  }
+
+  claim if succeeds {
     result.reader.owner == employee_id and result.draft_reader.owner == user.id
   }
 
@@ -87,10 +91,25 @@ pub fn Notebook.key(self, id: Str) -> (Text, Text) { (@employee_id, id) }
 
 // Every note, with its id, in the order that they were written.
 pub fn Notebook.notes(self, db: State) -> List<(Text, Note)> {
-  db.notes.all().under(@employee_id).keys().map(((_, id)) => (id, @note(db, id)))
+  claim every (id, note) in result { @saved_note(db, id) == note }
+  claim every id: Text {
+    if @saved_note(db, id) is some(note) { result.has((id, note)) }
+  }
+
+  claim result.size == db.notes.count_under(@employee_id)
+
+  db.notes.all().under(@employee_id).to_list().map(((key, row)) => (key.1, @inside(row)))
+}
+
+spec fn Notebook.saved_note(self, db: State, id: Text) -> Note? {
+  row = try db.notes.row((@employee_id, id))
+  copy (try row.read(@reader))
 }
 
 pub fn Notebook.counted_notes(self, db: State, year: Int) -> List<(Text, Note)> {
+  claim result == @notes(db)
+    .filter(((_, note)) => note.observation.date.year == year and not note.is_withdrawn)
+
   @notes(db).filter(((_, note)) => note.year() == year and not note.is_withdrawn)
 }
 
@@ -115,7 +134,7 @@ pub fn Notebook.response(self, db: State, note_id: Str) -> Response? {
 
 // Every signed review, with its id, in the order that they were signed.
 pub fn Notebook.reviews(self, db: State) -> List<(Text, Review)> {
-  db.reviews.all().under(@employee_id).keys().map(((_, id)) => (id, @review(db, id)))
+  db.reviews.all().under(@employee_id).map(row => (row.key().1, @inside(row.value())))
 }
 
 pub fn Notebook.review(self, db: State, id: Str) -> Review {
@@ -136,7 +155,8 @@ pub fn Notebook.draft(self, db: State, year: Year) -> Proposal {
 
 pub fn Notebook.seal<T>(self, take row: T) -> Private<T> { Private(@employee_id, row) }
 
-fn Notebook.unseal<T: Copy>(self, stored: Private<T>?) -> T? {
-  row = try stored
-  copy (try row.read(@reader))
+fn Notebook.unseal<T: Copy>(self, stored: Private<T>?) -> T? { @inside(try stored) }
+
+fn Notebook.inside<T: Copy>(self, row: Private<T>) -> T {
+  copy (row.read(@reader) else panic("a notebook's rows are saved under their owner's id"))
 }

@@ -20,7 +20,18 @@ pub data Entry {
   may_respond: Bool = false,
 }
 
+spec fn shows(entry: Entry, id: Str, note: Note, response: Response?) -> Bool {
+  entry.id == id
+    and entry.evidence.observation == note.observation
+    and entry.evidence.marked_on == note.marked_on
+    and entry.is_withdrawn == note.is_withdrawn
+    and entry.response?.text == response?.text
+    and entry.response?.answered == response?.answered
+}
+
 fn entry_for(db: State, id: Str, note: Note, response: Response?) -> Entry {
+  claim shows(result, id, note, response)
+
   Entry {
     id,
     author: account.name_of(db, note.author_id),
@@ -36,16 +47,31 @@ fn shown_response(response: Response) -> ShownResponse {
 }
 
 pub fn current(db: State, notebook: Notebook, id: Str, note: Note) -> Entry {
+  claim shows(result, id, note, notebook.response(db, id))
+
   entry = entry_for(db, id, note, notebook.response(db, id))
   Entry { ..entry, may_change: notebook.may_change(note), may_respond: notebook.is_own() }
 }
 
 pub fn of_year(db: State, notebook: Notebook, year: Year) -> List<Entry> {
+  // The page is sent each of the year's notes once, as it's saved, and no others.
+  claim is_permutation(
+    result,
+    notebook.notes(db)
+      .filter(((_, note)) => note.observation.date.year == year)
+      .map(((id, note)) => current(db, notebook, id, note)),
+  )
+
   notes = notebook.notes(db).filter(((_, note)) => note.year() == year)
   latest_first(notes.map(((id, note)) => current(db, notebook, id, note)))
 }
 
 pub fn kept_by(db: State, review: Review) -> List<Entry> {
+  claim is_permutation(
+    result,
+    review.notes.map(kept => entry_for(db, kept.id, kept.note, kept.response)),
+  )
+
   latest_first(review.notes.map(kept => entry_for(db, kept.id, kept.note, kept.response)))
 }
 

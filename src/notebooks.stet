@@ -50,10 +50,14 @@ data Basis { entries: List<Entry>, review_count: Int, draft: Proposal }
 Basis is Json
 
 export query one_year(user: User, db: State, employee_id: Text, year: Year) -> NotebookYear {
+  claim succeeds == (user.id == employee_id or db.manages(user.id, employee_id))
+
   read_year(db, access.open(db, user, employee_id), year)
 }
 
 pub fn read_year(db: State, notebook: Notebook, year: Year) -> NotebookYear {
+  claim result.entries == entries.of_year(db, notebook, year)
+
   (notes, draft) = (entries.of_year(db, notebook, year), notebook.draft(db, year))
   reviews = reviews_of_year(db, notebook, year)
   basis = json.encode(Basis { entries: notes, review_count: reviews.size, draft })

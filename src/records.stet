@@ -16,6 +16,8 @@ pub data Note {
 pub fn Note.year(self) -> time.Year { @observation.date.year }
 
 pub fn Note.evidence(self) -> Evidence {
+  claim result.observation == @observation and result.marked_on == @marked_on
+
   Evidence { observation: @observation, marked_on: @marked_on }
 }
 

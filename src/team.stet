@@ -34,6 +34,12 @@ export query overview(user: User, db: State, now: Now, zone: ServerZone, year: Y
 }
 
 fn glance(db: State, notebook: Notebook, year: Year, today: Date) -> Glance {
+  spec counted = notebook.notes(db)
+    .filter(((_, note)) => note.observation.date.year == year and not note.is_withdrawn)
+
+  claim result.id == notebook.employee_id
+  claim result.assessed == assess(counted.map(((_, note)) => note.evidence()), year, today)
+
   evidence = notebook.counted_notes(db, year).map(((_, note)) => note.evidence())
 
   Glance {

@@ -4,9 +4,18 @@ import ../../share/assessment { Assessment, Coverage }
 import ../../share/scores { Score, score_text }
 import ../../src/entries { Entry }
 
-pub fn counted(entries: [Entry]) -> List<Entry> { entries.filter(entry => not entry.is_withdrawn) }
+pub fn counted(entries: [Entry]) -> List<Entry> {
+  claim every entry in result { entries.has(entry) and not entry.is_withdrawn }
+  claim result.size + entries.count(entry => entry.is_withdrawn) == entries.size
+
+  entries.filter(entry => not entry.is_withdrawn)
+}
 
 pub fn assess(entries: [Entry], year: Year, today: Date) -> Assessment {
+  spec standing = entries.filter(entry => not entry.is_withdrawn)
+
+  claim result == assessment.assess(standing.map(entry => entry.evidence), year, today)
+
   assessment.assess(counted(entries).map(entry => entry.evidence), year, today)
 }
 
