@@ -9,6 +9,7 @@ import ./account
 import ./entries { Entry }
 import ./notebooks
 import ./records { Acknowledgment, KeptNote, Review, ReviewDraft }
+import ./rules
 import ./state { State }
 
 // Each review copies a year's notes, so there has to be some limit.
@@ -72,12 +73,28 @@ export mutation sign(
 }
 
 fn notes_to_keep(db: State, notebook: Notebook, year: Year) -> List<KeptNote> {
+  claim if succeeds {
+    result == rules.counted_notes(db, notebook.employee_id, year)
+  }
+
   counted = notebook.counted_notes(db, year)
   if counted.is_empty() {
     fail calls.invalid("A review needs at least one note from {year}.")
   }
 
-  counted.map(((id, note)) => KeptNote { id, note, response: notebook.response(db, id) })
+  kept = counted.map(((id, note)) => KeptNote { id, note, response: notebook.response(db, id) })
+
+  // The rule makes a walk of its own, which finds the same notes and responses.
+  spec wanted = rules.counted_notes(db, notebook.employee_id, year)
+  prove identical(notebook.notes(db), rules.saved_notes(db, notebook.employee_id))
+  prove kept.size == wanted.size
+  prove every i in 0..kept.size {
+    kept[i].id == wanted[i].id and kept[i].note == wanted[i].note
+  }
+
+  prove every i in 0..kept.size { kept[i].response == wanted[i].response }
+
+  kept
 }
 
 export mutation acknowledge(user: User, edit db: State, now: Now, id: Text, comment: Summary) {

@@ -116,17 +116,25 @@ pub fn reviews_hold_their_notes(before: State, after: State) -> Bool {
 }
 
 // This doesn't share its code with signing, so that a slip in one is caught by the other.
-fn counted_notes(db: State, employee_id: Str, year: Int) -> List<KeptNote> {
-  var counted = List<KeptNote>()
-  for row in db.notes.all().under(employee_id) {
-    (key, stored) = (row.key(), row.value())
-    note = inside(stored)
-    if note.is_withdrawn or note.observation.date.year != year { continue }
-    response = db.responses.get(key).map(it => copy inside(it))
-    counted.push(KeptNote { id: key.1, note, response })
+pub fn counted_notes(db: State, employee_id: Str, year: Int) -> List<KeptNote> {
+  // No note that still stands is left out of its year's review, whoever wrote it.
+  claim every (id, note) in saved_notes(db, employee_id) {
+    if note.observation.date.year == year and not note.is_withdrawn {
+      any kept in result { kept.id == id and kept.note == note }
+    }
   }
 
-  counted
+  saved_notes(db, employee_id)
+    .filter(((_, note)) => note.observation.date.year == year and not note.is_withdrawn)
+    .map(((id, note)) => KeptNote {
+      id,
+      note,
+      response: db.responses.get((employee_id, id)).map(it => copy inside(it)),
+    })
+}
+
+pub fn saved_notes(db: State, employee_id: Str) -> List<(Text, Note)> {
+  db.notes.all().under(employee_id).to_list().map(((key, row)) => (key.1, copy inside(row)))
 }
 
 pub fn acknowledgments_are_final(before: State, after: State, tx: Tx) -> Bool {

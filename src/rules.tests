@@ -64,7 +64,10 @@ fn sample_state() -> State {
 }
 
 fn is_allowed(user_id: Str, role: Role = :member, make_edit: fn(edit State)) -> Bool {
-  before = sample_state()
+  passes(sample_state(), user_id, role, make_edit)
+}
+
+fn passes(before: State, user_id: Str, role: Role = :member, make_edit: fn(edit State)) -> Bool {
   var after = copy before, tx = saved_state.fake_tx(user_id, Moment.epoch(), role.rank())
   make_edit(edit after)
   saved_state.run_rules(before, after, edit tx)
@@ -172,6 +175,22 @@ test "a review holds every note that counted, as it stood" {
   ] {
     expect not is_allowed("mia", db => db.reviews.put(("eli", "new"), review_by("mia", doctored)))
   }
+}
+
+test "a review holds no withdrawn note, and none from another year or notebook" {
+  var before = sample_state()
+  notes = all_notes(before)
+  note = copy notes[0].note
+  (key, stray) = each(
+    (("eli", "withdrawn"), Note { ..note, is_withdrawn: true }),
+    (("eli", "older"), Note { ..note, observation: observed("2025-12-31", 3) }),
+    (("elias", "other"), note),
+  )
+  before.notes.put(key, Private(key.0, stray))
+
+  padded = notes + [KeptNote { id: key.1, note: stray, response: none }]
+  expect passes(before, "mia", db => db.reviews.put(("eli", "new"), review_by("mia", notes)))
+  expect not passes(before, "mia", db => db.reviews.put(("eli", "new"), review_by("mia", padded)))
 }
 
 test "only I acknowledge my review, and it's final" {

@@ -147,7 +147,8 @@ pub State is saved_state.Stored {
     proved require kept_reviews
 
     complete = rules.reviews_hold_their_notes(before, after)
-    tx.guard_rule("a review holds every note that counted, as it stood", complete)
+    kept_complete = tx.keeps_rule("a review holds every note that counted, as it stood", complete)
+    proved require kept_complete
 
     final_comments = rules.acknowledgments_are_final(before, after, tx)
     kept_comments = tx.keeps_rule("only I acknowledge my review, and it's final", final_comments)
