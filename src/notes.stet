@@ -86,6 +86,8 @@ export mutation withdraw(
   notebook = access.open_as_manager(db, user, employee_id)
   saved = notebook.note_to_change(db, id)
   seen.check_unchanged(entries.current(db, notebook, id, saved))
+  if saved.is_withdrawn { return }
+
   db.notes.put(notebook.key(id), notebook.seal(Note { ..saved, is_withdrawn: true, saved_at: now }))
 }
 

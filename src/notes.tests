@@ -1,9 +1,12 @@
 import server/scenarios { anonymous, move_clock }
 import ../share/scores { day, observed }
 import ./account { signed_in }
-import ./helpers { colleague, mia_and_eli, not_your_notebook, rewriting, start_managing }
+import ./helpers {
+  colleague, mia_and_eli, not_your_notebook, responding, rewriting, start_managing,
+}
 import ./main { play, play_in_zone }
 import ./managing
+import ./news
 import ./notebooks
 
 with scenarios
@@ -106,6 +109,20 @@ test "a new mark or date counts as marking a note afresh, but new wording doesn'
       entry = copy eli.entries(eli)[0]
       expect entry.is_edited and entry.evidence.marked_on == day(marked_on)
     }
+  })
+}
+
+test "withdrawing a note again doesn't change it, or make it news again" {
+  play(() => {
+    (mia, eli) = mia_and_eli()
+    _ = mia.note(eli, "2026-05-01")
+    eli.send(responding(eli, "Not me"))
+    mia.send(Server.notes.withdraw(eli.id, Seen.of(mia.entries(eli)[0])))
+    earlier = eli.send(Server.news.latest())
+
+    move_clock(24h)
+    mia.send(Server.notes.withdraw(eli.id, Seen.of(mia.entries(eli)[0])))
+    expect eli.send(Server.news.latest()) == earlier
   })
 }
 

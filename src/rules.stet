@@ -57,6 +57,16 @@ pub fn notes_are_the_managers(before: State, after: State, tx: Tx) -> Bool {
   })
 }
 
+// Like any note, one that's withdrawn can still be deleted if it has no response.
+pub fn withdrawals_are_final(before: State, after: State) -> Bool {
+  after.notes.all_changes(before.notes, (_, old_row, new_row) => {
+    (some(earlier), some(later)) = (old_row, new_row) else return true
+    (was, note) = (inside(earlier), inside(later))
+    if was.is_withdrawn { return note == was }
+    not note.is_withdrawn or note.observation == was.observation
+  })
+}
+
 pub fn responses_are_the_employees(before: State, after: State, tx: Tx) -> Bool {
   after.responses.all_changes(before.responses, (key, _, response) => {
     (employee_id, _) = key

@@ -1,7 +1,7 @@
 // These tests break each rule on purpose. The mutations never do, so nothing else would notice if a
 // rule were weakened or removed.
 
-import ../share/marks { Proposal }
+import ../share/marks { Observation, Proposal }
 import ../share/scores { day, observed }
 import ./records { Acknowledgment, Response, Review, ReviewDraft }
 
@@ -124,6 +124,26 @@ test "only my manager changes notes, and only their own" {
     expect not is_allowed(id, :admin, db => db.notes.put(("eli", "new"), note_by(id)))
     expect not is_allowed(id, :admin, db => db.notes.put(("eli", "by sam"), note_by("sam", 5)))
   }
+}
+
+// Whether Mia may save `note` in place of `was`.
+fn may_save(was: Note?, note: Note?) -> Bool {
+  var before = sample_state()
+  if was is some(saved) { before.notes.put(("eli", "edited"), Private("eli", saved)) }
+  passes(before, "mia", db => match note {
+    some(edited) => db.notes.put(("eli", "edited"), Private("eli", edited))
+    none => db.notes.remove(("eli", "edited"))
+  })
+}
+
+test "a withdrawn note stays as it was" {
+  standing = copy inside(note_by("mia"))
+  withdrawn = Note { ..standing, is_withdrawn: true }
+  reworded = Note { ..withdrawn, observation: Observation { ..standing.observation, text: "No" } }
+  expect may_save(standing, withdrawn) and may_save(withdrawn, none)
+  expect not may_save(withdrawn, standing)
+  expect not may_save(withdrawn, reworded) and not may_save(standing, reworded)
+  expect not may_save(withdrawn, Note { ..withdrawn, saved_at: withdrawn.saved_at + 1h })
 }
 
 test "only I can change my responses" {

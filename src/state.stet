@@ -130,6 +130,10 @@ pub State is saved_state.Stored {
     kept_notes = tx.keeps_rule("only my manager changes notes, and only their own", own_notes)
     proved require kept_notes
 
+    final_withdrawals = rules.withdrawals_are_final(before, after)
+    kept_withdrawn = tx.keeps_rule("a withdrawn note stays as it was", final_withdrawals)
+    proved require kept_withdrawn
+
     own_responses = rules.responses_are_the_employees(before, after, tx)
     kept_responses = tx.keeps_rule("only I can change my responses", own_responses)
     proved require kept_responses
