@@ -4,8 +4,10 @@ import time { Date }
 import server/backend { Now, ServerZone, Tx, User }
 import ../share/marks { Observation }
 import ./access { Notebook }
+import ./calendar
 import ./entries { Entry }
 import ./records { Note }
+import ./rules { saved_note }
 import ./state { State }
 
 const max_notes_a_year = 500
@@ -19,8 +21,15 @@ export mutation add(
   employee_id: Text,
   observation: Observation,
 ) -> Text {
+  claim if succeeds {
+    saved_note(db, employee_id, result) is some(added)
+      and added.observation == observation
+      and added.marked_on == zone.to_local(now).date
+      and not added.is_withdrawn
+  }
+
   notebook = access.open_as_manager(db, user, employee_id)
-  today = zone.to_local(now).date
+  today = calendar.today(zone, now)
   check_has_happened(observation.date, today)
   check_year_takes_notes(db, notebook, observation.date.year, today)
 
@@ -39,6 +48,18 @@ export mutation update(
   id: Text,
   change: Edit<Observation>,
 ) -> Observation {
+  claim if succeeds {
+    saved_note(old db, employee_id, id) is some(was)
+      and saved_note(db, employee_id, id) is some(edited)
+      and edited.observation == result
+      and edited.marked_on
+        == if (result.date, result.mark) == (was.observation.date, was.observation.mark) {
+          was.marked_on
+        } else {
+          zone.to_local(now).date
+        }
+  }
+
   notebook = access.open_as_manager(db, user, employee_id)
   saved = notebook.note_to_change(db, id)
   if saved.is_withdrawn {
@@ -48,7 +69,7 @@ export mutation update(
   observation = change.over(saved.observation)
   if observation == saved.observation { return observation }
 
-  today = zone.to_local(now).date
+  today = calendar.today(zone, now)
   check_has_happened(observation.date, today)
   if observation.date.year != saved.year() {
     check_year_takes_notes(db, notebook, observation.date.year, today)

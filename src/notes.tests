@@ -93,6 +93,16 @@ test "today is the date in the server's time zone" {
   })
 }
 
+test "a note is marked on the server's own day, even in the farthest time zones" {
+  (zone, later, today) = each(("WEST12", 0h, "2027-02-28"), ("EAST-14", 2h, "2027-03-02"))
+  play_in_zone(zone, () => {
+    (mia, eli) = mia_and_eli()
+    move_clock(later)
+    _ = mia.note(eli, "2026-05-01")
+    expect eli.entries(eli)[0].evidence.marked_on == day(today)
+  })
+}
+
 test "a new mark or date counts as marking a note afresh, but new wording doesn't" {
   play(() => {
     (mia, eli) = mia_and_eli()

@@ -6,6 +6,7 @@ import server/private_rows { Private }
 import ../share/marks { Mark, Proposal, Summary }
 import ./access { Notebook }
 import ./account
+import ./calendar
 import ./entries { Entry }
 import ./notebooks
 import ./records { Acknowledgment, KeptNote, Review, ReviewDraft }
@@ -65,7 +66,7 @@ export mutation sign(
   notes = notes_to_keep(db, notebook, year)
   (rating, summary) = (proposal.final_rating(), proposal.summary)
 
-  (id, signed_on) = (tx.new_id(), zone.to_local(tx.now).date)
+  (id, signed_on) = (tx.new_id(), calendar.today(zone, tx.now))
   review = Review { year, rating, summary, signer_id: user.id, signed_on, signed_at: tx.now, notes }
   db.reviews.insert(notebook.key(id), notebook.seal(review))
   db.drafts.remove(notebook.draft_key(year))

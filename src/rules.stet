@@ -1,5 +1,6 @@
 // What each rule in `State.rules` means. Each function looks at the rows that one change has added,
 // edited or removed, and says whether its user was allowed to do that.
+import time { Date }
 import server/private_rows { Private }
 import server/saved_state { Tx }
 import ./records { KeptNote, Note }
@@ -8,10 +9,19 @@ import ./state { State }
 
 fn is_staff(tx: Tx) -> Bool { tx.role >= Role.staff.rank() }
 
+// A rule can't see the server's time zone. The mutations' own claims say which day it is exactly.
+fn may_be_today(date: Date, tx: Tx) -> Bool {
+  -1 <= time.days_between(time.date(tx.now), date) <= 1
+}
+
 fn inside<T>(row: Private<T>) -> read T {
   from row
 
   row.read(private_rows.read_as(row.owner)) else never
+}
+
+pub spec fn saved_note(db: State, employee_id: Text, id: Text) -> Note? {
+  copy inside(try db.notes.row((employee_id, id)))
 }
 
 // ## Accounts and managers
@@ -54,6 +64,30 @@ pub fn notes_are_the_managers(before: State, after: State, tx: Tx) -> Bool {
       and is_written_by(old_note, tx.user_id)
       and is_written_by(new_note, tx.user_id)
       and belongs_to(new_note, employee_id)
+  })
+}
+
+// Otherwise a mark that's given in hindsight could pass for one that was given at the time.
+pub fn marks_are_dated_truly(before: State, after: State, tx: Tx) -> Bool {
+  after.notes.all_changes(before.notes, (_, old_row, new_row) => {
+    note = inside(new_row else return true)
+    if old_row is some(earlier) and has_same_date_and_mark(inside(earlier), note) {
+      return note.marked_on == inside(earlier).marked_on
+    }
+
+    may_be_today(note.marked_on, tx)
+  })
+}
+
+fn has_same_date_and_mark(was: Note, note: Note) -> Bool {
+  was.observation.date == note.observation.date and was.observation.mark == note.observation.mark
+}
+
+pub fn edits_are_shown(before: State, after: State) -> Bool {
+  after.notes.all_changes(before.notes, (_, old_row, new_row) => {
+    (some(earlier), some(later)) = (old_row, new_row) else return true
+    (was, note) = (inside(earlier), inside(later))
+    note.is_edited == (was.is_edited or note.observation != was.observation)
   })
 }
 
@@ -114,6 +148,7 @@ pub fn reviews_are_signed_for_good(before: State, after: State, tx: Tx) -> Bool 
       and before.manages(tx.user_id, employee_id)
       and review.owner == employee_id
       and inside(review).signer_id == tx.user_id
+      and may_be_today(inside(review).signed_on, tx)
   })
 }
 

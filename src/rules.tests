@@ -5,13 +5,17 @@ import ../share/marks { Observation, Proposal }
 import ../share/scores { day, observed }
 import ./records { Acknowledgment, Response, Review, ReviewDraft }
 
+// Every change here is made at noon on this day, in UTC.
+const today = day("2027-01-05")
+
 fn note_by(author_id: Str, mark: Int = 3, owner: Str = "eli") -> Private<Note> {
   observation = observed("2026-05-01", mark)
   Private(owner, Note {
     author_id,
     observation,
-    marked_on: day("2026-05-01"),
+    marked_on: today,
     saved_at: Moment.epoch(),
+    is_edited: true,
   })
 }
 
@@ -24,7 +28,7 @@ fn response(text: Str, to_mark: Int = 3) -> Private<Response> {
 }
 
 fn review_by(signer_id: Str, notes: [KeptNote], rating: Int = 3) -> Private<Review> {
-  (signed_on, signed_at) = (day("2027-01-05"), Moment.epoch())
+  (signed_on, signed_at) = (today, Moment.epoch())
   Private("eli", Review {
     year: 2026,
     rating,
@@ -68,7 +72,8 @@ fn is_allowed(user_id: Str, role: Role = :member, make_edit: fn(edit State)) -> 
 }
 
 fn passes(before: State, user_id: Str, role: Role = :member, make_edit: fn(edit State)) -> Bool {
-  var after = copy before, tx = saved_state.fake_tx(user_id, Moment.epoch(), role.rank())
+  var after = copy before
+  var tx = saved_state.fake_tx(user_id, today.start_of_day() + 12h, role.rank())
   make_edit(edit after)
   saved_state.run_rules(before, after, edit tx)
   tx.broken_rule is none
@@ -136,10 +141,45 @@ fn may_save(was: Note?, note: Note?) -> Bool {
   })
 }
 
+fn marked_in_may() -> Note {
+  Note { ..inside(note_by("mia")), marked_on: day("2026-05-02"), is_edited: false }
+}
+
+test "a new note, date or mark is marked today, give or take a time zone" {
+  (was, observation) = each<(Note?, Observation)>(
+    (none, observed("2026-05-01", 3)),
+    (some(marked_in_may()), observed("2026-05-01", 1)),
+    (some(marked_in_may()), observed("2026-04-30", 3)),
+  )
+
+  note = Note { ..marked_in_may(), observation, is_edited: was is not none }
+  dates = ["2026-05-02", "2027-01-03", "2027-01-04", "2027-01-05", "2027-01-06", "2027-01-07"]
+  expect dates.filter(date => may_save(was, Note { ..note, marked_on: day(date) }))
+    == ["2027-01-04", "2027-01-05", "2027-01-06"]
+}
+
+test "a reworded note keeps the day that it was marked, and says that it's edited" {
+  was = marked_in_may()
+  reworded = Note {
+    ..was,
+    observation: Observation { ..was.observation, text: "No" },
+    is_edited: true,
+  }
+
+  expect may_save(was, reworded)
+  expect not may_save(was, Note { ..reworded, marked_on: today })
+  expect not may_save(each(was, reworded), Note { ..reworded, is_edited: false })
+}
+
 test "a withdrawn note stays as it was" {
-  standing = copy inside(note_by("mia"))
+  standing = marked_in_may()
   withdrawn = Note { ..standing, is_withdrawn: true }
-  reworded = Note { ..withdrawn, observation: Observation { ..standing.observation, text: "No" } }
+  reworded = Note {
+    ..withdrawn,
+    observation: Observation { ..standing.observation, text: "No" },
+    is_edited: true,
+  }
+
   expect may_save(standing, withdrawn) and may_save(withdrawn, none)
   expect not may_save(withdrawn, standing)
   expect not may_save(withdrawn, reworded) and not may_save(standing, reworded)
@@ -184,6 +224,12 @@ test "only my manager signs a review, and it's final" {
   )
   expect not is_allowed("mia", db => db.reviews.put(("eli", "read"), review_by("mia", notes, 1)))
   expect not is_allowed(each("mia", "eli"), :admin, db => db.reviews.remove(("eli", "read")))
+}
+
+test "a review can't be backdated" {
+  review = copy inside(review_by("mia", all_notes(sample_state())))
+  backdated = Private("eli", Review { ..review, signed_on: day("2026-12-31") })
+  expect not is_allowed("mia", db => db.reviews.put(("eli", "new"), backdated))
 }
 
 test "a review holds every note that counted, as it stood" {

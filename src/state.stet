@@ -130,6 +130,14 @@ pub State is saved_state.Stored {
     kept_notes = tx.keeps_rule("only my manager changes notes, and only their own", own_notes)
     proved require kept_notes
 
+    true_dates = rules.marks_are_dated_truly(before, after, tx)
+    kept_dates = tx.keeps_rule("a note says when its date or mark was last set", true_dates)
+    proved require kept_dates
+
+    shown_edits = rules.edits_are_shown(before, after)
+    kept_edits = tx.keeps_rule("an edited note says so", shown_edits)
+    proved require kept_edits
+
     final_withdrawals = rules.withdrawals_are_final(before, after)
     kept_withdrawn = tx.keeps_rule("a withdrawn note stays as it was", final_withdrawals)
     proved require kept_withdrawn
