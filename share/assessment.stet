@@ -4,8 +4,8 @@ import time { Date, Year }
 import ./marks { Mark, Observation }
 import ./scores { Quarter, Score, all_quarters, quarter_average, quarter_of }
 
-pub const recent_days = 42
-pub const hindsight_days = 30
+const recent_days = 42
+const hindsight_days = 30
 const least_crowded = 4
 const half_a_point = 50
 
@@ -14,24 +14,28 @@ pub data Evidence { observation: Observation, marked_on: Date }
 
 pub fn Evidence.delay(self) -> Int { time.days_between(@observation.date, @marked_on) }
 
-pub fn Evidence.is_hindsight(self) -> Bool {
-  claim result == (@marked_on.day_number() > @observation.date.day_number() + 30)
+pub fn Evidence.is_hindsight(self, days_allowed: Size) -> Bool {
+  claim result == (@marked_on.day_number() > @observation.date.day_number() + days_allowed)
 
-  @delay() > hindsight_days
+  @delay() > days_allowed
 }
 
 pub type Coverage = to_come | missing | covered | crowded
 
 pub data QuarterFigures { key quarter: Quarter, count: Size, average: Score?, coverage: Coverage }
 
+// This has the limits that it went by, so that a screen needs no others to draw it.
 pub data Assessment {
   year: Year,
   last_day: Date,  // The last six weeks end here.
   quarters: List<QuarterFigures>,
   count: Size,
   result: Score?,
+  recent_days: Size,
   recent_count: Size,
   recent_average: Score?,
+  is_mostly_recent: Bool,
+  hindsight_days: Size,
   hindsight_count: Size,
 }
 
@@ -63,9 +67,13 @@ pub fn assess(evidence: [Evidence], year: Year, today: Date) -> Assessment {
       and (any best in result.quarters { best.average is some(high) and high >= score })
   }
 
-  claim result.last_day == ends_on and result.recent_count == last_weeks.size
+  claim result.last_day == ends_on and result.recent_days == 42
+  claim result.recent_count == last_weeks.size
   claim is_mean(result.recent_average, last_weeks.sum(note => note.mark * 100), last_weeks.size)
-  claim result.hindsight_count == evidence.count(it => it.is_hindsight())
+  claim result.is_mostly_recent == (last_weeks.size > evidence.size - last_weeks.size)
+
+  claim result.hindsight_days == 30
+  claim result.hindsight_count == evidence.count(it => it.is_hindsight(30))
 
   notes = evidence.map(it => it.observation)
   last_day = min(today, Date { year, month: 12, day: 31 })
@@ -83,9 +91,12 @@ pub fn assess(evidence: [Evidence], year: Year, today: Date) -> Assessment {
     quarters,
     count: notes.size,
     result: scores.year_result(notes),
+    recent_days,
     recent_count: recent.size,
     recent_average: scores.average(recent),
-    hindsight_count: evidence.count(it => it.is_hindsight()),
+    is_mostly_recent: recent.size * 2 > notes.size,
+    hindsight_days,
+    hindsight_count: evidence.count(it => it.is_hindsight(hindsight_days)),
   }
 }
 
@@ -164,16 +175,16 @@ pub fn Assessment.quarters_that_are(self, coverage: Coverage) -> List<QuarterFig
   @quarters.filter(it => it.coverage == coverage)
 }
 
-pub fn Assessment.is_mostly_recent(self) -> Bool {
-  claim result == (@recent_count > @count - @recent_count)
-
-  @recent_count * 2 > @count
-}
-
 // How a proposed rating stands to the notes.
 pub type Fit = supported | off | leans_on_recent_weeks
 
-pub fn fit(rating: Mark, year_result: Score, recent_average: Score?) -> Fit {
+pub fn Assessment.fit_of(self, rating: Mark) -> Fit? {
+  claim result == @result.map(score => fit(rating, score, @recent_average))
+
+  fit(rating, try @result, @recent_average)
+}
+
+fn fit(rating: Mark, year_result: Score, recent_average: Score?) -> Fit {
   // A rating is supported just when no other would be nearer to the result.
   claim (result is :supported) == (every other in 1..=5 {
     (rating * 100 - year_result).abs() <= (other * 100 - year_result).abs()

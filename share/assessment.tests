@@ -36,9 +36,9 @@ test "the last six weeks end with the year, or today if that's sooner" {
   evidence = [noted("2026-11-19", 1), noted("2026-11-20", 4), noted("2026-12-30", 5)]
   afterward = assess(evidence, 2026, day("2031-06-01"))
   expect afterward.recent_count == 2 and afterward.recent_average == 450
-  expect afterward.is_mostly_recent()
+  expect afterward.is_mostly_recent
   expect assess(evidence, 2026, day("2026-12-30")).recent_count == 3
-  expect not assess(evidence[..2], 2026, day("2027-01-01")).is_mostly_recent()
+  expect not assess(evidence[..2], 2026, day("2027-01-01")).is_mostly_recent
 }
 
 test "hindsight begins after 30 days" {

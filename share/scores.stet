@@ -1,7 +1,7 @@
 // Turns a year's marks into its result. Each quarter is averaged by itself, and then the quarters
 // count equally, however many notes they have.
 import time { Date }
-import ./marks { Observation }
+import ./marks { Observation, Quality }
 
 // An average, in hundredths of a point.
 pub type Score = Int where 100 <= it <= 500
@@ -86,4 +86,16 @@ pub fn year_result(notes: [Observation]) -> Score? {
   }
 
   mean(all_quarters.filter_map(quarter => quarter_average(notes, quarter)))
+}
+
+pub data QualityFigures { quality: Quality, count: Size, averages: List<Score?>, result: Score? }
+  where averages.size == 4
+
+// Each quality's own result, worked out in the same way as the year's.
+pub fn by_quality(notes: [Observation]) -> List<QualityFigures> {
+  Quality.all.map(quality => {
+    own = notes.filter(note => note.quality == quality)
+    averages = all_quarters.map(quarter => quarter_average(own, quarter))
+    QualityFigures { quality, count: own.size, averages, result: year_result(own) }
+  })
 }

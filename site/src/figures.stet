@@ -1,7 +1,7 @@
 // The figures that several screens show, and the words for them.
 import time { Date, Year }
 import ../../share/assessment { Assessment, Coverage }
-import ../../share/scores { Score, score_text }
+import ../../share/scores { QualityFigures, Score, score_text }
 import ../../src/entries { Entry }
 
 pub fn counted(entries: [Entry]) -> List<Entry> {
@@ -17,6 +17,10 @@ pub fn assess(entries: [Entry], year: Year, today: Date) -> Assessment {
   claim result == assessment.assess(standing.map(entry => entry.evidence), year, today)
 
   assessment.assess(counted(entries).map(entry => entry.evidence), year, today)
+}
+
+pub fn by_quality(entries: [Entry]) -> List<QualityFigures> {
+  scores.by_quality(counted(entries).map(entry => entry.evidence.observation))
 }
 
 pub fn score_or_dash(score: Score?) -> Text { score_text(score else return "–") }

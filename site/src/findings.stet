@@ -1,7 +1,7 @@
 // What a review points out, in words.
 import icons { Icon }
 import locale
-import ../../share/assessment { Assessment, Coverage, fit, hindsight_days }
+import ../../share/assessment { Assessment, Coverage, Fit }
 import ../../share/marks { Mark }
 import ../../share/scores { score_text }
 import ./figures { note_count, score_or_dash }
@@ -10,9 +10,9 @@ type Tone = success | warning | danger
 
 data Finding { key title: Text, detail: Text, tone: Tone = :warning }
 
-pub view Findings(year: Assessment, rating: Mark? = none) {
+pub view Findings(year: Assessment, rating: Mark? = none, fit: Fit? = none) {
   <ul class="findings">
-    for finding in about_rating(year, rating) + about_quarters(year) + about_timing(year) {
+    for finding in about_rating(year, rating, fit) + about_quarters(year) + about_timing(year) {
       <li class="is-{finding.tone.name}">
         <Icon
           name={if finding.tone is :success { icons.circle_check } else { icons.triangle_alert }}
@@ -24,13 +24,13 @@ pub view Findings(year: Assessment, rating: Mark? = none) {
   </ul>
 }
 
-fn about_rating(year: Assessment, proposed: Mark?) -> List<Finding> {
-  (some(rating), some(score)) = (proposed, year.result) else return []
+fn about_rating(year: Assessment, proposed: Mark?, judged: Fit?) -> List<Finding> {
+  (some(rating), some(fit), some(score)) = (proposed, judged, year.result) else return []
   gap = rating * 100 - score
   side = if gap > 0 { "above" } else { "below" }
   distance = "A {rating} is {score_text(gap.abs())} {side} the year's {score_text(score)}"
 
-  finding = match fit(rating, score, year.recent_average) {
+  finding = match fit {
     :supported => Finding {
       title: "The rating agrees with the year's result",
       detail: "A {rating} is within half a point of {score_text(score)}.",
@@ -93,7 +93,7 @@ fn subject(year: Assessment, coverage: Coverage) -> Text? {
 
 fn about_timing(year: Assessment) -> List<Finding> {
   var found = List<Finding>()
-  if year.is_mostly_recent() {
+  if year.is_mostly_recent {
     is_all = year.recent_count == year.count
     found.push(Finding {
       title: if is_all {
@@ -109,7 +109,7 @@ fn about_timing(year: Assessment) -> List<Finding> {
   if year.hindsight_count > 0 {
     found.push(Finding {
       title: "Marked in hindsight: {year.hindsight_count} of {note_count(year.count)}",
-      detail: "A mark that's given over {hindsight_days} days later can be colored by what came after.",
+      detail: "A mark that's given over {year.hindsight_days} days later can be colored by what came after.",
     })
   }
 

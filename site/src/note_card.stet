@@ -9,7 +9,7 @@ import ./mark_views { MarkChip }
 import ./note_forms { EditNoteDialog }
 import ./response_views { ResponseArea }
 
-pub view NoteCard(cover: Cover, entry: Entry) {
+pub view NoteCard(cover: Cover, entry: Entry, hindsight_days: Size) {
   live note = entry.evidence.observation
 
   <li class="note" class.withdrawn={entry.is_withdrawn} id="note-{entry.id}" tabindex="-1">
@@ -22,7 +22,7 @@ pub view NoteCard(cover: Cover, entry: Entry) {
       </span>
       if entry.is_withdrawn {
         <span class="badge">"Withdrawn, and not counted"</span>
-      } else if entry.evidence.is_hindsight() {
+      } else if entry.evidence.is_hindsight(hindsight_days) {
         <span class="badge warning">"Marked {entry.evidence.delay()} days later"</span>
       }
       if entry.may_change { <NoteButtons employee_id={cover.id} entry={entry}/> }

@@ -49,7 +49,9 @@ pub view NoteList(cover: Cover, entries: List<Entry>, year: Assessment) {
       <QuarterHeading figures={figures}/>
       if not listed.is_empty() {
         <ul class="notes">
-          for entry in listed { <NoteCard cover={cover} entry={entry}/> }
+          for entry in listed {
+            <NoteCard cover={cover} entry={entry} hindsight_days={year.hindsight_days}/>
+          }
         </ul>
       } else if figures.coverage is :missing {
         <p class="no-notes">"Nothing is noted in this quarter, so it's left out of the average."</p>

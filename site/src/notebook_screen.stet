@@ -56,7 +56,7 @@ view NotebookScreen(
         entries={@pages.entries}
         year={@assessed}
       />
-      :review => <QualityTable entries={@pages.entries}/>
+      :review => <QualityTable qualities={figures.by_quality(@pages.entries)}/>
     }
   </tabs.Panel>
 }

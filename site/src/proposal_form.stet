@@ -18,6 +18,7 @@ pub view ProposalForm(cover: Cover, pages: NotebookYear, year: Assessment) {
   var draft = Draft.of(pages.draft)
   var discard_count = 0  // The form starts afresh whenever this changes.
   var is_signing = false
+  live proposed = @draft.rating.value() else none
   live decision = calls.deciding_on(pages.fingerprint)
   live saved_draft = calls.deciding_on(pages.draft)
 
@@ -39,12 +40,12 @@ pub view ProposalForm(cover: Cover, pages: NotebookYear, year: Assessment) {
 
   <div class="worksheet">
     <div class="card stack">
-      <Comparison
+      <Comparison year={year} rating={@proposed} rating_label="Proposed rating"/>
+      <Findings
         year={year}
-        rating={@draft.rating.value() else none}
-        rating_label="Proposed rating"
+        rating={@proposed}
+        fit={if @proposed is some(rating) { year.fit_of(rating) } else { none }}
       />
-      <Findings year={year} rating={@draft.rating.value() else none}/>
     </div>
     <form
       class="card"

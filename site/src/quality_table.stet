@@ -1,10 +1,8 @@
-// Each quality's own result, worked out in the same way as the year's.
+// Each quality's own averages and result.
 import fields
 import extra/data_table
-import ../../share/marks { Observation, Quality }
-import ../../share/scores { Score, quarter_average }
-import ../../src/entries { Entry }
-import ./figures { counted, score_or_dash }
+import ../../share/scores { QualityFigures, Score }
+import ./figures { score_or_dash }
 
 pub data QualityRow {
   quality: Text,
@@ -18,9 +16,8 @@ pub data QualityRow {
 
 pub QualityRow is fields.Fields
 
-pub view QualityTable(entries: List<Entry>) {
-  live notes = counted(entries).map(entry => entry.evidence.observation)
-  live rows = Quality.all.map(quality => row_for(quality, @notes))
+pub view QualityTable(qualities: List<QualityFigures>) {
+  live rows = qualities.map(shown => row_for(shown))
   live columns = [
     data_table.column("quality", "Quality"),
     data_table.column("count", "Notes"),
@@ -46,15 +43,15 @@ pub view QualityTable(entries: List<Entry>) {
   </data_table.Table>
 }
 
-fn row_for(quality: Quality, all_notes: [Observation]) -> QualityRow {
-  notes = all_notes.filter(note => note.quality == quality)
+fn row_for(shown: QualityFigures) -> QualityRow {
+  QualityFigures { quality, count, averages, result } = shown
   QualityRow {
     quality: quality.label,
-    q1: quarter_average(notes, 1),
-    q2: quarter_average(notes, 2),
-    q3: quarter_average(notes, 3),
-    q4: quarter_average(notes, 4),
-    result: scores.year_result(notes),
-    count: notes.size,
+    q1: averages[0],
+    q2: averages[1],
+    q3: averages[2],
+    q4: averages[3],
+    result,
+    count,
   }
 }

@@ -40,7 +40,7 @@ view SignedReviewScreen(employee_id: Text, id: Text) at "/reviews/{employee_id}/
   <div class="worksheet">
     <div class="card stack">
       <Comparison year={@assessed} rating={@review.rating} rating_label="Signed rating"/>
-      <Findings year={@assessed} rating={@review.rating}/>
+      <Findings year={@assessed} rating={@review.rating} fit={@assessed.fit_of(@review.rating)}/>
     </div>
     <div class="card stack">
       <h2>"{@review.signer}'s summary"</h2>
@@ -51,7 +51,7 @@ view SignedReviewScreen(employee_id: Text, id: Text) at "/reviews/{employee_id}/
   <YearChart entries={@review.entries} year={@assessed} on.pick={Window.focus("note-{value}")}/>
   <section>
     <h2>"By quality"</h2>
-    <QualityTable entries={@review.entries}/>
+    <QualityTable qualities={figures.by_quality(@review.entries)}/>
   </section>
   <section>
     <hgroup>

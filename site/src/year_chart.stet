@@ -2,7 +2,7 @@
 // last six weeks.
 import locale
 import time { Date }
-import ../../share/assessment { Assessment, QuarterFigures, recent_days }
+import ../../share/assessment { Assessment, QuarterFigures }
 import ../../share/marks { all_marks, mark_label }
 import ../../src/entries { Entry }
 import ./figures { CoverageBadge, counted, note_count, score_or_dash }
@@ -55,7 +55,7 @@ view QuarterHead(figures: QuarterFigures) {
 view RecentBand(year: Assessment) {
   if year.last_day.year != year.year { return }
 
-  first_day = year.last_day.plus_days(1 - recent_days) else return
+  first_day = year.last_day.plus_days(1 - year.recent_days) else return
   start = if first_day.year < year.year { 0.0 } else { across(first_day, 0.0) }
 
   <div
