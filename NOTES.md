@@ -29,7 +29,7 @@ Who may see and do what:
 8. Each quarter is averaged by itself, and the quarters count equally, however many notes they have.
 9. A quarter without notes is shown as missing and left out of the average. It never counts as zero.
 10. Only my manager can sign my review, and it holds every note that counted in that year.
-11. A signed review never changes, and keeps its notes and responses as they were when it was signed.
+11. A signed review never changes, and keeps its notes, responses, figures and findings as they were when it was signed.
 12. Nobody sees a draft of a review but the manager who wrote it.
 
 ## Other rules

@@ -2,7 +2,7 @@
 // NOTES.md, and don't use the constants, so that a slip in one of those is noticed too.
 import time { Date, Year }
 import ./marks { Mark, Observation }
-import ./scores { Quarter, Score, all_quarters, quarter_average, quarter_of }
+import ./scores { QualityFigures, Quarter, Score, all_quarters, quarter_average, quarter_of }
 
 const recent_days = 42
 const hindsight_days = 30
@@ -46,6 +46,7 @@ pub fn assess(evidence: [Evidence], year: Year, today: Date) -> Assessment {
   spec last_weeks = observations.filter(note => note.date.day_number() + 42 > ends_on.day_number())
 
   claim result.year == year and result.count == evidence.size
+  claim (result.result is none) == evidence.is_empty()
 
   // Each quarter is averaged by itself, and one without notes is missing once it has begun.
   claim result.quarters.size == 4
@@ -80,6 +81,7 @@ pub fn assess(evidence: [Evidence], year: Year, today: Date) -> Assessment {
   recent = notes.filter(note => time.days_between(note.date, last_day) < recent_days)
   quarters = all_quarters.map(quarter => figures_for(notes, year, quarter, today))
 
+  prove identical(recent, last_weeks)
   prove quarters.sum(it => it.average else 0)
     == all_quarters.sum(quarter => quarter_average(notes, quarter) else 0)
   prove quarters.count(it => it.average is not none)
@@ -215,3 +217,6 @@ fn fit(rating: Mark, year_result: Score, recent_average: Score?) -> Fit {
   pull = if gap > 0 { recent - year_result } else { year_result - recent }
   if pull * 2 >= gap.abs() { :leans_on_recent_weeks } else { :off }
 }
+
+// All that a signed review shows about its notes. It's saved with the review.
+pub data ReviewFigures { assessed: Assessment, fit: Fit?, qualities: List<QualityFigures> }

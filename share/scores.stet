@@ -93,6 +93,11 @@ pub data QualityFigures { quality: Quality, count: Size, averages: List<Score?>,
 
 // Each quality's own result, worked out in the same way as the year's.
 pub fn by_quality(notes: [Observation]) -> List<QualityFigures> {
+  claim result.map(row => row.quality) == Quality.all
+  claim every row in result {
+    row.result == year_result(notes.filter(note => note.quality == row.quality))
+  }
+
   Quality.all.map(quality => {
     own = notes.filter(note => note.quality == quality)
     averages = all_quarters.map(quarter => quarter_average(own, quarter))

@@ -1,7 +1,10 @@
 // What a notebook holds.
 import time { Date }
-import ../share/assessment { Evidence }
+import server/store
+import ../share/assessment { Evidence, ReviewFigures, assess }
 import ../share/marks { Mark, Observation, Proposal, Summary, Words }
+import ../share/scores { QualityFigures }
+import ./old_reviews { ReviewV1 }
 
 // `marked_on` is the last day on which its date or its mark was set.
 pub data Note {
@@ -30,6 +33,25 @@ pub data ReviewDraft { proposal: Proposal }
 // A review holds copies, so nothing that happens in the notebook afterward can reach them.
 pub data KeptNote { id: Text, note: Note, response: Response? }
 
+// It keeps its figures and findings too, so a change to the arithmetic can't reach it either.
+pub fn figures_at_signing(
+  notes: [KeptNote],
+  year: time.Year,
+  signed_on: Date,
+  rating: Mark,
+) -> ReviewFigures {
+  // The rules and the code both call this, so only these claims would notice a mistake in it.
+  claim result.assessed == assess(notes.map(kept => kept.note.evidence()), year, signed_on)
+  claim result.fit == result.assessed.fit_of(rating)
+
+  // A review never goes without its result, or without saying how its rating stands to that.
+  claim notes.is_empty() or (result.assessed.result is not none and result.fit is not none)
+
+  assessed = assess(notes.map(kept => kept.note.evidence()), year, signed_on)
+  qualities = scores.by_quality(notes.map(kept => kept.note.observation))
+  ReviewFigures { assessed, fit: assessed.fit_of(rating), qualities }
+}
+
 pub data Review {
   year: time.Year,
   rating: Mark,
@@ -38,7 +60,13 @@ pub data Review {
   signed_on: Date,
   signed_at: Moment,
   notes: List<KeptNote>,
+  figures: ReviewFigures,
 } where not notes.is_empty() and not summary.is_blank()
+
+pub Review is store.Row {
+  version = 2
+  fn upgrade(take old: ReviewV1) -> Review { old_reviews.with_figures(old) }
+}
 
 // This says that the employee has read their review, and not that they agree with it.
 pub data Acknowledgment { comment: Summary, saved_at: Moment }

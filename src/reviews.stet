@@ -12,6 +12,7 @@ import ./notebooks
 import ./records { Acknowledgment, KeptNote, Review, ReviewDraft }
 import ./rules
 import ./state { State }
+import ../share/assessment { ReviewFigures }
 
 // Each review copies a year's notes, so there has to be some limit.
 const max_reviews_a_year = 12
@@ -67,7 +68,18 @@ export mutation sign(
   (rating, summary) = (proposal.final_rating(), proposal.summary)
 
   (id, signed_on) = (tx.new_id(), calendar.today(zone, tx.now))
-  review = Review { year, rating, summary, signer_id: user.id, signed_on, signed_at: tx.now, notes }
+  figures = records.figures_at_signing(notes, year, signed_on, rating)
+  review = Review {
+    year,
+    rating,
+    summary,
+    signer_id: user.id,
+    signed_on,
+    signed_at: tx.now,
+    notes,
+    figures,
+  }
+
   db.reviews.insert(notebook.key(id), notebook.seal(review))
   db.drafts.remove(notebook.draft_key(year))
   id
@@ -121,6 +133,7 @@ pub data SignedReview {
   signer: Text,
   signed_on: Date,
   entries: List<Entry>,
+  figures: ReviewFigures,
   acknowledgment: ShownAcknowledgment?,
   replaced_by: Text?,
 }
@@ -132,6 +145,16 @@ export query signed(
   employee_id: Text,
   id: Text,
 ) -> SignedReview {
+  // It's sent as it was saved, whatever the notebook or the arithmetic says by now.
+  claim if succeeds {
+    rules.saved_review(db, employee_id, id) is some(saved)
+      and result.figures == saved.figures
+      and (result.year, result.rating, result.signed_on)
+        == (saved.year, saved.rating, saved.signed_on)
+      and result.summary == saved.summary
+      and result.entries == entries.kept_by(db, saved)
+  }
+
   notebook = access.open(db, user, employee_id)
   review = notebook.review(db, id)
   latest_id = notebook.reviews(db).last_where(((_, it)) => it.year == review.year)?.0
@@ -143,6 +166,7 @@ export query signed(
     signer: account.name_of(db, review.signer_id),
     signed_on: review.signed_on,
     entries: entries.kept_by(db, review),
+    figures: review.figures,
     acknowledgment: notebook.acknowledgment(db, id)
       .map(it => ShownAcknowledgment { comment: it.comment, on: zone.to_local(it.saved_at).date }),
     replaced_by: if latest_id == id { none } else { latest_id },

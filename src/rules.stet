@@ -3,7 +3,7 @@
 import time { Date }
 import server/private_rows { Private }
 import server/saved_state { Tx }
-import ./records { KeptNote, Note }
+import ./records { KeptNote, Note, Review, figures_at_signing }
 import ./roles { Role }
 import ./state { State }
 
@@ -22,6 +22,10 @@ fn inside<T>(row: Private<T>) -> read T {
 
 pub spec fn saved_note(db: State, employee_id: Text, id: Text) -> Note? {
   copy inside(try db.notes.row((employee_id, id)))
+}
+
+pub spec fn saved_review(db: State, employee_id: Text, id: Text) -> Review? {
+  copy inside(try db.reviews.row((employee_id, id)))
 }
 
 // ## Accounts and managers
@@ -180,6 +184,13 @@ pub fn counted_notes(db: State, employee_id: Str, year: Int) -> List<KeptNote> {
 
 pub fn saved_notes(db: State, employee_id: Str) -> List<(Text, Note)> {
   db.notes.all().under(employee_id).to_list().map(((key, row)) => (key.1, copy inside(row)))
+}
+
+pub fn reviews_keep_true_figures(before: State, after: State) -> Bool {
+  after.reviews.all_changes(before.reviews, (_, _, new_review) => {
+    review = inside(new_review else return true)
+    review.figures == figures_at_signing(review.notes, review.year, review.signed_on, review.rating)
+  })
 }
 
 pub fn acknowledgments_are_final(before: State, after: State, tx: Tx) -> Bool {

@@ -37,6 +37,7 @@ fn review_by(signer_id: Str, notes: [KeptNote], rating: Int = 3) -> Private<Revi
     signed_on,
     signed_at,
     notes,
+    figures: figures_at_signing(notes, 2026, signed_on, rating),
   })
 }
 
@@ -257,6 +258,18 @@ test "a review holds no withdrawn note, and none from another year or notebook" 
   padded = notes + [KeptNote { id: key.1, note: stray, response: none }]
   expect passes(before, "mia", db => db.reviews.put(("eli", "new"), review_by("mia", notes)))
   expect not passes(before, "mia", db => db.reviews.put(("eli", "new"), review_by("mia", padded)))
+}
+
+test "a review's figures are those of its notes" {
+  notes = all_notes(sample_state())
+  figures = each(
+    figures_at_signing(notes[1..], 2026, today, 3),
+    figures_at_signing(notes, 2026, day("2026-05-01"), 3),
+    figures_at_signing(notes, 2026, today, 5),
+  )
+
+  doctored = Private("eli", Review { ..inside(review_by("mia", notes)), figures })
+  expect not is_allowed("mia", db => db.reviews.put(("eli", "new"), doctored))
 }
 
 test "only I acknowledge my review, and it's final" {

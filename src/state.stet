@@ -162,6 +162,10 @@ pub State is saved_state.Stored {
     kept_complete = tx.keeps_rule("a review holds every note that counted, as it stood", complete)
     proved require kept_complete
 
+    true_figures = rules.reviews_keep_true_figures(before, after)
+    kept_figures = tx.keeps_rule("a review's figures are those of its notes", true_figures)
+    proved require kept_figures
+
     final_comments = rules.acknowledgments_are_final(before, after, tx)
     kept_comments = tx.keeps_rule("only I acknowledge my review, and it's final", final_comments)
     proved require kept_comments

@@ -20,6 +20,10 @@ pub fn assess(entries: [Entry], year: Year, today: Date) -> Assessment {
 }
 
 pub fn by_quality(entries: [Entry]) -> List<QualityFigures> {
+  spec standing = entries.filter(entry => not entry.is_withdrawn)
+
+  claim result == scores.by_quality(standing.map(entry => entry.evidence.observation))
+
   scores.by_quality(counted(entries).map(entry => entry.evidence.observation))
 }
 

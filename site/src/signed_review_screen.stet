@@ -1,10 +1,9 @@
-// A signed review. Its figures come from the notes that it kept, as of the day that it was signed.
+// A signed review. It's drawn from the figures that it kept, so nothing here works any out.
 import icons { Icon }
 import locale
 import ../../src/notebooks { Cover }
 import ../../src/reviews { SignedReview }
 import ./comparison { Comparison }
-import ./figures
 import ./findings { Findings }
 import ./layout { Shell }
 import ./note_list { NoteList }
@@ -14,7 +13,7 @@ import ./year_chart { YearChart }
 view SignedReviewScreen(employee_id: Text, id: Text) at "/reviews/{employee_id}/{id}" in Shell {
   live cover = await Server.notebooks.cover(employee_id)
   live review = await Server.reviews.signed(employee_id, id)
-  live assessed = figures.assess(@review.entries, @review.year, @review.signed_on)
+  live assessed = @review.figures.assessed
 
   <title>"{@cover.name}'s {@review.year} review"</title>
   <header>
@@ -40,7 +39,7 @@ view SignedReviewScreen(employee_id: Text, id: Text) at "/reviews/{employee_id}/
   <div class="worksheet">
     <div class="card stack">
       <Comparison year={@assessed} rating={@review.rating} rating_label="Signed rating"/>
-      <Findings year={@assessed} rating={@review.rating} fit={@assessed.fit_of(@review.rating)}/>
+      <Findings year={@assessed} rating={@review.rating} fit={@review.figures.fit}/>
     </div>
     <div class="card stack">
       <h2>"{@review.signer}'s summary"</h2>
@@ -51,7 +50,7 @@ view SignedReviewScreen(employee_id: Text, id: Text) at "/reviews/{employee_id}/
   <YearChart entries={@review.entries} year={@assessed} on.pick={Window.focus("note-{value}")}/>
   <section>
     <h2>"By quality"</h2>
-    <QualityTable qualities={figures.by_quality(@review.entries)}/>
+    <QualityTable qualities={@review.figures.qualities}/>
   </section>
   <section>
     <hgroup>

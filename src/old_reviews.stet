@@ -1,0 +1,25 @@
+// Reviews that were signed before a review kept its figures.
+import time { Date }
+import server/store
+import ../share/marks { Mark, Summary }
+import ./records { KeptNote, Review }
+
+pub data ReviewV1 {
+  year: time.Year,
+  rating: Mark,
+  summary: Summary,
+  signer_id: Text,
+  signed_on: Date,
+  signed_at: Moment,
+  notes: List<KeptNote>,
+} where not notes.is_empty() and not summary.is_blank()
+
+pub ReviewV1 is store.Row
+
+// This may run at any later start, so `stet check` refuses a change to the arithmetic that would
+// alter its answer. To make one, first copy today's arithmetic into this file.
+pub fn with_figures(take review: ReviewV1) -> Review {
+  ReviewV1 { year, rating, summary, signer_id, signed_on, signed_at, notes } = take review
+  figures = records.figures_at_signing(notes, year, signed_on, rating)
+  Review { year, rating, summary, signer_id, signed_on, signed_at, notes, figures }
+}
