@@ -7,7 +7,8 @@ import ../share/marks { Observation, Proposal }
 import ../share/scores { observed }
 import ./account { joined, signed_in }
 import ./helpers {
-  Colleague, colleague, mia_and_eli, responding, rewriting, signing, staff_member, start_managing,
+  Colleague, colleague, invitee, mia_and_eli, responding, rewriting, signing, staff_member,
+  start_managing,
 }
 import ./main { play }
 import ./people { invited }
@@ -31,6 +32,38 @@ test "each route keeps users apart" with scenarios {
 test "no request breaks a rule or panics" with scenarios {
   set_time_limit(5m)
   request_search.run(play, each(1, 2), set_up_users)
+}
+
+// Signing takes a current fingerprint, which that search seldom hits on among so many ids.
+test "no request breaks a rule when a review is ready to sign" with scenarios {
+  set_time_limit(5m)
+  left_to_that_search: [Str] = [
+    "POST /_calls/managing/decline",
+    "POST /_calls/notes/withdraw",
+    "POST /_calls/people/invite",
+    "POST /_calls/people/set_disabled",
+    "POST /_calls/people/set_role",
+    "POST /_calls/people/withdraw",
+    "POST /_calls/reset/set_password",
+    "POST /_calls/responses/delete",
+    "POST /_calls/responses/update",
+    "POST /_calls/reviews/acknowledge",
+    "POST /_calls/reviews/discard_draft",
+  ]
+
+  request_search.run(play, each(1, 2), set_up_review, except: left_to_that_search)
+}
+
+fn set_up_review(name: Str) -> Customer {
+  (manager, employee) = (colleague(name), colleague("employee-{name}"))
+  start_managing(manager, employee)
+  _ = manager.note(employee, "2026-05-01")
+  _ = manager.send(
+    Server.reviews.save_draft(employee.id, 2026, Edit.of(Proposal {}, Proposal { rating: 3 }))
+  )
+  _ = manager.send(signing(manager, employee))
+  _ = manager.entries(employee)
+  Customer { people: [manager.client, employee.client] }
 }
 
 // The first test lets a `:shared` route send anything. This one plays a scene twice, changing only
@@ -102,11 +135,13 @@ fn set_up_users(name: Str) -> Customer {
 
   (manager, employee) = (colleague(name), colleague("employee-{name}"))
   start_managing(leaver, manager)
+  take_back_requests(manager, employee)
   start_managing(manager, employee)
   manager.send(Server.managing.end(employee.id, manager.id))
   start_managing(manager, employee)
   take_back_a_note(manager, employee)
   fill_notebook(name, manager, employee)
+  leave_an_errand(name, manager)
 
   // This replaces the manager's cookie, so they sign in again below.
   manager.send(Server.account.change_password("a-password", "a-password"))
@@ -128,11 +163,35 @@ fn fill_notebook(name: Str, manager: Colleague, employee: Colleague) {
   summary: marks.Summary = "A review by {name}"
   id = manager.send(signing(manager, employee, summary: summary, year: 2027))
   _ = manager.send(Server.reviews.signed(employee.id, id))
-  draft = Edit.of(Proposal {}, Proposal { rating: 3, summary })
-  _ = manager.send(Server.reviews.save_draft(employee.id, 2027, draft))
-  manager.send(Server.reviews.discard_draft(employee.id, 2026, Seen.of(Proposal {})))
+  employee.send(Server.reviews.acknowledge(id, "A comment to {name}"))
+  _ = manager.send(signing(manager, employee, summary: summary, year: 2027))
+
+  draft = Proposal { rating: 3, summary }
+  saving = Server.reviews.save_draft(employee.id, 2027, Edit.of(Proposal {}, draft))
+  _ = manager.send(saving)
+  manager.send(Server.reviews.discard_draft(employee.id, 2027, Seen.of(draft)))
+  _ = manager.send(saving)
   _ = manager.note(employee, "2026-05-01")
+
+  // A generated request can only sign with a fingerprint that's been read, and is still current.
+  _ = (manager.entries(employee, 2026), manager.entries(employee, 2027))
+}
+
+// An errand has just an id and a name. Those don't count as a team's own if they came by joining,
+// which is `:shared`, so this person is invited.
+fn leave_an_errand(name: Str, manager: Colleague) {
+  report = invitee("report-{name}")
+  start_managing(manager, report)
+  _ = manager.note(report, "2026-05-01")
   _ = manager.send(Server.news.errands())
+  _ = manager.entries(report)
+}
+
+fn take_back_requests(manager: Colleague, employee: Colleague) {
+  manager.send(Server.managing.ask(employee.address))
+  manager.send(Server.managing.cancel("{employee.address}"))
+  manager.send(Server.managing.ask(employee.address))
+  employee.send(Server.managing.decline(manager.id))
 }
 
 // These calls only work in a state that the tests wouldn't find by themselves.

@@ -14,6 +14,7 @@ import ./notes
 import ./people { invited }
 import ./responses
 import ./reviews
+import ./roles { Role }
 
 pub data Colleague { client: TestClient, id: Text, address: Email }
 
@@ -24,8 +25,10 @@ pub fn colleague(name: Str) -> Colleague {
   Colleague { client, id: client.send(Server.account.my_id()), address: address_of(name) }
 }
 
-pub fn staff_member(name: Str) -> Colleague {
-  (client, id) = invited(name, :staff)
+pub fn staff_member(name: Str) -> Colleague { invitee(name, :staff) }
+
+pub fn invitee(name: Str, role: Role = :member) -> Colleague {
+  (client, id) = invited(name, role)
   Colleague { client, id, address: address_of(name) }
 }
 
