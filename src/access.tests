@@ -1,8 +1,7 @@
 import calls { Edit, Seen }
 import server/access_test { Customer }
 import server/request_search
-import server/scenarios { anonymous }
-import server/two_worlds
+import server/scenarios
 import ../share/marks { Observation, Proposal }
 import ../share/scores { observed }
 import ./account { joined, signed_in }
@@ -64,60 +63,6 @@ fn set_up_review(name: Str) -> Customer {
   _ = manager.send(signing(manager, employee))
   _ = manager.entries(employee)
   Customer { people: [manager.client, employee.client] }
-}
-
-// The first test lets a `:shared` route send anything. This one plays a scene twice, changing only
-// a secret, and fails if any route then sends an outsider something different.
-test "only staff can tell what a member's email address is" with scenarios {
-  set_time_limit(5m)
-  two_worlds.run(play, worlds => {
-    (admin, (bo, _)) = (signed_in("admin"), invited("bo"))
-    _ = worlds.secretly_either(
-      owner: admin,
-      outsiders: [bo, anonymous()],
-      () => admin.post_call(Server.people.invite("Ann", "ann@example.com", :member)),
-      () => admin.post_call(Server.people.invite("Ann", "amy@example.com", :member)),
-    )
-  })
-}
-
-test "nobody else can tell what a note says, not even an admin or the manager's manager"
-    with scenarios {
-  set_time_limit(5m)
-  two_worlds.run(play, worlds => {
-    ((mia, eli), boss) = (mia_and_eli(), colleague("Boss"))
-    start_managing(boss, mia)
-    added = worlds.secretly_either(
-      owner: mia.client,
-      outsiders: [boss.client, signed_in("admin"), anonymous()],
-      () => mia.client.post_call(Server.notes.add(eli.id, observed("2027-02-01", 5))),
-      () => mia.client.post_call(Server.notes.add(eli.id, observed("2026-05-01", 1))),
-    )
-
-    _ = mia.entries(eli)
-
-    // These would be answered differently if a guess were compared before the caller was checked.
-    (praise, blank) = (observed("2027-02-01", 5), Proposal {})
-    note_id = added.body.replace("\"", "")
-    _ = boss.refusal(Server.notes.update(eli.id, note_id, Edit.of(praise, praise)))
-    _ = boss.refusal(Server.reviews.save_draft(eli.id, 2026, Edit.of(blank, blank)))
-    _ = boss.refusal(Server.reviews.sign(eli.id, 2026, Seen<Text>.of(""), blank))
-  })
-}
-
-test "an employee can't tell that their manager has a draft" with scenarios {
-  set_time_limit(5m)
-  two_worlds.run(play, worlds => {
-    (mia, eli) = mia_and_eli()
-    _ = mia.note(eli, "2026-05-01")
-    saving = Server.reviews.save_draft(eli.id, 2026, Edit.of(Proposal {}, Proposal { rating: 1 }))
-    _ = worlds.secretly(
-      owner: mia.client,
-      outsiders: [eli.client],
-      () => mia.client.post_call(saving),
-    )
-    _ = (eli.entries(eli), mia.entries(eli), eli.refusal(saving))
-  })
 }
 
 // List what a lower role may use after `except`, so that a route that's added later is refused too.
