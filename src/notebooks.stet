@@ -51,6 +51,9 @@ Basis is Json
 
 export query one_year(user: User, db: State, employee_id: Text, year: Year) -> NotebookYear {
   claim succeeds == (user.id == employee_id or db.manages(user.id, employee_id))
+  claim if succeeds {
+    every entry in result.entries { entry.evidence.observation.date.year == year }
+  }
 
   read_year(db, access.open(db, user, employee_id), year)
 }

@@ -33,7 +33,7 @@ export query overview(user: User, db: State, now: Now, zone: ServerZone, year: Y
   }
 }
 
-fn glance(db: State, notebook: Notebook, year: Year, today: Date) -> Glance {
+pub fn glance(db: State, notebook: Notebook, year: Year, today: Date) -> Glance {
   spec counted = notebook.notes(db)
     .filter(((_, note)) => note.observation.date.year == year and not note.is_withdrawn)
 

@@ -1,0 +1,84 @@
+// Proves that what's hidden from a user makes no difference to what they're sent. Nothing calls
+// this. secrets.tests covers the rest, by trying every route.
+import time { Year }
+import server/backend { Now, ServerZone, User }
+import server/private_rows { Private }
+import ./access
+import ./news { Errand, NewsItem }
+import ./notebooks { Cover, NotebookYear }
+import ./records { ReviewDraft }
+import ./reviews { SignedReview }
+import ./state { State }
+import ./team { Glance }
+
+// Add a case for each new query that reads a notebook.
+pub type Query = cover | one_year(Year) | signed(id: Text) | glance(Year) | news | errands
+
+pub data Call { user: User, now: Now, zone: ServerZone, employee_id: Text, query: Query }
+
+type Reply =
+  | cover(Cover)
+  | one_year(NotebookYear)
+  | signed(SignedReview)
+  | glance(Glance)
+  | news(List<NewsItem>)
+  | errands(List<Errand>)
+
+fn reply_to(db: State, call: Call) -> Reply {
+  Call { user, now, zone, employee_id, query } = call
+  match query {
+    :cover => :cover(notebooks.cover(user, db, now, zone, employee_id))
+    :one_year(year) => :one_year(notebooks.one_year(user, db, employee_id, year))
+    :signed(id) => :signed(reviews.signed(user, db, zone, employee_id, id))
+    :news => :news(news.latest(user, db))
+    :errands => :errands(news.errands(user, db, now, zone))
+
+    // This is one row of `team.overview`, since the proof didn't get through its list.
+    :glance(year) => {
+      notebook = access.open(db, user, employee_id)
+      :glance(team.glance(db, notebook, year, zone.to_local(now).date))
+    }
+  }
+}
+
+// A refusal can give a secret away too, so those are compared as well.
+type Outcome<E> = replied(Reply) | refused(E)
+
+fn outcome<E>(answer: fn() -> Reply fails E) -> Outcome<E> {
+  :replied(answer() catch refusal { return :refused(refusal) })
+}
+
+// Someone who asks for a notebook that isn't open to them gets the same answer, whatever is saved.
+pub fn outsiders_learn_nothing(first: State, second: State, call: Call) -> ProofOnly<Bool>
+    fails nothing {
+  claim result
+
+  (user_id, employee_id) = (call.user.id, call.employee_id)
+  is_manager =
+    first.managers.get(employee_id) == user_id or second.managers.get(employee_id) == user_id
+  if user_id == employee_id or is_manager { return proof_only(true) }
+
+  // These two don't ask for a notebook, but list what's in the user's own and their team's.
+  if call.query is :news | :errands { return proof_only(true) }
+
+  (one, other) = (outcome(() => reply_to(first, call)), outcome(() => reply_to(second, call)))
+  proof_only(identical(one, other))
+}
+
+// Saving or changing a draft makes no difference to anyone but its author.
+pub fn drafts_are_secret(
+  edit db: State,
+  call: Call,
+  key: (Text, Text, Int),
+  draft: Private<ReviewDraft>,
+) -> ProofOnly<Bool> fails nothing {
+  claim result
+
+  (author_id, _, _) = key
+  if call.user.id == author_id { return proof_only(true) }
+
+  before = outcome(() => reply_to(db, call))
+  db.drafts.put(key, draft)
+  after = outcome(() => reply_to(db, call))
+  proof_only(identical(before, after))
+}
