@@ -85,7 +85,13 @@ pub fn year_result(notes: [Observation]) -> Score? {
       })
   }
 
-  mean(all_quarters.filter_map(quarter => quarter_average(notes, quarter)))
+  averages = all_quarters.filter_map(quarter => quarter_average(notes, quarter))
+
+  // Without these, the proof only passes after a long search.
+  prove averages.size == counted
+  prove averages.sum(it => it) == total
+
+  mean(averages)
 }
 
 pub data QualityFigures { quality: Quality, count: Size, averages: List<Score?>, result: Score? }
