@@ -129,6 +129,8 @@ spec fn describes_quarter(
     and is_mean(figures.average, own.sum(note => note.mark * 100), own.size)
     and (figures.coverage is :missing) == (own.is_empty() and has_begun)
     and (figures.coverage is :to_come) == (own.is_empty() and not has_begun)
+    and (figures.coverage is :crowded)
+      == (coverage_of(notes, year, figures.quarter, today) is :crowded)
 }
 
 // Whether `shown` is the hundredth that's nearest to `total / count`, or is none if `count` is 0.
