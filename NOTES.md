@@ -25,12 +25,13 @@ Who may see and do what:
 4. Only my manager writes notes about me, and only under their own name.
 5. Nobody can edit or remove another person's words, whether a note, a response or a comment.
 6. A note that I've responded to can't be deleted, and my response keeps the wording that it answered.
-7. A note is never dated later than the day that it was marked.
+7. A note is never dated later than the day that it was marked, which is the day that its date or its mark was really last set.
 8. Each quarter is averaged by itself, and the quarters count equally, however many notes they have.
 9. A quarter without notes is shown as missing and left out of the average. It never counts as zero.
 10. Only my manager can sign my review, and it holds every note that counted in that year.
 11. A signed review never changes, and keeps its notes, responses, figures and findings as they were when it was signed.
 12. Nobody sees a draft of a review but the manager who wrote it.
+13. A withdrawn note is never edited, and never counts again.
 
 ## Other rules
 
@@ -42,7 +43,7 @@ Who may see and do what:
 ### Notes and responses
 - A note has a date, one of six qualities, a mark from 1 to 5, and up to 1,000 characters. A response has up to 1,000 too, and a note has at most one.
 - A note can be dated from January 1 of last year up to today, in the server's time zone. A notebook holds 500 notes a year.
-- A note without a response can be deleted. One with a response can be withdrawn: it stays readable, stops counting, and can't be edited again.
+- A note without a response can be deleted. One with a response can be withdrawn: it stays readable and stops counting. Withdrawing it again changes nothing. If its response is deleted, it can be deleted too.
 - An edited note says so. Changing its date or its mark counts as marking it afresh on that day.
 
 ### Figures and findings

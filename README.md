@@ -11,25 +11,47 @@ To try it, join as two people in two browsers. `stet run` prints the codes that 
 Anyone can join, unless share/joining.stet says otherwise. Staff can invite people, disable them, and remove a manager who has left. Admins also give roles, and can demote or disable each other. Neither role opens anyone's notebook. NOTES.md has all the rules, and the open questions.
 
 ## What's proved and what's tested
-Proved for every mutation, and checked again at each save:
-- Nobody becomes my manager unless they asked and I accepted, and I can't remove my own.
+The proofs take the store's word for what it does with rows, and say nothing of a call that panics.
+
+### What's saved
+Proved for every mutation, and checked again at each save. These are about changes, so they don't vouch for rows that an earlier release saved.
+- Nobody becomes my manager unless they sent a request to my address and I accepted, and I can't remove my own.
 - Only my manager adds, edits or deletes notes about me, and only their own. Only I change my responses.
+- A new note, date or mark is recorded as marked on the day of that change, and nothing else moves that day. For every mutation, that's to within a day of the date in UTC. For adding and editing a note, it's the exact day in the server's time zone.
+- An edited note says so. A withdrawn one is never edited or brought back.
 - A note with a response isn't deleted, and the response keeps the wording that it answered.
-- Only my manager signs my review, and only I acknowledge it. Neither is ever changed or removed, and nor are the review's copies of its notes.
+- Only my manager signs my review, and its date is within a day of the signing. It holds just the notes that counted in its year, with their responses, and the figures and findings that they gave on that date.
+- Only I acknowledge my review. Neither it nor the acknowledgment is ever changed or removed.
 
-Proved of the functions that decide:
-- A notebook opens for its employee and their current manager, and for nobody else. The compiler checks that a query has no other way to look inside a note, a response, a review or a draft. That nothing leaks in another way, such as by a count, is only tested.
-- A quarter's average is the mean of its notes, and the year's result is the mean of the quarters that have notes, each to the nearest hundredth. A missing quarter can't pull the result below the worst quarter. Picking the year's notes, and leaving out the withdrawn ones, is only tested.
-- A quarter is called missing just when it has begun and has no notes. One with no more than a fourth of the notes is never called crowded.
-- A rating is said to agree just when no other would be nearer to the result. It's never said to lean on weeks that point the other way.
+### The figures
+Proved of the figures that the screens are given:
+- A quarter's average is the mean of its notes, and the year's result is the mean of the averages that are shown, each to the nearest hundredth. A missing quarter can't pull the result below the worst quarter. Each quality's result is worked out in the same way.
+- A quarter is called missing just when it has begun and has no notes.
+- A quarter is called crowded, a note recent or marked in hindsight, and a rating off or leaning on the last six weeks, just when the limits in NOTES.md say so.
+- A notebook's figures, and those on the home screen, come from all of that year's notes except the withdrawn ones.
+- A signed review is sent with the figures that were saved with it.
 
-Checked at every signing, but not proved: a review holds every note that counted in its year, with its response.
+The proofs stop at the views. That a screen asks for the right person, year and day, and draws and words what it's given, is only tested. So is that the screen of a signed review works out no figures of its own, and so are the quarters' columns in the table of qualities.
 
-Only tested: everything on the screens, the exact limits for crowded, recent and hindsight, the limits on dates and sizes, screens that are out of date, races, lost replies and crashes. The saved files aren't encrypted, so whoever runs the server can read them.
+Reviews from before figures were saved get theirs from today's arithmetic as they're loaded. That's tested, and `stet check` refuses a change to the arithmetic that would alter them.
+
+### Who can read what
+- It's proved that a notebook opens for its employee and their current manager, and for nobody else. The compiler checks that a query has no other way to look inside a note, a response, a review or a draft.
+- It's proved that anyone else who asks for a notebook, one of its years or one of its reviews gets the same answer, whatever is saved.
+- It's proved that saving a draft changes nothing in the notebooks, reviews, news or errands that anyone else is sent, or in any one person's row of their home screen.
+
+The rest is only tested: that the home screen's lists and the mutations' refusals give nothing away, such as by a count. Those tests play a scene twice, differing in a note, a response, a draft, a review, an acknowledgment or an address. Between them, their outsiders include an admin, a former manager, and a new manager beside the old one's draft. Nothing checks how long a reply takes. The saved files aren't encrypted, so whoever runs the server can read them.
+
+### Not proved
+Checked on every call: a note isn't dated later than the day that it was marked, only staff set someone else's name or address, and the server's date is within a day of UTC's.
+
+Only tested: that a valid note, response, draft, signing or acknowledgment is accepted, the reminders and the news, the limits on dates and sizes, screens that are out of date, races, lost replies and crashes.
+
+The generated requests use fixed seeds, and don't get every route to save. `stet test` lists those that they miss, which have scenes that are written by hand.
 
 ## Finding your way
 - share/ has the arithmetic. Start with scores.stet and assessment.stet.
-- src/ is the server. state.stet and records.stet have what's saved, rules.stet has the rules for changing it, and access.stet says who may see what.
+- src/ is the server. state.stet and records.stet have what's saved, rules.stet has the rules for changing it, access.stet says who may see what, and privacy.stet has the proofs about leaks.
 - site/ is the page, which starts in site/src/app.stet. Its tests are in src/screens/.
 
 The page uses Stet's look, data tables, dialogs, menus, tabs, toasts, tooltips and icons. Stet has no chart, so that's drawn here. We left its combobox, since a list of people to pick from would show anyone who joins who else has, and six qualities fit in a plain select.
