@@ -60,3 +60,17 @@ test "an admin can disable another, even the first, but not themselves" with sce
     expect ann.send(Server.people.set_disabled(ann_id, true)) fails e and e.kind is :forbidden
   })
 }
+
+test "withdrawing an invitation ends its link, and only works until it's accepted" with scenarios {
+  play(() => {
+    ((_, bo_id), admin, since) = (invited("bo"), signed_in("admin"), checkpoint())
+    admin.send(Server.people.invite("ann", "ann@example.com", :member))
+    code = mailed_code("ann", since)
+    admin.send(Server.people.withdraw(id_of(admin, "ann")))
+
+    expect anonymous().send(Server.reset.set_password(code, "a-password")) fails e
+      and e.code == "bad-link"
+    expect admin.post_call(Server.people.withdraw(bo_id)).status() == 409
+    expect admin.send(Server.people.list()).map(person => person.name).sorted() == ["Admin", "bo"]
+  })
+}
