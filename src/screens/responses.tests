@@ -1,7 +1,7 @@
 import test_tabs { css }
 import server/scenarios { becomes_true, wait }
 import /share/scores { observed }
-import ../helpers { mia_and_eli, responding, rewriting }
+import ../helpers { mia_and_eli, responding, rewriting, signing }
 import ../main { play }
 
 with scenarios, test_tabs
@@ -60,5 +60,41 @@ test "an answered note shows its earlier wording, and stops counting when it's w
     expect tab.is_visible("4.00 from 1 note") and tab.is_visible("That wasn't me")
     tab.click("Review")
     expect tab.count(css(".dot")) == 1 and tab.texts(css("td strong"))[0] == "4.00"
+  })
+}
+
+test "agreeing with a kinder note doesn't become a confession when the note is changed back" {
+  play(() => {
+    (mia, eli) = mia_and_eli()
+    _ = mia.note(eli, "2026-05-01", 1)
+    eli.send(responding(eli, "That's not true"))
+    _ = mia.send(rewriting(eli, observed("2026-05-01", 5)))
+
+    tab = eli.open_notebook(eli)
+    tab.click("Edit your response to May 1")
+    tab.type("Your response", "I agree")
+    tab.click("Save response")
+    _ = mia.send(rewriting(eli, observed("2026-05-01", 1)))
+
+    tab.visit("/reviews/{eli.id}/{mia.send(signing(mia, eli))}")
+    expect tab.is_visible("I agree") and tab.has_text(css(".response"), "It was 5 (Outstanding)")
+  })
+}
+
+test "an employee is stopped once if the note changes while they edit their response" {
+  play(() => {
+    (mia, eli) = mia_and_eli()
+    _ = mia.note(eli, "2026-05-01", 5)
+    eli.send(responding(eli, "Maybe"))
+    tab = eli.open_notebook(eli)
+    tab.click("Edit your response to May 1")
+    tab.type("Your response", "I agree")
+    _ = mia.send(rewriting(eli, observed("2026-05-01", 1)))
+    wait(15s)
+    tab.click("Save response")
+    expect eli.entries(eli)[0].response?.text == "Maybe"
+    expect tab.has_text(css("body"), "has changed since")
+    tab.click("Save response")
+    expect eli.entries(eli)[0].response?.text == "I agree"
   })
 }
