@@ -28,6 +28,9 @@ pub fn Note.evidence(self) -> Evidence {
 // "I agree" into a confession by rewriting the note.
 pub data Response { text: Words, answered: Observation, saved_at: Moment }
 
+// The wording that its present text is shown as answering.
+pub fn Response.last_answered(self) -> Observation { @answered }
+
 pub data ReviewDraft { proposal: Proposal }
 
 // A review holds copies, so nothing that happens in the notebook afterward can reach them.

@@ -126,6 +126,14 @@ pub fn answered_notes_stay(before: State, after: State) -> Bool {
   none_deleted and wording_is_kept
 }
 
+// Otherwise what I said about one wording could be shown as my answer to another.
+pub fn responses_answer_the_note_as_it_stands(before: State, after: State) -> Bool {
+  after.responses.all_changes(before.responses, (key, _, response) => {
+    wording = inside(response else return true).last_answered()
+    after.notes.get(key) is some(note) and wording == inside(note).observation
+  })
+}
+
 // These two are true of a row that isn't there.
 fn is_written_by(note: Private<Note>?, author_id: Str) -> Bool {
   inside(note else return true).author_id == author_id

@@ -150,6 +150,10 @@ pub State is saved_state.Stored {
     kept_answered = tx.keeps_rule("a response keeps the note that it answered", answered_stay)
     proved require kept_answered
 
+    up_to_date = rules.responses_answer_the_note_as_it_stands(before, after)
+    kept_wording = tx.keeps_rule("my words are saved with the note as it stood then", up_to_date)
+    proved require kept_wording
+
     own_drafts = rules.drafts_are_own(before, after, tx)
     kept_drafts = tx.keeps_rule("a draft belongs to whoever wrote it", own_drafts)
     proved require kept_drafts
