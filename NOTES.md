@@ -24,7 +24,7 @@ Who may see and do what:
 3. I can't drop or swap my manager to get a kinder one. They step down, or staff other than me remove them.
 4. Only my manager writes notes about me, and only under their own name.
 5. Nobody can edit or remove another person's words, whether a note, a response or a comment.
-6. A note that I've responded to can't be deleted, and my response keeps the wording that it answered.
+6. A note that I've responded to can't be deleted, and my response keeps the wording that it answered, both when I wrote it and when I last edited it.
 7. A note is never dated later than the day that it was marked, which is the day that its date or its mark was really last set.
 8. Each quarter is averaged by itself, and the quarters count equally, however many notes they have.
 9. A quarter without notes is shown as missing and left out of the average. It never counts as zero.

@@ -144,7 +144,8 @@ fn take_back_a_note(manager: Colleague, employee: Colleague) {
   id = manager.note(employee, "2026-05-01")
   _ = manager.send(rewriting(employee, observed("2026-05-01", 2)))
   employee.send(responding(employee, "No"))
-  _ = employee.send(Server.responses.update(id, Edit<marks.Words>.of("No", "Not me")))
+  seen = Seen.of(observed("2026-05-01", 2))
+  _ = employee.send(Server.responses.update(id, seen, Edit<marks.Words>.of("No", "Not me")))
   manager.send(Server.notes.withdraw(employee.id, Seen.of(manager.entries(employee)[0])))
   employee.send(Server.responses.delete(id, Seen<marks.Words>.of("Not me")))
   manager.send(Server.notes.delete(employee.id, Seen.of(manager.entries(employee)[0])))

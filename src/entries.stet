@@ -7,7 +7,7 @@ import ./account
 import ./records { Note, Response, Review }
 import ./state { State }
 
-pub data ShownResponse { text: Words, answered: Observation, saved_at: Moment }
+pub data ShownResponse { text: Words, answered: Observation, answered_again: Observation?, saved_at: Moment }
 
 pub data Entry {
   key id: Text,
@@ -27,6 +27,7 @@ spec fn shows(entry: Entry, id: Str, note: Note, response: Response?) -> Bool {
     and entry.is_withdrawn == note.is_withdrawn
     and entry.response?.text == response?.text
     and entry.response?.answered == response?.answered
+    and entry.response?.answered_again == response?.answered_again
 }
 
 fn entry_for(db: State, id: Str, note: Note, response: Response?) -> Entry {
@@ -43,7 +44,8 @@ fn entry_for(db: State, id: Str, note: Note, response: Response?) -> Entry {
 }
 
 fn shown_response(response: Response) -> ShownResponse {
-  ShownResponse { text: response.text, answered: response.answered, saved_at: response.saved_at }
+  Response { text, answered, answered_again, saved_at } = response
+  ShownResponse { text, answered, answered_again, saved_at }
 }
 
 pub fn current(db: State, notebook: Notebook, id: Str, note: Note) -> Entry {

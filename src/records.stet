@@ -25,11 +25,17 @@ pub fn Note.evidence(self) -> Evidence {
 }
 
 // `answered` is the note as it stood when the employee responded. Without it, a manager could turn
-// "I agree" into a confession by rewriting the note.
-pub data Response { text: Words, answered: Observation, saved_at: Moment }
+// "I agree" into a confession by rewriting the note. `answered_again` is the note as it stood when
+// they last edited their response, if that was different.
+pub data Response {
+  text: Words,
+  answered: Observation,
+  saved_at: Moment,
+  answered_again: Observation? = none,
+}
 
 // The wording that its present text is shown as answering.
-pub fn Response.last_answered(self) -> Observation { @answered }
+pub fn Response.last_answered(self) -> Observation { @answered_again else @answered }
 
 pub data ReviewDraft { proposal: Proposal }
 

@@ -30,16 +30,19 @@ export mutation update(
   edit db: State,
   now: Now,
   note_id: Text,
+  seen: Seen<Observation>,
   change: Edit<Words>,
 ) -> Words {
   notebook = access.open(db, user, user.id)
   saved = notebook.response(db, note_id) else fail calls.not_found(is_gone)
   text = change.over(saved.text)
-  if text != saved.text {
-    response = Response { ..saved, text, saved_at: now }
-    db.responses.put(notebook.key(note_id), notebook.seal(response))
-  }
+  if text == saved.text { return text }
 
+  wording = notebook.note(db, note_id).observation
+  seen.check_unchanged(wording)
+  answered_again = if wording == saved.answered { none } else { some(wording) }
+  response = Response { ..saved, text, answered_again, saved_at: now }
+  db.responses.put(notebook.key(note_id), notebook.seal(response))
   text
 }
 

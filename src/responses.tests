@@ -15,7 +15,8 @@ test "an employee responds once, and only they can edit or delete that" {
     eli.send(responding(eli, "I was ill"))
     expect eli.refusal(responding(eli, "And")).contains("already responded")
 
-    editing = Server.responses.update(id, Edit<Words>.of("I was ill", "I was away"))
+    seen = Seen.of(observed("2026-05-01", 3))
+    editing = Server.responses.update(id, seen, Edit<Words>.of("I was ill", "I was away"))
     expect mia.send(editing) fails e and e.kind is :not_found
     _ = eli.send(editing)
     expect mia.entries(eli)[0].response?.text == "I was away"
@@ -37,8 +38,13 @@ test "a response is to the wording that the employee saw, and keeps it" {
 
     eli.send(responding(eli, "I agree"))
     _ = mia.send(rewriting(eli, observed("2026-05-01", 1)))
-    _ = eli.send(Server.responses.update(id, Edit<Words>.of("I agree", "I agreed")))
+    change = Edit<Words>.of("I agree", "I agreed")
+    stale = Server.responses.update(id, Seen.of(observed("2026-05-01", 4)), change)
+    expect eli.send(stale) fails e and e.code == "changed_elsewhere"
+
+    _ = eli.send(Server.responses.update(id, Seen.of(observed("2026-05-01", 1)), change))
     expect eli.entries(eli)[0].response?.answered == observed("2026-05-01", 4)
+    expect eli.entries(eli)[0].response?.answered_again == observed("2026-05-01", 1)
   })
 }
 

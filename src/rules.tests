@@ -209,6 +209,15 @@ test "a response keeps the note that it answered" {
   }
 }
 
+test "my words are saved with the note as it stood then" {
+  var before = sample_state()
+  before.notes.put(("eli", "answered"), note_by("mia", 5))
+  answered_again = each<Observation?>(none, observed("2026-05-01", 4), observed("2026-05-01", 5))
+  edited = Private("eli", Response { ..inside(response("Yes")), answered_again })
+  expect passes(before, "eli", db => db.responses.put(("eli", "answered"), edited))
+    == (answered_again?.mark == 5)
+}
+
 test "a draft belongs to whoever wrote it" {
   (key_id, owner) = (each("mia", "sam"), each("mia", "eli"))
   draft = Private(owner, ReviewDraft { proposal: Proposal {} })

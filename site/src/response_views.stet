@@ -35,23 +35,30 @@ pub view ResponseArea(entry: Entry, name: Text, may_respond: Bool) {
         }
       </div>
       if @is_writing {
-        <ResponseEditor note_id={entry.id} response={response} on.close={@is_writing = false}/>
+        <ResponseEditor entry={entry} response={response} on.close={@is_writing = false}/>
       } else {
         <p class="words">{response.text}</p>
       }
-      if response.answered != entry.evidence.observation {
-        <EarlierWording note={response.answered}/>
-      }
+      <EarlierWordings response={response} current={entry.evidence.observation}/>
     </div>
   } else if may_respond {
     <NewResponse entry={entry} day={@day}/>
   }
 }
 
-view EarlierWording(note: Observation) {
-  <p class="earlier words muted">
-    "The note has been edited since. It was {note.mark} ({mark_label(note.mark)}) for {note.quality.label} on {locale.date(note.date)}: “{note.text}”"
-  </p>
+view EarlierWordings(response: ShownResponse, current: Observation) {
+  last_answered = response.answered_again else response.answered
+
+  if last_answered != current {
+    <p class="earlier words muted">"The note has been edited since. It was {quote(last_answered)}"</p>
+  }
+  if response.answered_again is not none {
+    <p class="earlier words muted">"An earlier version of this response answered {quote(response.answered)}"</p>
+  }
+}
+
+fn quote(note: Observation) -> Text {
+  "{note.mark} ({mark_label(note.mark)}) for {note.quality.label} on {locale.date(note.date)}: “{note.text}”"
 }
 
 view NewResponse(entry: Entry, day: Text) {
@@ -77,14 +84,15 @@ view NewResponse(entry: Entry, day: Text) {
   }
 }
 
-view ResponseEditor(note_id: Text, response: ShownResponse, on.close) {
+view ResponseEditor(entry: Entry, response: ShownResponse, on.close) {
+  live decision = calls.deciding_on(entry.evidence.observation)
   var draft = Draft.of(response.text)
 
   <form
     edits={edit @draft}
-    key={note_id}
+    key={entry.id}
     on.submit={
-      await Server.responses.update(note_id, form)
+      await Server.responses.update(entry.id, @decision.seen, form)
       on.close()
     }
   >

@@ -78,6 +78,7 @@ test "agreeing with a kinder note doesn't become a confession when the note is c
 
     tab.visit("/reviews/{eli.id}/{mia.send(signing(mia, eli))}")
     expect tab.is_visible("I agree") and tab.has_text(css(".response"), "It was 5 (Outstanding)")
+    expect tab.has_text(css(".response"), "An earlier version of this response answered 1 (Poor)")
   })
 }
 
