@@ -4,6 +4,7 @@ import ../account { join_by_form, signed_in }
 import ../helpers { colleague, mia_and_eli }
 import ../main { play }
 import ../managing
+import ../people { invited }
 
 with scenarios, test_tabs
 
@@ -54,5 +55,14 @@ test "staff remove a manager who has left" {
     expect office.is_visible("Remove Mia as Eli's manager?")
     office.click("Remove")
     expect eli.open_tab("/").has_text(css(".own-year"), "You have no manager here.")
+  })
+}
+
+test "a stranger can't pass off a request as coming from Mia's address" {
+  play(() => {
+    (eli, (stranger, _)) =
+      (colleague("Eli"), invited("x", known_as: "Mia (mia@example.com)\u{202E}"))
+    stranger.send(Server.managing.ask(eli.address))
+    expect not eli.open_tab("/").has_text(css(".request h2"), "mia@example.com")
   })
 }
