@@ -1,6 +1,6 @@
 import test_tabs { css, open_tab }
 import server/scenarios { becomes_true }
-import ../account { join_by_form, signed_in }
+import ../account { UserName, join_by_form, signed_in }
 import ../helpers { colleague, mia_and_eli }
 import ../main { play }
 import ../managing
@@ -64,5 +64,14 @@ test "a stranger can't pass off a request as coming from Mia's address" {
       (colleague("Eli"), invited("x", known_as: "Mia (mia@example.com)\u{202E}"))
     stranger.send(Server.managing.ask(eli.address))
     expect not eli.open_tab("/").has_text(css(".request h2"), "mia@example.com")
+  })
+}
+
+test "a request is headed by its sender's address, whatever they call themselves" (name: UserName) {
+  set_time_limit(5m)
+  play(() => {
+    (eli, (stranger, _)) = (colleague("Eli"), invited("x", known_as: name))
+    stranger.send(Server.managing.ask(eli.address))
+    expect eli.open_tab("/").texts(css(".request h2")) == ["x@example.com asks to be your manager"]
   })
 }
