@@ -37,6 +37,7 @@ Who may see and do what:
 
 ### Managers
 - A request goes to an email address, and waits there if its owner hasn't joined yet. The sender isn't told whether they have. No mail is sent.
+- A request is headed by its sender's confirmed address. Their name is shown apart from that, since anyone can choose any.
 - Stepping down hides the notebook at once. The manager's draft stays hidden from everyone, and is theirs again if they return.
 - Someone can have 100 requests waiting for an answer.
 

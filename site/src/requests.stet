@@ -6,7 +6,9 @@ import ./layout { Field }
 pub view ReceivedRequest(asker: Asker, manager: Text?) {
   <div class="card row request">
     <hgroup>
-      <h2>"{asker.name} ({asker.email}) asks to be your manager"</h2>
+      // A name can imitate an address or reverse the text after it, so it ends a line of its own.
+      <h2>"{asker.email} asks to be your manager"</h2>
+      <p>"Go by that address, since names aren't checked. They call themselves {asker.name}"</p>
       if manager is some(name) {
         <p>"You can accept once {name} has stepped down."</p>
       } else {

@@ -33,8 +33,11 @@ test "a new manager can be accepted once the old one has stepped down" {
     for name in ["Sam", "Bo"] { colleague(name).send(Server.managing.ask(eli.address)) }
     tab = eli.open_tab("/")
     tab.click("Decline bo@example.com")
-    expect tab.texts(css(".request :is(p, button)"))
-      == ["You can accept once Mia has stepped down.", "Decline"]
+    expect tab.texts(css(".request :is(p, button)")) == [
+      "Go by that address, since names aren't checked. They call themselves Sam",
+      "You can accept once Mia has stepped down.",
+      "Decline",
+    ]
 
     mias_tab = mia.open_tab("/")
     mias_tab.click("More for Eli")
