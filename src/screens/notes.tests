@@ -57,6 +57,17 @@ test "a date in the future is explained, and what was typed stays" {
   })
 }
 
+test "a half-written note is still there after Escape" {
+  play(() => {
+    (mia, eli) = mia_and_eli()
+    tab = mia.open_notebook(eli, 2027)
+    fill_in_note(tab)
+    tab.press("escape")
+    tab.click("Write a note")
+    expect tab.value("What happened?") == "Covered for Bo" and tab.is_checked("4 Strong")
+  })
+}
+
 test "a note is added once, whatever the network does" {
   play(() => {
     (mia, eli) = mia_and_eli()
