@@ -1,4 +1,5 @@
 // The dialogs in which a manager writes a note and edits one.
+import drafts
 import editing { Draft }
 import time { Date }
 import widgets/dialog
@@ -30,9 +31,10 @@ pub view NewNoteDialog(employee_id: Text, name: Text, year: Int, today: Date, on
     >
       <h2>"A note about {name}"</h2>
       <NoteFields note={edit @draft}/>
+      <drafts.Autosave name="note about {employee_id}"/>
       <p class="muted">"{name} can read this as soon as it's added."</p>
       <footer>
-        <button type="button" on.click={on.close()}>"Cancel"</button>
+        <button type="button" on.click={form.reset(); on.close()}>"Cancel"</button>
         <button class="primary">"Add note"</button>
       </footer>
     </form>
@@ -53,11 +55,12 @@ pub view EditNoteDialog(employee_id: Text, entry: Entry, on.close) {
     >
       <h2>"Edit this note"</h2>
       <NoteFields note={edit @draft}/>
+      <drafts.Autosave name="note {entry.id}"/>
       if entry.response is not none {
         <p class="muted">"The response will keep the wording that it answered."</p>
       }
       <footer>
-        <button type="button" on.click={on.close()}>"Cancel"</button>
+        <button type="button" on.click={form.reset(); on.close()}>"Cancel"</button>
         <button class="primary">"Save note"</button>
       </footer>
     </form>

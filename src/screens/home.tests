@@ -52,7 +52,7 @@ test "a note that's abandoned for one person doesn't turn up in the next one's" 
     tab = mia.open_tab("/")
     tab.click("Write a note about Eli")
     tab.type("What happened?", "Eli was late")
-    tab.click("Cancel")
+    if each(true, false) { tab.click("Cancel") } else { tab.press("escape") }
 
     tab.click("Write a note about Bo")
     expect tab.value("What happened?") == ""

@@ -38,7 +38,7 @@ fn begin_typing(form: Form) -> BrowserTab {
 
 // Words that can't go back in their field are quoted on the screen.
 fn has_words(tab: BrowserTab, form: Form) -> Bool {
-  if not tab.is_visible(form.field) { tab.click(form.opener) }
+  if tab.count(css("textarea")) == 0 { tab.click(form.opener) }
   tab.value(form.field) == words or tab.screen().contains(words)
 }
 
