@@ -84,6 +84,19 @@ test "a note is dated from the start of last year up to today, whether it's adde
   })
 }
 
+test "an older note can be corrected, but not given another date in its year" {
+  play(() => {
+    (mia, eli) = mia_and_eli()
+    (id, saved) = (mia.note(eli, "2026-05-01"), observed("2026-05-01", 3))
+    move_clock(24h * 365)
+
+    next_year = signed_in("Mia")
+    moving = Server.notes.update(eli.id, id, Edit.of(saved, observed("2026-08-01", 3)))
+    expect next_year.send(moving) fails e and e.message.contains("this year or last year")
+    _ = next_year.send(Server.notes.update(eli.id, id, Edit.of(saved, observed("2026-05-01", 4))))
+  })
+}
+
 test "today is the date in the server's time zone" {
   play_in_zone("HST10", () => {
     (mia, eli) = mia_and_eli()
