@@ -87,6 +87,16 @@ fn has_same_date_and_mark(was: Note, note: Note) -> Bool {
   was.observation.date == note.observation.date and was.observation.mark == note.observation.mark
 }
 
+// The rule above makes `marked_on` the day on which the date was given.
+pub fn dates_are_from_this_year_or_last(before: State, after: State) -> Bool {
+  after.notes.all_changes(before.notes, (_, old_row, new_row) => {
+    note = inside(new_row else return true)
+    date = note.observation.date
+    if old_row is some(earlier) and inside(earlier).observation.date == date { return true }
+    date.year >= note.marked_on.year - 1
+  })
+}
+
 pub fn edits_are_shown(before: State, after: State) -> Bool {
   after.notes.all_changes(before.notes, (_, old_row, new_row) => {
     (some(earlier), some(later)) = (old_row, new_row) else return true

@@ -159,6 +159,14 @@ test "a new note, date or mark is marked today, give or take a time zone" {
     == ["2027-01-04", "2027-01-05", "2027-01-06"]
 }
 
+test "a note is only given a date from this year or last" {
+  older = Note { ..inside(note_by("mia")), observation: observed("2025-12-31", 3) }
+  expect not may_save(none, older)
+  expect not may_save(older, Note { ..older, observation: observed("2025-12-30", 3) })
+  expect may_save(older, Note { ..older, observation: observed("2026-01-01", 3) })
+  expect may_save(older, Note { ..older, observation: observed("2025-12-31", 4) })
+}
+
 test "a reworded note keeps the day that it was marked, and says that it's edited" {
   was = marked_in_may()
   reworded = Note {

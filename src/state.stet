@@ -134,6 +134,10 @@ pub State is saved_state.Stored {
     kept_dates = tx.keeps_rule("a note says when its date or mark was last set", true_dates)
     proved require kept_dates
 
+    recent_dates = rules.dates_are_from_this_year_or_last(before, after)
+    kept_years = tx.keeps_rule("a note is only given a date from this year or last", recent_dates)
+    proved require kept_years
+
     shown_edits = rules.edits_are_shown(before, after)
     kept_edits = tx.keeps_rule("an edited note says so", shown_edits)
     proved require kept_edits
