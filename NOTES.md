@@ -43,7 +43,7 @@ Who may see and do what:
 
 ### Notes and responses
 - A note has a date, one of six qualities, a mark from 1 to 5, and up to 1,000 characters. A response has up to 1,000 too, and a note has at most one.
-- A note can be dated from January 1 of last year up to today, in the server's time zone. A notebook holds 500 notes a year.
+- A note can be dated from January 1 of last year up to today, in the server's time zone. An older note can keep its date through an edit. A notebook holds 500 notes a year.
 - A note without a response can be deleted. One with a response can be withdrawn: it stays readable and stops counting. Withdrawing it again changes nothing. If its response is deleted, it can be deleted too.
 - A half-written note or edit stays on the manager's device until they save it, press Cancel or sign out. Escape only puts it aside.
 - An edited note says so. Changing its date or its mark counts as marking it afresh on that day.

@@ -18,6 +18,7 @@ Proved for every mutation, and checked again at each save. These are about chang
 - Nobody becomes my manager unless they sent a request to my address and I accepted, and I can't remove my own.
 - Only my manager adds, edits or deletes notes about me, and only their own. Only I change my responses.
 - A new note, date or mark is recorded as marked on the day of that change, and nothing else moves that day. For every mutation, that's to within a day of the date in UTC. For adding and editing a note, it's the exact day in the server's time zone.
+- A note is never given a date from before last year.
 - An edited note says so. A withdrawn one is never edited or brought back.
 - A note with a response isn't deleted, and the response keeps the note's wording from when it was written, and from when it was last edited.
 - Only my manager signs my review, and its date is within a day of the signing. It holds just the notes that counted in its year, with their responses, and the figures and findings that they gave on that date.

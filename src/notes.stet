@@ -31,7 +31,8 @@ export mutation add(
   notebook = access.open_as_manager(db, user, employee_id)
   today = calendar.today(zone, now)
   check_has_happened(observation.date, today)
-  check_year_takes_notes(db, notebook, observation.date.year, today)
+  check_is_recent(observation.date, today)
+  check_has_room(db, notebook, observation.date.year)
 
   id = tx.new_id()
   note = Note { author_id: user.id, observation, marked_on: today, saved_at: now }
@@ -71,9 +72,8 @@ export mutation update(
 
   today = calendar.today(zone, now)
   check_has_happened(observation.date, today)
-  if observation.date.year != saved.year() {
-    check_year_takes_notes(db, notebook, observation.date.year, today)
-  }
+  if observation.date != saved.observation.date { check_is_recent(observation.date, today) }
+  if observation.date.year != saved.year() { check_has_room(db, notebook, observation.date.year) }
 
   // Otherwise a mark that's lowered in December would pass for one that was given in March.
   is_remarked =
@@ -118,11 +118,13 @@ fn check_has_happened(date: Date, today: Date) {
   }
 }
 
-fn check_year_takes_notes(db: State, notebook: Notebook, year: time.Year, today: Date) {
-  if year < today.year - 1 {
+fn check_is_recent(date: Date, today: Date) {
+  if date.year < today.year - 1 {
     fail calls.invalid("Choose a date from this year or last year.", field: "date")
   }
+}
 
+fn check_has_room(db: State, notebook: Notebook, year: time.Year) {
   if notebook.notes(db).count(((_, note)) => note.year() == year) >= max_notes_a_year {
     fail calls.invalid("This notebook is full for {year}, with {max_notes_a_year} notes.")
   }
