@@ -110,3 +110,24 @@ test "a manager discards a draft, and can then save another" {
     expect tab.is_visible("Discard draft")
   })
 }
+
+test "a draft can be read and discarded after its year's last note is deleted" {
+  play(() => {
+    (mia, eli) = mia_and_eli()
+    _ = mia.note(eli, "2026-01-05")
+    tab = mia.open_tab("/notebooks/{eli.id}/2026?tab=review")
+    tab.type("Summary", "Not sure yet")
+    tab.click("Save draft")
+    tab.click(css("[role=tab]", text: "Notes"))
+    tab.click("Delete the note of Jan 5")
+    tab.click("Delete")
+
+    tab.visit("/?year=2026")
+    tab.click("Draft")
+    expect tab.is_visible("Discard draft") and tab.value("Summary") == "Not sure yet"
+    tab.click("Discard draft")
+    tab.click("Discard")
+    tab.visit("/?year=2026")
+    expect tab.is_visible("Not started")
+  })
+}
