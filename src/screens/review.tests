@@ -1,7 +1,12 @@
+import calls { Edit, Seen }
 import test_tabs { BrowserTab, css }
 import server/scenarios
-import ../helpers { mia_and_eli }
+import /share/marks { Proposal }
+import /share/scores { observed }
+import ../helpers { mia_and_eli, rewriting, signing }
 import ../main { play }
+import ../notes
+import ../reviews
 import ./chart { position }
 import ./sample_year { write_sample_year }
 
@@ -129,5 +134,27 @@ test "a draft can be read and discarded after its year's last note is deleted" {
     tab.click("Discard")
     tab.visit("/?year=2026")
     expect tab.is_visible("Not started")
+  })
+}
+
+type Fate = kept | deleted | withdrawn | moved_to_next_year
+
+test "a saved draft is shown, whatever notes and reviews its year has" {
+  play(() => {
+    (mia, eli) = mia_and_eli()
+    _ = mia.note(eli, "2026-01-05")
+    if each(false, true) { _ = mia.send(signing(mia, eli)) }
+    draft = Edit.of(Proposal {}, Proposal { summary: "Not sure yet" })
+    _ = mia.send(Server.reviews.save_draft(eli.id, 2026, draft))
+
+    seen = Seen.of(mia.entries(eli)[0])
+    match each(Fate.all) {
+      :kept => {}
+      :deleted => mia.send(Server.notes.delete(eli.id, seen))
+      :withdrawn => mia.send(Server.notes.withdraw(eli.id, seen))
+      :moved_to_next_year => { _ = mia.send(rewriting(eli, observed("2027-01-05", 3))) }
+    }
+
+    expect mia.open_tab("/notebooks/{eli.id}/2026?tab=review").value("Summary") == "Not sure yet"
   })
 }
