@@ -60,6 +60,7 @@ Who may see and do what:
 
 ### Reviews
 - Signing takes a rating from 1 to 5, a summary of up to 4,000 characters, and at least one note. Findings never stop it.
+- If a year's last note stops counting, its draft can still be read and discarded, but not saved again or signed.
 - Signing is refused if the year's notes, responses, reviews or draft have changed since the manager saw them.
 - A year can be reviewed before it's over, and again later, up to 12 times. The newest review stands, and the earlier ones stay readable.
 - The employee can acknowledge each review once, with a comment if they like. That's final too.

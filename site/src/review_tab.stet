@@ -16,7 +16,9 @@ pub view ReviewTab(cover: Cover, pages: NotebookYear, year: Assessment, edit is_
   }
   if year.count == 0 {
     <p class="empty">"A review is built from notes, and {year.year} has none that count."</p>
-  } else if @wants_form and not cover.is_own {
+    if pages.draft.is_blank() { return }
+  }
+  if @wants_form and not cover.is_own {
     <ProposalForm cover={cover} pages={pages} year={year}/>
   } else {
     <div class="row">
