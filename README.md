@@ -44,7 +44,7 @@ Reviews from before figures were saved get theirs from today's arithmetic as the
 The rest is only tested: that the home screen's lists and the mutations' refusals give nothing away, such as by a count. Those tests play a scene twice, differing in a note, a response, a draft, a review, an acknowledgment or an address. Between them, their outsiders include an admin, a former manager, and a new manager beside the old one's draft. Nothing checks how long a reply takes. The saved files aren't encrypted, so whoever runs the server can read them.
 
 ### Not proved
-Checked on every call: a note isn't dated later than the day that it was marked, only staff set someone else's name or address, and the server's date is within a day of UTC's.
+Checked on every call: a note isn't dated later than the day that it was marked, only staff set someone else's name or address, an account's address never changes, and the server's date is within a day of UTC's.
 
 Only tested: that a valid note, response, draft, signing or acknowledgment is accepted, the reminders and the news, the limits on dates and sizes, screens that are out of date, races, lost replies and crashes.
 

@@ -61,6 +61,17 @@ test "an admin can disable another, even the first, but not themselves" with sce
   })
 }
 
+test "someone can be invited again, however their address is spelled" with scenarios {
+  play(() => {
+    admin = signed_in("admin")
+    for email in ["Ann@example.com", "ann@EXAMPLE.com", "Éva@example.com", "éva@example.com"] {
+      admin.send(Server.people.invite("Someone", email, :member))
+    }
+
+    expect admin.send(Server.people.list()).size == 3
+  })
+}
+
 test "withdrawing an invitation ends its link, and only works until it's accepted" with scenarios {
   play(() => {
     ((_, bo_id), admin, since) = (invited("bo"), signed_in("admin"), checkpoint())

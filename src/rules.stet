@@ -36,6 +36,13 @@ pub fn accounts_are_own(before: State, after: State, tx: Tx) -> Bool {
     and after.addresses.all_changes(before.addresses, (id, _, _) => id == tx.user_id)
 }
 
+// Whoever could change their address could ask under another person's, or accept their requests.
+pub fn addresses_are_fixed(before: State, after: State, tx: Tx) -> Bool {
+  after.addresses.all_changes(before.addresses, (id, old_address, address) => {
+    old_address is none or address == old_address or (address is none and id != tx.user_id)
+  })
+}
+
 pub fn requests_are_own(before: State, after: State, tx: Tx) -> Bool {
   after.requests.all_changes(before.requests, (key, _, request) => {
     (address, manager_id) = key

@@ -87,6 +87,13 @@ test "only staff can set someone else's name or address" {
   expect is_allowed("bo", :staff, db => db.names.put("ann", "Ann"))
 }
 
+test "an account keeps the address that it began with" {
+  expect not is_allowed(each("ann", "bo"), :admin, db => db.addresses.put("ann", "mia@example.com"))
+  expect not is_allowed("ann", :admin, db => db.addresses.remove("ann"))
+  expect is_allowed("bo", :staff, db => db.addresses.remove("ann"))
+  expect is_allowed("bo", db => db.addresses.put("bo", "bo@example.com"))
+}
+
 test "nobody asks or declines for someone else" {
   expect is_allowed("mia", db => db.requests.put(("ann@example.com", "mia"), state.Request {}))
   expect not is_allowed("ann", db => db.requests.put(("ann@example.com", "mia"), state.Request {}))

@@ -114,6 +114,9 @@ pub State is saved_state.Stored {
     own_accounts = rules.accounts_are_own(before, after, tx)
     tx.guard_rule("only staff can set someone else's name or address", own_accounts)
 
+    fixed_addresses = rules.addresses_are_fixed(before, after, tx)
+    tx.guard_rule("an account keeps the address that it began with", fixed_addresses)
+
     own_requests = rules.requests_are_own(before, after, tx)
     kept_requests = tx.keeps_rule("nobody asks or declines for someone else", own_requests)
     proved require kept_requests
