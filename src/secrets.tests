@@ -25,7 +25,9 @@ fn pry(outsiders: [TestClient], about: Colleague, note_id: Text, fingerprint: Te
   (note, kinder) = (observed("2027-02-01", 5), Proposal { rating: 2 })
   for outsider in outsiders {
     _ = outsider.post_call(Server.notes.update(about.id, note_id, Edit.of(note, note)))
-    _ = outsider.post_call(Server.responses.update(note_id, Seen.of(note), Edit<Words>.of("No", "No")))
+    _ = outsider.post_call(
+      Server.responses.update(note_id, Seen.of(note), Edit<Words>.of("No", "No"))
+    )
     _ = outsider.post_call(Server.responses.delete(note_id, Seen<Words>.of("No")))
     _ = outsider.post_call(Server.reviews.save_draft(about.id, 2026, Edit.of(harsh, kinder)))
     _ = outsider.post_call(Server.reviews.discard_draft(about.id, 2026, Seen.of(harsh)))

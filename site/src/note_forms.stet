@@ -34,7 +34,15 @@ pub view NewNoteDialog(employee_id: Text, name: Text, year: Int, today: Date, on
       <drafts.Autosave name="note about {employee_id}"/>
       <p class="muted">"{name} can read this as soon as it's added."</p>
       <footer>
-        <button type="button" on.click={form.reset(); on.close()}>"Cancel"</button>
+        <button
+          type="button"
+          on.click={
+            form.reset()
+            on.close()
+          }
+        >
+          "Cancel"
+        </button>
         <button class="primary">"Add note"</button>
       </footer>
     </form>
@@ -60,7 +68,15 @@ pub view EditNoteDialog(employee_id: Text, entry: Entry, on.close) {
         <p class="muted">"The response will keep the wording that it answered."</p>
       }
       <footer>
-        <button type="button" on.click={form.reset(); on.close()}>"Cancel"</button>
+        <button
+          type="button"
+          on.click={
+            form.reset()
+            on.close()
+          }
+        >
+          "Cancel"
+        </button>
         <button class="primary">"Save note"</button>
       </footer>
     </form>

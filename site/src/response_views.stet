@@ -50,10 +50,14 @@ view EarlierWordings(response: ShownResponse, current: Observation) {
   last_answered = response.answered_again else response.answered
 
   if last_answered != current {
-    <p class="earlier words muted">"The note has been edited since. It was {quote(last_answered)}"</p>
+    <p class="earlier words muted">
+      "The note has been edited since. It was {quote(last_answered)}"
+    </p>
   }
   if response.answered_again is not none {
-    <p class="earlier words muted">"An earlier version of this response answered {quote(response.answered)}"</p>
+    <p class="earlier words muted">
+      "An earlier version of this response answered {quote(response.answered)}"
+    </p>
   }
 }
 
