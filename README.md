@@ -21,18 +21,18 @@ Proved for every mutation, and checked again at each save. These are about chang
 - A note is never given a date from before last year.
 - An edited note says so. A withdrawn one is never edited or brought back.
 - A note with a response isn't deleted, and the response keeps the note's wording from when it was written, and from when it was last edited.
-- Only my manager signs my review, and its date is within a day of the signing. It holds just the notes that counted in its year, with their responses, and the figures and findings that they gave on that date.
+- Only my manager signs my review, and its date is within a day of the signing. Signing saves the year, rating and summary that they sent, with the exact day in the server's time zone. The review holds just the notes that counted in its year, with their responses, and the figures and findings that they gave on that date.
 - Only I acknowledge my review. Neither it nor the acknowledgment is ever changed or removed.
 
 ### The figures
 Proved of the figures that the screens are given:
-- A quarter's average is the mean of its notes, and the year's result is the mean of the averages that are shown, each to the nearest hundredth. A missing quarter can't pull the result below the worst quarter. Each quality's result is worked out in the same way.
+- A quarter's average is the mean of its notes, and the year's result is the mean of the averages that are shown, each to the nearest hundredth. A missing quarter can't pull the result below the worst quarter. Each quality's averages and result are worked out in the same way.
 - A quarter is called missing just when it has begun and has no notes.
 - A quarter is called crowded, a note recent or marked in hindsight, and a rating off or leaning on the last six weeks, just when the limits in NOTES.md say so.
 - A notebook's figures, and those on the home screen, come from all of that year's notes except the withdrawn ones.
-- A signed review is sent with the figures that were saved with it.
+- A signed review is sent with the figures that were saved with it. A note is sent with its author's name, and says whether it's edited or withdrawn.
 
-The proofs stop at the views. That a screen asks for the right person, year and day, and draws and words what it's given, is only tested. So is that the screen of a signed review works out no figures of its own, and so are the quarters' columns in the table of qualities.
+The proofs stop at the views. That a screen asks for the right person, year and day, and draws and words what it's given, is only tested. So is that the screen of a signed review works out no figures of its own.
 
 Reviews from before figures were saved get theirs from today's arithmetic as they're loaded. That's tested, and `stet check` refuses a change to the arithmetic that would alter them.
 

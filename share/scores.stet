@@ -104,6 +104,12 @@ pub fn by_quality(notes: [Observation]) -> List<QualityFigures> {
     row.result == year_result(notes.filter(note => note.quality == row.quality))
   }
 
+  claim every row in result {
+    row.count == notes.count(note => note.quality == row.quality) and every i in 0..4 {
+      row.averages[i] == quarter_average(notes.filter(note => note.quality == row.quality), i + 1)
+    }
+  }
+
   Quality.all.map(quality => {
     own = notes.filter(note => note.quality == quality)
     averages = all_quarters.map(quarter => quarter_average(own, quarter))

@@ -7,7 +7,12 @@ import ./account
 import ./records { Note, Response, Review }
 import ./state { State }
 
-pub data ShownResponse { text: Words, answered: Observation, answered_again: Observation?, saved_at: Moment }
+pub data ShownResponse {
+  text: Words,
+  answered: Observation,
+  answered_again: Observation?,
+  saved_at: Moment,
+}
 
 pub data Entry {
   key id: Text,
@@ -20,10 +25,12 @@ pub data Entry {
   may_respond: Bool = false,
 }
 
-spec fn shows(entry: Entry, id: Str, note: Note, response: Response?) -> Bool {
+spec fn shows(entry: Entry, db: State, id: Str, note: Note, response: Response?) -> Bool {
   entry.id == id
     and entry.evidence.observation == note.observation
     and entry.evidence.marked_on == note.marked_on
+    and entry.author == account.name_of(db, note.author_id)
+    and entry.is_edited == note.is_edited
     and entry.is_withdrawn == note.is_withdrawn
     and entry.response?.text == response?.text
     and entry.response?.answered == response?.answered
@@ -31,7 +38,7 @@ spec fn shows(entry: Entry, id: Str, note: Note, response: Response?) -> Bool {
 }
 
 fn entry_for(db: State, id: Str, note: Note, response: Response?) -> Entry {
-  claim shows(result, id, note, response)
+  claim shows(result, db, id, note, response)
 
   Entry {
     id,
@@ -49,7 +56,7 @@ fn shown_response(response: Response) -> ShownResponse {
 }
 
 pub fn current(db: State, notebook: Notebook, id: Str, note: Note) -> Entry {
-  claim shows(result, id, note, notebook.response(db, id))
+  claim shows(result, db, id, note, notebook.response(db, id))
 
   entry = entry_for(db, id, note, notebook.response(db, id))
   Entry { ..entry, may_change: notebook.may_change(note), may_respond: notebook.is_own() }

@@ -52,6 +52,7 @@ pub fn figures_at_signing(
   // The rules and the code both call this, so only these claims would notice a mistake in it.
   claim result.assessed == assess(notes.map(kept => kept.note.evidence()), year, signed_on)
   claim result.fit == result.assessed.fit_of(rating)
+  claim result.qualities == scores.by_quality(notes.map(kept => kept.note.observation))
 
   // A review never goes without its result, or without saying how its rating stands to that.
   claim notes.is_empty() or (result.assessed.result is not none and result.fit is not none)
