@@ -6,12 +6,14 @@ import server/two_worlds
 import ../share/marks { Proposal, Words }
 import ../share/scores { observed }
 import ./account { signed_in }
-import ./helpers { Colleague, colleague, mia_and_eli, responding, signing, start_managing }
+import ./helpers {
+  Colleague, address_of, colleague, invitee, mia_and_eli, responding, signing, start_managing,
+}
 import ./main { play }
 import ./managing
 import ./notebooks
 import ./notes
-import ./people { invited }
+import ./people
 import ./responses
 import ./reviews
 import ./team
@@ -42,13 +44,17 @@ fn fingerprint_for(reader: Colleague, about: Colleague) -> Text {
 test "only staff can tell what a member's email address is" with scenarios {
   set_time_limit(5m)
   two_worlds.run(play, worlds => {
-    (admin, (bo, _)) = (signed_in("admin"), invited("bo"))
+    (admin, bo) = (signed_in("admin"), invitee("bo"))
+    outsiders = [copy bo.client, anonymous()]
     _ = worlds.secretly_either(
       owner: admin,
-      outsiders: [bo, anonymous()],
+      outsiders,
       () => admin.post_call(Server.people.invite("Ann", "ann@example.com", :member)),
       () => admin.post_call(Server.people.invite("Ann", "amy@example.com", :member)),
     )
+
+    bo.send(Server.managing.ask(address_of("ann")))
+    pry(outsiders, bo, "no note", fingerprint_for(bo, bo))
   })
 }
 
