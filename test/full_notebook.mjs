@@ -1,15 +1,16 @@
 #!/usr/bin/env node
-// Fills one year of a notebook to every limit on the built server, and checks that it still answers.
+// Fills both open years of a notebook to every limit on the built server, and checks that it still
+// answers.
 import assert from "node:assert/strict";
 import { spawn } from "node:child_process";
 import { setTimeout as sleep } from "node:timers/promises";
 
 const { PROGRAM, URL: site } = process.env;
-const year = new Date().getFullYear() - 1;
+const thisYear = new Date().getFullYear();
 const longest = (length) => "🌿".repeat(length);
 
 let log = "";
-const server = spawn(PROGRAM, { env: { ...process.env, SMTP: "log" }, timeout: 120_000 });
+const server = spawn(PROGRAM, { env: { ...process.env, SMTP: "log" }, timeout: 300_000 });
 for (const output of [server.stdout, server.stderr]) output.on("data", (text) => (log += text));
 
 async function waitFor(find) {
@@ -42,11 +43,16 @@ async function join(name) {
   };
 }
 
-async function fillNotebook(mia, eli, employee_id) {
-  const observation = { date: `${year}-06-01`, quality: "craft", mark: 4, text: longest(1000) };
+async function fillYear(mia, eli, employee_id, year) {
+  const observation = { date: `${year}-01-01`, quality: "craft", mark: 4, text: longest(1000) };
+  const first = { ...observation, mark: 2 };
+  const newMark = { was: first, now: observation };
+  const newResponse = { was: "No", now: longest(1000) };
   for (let count = 0; count < 500; count++) {
-    const note_id = await mia("notes/add", { employee_id, observation });
-    await eli("responses/add", { note_id, seen: observation, text: longest(1000) });
+    const note_id = await mia("notes/add", { employee_id, observation: first });
+    await eli("responses/add", { note_id, seen: first, text: "No" });
+    await mia("notes/update", { employee_id, id: note_id, change: newMark });
+    await eli("responses/update", { note_id, seen: observation, change: newResponse });
   }
   await assert.rejects(mia("notes/add", { employee_id, observation }), /notebook is full/);
 
@@ -64,12 +70,13 @@ try {
   const eli = await join("eli");
   await mia("managing/ask", { address: "eli@example.com" });
   await eli("managing/accept", { manager_id: await mia("account/my_id") });
-  await fillNotebook(mia, eli, await eli("account/my_id"));
+  const employee_id = await eli("account/my_id");
+  for (const year of [thisYear - 1, thisYear]) await fillYear(mia, eli, employee_id, year);
 
   console.time("the home screen's queries");
-  assert.equal((await mia("team/overview", { year })).reports[0].assessed.result, 400);
+  assert.equal((await mia("team/overview", { year: thisYear })).reports[0].assessed.result, 400);
   assert.equal((await eli("news/latest")).length, 8);
-  assert.equal((await eli("news/errands")).length, 1);
+  assert.equal((await eli("news/errands")).length, 2);
   console.timeEnd("the home screen's queries");
 } finally {
   server.kill();
