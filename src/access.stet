@@ -5,7 +5,7 @@ import time { Year }
 import server/backend { User }
 import server/private_rows { Private, Reader }
 import ../share/marks { Proposal }
-import ./records { Acknowledgment, Note, Response, Review }
+import ./records { Acknowledgment, Note, Response, Review, Verdict }
 import ./roles
 import ./state { State }
 
@@ -133,7 +133,7 @@ pub fn Notebook.response(self, db: State, note_id: Str) -> Response? {
 }
 
 // Every signed review, with its id, in the order that they were signed.
-pub fn Notebook.reviews(self, db: State) -> List<(Text, Review)> {
+pub fn Notebook.reviews(self, db: State) -> List<(Text, Verdict)> {
   db.reviews.all().under(@employee_id).map(row => (row.key().1, @inside(row.value())))
 }
 

@@ -78,5 +78,15 @@ pub Review is store.Row {
   fn upgrade(take old: ReviewV1) -> Review { old_reviews.with_figures(old) }
 }
 
+// A review without its notes, which can take megabytes. This is what a list of reviews holds.
+pub data Verdict {
+  year: time.Year,
+  rating: Mark,
+  summary: Summary,
+  signer_id: Text,
+  signed_on: Date,
+  signed_at: Moment,
+}
+
 // This says that the employee has read their review, and not that they agree with it.
 pub data Acknowledgment { comment: Summary, saved_at: Moment }
