@@ -134,7 +134,7 @@ pub fn Notebook.response(self, db: State, note_id: Str) -> Response? {
 
 // Every signed review, with its id, in the order that they were signed.
 pub fn Notebook.reviews(self, db: State) -> List<(Text, Verdict)> {
-  db.reviews.all().under(@employee_id).map(row => (row.key().1, @inside(row.value())))
+  db.reviews.all().under(@employee_id).map(row => (row.key().1, @inside(row.value()).verdict()))
 }
 
 pub fn Notebook.review(self, db: State, id: Str) -> Review {

@@ -88,5 +88,10 @@ pub data Verdict {
   signed_at: Moment,
 }
 
+pub fn Review.verdict(self) -> Verdict {
+  Review { year, rating, summary, signer_id, signed_on, signed_at, .. } = self
+  Verdict { year, rating, summary, signer_id, signed_on, signed_at }
+}
+
 // This says that the employee has read their review, and not that they agree with it.
 pub data Acknowledgment { comment: Summary, saved_at: Moment }
