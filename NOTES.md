@@ -8,6 +8,14 @@ The brief is silent on these. Each says what the app does until the owner decide
 - **Which year is reviewed?** The calendar year, in calendar quarters. There's no setting for a fiscal year.
 - **What are "crowded" and "the last few weeks"?** The limits under "Figures and findings" are our own choice.
 
+Each of these can do harm as it stands, so please decide them before a release.
+
+- **Should a review show what was taken out of its year?** It doesn't. A manager can withdraw a disputed note, write it again and sign, and the review then has the note without the response. They can also delete an unanswered note without a trace. A review could list withdrawn notes as not counted, and deleting could end after a day.
+- **May anyone on the internet join?** They may, and each notebook has a limit, but nothing limits how many there are. Seven pairs of accounts filled a server of 512 MB in under a minute, and other people's notes were then refused. Reviews can't be deleted to make room. Invitations only, in share/joining.stet, would close that.
+- **May staff disable their own manager?** They may, if they outrank them or both are admins. That stops the manager from writing or signing, in spite of rule 3. An admin can also invite a second account as staff, and have it remove their manager. Refusing the first would keep a lone admin from shutting out a manager who has left.
+- **Is rewording a note hindsight?** No. Its words and quality can be replaced months later, and it only says "edited". That could count as marking it afresh, though so would mending a typo.
+- **Does a year ever close?** No. A manager can change their own marks in any year, and sign a review that replaces a predecessor's. A year could be locked once it takes no more notes.
+
 ## Rules that must always hold
 Who may see and do what:
 
@@ -39,6 +47,7 @@ Who may see and do what:
 - A request goes to an email address, and waits there if its owner hasn't joined yet. The sender isn't told whether they have. No mail is sent.
 - A request is headed by its sender's confirmed address. Their name is shown apart from that, since anyone can choose any.
 - Stepping down hides the notebook at once. The manager's draft stays hidden from everyone, and is theirs again if they return.
+- A few unusual addresses can have an account but can't be sent a request, such as one with a slash.
 - Someone can have 100 requests waiting for an answer.
 
 ### Notes and responses
@@ -68,4 +77,4 @@ Who may see and do what:
 
 ### The home screen
 - It reminds a manager of anyone whose last year has notes but no review, and an employee of a year's latest review until they acknowledge it.
-- It lists the last eight things that other people have done in the notebooks that the user can read.
+- It lists the last eight things that the user's managers have done in their notebook, or that their reports have done in theirs. Deletions aren't listed.

@@ -32,12 +32,12 @@ Proved of the figures that the screens are given:
 - A notebook's figures, and those on the home screen, come from all of that year's notes except the withdrawn ones.
 - A signed review is sent with the figures that were saved with it. A note is sent with its author's name, and says whether it's edited or withdrawn.
 
-The proofs stop at the views. That a screen asks for the right person, year and day, and draws and words what it's given, is only tested. So is that the screen of a signed review works out no figures of its own.
+The proofs stop at the views. That a screen asks for the right person, year and day, and draws and words what it's given, is only tested. So is that the screen of a signed review works out no figures of its own. The words "six weeks" and "half a point" are the page's, and aren't saved with a review.
 
 Reviews from before figures were saved get theirs from today's arithmetic as they're loaded. That's tested, and `stet check` refuses a change to the arithmetic that would alter them.
 
 ### Who can read what
-- It's proved that a notebook opens for its employee and their current manager, and for nobody else. The compiler checks that a query has no other way to look inside a note, a response, a review or a draft.
+- It's proved that a notebook opens for its employee and their current manager, and for nobody else. The compiler checks that a query has no other way to look inside a note, a response, a review or a draft. That each query opens it with the real user and the saved list of managers is only tested, except for those below.
 - It's proved that anyone else who asks for a notebook, one of its years or one of its reviews gets the same answer, whatever is saved.
 - It's proved that saving a draft changes nothing in the notebooks, reviews, news or errands that anyone else is sent, or in any one person's row of their home screen.
 
@@ -46,7 +46,7 @@ The rest is only tested: that the home screen's lists and the mutations' refusal
 ### Not proved
 Checked on every call: a note isn't dated later than the day that it was marked, only staff set someone else's name or address, an account's address never changes, and the server's date is within a day of UTC's.
 
-Only tested: that a valid note, response, draft, signing or acknowledgment is accepted, the reminders and the news, the limits on dates and sizes, screens that are out of date, races, lost replies and crashes.
+Only tested: that a valid note, response, draft, signing or acknowledgment is accepted, the reminders and the news, the limits on sizes, that typing is kept, screens that are out of date, races, lost replies and crashes.
 
 The generated requests use fixed seeds, and don't get every route to save. `stet test` lists those that they miss, which have scenes that are written by hand.
 
