@@ -21,7 +21,7 @@ Proved for every mutation, and checked again at each save. These are about chang
 - A note is never given a date from before last year.
 - An edited note says so. A withdrawn one is never edited or brought back.
 - A note with a response isn't deleted, and the response keeps the note's wording from when it was written, and from when it was last edited.
-- Only my manager signs my review, and its date is within a day of the signing. Signing saves the year, rating and summary that they sent, with the exact day in the server's time zone. The review holds just the notes that counted in its year, with their responses, and the figures and findings that they gave on that date.
+- Only my manager signs my review, and its date is within a day of the signing. It holds just the notes that counted in its year, with their responses, and the figures and findings that they gave on that date.
 - Only I acknowledge my review. Neither it nor the acknowledgment is ever changed or removed.
 
 ### The figures
@@ -46,7 +46,7 @@ The rest is only tested: that the home screen's lists and the mutations' refusal
 ### Not proved
 Checked on every call: a note isn't dated later than the day that it was marked, only staff set someone else's name or address, an account's address never changes, and the server's date is within a day of UTC's.
 
-Only tested: that a valid note, response, draft, signing or acknowledgment is accepted, the reminders and the news, the limits on sizes, that typing is kept, screens that are out of date, races, lost replies and crashes.
+Only tested: that a valid note, response, draft, signing or acknowledgment is accepted, that a review gets the year, rating and summary that were sent and the exact day of its signing, the reminders and the news, the limits on sizes, that typing is kept, screens that are out of date, races, lost replies and crashes.
 
 The generated requests use fixed seeds, and don't get every route to save. `stet test` lists those that they miss, which have scenes that are written by hand.
 

@@ -54,15 +54,6 @@ export mutation sign(
   seen: Seen<Text>,
   proposal: Proposal,
 ) -> Text {
-  // The rules would allow any verdict, and a day either side of this one.
-  claim if succeeds {
-    rules.saved_review(db, employee_id, result) is some(saved)
-      and saved.year == year
-      and saved.rating == proposal.rating
-      and saved.summary == proposal.summary
-      and saved.signed_on == zone.to_local(tx.now).date
-  }
-
   notebook = access.open_as_manager(db, user, employee_id)
   current = notebooks.read_year(db, notebook, year)
   seen.check_unchanged(

@@ -1,10 +1,10 @@
 import tasks
-import server/scenarios { power_loss, start }
-import ../share/scores { observed }
+import server/scenarios { move_clock, power_loss, start }
+import ../share/scores { day, observed }
 import ./helpers {
   colleague, mia_and_eli, not_your_notebook, responding, rewriting, signing, start_managing,
 }
-import ./main { play }
+import ./main { play, play_in_zone }
 import ./managing
 import ./notes
 import ./responses
@@ -32,6 +32,21 @@ test "a signed review keeps its notes through edits, deletions and a power cut" 
     power_loss()
     start([])
     expect eli.send(reading) == as_signed and mia.send(reading) == as_signed
+  })
+}
+
+test "a review has the verdict that was sent, and the server's own day in the farthest zones" {
+  (zone, later, today) = each(("WEST12", 0h, "2027-02-28"), ("EAST-14", 2h, "2027-03-02"))
+  play_in_zone(zone, () => {
+    (mia, eli) = mia_and_eli()
+    _ = mia.note(eli, "2026-05-01")
+    draft = Edit.of(Proposal {}, Proposal { rating: 2, summary: "Unsure" })
+    _ = mia.send(Server.reviews.save_draft(eli.id, 2026, draft))
+    move_clock(later)
+
+    review = eli.send(Server.reviews.signed(eli.id, mia.send(signing(mia, eli))))
+    expect review.year == 2026 and review.rating == 4 and review.summary == "A good year"
+    expect review.signed_on == day(today)
   })
 }
 
