@@ -36,7 +36,12 @@ export mutation add(
 
   id = tx.new_id()
   note = Note { author_id: user.id, observation, marked_on: today, saved_at: now }
+  spec written = note
   db.notes.insert(notebook.key(id), notebook.seal(note))
+
+  // Without this, the proof only passes after a long search.
+  prove identical(saved_note(db, employee_id, id), some(written))
+
   id
 }
 
