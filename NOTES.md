@@ -1,20 +1,12 @@
 # Notes
 
 ## Open questions
-The brief is silent on these. Each says what the app does until the owner decides otherwise.
-
-- **Who says who manages whom?** The two of them do: a manager asks, and the employee accepts. If staff could appoint managers, they could appoint themselves and read anyone's notes.
-- **Does a new manager see the old one's notes?** Yes, or a review after a handover would rest on part of the year. The old manager can then no longer read any of it.
-- **Which year is reviewed?** The calendar year, in calendar quarters. There's no setting for a fiscal year.
-- **What are "crowded" and "the last few weeks"?** The limits under "Figures and findings" are our own choice.
-
 Each of these can do harm as it stands, so please decide them before a release.
 
 - **Should a review show what was taken out of its year?** It doesn't. A manager can withdraw a disputed note, write it again and sign, and the review then has the note without the response. They can also delete an unanswered note without a trace. A review could list withdrawn notes as not counted, and deleting could end after a day.
 - **May anyone on the internet join?** They may, and each notebook has a limit, but nothing limits how many there are. Seven pairs of accounts filled a server of 512 MB in under a minute, and other people's notes were then refused. Reviews can't be deleted to make room. Invitations only, in share/joining.stet, would close that.
 - **May staff disable their own manager?** They may, if they outrank them or both are admins. That stops the manager from writing or signing, in spite of rule 3. An admin can also invite a second account as staff, and have it remove their manager. Refusing the first would keep a lone admin from shutting out a manager who has left.
 - **Is rewording a note hindsight?** No. Its words and quality can be replaced months later, and it only says "edited". That could count as marking it afresh, though so would mending a typo.
-- **Does a year ever close?** No. A manager can change their own marks in any year, and sign a review that replaces a predecessor's. A year could be locked once it takes no more notes.
 
 ## Rules that must always hold
 Who may see and do what:
@@ -44,6 +36,8 @@ Who may see and do what:
 ## Other rules
 
 ### Managers
+- A manager asks, and the employee accepts. Staff can't appoint managers, or they could appoint themselves and read anyone's notes.
+- A new manager reads the old one's notes, so that a review after a handover rests on the whole year.
 - A request goes to an email address, and waits there if its owner hasn't joined yet. The sender isn't told whether they have. No mail is sent.
 - A request is headed by its sender's confirmed address. Their name is shown apart from that, since anyone can choose any.
 - Stepping down hides the notebook at once. The manager's draft stays hidden from everyone, and is theirs again if they return.
@@ -58,6 +52,7 @@ Who may see and do what:
 - An edited note says so. Changing its date or its mark counts as marking it afresh on that day.
 
 ### Figures and findings
+- A year is a calendar year, in calendar quarters.
 - Each quarter's average is rounded to two decimals, halves up. The year's result is the average of those, rounded in the same way, so that anyone can check it from the screen.
 - A quarter that hasn't begun is shown as still to come, and not as missing.
 - A quarter is crowded if it has at least 4 notes, over a third of the year's, and over twice the average of the other finished quarters.
@@ -72,6 +67,7 @@ Who may see and do what:
 - If a year's last note stops counting, its draft can still be read and discarded, but not saved again or signed.
 - Signing is refused if the year's notes, responses, reviews or draft have changed since the manager saw them.
 - A year can be reviewed before it's over, and again later, up to 12 times. The newest review stands, and the earlier ones stay readable.
+- A year never closes, since an appeal can come late. A manager can change their own marks in any year, and sign a review that replaces a predecessor's.
 - The employee can acknowledge each review once, with a comment if they like. That's final too.
 - Signing doesn't lock the notebook. Later changes move the notebook's figures, and not the review's.
 
