@@ -63,6 +63,14 @@ pub fn Colleague.entries(self, about: Colleague, year: Year = 2026) -> List<Entr
   @send(Server.notebooks.one_year(about.id, year)).entries
 }
 
+pub fn Colleague.entry(self, about: Colleague, id: Str, year: Year = 2026) -> Entry {
+  copy (@entries(about, year).first_where(it => it.id == id) else panic("it isn't in that year"))
+}
+
+pub fn Colleague.withdraw(self, about: Colleague, id: Str, year: Year = 2026) {
+  @send(Server.notes.withdraw(about.id, Seen.of(@entry(about, id, year))))
+}
+
 // The call that replaces the latest note.
 pub fn rewriting(about: Colleague, observation: Observation) -> ExportCall<Observation> {
   entry = copy about.entries(about)[0]
