@@ -62,6 +62,8 @@ pub fn figures_at_signing(
   ReviewFigures { assessed, fit: assessed.fit_of(rating), qualities }
 }
 
+// `notes` are those that counted, and `withdrawn` are the rest of its year's. A review from before
+// those were kept has none.
 pub data Review {
   year: time.Year,
   rating: Mark,
@@ -71,6 +73,7 @@ pub data Review {
   signed_at: Moment,
   notes: List<KeptNote>,
   figures: ReviewFigures,
+  withdrawn: List<KeptNote> = [],
 } where not notes.is_empty() and not summary.is_blank()
 
 pub Review is store.Row {

@@ -87,7 +87,7 @@ export mutation sign(
 
 fn notes_to_keep(db: State, notebook: Notebook, year: Year) -> List<KeptNote> {
   claim if succeeds {
-    result == rules.counted_notes(db, notebook.employee_id, year)
+    result == rules.notes_of_year(db, notebook.employee_id, year)
   }
 
   counted = notebook.counted_notes(db, year)
@@ -98,7 +98,7 @@ fn notes_to_keep(db: State, notebook: Notebook, year: Year) -> List<KeptNote> {
   kept = counted.map(((id, note)) => KeptNote { id, note, response: notebook.response(db, id) })
 
   // The rule makes a walk of its own, which finds the same notes and responses.
-  spec wanted = rules.counted_notes(db, notebook.employee_id, year)
+  spec wanted = rules.notes_of_year(db, notebook.employee_id, year)
   prove identical(notebook.notes(db), rules.saved_notes(db, notebook.employee_id))
   prove kept.size == wanted.size
   prove every i in 0..kept.size {

@@ -3,7 +3,7 @@
 import time { Date }
 import server/private_rows { Private }
 import server/saved_state { Tx }
-import ./records { KeptNote, Note, Review, figures_at_signing }
+import ./records { KeptNote, Note, Response, Review, figures_at_signing }
 import ./roles { Role }
 import ./state { State }
 
@@ -22,6 +22,10 @@ fn inside<T>(row: Private<T>) -> read T {
 
 pub spec fn saved_note(db: State, employee_id: Text, id: Text) -> Note? {
   copy inside(try db.notes.row((employee_id, id)))
+}
+
+spec fn saved_response(db: State, employee_id: Text, note_id: Text) -> Response? {
+  copy inside(try db.responses.row((employee_id, note_id)))
 }
 
 pub spec fn saved_review(db: State, employee_id: Text, id: Text) -> Review? {
@@ -185,21 +189,26 @@ pub fn reviews_hold_their_notes(before: State, after: State) -> Bool {
   after.reviews.all_changes(before.reviews, (key, _, new_review) => {
     (employee_id, _) = key
     review = inside(new_review else return true)
-    review.notes == counted_notes(before, employee_id, review.year)
+    notes = notes_of_year(before, employee_id, review.year)
+    review.notes == notes.filter(kept => not kept.note.is_withdrawn)
+      and review.withdrawn == notes.filter(kept => kept.note.is_withdrawn)
   })
 }
 
 // This doesn't share its code with signing, so that a slip in one is caught by the other.
-pub fn counted_notes(db: State, employee_id: Str, year: Int) -> List<KeptNote> {
-  // No note that still stands is left out of its year's review, whoever wrote it.
+pub fn notes_of_year(db: State, employee_id: Str, year: Int) -> List<KeptNote> {
+  // No note is left out of its year's review, whoever wrote it and whether or not it counts.
   claim every (id, note) in saved_notes(db, employee_id) {
-    if note.observation.date.year == year and not note.is_withdrawn {
+    if note.observation.date.year == year {
       any kept in result { kept.id == id and kept.note == note }
     }
   }
 
+  // And none is parted from its response.
+  claim every kept in result { kept.response == saved_response(db, employee_id, kept.id) }
+
   saved_notes(db, employee_id)
-    .filter(((_, note)) => note.observation.date.year == year and not note.is_withdrawn)
+    .filter(((_, note)) => note.observation.date.year == year)
     .map(((id, note)) => KeptNote {
       id,
       note,

@@ -41,7 +41,7 @@ fn review_by(signer_id: Str, notes: [KeptNote], rating: Int = 3) -> Private<Revi
   })
 }
 
-fn all_notes(db: State) -> List<KeptNote> { counted_notes(db, "eli", 2026) }
+fn all_notes(db: State) -> List<KeptNote> { notes_of_year(db, "eli", 2026) }
 
 fn acknowledgment(comment: Str) -> Private<Acknowledgment> {
   Private("eli", Acknowledgment { comment, saved_at: Moment.epoch() })
@@ -268,7 +268,7 @@ test "a review holds every note that counted, as it stood" {
   }
 }
 
-test "a review holds no withdrawn note, and none from another year or notebook" {
+test "a review counts no withdrawn note, and holds none from another year or notebook" {
   var before = sample_state()
   notes = all_notes(before)
   note = copy notes[0].note
@@ -279,9 +279,26 @@ test "a review holds no withdrawn note, and none from another year or notebook" 
   )
   before.notes.put(key, Private(key.0, stray))
 
-  padded = notes + [KeptNote { id: key.1, note: stray, response: none }]
-  expect passes(before, "mia", db => db.reviews.put(("eli", "new"), review_by("mia", notes)))
-  expect not passes(before, "mia", db => db.reviews.put(("eli", "new"), review_by("mia", padded)))
+  extra: List<KeptNote> = [KeptNote { id: key.1, note: stray, response: none }]
+  expect may_sign(before, notes, withdrawn: []) == (not stray.is_withdrawn)
+  expect may_sign(before, notes, withdrawn: extra) == stray.is_withdrawn
+  expect not may_sign(before, notes + extra, withdrawn: [])
+  expect not may_sign(before, notes + extra, withdrawn: extra)
+}
+
+test "a review holds a withdrawn note's response too" {
+  var before = sample_state()
+  note = Note { ..inside(note_by("mia")), is_withdrawn: true }
+  before.notes.put(("eli", "answered"), Private("eli", note))
+  counted = all_notes(before).filter(it => it.id != "answered")
+  kept = KeptNote { id: "answered", note, response: copy inside(response("No")) }
+  expect may_sign(before, counted, withdrawn: [kept])
+  expect not may_sign(before, counted, withdrawn: [KeptNote { ..kept, response: none }])
+}
+
+fn may_sign(before: State, notes: [KeptNote], withdrawn: [KeptNote]) -> Bool {
+  review = Private("eli", Review { ..inside(review_by("mia", notes)), withdrawn })
+  passes(before, "mia", db => db.reviews.put(("eli", "new"), review))
 }
 
 test "a review's figures are those of its notes" {

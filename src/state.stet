@@ -170,7 +170,7 @@ pub State is saved_state.Stored {
     proved require kept_reviews
 
     complete = rules.reviews_hold_their_notes(before, after)
-    kept_complete = tx.keeps_rule("a review holds every note that counted, as it stood", complete)
+    kept_complete = tx.keeps_rule("a review holds every note of its year, as it stood", complete)
     proved require kept_complete
 
     true_figures = rules.reviews_keep_true_figures(before, after)
