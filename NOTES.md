@@ -3,7 +3,7 @@
 ## Open questions
 Each of these can do harm as it stands, so please decide them before a release.
 
-- **Should a review show what was taken out of its year?** It doesn't. A manager can withdraw a disputed note, write it again and sign, and the review then has the note without the response. They can also delete an unanswered note without a trace. A review could list withdrawn notes as not counted, and deleting could end after a day.
+- **Should a review show what was taken out of its year?** A manager can delete an unanswered note without a trace. Deleting could end after a day.
 - **May anyone on the internet join?** They may, and each notebook has a limit, but nothing limits how many there are. Seven pairs of accounts filled a server of 512 MB in under a minute, and other people's notes were then refused. Reviews can't be deleted to make room. Invitations only, in share/joining.stet, would close that.
 - **May staff disable their own manager?** They may, if they outrank them or both are admins. That stops the manager from writing or signing, in spite of rule 3. An admin can also invite a second account as staff, and have it remove their manager. Refusing the first would keep a lone admin from shutting out a manager who has left.
 - **Is rewording a note hindsight?** No. Its words and quality can be replaced months later, and it only says "edited". That could count as marking it afresh, though so would mending a typo.
@@ -28,7 +28,7 @@ Who may see and do what:
 7. A note is never dated later than the day that it was marked, which is the day that its date or its mark was really last set.
 8. Each quarter is averaged by itself, and the quarters count equally, however many notes they have.
 9. A quarter without notes is shown as missing and left out of the average. It never counts as zero.
-10. Only my manager can sign my review, and it holds every note that counted in that year.
+10. Only my manager can sign my review, and it holds every note of its year, counted or withdrawn, with its response. Only the counted ones make its figures.
 11. A signed review never changes, and keeps its notes, responses, figures and findings as they were when it was signed.
 12. Nobody sees a draft of a review but the manager who wrote it.
 13. A withdrawn note is never edited, and never counts again.
@@ -63,7 +63,8 @@ Who may see and do what:
 - The employee sees the same figures and findings as the manager, apart from those about a draft's rating.
 
 ### Reviews
-- Signing takes a rating from 1 to 5, a summary of up to 4,000 characters, and at least one note. Findings never stop it.
+- Signing takes a rating from 1 to 5, a summary of up to 4,000 characters, and at least one note that counts. Findings never stop it.
+- A review lists its withdrawn notes apart, and says beside its findings how many there are, if any. That number is shown before signing too. They enter no other finding. A review from before they were kept says nothing about them.
 - If a year's last note stops counting, its draft can still be read and discarded, but not saved again or signed.
 - Signing is refused if the year's notes, responses, reviews or draft have changed since the manager saw them.
 - A year can be reviewed before it's over, and again later, up to 12 times. The newest review stands, and the earlier ones stay readable.

@@ -4,7 +4,7 @@ import ../share/assessment { Evidence }
 import ../share/marks { Observation, Words }
 import ./access { Notebook }
 import ./account
-import ./records { Note, Response, Review }
+import ./records { KeptNote, Note, Response }
 import ./state { State }
 
 pub data ShownResponse {
@@ -75,13 +75,13 @@ pub fn of_year(db: State, notebook: Notebook, year: Year) -> List<Entry> {
   latest_first(notes.map(((id, note)) => current(db, notebook, id, note)))
 }
 
-pub fn kept_by(db: State, review: Review) -> List<Entry> {
+pub fn as_kept(db: State, notes: [KeptNote]) -> List<Entry> {
   claim is_permutation(
     result,
-    review.notes.map(kept => entry_for(db, kept.id, kept.note, kept.response)),
+    notes.map(kept => entry_for(db, kept.id, kept.note, kept.response)),
   )
 
-  latest_first(review.notes.map(kept => entry_for(db, kept.id, kept.note, kept.response)))
+  latest_first(notes.map(kept => entry_for(db, kept.id, kept.note, kept.response)))
 }
 
 fn latest_first(entries: [Entry]) -> List<Entry> {

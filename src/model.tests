@@ -5,18 +5,21 @@ import calls { Edit, ExportCall, Seen }
 import server/scenarios { kill, start }
 import ../share/marks { Mark, Proposal }
 import ../share/scores { Quarter, observed }
+import ./entries { Entry }
 import ./helpers { Colleague, colleague, not_your_notebook, start_managing }
 import ./main { play }
 import ./managing
 import ./news { Errand }
 import ./notebooks
 import ./notes
+import ./responses
 import ./reviews
 
 type Person = eli | mia | sam
 
 type Action =
   | write(Quarter, Mark)
+  | dispute_oldest
   | withdraw_oldest
   | save_draft(Mark)
   | sign(Mark)
@@ -26,13 +29,21 @@ type Action =
 
 type Actions = List<Action> where it.size <= 10
 
-data ModelNote { id: Text, author: Person, quarter: Quarter, mark: Mark }
-data ModelReview { id: Text, rating: Mark, notes: List<ModelNote>, is_acknowledged: Bool = false }
+data ModelNote { id: Text, author: Person, quarter: Quarter, mark: Mark, response: Text? = none }
+
+data ModelReview {
+  id: Text,
+  rating: Mark,
+  notes: List<ModelNote>,
+  withdrawn: List<ModelNote>,
+  is_acknowledged: Bool = false,
+}
 
 type Model {
   people: List<Colleague>,
   manager: Person = :mia,
-  notes: List<ModelNote> = [],                           // Only those that count.
+  notes: List<ModelNote> = [],  // Only those that count.
+  withdrawn: List<ModelNote> = [],
   drafts: List<Proposal> = List.filled(3, Proposal {}),  // By person.
   reviews: List<ModelReview> = [],
 }
@@ -45,9 +56,9 @@ test "the server agrees with a plain model of a notebook" (actions: Actions) wit
 test "it agrees through a handover and back, with a draft and a review on each side"
     with scenarios {
   compare([
-    :write(4, 5), :write(4, 4), :save_draft(2), :hand_over, :save_draft(5), :withdraw_oldest,
-    :sign(4), :hand_over, :acknowledge, :withdraw_oldest, :crash, :sign(3), :acknowledge,
-    :acknowledge,
+    :write(4, 5), :write(4, 4), :save_draft(2), :hand_over, :save_draft(5), :dispute_oldest,
+    :withdraw_oldest, :sign(4), :hand_over, :acknowledge, :withdraw_oldest, :crash, :sign(3),
+    :acknowledge, :acknowledge,
   ])
 }
 
@@ -95,12 +106,19 @@ fn Model.attempt(edit self, person: Person, action: Action) {
       id = send(caller, adding, is_allowed: is_manager) else return
       @notes.push(ModelNote { id, author: person, quarter, mark })
     }
+    :dispute_oldest => {
+      note = copy (@notes.first() else return)
+      seen = Seen.of(eli.entry(eli, note.id).evidence.observation)
+      disputing = Server.responses.add(note.id, seen, "Not a {note.mark}")
+      _ = send(caller, disputing, is_allowed: person is :eli and note.response is none) else return
+      @notes[0].response = "Not a {note.mark}"
+    }
     :withdraw_oldest => {
       note = copy (@notes.first() else return)
       entry = shown.entries.first_where(it => it.id == note.id) else panic("a note is missing")
       withdrawing = Server.notes.withdraw(eli.id, Seen.of(entry))
       _ = send(caller, withdrawing, is_allowed: is_manager and note.author == person) else return
-      @notes.remove(0)
+      @withdrawn.push(@notes.remove(0))
     }
     :save_draft(rating) => {
       draft = Proposal { rating }
@@ -112,7 +130,7 @@ fn Model.attempt(edit self, person: Person, action: Action) {
       proposal = Proposal { rating, summary: "A year" }
       signing = Server.reviews.sign(eli.id, 2026, Seen.of(shown.fingerprint), proposal)
       id = send(caller, signing, is_allowed: may_review) else return
-      @reviews.push(ModelReview { id, rating, notes: @notes })
+      @reviews.push(ModelReview { id, rating, notes: @notes, withdrawn: @withdrawn })
       @drafts[Int(person)] = Proposal {}
     }
     :acknowledge => {
@@ -154,10 +172,15 @@ fn Model.check_view(self, person: Person) {
 
   for review in @reviews {
     signed = reader.send(Server.reviews.signed(eli.id, review.id))
-    expect signed.entries.map(it => it.id).sorted() == review.notes.map(it => it.id)
+    expect are_shown(review.notes, signed.entries) and are_shown(review.withdrawn, signed.withdrawn)
     expect signed.rating == review.rating
       and signed.figures.assessed.result == result_of(review.notes)
   }
+}
+
+fn are_shown(wanted: [ModelNote], shown: [Entry]) -> Bool {
+  shown.sorted_by(it => it.id).map(it => (it.id, Text(it.response?.text else "")))
+    == wanted.map(it => (it.id, Text(it.response else "")))
 }
 
 fn Model.errands(self, person: Person) -> List<Errand> {

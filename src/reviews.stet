@@ -64,7 +64,9 @@ export mutation sign(
     fail calls.invalid("A year can't have more than {max_reviews_a_year} signed reviews.")
   }
 
-  notes = notes_to_keep(db, notebook, year)
+  kept = notes_to_keep(db, notebook, year)
+  notes = kept.filter(it => not it.note.is_withdrawn)
+  withdrawn = kept.filter(it => it.note.is_withdrawn)
   (rating, summary) = (proposal.final_rating(), proposal.summary)
 
   (id, signed_on) = (tx.new_id(), calendar.today(zone, tx.now))
@@ -78,6 +80,7 @@ export mutation sign(
     signed_at: tx.now,
     notes,
     figures,
+    withdrawn,
   }
 
   db.reviews.insert(notebook.key(id), notebook.seal(review))
@@ -90,12 +93,12 @@ fn notes_to_keep(db: State, notebook: Notebook, year: Year) -> List<KeptNote> {
     result == rules.notes_of_year(db, notebook.employee_id, year)
   }
 
-  counted = notebook.counted_notes(db, year)
-  if counted.is_empty() {
+  notes = notebook.notes(db).filter(((_, note)) => note.year() == year)
+  if notes.all(((_, note)) => note.is_withdrawn) {
     fail calls.invalid("A review needs at least one note from {year}.")
   }
 
-  kept = counted.map(((id, note)) => KeptNote { id, note, response: notebook.response(db, id) })
+  kept = notes.map(((id, note)) => KeptNote { id, note, response: notebook.response(db, id) })
 
   // The rule makes a walk of its own, which finds the same notes and responses.
   spec wanted = rules.notes_of_year(db, notebook.employee_id, year)
@@ -125,7 +128,8 @@ export mutation acknowledge(user: User, edit db: State, now: Now, id: Text, comm
 
 pub data ShownAcknowledgment { comment: Text, on: Date }
 
-// `replaced_by` is the id of that year's latest review, unless it's this one.
+// `entries` are the notes that counted. `replaced_by` is the id of that year's latest review,
+// unless it's this one.
 pub data SignedReview {
   year: Year,
   rating: Mark,
@@ -133,6 +137,7 @@ pub data SignedReview {
   signer: Text,
   signed_on: Date,
   entries: List<Entry>,
+  withdrawn: List<Entry>,
   figures: ReviewFigures,
   acknowledgment: ShownAcknowledgment?,
   replaced_by: Text?,
@@ -152,7 +157,8 @@ export query signed(
       and (result.year, result.rating, result.signed_on)
         == (saved.year, saved.rating, saved.signed_on)
       and result.summary == saved.summary
-      and result.entries == entries.kept_by(db, saved)
+      and result.entries == entries.as_kept(db, saved.notes)
+      and result.withdrawn == entries.as_kept(db, saved.withdrawn)
   }
 
   notebook = access.open(db, user, employee_id)
@@ -165,7 +171,8 @@ export query signed(
     summary: review.summary,
     signer: account.name_of(db, review.signer_id),
     signed_on: review.signed_on,
-    entries: entries.kept_by(db, review),
+    entries: entries.as_kept(db, review.notes),
+    withdrawn: entries.as_kept(db, review.withdrawn),
     figures: review.figures,
     acknowledgment: notebook.acknowledgment(db, id)
       .map(it => ShownAcknowledgment { comment: it.comment, on: zone.to_local(it.saved_at).date }),

@@ -11,6 +11,8 @@ pub fn counted(entries: [Entry]) -> List<Entry> {
   entries.filter(entry => not entry.is_withdrawn)
 }
 
+pub fn withdrawn_count(entries: [Entry]) -> Int { entries.count(entry => entry.is_withdrawn) }
+
 pub fn assess(entries: [Entry], year: Year, today: Date) -> Assessment {
   spec standing = entries.filter(entry => not entry.is_withdrawn)
 

@@ -10,9 +10,11 @@ type Tone = success | warning | danger
 
 data Finding { key title: Text, detail: Text, tone: Tone = :warning }
 
-pub view Findings(year: Assessment, rating: Mark? = none, fit: Fit? = none) {
+pub view Findings(year: Assessment, withdrawn_count: Int, rating: Mark? = none, fit: Fit? = none) {
+  live about_counted = about_rating(year, rating, fit) + about_quarters(year) + about_timing(year)
+
   <ul class="findings">
-    for finding in about_rating(year, rating, fit) + about_quarters(year) + about_timing(year) {
+    for finding in @about_counted + about_withdrawn(withdrawn_count) {
       <li class="is-{finding.tone.name}">
         <Icon
           name={if finding.tone is :success { icons.circle_check } else { icons.triangle_alert }}
@@ -114,4 +116,14 @@ fn about_timing(year: Assessment) -> List<Finding> {
   }
 
   found
+}
+
+fn about_withdrawn(count: Int) -> List<Finding> {
+  if count == 0 { return [] }
+  finding = Finding {
+    title: "{count.with_noun("note was", "notes were")} withdrawn",
+    detail: "A withdrawn note isn't counted, but a review lists it apart, with any response.",
+  }
+
+  [finding]
 }

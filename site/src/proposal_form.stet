@@ -10,6 +10,7 @@ import ../../share/marks { Proposal, all_marks, mark_label }
 import ../../src/notebooks { Cover, NotebookYear }
 import ../../src/reviews
 import ./comparison { Comparison }
+import ./figures { withdrawn_count }
 import ./findings { Findings }
 import ./mark_views { MarkChoice }
 
@@ -43,6 +44,7 @@ pub view ProposalForm(cover: Cover, pages: NotebookYear, year: Assessment) {
       <Comparison year={year} rating={@proposed} rating_label="Proposed rating"/>
       <Findings
         year={year}
+        withdrawn_count={withdrawn_count(pages.entries)}
         rating={@proposed}
         fit={if @proposed is some(rating) { year.fit_of(rating) } else { none }}
       />

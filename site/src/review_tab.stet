@@ -4,6 +4,7 @@ import locale
 import ../../share/assessment { Assessment }
 import ../../src/notebooks { Cover, ListedReview, NotebookYear }
 import ./comparison { Comparison }
+import ./figures { withdrawn_count }
 import ./findings { Findings }
 import ./mark_views { MarkChip }
 import ./proposal_form { ProposalForm }
@@ -29,7 +30,7 @@ pub view ReviewTab(cover: Cover, pages: NotebookYear, year: Assessment, edit is_
     </div>
     <div class="card worksheet">
       <Comparison year={year}/>
-      <Findings year={year}/>
+      <Findings year={year} withdrawn_count={withdrawn_count(pages.entries)}/>
     </div>
   }
 }

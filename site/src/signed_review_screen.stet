@@ -6,6 +6,7 @@ import ../../src/reviews { SignedReview }
 import ./comparison { Comparison }
 import ./findings { Findings }
 import ./layout { Shell }
+import ./note_card { NoteCard }
 import ./note_list { NoteList }
 import ./quality_table { QualityTable }
 import ./year_chart { YearChart }
@@ -39,7 +40,12 @@ view SignedReviewScreen(employee_id: Text, id: Text) at "/reviews/{employee_id}/
   <div class="worksheet">
     <div class="card stack">
       <Comparison year={@assessed} rating={@review.rating} rating_label="Signed rating"/>
-      <Findings year={@assessed} rating={@review.rating} fit={@review.figures.fit}/>
+      <Findings
+        year={@assessed}
+        withdrawn_count={@review.withdrawn.size}
+        rating={@review.rating}
+        fit={@review.figures.fit}
+      />
     </div>
     <div class="card stack">
       <h2>"{@review.signer}'s summary"</h2>
@@ -58,6 +64,25 @@ view SignedReviewScreen(employee_id: Text, id: Text) at "/reviews/{employee_id}/
       <p>"They're kept as they were at signing, whatever has changed in the notebook since."</p>
     </hgroup>
     <NoteList cover={@cover} entries={@review.entries} year={@assessed}/>
+  </section>
+  <WithdrawnNotes cover={@cover} review={@review}/>
+}
+
+view WithdrawnNotes(cover: Cover, review: SignedReview) {
+  if review.withdrawn.is_empty() { return }
+
+  hindsight_days = review.figures.assessed.hindsight_days
+
+  <section class="withdrawn-notes">
+    <hgroup>
+      <h2>"Withdrawn notes"</h2>
+      <p>"These aren't counted. They're kept as they were at signing too, with their responses."</p>
+    </hgroup>
+    <ul class="notes">
+      for entry in review.withdrawn {
+        <NoteCard cover={cover} entry={entry} hindsight_days={hindsight_days}/>
+      }
+    </ul>
   </section>
 }
 

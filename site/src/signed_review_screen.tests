@@ -14,6 +14,7 @@ const review_by_other_rules = `
         "marked_on": "2026-10-11"
       }
     }],
+    "withdrawn": [],
     "figures": {
       "assessed": {
         "year": 2026, "last_day": "2026-12-31", "count": 1, "result": 310,
