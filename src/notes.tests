@@ -135,6 +135,51 @@ test "a new mark or date counts as marking a note afresh, but new wording doesn'
   })
 }
 
+test "a note can be deleted or leave its year for seven days, which no edit restarts" {
+  play(() => {
+    (mia, eli) = mia_and_eli()
+    (written, lowered) = (observed("2026-02-01", 5), observed("2026-02-01", 4))
+    ids = List.filled_by(2, _ => mia.send(Server.notes.add(eli.id, written)))
+    move_clock(24h * 6)
+    for id in ids {
+      _ = mia.send(Server.notes.update(eli.id, id, Edit.of(written, lowered)))
+    }
+
+    move_clock(24h)
+    mia.send(Server.notes.delete(eli.id, Seen.of(mia.entry(eli, ids[0]))))
+
+    move_clock(24h)
+    entry = mia.entry(eli, ids[1])
+    expect mia.refusal(Server.notes.delete(eli.id, Seen.of(entry))).contains("seven days")
+    expect mia.refusal(rewriting(eli, observed("2027-01-02", 4))).contains("seven days")
+    expect mia.entries(eli) == [entry]
+
+    mia.withdraw(eli, ids[1])
+    deleting = Server.notes.delete(eli.id, Seen.of(mia.entry(eli, ids[1])))
+    expect mia.refusal(deleting).contains("seven days")
+  })
+}
+
+test "a note with a response can only be redated within its year" {
+  play(() => {
+    (mia, eli) = mia_and_eli()
+    written = observed("2026-12-20", 3)
+    (january, september) =
+      (Edit.of(written, observed("2027-01-02", 3)), Edit.of(written, observed("2026-09-20", 3)))
+    first = mia.send(Server.notes.add(eli.id, written))
+    eli.send(responding(eli, "I was on leave"))
+    second = mia.send(Server.notes.add(eli.id, written))
+
+    earlier = mia.entries(eli)
+    expect mia.refusal(Server.notes.update(eli.id, first, january)).contains("has a response")
+    expect mia.entries(eli) == earlier
+    _ = mia.send(Server.notes.update(eli.id, first, september))
+    _ = mia.send(Server.notes.update(eli.id, second, january))
+    expect eli.entry(eli, first).evidence.observation.date == day("2026-09-20")
+    expect eli.entry(eli, second, 2027).evidence.observation.date == day("2027-01-02")
+  })
+}
+
 test "withdrawing a note again doesn't change it, or make it news again" {
   play(() => {
     (mia, eli) = mia_and_eli()
