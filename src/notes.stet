@@ -7,10 +7,17 @@ import ./access { Notebook }
 import ./calendar
 import ./entries { Entry }
 import ./records { Note }
-import ./rules { saved_note }
+import ./rules { saved_note, saved_response }
 import ./state { State }
 
 const max_notes_a_year = 500
+
+// This spells out the seven days, so that a slip in the code's own count is noticed.
+spec fn may_leave_year(db: State, employee_id: Text, id: Text, today: Date) -> Bool {
+  written_on = saved_note(db, employee_id, id)?.written_on else return false
+  written_on.day_number() <= today.day_number() <= written_on.day_number() + 7
+    and saved_response(db, employee_id, id) is none
+}
 
 export mutation add(
   user: User,
@@ -25,6 +32,7 @@ export mutation add(
     saved_note(db, employee_id, result) is some(added)
       and added.observation == observation
       and added.marked_on == zone.to_local(now).date
+      and added.written_on == zone.to_local(now).date
       and not added.is_withdrawn
   }
 
@@ -35,7 +43,14 @@ export mutation add(
   check_has_room(db, notebook, observation.date.year)
 
   id = tx.new_id()
-  note = Note { author_id: user.id, observation, marked_on: today, saved_at: now }
+  note = Note {
+    author_id: user.id,
+    observation,
+    marked_on: today,
+    saved_at: now,
+    written_on: today,
+  }
+
   spec written = note
   db.notes.insert(notebook.key(id), notebook.seal(note))
 
@@ -66,6 +81,11 @@ export mutation update(
         }
   }
 
+  claim if succeeds and saved_note(old db, employee_id, id) is some(was) {
+    result.date.year == was.observation.date.year
+      or may_leave_year(old db, employee_id, id, zone.to_local(now).date)
+  }
+
   notebook = access.open_as_manager(db, user, employee_id)
   saved = notebook.note_to_change(db, id)
   if saved.is_withdrawn {
@@ -89,7 +109,18 @@ export mutation update(
   observation
 }
 
-export mutation delete(user: User, edit db: State, employee_id: Text, seen: Seen<Entry>) {
+export mutation delete(
+  user: User,
+  edit db: State,
+  now: Now,
+  zone: ServerZone,
+  employee_id: Text,
+  seen: Seen<Entry>,
+) {
+  claim if succeeds {
+    may_leave_year(old db, employee_id, seen.value.id, zone.to_local(now).date)
+  }
+
   id = seen.value.id
   notebook = access.open_as_manager(db, user, employee_id)
   seen.check_unchanged(entries.current(db, notebook, id, notebook.note_to_change(db, id)))

@@ -6,7 +6,8 @@ import ../share/marks { Mark, Observation, Proposal, Summary, Words }
 import ../share/scores { QualityFigures }
 import ./old_reviews { ReviewV1 }
 
-// `marked_on` is the last day on which its date or its mark was set.
+// `marked_on` is the last day on which its date or its mark was set. `written_on` is the day that
+// it was first saved, or none if that was before those days were kept.
 pub data Note {
   author_id: Text,
   observation: Observation,
@@ -14,6 +15,7 @@ pub data Note {
   saved_at: Moment,
   is_edited: Bool = false,
   is_withdrawn: Bool = false,
+  written_on: Date? = none,
 } where observation.date <= marked_on
 
 pub fn Note.year(self) -> time.Year { @observation.date.year }

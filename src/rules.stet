@@ -24,7 +24,7 @@ pub spec fn saved_note(db: State, employee_id: Text, id: Text) -> Note? {
   copy inside(try db.notes.row((employee_id, id)))
 }
 
-spec fn saved_response(db: State, employee_id: Text, note_id: Text) -> Response? {
+pub spec fn saved_response(db: State, employee_id: Text, note_id: Text) -> Response? {
   copy inside(try db.responses.row((employee_id, note_id)))
 }
 
@@ -116,7 +116,30 @@ pub fn edits_are_shown(before: State, after: State) -> Bool {
   })
 }
 
-// Like any note, one that's withdrawn can still be deleted if it has no response.
+// Otherwise an edit could restart a note's seven days.
+pub fn notes_keep_their_first_day(before: State, after: State, tx: Tx) -> Bool {
+  after.notes.all_changes(before.notes, (_, old_row, new_row) => {
+    note = inside(new_row else return true)
+    if old_row is some(earlier) { return note.written_on == inside(earlier).written_on }
+    note.written_on is some(date) and may_be_today(date, tx)
+  })
+}
+
+// A note leaves its year by being deleted, or by being redated into another.
+pub fn notes_stay_in_their_year(before: State, after: State, tx: Tx) -> Bool {
+  after.notes.all_changes(before.notes, (key, old_row, new_row) => {
+    was = inside(old_row else return true)
+    if new_row is some(later) and inside(later).observation.date.year == was.observation.date.year {
+      return true
+    }
+
+    // This is the seven days, with a day either side for the time zone.
+    written_on = was.written_on else return false
+    -1 <= time.days_between(written_on, time.date(tx.now)) <= 8 and not before.responses.has(key)
+  })
+}
+
+// Like any note, one that's withdrawn can be deleted while the rule above lets it go.
 pub fn withdrawals_are_final(before: State, after: State) -> Bool {
   after.notes.all_changes(before.notes, (_, old_row, new_row) => {
     (some(earlier), some(later)) = (old_row, new_row) else return true

@@ -16,6 +16,7 @@ fn note_by(author_id: Str, mark: Int = 3, owner: Str = "eli") -> Private<Note> {
     marked_on: today,
     saved_at: Moment.epoch(),
     is_edited: true,
+    written_on: today,
   })
 }
 
@@ -185,6 +186,28 @@ test "a reworded note keeps the day that it was marked, and says that it's edite
   expect may_save(was, reworded)
   expect not may_save(was, Note { ..reworded, marked_on: today })
   expect not may_save(each(was, reworded), Note { ..reworded, is_edited: false })
+}
+
+test "a note keeps the day that it was first written" {
+  note = copy inside(note_by("mia"))
+  older = Note { ..note, written_on: each<Date?>(none, day("2027-01-03"), day("2027-01-07")) }
+  expect may_save(none, note) and not may_save(none, older)
+  expect not may_save(older, note)
+}
+
+test "a note only leaves its year within seven days, give or take a time zone" {
+  written_on = each<Date?>(none, day("2026-12-27"), day("2026-12-28"))
+  was = Note { ..inside(note_by("mia")), written_on }
+  may_leave = written_on == day("2026-12-28")
+  expect may_save(was, none) == may_leave
+  expect may_save(was, Note { ..was, observation: observed("2027-01-02", 3) }) == may_leave
+  expect may_save(was, Note { ..was, observation: observed("2026-12-31", 3) })
+}
+
+test "a note with a response stays in its year, however new it is" {
+  moved = Private("eli", Note { ..inside(note_by("mia")), observation: observed("2027-01-02", 3) })
+  expect is_allowed("mia", db => db.notes.put(("eli", "by mia"), moved))
+  expect not is_allowed("mia", db => db.notes.put(("eli", "answered"), moved))
 }
 
 test "a withdrawn note stays as it was" {

@@ -145,6 +145,14 @@ pub State is saved_state.Stored {
     kept_edits = tx.keeps_rule("an edited note says so", shown_edits)
     proved require kept_edits
 
+    first_days = rules.notes_keep_their_first_day(before, after, tx)
+    kept_first_days = tx.keeps_rule("a note keeps the day that it was first written", first_days)
+    proved require kept_first_days
+
+    in_year = rules.notes_stay_in_their_year(before, after, tx)
+    kept_in_year = tx.keeps_rule("a note stays in its year once it's answered or a week old", in_year)
+    proved require kept_in_year
+
     final_withdrawals = rules.withdrawals_are_final(before, after)
     kept_withdrawn = tx.keeps_rule("a withdrawn note stays as it was", final_withdrawals)
     proved require kept_withdrawn
