@@ -3,7 +3,6 @@
 ## Open questions
 Each of these can do harm as it stands, so please decide them before a release.
 
-- **Should a review show what was taken out of its year?** A manager can delete an unanswered note without a trace. Deleting could end after a day.
 - **May anyone on the internet join?** They may, and each notebook has a limit, but nothing limits how many there are. Seven pairs of accounts filled a server of 512 MB in under a minute, and other people's notes were then refused. Reviews can't be deleted to make room. Invitations only, in share/joining.stet, would close that.
 - **May staff disable their own manager?** They may, if they outrank them or both are admins. That stops the manager from writing or signing, in spite of rule 3. An admin can also invite a second account as staff, and have it remove their manager. Refusing the first would keep a lone admin from shutting out a manager who has left.
 - **Is rewording a note hindsight?** No. Its words and quality can be replaced months later, and it only says "edited". That could count as marking it afresh, though so would mending a typo.
@@ -24,7 +23,7 @@ Who may see and do what:
 3. I can't drop or swap my manager to get a kinder one. They step down, or staff other than me remove them.
 4. Only my manager writes notes about me, and only under their own name.
 5. Nobody can edit or remove another person's words, whether a note, a response or a comment.
-6. A note that I've responded to can't be deleted, and my response keeps the wording that it answered, both when I wrote it and when I last edited it.
+6. A note that has a response, or is past its seven days, never leaves its year. My response keeps the wording that it answered, both when I wrote it and when I last edited it.
 7. A note is never dated later than the day that it was marked, which is the day that its date or its mark was really last set.
 8. Each quarter is averaged by itself, and the quarters count equally, however many notes they have.
 9. A quarter without notes is shown as missing and left out of the average. It never counts as zero.
@@ -46,8 +45,9 @@ Who may see and do what:
 
 ### Notes and responses
 - A note has a date, one of six qualities, a mark from 1 to 5, and up to 1,000 characters. A response has up to 1,000 too, and a note has at most one.
-- A note can be dated from January 1 of last year up to today, in the server's time zone. An older note can keep its date through an edit. A notebook holds 500 notes a year.
-- A note without a response can be deleted. One with a response can be withdrawn: it stays readable and stops counting. Withdrawing it again changes nothing. If its response is deleted, it can be deleted too.
+- A note can be dated from January 1 of last year up to today, in the server's time zone. An older note can keep its date through an edit. A notebook holds 500 notes a year, including the withdrawn ones.
+- A note can be deleted, or redated into another year, only while it has no response, and only on the day that it was first written or in the seven days after, in the server's time zone. No edit restarts those days. A note from before that day was saved counts as past them.
+- Where a note can't be deleted, its author is offered Withdraw: it stays readable and stops counting. Withdrawing it again changes nothing. If its response is deleted within its seven days, it can be deleted too.
 - A half-written note or edit stays on the manager's device until they save it, press Cancel or sign out. Escape only puts it aside.
 - An edited note says so. Changing its date or its mark counts as marking it afresh on that day.
 

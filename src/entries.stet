@@ -1,5 +1,5 @@
 // Notes as the page is sent them.
-import time { Year }
+import time { Date, Year }
 import ../share/assessment { Evidence }
 import ../share/marks { Observation, Words }
 import ./access { Notebook }
@@ -18,6 +18,7 @@ pub data Entry {
   key id: Text,
   author: Text,
   evidence: Evidence,
+  written_on: Date?,
   is_edited: Bool,
   is_withdrawn: Bool,
   response: ShownResponse?,
@@ -30,6 +31,7 @@ spec fn shows(entry: Entry, db: State, id: Str, note: Note, response: Response?)
     and entry.evidence.observation == note.observation
     and entry.evidence.marked_on == note.marked_on
     and entry.author == account.name_of(db, note.author_id)
+    and entry.written_on == note.written_on
     and entry.is_edited == note.is_edited
     and entry.is_withdrawn == note.is_withdrawn
     and entry.response?.text == response?.text
@@ -44,6 +46,7 @@ fn entry_for(db: State, id: Str, note: Note, response: Response?) -> Entry {
     id,
     author: account.name_of(db, note.author_id),
     evidence: note.evidence(),
+    written_on: note.written_on,
     is_edited: note.is_edited,
     is_withdrawn: note.is_withdrawn,
     response: response.map(it => shown_response(it)),

@@ -2,6 +2,7 @@
 import calls { Edit, Seen }
 import time { Date }
 import server/backend { Now, ServerZone, Tx, User }
+import ../share/first_week { is_in_first_week }
 import ../share/marks { Observation }
 import ./access { Notebook }
 import ./calendar
@@ -98,7 +99,13 @@ export mutation update(
   today = calendar.today(zone, now)
   check_has_happened(observation.date, today)
   if observation.date != saved.observation.date { check_is_recent(observation.date, today) }
-  if observation.date.year != saved.year() { check_has_room(db, notebook, observation.date.year) }
+  if observation.date.year != saved.year() {
+    if reason_to_stay(db, notebook, id, saved, today) is some(reason) {
+      fail calls.invalid("{reason}, so its date has to stay in {saved.year()}.", field: "date")
+    }
+
+    check_has_room(db, notebook, observation.date.year)
+  }
 
   // Otherwise a mark that's lowered in December would pass for one that was given in March.
   is_remarked =
@@ -123,9 +130,11 @@ export mutation delete(
 
   id = seen.value.id
   notebook = access.open_as_manager(db, user, employee_id)
-  seen.check_unchanged(entries.current(db, notebook, id, notebook.note_to_change(db, id)))
-  if db.responses.has(notebook.key(id)) {
-    fail calls.invalid("Deleting this note would delete its response. Withdraw it instead.")
+  saved = notebook.note_to_change(db, id)
+  seen.check_unchanged(entries.current(db, notebook, id, saved))
+  if reason_to_stay(db, notebook, id, saved, calendar.today(zone, now)) is some(reason) {
+    advice = if saved.is_withdrawn { "" } else { " Withdraw it instead." }
+    fail calls.invalid("{reason}, so it can't be deleted.{advice}")
   }
 
   db.notes.remove(notebook.key(id))
@@ -146,6 +155,16 @@ export mutation withdraw(
   if saved.is_withdrawn { return }
 
   db.notes.put(notebook.key(id), notebook.seal(Note { ..saved, is_withdrawn: true, saved_at: now }))
+}
+
+// Why a note can't be deleted or redated into another year, or none if it can.
+fn reason_to_stay(db: State, notebook: Notebook, id: Str, note: Note, today: Date) -> Text? {
+  if db.responses.has(notebook.key(id)) { return "This note has a response" }
+  if not is_in_first_week(note.written_on, today) {
+    return "This note is past its first seven days"
+  }
+
+  none
 }
 
 fn check_has_happened(date: Date, today: Date) {

@@ -160,6 +160,20 @@ test "a note can be deleted or leave its year for seven days, which no edit rest
   })
 }
 
+// Each scene starts at 09:00 UTC, which is 21:00 in the first zone and 23:00 in the second.
+test "the seven days end at midnight in the server's time zone" {
+  (zone, until_midnight) = each(("WEST12", 3h), ("EAST-14", 1h))
+  play_in_zone(zone, () => {
+    (mia, eli) = mia_and_eli()
+    _ = (mia.note(eli, "2026-02-01"), mia.note(eli, "2026-02-02"))
+    deletions = mia.entries(eli).map(entry => Server.notes.delete(eli.id, Seen.of(entry)))
+    move_clock(24h * 7 + until_midnight - 1m)
+    mia.send(deletions[0])
+    move_clock(1m)
+    expect mia.refusal(deletions[1]).contains("seven days")
+  })
+}
+
 test "a note with a response can only be redated within its year" {
   play(() => {
     (mia, eli) = mia_and_eli()

@@ -78,3 +78,18 @@ test "when a response and a deletion race, just one of them happens" {
     expect eli.entries(eli).any(entry => entry.response?.text == "Wait") == (statuses[0] == 200)
   })
 }
+
+test "when a response and a move to another year race, just one of them happens" {
+  play(() => {
+    (mia, eli) = mia_and_eli()
+    _ = mia.note(eli, "2026-05-01")
+    racers = [
+      eli.client.new_call(responding(eli, "Wait")),
+      mia.client.new_call(rewriting(eli, observed("2027-01-02", 3))),
+    ]
+
+    statuses = simulate(only: [], () => tasks.map_index(2, i => racers[i].send().status()))
+    expect statuses.count(status => status == 200) == 1
+    expect eli.entries(eli).any(entry => entry.response?.text == "Wait") == (statuses[0] == 200)
+  })
+}

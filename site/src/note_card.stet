@@ -1,7 +1,9 @@
 // One note, with whatever the reader may do to it.
 import calls
 import locale
+import time { Date }
 import widgets/dialog
+import ../../share/first_week { is_in_first_week }
 import ../../src/entries { Entry }
 import ../../src/notebooks { Cover }
 import ../../src/notes
@@ -25,14 +27,14 @@ pub view NoteCard(cover: Cover, entry: Entry, hindsight_days: Size) {
       } else if entry.evidence.is_hindsight(hindsight_days) {
         <span class="badge warning">"Marked {entry.evidence.delay()} days later"</span>
       }
-      if entry.may_change { <NoteButtons employee_id={cover.id} entry={entry}/> }
+      if entry.may_change { <NoteButtons employee_id={cover.id} entry={entry} today={cover.today}/> }
     </div>
     <p class="words">{@note.text}</p>
     <ResponseArea entry={entry} name={cover.name} may_respond={entry.may_respond}/>
   </li>
 }
 
-view NoteButtons(employee_id: Text, entry: Entry) {
+view NoteButtons(employee_id: Text, entry: Entry, today: Date) {
   live decision = calls.deciding_on(entry)
   live day = locale.date(entry.evidence.observation.date, :month_and_day)
   var is_editing = false
@@ -46,7 +48,7 @@ view NoteButtons(employee_id: Text, entry: Entry) {
 
   fn withdraw() {
     detail =
-      "It has a response, so it will stay readable, but it will stop counting. You can't undo this."
+      "It will stop counting, but stay readable here and in any later review. You can't undo this."
     if await dialog.confirm(
       "Withdraw this note?",
       detail,
@@ -67,7 +69,7 @@ view NoteButtons(employee_id: Text, entry: Entry) {
         "Edit"
       </button>
     }
-    if entry.response is none {
+    if entry.response is none and is_in_first_week(entry.written_on, today) {
       <button class="ghost small" aria-label="Delete the note of {@day}" on.click={await delete()}>
         "Delete"
       </button>

@@ -1,5 +1,5 @@
 import test_tabs { BrowserTab, css }
-import server/scenarios { becomes_true, wait }
+import server/scenarios { becomes_true, move_clock, wait }
 import /share/marks { Observation }
 import /share/scores { observed }
 import ../helpers { colleague, mia_and_eli, not_your_notebook }
@@ -42,6 +42,34 @@ test "a manager adds, edits and deletes a note, while the employee watches" {
     tab.click("Delete the note of Jan 10")
     tab.click("Delete")
     expect tab.texts(css(".quarter-heading > *")) == ["Q1", "Missing"]
+  })
+}
+
+test "after its seven days, a note offers Withdraw in place of Delete, and keeps its year" {
+  play(() => {
+    (mia, eli) = mia_and_eli()
+    _ = mia.note(eli, "2026-02-01", 5)
+    move_clock(24h * 7)
+    tab = mia.open_notebook(eli)
+    expect tab.texts(css(".note button")) == ["Edit", "Delete"]
+
+    // The screen is left open overnight.
+    move_clock(24h)
+    tab.click("Delete the note of Feb 1")
+    tab.click("Delete")
+    expect tab.has_text(css("body"), "past its first seven days, so it can't be deleted")
+    expect tab.texts(css(".note button")) == ["Edit", "Withdraw"]
+
+    tab.click("Edit the note of Feb 1")
+    tab.type("When", "2027-01-02")
+    tab.click("Save note")
+    expect tab.texts(css(".field-error"))
+      == ["This note is past its first seven days, so its date has to stay in 2026."]
+    tab.click("Cancel")
+
+    tab.click("Withdraw the note of Feb 1")
+    tab.click("Withdraw")
+    expect tab.is_visible("Withdrawn, and not counted") and tab.count(css(".note button")) == 0
   })
 }
 
