@@ -2,7 +2,8 @@ import test_tabs { BrowserTab, css }
 import server/scenarios { becomes_true, move_clock, wait }
 import /share/marks { Observation }
 import /share/scores { observed }
-import ../helpers { colleague, mia_and_eli, not_your_notebook }
+import ../account { signed_in }
+import ../helpers { Colleague, colleague, mia_and_eli, not_your_notebook, signing }
 import ../main { play }
 import ../managing
 import ../notes
@@ -70,6 +71,34 @@ test "after its seven days, a note offers Withdraw in place of Delete, and keeps
     tab.click("Withdraw the note of Feb 1")
     tab.click("Withdraw")
     expect tab.is_visible("Withdrawn, and not counted") and tab.count(css(".note button")) == 0
+  })
+}
+
+test "a note that's reworded in December says so, even once it's withdrawn and in a review" {
+  play(() => {
+    (in_march, eli) = mia_and_eli()
+    (_, id) = (in_march.note(eli, "2027-02-20"), in_march.note(eli, "2027-03-01"))
+    move_clock(24h * 279)
+
+    mia = Colleague { ..in_march, client: signed_in("Mia") }
+    tab = mia.open_notebook(eli, 2027)
+    tab.click("Edit the note of Mar 1")
+    tab.type("What happened?", "Was rude to a customer")
+    tab.type("Quality", "Judgment")
+    tab.click("Save note")
+    (edited, other) = ("Mar 1 · Mia · edited on December 5, 2027", "Feb 20 · Mia")
+    expect tab.texts(css(".byline")) == [edited, other]
+    expect tab.texts(css(".note .badge")) == ["Judgment", "Reliability"]
+
+    move_clock(24h * 4)
+    mia.withdraw(eli, id, 2027)
+    tab.reload()
+    expect tab.texts(css(".withdrawn .byline")) == [edited]
+
+    move_clock(24h)
+    tab.visit("/reviews/{eli.id}/{mia.send(signing(mia, eli, year: 2027))}")
+    expect tab.is_visible("Signed by Mia on December 10, 2027")
+    expect tab.texts(css(".byline")) == [other, edited]
   })
 }
 
