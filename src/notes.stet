@@ -83,6 +83,11 @@ export mutation update(
   }
 
   claim if succeeds and saved_note(old db, employee_id, id) is some(was) {
+    result == was.observation
+      or saved_note(db, employee_id, id)?.edited_on == zone.to_local(now).date
+  }
+
+  claim if succeeds and saved_note(old db, employee_id, id) is some(was) {
     result.date.year == was.observation.date.year
       or may_leave_year(old db, employee_id, id, zone.to_local(now).date)
   }

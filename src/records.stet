@@ -7,7 +7,8 @@ import ../share/scores { QualityFigures }
 import ./old_reviews { ReviewV1 }
 
 // `marked_on` is the last day on which its date or its mark was set. `written_on` is the day that
-// it was first saved, or none if that was before those days were kept.
+// it was first saved, and `edited_on` the day of its last edit. Each of those two is none if it
+// came before such days were kept, so an edited note may have no `edited_on`.
 pub data Note {
   author_id: Text,
   observation: Observation,
@@ -16,6 +17,7 @@ pub data Note {
   is_edited: Bool = false,
   is_withdrawn: Bool = false,
   written_on: Date? = none,
+  edited_on: Date? = none,
 } where observation.date <= marked_on
 
 pub fn Note.year(self) -> time.Year { @observation.date.year }

@@ -116,6 +116,16 @@ pub fn edits_are_shown(before: State, after: State) -> Bool {
   })
 }
 
+// Otherwise December's words could pass for March's.
+pub fn edits_are_dated_truly(before: State, after: State, tx: Tx) -> Bool {
+  after.notes.all_changes(before.notes, (_, old_row, new_row) => {
+    (some(earlier), some(later)) = (old_row, new_row) else return true
+    (was, note) = (inside(earlier), inside(later))
+    if note.observation == was.observation { return note.edited_on == was.edited_on }
+    note.edited_on is some(date) and may_be_today(date, tx)
+  })
+}
+
 // Otherwise an edit could restart a note's seven days.
 pub fn notes_keep_their_first_day(before: State, after: State, tx: Tx) -> Bool {
   after.notes.all_changes(before.notes, (_, old_row, new_row) => {

@@ -17,6 +17,7 @@ fn note_by(author_id: Str, mark: Int = 3, owner: Str = "eli") -> Private<Note> {
     saved_at: Moment.epoch(),
     is_edited: true,
     written_on: today,
+    edited_on: today,
   })
 }
 
@@ -151,7 +152,7 @@ fn may_save(was: Note?, note: Note?) -> Bool {
 }
 
 fn marked_in_may() -> Note {
-  Note { ..inside(note_by("mia")), marked_on: day("2026-05-02"), is_edited: false }
+  Note { ..inside(note_by("mia")), marked_on: day("2026-05-02"), is_edited: false, edited_on: none }
 }
 
 test "a new note, date or mark is marked today, give or take a time zone" {
@@ -161,7 +162,13 @@ test "a new note, date or mark is marked today, give or take a time zone" {
     (some(marked_in_may()), observed("2026-04-30", 3)),
   )
 
-  note = Note { ..marked_in_may(), observation, is_edited: was is not none }
+  note = Note {
+    ..marked_in_may(),
+    observation,
+    is_edited: was is not none,
+    edited_on: was.map(_ => today),
+  }
+
   dates = ["2026-05-02", "2027-01-03", "2027-01-04", "2027-01-05", "2027-01-06", "2027-01-07"]
   expect dates.filter(date => may_save(was, Note { ..note, marked_on: day(date) }))
     == ["2027-01-04", "2027-01-05", "2027-01-06"]
@@ -181,11 +188,24 @@ test "a reworded note keeps the day that it was marked, and says that it's edite
     ..was,
     observation: Observation { ..was.observation, text: "No" },
     is_edited: true,
+    edited_on: today,
   }
 
   expect may_save(was, reworded)
   expect not may_save(was, Note { ..reworded, marked_on: today })
   expect not may_save(each(was, reworded), Note { ..reworded, is_edited: false })
+}
+
+test "an edit is dated today, give or take a time zone, and a withdrawal isn't an edit" {
+  was = Note { ..inside(note_by("mia")), edited_on: each<Date?>(none, day("2026-06-01")) }
+  edited = Note { ..was, observation: Observation { ..was.observation, quality: :craft } }
+  dates = ["2027-01-03", "2027-01-04", "2027-01-05", "2027-01-06", "2027-01-07"]
+  expect not may_save(was, edited)
+  expect dates.filter(date => may_save(was, Note { ..edited, edited_on: day(date) }))
+    == ["2027-01-04", "2027-01-05", "2027-01-06"]
+
+  withdrawn = Note { ..was, is_withdrawn: true }
+  expect may_save(was, withdrawn) and not may_save(was, Note { ..withdrawn, edited_on: today })
 }
 
 test "a note keeps the day that it was first written" {
@@ -217,6 +237,7 @@ test "a withdrawn note stays as it was" {
     ..withdrawn,
     observation: Observation { ..standing.observation, text: "No" },
     is_edited: true,
+    edited_on: today,
   }
 
   expect may_save(standing, withdrawn) and may_save(withdrawn, none)

@@ -145,6 +145,10 @@ pub State is saved_state.Stored {
     kept_edits = tx.keeps_rule("an edited note says so", shown_edits)
     proved require kept_edits
 
+    dated_edits = rules.edits_are_dated_truly(before, after, tx)
+    kept_edit_days = tx.keeps_rule("a note says on which day it was last edited", dated_edits)
+    proved require kept_edit_days
+
     first_days = rules.notes_keep_their_first_day(before, after, tx)
     kept_first_days = tx.keeps_rule("a note keeps the day that it was first written", first_days)
     proved require kept_first_days
