@@ -5,7 +5,6 @@ Each of these can do harm as it stands, so please decide them before a release.
 
 - **May anyone on the internet join?** They may, and each notebook has a limit, but nothing limits how many there are. Seven pairs of accounts filled a server of 512 MB in under a minute, and other people's notes were then refused. Reviews can't be deleted to make room. Invitations only, in share/joining.stet, would close that.
 - **May staff disable their own manager?** They may, if they outrank them or both are admins. That stops the manager from writing or signing, in spite of rule 3. An admin can also invite a second account as staff, and have it remove their manager. Refusing the first would keep a lone admin from shutting out a manager who has left.
-- **Is rewording a note hindsight?** No. Its words and quality can be replaced months later, and it only says "edited". That could count as marking it afresh, though so would mending a typo.
 
 ## Rules that must always hold
 Who may see and do what:
@@ -49,7 +48,8 @@ Who may see and do what:
 - A note can be deleted, or redated into another year, only while it has no response, and only on the day that it was first written or in the seven days after, in the server's time zone. No edit restarts those days. A note from before that day was saved counts as past them.
 - Where a note can't be deleted, its author is offered Withdraw: it stays readable and stops counting. Withdrawing it again changes nothing. If its response is deleted within its seven days, it can be deleted too.
 - A half-written note or edit stays on the manager's device until they save it, press Cancel or sign out. Escape only puts it aside.
-- An edited note says so. Changing its date or its mark counts as marking it afresh on that day.
+- An edited note says on which day it was last edited, or just "edited" if that was before such days were saved. Withdrawing isn't an edit, and nor is saving a note unchanged.
+- Changing a note's date or its mark counts as marking it afresh on that day. Changing its words or its quality doesn't.
 
 ### Figures and findings
 - A year is a calendar year, in calendar quarters.

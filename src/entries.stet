@@ -20,6 +20,7 @@ pub data Entry {
   evidence: Evidence,
   written_on: Date?,
   is_edited: Bool,
+  edited_on: Date?,
   is_withdrawn: Bool,
   response: ShownResponse?,
   may_change: Bool = false,
@@ -33,6 +34,7 @@ spec fn shows(entry: Entry, db: State, id: Str, note: Note, response: Response?)
     and entry.author == account.name_of(db, note.author_id)
     and entry.written_on == note.written_on
     and entry.is_edited == note.is_edited
+    and entry.edited_on == note.edited_on
     and entry.is_withdrawn == note.is_withdrawn
     and entry.response?.text == response?.text
     and entry.response?.answered == response?.answered
@@ -48,6 +50,7 @@ fn entry_for(db: State, id: Str, note: Note, response: Response?) -> Entry {
     evidence: note.evidence(),
     written_on: note.written_on,
     is_edited: note.is_edited,
+    edited_on: note.edited_on,
     is_withdrawn: note.is_withdrawn,
     response: response.map(it => shown_response(it)),
   }

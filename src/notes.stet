@@ -116,7 +116,7 @@ export mutation update(
   is_remarked =
     observation.date != saved.observation.date or observation.mark != saved.observation.mark
   marked_on = if is_remarked { today } else { saved.marked_on }
-  note = Note { ..saved, observation, marked_on, saved_at: now, is_edited: true }
+  note = Note { ..saved, observation, marked_on, saved_at: now, is_edited: true, edited_on: today }
   db.notes.put(notebook.key(id), notebook.seal(note))
   observation
 }

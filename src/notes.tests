@@ -2,12 +2,13 @@ import server/scenarios { anonymous, move_clock }
 import ../share/scores { day, observed }
 import ./account { signed_in }
 import ./helpers {
-  colleague, mia_and_eli, not_your_notebook, responding, rewriting, start_managing,
+  colleague, mia_and_eli, not_your_notebook, responding, rewriting, signing, start_managing,
 }
 import ./main { play, play_in_zone }
 import ./managing
 import ./news
 import ./notebooks
+import ./reviews
 
 with scenarios
 
@@ -132,6 +133,24 @@ test "a new mark or date counts as marking a note afresh, but new wording doesn'
       entry = copy eli.entries(eli)[0]
       expect entry.is_edited and entry.evidence.marked_on == day(marked_on)
     }
+  })
+}
+
+test "a note has the server's own day of its last edit, and a review that of the last before it" {
+  play_in_zone("WEST12", () => {
+    (mia, eli) = mia_and_eli()
+    id = mia.note(eli, "2026-05-01")
+    _ = mia.send(rewriting(eli, observed("2026-05-01", 4)))
+    reading = Server.reviews.signed(eli.id, mia.send(signing(mia, eli)))
+
+    // The second of these changes nothing, so it isn't an edit.
+    for _ in 0..2 {
+      move_clock(24h)
+      _ = mia.send(rewriting(eli, observed("2026-05-01", 2)))
+      expect eli.entry(eli, id).edited_on == day("2027-03-01")
+    }
+
+    expect eli.send(reading).entries[0].edited_on == day("2027-02-28")
   })
 }
 

@@ -21,6 +21,7 @@ pub view NoteCard(cover: Cover, entry: Entry, hindsight_days: Size) {
       <span class="muted byline">
         "{locale.date(@note.date, :month_and_day)} · {entry.author}"
         if entry.is_edited { " · edited" }
+        if entry.edited_on is some(day) { " on {locale.date(day, :long)}" }
       </span>
       if entry.is_withdrawn {
         <span class="badge">"Withdrawn, and not counted"</span>

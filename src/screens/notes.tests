@@ -35,7 +35,7 @@ test "a manager adds, edits and deletes a note, while the employee watches" {
     edited: List<Text> = [
       "5 Outstanding",
       "Teamwork",
-      "Jan 10 · Mia · edited",
+      "Jan 10 · Mia · edited on March 1, 2027",
       "Marked 50 days later",
     ]
     expect becomes_true(15s, () => elis_tab.texts(css(".note-head > *")) == edited)
