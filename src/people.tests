@@ -1,6 +1,7 @@
 import test_tabs { open_tab }
 import server/scenarios { TestClient, anonymous, checkpoint }
 import ./account { mailed_code, signed_in }
+import ./helpers { invitee, signing, start_managing }
 import ./main { play }
 import ./people
 import ./reset
@@ -58,6 +59,22 @@ test "an admin can disable another, even the first, but not themselves" with sce
     ann.send(Server.people.set_disabled(id_of(ann, "admin"), true))
     expect first.send(Server.people.list()) fails e and e.kind is :signed_out
     expect ann.send(Server.people.set_disabled(ann_id, true)) fails e and e.kind is :forbidden
+  })
+}
+
+test "neither staff nor an admin can disable their own manager, but another admin can"
+    with scenarios {
+  (elis_role, mias_role) = each((Role.staff, Role.member), (Role.admin, Role.admin))
+  play(() => {
+    (mia, eli) = (invitee("mia", mias_role), invitee("eli", elis_role))
+    start_managing(mia, eli)
+    disabling = Server.people.set_disabled(mia.id, true)
+    expect eli.refusal(disabling) == "You can't disable your own manager."
+    _ = mia.note(eli, "2026-05-01")
+    _ = mia.send(signing(mia, eli))
+
+    signed_in("admin").send(disabling)
+    expect mia.send(Server.account.my_id()) fails e and e.kind is :signed_out
   })
 }
 
