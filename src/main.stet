@@ -10,6 +10,7 @@ import server/compression
 import server/config
 import server/earlier_pages
 import server/http
+import server/members
 import server/private_rows
 import server/saved_state
 import ./access
@@ -20,6 +21,9 @@ import ./state { database }
 
 // Only these can look inside a notebook's rows. This doesn't cover a copy of what's in one.
 claim never uses private_rows.read_as except [access.open, state.State.rules]
+
+// So its claim that nobody disables their own manager covers every route.
+claim never uses members.disable except [people.set_disabled]
 
 fn main() {
   system.private_file_modes()  // so that this machine's other users can't read what it saves

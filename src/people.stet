@@ -92,11 +92,13 @@ export mutation set_role(staff: Staff, edit _db: State, edit tx: Tx, id: Text, r
 // For someone who has left. They're signed out and can't sign in, and their rows stay.
 export mutation set_disabled(
   staff: Staff,
-  edit _db: State,
+  edit db: State,
   edit tx: Tx,
   id: Text,
   is_disabled: Bool,
 ) {
+  claim if is_disabled and (old db).manages(id, staff.id) { fails }
+
   if is_disabled {
     members.disable(edit tx, id, members.as_staff(staff), database)
   } else {

@@ -78,6 +78,27 @@ test "neither staff nor an admin can disable their own manager, but another admi
   })
 }
 
+test "whatever their ranks, nothing that I do to my manager's account shuts them out"
+    with scenarios {
+  (elis_role, mias_role) = (each(Role.all), each(Role.all))
+  play(() => {
+    (mia, eli) = (invitee("mia", mias_role), invitee("eli", elis_role))
+    start_managing(mia, eli)
+    for call in [
+      Server.people.set_disabled(mia.id, true),
+      Server.people.set_role(mia.id, :member),
+      Server.people.set_disabled(mia.id, true),
+      Server.people.invite("mia", "mia@example.com", :member),
+      Server.people.withdraw(mia.id),
+    ] {
+      _ = eli.client.post_call(call)
+      _ = mia.note(eli, "2026-05-01")
+    }
+
+    expect signed_in("mia").send(Server.account.my_id()) == mia.id
+  })
+}
+
 test "someone can be invited again, however their address is spelled" with scenarios {
   play(() => {
     admin = signed_in("admin")
