@@ -4,7 +4,6 @@
 Each of these can do harm as it stands, so please decide them before a release.
 
 - **May anyone on the internet join?** They may, and each notebook has a limit, but nothing limits how many there are. Seven pairs of accounts filled a server of 512 MB in under a minute, and other people's notes were then refused. Reviews can't be deleted to make room. Invitations only, in share/joining.stet, would close that.
-- **May staff disable their own manager?** They may, if they outrank them or both are admins. That stops the manager from writing or signing, in spite of rule 3. An admin can also invite a second account as staff, and have it remove their manager. Refusing the first would keep a lone admin from shutting out a manager who has left.
 
 ## Rules that must always hold
 Who may see and do what:
@@ -30,6 +29,7 @@ Who may see and do what:
 11. A signed review never changes, and keeps its notes, responses, figures and findings as they were when it was signed.
 12. Nobody sees a draft of a review but the manager who wrote it.
 13. A withdrawn note is never edited, and never counts again.
+14. Nobody can disable their own manager, not even an admin.
 
 ## Other rules
 
@@ -39,6 +39,7 @@ Who may see and do what:
 - A request goes to an email address, and waits there if its owner hasn't joined yet. The sender isn't told whether they have. No mail is sent.
 - A request is headed by its sender's confirmed address. Their name is shown apart from that, since anyone can choose any.
 - Stepping down hides the notebook at once. The manager's draft stays hidden from everyone, and is theirs again if they return.
+- Staff can still enable their own manager, and an admin can still change their role.
 - A few unusual addresses can have an account but can't be sent a request, such as one with a slash.
 - Someone can have 100 requests waiting for an answer.
 

@@ -2,7 +2,7 @@
 // test the user themselves.
 import calls
 import time { Year }
-import server/backend { User }
+import server/backend { Staff, User }
 import server/private_rows { Private, Reader }
 import ../share/marks { Proposal }
 import ./records { Acknowledgment, Note, Response, Review, Verdict }
@@ -45,6 +45,9 @@ pub fn check_may_end(user: User, employee_id: Str, manager_id: Str) {
   if user.id == employee_id { fail calls.forbidden("You can't remove your own manager.") }
   if user.id != manager_id { roles.check_at_least(user.role, :staff) }
 }
+
+// This is besides the test of their ranks, which the accounts make for themselves.
+pub fn may_disable(db: State, staff: Staff, id: Str) -> Bool { not db.manages(id, staff.id) }
 
 // ## Notebooks
 

@@ -1,12 +1,14 @@
 // What staff and admins do to other people's accounts. Each can change those of a lower rank, and
 // admins can also demote or disable each other. Nobody can change their own, so an admin is always
-// left.
+// left. Nobody can disable their own manager.
 //
 // Nothing here sets a password or an address, since whoever can do that can sign in as anyone, and
 // read what's private to them. People choose their own passwords, by a link that's mailed to them.
+import calls
 import server/backend { After, Staff, Tx }
 import server/members
 import server/password_reset
+import ./access
 import ./account
 import ./account { UserName }
 import ./account_mail
@@ -28,6 +30,7 @@ pub fn add_first_admin() {
 
 pub data Manager { id: Text, name: Text, may_remove: Bool }
 
+// Disabling someone takes both `may_change` and `may_disable`.
 pub data Person {
   key id: Text,
   name: Text,
@@ -37,6 +40,7 @@ pub data Person {
   is_invited: Bool,
   is_disabled: Bool,
   may_change: Bool,
+  may_disable: Bool,
 }
 
 export query list(staff: Staff) -> List<Person> {
@@ -50,6 +54,7 @@ export query list(staff: Staff) -> List<Person> {
     is_disabled: member.disabled,
     may_change: member.role < staff.role
       or (member.role == staff.role and staff.role >= Role.admin.rank() and member.id != staff.id),
+    may_disable: access.may_disable(database.state(), staff, member.id),
   })
 }
 
@@ -100,6 +105,10 @@ export mutation set_disabled(
   claim if is_disabled and (old db).manages(id, staff.id) { fails }
 
   if is_disabled {
+    if not access.may_disable(db, staff, id) {
+      fail calls.forbidden("You can't disable your own manager.")
+    }
+
     members.disable(edit tx, id, members.as_staff(staff), database)
   } else {
     members.enable(edit tx, id, members.as_staff(staff), database)

@@ -87,6 +87,9 @@ view InvitationForm(is_admin: Bool) {
 }
 
 view PersonMenu(person: Person, is_admin: Bool) {
+  live may_switch = person.is_disabled or person.may_disable
+  live has_account_items = person.may_change and (is_admin or @may_switch)
+
   fn remove(manager: Manager) {
     question = "Remove {manager.name} as {person.name}'s manager?"
     detail = "They'll lose sight of the notebook, and {person.name} can accept a new manager."
@@ -95,7 +98,7 @@ view PersonMenu(person: Person, is_admin: Bool) {
     }
   }
 
-  if not person.may_change and person.manager?.may_remove != true { return }
+  if not @has_account_items and person.manager?.may_remove != true { return }
   <menus.Menu class="ghost icon small" aria-label="Change {person.email}">
     view label() { <Icon name={icons.ellipsis}/> }
     if person.manager is some(manager) and manager.may_remove {
@@ -107,11 +110,13 @@ view PersonMenu(person: Person, is_admin: Bool) {
           "Make {role.name}"
         </menus.MenuItem>
       }
-      <menus.MenuItem
-        on.click={await Server.people.set_disabled(person.id, not person.is_disabled)}
-      >
-        if person.is_disabled { "Enable" } else { "Disable" }
-      </menus.MenuItem>
+      if @may_switch {
+        <menus.MenuItem
+          on.click={await Server.people.set_disabled(person.id, not person.is_disabled)}
+        >
+          if person.is_disabled { "Enable" } else { "Disable" }
+        </menus.MenuItem>
+      }
       if person.is_invited {
         <menus.MenuItem on.click={await Server.people.withdraw(person.id)}>
           "Withdraw the invitation"

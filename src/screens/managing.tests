@@ -1,7 +1,7 @@
 import test_tabs { css, open_tab }
 import server/scenarios { becomes_true }
 import ../account { UserName, join_by_form, signed_in }
-import ../helpers { colleague, mia_and_eli }
+import ../helpers { colleague, invitee, mia_and_eli, staff_member, start_managing }
 import ../main { play }
 import ../managing
 import ../people { invited }
@@ -58,6 +58,33 @@ test "staff remove a manager who has left" {
     expect office.is_visible("Remove Mia as Eli's manager?")
     office.click("Remove")
     expect eli.open_tab("/").has_text(css(".own-year"), "You have no manager here.")
+  })
+}
+
+test "staff aren't offered Disable for their own manager, but can enable them" {
+  play(() => {
+    (mia, eli) = (invitee("mia"), staff_member("eli"))
+    tab = eli.open_tab("/people")
+    expect tab.is_visible("Change mia@example.com")
+    start_managing(mia, eli)
+    tab.reload()
+    expect not tab.is_visible("Change mia@example.com")
+
+    signed_in("admin").send(Server.people.set_disabled(mia.id, true))
+    tab.reload()
+    tab.click("Change mia@example.com")
+    tab.click("Enable")
+    expect signed_in("mia").open_tab("/").texts(css(".team .person")) == ["eli"]
+  })
+}
+
+test "an admin is offered their own manager's roles, but not Disable" {
+  play(() => {
+    (mia, eli) = (invitee("mia", :admin), invitee("eli", :admin))
+    start_managing(mia, eli)
+    tab = eli.open_tab("/people")
+    tab.click("Change mia@example.com")
+    expect tab.is_visible("Make staff") and not tab.is_visible("Disable")
   })
 }
 
