@@ -40,6 +40,12 @@ pub fn accounts_are_own(before: State, after: State, tx: Tx) -> Bool {
     and after.addresses.all_changes(before.addresses, (id, _, _) => id == tx.user_id)
 }
 
+// Otherwise strangers could fill the server. The admin from ADMIN_EMAIL adds themselves, as staff.
+pub fn accounts_are_added_by_staff(before: State, after: State, tx: Tx) -> Bool {
+  if is_staff(tx) { return true }
+  after.addresses.all_changes(before.addresses, (_, old_address, _) => old_address is not none)
+}
+
 // Whoever could change their address could ask under another person's, or accept their requests.
 pub fn addresses_are_fixed(before: State, after: State, tx: Tx) -> Bool {
   after.addresses.all_changes(before.addresses, (id, old_address, address) => {

@@ -93,7 +93,11 @@ test "an account keeps the address that it began with" {
   expect not is_allowed(each("ann", "bo"), :admin, db => db.addresses.put("ann", "mia@example.com"))
   expect not is_allowed("ann", :admin, db => db.addresses.remove("ann"))
   expect is_allowed("bo", :staff, db => db.addresses.remove("ann"))
-  expect is_allowed("bo", db => db.addresses.put("bo", "bo@example.com"))
+}
+
+test "only staff add an account" {
+  expect not is_allowed("bo", db => db.add_person("bo", "Bo", "bo@example.com"))
+  expect is_allowed(each("ann", "bo"), :staff, db => db.add_person("bo", "Bo", "bo@example.com"))
 }
 
 test "nobody asks or declines for someone else" {
@@ -114,7 +118,7 @@ test "my manager asked, I accepted, and it isn't me" {
 test "a request counts in one direction, and only for whoever it was sent to" {
   expect not is_allowed("sam", db => db.managers.put("sam", "ann"))
   expect not is_allowed("bo", db => db.managers.put("bo", "sam"))
-  expect not is_allowed("bo", db => {
+  expect not is_allowed("bo", :staff, db => {
     db.addresses.put("bo", "ann@example.com")
     db.managers.put("bo", "sam")
   })

@@ -114,6 +114,9 @@ pub State is saved_state.Stored {
     own_accounts = rules.accounts_are_own(before, after, tx)
     tx.guard_rule("only staff can set someone else's name or address", own_accounts)
 
+    invited = rules.accounts_are_added_by_staff(before, after, tx)
+    tx.guard_rule("only staff add an account", invited)
+
     fixed_addresses = rules.addresses_are_fixed(before, after, tx)
     tx.guard_rule("an account keeps the address that it began with", fixed_addresses)
 
