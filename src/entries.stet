@@ -82,10 +82,7 @@ pub fn of_year(db: State, notebook: Notebook, year: Year) -> List<Entry> {
 }
 
 pub fn as_kept(db: State, notes: [KeptNote]) -> List<Entry> {
-  claim is_permutation(
-    result,
-    notes.map(kept => entry_for(db, kept.id, kept.note, kept.response)),
-  )
+  claim is_permutation(result, notes.map(kept => entry_for(db, kept.id, kept.note, kept.response)))
 
   latest_first(notes.map(kept => entry_for(db, kept.id, kept.note, kept.response)))
 }

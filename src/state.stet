@@ -157,7 +157,8 @@ pub State is saved_state.Stored {
     proved require kept_first_days
 
     in_year = rules.notes_stay_in_their_year(before, after, tx)
-    kept_in_year = tx.keeps_rule("a note stays in its year once it's answered or a week old", in_year)
+    kept_in_year =
+      tx.keeps_rule("a note stays in its year once it's answered or a week old", in_year)
     proved require kept_in_year
 
     final_withdrawals = rules.withdrawals_are_final(before, after)

@@ -28,7 +28,9 @@ pub view NoteCard(cover: Cover, entry: Entry, hindsight_days: Size) {
       } else if entry.evidence.is_hindsight(hindsight_days) {
         <span class="badge warning">"Marked {entry.evidence.delay()} days later"</span>
       }
-      if entry.may_change { <NoteButtons employee_id={cover.id} entry={entry} today={cover.today}/> }
+      if entry.may_change {
+        <NoteButtons employee_id={cover.id} entry={entry} today={cover.today}/>
+      }
     </div>
     <p class="words">{@note.text}</p>
     <ResponseArea entry={entry} name={cover.name} may_respond={entry.may_respond}/>
