@@ -1,16 +1,14 @@
 # Notes
 
 ## Open questions
-Each of these can do harm as it stands, so please decide them before a release.
-
-- **May anyone on the internet join?** They may, and each notebook has a limit, but nothing limits how many there are. Seven pairs of accounts filled a server of 512 MB in under a minute, and other people's notes were then refused. Reviews can't be deleted to make room. Invitations only, in share/joining.stet, would close that.
+None.
 
 ## Rules that must always hold
 Who may see and do what:
 
 | Person | May see | May do |
 |-|-|-|
-| A visitor | Nothing | Join, and sign in |
+| A visitor | Nothing | Sign in, or choose a password by a mailed link |
 | Anyone who has joined | The requests that they've sent or been sent | Ask to be someone's manager |
 | An employee | Their own notes, responses, figures and signed reviews | Accept a manager, respond to a note, acknowledge a review |
 | Their manager | The same, and their own draft of a review | Write notes, propose a rating, sign a review, step down |
@@ -30,13 +28,14 @@ Who may see and do what:
 12. Nobody sees a draft of a review but the manager who wrote it.
 13. A withdrawn note is never edited, and never counts again.
 14. Nobody can disable their own manager, not even an admin.
+15. Nobody joins without an invitation from staff, apart from an admin in the server's settings. Accounts that joined by themselves earlier stay.
 
 ## Other rules
 
 ### Managers
 - A manager asks, and the employee accepts. Staff can't appoint managers, or they could appoint themselves and read anyone's notes.
 - A new manager reads the old one's notes, so that a review after a handover rests on the whole year.
-- A request goes to an email address, and waits there if its owner hasn't joined yet. The sender isn't told whether they have. No mail is sent.
+- A request goes to an email address, and waits there if its owner hasn't joined yet. The sender isn't told whether they have. No mail is sent, and a request isn't an invitation.
 - A request is headed by its sender's confirmed address. Their name is shown apart from that, since anyone can choose any.
 - Stepping down hides the notebook at once. The manager's draft stays hidden from everyone, and is theirs again if they return.
 - Staff can still enable their own manager, and an admin can still change their role.

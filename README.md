@@ -6,9 +6,16 @@ A performance review notebook. Through the year, a manager writes short dated no
     stet prove          # proves the claims
     stet test --scripts
 
-To try it, join as two people in two browsers. `stet run` prints the codes that it would mail. As one, choose "Add someone" and give the other's address. As the other, accept. Notes can be dated last year too, so you can try a whole review at once.
+To try it from an empty start:
+1. Start it with an admin: `ADMIN_EMAIL=admin@example.com ADMIN_PASSWORD=try-the-whole-year stet run --watch`.
+2. Open http://127.0.0.1:8081, and sign in with those. Under "People", invite Eli as eli@example.com.
+3. `stet run` prints the mail that it would send. Open its link in a second browser or a private window, choose a password, and sign in as Eli.
+4. As the admin, go to "Home", choose "Add someone" and give Eli's address. As Eli, accept.
+5. As the admin, choose Eli and write a note. Notes can be dated last year too, so you can try a whole review at once.
 
-Anyone can join, unless share/joining.stet says otherwise. Staff can invite people, disable them, and remove a manager who has left. Admins also give roles, and can demote or disable each other. Neither role opens anyone's notebook. NOTES.md has all the rules, and the open questions.
+Joining is by invitation alone. Staff can invite people, disable them, and remove a manager who has left. Admins also give roles, and can demote or disable each other. Neither role opens anyone's notebook. NOTES.md has all the rules.
+
+Nobody can disable their own manager, though other staff can, by their ranks. So a lone admin has to appoint someone else to do it. The app can't tell whether two accounts are one person, so an admin who invites a second account of their own can disable or remove their manager from that.
 
 ## What's proved and what's tested
 The proofs take the store's word for what it does with rows, and say nothing of a call that panics.
@@ -65,5 +72,5 @@ For a hosting service, run `stet release --verify --target x86_64-linux-gnu` and
 - STET_BEHIND_PROXY=https says that a proxy in front of it handles TLS. With no proxy, as on a local network, set it to `none`. Passwords and cookies then travel unencrypted.
 - DATA is the folder that it saves in, which has to be on a disk that lasts. After the first start, set DATA_THERE=1, so that it won't start empty if that disk is missing. Back it up with `out/backup --from FOLDER --to NEW_FOLDER`, and never with cp.
 - TZ is your organization's time zone, such as Europe/Berlin, which decides when a day and a quarter end.
-- ADMIN_EMAIL and ADMIN_PASSWORD add an admin. Use an address that's yours, since its mail can reset the password. If no admin can sign in, a new address adds another.
-- SMTP is the mail relay's HOST:PORT, and SMTP_LOGIN is user:password@HOST if it needs a login. MAIL_FROM is the sender's address, and SITE_URL is where a mail's links lead.
+- ADMIN_EMAIL and ADMIN_PASSWORD add an admin. Nobody can be invited until there is one. Use an address that's yours, since its mail can reset the password. If no admin can sign in, a new address adds another.
+- SMTP is the mail relay's HOST:PORT, and SMTP_LOGIN is user:password@HOST if it needs a login. MAIL_FROM is the sender's address, and SITE_URL is where a mail's links lead. Invitations need these.

@@ -122,8 +122,6 @@ fn fill_notebook(name: Str, manager: Colleague, employee: Colleague) {
   _ = (manager.entries(employee, 2026), manager.entries(employee, 2027))
 }
 
-// An errand has just an id and a name. Those don't count as a team's own if they came by joining,
-// which is `:shared`, so this person is invited.
 fn leave_an_errand(name: Str, manager: Colleague) {
   report = invitee("report-{name}")
   start_managing(manager, report)

@@ -8,9 +8,11 @@ import { setTimeout as sleep } from "node:timers/promises";
 const { PROGRAM, URL: site } = process.env;
 const thisYear = new Date().getFullYear();
 const longest = (length) => "🌿".repeat(length);
+const password = "a-long-password";
+const settings = { SMTP: "log", ADMIN_EMAIL: "admin@example.com", ADMIN_PASSWORD: password };
 
 let log = "";
-const server = spawn(PROGRAM, { env: { ...process.env, SMTP: "log" }, timeout: 300_000 });
+const server = spawn(PROGRAM, { env: { ...process.env, ...settings }, timeout: 300_000 });
 for (const output of [server.stdout, server.stderr]) output.on("data", (text) => (log += text));
 
 async function waitFor(find) {
@@ -27,20 +29,25 @@ function post(path, args, cookie = "") {
   return fetch(`${site}/_calls/${path}`, { method: "POST", headers, body: JSON.stringify(args) });
 }
 
-// Returns a function that calls the server as the new member.
-async function join(name) {
-  const details = { name, email: `${name}@example.com`, password: "a-long-password" };
-  log = "";
-  await post("account/join", { ...details, code: null });
-  const [code] = await waitFor(() => log.match(/\b\w{4}-\w{4}-\w{4}\b/));
-  const joined = await post("account/join", { ...details, code });
-  const cookie = joined.headers.getSetCookie().map((it) => it.split(";")[0]).join("; ");
+// Returns a function that calls the server as that member.
+async function signIn(email) {
+  const signedIn = await post("account/sign_in", { email, password });
+  const cookie = signedIn.headers.getSetCookie().map((it) => it.split(";")[0]).join("; ");
 
   return async (path, args = {}) => {
     const reply = await post(path, args, cookie);
     if (!reply.ok) throw new Error(`${path}: ${await reply.text()}`);
     return reply.json();
   };
+}
+
+async function invite(admin, name) {
+  const email = `${name}@example.com`;
+  log = "";
+  await admin("people/invite", { name, email, role: "member" });
+  const [, code] = await waitFor(() => log.match(/\/reset#([\w-]+)/));
+  await post("reset/set_password", { code, password });
+  return signIn(email);
 }
 
 async function fillYear(mia, eli, employee_id, year) {
@@ -66,8 +73,9 @@ async function fillYear(mia, eli, employee_id, year) {
 
 try {
   await waitFor(() => fetch(`${site}/healthz`).catch(() => null));
-  const mia = await join("mia");
-  const eli = await join("eli");
+  const admin = await signIn(settings.ADMIN_EMAIL);
+  const mia = await invite(admin, "mia");
+  const eli = await invite(admin, "eli");
   await mia("managing/ask", { address: "eli@example.com" });
   await eli("managing/accept", { manager_id: await mia("account/my_id") });
   const employee_id = await eli("account/my_id");

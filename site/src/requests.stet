@@ -74,7 +74,7 @@ pub view AskButton() {
           autocomplete="off"
         />
         <p class="muted">
-          "You can write notes once they've accepted. No mail is sent, so ask them to sign in here."
+          "You can write notes once they've accepted. No mail is sent, so ask them to sign in here. Anyone without an account needs an invitation from staff first."
         </p>
         <footer>
           <button type="button" on.click={@is_open = false}>"Cancel"</button>

@@ -8,7 +8,7 @@ import ../people { invited }
 
 with scenarios, test_tabs
 
-test "a manager asks someone, who joins and accepts" {
+test "a manager asks someone, who is then invited, and accepts" {
   play(() => {
     mias_tab = colleague("Mia").open_tab("/")
     for address in ["Eli@Example.com", "typo@example.com"] {
