@@ -117,7 +117,12 @@ export mutation update(
     observation.date != saved.observation.date or observation.mark != saved.observation.mark
   marked_on = if is_remarked { today } else { saved.marked_on }
   note = Note { ..saved, observation, marked_on, saved_at: now, is_edited: true, edited_on: today }
+  spec written = note
   db.notes.put(notebook.key(id), notebook.seal(note))
+
+  // The claim about the day of an edit isn't proved without this.
+  prove identical(saved_note(db, employee_id, id), some(written))
+
   observation
 }
 

@@ -25,7 +25,7 @@ export mutation save_draft(
   change: Edit<Proposal>,
 ) -> Proposal {
   notebook = access.open_as_manager(db, user, employee_id)
-  _ = notes_to_keep(db, notebook, year)
+  check_has_notes(db, notebook, year)
   proposal = change.over(notebook.draft(db, year))
   db.drafts.put(notebook.draft_key(year), Private(user.id, ReviewDraft { proposal }))
   proposal
@@ -64,9 +64,9 @@ export mutation sign(
     fail calls.invalid("A year can't have more than {max_reviews_a_year} signed reviews.")
   }
 
-  kept = notes_to_keep(db, notebook, year)
-  notes = kept.filter(it => not it.note.is_withdrawn)
-  withdrawn = kept.filter(it => it.note.is_withdrawn)
+  check_has_notes(db, notebook, year)
+  notes = notes_to_keep(db, notebook, year, are_withdrawn: false)
+  withdrawn = notes_to_keep(db, notebook, year, are_withdrawn: true)
   (rating, summary) = (proposal.final_rating(), proposal.summary)
 
   (id, signed_on) = (tx.new_id(), calendar.today(zone, tx.now))
@@ -88,20 +88,23 @@ export mutation sign(
   id
 }
 
-fn notes_to_keep(db: State, notebook: Notebook, year: Year) -> List<KeptNote> {
-  claim if succeeds {
-    result == rules.notes_of_year(db, notebook.employee_id, year)
-  }
-
-  notes = notebook.notes(db).filter(((_, note)) => note.year() == year)
-  if notes.all(((_, note)) => note.is_withdrawn) {
+fn check_has_notes(db: State, notebook: Notebook, year: Year) {
+  if notebook.counted_notes(db, year).is_empty() {
     fail calls.invalid("A review needs at least one note from {year}.")
   }
+}
+
+fn notes_to_keep(db: State, notebook: Notebook, year: Year, are_withdrawn: Bool) -> List<KeptNote> {
+  claim result == rules.notes_of_year(db, notebook.employee_id, year, are_withdrawn)
+
+  notes = notebook.notes(db).filter(
+    ((_, note)) => note.observation.date.year == year and note.is_withdrawn == are_withdrawn
+  )
 
   kept = notes.map(((id, note)) => KeptNote { id, note, response: notebook.response(db, id) })
 
   // The rule makes a walk of its own, which finds the same notes and responses.
-  spec wanted = rules.notes_of_year(db, notebook.employee_id, year)
+  spec wanted = rules.notes_of_year(db, notebook.employee_id, year, are_withdrawn)
   prove identical(notebook.notes(db), rules.saved_notes(db, notebook.employee_id))
   prove kept.size == wanted.size
   prove every i in 0..kept.size {

@@ -228,17 +228,21 @@ pub fn reviews_hold_their_notes(before: State, after: State) -> Bool {
   after.reviews.all_changes(before.reviews, (key, _, new_review) => {
     (employee_id, _) = key
     review = inside(new_review else return true)
-    notes = notes_of_year(before, employee_id, review.year)
-    review.notes == notes.filter(kept => not kept.note.is_withdrawn)
-      and review.withdrawn == notes.filter(kept => kept.note.is_withdrawn)
+    review.notes == notes_of_year(before, employee_id, review.year, are_withdrawn: false)
+      and review.withdrawn == notes_of_year(before, employee_id, review.year, are_withdrawn: true)
   })
 }
 
 // This doesn't share its code with signing, so that a slip in one is caught by the other.
-pub fn notes_of_year(db: State, employee_id: Str, year: Int) -> List<KeptNote> {
+pub fn notes_of_year(
+  db: State,
+  employee_id: Str,
+  year: Int,
+  are_withdrawn: Bool,
+) -> List<KeptNote> {
   // No note is left out of its year's review, whoever wrote it and whether or not it counts.
   claim every (id, note) in saved_notes(db, employee_id) {
-    if note.observation.date.year == year {
+    if note.observation.date.year == year and note.is_withdrawn == are_withdrawn {
       any kept in result { kept.id == id and kept.note == note }
     }
   }
@@ -247,7 +251,9 @@ pub fn notes_of_year(db: State, employee_id: Str, year: Int) -> List<KeptNote> {
   claim every kept in result { kept.response == saved_response(db, employee_id, kept.id) }
 
   saved_notes(db, employee_id)
-    .filter(((_, note)) => note.observation.date.year == year)
+    .filter(
+      ((_, note)) => note.observation.date.year == year and note.is_withdrawn == are_withdrawn
+    )
     .map(((id, note)) => KeptNote {
       id,
       note,

@@ -43,7 +43,7 @@ fn review_by(signer_id: Str, notes: [KeptNote], rating: Int = 3) -> Private<Revi
   })
 }
 
-fn all_notes(db: State) -> List<KeptNote> { notes_of_year(db, "eli", 2026) }
+fn all_notes(db: State) -> List<KeptNote> { notes_of_year(db, "eli", 2026, are_withdrawn: false) }
 
 fn acknowledgment(comment: Str) -> Private<Acknowledgment> {
   Private("eli", Acknowledgment { comment, saved_at: Moment.epoch() })
@@ -338,7 +338,7 @@ test "a review holds a withdrawn note's response too" {
   var before = sample_state()
   note = Note { ..inside(note_by("mia")), is_withdrawn: true }
   before.notes.put(("eli", "answered"), Private("eli", note))
-  counted = all_notes(before).filter(it => it.id != "answered")
+  counted = all_notes(before)
   kept = KeptNote { id: "answered", note, response: copy inside(response("No")) }
   expect may_sign(before, counted, withdrawn: [kept])
   expect not may_sign(before, counted, withdrawn: [KeptNote { ..kept, response: none }])
