@@ -1,12 +1,13 @@
 #!/usr/bin/env node
-// Fills both open years of a notebook to every limit on the built server, and checks that it still
-// answers.
+// Fills a year of a notebook to every limit on the built server, and checks that it still answers.
+// slow/both_years.sh has it fill both open years.
 import assert from "node:assert/strict";
 import { spawn } from "node:child_process";
 import { setTimeout as sleep } from "node:timers/promises";
 
 const { PROGRAM, URL: site } = process.env;
 const thisYear = new Date().getFullYear();
+const years = process.env.BOTH_YEARS ? [thisYear - 1, thisYear] : [thisYear];
 const longest = (length) => "🌿".repeat(length);
 const password = "a-long-password";
 const settings = { SMTP: "log", ADMIN_EMAIL: "admin@example.com", ADMIN_PASSWORD: password };
@@ -63,11 +64,17 @@ async function fillYear(mia, eli, employee_id, year) {
   }
   await assert.rejects(mia("notes/add", { employee_id, observation }), /notebook is full/);
 
+  // The first review counts every note, and the last has all but five as withdrawn.
   for (let count = 0; count < 12; count++) {
-    const { fingerprint } = await mia("notebooks/one_year", { employee_id, year });
+    const { entries, fingerprint } = await mia("notebooks/one_year", { employee_id, year });
     const proposal = { rating: 4, summary: longest(4000) };
     const id = await mia("reviews/sign", { employee_id, year, seen: fingerprint, proposal });
-    assert.equal((await eli("reviews/signed", { employee_id, id })).entries.length, 500);
+    const review = await eli("reviews/signed", { employee_id, id });
+    assert.equal(review.entries.length, 500 - 45 * count);
+    assert.equal(review.withdrawn.length, 45 * count);
+    for (const seen of entries.filter((it) => !it.is_withdrawn).slice(5, 50)) {
+      await mia("notes/withdraw", { employee_id, seen });
+    }
   }
 }
 
@@ -79,12 +86,12 @@ try {
   await mia("managing/ask", { address: "eli@example.com" });
   await eli("managing/accept", { manager_id: await mia("account/my_id") });
   const employee_id = await eli("account/my_id");
-  for (const year of [thisYear - 1, thisYear]) await fillYear(mia, eli, employee_id, year);
+  for (const year of years) await fillYear(mia, eli, employee_id, year);
 
   console.time("the home screen's queries");
   assert.equal((await mia("team/overview", { year: thisYear })).reports[0].assessed.result, 400);
   assert.equal((await eli("news/latest")).length, 8);
-  assert.equal((await eli("news/errands")).length, 2);
+  assert.equal((await eli("news/errands")).length, years.length);
   console.timeEnd("the home screen's queries");
 } finally {
   server.kill();

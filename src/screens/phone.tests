@@ -1,6 +1,7 @@
 import test_tabs { css }
 import server/scenarios
-import ../helpers { mia_and_eli, responding, signing }
+import /share/scores { observed }
+import ../helpers { mia_and_eli, responding, rewriting, signing }
 import ../main { play }
 import ./sample_year { write_sample_year }
 
@@ -12,6 +13,10 @@ test "every screen of a full year fits a phone" with scenarios, test_tabs {
     eli.send(
       responding(eli, "https://example.com/averylongaddressthathasnowhereatallforalinetobreakinit")
     )
+    withdrawn_id = mia.note(eli, "2026-12-31")
+    _ = mia.send(rewriting(eli, observed("2026-12-31", 2)))
+    eli.send(responding(eli, "I was on leave"))
+    mia.withdraw(eli, withdrawn_id)
     (review_id, notebook) = (mia.send(signing(mia, eli)), "/notebooks/{eli.id}/2026")
 
     tab = mia.open_tab("/")
