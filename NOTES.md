@@ -1,7 +1,8 @@
 # Notes
 
 ## Open questions
-None.
+- **Should an edit keep what it replaced?** Only a response keeps a note's earlier wording. So a manager who can't delete an unanswered 5 can still turn it into a 2. The reader sees the day of that edit, and that it was marked in hindsight, but not the 5.
+- **Can anyone remove a note that should never have been written,** such as one in the wrong person's notebook? Not after its seven days. Its author can reword it and then withdraw it.
 
 ## Rules that must always hold
 Who may see and do what:

@@ -5,6 +5,7 @@ A performance review notebook. Through the year, a manager writes short dated no
     stet run --watch    # serves it at http://127.0.0.1:8081, and needs Node 22.15 or later
     stet prove          # proves the claims
     stet test --scripts
+    slow/both_years.sh  # tries the largest notebook
 
 To try it from an empty start:
 1. Start it with an admin: `ADMIN_EMAIL=admin@example.com ADMIN_PASSWORD=try-the-whole-year stet run --watch`.
@@ -26,10 +27,14 @@ Proved for every mutation, and checked again at each save. These are about chang
 - Only my manager adds, edits or deletes notes about me, and only their own. Only I change my responses.
 - A new note, date or mark is recorded as marked on the day of that change, and nothing else moves that day. For every mutation, that's to within a day of the date in UTC. For adding and editing a note, it's the exact day in the server's time zone.
 - A note is never given a date from before last year.
-- An edited note says so. A withdrawn one is never edited or brought back.
-- A note with a response isn't deleted, and the response keeps the note's wording from when it was written, and from when it was last edited.
-- Only my manager signs my review, and its date is within a day of the signing. It holds just the notes that counted in its year, with their responses, and the figures and findings that they gave on that date.
+- An edited note says so, and has the day of its last edit, which nothing else moves. A note keeps the day that it was first written. Both days are as exact as the day that it's marked.
+- A withdrawn note is never edited or brought back.
+- A note that has a response, or is past its seven days, is never deleted or redated into another year. Nor is one from before its first day was saved. For every mutation, those days are counted in UTC with one to spare. For deleting and editing a note, they're exact, in the server's time zone.
+- A response keeps the note's wording from when it was written, and from when it was last edited.
+- Only my manager signs my review, and its date is within a day of the signing. It holds just the notes of its year, each with its response, and keeps the withdrawn ones apart. Its figures and findings are those that the counted ones gave on that date.
 - Only I acknowledge my review. Neither it nor the acknowledgment is ever changed or removed.
+
+It's also proved that a call to disable the caller's own manager is refused, and the compiler checks that no other code disables an account.
 
 ### The figures
 Proved of the figures that the screens are given:
@@ -37,11 +42,11 @@ Proved of the figures that the screens are given:
 - A quarter is called missing just when it has begun and has no notes.
 - A quarter is called crowded, a note recent or marked in hindsight, and a rating off or leaning on the last six weeks, just when the limits in NOTES.md say so.
 - A notebook's figures, and those on the home screen, come from all of that year's notes except the withdrawn ones.
-- A signed review is sent with the figures that were saved with it. A note is sent with its author's name, and says whether it's edited or withdrawn.
+- A signed review is sent with the figures and both lists of notes that were saved with it. A note is sent with its author's name and the days that it was written and last edited, and says whether it's edited or withdrawn.
 
-The proofs stop at the views. That a screen asks for the right person, year and day, and draws and words what it's given, is only tested. So is that the screen of a signed review works out no figures of its own. The words "six weeks" and "half a point" are the page's, and aren't saved with a review.
+The proofs stop at the views. That a screen asks for the right person, year and day, counts the withdrawn notes, offers Delete, Withdraw or Disable when it should, and draws and words what it's given, is only tested. So is that the screen of a signed review works out no figures of its own. The words "six weeks" and "half a point" are the page's, and aren't saved with a review.
 
-Reviews from before figures were saved get theirs from today's arithmetic as they're loaded. That's tested, and `stet check` refuses a change to the arithmetic that would alter them.
+Reviews from before figures were saved get theirs from today's arithmetic as they're loaded. That's tested, and `stet check` refuses a change to the arithmetic that would alter them. Reviews from before withdrawn notes were kept have none, which is tested on data that an earlier release saved.
 
 ### Who can read what
 - It's proved that a notebook opens for its employee and their current manager, and for nobody else. The compiler checks that a query has no other way to look inside a note, a response, a review or a draft. That each query opens it with the real user and the saved list of managers is only tested, except for those below.
@@ -51,9 +56,9 @@ Reviews from before figures were saved get theirs from today's arithmetic as the
 The rest is only tested: that the home screen's lists and the mutations' refusals give nothing away, such as by a count. Those tests play a scene twice, differing in a note, a response, a draft, a review, an acknowledgment or an address. Between them, their outsiders include an admin, a former manager, and a new manager beside the old one's draft. Nothing checks how long a reply takes. The saved files aren't encrypted, so whoever runs the server can read them.
 
 ### Not proved
-Checked on every call: a note isn't dated later than the day that it was marked, only staff set someone else's name or address, an account's address never changes, and the server's date is within a day of UTC's.
+Checked on every call: a note isn't dated later than the day that it was marked, only staff add an account or set someone else's name or address, an account's address never changes, and the server's date is within a day of UTC's.
 
-Only tested: that a valid note, response, draft, signing or acknowledgment is accepted, that a review gets the year, rating and summary that were sent and the exact day of its signing, the reminders and the news, the limits on sizes, that typing is kept, screens that are out of date, races, lost replies and crashes.
+Only tested: that a valid note, edit, deletion, withdrawal, response, draft, signing or acknowledgment is accepted, that a review gets the year, rating and summary that were sent and the exact day of its signing, that a call to join sends no mail, who may disable whom by rank, the reminders and the news, the limits on sizes, that typing is kept, screens that are out of date, races, lost replies and crashes.
 
 The generated requests use fixed seeds, and don't get every route to save. `stet test` lists those that they miss, which have scenes that are written by hand.
 
