@@ -1,8 +1,7 @@
 # Notes
 
 ## Open questions
-- **Should an edit keep what it replaced?** Only a response keeps a note's earlier wording. So a manager who can't delete an unanswered 5 can still turn it into a 2. The reader sees the day of that edit, and that it was marked in hindsight, but not the 5.
-- **Can anyone remove a note that should never have been written,** such as one in the wrong person's notebook? Not after its seven days. Its author can reword it and then withdraw it.
+None.
 
 ## Rules that must always hold
 Who may see and do what:
@@ -25,11 +24,14 @@ Who may see and do what:
 8. Each quarter is averaged by itself, and the quarters count equally, however many notes they have.
 9. A quarter without notes is shown as missing and left out of the average. It never counts as zero.
 10. Only my manager can sign my review, and it holds every note of its year, counted or withdrawn, with its response. Only the counted ones make its figures.
-11. A signed review never changes, and keeps its notes, responses, figures and findings as they were when it was signed.
-12. Nobody sees a draft of a review but the manager who wrote it.
+11. A signed review never changes, and keeps its notes, responses, figures, findings and reason as they were when it was signed.
+12. Nobody learns anything of a draft of a review, or of its reason, but the manager who wrote it.
 13. A withdrawn note is never edited, and never counts again.
 14. Nobody can disable their own manager, not even an admin.
 15. Nobody joins without an invitation from staff, apart from an admin in the server's settings. Accounts that joined by themselves earlier stay.
+16. A rating that's off, leans on the last six weeks or rests on them is never signed without its signer's reason. Reviews from before reasons were kept have none.
+17. A rating never gets the green tick if leaving out the last six weeks, or any one note, upsets it. Reviews from before that was checked keep the finding that they were signed with.
+18. When a note's date or mark is changed after its seven days, it keeps the date and mark that it had before the first such change, for good.
 
 ## Other rules
 
@@ -51,6 +53,9 @@ Who may see and do what:
 - A half-written note or edit stays on the manager's device until they save it, press Cancel or sign out. Escape only puts it aside.
 - An edited note says on which day it was last edited, or just "edited" if that was before such days were saved. Withdrawing isn't an edit, and nor is saving a note unchanged.
 - Changing a note's date or its mark counts as marking it afresh on that day. Changing its words or its quality doesn't.
+- A note's original date and mark are both shown whenever either differs from the present one, in the notebook and in a review, even if the note is withdrawn. Only the present ones count. A change from before originals were kept left none.
+- Words that an edit replaces aren't kept, except by a response.
+- A note in the wrong notebook is reworded and withdrawn. Nobody removes it after its seven days.
 
 ### Figures and findings
 - A year is a calendar year, in calendar quarters.
@@ -58,13 +63,19 @@ Who may see and do what:
 - A quarter that hasn't begun is shown as still to come, and not as missing.
 - A quarter is crowded if it has at least 4 notes, over a third of the year's, and over twice the average of the other finished quarters.
 - The last six weeks are the 42 days that end today, or on December 31 once the year is over.
+- The earlier result is the year's result from just the counted notes that are dated before those weeks. Both people see it beside the whole year's, on the Review tab and in a signed review, with a dash if there's none. A review from before it was kept has no line for it.
 - A review points out when over half of its notes are from those weeks.
 - A rating is off if it's more than half a point from the year's result. It leans on the last six weeks if their average is also at least halfway from the result to the rating.
+- Another result upsets a rating if it's more than half a point from the rating and at least 0.20 from the year's result, going by the rounded figures. Having no result upsets it too.
+- A rating within half a point of the year's result rests on the last six weeks, in red, if the earlier result upsets it. Otherwise it hangs on one note, as a warning, if the result without some single counted note upsets it. Otherwise it gets the green tick.
+- Of several such notes, the one that's named moves the result most, then is the latest dated, then the latest written.
 - A note that's marked more than 30 days after its date is pointed out as hindsight, since backdating can fill an empty quarter.
 - The employee sees the same figures and findings as the manager, apart from those about a draft's rating.
 
 ### Reviews
-- Signing takes a rating from 1 to 5, a summary of up to 4,000 characters, and at least one note that counts. Findings never stop it.
+- Signing takes a rating from 1 to 5, a summary of up to 4,000 characters, and at least one note that counts. No finding stops it, but some need a reason.
+- A reason has up to 1,000 characters, isn't blank, and is apart from the summary. The form asks for it as soon as a rating that needs one is chosen, and the server judges the need on the day of signing.
+- A signed review shows its reason under the finding, in print too. One that isn't needed is left out of the review. A draft keeps it whatever its rating, and the form goes on showing it, and says that it will be left out.
 - A review lists its withdrawn notes apart, and says beside its findings how many there are, if any. That number is shown before signing too. They enter no other finding. A review from before they were kept says nothing about them.
 - If a year's last note stops counting, its draft can still be read and discarded, but not saved again or signed.
 - Signing is refused if the year's notes, responses, reviews or draft have changed since the manager saw them.
@@ -74,5 +85,6 @@ Who may see and do what:
 - Signing doesn't lock the notebook. Later changes move the notebook's figures, and not the review's.
 
 ### The home screen
+- The team table shows the rating of each person's newest signed review of that year, with a short label for its finding as signed, even while a new draft is open.
 - It reminds a manager of anyone whose last year has notes but no review, and an employee of a year's latest review until they acknowledge it.
 - It lists the last eight things that the user's managers have done in their notebook, or that their reports have done in theirs. Deletions aren't listed.
