@@ -24,7 +24,11 @@ pub type Coverage = to_come | missing | covered | crowded
 
 pub data QuarterFigures { key quarter: Quarter, count: Size, average: Score?, coverage: Coverage }
 
-// This has the limits that it went by, so that a screen needs no others to draw it.
+// The year's result from just the notes that are dated before the last six weeks.
+pub data EarlierFigures { count: Size, result: Score? }
+
+// This has the limits that it went by, so that a screen needs no others to draw it. `earlier` is
+// only none in a review that was signed before it was kept.
 pub data Assessment {
   year: Year,
   last_day: Date,  // The last six weeks end here.
@@ -37,6 +41,7 @@ pub data Assessment {
   is_mostly_recent: Bool,
   hindsight_days: Size,
   hindsight_count: Size,
+  earlier: EarlierFigures? = none,
 }
 
 // `evidence` is all from `year`. For a signed review, `today` is the day that it was signed.
@@ -44,6 +49,7 @@ pub fn assess(evidence: [Evidence], year: Year, today: Date) -> Assessment {
   spec observations = evidence.map(it => it.observation)
   spec ends_on = if year < today.year { Date { year, month: 12, day: 31 } } else { today }
   spec last_weeks = observations.filter(note => note.date.day_number() + 42 > ends_on.day_number())
+  spec before = observations.filter(note => note.date.day_number() + 42 <= ends_on.day_number())
 
   claim result.year == year and result.count == evidence.size
   claim (result.result is none) == evidence.is_empty()
@@ -73,15 +79,21 @@ pub fn assess(evidence: [Evidence], year: Year, today: Date) -> Assessment {
   claim is_mean(result.recent_average, last_weeks.sum(note => note.mark * 100), last_weeks.size)
   claim result.is_mostly_recent == (last_weeks.size > evidence.size - last_weeks.size)
 
+  claim result.earlier is some(early)
+    and early.count == before.size
+    and early.result == scores.year_result(before)
+
   claim result.hindsight_days == 30
   claim result.hindsight_count == evidence.count(it => it.is_hindsight(30))
 
   notes = evidence.map(it => it.observation)
   last_day = min(today, Date { year, month: 12, day: 31 })
   recent = notes.filter(note => time.days_between(note.date, last_day) < recent_days)
+  earlier = notes.filter(note => time.days_between(note.date, last_day) >= recent_days)
   quarters = all_quarters.map(quarter => figures_for(notes, year, quarter, today))
 
   prove identical(recent, last_weeks)
+  prove identical(earlier, before)
   prove quarters.sum(it => it.average else 0)
     == all_quarters.sum(quarter => quarter_average(notes, quarter) else 0)
   prove quarters.count(it => it.average is not none)
@@ -99,6 +111,7 @@ pub fn assess(evidence: [Evidence], year: Year, today: Date) -> Assessment {
     is_mostly_recent: recent.size * 2 > notes.size,
     hindsight_days,
     hindsight_count: evidence.count(it => it.is_hindsight(hindsight_days)),
+    earlier: EarlierFigures { count: earlier.size, result: scores.year_result(earlier) },
   }
 }
 

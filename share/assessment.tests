@@ -41,6 +41,18 @@ test "the last six weeks end with the year, or today if that's sooner" {
   expect not assess(evidence[..2], 2026, day("2027-01-01")).is_mostly_recent
 }
 
+test "the earlier result stops where the last six weeks begin, and weighs its quarters equally" {
+  evidence = [
+    noted("2026-02-01", 2), noted("2026-10-01", 5), noted("2026-11-19", 4), noted("2026-11-20", 1),
+  ]
+  expect assess(evidence, 2026, day("2027-03-01")).earlier
+    == EarlierFigures { count: 3, result: 325 }
+  expect assess(evidence, 2026, day("2026-12-30")).earlier
+    == EarlierFigures { count: 2, result: 350 }
+  expect assess(evidence[3..], 2026, day("2027-03-01")).earlier
+    == EarlierFigures { count: 0, result: none }
+}
+
 test "hindsight begins after 30 days" {
   evidence =
     ["2026-01-31", "2026-02-01"].map(it => Evidence { ..noted("2026-01-01"), marked_on: day(it) })

@@ -1,7 +1,9 @@
 // Reviews that were signed before a review kept its figures.
 import time { Date }
 import server/store
+import ../share/assessment { Assessment, ReviewFigures, assess }
 import ../share/marks { Mark, Summary }
+import ../share/scores
 import ./records { KeptNote, Review }
 
 pub data ReviewV1 {
@@ -20,6 +22,11 @@ pub ReviewV1 is store.Row
 // alter its answer. To make one, first copy today's arithmetic into this file.
 pub fn with_figures(take review: ReviewV1) -> Review {
   ReviewV1 { year, rating, summary, signer_id, signed_on, signed_at, notes } = take review
-  figures = records.figures_at_signing(notes, year, signed_on, rating)
+
+  // These reviews showed no earlier result.
+  as_today = assess(notes.map(kept => kept.note.evidence()), year, signed_on)
+  assessed = Assessment { ..as_today, earlier: none }
+  qualities = scores.by_quality(notes.map(kept => kept.note.observation))
+  figures = ReviewFigures { assessed, fit: assessed.fit_of(rating), qualities }
   Review { year, rating, summary, signer_id, signed_on, signed_at, notes, figures }
 }

@@ -35,7 +35,7 @@ test "a review that was saved without figures gets the ones that it showed" {
   expect year.quarters.map(it => it.coverage) == [:covered, :missing, :crowded, :to_come]
   expect year.quarters.filter_map(it => it.average) == [200, 425] and year.result == 313
   expect year.recent_count == 2 and year.recent_average == 500 and not year.is_mostly_recent
-  expect year.hindsight_count == 1
+  expect year.hindsight_count == 1 and year.earlier is none
   expect review.figures.fit is some(:leans_on_recent_weeks)
   expect review.figures.qualities.map(it => it.count) == [5, 0, 0, 0, 0, 0]
 }

@@ -1,4 +1,5 @@
-// The year's result, the manager's rating and the last six weeks, side by side on one scale.
+// The year's result, the earlier result, the manager's rating and the last six weeks, side by side
+// on one scale.
 import ../../share/assessment { Assessment }
 import ../../share/marks { Mark, all_marks, mark_label }
 import ../../share/scores { Score, score_text }
@@ -14,6 +15,15 @@ pub view Comparison(year: Assessment, rating: Mark? = none, rating_label: Text? 
       figure={score_or_dash(year.result)}
       at={year.result}
     />
+    if year.earlier is some(earlier) {
+      <Lane
+        class="earlier-result"
+        label="The earlier result"
+        detail="{note_count(earlier.count)} before the last six weeks"
+        figure={score_or_dash(earlier.result)}
+        at={earlier.result}
+      />
+    }
     if rating_label is some(label) {
       <Lane
         class="rated"

@@ -11,6 +11,7 @@
 }
 .lane { display: grid; grid-column: 1 / -1; grid-template-columns: subgrid; align-items: center }
 .lane.whole-year { --lane: var(--primary-text) }
+.lane.earlier-result { --lane: var(--muted-foreground) }
 .lane.rated { --lane: var(--foreground) }
 .lane.recent { --lane: var(--recent) }
 .lane > b { color: var(--lane); font: 700 2.1rem/1 var(--font-heading); text-align: center }

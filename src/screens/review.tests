@@ -21,10 +21,12 @@ test "the result stands beside the proposed rating, with what it rests on" {
     tab = mia.open_notebook(eli)
     tab.click("Review")
     tab.click("5 Outstanding")
-    expect tab.texts(css(".lane > b")) == ["3.22", "5", "4.80"]
-    expect tab.texts(css(".lane small")) == ["(2.67 + 2.50 + 4.50) ÷ 3", "Outstanding", "5 notes"]
-    expect [".whole-year i", ".rated i", ".recent i"].flat_map(it => position(tab, it))
-      == [55.5, 100.0, 95.0]
+    expect tab.texts(css(".lane > b")) == ["3.22", "2.72", "5", "4.80"]
+    expect tab.texts(css(".lane small"))
+      == ["(2.67 + 2.50 + 4.50) ÷ 3", "6 notes before the last six weeks", "Outstanding", "5 notes"]
+    expect [".whole-year i", ".earlier-result i", ".rated i", ".recent i"].flat_map(
+      it => position(tab, it)
+    ) == [55.5, 43.0, 100.0, 95.0]
     expect tab.texts(css(".findings :is(strong, p)")) == [
       "The rating leans on the last six weeks",
       "A 5 is 1.78 above the year's 3.22, and those weeks average 4.80.",

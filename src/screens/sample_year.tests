@@ -2,6 +2,7 @@
 // - The quarters average 2.67, 2.50, nothing and 4.50, so the result is 3.22.
 // - A plain average of the notes would be 3.64.
 // - The last six weeks have 5 of the 11 notes, which average 4.80.
+// - Without those, Q4 averages 3.00, so the earlier result is 2.72.
 import /share/marks { Mark, Observation, Quality, Words }
 import /share/scores { day }
 import ../helpers { Colleague }

@@ -36,9 +36,9 @@ test "a manager signs, the review outlasts an edit, and the employee acknowledge
 
     tab = eli.open_notebook(eli)
     tab.click("Review")
-    expect tab.texts(css(".lane > b")) == ["2.64", "4.75"]
+    expect tab.texts(css(".lane > b")) == ["2.64", "2.29", "4.75"]
     tab.click(css(".review-link"))
-    expect tab.texts(css(".lane > b")) == ["3.22", "5", "4.80"]
+    expect tab.texts(css(".lane > b")) == ["3.22", "2.72", "5", "4.80"]
     expect findings(tab)[0] == "The rating leans on the last six weeks"
     expect tab.is_visible("Closed the year's inventory a day early.")
     expect tab.count(css(".note")) == 11 and tab.count(css(".note button")) == 0

@@ -30,7 +30,7 @@ test "a review shows a disputed note that was withdrawn and written again, with 
         == ["1 Poor", "Reliability", "Dec 20 · Mia", "Withdrawn, and not counted"]
       expect tab.texts(css(".quarter-heading > *")).join(", ")
         == "Q4, 2.00 from 1 note, Q3, Missing, Q2, Missing, Q1, 4.00 from 1 note"
-      expect tab.texts(css(".lane > b")) == ["3.00", "3", "2.00"]
+      expect tab.texts(css(".lane > b")) == ["3.00", "4.00", "3", "2.00"]
       expect findings(tab) == [
         "The rating agrees with the year's result",
         "Q2 and Q3 are missing",
@@ -59,7 +59,7 @@ test "each review keeps the withdrawn notes of its own day, and needs one that c
     expect tab.screen() == as_signed and tab.is_visible("I was on leave")
 
     tab.visit("/reviews/{eli.id}/{mia.send(signing(mia, eli, rating: 2))}")
-    expect tab.texts(css(".lane > b")) == ["2.00", "2", "2.00"]
+    expect tab.texts(css(".lane > b")) == ["2.00", "–", "2", "2.00"]
     expect findings(tab)[1..] == [
       "Q1, Q2, and Q3 are missing",
       "Everything rests on the last six weeks",
