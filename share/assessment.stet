@@ -7,7 +7,7 @@ import ./scores { QualityFigures, Quarter, Score, all_quarters, quarter_average,
 const recent_days = 42
 const hindsight_days = 30
 const least_crowded = 4
-const half_a_point = 50
+pub const half_a_point = 50
 
 // A note that counts, with the last day on which its date or its mark was set.
 pub data Evidence { observation: Observation, marked_on: Date }
@@ -192,16 +192,27 @@ pub fn Assessment.quarters_that_are(self, coverage: Coverage) -> List<QuarterFig
   @quarters.filter(it => it.coverage == coverage)
 }
 
-// How a proposed rating stands to the notes.
-pub type Fit = supported | off | leans_on_recent_weeks
+// A note that a rating hangs on, with the year's result without it.
+pub data DecidingNote { date: Date, mark: Mark, result_without: Score? }
 
-pub fn Assessment.fit_of(self, rating: Mark) -> Fit? {
+// How a proposed rating stands to the notes.
+pub type Fit =
+  | supported
+  | off
+  | leans_on_recent_weeks
+  | rests_on_recent_weeks
+  | hangs_on_one_note(DecidingNote)
+
+// This only sets the rating beside the result. `footing.fit_of` goes on to ask what it rests on.
+pub fn Assessment.fit_to_result(self, rating: Mark) -> Fit? {
   claim result == @result.map(score => fit(rating, score, @recent_average))
 
   fit(rating, try @result, @recent_average)
 }
 
 fn fit(rating: Mark, year_result: Score, recent_average: Score?) -> Fit {
+  claim result is :supported | :off | :leans_on_recent_weeks
+
   // A rating is supported just when no other would be nearer to the result.
   claim (result is :supported) == (every other in 1..=5 {
     (rating * 100 - year_result).abs() <= (other * 100 - year_result).abs()

@@ -94,6 +94,37 @@ pub fn year_result(notes: [Observation]) -> Score? {
   mean(averages)
 }
 
+// Only claims call this. Copying a year's notes once for each of them would be slow.
+pub fn without(notes: [Observation], at: Int) -> List<Observation> {
+  require 0 <= at < notes.size
+
+  notes[..at] + notes[at + 1..]
+}
+
+// What the year's result would be without each note in turn.
+pub fn results_without_each(notes: [Observation]) -> List<Score?> {
+  claim result.size == notes.size
+  claim every at in 0..notes.size { result[at] == year_result(without(notes, at)) }
+
+  tallies = all_quarters.map(quarter => tally(notes, quarter))
+  notes.map(note => mean(tallies.filter_map(it => it.average_without(note))))
+}
+
+data Tally { quarter: Quarter, count: Size, total: Int }
+
+fn tally(notes: [Observation], quarter: Quarter) -> Tally {
+  own = in_quarter(notes, quarter)
+  Tally { quarter, count: own.size, total: own.sum(note => note.mark * 100) }
+}
+
+fn Tally.average_without(self, note: Observation) -> Score? {
+  is_own = quarter_of(note.date) == @quarter
+  count = if is_own { @count - 1 } else { @count }
+  total = if is_own { @total - note.mark * 100 } else { @total }
+  if count == 0 { return none }
+  Score((2 * total + count) / (2 * count))
+}
+
 pub data QualityFigures { quality: Quality, count: Size, averages: List<Score?>, result: Score? }
   where averages.size == 4
 

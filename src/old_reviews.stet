@@ -23,10 +23,10 @@ pub ReviewV1 is store.Row
 pub fn with_figures(take review: ReviewV1) -> Review {
   ReviewV1 { year, rating, summary, signer_id, signed_on, signed_at, notes } = take review
 
-  // These reviews showed no earlier result.
+  // These reviews showed no earlier result, and didn't ask what a rating rests on.
   as_today = assess(notes.map(kept => kept.note.evidence()), year, signed_on)
   assessed = Assessment { ..as_today, earlier: none }
   qualities = scores.by_quality(notes.map(kept => kept.note.observation))
-  figures = ReviewFigures { assessed, fit: assessed.fit_of(rating), qualities }
+  figures = ReviewFigures { assessed, fit: assessed.fit_to_result(rating), qualities }
   Review { year, rating, summary, signer_id, signed_on, signed_at, notes, figures }
 }

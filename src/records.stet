@@ -2,6 +2,7 @@
 import time { Date }
 import server/store
 import ../share/assessment { Evidence, ReviewFigures, assess }
+import ../share/footing { fit_of }
 import ../share/marks { Mark, Observation, Proposal, Summary, Words }
 import ../share/scores { QualityFigures }
 import ./old_reviews { ReviewV1 }
@@ -55,15 +56,16 @@ pub fn figures_at_signing(
 ) -> ReviewFigures {
   // The rules and the code both call this, so only these claims would notice a mistake in it.
   claim result.assessed == assess(notes.map(kept => kept.note.evidence()), year, signed_on)
-  claim result.fit == result.assessed.fit_of(rating)
+  claim result.fit == fit_of(notes.map(kept => kept.note.evidence()), year, signed_on, rating)
   claim result.qualities == scores.by_quality(notes.map(kept => kept.note.observation))
 
   // A review never goes without its result, or without saying how its rating stands to that.
   claim notes.is_empty() or (result.assessed.result is not none and result.fit is not none)
 
-  assessed = assess(notes.map(kept => kept.note.evidence()), year, signed_on)
+  evidence = notes.map(kept => kept.note.evidence())
+  assessed = assess(evidence, year, signed_on)
   qualities = scores.by_quality(notes.map(kept => kept.note.observation))
-  ReviewFigures { assessed, fit: assessed.fit_of(rating), qualities }
+  ReviewFigures { assessed, fit: fit_of(evidence, year, signed_on, rating), qualities }
 }
 
 // `notes` are those that counted, and `withdrawn` are the rest of its year's. A review from before

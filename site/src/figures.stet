@@ -1,6 +1,8 @@
 // The figures that several screens show, and the words for them.
 import time { Date, Year }
-import ../../share/assessment { Assessment, Coverage }
+import ../../share/assessment { Assessment, Coverage, Fit }
+import ../../share/footing
+import ../../share/marks { Mark }
 import ../../share/scores { QualityFigures, Score, score_text }
 import ../../src/entries { Entry }
 
@@ -19,6 +21,16 @@ pub fn assess(entries: [Entry], year: Year, today: Date) -> Assessment {
   claim result == assessment.assess(standing.map(entry => entry.evidence), year, today)
 
   assessment.assess(counted(entries).map(entry => entry.evidence), year, today)
+}
+
+pub fn fit_of(entries: [Entry], year: Year, today: Date, rating: Mark) -> Fit? {
+  spec standing = entries.filter(entry => not entry.is_withdrawn).sorted_by(entry => entry.id[..])
+
+  claim result == footing.fit_of(standing.map(entry => entry.evidence), year, today, rating)
+
+  // Ids sort in the order that their notes were written.
+  as_written = counted(entries).sorted_by(entry => entry.id[..])
+  footing.fit_of(as_written.map(entry => entry.evidence), year, today, rating)
 }
 
 pub fn by_quality(entries: [Entry]) -> List<QualityFigures> {

@@ -3,7 +3,7 @@ import icons { Icon }
 import locale
 import ../../share/assessment { Assessment, Coverage, Fit }
 import ../../share/marks { Mark }
-import ../../share/scores { score_text }
+import ../../share/scores { Score, score_text }
 import ./figures { note_count, score_or_dash }
 
 type Tone = success | warning | danger
@@ -48,9 +48,23 @@ fn about_rating(year: Assessment, proposed: Mark?, judged: Fit?) -> List<Finding
       detail: "{distance}, and those weeks average {score_or_dash(year.recent_average)}.",
       tone: :danger,
     }
+    :rests_on_recent_weeks => Finding {
+      title: "The rating rests on the last six weeks",
+      detail: "The year's result is {score_text(score)}, but without those weeks {what_is_left(year.earlier?.result)}.",
+      tone: :danger,
+    }
+    :hangs_on_one_note(note) => Finding {
+      title: "The rating hangs on one note",
+      detail: "Without the {note.mark} of {locale.date(note.date, :month_and_day)}, {what_is_left(note.result_without)}.",
+    }
   }
 
   [finding]
+}
+
+fn what_is_left(left: Score?) -> Text {
+  score = left else return "there's no result"
+  "the result is {score_text(score)}"
 }
 
 fn about_quarters(year: Assessment) -> List<Finding> {

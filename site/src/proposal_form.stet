@@ -10,7 +10,7 @@ import ../../share/marks { Proposal, all_marks, mark_label }
 import ../../src/notebooks { Cover, NotebookYear }
 import ../../src/reviews
 import ./comparison { Comparison }
-import ./figures { withdrawn_count }
+import ./figures { fit_of, withdrawn_count }
 import ./findings { Findings }
 import ./mark_views { MarkChoice }
 
@@ -20,6 +20,7 @@ pub view ProposalForm(cover: Cover, pages: NotebookYear, year: Assessment) {
   var discard_count = 0  // The form starts afresh whenever this changes.
   var is_signing = false
   live proposed = @draft.rating.value() else none
+  live fit = fit_of(pages.entries, year.year, cover.today, try @proposed)
   live decision = calls.deciding_on(pages.fingerprint)
   live saved_draft = calls.deciding_on(pages.draft)
 
@@ -46,7 +47,7 @@ pub view ProposalForm(cover: Cover, pages: NotebookYear, year: Assessment) {
         year={year}
         withdrawn_count={withdrawn_count(pages.entries)}
         rating={@proposed}
-        fit={if @proposed is some(rating) { year.fit_of(rating) } else { none }}
+        fit={@fit}
       />
     </div>
     <form

@@ -28,3 +28,17 @@ pub fn write_sample_year(manager: Colleague, employee: Colleague) {
     _ = manager.send(Server.notes.add(employee.id, observation))
   }
 }
+
+// A steady year of 3.11, which a 5 in Q4 makes 3.58. Returns the id of that 5.
+pub fn write_lifted_year(
+  manager: Colleague,
+  employee: Colleague,
+  date: Str = "2026-12-20",
+) -> Text {
+  for steady in ["02-01", "03-01", "05-01", "06-01", "08-01", "09-01"] {
+    _ = manager.note(employee, "2026-{steady}", 3)
+  }
+
+  _ = manager.note(employee, "2026-09-10", 4)
+  manager.note(employee, date, 5)
+}

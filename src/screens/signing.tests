@@ -99,7 +99,7 @@ test "a review that's signed early goes on showing the year as it stood that day
     id = mia.send(signing(mia, eli, year: 2027))
     move_clock(24h * 400)
     expect findings(signed_in("Eli").open_tab("/reviews/{eli.id}/{id}")) == [
-      "The rating agrees with the year's result",
+      "The rating rests on the last six weeks",
       "Q2, Q3, and Q4 are still to come",
       "Everything rests on the last six weeks",
     ]

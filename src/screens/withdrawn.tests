@@ -32,7 +32,7 @@ test "a review shows a disputed note that was withdrawn and written again, with 
         == "Q4, 2.00 from 1 note, Q3, Missing, Q2, Missing, Q1, 4.00 from 1 note"
       expect tab.texts(css(".lane > b")) == ["3.00", "4.00", "3", "2.00"]
       expect findings(tab) == [
-        "The rating agrees with the year's result",
+        "The rating rests on the last six weeks",
         "Q2 and Q3 are missing",
         "Marked in hindsight: 2 of 2 notes",
         "1 note was withdrawn",
