@@ -1,8 +1,9 @@
 // What a rating rests on: whether it would still agree with the year's result without the last six
 // weeks, or without any one note. The claims spell out the limits, as in assessment.stet.
+import calls
 import time { Date, Year }
 import ./assessment { DecidingNote, Evidence, Fit, assess, half_a_point }
-import ./marks { Mark, Observation }
+import ./marks { Mark, Observation, Reason, Words }
 import ./scores { Score, without, year_result }
 
 const least_shift = 20
@@ -94,4 +95,32 @@ fn weight(note: DecidingNote, score: Score) -> (Int, Date) {
   // Only a year's sole note leaves no result, so that's never weighed against another.
   left = note.result_without else return (0, note.date)
   ((left - score).abs(), note.date)
+}
+
+// What the manager has to answer for, or none if this rating needs no reason.
+pub table objection_to(fit: Fit?) -> Str? {
+  some(:off)                   => "is over half a point from the year's result"
+  some(:leans_on_recent_weeks) => "leans on the last six weeks"
+  some(:rests_on_recent_weeks) => "rests on the last six weeks"
+  some(:supported) or some(:hangs_on_one_note(_)) or none => none
+}
+
+// Returns the reason if the rating needs one, and fails if it's missing then.
+pub fn final_reason(fit: Fit?, reason: Reason) -> Words? {
+  spec is_needed = fit is some(:off | :leans_on_recent_weeks | :rests_on_recent_weeks)
+
+  claim fails == (is_needed and reason.is_blank())
+  claim if succeeds {
+    if is_needed { result == reason } else { result is none }
+  }
+
+  objection = try objection_to(fit)
+  if reason.is_blank() {
+    fail calls.invalid(
+      "This rating {objection}, so give a reason before you sign.",
+      field: "reason",
+    )
+  }
+
+  Words(reason)
 }

@@ -33,10 +33,15 @@ pub data Observation { date: Date, quality: Quality, mark: Mark, text: Words }
 
 pub type Summary = Text where it.char_count() <= 4_000, "Keep this to 4,000 characters."
 
-// A manager's verdict on a year, which may be unfinished.
-pub data Proposal { rating: Mark? = none, summary: Summary = "" }
+pub type Reason = Text where it.char_count() <= 1_000, "Keep this to 1,000 characters."
 
-pub fn Proposal.is_blank(self) -> Bool { @rating is none and @summary.is_blank() }
+// A manager's verdict on a year, which may be unfinished. `reason` answers a red finding about its
+// rating.
+pub data Proposal { rating: Mark? = none, summary: Summary = "", reason: Reason = "" }
+
+pub fn Proposal.is_blank(self) -> Bool {
+  @rating is none and @summary.is_blank() and @reason.is_blank()
+}
 
 // Returns the rating if the proposal is ready to be signed, and otherwise says what's missing.
 pub fn Proposal.final_rating(self) -> Mark {

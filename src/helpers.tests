@@ -4,7 +4,7 @@ import email { Email }
 import test_tabs { BrowserTab }
 import time { Year }
 import server/scenarios { TestClient }
-import ../share/marks { Mark, Observation, Proposal, Summary, Words }
+import ../share/marks { Mark, Observation, Proposal, Reason, Summary, Words }
 import ../share/scores { observed }
 import ./account { joined }
 import ./entries { Entry }
@@ -92,9 +92,10 @@ pub fn signing(
   rating: Mark? = 4,
   summary: Summary = "A good year",
   year: Year = 2026,
+  reason: Reason = "The notes miss a lot",
 ) -> ExportCall<Text> {
   seen = Seen.of(manager.send(Server.notebooks.one_year(about.id, year)).fingerprint)
-  Server.reviews.sign(about.id, year, seen, Proposal { rating, summary })
+  Server.reviews.sign(about.id, year, seen, Proposal { rating, summary, reason })
 }
 
 pub fn Colleague.open_notebook(self, about: Colleague, year: Year = 2026) -> BrowserTab {

@@ -127,7 +127,7 @@ fn Model.attempt(edit self, person: Person, action: Action) {
       @drafts[Int(person)] = draft
     }
     :sign(rating) => {
-      proposal = Proposal { rating, summary: "A year" }
+      proposal = Proposal { rating, summary: "A year", reason: "It's deserved" }
       signing = Server.reviews.sign(eli.id, 2026, Seen.of(shown.fingerprint), proposal)
       id = send(caller, signing, is_allowed: may_review) else return
       @reviews.push(ModelReview { id, rating, notes: @notes, withdrawn: @withdrawn })

@@ -69,7 +69,7 @@ pub fn figures_at_signing(
 }
 
 // `notes` are those that counted, and `withdrawn` are the rest of its year's. A review from before
-// those were kept has none.
+// those were kept has none. It has a `reason` only if its rating needed one when it was signed.
 pub data Review {
   year: time.Year,
   rating: Mark,
@@ -80,6 +80,7 @@ pub data Review {
   notes: List<KeptNote>,
   figures: ReviewFigures,
   withdrawn: List<KeptNote> = [],
+  reason: Words? = none,
 } where not notes.is_empty() and not summary.is_blank()
 
 pub Review is store.Row {

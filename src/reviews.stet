@@ -3,6 +3,7 @@ import calls { Edit, Seen }
 import time { Date, Year }
 import server/backend { Now, ServerZone, Tx, User }
 import server/private_rows { Private }
+import ../share/footing
 import ../share/marks { Mark, Proposal, Summary }
 import ./access { Notebook }
 import ./account
@@ -71,6 +72,7 @@ export mutation sign(
 
   (id, signed_on) = (tx.new_id(), calendar.today(zone, tx.now))
   figures = records.figures_at_signing(notes, year, signed_on, rating)
+  reason = footing.final_reason(figures.fit, proposal.reason)
   review = Review {
     year,
     rating,
@@ -81,6 +83,7 @@ export mutation sign(
     notes,
     figures,
     withdrawn,
+    reason,
   }
 
   db.reviews.insert(notebook.key(id), notebook.seal(review))
@@ -137,6 +140,7 @@ pub data SignedReview {
   year: Year,
   rating: Mark,
   summary: Text,
+  reason: Text?,
   signer: Text,
   signed_on: Date,
   entries: List<Entry>,
@@ -160,6 +164,7 @@ export query signed(
       and (result.year, result.rating, result.signed_on)
         == (saved.year, saved.rating, saved.signed_on)
       and result.summary == saved.summary
+      and result.reason == saved.reason
       and result.entries == entries.as_kept(db, saved.notes)
       and result.withdrawn == entries.as_kept(db, saved.withdrawn)
   }
@@ -172,6 +177,7 @@ export query signed(
     year: review.year,
     rating: review.rating,
     summary: review.summary,
+    reason: review.reason,
     signer: account.name_of(db, review.signer_id),
     signed_on: review.signed_on,
     entries: entries.as_kept(db, review.notes),

@@ -272,6 +272,15 @@ pub fn reviews_keep_true_figures(before: State, after: State) -> Bool {
   })
 }
 
+// The rule above makes this the true finding, and a reason's type keeps it from being blank.
+pub fn red_ratings_have_reasons(before: State, after: State) -> Bool {
+  after.reviews.all_changes(before.reviews, (_, _, new_review) => {
+    review = inside(new_review else return true)
+    is_red = review.figures.fit is some(:off | :leans_on_recent_weeks | :rests_on_recent_weeks)
+    (review.reason is not none) == is_red
+  })
+}
+
 pub fn acknowledgments_are_final(before: State, after: State, tx: Tx) -> Bool {
   after.acknowledgments.all_changes(before.acknowledgments, (key, old_row, new_row) => {
     (employee_id, _) = key

@@ -1,7 +1,8 @@
 // These tests break each rule on purpose. The mutations never do, so nothing else would notice if a
 // rule were weakened or removed.
 
-import ../share/marks { Observation, Proposal }
+import ../share/footing
+import ../share/marks { Observation, Proposal, Words }
 import ../share/scores { day, observed }
 import ./records { Acknowledgment, Response, Review, ReviewDraft }
 
@@ -31,6 +32,7 @@ fn response(text: Str, to_mark: Int = 3) -> Private<Response> {
 
 fn review_by(signer_id: Str, notes: [KeptNote], rating: Int = 3) -> Private<Review> {
   (signed_on, signed_at) = (today, Moment.epoch())
+  figures = figures_at_signing(notes, 2026, signed_on, rating)
   Private("eli", Review {
     year: 2026,
     rating,
@@ -39,7 +41,8 @@ fn review_by(signer_id: Str, notes: [KeptNote], rating: Int = 3) -> Private<Revi
     signed_on,
     signed_at,
     notes,
-    figures: figures_at_signing(notes, 2026, signed_on, rating),
+    figures,
+    reason: if footing.objection_to(figures.fit) is none { none } else { "It's deserved" },
   })
 }
 
@@ -357,8 +360,29 @@ test "a review's figures are those of its notes" {
     figures_at_signing(notes, 2026, today, 5),
   )
 
-  doctored = Private("eli", Review { ..inside(review_by("mia", notes)), figures })
+  // It has a reason if these figures call for one, so that only they can be at fault.
+  reason: Words? = if footing.objection_to(figures.fit) is none { none } else { "It's deserved" }
+  doctored = Private("eli", Review { ..inside(review_by("mia", notes)), figures, reason })
   expect not is_allowed("mia", db => db.reviews.put(("eli", "new"), doctored))
+}
+
+test "a review has a reason just if its rating needs one" {
+  // In turn, the rating agrees, hangs on one note, is off, leans on December and rests on it.
+  (date, mark, rating, is_needed) = each(
+    ("2026-08-01", 3, 3, false),
+    ("2026-08-01", 5, 4, false),
+    ("2026-08-01", 3, 5, true),
+    ("2026-12-20", 5, 5, true),
+    ("2026-12-20", 5, 4, true),
+  )
+
+  var before = sample_state()
+  note = Note { ..inside(note_by("mia")), observation: observed(date, mark) }
+  before.notes.put(("eli", "later"), Private("eli", note))
+  reason = each<Words?>(none, "It's deserved")
+  review = Private("eli", Review { ..inside(review_by("mia", all_notes(before), rating)), reason })
+  expect passes(before, "mia", db => db.reviews.put(("eli", "new"), review))
+    == ((reason is not none) == is_needed)
 }
 
 test "only I acknowledge my review, and it's final" {

@@ -19,7 +19,7 @@ import ./reviews
 import ./team
 import ./news
 
-const harsh = Proposal { rating: 1, summary: "A poor year" }
+const harsh = Proposal { rating: 1, summary: "A poor year", reason: "The notes are too kind" }
 
 // The test can't make these calls up. Each has a guess that's right in just one world, so it would
 // be answered differently if the guess were compared before the caller was checked.
@@ -83,7 +83,7 @@ test "an employee can't tell that their manager has a draft" with scenarios {
   two_worlds.run(play, worlds => {
     (mia, eli) = mia_and_eli()
     (note_id, fingerprint) = (mia.note(eli, "2026-05-01"), fingerprint_for(eli, eli))
-    saving = Server.reviews.save_draft(eli.id, 2026, Edit.of(Proposal {}, Proposal { rating: 1 }))
+    saving = Server.reviews.save_draft(eli.id, 2026, Edit.of(Proposal {}, harsh))
     _ = worlds.secretly(
       owner: mia.client,
       outsiders: [eli.client],

@@ -193,6 +193,10 @@ pub State is saved_state.Stored {
     kept_figures = tx.keeps_rule("a review's figures are those of its notes", true_figures)
     proved require kept_figures
 
+    has_reasons = rules.red_ratings_have_reasons(before, after)
+    kept_reasons = tx.keeps_rule("a review has a reason just if its rating needs one", has_reasons)
+    proved require kept_reasons
+
     final_comments = rules.acknowledgments_are_final(before, after, tx)
     kept_comments = tx.keeps_rule("only I acknowledge my review, and it's final", final_comments)
     proved require kept_comments

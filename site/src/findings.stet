@@ -8,10 +8,17 @@ import ./figures { note_count, score_or_dash }
 
 type Tone = success | warning | danger
 
-data Finding { key title: Text, detail: Text, tone: Tone = :warning }
+data Finding { key title: Text, detail: Text, tone: Tone = :warning, reason: Text? = none }
 
-pub view Findings(year: Assessment, withdrawn_count: Int, rating: Mark? = none, fit: Fit? = none) {
-  live about_counted = about_rating(year, rating, fit) + about_quarters(year) + about_timing(year)
+pub view Findings(
+  year: Assessment,
+  withdrawn_count: Int,
+  rating: Mark? = none,
+  fit: Fit? = none,
+  reason: Text? = none,
+) {
+  live about_counted =
+    about_rating(year, rating, fit, reason) + about_quarters(year) + about_timing(year)
 
   <ul class="findings">
     for finding in @about_counted + about_withdrawn(withdrawn_count) {
@@ -21,12 +28,18 @@ pub view Findings(year: Assessment, withdrawn_count: Int, rating: Mark? = none, 
         />
         <strong>{finding.title}</strong>
         <p class="muted">{finding.detail}</p>
+        if finding.reason is some(words) {
+          <figure class="reason">
+            <figcaption>"The manager's reason"</figcaption>
+            <blockquote class="words">{words}</blockquote>
+          </figure>
+        }
       </li>
     }
   </ul>
 }
 
-fn about_rating(year: Assessment, proposed: Mark?, judged: Fit?) -> List<Finding> {
+fn about_rating(year: Assessment, proposed: Mark?, judged: Fit?, reason: Text?) -> List<Finding> {
   (some(rating), some(fit), some(score)) = (proposed, judged, year.result) else return []
   gap = rating * 100 - score
   side = if gap > 0 { "above" } else { "below" }
@@ -59,7 +72,7 @@ fn about_rating(year: Assessment, proposed: Mark?, judged: Fit?) -> List<Finding
     }
   }
 
-  [finding]
+  [Finding { ..finding, reason }]
 }
 
 fn what_is_left(left: Score?) -> Text {

@@ -6,7 +6,8 @@ import router
 import widgets/dialog
 import widgets/toasts
 import ../../share/assessment { Assessment }
-import ../../share/marks { Proposal, all_marks, mark_label }
+import ../../share/footing { final_reason, objection_to }
+import ../../share/marks { Proposal, Reason, all_marks, mark_label }
 import ../../src/notebooks { Cover, NotebookYear }
 import ../../src/reviews
 import ./comparison { Comparison }
@@ -34,8 +35,9 @@ pub view ProposalForm(cover: Cover, pages: NotebookYear, year: Assessment) {
   // Returns the review's id, or none if the manager thinks better of it.
   fn sign(proposal: Proposal) -> Text? {
     rating = proposal.final_rating()
+    _ = final_reason(@fit, proposal.reason)  // The server judges this again, on its own day.
     question = "Sign {cover.name}'s {year.year} review as {rating}, {mark_label(rating)}?"
-    detail = "They'll see your rating and your summary, beside these findings. A signed review can't be changed or deleted."
+    detail = "They'll see your rating, any reason that it needs and your summary, beside these findings. A signed review can't be changed or deleted."
     if not await dialog.confirm(question, detail, accept: "Sign") { return none }
     await Server.reviews.sign(cover.id, year.year, @decision.seen, proposal)
   }
@@ -75,12 +77,13 @@ pub view ProposalForm(cover: Cover, pages: NotebookYear, year: Assessment) {
           </MarkChoice>
         }
       </fieldset>
+      <ReasonField reason={edit @draft.reason} objection={objection_to(@fit)}/>
       <div>
         <label>
           "Summary"
           <textarea
             rows="8"
-            placeholder="How did the whole year go? If your rating differs from its result, say why."
+            placeholder="How did the whole year go?"
             value={edit @draft.summary}
           ></textarea>
         </label>
@@ -95,5 +98,23 @@ pub view ProposalForm(cover: Cover, pages: NotebookYear, year: Assessment) {
         <button class="primary" on.click={@is_signing = true}>"Sign the review"</button>
       </footer>
     </form>
+  </div>
+}
+
+// A reason that's been typed stays in sight, since the draft keeps it whatever the rating is.
+view ReasonField(edit reason: Draft<Reason>, objection: Text?) {
+  if objection is none and @reason.text().is_empty() { return }
+
+  <div class="reason-field">
+    <label>
+      "Reason for this rating"
+      <textarea rows="3" aria-describedby="reason-hint" value={edit @reason}></textarea>
+    </label>
+    <small id="reason-hint" class="muted">
+      match objection {
+        some(it) => "This rating {it}, so it needs a reason, which the review will show."
+        none => "No reason is needed now, so this will be left out of the review."
+      }
+    </small>
   </div>
 }

@@ -45,6 +45,7 @@ view SignedReviewScreen(employee_id: Text, id: Text) at "/reviews/{employee_id}/
         withdrawn_count={@review.withdrawn.size}
         rating={@review.rating}
         fit={@review.figures.fit}
+        reason={@review.reason}
       />
     </div>
     <div class="card stack">

@@ -1,6 +1,7 @@
 .worksheet { display: grid; grid-template-columns: minmax(0, 6fr) minmax(0, 5fr); gap: 1.25rem }
 .worksheet.card { column-gap: 3rem }
 .worksheet > form textarea { min-height: 11rem }
+.worksheet > form .reason-field textarea { min-height: 5rem }
 
 .comparison {
   display: grid;
@@ -62,6 +63,15 @@
   border-radius: var(--radius);
 }
 .findings p { grid-column: 2; font-size: .92em }
+.findings .reason {
+  grid-column: 2;
+  margin: .5rem 0 .25rem;
+  padding-inline-start: .7rem;
+  border-inline-start: 2px solid var(--bad);
+  color: var(--foreground);
+}
+.reason figcaption { margin: 0; font-size: .85em; font-weight: 600 }
+.reason blockquote { margin: 0; padding: 0; border: 0; color: inherit }
 .findings .is-success svg { color: var(--good) }
 .findings .is-warning svg { color: var(--recent) }
 .findings .is-danger { background: #c952481a; color: var(--bad) }

@@ -13,11 +13,12 @@ fn ready_to_sign(manager: Colleague, employee: Colleague) -> BrowserTab {
   tab = manager.open_notebook(employee)
   tab.click("Review")
   tab.click("5 Outstanding")
+  tab.type("Reason for this rating", "The strike was a test like no other")
   tab.type("Summary", "What a December")
   tab
 }
 
-fn sign(tab: BrowserTab) {
+pub fn sign(tab: BrowserTab) {
   tab.click("Sign the review")
   tab.click("Sign")
 }

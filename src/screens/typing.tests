@@ -12,6 +12,7 @@ table Form        | opener: Str                     | field: Str {
   new_response    | "Respond to the note of Apr 1"  | "Your response"
   edited_response | "Edit your response to May 1"   | "Your response"
   summary         | "Review this year again"        | "Summary"
+  reason          | "Review this year again"        | "Reason for this rating"
   comment         | "Your comment, if you have one" | "Your comment, if you have one"
 }
 
@@ -26,11 +27,12 @@ fn begin_typing(form: Form) -> BrowserTab {
   tab = match form {
     :new_note | :edited_note => mia.open_notebook(eli)
     :new_response | :edited_response => eli.open_notebook(eli)
-    :summary => mia.open_tab("/notebooks/{eli.id}/2026?tab=review")
+    :summary | :reason => mia.open_tab("/notebooks/{eli.id}/2026?tab=review")
     :comment => eli.open_tab("/reviews/{eli.id}/{review_id}")
   }
 
   tab.click(form.opener)
+  if form is :reason { tab.click("5 Outstanding") }
   tab.type(form.field, words)
   wait(3s)
   tab
