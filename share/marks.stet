@@ -31,6 +31,11 @@ pub type Words = Text
 // What a manager saw, and the day on which it happened.
 pub data Observation { date: Date, quality: Quality, mark: Mark, text: Words }
 
+// The part of an observation that the year's result depends on.
+pub data DatedMark { date: Date, mark: Mark }
+
+pub fn Observation.dated_mark(self) -> DatedMark { DatedMark { date: @date, mark: @mark } }
+
 pub type Summary = Text where it.char_count() <= 4_000, "Keep this to 4,000 characters."
 
 pub type Reason = Text where it.char_count() <= 1_000, "Keep this to 1,000 characters."

@@ -1,7 +1,7 @@
 // Notes as the page is sent them.
 import time { Date, Year }
 import ../share/assessment { Evidence }
-import ../share/marks { Observation, Words }
+import ../share/marks { DatedMark, Observation, Words }
 import ./access { Notebook }
 import ./account
 import ./records { KeptNote, Note, Response }
@@ -14,6 +14,7 @@ pub data ShownResponse {
   saved_at: Moment,
 }
 
+// `original` is only sent while it differs from the note's present date and mark.
 pub data Entry {
   key id: Text,
   author: Text,
@@ -21,6 +22,7 @@ pub data Entry {
   written_on: Date?,
   is_edited: Bool,
   edited_on: Date?,
+  original: DatedMark?,
   is_withdrawn: Bool,
   response: ShownResponse?,
   may_change: Bool = false,
@@ -35,6 +37,13 @@ spec fn shows(entry: Entry, db: State, id: Str, note: Note, response: Response?)
     and entry.written_on == note.written_on
     and entry.is_edited == note.is_edited
     and entry.edited_on == note.edited_on
+    and entry.original
+      == (if note.original is some(it)
+          and (it.date, it.mark) != (note.observation.date, note.observation.mark) {
+            note.original
+          } else {
+            none
+          })
     and entry.is_withdrawn == note.is_withdrawn
     and entry.response?.text == response?.text
     and entry.response?.answered == response?.answered
@@ -51,6 +60,7 @@ fn entry_for(db: State, id: Str, note: Note, response: Response?) -> Entry {
     written_on: note.written_on,
     is_edited: note.is_edited,
     edited_on: note.edited_on,
+    original: if note.original == note.observation.dated_mark() { none } else { note.original },
     is_withdrawn: note.is_withdrawn,
     response: response.map(it => shown_response(it)),
   }

@@ -3,7 +3,7 @@ import calls { Edit, Seen }
 import time { Date }
 import server/backend { Now, ServerZone, Tx, User }
 import ../share/first_week { is_in_first_week }
-import ../share/marks { Observation }
+import ../share/marks { DatedMark, Observation }
 import ./access { Notebook }
 import ./calendar
 import ./entries { Entry }
@@ -18,6 +18,17 @@ spec fn may_leave_year(db: State, employee_id: Text, id: Text, today: Date) -> B
   written_on = saved_note(db, employee_id, id)?.written_on else return false
   written_on.day_number() <= today.day_number() <= written_on.day_number() + 7
     and saved_response(db, employee_id, id) is none
+}
+
+spec fn original_after(was: Note, edited: Observation, today: Date) -> DatedMark? {
+  (date, mark) = (was.observation.date, was.observation.mark)
+  is_in_time = was.written_on is some(first)
+    and first.day_number() <= today.day_number() <= first.day_number() + 7
+  if was.original is not none or is_in_time or (edited.date, edited.mark) == (date, mark) {
+    return was.original
+  }
+
+  DatedMark { date, mark }
 }
 
 export mutation add(
@@ -92,6 +103,11 @@ export mutation update(
       or may_leave_year(old db, employee_id, id, zone.to_local(now).date)
   }
 
+  claim if succeeds and saved_note(old db, employee_id, id) is some(was) {
+    saved_note(db, employee_id, id)?.original
+      == original_after(was, result, zone.to_local(now).date)
+  }
+
   notebook = access.open_as_manager(db, user, employee_id)
   saved = notebook.note_to_change(db, id)
   if saved.is_withdrawn {
@@ -116,7 +132,24 @@ export mutation update(
   is_remarked =
     observation.date != saved.observation.date or observation.mark != saved.observation.mark
   marked_on = if is_remarked { today } else { saved.marked_on }
-  note = Note { ..saved, observation, marked_on, saved_at: now, is_edited: true, edited_on: today }
+  is_first_late_change =
+    is_remarked and saved.original is none and not is_in_first_week(saved.written_on, today)
+  original = if is_first_late_change {
+    some(saved.observation.dated_mark())
+  } else {
+    saved.original
+  }
+
+  note = Note {
+    ..saved,
+    observation,
+    marked_on,
+    saved_at: now,
+    is_edited: true,
+    edited_on: today,
+    original,
+  }
+
   spec written = note
   db.notes.put(notebook.key(id), notebook.seal(note))
 

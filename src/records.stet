@@ -3,13 +3,14 @@ import time { Date }
 import server/store
 import ../share/assessment { Evidence, ReviewFigures, assess }
 import ../share/footing { fit_of }
-import ../share/marks { Mark, Observation, Proposal, Summary, Words }
+import ../share/marks { DatedMark, Mark, Observation, Proposal, Summary, Words }
 import ../share/scores { QualityFigures }
 import ./old_reviews { ReviewV1 }
 
 // `marked_on` is the last day on which its date or its mark was set. `written_on` is the day that
 // it was first saved, and `edited_on` the day of its last edit. Each of those two is none if it
-// came before such days were kept, so an edited note may have no `edited_on`.
+// came before such days were kept, so an edited note may have no `edited_on`. `original` is the
+// date and mark that it had before either was first changed after its seven days.
 pub data Note {
   author_id: Text,
   observation: Observation,
@@ -19,6 +20,7 @@ pub data Note {
   is_withdrawn: Bool = false,
   written_on: Date? = none,
   edited_on: Date? = none,
+  original: DatedMark? = none,
 } where observation.date <= marked_on
 
 pub fn Note.year(self) -> time.Year { @observation.date.year }

@@ -141,6 +141,26 @@ pub fn notes_keep_their_first_day(before: State, after: State, tx: Tx) -> Bool {
   })
 }
 
+// Otherwise February's mark could be changed in December without a trace of what it was.
+pub fn originals_are_kept(before: State, after: State, tx: Tx) -> Bool {
+  after.notes.all_changes(before.notes, (_, old_row, new_row) => {
+    note = inside(new_row else return true)
+    was = inside(old_row else return note.original is none)
+    if was.original is not none or has_same_date_and_mark(was, note) {
+      return note.original == was.original
+    }
+
+    original = note.original else return may_be_in_first_week(was, tx)
+    original.date == was.observation.date and original.mark == was.observation.mark
+  })
+}
+
+// This is the seven days, with a day either side for the time zone.
+fn may_be_in_first_week(note: Note, tx: Tx) -> Bool {
+  written_on = note.written_on else return false
+  -1 <= time.days_between(written_on, time.date(tx.now)) <= 8
+}
+
 // A note leaves its year by being deleted, or by being redated into another.
 pub fn notes_stay_in_their_year(before: State, after: State, tx: Tx) -> Bool {
   after.notes.all_changes(before.notes, (key, old_row, new_row) => {
@@ -149,9 +169,7 @@ pub fn notes_stay_in_their_year(before: State, after: State, tx: Tx) -> Bool {
       return true
     }
 
-    // This is the seven days, with a day either side for the time zone.
-    written_on = was.written_on else return false
-    -1 <= time.days_between(written_on, time.date(tx.now)) <= 8 and not before.responses.has(key)
+    may_be_in_first_week(was, tx) and not before.responses.has(key)
   })
 }
 

@@ -2,7 +2,7 @@
 // rule were weakened or removed.
 
 import ../share/footing
-import ../share/marks { Observation, Proposal, Words }
+import ../share/marks { DatedMark, Observation, Proposal, Words }
 import ../share/scores { day, observed }
 import ./records { Acknowledgment, Response, Review, ReviewDraft }
 
@@ -222,9 +222,38 @@ test "a note keeps the day that it was first written" {
   expect not may_save(older, note)
 }
 
-test "a note only leaves its year within seven days, give or take a time zone" {
+fn dated(date: Str, mark: Int) -> DatedMark { DatedMark { date: day(date), mark } }
+
+test "a date or mark that's changed after seven days is kept, give or take a time zone" {
   written_on = each<Date?>(none, day("2026-12-27"), day("2026-12-28"))
   was = Note { ..inside(note_by("mia")), written_on }
+  changed = Note { ..was, observation: each(observed("2026-05-01", 1), observed("2026-06-01", 3)) }
+  expect may_save(was, changed) == (written_on == day("2026-12-28"))
+  expect may_save(was, Note { ..changed, original: dated("2026-05-01", 3) })
+  for made_up in [dated("2026-05-01", 1), dated("2026-06-01", 3)] {
+    expect not may_save(was, Note { ..changed, original: made_up })
+  }
+}
+
+test "an original is kept for good, and only a new date or mark makes one" {
+  plain = copy inside(note_by("mia"))
+  was = Note { ..plain, original: dated("2026-04-01", 2) }
+  expect not may_save(each<Note?>(none, plain), was)
+
+  later = each(
+    Note { ..was, observation: observed("2026-04-01", 2) },
+    Note { ..was, observation: observed("2026-05-01", 5) },
+    Note { ..was, is_withdrawn: true },
+  )
+  expect may_save(was, later)
+  for original in [none, some(dated("2026-05-01", 3))] {
+    expect not may_save(was, Note { ..later, original })
+  }
+}
+
+test "a note only leaves its year within seven days, give or take a time zone" {
+  written_on = each<Date?>(none, day("2026-12-27"), day("2026-12-28"))
+  was = Note { ..inside(note_by("mia")), written_on, original: dated("2026-04-01", 2) }
   may_leave = written_on == day("2026-12-28")
   expect may_save(was, none) == may_leave
   expect may_save(was, Note { ..was, observation: observed("2027-01-02", 3) }) == may_leave

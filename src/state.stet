@@ -156,6 +156,10 @@ pub State is saved_state.Stored {
     kept_first_days = tx.keeps_rule("a note keeps the day that it was first written", first_days)
     proved require kept_first_days
 
+    originals = rules.originals_are_kept(before, after, tx)
+    kept_originals = tx.keeps_rule("a note that's changed late keeps its original", originals)
+    proved require kept_originals
+
     in_year = rules.notes_stay_in_their_year(before, after, tx)
     kept_in_year =
       tx.keeps_rule("a note stays in its year once it's answered or a week old", in_year)

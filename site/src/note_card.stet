@@ -4,6 +4,7 @@ import locale
 import time { Date }
 import widgets/dialog
 import ../../share/first_week { is_in_first_week }
+import ../../share/marks { mark_label }
 import ../../src/entries { Entry }
 import ../../src/notebooks { Cover }
 import ../../src/notes
@@ -33,6 +34,11 @@ pub view NoteCard(cover: Cover, entry: Entry, hindsight_days: Size) {
       }
     </div>
     <p class="words">{@note.text}</p>
+    if entry.original is some(was) {
+      <p class="original">
+        "Originally a {was.mark} ({mark_label(was.mark)}), dated {locale.date(was.date, :month_and_day)}"
+      </p>
+    }
     <ResponseArea entry={entry} name={cover.name} may_respond={entry.may_respond}/>
   </li>
 }

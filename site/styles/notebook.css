@@ -72,6 +72,7 @@
 .tools { display: flex; margin-inline-start: auto }
 .tools button { color: var(--muted-foreground) }
 .words { max-width: 46rem; white-space: pre-wrap; overflow-wrap: anywhere }
+.original { color: var(--recent); font-size: .9em; font-weight: 600 }
 .withdrawn > .words { color: var(--muted-foreground); text-decoration: line-through }
 .withdrawn .mark { background: var(--muted); color: var(--muted-foreground) }
 

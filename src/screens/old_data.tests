@@ -51,6 +51,7 @@ test "an older note is edited on no known day, and can be withdrawn but not dele
     tab.click("5 Outstanding")
     tab.click("Save note")
     expect tab.is_visible("Feb 1 · Mia · edited on January 9, 2027")
+    expect tab.texts(css(".original")) == ["Originally a 4 (Strong), dated Feb 1"]
     expect tab.texts(css(".note button")) == ["Edit", "Withdraw"]
 
     tab.click("Withdraw the note of Feb 1")
