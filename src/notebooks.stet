@@ -4,7 +4,9 @@ import json { Json }
 import sha256
 import time { Date, Year }
 import server/backend { Now, ServerZone, User }
+import ../share/assessment { Fit }
 import ../share/marks { Mark, Proposal }
+import ../share/scores { Score }
 import ./access { Notebook }
 import ./account
 import ./entries { Entry }
@@ -29,9 +31,12 @@ export query cover(user: User, db: State, now: Now, zone: ServerZone, employee_i
   }
 }
 
+// `result` and `fit` are as it was signed with them.
 pub data ListedReview {
   key id: Text,
   rating: Mark,
+  result: Score?,
+  fit: Fit?,
   signer: Text,
   signed_on: Date,
   is_acknowledged: Bool,
@@ -73,6 +78,8 @@ pub fn reviews_of_year(db: State, notebook: Notebook, year: Int) -> List<ListedR
   signed.reversed().map(((id, review)) => ListedReview {
     id,
     rating: review.rating,
+    result: review.result,
+    fit: review.fit,
     signer: account.name_of(db, review.signer_id),
     signed_on: review.signed_on,
     is_acknowledged: notebook.acknowledgment(db, id) is not none,

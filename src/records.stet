@@ -1,10 +1,10 @@
 // What a notebook holds.
 import time { Date }
 import server/store
-import ../share/assessment { Evidence, ReviewFigures, assess }
+import ../share/assessment { Evidence, Fit, ReviewFigures, assess }
 import ../share/footing { fit_of }
 import ../share/marks { DatedMark, Mark, Observation, Proposal, Summary, Words }
-import ../share/scores { QualityFigures }
+import ../share/scores { QualityFigures, Score }
 import ./old_reviews { ReviewV1 }
 
 // `marked_on` is the last day on which its date or its mark was set. `written_on` is the day that
@@ -98,11 +98,22 @@ pub data Verdict {
   signer_id: Text,
   signed_on: Date,
   signed_at: Moment,
+  result: Score?,
+  fit: Fit?,
 }
 
 pub fn Review.verdict(self) -> Verdict {
-  Review { year, rating, summary, signer_id, signed_on, signed_at, .. } = self
-  Verdict { year, rating, summary, signer_id, signed_on, signed_at }
+  Review { year, rating, summary, signer_id, signed_on, signed_at, figures, .. } = self
+  Verdict {
+    year,
+    rating,
+    summary,
+    signer_id,
+    signed_on,
+    signed_at,
+    result: figures.assessed.result,
+    fit: figures.fit,
+  }
 }
 
 // This says that the employee has read their review, and not that they agree with it.

@@ -4,7 +4,7 @@ import server/backend { Now, ServerZone, User }
 import ../share/assessment { Assessment, assess }
 import ./access { Notebook }
 import ./account
-import ./notebooks
+import ./notebooks { ListedReview }
 import ./state { State }
 
 pub table Stage | label: Str {
@@ -14,7 +14,15 @@ pub table Stage | label: Str {
   acknowledged  | "Acknowledged"
 }
 
-pub data Glance { key id: Text, name: Text, assessed: Assessment, last_note: Date?, stage: Stage }
+// `review` is the newest signed review of the year.
+pub data Glance {
+  key id: Text,
+  name: Text,
+  assessed: Assessment,
+  last_note: Date?,
+  stage: Stage,
+  review: ListedReview?,
+}
 
 pub data Overview { today: Date, year: Year, manager: Text?, own: Glance, reports: List<Glance> }
 
@@ -41,19 +49,21 @@ pub fn glance(db: State, notebook: Notebook, year: Year, today: Date) -> Glance 
   claim result.assessed == assess(counted.map(((_, note)) => note.evidence()), year, today)
 
   evidence = notebook.counted_notes(db, year).map(((_, note)) => note.evidence())
+  review = copy notebooks.reviews_of_year(db, notebook, year).first()
 
   Glance {
     id: notebook.employee_id,
     name: account.name_of(db, notebook.employee_id),
     assessed: assess(evidence, year, today),
     last_note: evidence.map(it => it.observation.date).max(),
-    stage: stage(db, notebook, year),
+    stage: stage(db, notebook, year, review),
+    review,
   }
 }
 
-fn stage(db: State, notebook: Notebook, year: Year) -> Stage {
+fn stage(db: State, notebook: Notebook, year: Year, review: ListedReview?) -> Stage {
   if not notebook.draft(db, year).is_blank() { return :drafted }
-  match notebooks.reviews_of_year(db, notebook, year).first() {
+  match review {
     some(latest) => if latest.is_acknowledged { :acknowledged } else { :signed }
     none => :not_started
   }

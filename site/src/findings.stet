@@ -39,6 +39,20 @@ pub view Findings(
   </ul>
 }
 
+// The finding about a signed rating, in a few words.
+pub view FitBadge(rating: Mark, result: Score?, fit: Fit?) {
+  (some(judged), some(score)) = (fit, result) else return
+
+  match judged {
+    :supported => <span class="badge success">"Agrees"</span>
+    :off if rating * 100 > score => <span class="badge danger">"Above the result"</span>
+    :off => <span class="badge danger">"Below the result"</span>
+    :leans_on_recent_weeks => <span class="badge danger">"Leans on the last six weeks"</span>
+    :rests_on_recent_weeks => <span class="badge danger">"Rests on the last six weeks"</span>
+    :hangs_on_one_note(_) => <span class="badge warning">"Hangs on one note"</span>
+  }
+}
+
 fn about_rating(year: Assessment, proposed: Mark?, judged: Fit?, reason: Text?) -> List<Finding> {
   (some(rating), some(fit), some(score)) = (proposed, judged, year.result) else return []
   gap = rating * 100 - score

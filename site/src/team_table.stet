@@ -8,8 +8,11 @@ import widgets/dialog
 import widgets/menus
 import ../../share/scores { Score }
 import ../../src/managing
+import ../../src/notebooks { ListedReview }
 import ../../src/team { Glance, Overview }
 import ./figures { QuarterStrip, score_or_dash }
+import ./findings { FitBadge }
+import ./mark_views { MarkChip }
 import ./note_forms { NewNoteDialog }
 
 pub data TeamRow { id: Text, name: Text, result: Score?, last_note: Date?, review: Text }
@@ -17,7 +20,7 @@ pub data TeamRow { id: Text, name: Text, result: Score?, last_note: Date?, revie
 pub TeamRow is fields.Fields
 
 fn row_for(report: Glance) -> TeamRow {
-  Glance { id, name, assessed, last_note, stage } = report
+  Glance { id, name, assessed, last_note, stage, .. } = report
   TeamRow { id, name, result: assessed.result, last_note, review: stage.label }
 }
 
@@ -49,7 +52,14 @@ pub view TeamTable(overview: Overview) {
         }
         "result" => <strong>{score_or_dash(row.result)}</strong>
         "last_note" => "{row.last_note.map(day => locale.relative_date(day, overview.today)) else "–"}"
-        "review" => <a href="/notebooks/{row.id}/{overview.year}?tab=review">{row.review}</a>
+        "review" => {
+          <div class="review-cell">
+            <a href="/notebooks/{row.id}/{overview.year}?tab=review">{row.review}</a>
+            for report in overview.reports if report.id == row.id {
+              <SignedRating review={report.review}/>
+            }
+          </div>
+        }
         else => {
           <div class="tools">
             <button
@@ -75,6 +85,16 @@ pub view TeamTable(overview: Overview) {
       on.close={@writing_about = none}
     />
   }
+}
+
+view SignedRating(review: ListedReview?) {
+  signed = review else return
+
+  <div class="signed-rating">
+    <small class="muted">"Rated"</small>
+    <MarkChip mark={signed.rating}/>
+    <FitBadge rating={signed.rating} result={signed.result} fit={signed.fit}/>
+  </div>
 }
 
 view ReportMenu(row: TeamRow, manager_id: Text) {

@@ -37,6 +37,10 @@
 .person { font: 700 1.1rem var(--font-heading); text-decoration: none; overflow-wrap: anywhere }
 .person:hover { text-decoration: underline }
 
+.review-cell { display: grid; justify-items: start; gap: .25rem }
+.signed-rating { display: flex; flex-wrap: wrap; align-items: center; gap: .25rem .4rem }
+.signed-rating .badge { flex: 0 1 auto; width: auto; white-space: normal }
+
 .request { border-color: var(--primary-text); box-shadow: inset 4px 0 var(--primary-text) }
 .request hgroup { flex: 1 1 20rem; overflow-wrap: anywhere }
 
@@ -66,6 +70,11 @@
 .news div { flex: 1 1 0; min-width: 0 }
 .news a { font-weight: 600; text-decoration: none }
 .news small { overflow: hidden; text-overflow: ellipsis; white-space: nowrap }
+
+@media (max-width: 68rem) {
+  .team .strip { grid-template-columns: repeat(2, minmax(max-content, 5.4rem)) }
+  .team .wrap { min-width: 5rem }
+}
 
 @media (max-width: 40rem) {
   .team .strip { grid-template-columns: 1fr 1fr; width: 100% }

@@ -1,13 +1,17 @@
 import calls { Edit, Seen }
-import test_tabs { css, open_tab }
-import server/scenarios
+import test_tabs { BrowserTab, css, open_tab }
+import server/scenarios { kill, start }
 import /share/marks { Proposal }
 import ../account { join_by_form }
-import ../helpers { colleague, mia_and_eli, signing, start_managing }
+import ../helpers { Colleague, colleague, mia_and_eli, signing, start_managing }
 import ../main { play }
+import ../news
+import ../notebooks
 import ../notes
 import ../reviews
-import ./sample_year { write_sample_year }
+import ../team
+import ./reasons { launch }
+import ./sample_year { write_lifted_year, write_sample_year }
 
 with scenarios, test_tabs
 
@@ -77,5 +81,70 @@ test "the team's table follows a review from its draft to its acknowledgment" {
     expect mia.open_tab("/?year=2026").is_visible("Signed")
     eli.send(Server.reviews.acknowledge(id, ""))
     expect mia.open_tab("/?year=2026").is_visible("Acknowledged")
+  })
+}
+
+pub fn signed_ratings(tab: BrowserTab) -> List<Text> {
+  tab.texts(css(".signed-rating > :is(.mark-chip, .badge)"))
+}
+
+// Every query that an employee's screens make about their year, as it's sent.
+fn all_that_is_sent(eli: Colleague, review_id: Text) -> List<Text> {
+  [
+    eli.client.post_call(Server.team.overview(2026)).body,
+    eli.client.post_call(Server.notebooks.cover(eli.id)).body,
+    eli.client.post_call(Server.notebooks.one_year(eli.id, 2026)).body,
+    eli.client.post_call(Server.reviews.signed(eli.id, review_id)).body,
+    eli.client.post_call(Server.news.latest()).body,
+    eli.client.post_call(Server.news.errands()).body,
+  ]
+}
+
+test "the team's table has the newest signed rating and its finding, even beside a draft" {
+  play(() => {
+    (mia, eli) = mia_and_eli()
+    five = write_lifted_year(mia, eli)
+    expect signed_ratings(mia.open_tab("/?year=2026")).is_empty()
+    first = mia.send(signing(mia, eli, reason: launch))
+    as_signed: List<Text> = ["4 Strong", "Rests on the last six weeks"]
+    expect signed_ratings(mia.open_tab("/?year=2026")) == as_signed
+    expect signed_ratings(mia.open_tab("/?year=2027")).is_empty()
+
+    mia.withdraw(eli, five)
+    without_draft = all_that_is_sent(eli, first)
+    draft = Proposal { rating: 5, reason: "Nobody else could have done it" }
+    _ = mia.send(Server.reviews.save_draft(eli.id, 2026, Edit.of(Proposal {}, draft)))
+    kill()
+    start([])
+    expect all_that_is_sent(eli, first) == without_draft
+
+    tab = mia.open_tab("/?year=2026")
+    expect signed_ratings(tab) == as_signed
+    tab.click("Draft")
+    expect tab.value("Reason for this rating") == draft.reason
+    tab.click("3 Solid")
+    tab.type("Summary", "A steady year")
+    tab.click("Sign the review")
+    tab.click("Sign")
+    expect tab.address().starts_with("/reviews/") and tab.count(css(".reason")) == 0
+
+    tab.visit("/?year=2026")
+    expect signed_ratings(tab) == ["3 Solid", "Agrees"]
+    expect eli.send(Server.reviews.signed(eli.id, first)).reason == launch
+  })
+}
+
+test "each other finding has a label of its own in the team's table" {
+  play(() => {
+    ((mia, eli), bo) = (mia_and_eli(), colleague("Bo"))
+    start_managing(mia, bo)
+    _ = (write_lifted_year(mia, eli), mia.note(bo, "2026-05-01", 3))
+    _ = (mia.send(signing(mia, bo, rating: 3)), mia.send(signing(mia, eli, rating: 5)))
+    expect signed_ratings(mia.open_tab("/?year=2026"))
+      == ["3 Solid", "Hangs on one note", "5 Outstanding", "Leans on the last six weeks"]
+
+    _ = (mia.send(signing(mia, bo, rating: 4)), mia.send(signing(mia, eli, rating: 3)))
+    expect signed_ratings(mia.open_tab("/?year=2026"))
+      == ["4 Strong", "Above the result", "3 Solid", "Below the result"]
   })
 }
