@@ -2,6 +2,7 @@
 .worksheet.card { column-gap: 3rem }
 .worksheet > form textarea { min-height: 11rem }
 .worksheet > form .reason-field textarea { min-height: 5rem }
+.reason-field:has(.field-error) > .muted { display: none }
 
 .comparison {
   display: grid;

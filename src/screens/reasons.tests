@@ -52,6 +52,26 @@ test "a red rating is refused without a reason, on the screen and by a direct ca
   })
 }
 
+test "after a refusal, the manager can still save a draft or sign a rating that needs no reason" {
+  play(() => {
+    (mia, eli) = mia_and_eli()
+    _ = mia.note(eli, "2026-05-01", 3)
+    tab = open_review(mia, eli)
+    tab.click("5 Outstanding")
+    tab.type(field, each("", " "))
+    tab.type("Summary", "A good year")
+    tab.click("Sign the review")
+    if each(false, true) {
+      tab.click("Save draft")
+      expect tab.is_visible("Discard draft")
+    }
+
+    tab.click("3 Solid")
+    sign(tab)
+    expect review_count(eli) == 1
+  })
+}
+
 test "a reason has up to 1,000 characters" {
   play(() => {
     (mia, eli) = mia_and_eli()
@@ -73,7 +93,7 @@ test "a reason has up to 1,000 characters" {
   })
 }
 
-test "the employee reads the reason under the finding, and an admin can't" {
+test "the employee reads the reason under the finding, in print too, and an admin can't" {
   play(() => {
     (mia, eli) = mia_and_eli()
     _ = write_lifted_year(mia, eli)
@@ -88,6 +108,9 @@ test "the employee reads the reason under the finding, and an admin can't" {
     expect tab.texts(css(".findings li:first-child .reason > *"))
       == ["The manager's reason", launch]
     expect tab.texts(css(".summary")) == ["A good year"]
+
+    tab.set_printing(true)
+    expect tab.is_visible(launch) and not tab.is_visible("Print")
 
     admins_tab = signed_in("admin").open_tab(mias_tab.address())
     expect admins_tab.is_visible(not_your_notebook) and not admins_tab.screen().contains(launch)
