@@ -10,6 +10,8 @@ import ../helpers { Colleague, address_of, signing }
 import ../main { play_in_zone }
 import ../notes
 import ../reset
+import ./footing { about_rating, lifted_by_december, results }
+import ./home { signed_ratings }
 import ./review { findings }
 
 with scenarios, test_tabs
@@ -17,6 +19,12 @@ with scenarios, test_tabs
 const first_file: [u8] = embed "../../test/old_data/state.0"
 const second_file: [u8] = embed "../../test/old_data/state.1"
 const end_file: [u8] = embed "../../test/old_data/state.end"
+
+// test/old_draft was saved on the same day, by the release whose last record is saved/0005. It has
+// the notes of `write_lifted_year`, a signed 4 for them, and a later draft.
+const first_draft_file: [u8] = embed "../../test/old_draft/state.0"
+const second_draft_file: [u8] = embed "../../test/old_draft/state.1"
+const end_draft_file: [u8] = embed "../../test/old_draft/state.end"
 
 // This is the day after, so the notes would still be in their seven days if those were known.
 fn play_on_old_data(scene: fn(Colleague, Colleague)) {
@@ -70,5 +78,40 @@ test "an older review says nothing about withdrawn notes, though the next one do
 
     tab.visit("/reviews/{eli.id}/{mia.send(signing(mia, eli))}")
     expect findings(tab).has("1 note was withdrawn") and tab.is_visible("I was on leave")
+  })
+}
+
+test "an older review still agrees, though its year's older draft now needs a reason" {
+  files = [
+    ("data/state.0", first_draft_file),
+    ("data/state.1", second_draft_file),
+    ("data/state.end", end_draft_file),
+  ]
+  play_in_zone("UTC0", files: files, () => {
+    (mia, eli) = (returning("mia"), returning("eli"))
+    signed = eli.open_tab("/")
+    signed.click("Read and acknowledge your 2026 review")
+    expect about_rating(signed) == [
+      "is-success",
+      "The rating agrees with the year's result",
+      "A 4 is within half a point of 3.58.",
+    ]
+    expect signed.texts(css(".lane > b")) == ["3.58", "4", "5.00"]
+    expect signed.count(css(".earlier-result, .reason, .original")) == 0
+
+    tab = mia.open_tab("/?year=2026")
+    expect signed_ratings(tab) == ["4 Strong", "Agrees"]
+    tab.click("Draft")
+    expect tab.is_checked("4 Strong") and tab.value("Summary") == "Second thoughts"
+    expect results(tab) == ["3.58", "3.11"] and about_rating(tab) == lifted_by_december
+    expect tab.value("Reason for this rating") == ""
+    expect mia.refusal(signing(mia, eli, reason: "")).contains("give a reason")
+    tab.click("Sign the review")
+    expect tab.has_text(css("form"), "so give a reason before you sign.")
+
+    tab.type("Reason for this rating", "The launch")
+    tab.click("Sign the review")
+    tab.click("Sign")
+    expect tab.texts(css(".reason .words")) == ["The launch"]
   })
 }

@@ -1,0 +1,2 @@
+
+930532801 15429 29 2 6168
