@@ -1,7 +1,7 @@
 import calls { Edit, Seen }
 import server/access_test { Customer }
 import server/request_search
-import server/scenarios
+import server/scenarios { stored_rows }
 import ../share/marks { Observation, Proposal }
 import ../share/scores { observed }
 import ./account { joined, signed_in }
@@ -33,7 +33,8 @@ test "no request breaks a rule or panics" with scenarios {
   request_search.run(play, each(1, 2), set_up_users)
 }
 
-// Signing takes a current fingerprint, which that search seldom hits on among so many ids.
+// Drafting and signing take the right person, year and fingerprint, which that search seldom hits
+// on among so many ids.
 test "no request breaks a rule when a review is ready to sign" with scenarios {
   set_time_limit(5m)
   left_to_that_search: [Str] = [
@@ -47,19 +48,31 @@ test "no request breaks a rule when a review is ready to sign" with scenarios {
     "POST /_calls/responses/delete",
     "POST /_calls/responses/update",
     "POST /_calls/reviews/acknowledge",
-    "POST /_calls/reviews/discard_draft",
   ]
 
-  request_search.run(play, each(1, 2), set_up_review, except: left_to_that_search)
+  // A search passes even if a route never saves, so this checks that it does save drafts.
+  var runs_with_a_draft = 0
+  request_search.run(
+    scene => play(() => {
+      scene()
+      if not stored_rows("drafts").is_empty() { runs_with_a_draft += 1 }
+    }),
+    each(1, 2, 3, 4),
+    set_up_review,
+    except: left_to_that_search,
+  )
+
+  expect runs_with_a_draft > 0
 }
 
+// This leaves no draft, so any that's there after a run was saved by a generated request.
 fn set_up_review(name: Str) -> Customer {
   (manager, employee) = (colleague(name), colleague("employee-{name}"))
   start_managing(manager, employee)
   _ = manager.note(employee, "2026-05-01")
-  _ = manager.send(
-    Server.reviews.save_draft(employee.id, 2026, Edit.of(Proposal {}, Proposal { rating: 3 }))
-  )
+  draft = Proposal { rating: 4, reason: "A reason by {name}" }
+  _ = manager.send(Server.reviews.save_draft(employee.id, 2026, Edit.of(Proposal {}, draft)))
+  manager.send(Server.reviews.discard_draft(employee.id, 2026, Seen.of(draft)))
   _ = manager.send(signing(manager, employee))
   _ = manager.entries(employee)
   Customer { people: [manager.client, employee.client] }
@@ -106,12 +119,13 @@ fn fill_notebook(name: Str, manager: Colleague, employee: Colleague) {
   employee.send(responding(employee, "A response to {name}", 2027))
   _ = manager.send(Server.notes.add(employee.id, observation))
   summary: marks.Summary = "A review by {name}"
-  id = manager.send(signing(manager, employee, summary: summary, year: 2027))
+  reason: marks.Reason = "A reason by {name}"
+  id = manager.send(signing(manager, employee, summary: summary, year: 2027, reason: reason))
   _ = manager.send(Server.reviews.signed(employee.id, id))
   employee.send(Server.reviews.acknowledge(id, "A comment to {name}"))
   _ = manager.send(signing(manager, employee, summary: summary, year: 2027))
 
-  draft = Proposal { rating: 3, summary }
+  draft = Proposal { rating: 3, summary, reason }
   saving = Server.reviews.save_draft(employee.id, 2027, Edit.of(Proposal {}, draft))
   _ = manager.send(saving)
   manager.send(Server.reviews.discard_draft(employee.id, 2027, Seen.of(draft)))
