@@ -2,9 +2,11 @@
 // server has to agree with a plain model of NOTES.md on whether it was allowed, and on what
 // everyone sees.
 import calls { Edit, ExportCall, Seen }
-import server/scenarios { kill, start }
-import ../share/marks { Mark, Proposal }
+import server/scenarios { kill, move_clock, start }
+import ../share/assessment { Fit }
+import ../share/marks { Mark, Proposal, Reason }
 import ../share/scores { Quarter, observed }
+import ./account { signed_in }
 import ./entries { Entry }
 import ./helpers { Colleague, colleague, not_your_notebook, start_managing }
 import ./main { play }
@@ -14,6 +16,7 @@ import ./notebooks
 import ./notes
 import ./responses
 import ./reviews
+import ./team
 
 type Person = eli | mia | sam
 
@@ -21,19 +24,34 @@ type Action =
   | write(Quarter, Mark)
   | dispute_oldest
   | withdraw_oldest
+  | remark_oldest(Mark)
   | save_draft(Mark)
   | sign(Mark)
+  | sign_without_reason(Mark)
   | acknowledge
   | hand_over
   | crash
+  | wait_four_days
 
 type Actions = List<Action> where it.size <= 10
 
-data ModelNote { id: Text, author: Person, quarter: Quarter, mark: Mark, response: Text? = none }
+data ModelNote {
+  id: Text,
+  author: Person,
+  quarter: Quarter,
+  mark: Mark,
+  response: Text? = none,
+  age: Int = 0,
+  original: Mark? = none,
+}
+
+type Finding = agrees | off_or_leans | rests | hangs
 
 data ModelReview {
   id: Text,
   rating: Mark,
+  finding: Finding,
+  reason: Text?,
   notes: List<ModelNote>,
   withdrawn: List<ModelNote>,
   is_acknowledged: Bool = false,
@@ -59,6 +77,15 @@ test "it agrees through a handover and back, with a draft and a review on each s
     :write(4, 5), :write(4, 4), :save_draft(2), :hand_over, :save_draft(5), :dispute_oldest,
     :withdraw_oldest, :sign(4), :hand_over, :acknowledge, :withdraw_oldest, :crash, :sign(3),
     :acknowledge, :acknowledge,
+  ])
+}
+
+test "it agrees on marks that are changed early and late, and on which ratings need a reason"
+    with scenarios {
+  compare([
+    :remark_oldest(4), :sign_without_reason(4), :write(4, 2), :sign_without_reason(3), :sign(3),
+    :wait_four_days, :remark_oldest(3), :wait_four_days, :remark_oldest(2),
+    :write(2, 2), :sign(2), :remark_oldest(3), :sign_without_reason(5), :sign(5),
   ])
 }
 
@@ -88,6 +115,13 @@ fn Model.act(edit self, action: Action) {
       kill()
       start([])
     }
+    :wait_four_days => {
+      move_clock(96h)
+      for edit note in @notes { note.age += 4 }
+
+      // Otherwise a long run would outlast their sessions.
+      for person in Person.all { @people[Int(person)].client = signed_in(person.name) }
+    }
     else => for person in Person.all { @attempt(person, action) }
   }
 }
@@ -102,7 +136,7 @@ fn Model.attempt(edit self, person: Person, action: Action) {
 
   match action {
     :write(quarter, mark) => {
-      adding = Server.notes.add(eli.id, observed("2026-{(quarter * 3).zero_pad(2)}-30", mark))
+      adding = Server.notes.add(eli.id, observed(date_in(quarter), mark))
       id = send(caller, adding, is_allowed: is_manager) else return
       @notes.push(ModelNote { id, author: person, quarter, mark })
     }
@@ -120,17 +154,39 @@ fn Model.attempt(edit self, person: Person, action: Action) {
       _ = send(caller, withdrawing, is_allowed: is_manager and note.author == person) else return
       @withdrawn.push(@notes.remove(0))
     }
+    :remark_oldest(mark) => {
+      note = copy (@notes.first() else return)
+      date = date_in(note.quarter)
+      change = Edit.of(observed(date, note.mark), observed(date, mark))
+      editing = Server.notes.update(eli.id, note.id, change)
+      _ = send(caller, editing, is_allowed: is_manager and note.author == person) else return
+      if mark != note.mark and note.age > 7 { @notes[0].original = note.original else note.mark }
+      @notes[0].mark = mark
+    }
     :save_draft(rating) => {
-      draft = Proposal { rating }
+      draft = Proposal { rating, reason: "Perhaps a {rating}" }
       saving = Server.reviews.save_draft(eli.id, 2026, Edit.of(@drafts[Int(person)], draft))
       _ = send(caller, saving, is_allowed: may_review) else return
       @drafts[Int(person)] = draft
     }
-    :sign(rating) => {
-      proposal = Proposal { rating, summary: "A year", reason: "It's deserved" }
+    :sign(rating) | :sign_without_reason(rating) => {
+      given: Reason = if action is :sign(_) { "It's deserved" } else { " " }
+      finding = finding_for(@notes, rating)
+      needs_reason = finding is :off_or_leans | :rests
+      proposal = Proposal { rating, summary: "A year", reason: given }
       signing = Server.reviews.sign(eli.id, 2026, Seen.of(shown.fingerprint), proposal)
-      id = send(caller, signing, is_allowed: may_review) else return
-      @reviews.push(ModelReview { id, rating, notes: @notes, withdrawn: @withdrawn })
+      is_answered = not needs_reason or action is :sign(_)
+      id = send(caller, signing, is_allowed: may_review and is_answered) else return
+      reason: Text? = if needs_reason { given } else { none }
+      @reviews.push(ModelReview {
+        id,
+        rating,
+        finding,
+        reason,
+        notes: @notes,
+        withdrawn: @withdrawn,
+      })
+
       @drafts[Int(person)] = Proposal {}
     }
     :acknowledge => {
@@ -140,9 +196,12 @@ fn Model.attempt(edit self, person: Person, action: Action) {
         else return
       @reviews[@reviews.size - 1].is_acknowledged = true
     }
-    :hand_over | :crash => {}
+    :hand_over | :crash | :wait_four_days => {}
   }
 }
+
+// Only Q4's date is in the last six weeks.
+fn date_in(quarter: Quarter) -> Text { "2026-{(quarter * 3).zero_pad(2)}-30" }
 
 // Returns none if the call was refused.
 fn send<T: Owned>(caller: Colleague, call: ExportCall<T>, is_allowed: Bool) -> T? {
@@ -167,20 +226,61 @@ fn Model.check_view(self, person: Person) {
 
   shown = reader.send(reading)
   expect shown.draft == @drafts[Int(person)]
-  expect shown.entries.filter(it => not it.is_withdrawn).map(it => it.id).sorted()
-    == @notes.map(it => it.id)
+  expect are_shown(@notes, shown.entries.filter(it => not it.is_withdrawn))
+
+  overview = reader.send(Server.team.overview(2026))
+  newest = copy (if person is :eli { overview.own } else { overview.reports[0] }).review
+  expect newest?.rating == @reviews.last()?.rating
+  expect finding_in(newest?.fit) == @reviews.last()?.finding
 
   for review in @reviews {
     signed = reader.send(Server.reviews.signed(eli.id, review.id))
     expect are_shown(review.notes, signed.entries) and are_shown(review.withdrawn, signed.withdrawn)
     expect signed.rating == review.rating
       and signed.figures.assessed.result == result_of(review.notes)
+    expect signed.figures.assessed.earlier?.result == result_of(before_last_weeks(review.notes))
+    expect finding_in(signed.figures.fit) == review.finding and signed.reason == review.reason
   }
 }
 
 fn are_shown(wanted: [ModelNote], shown: [Entry]) -> Bool {
-  shown.sorted_by(it => it.id).map(it => (it.id, Text(it.response?.text else "")))
-    == wanted.map(it => (it.id, Text(it.response else "")))
+  shown
+      .sorted_by(it => it.id)
+      .map(it => (it.id, Text(it.response?.text else ""), it.original?.mark else 0))
+    == wanted.map(it => (it.id, Text(it.response else ""), it.shown_original() else 0))
+}
+
+fn ModelNote.shown_original(self) -> Mark? {
+  if @original == @mark { none } else { @original }
+}
+
+fn before_last_weeks(counted: [ModelNote]) -> List<ModelNote> {
+  counted.filter(note => note.quarter < 4)
+}
+
+fn finding_for(counted: [ModelNote], rating: Mark) -> Finding {
+  whole = result_of(counted) else return :agrees  // Such a year can't be signed.
+  if (whole - rating * 100).abs() > 50 { return :off_or_leans }
+  if upsets(before_last_weeks(counted), rating, whole) { return :rests }
+  if counted.any(note => upsets(counted.filter(it => it.id != note.id), rating, whole)) {
+    return :hangs
+  }
+
+  :agrees
+}
+
+fn upsets(rest: [ModelNote], rating: Mark, whole: Int) -> Bool {
+  other = result_of(rest) else return true
+  (other - rating * 100).abs() > 50 and (other - whole).abs() >= 20
+}
+
+fn finding_in(fit: Fit?) -> Finding? {
+  match try fit {
+    :supported => :agrees
+    :off | :leans_on_recent_weeks => :off_or_leans
+    :rests_on_recent_weeks => :rests
+    :hangs_on_one_note(_) => :hangs
+  }
 }
 
 fn Model.errands(self, person: Person) -> List<Errand> {
@@ -191,7 +291,9 @@ fn Model.errands(self, person: Person) -> List<Errand> {
   }
 }
 
-fn result_of(counted: [ModelNote]) -> Int {
+fn result_of(counted: [ModelNote]) -> Int? {
+  if counted.is_empty() { return none }
+
   var averages = List<F64>()
   for quarter in 1..=4 {
     own = counted.filter(note => note.quarter == quarter)
@@ -199,5 +301,5 @@ fn result_of(counted: [ModelNote]) -> Int {
     averages.push((F64(own.sum(note => note.mark * 100)) / F64(own.size)).round())
   }
 
-  (averages.sum() / F64(averages.size)).round().to_int() else panic("a review has no notes")
+  (averages.sum() / F64(averages.size)).round().to_int()
 }
