@@ -64,14 +64,16 @@ async function fillYear(mia, eli, employee_id, year) {
   }
   await assert.rejects(mia("notes/add", { employee_id, observation }), /notebook is full/);
 
-  // The first review counts every note, and the last has all but five as withdrawn.
+  // The first review counts every note, and the last has all but five as withdrawn. Every other
+  // rating is off.
   for (let count = 0; count < 12; count++) {
     const { entries, fingerprint } = await mia("notebooks/one_year", { employee_id, year });
-    const proposal = { rating: 4, summary: longest(4000) };
+    const proposal = { rating: 4 + (count % 2), summary: longest(4000), reason: longest(1000) };
     const id = await mia("reviews/sign", { employee_id, year, seen: fingerprint, proposal });
     const review = await eli("reviews/signed", { employee_id, id });
     assert.equal(review.entries.length, 500 - 45 * count);
     assert.equal(review.withdrawn.length, 45 * count);
+    if (proposal.rating === 5) assert.equal(review.reason, proposal.reason);
     for (const seen of entries.filter((it) => !it.is_withdrawn).slice(5, 50)) {
       await mia("notes/withdraw", { employee_id, seen });
     }
@@ -89,7 +91,8 @@ try {
   for (const year of years) await fillYear(mia, eli, employee_id, year);
 
   console.time("the home screen's queries");
-  assert.equal((await mia("team/overview", { year: thisYear })).reports[0].assessed.result, 400);
+  const [report] = (await mia("team/overview", { year: thisYear })).reports;
+  assert.deepEqual([report.assessed.result, report.review.rating, report.review.fit], [400, 5, "off"]);
   assert.equal((await eli("news/latest")).length, 8);
   assert.equal((await eli("news/errands")).length, years.length);
   console.timeEnd("the home screen's queries");
