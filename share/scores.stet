@@ -107,7 +107,49 @@ pub fn results_without_each(notes: [Observation]) -> List<Score?> {
   claim every at in 0..notes.size { result[at] == year_result(without(notes, at)) }
 
   tallies = all_quarters.map(quarter => tally(notes, quarter))
+
+  prove every at in 0..notes.size {
+    mean(tallies.filter_map(it => it.average_without(notes[at]))) == year_result(without(notes, at))
+  } by {
+    tallies_give_the_result(notes, at)
+  }
+
   notes.map(note => mean(tallies.filter_map(it => it.average_without(note))))
+}
+
+proof fn tallies_give_the_result(notes: [Observation], at: Int) {
+  require 0 <= at < notes.size
+  claim mean(
+    all_quarters
+      .map(quarter => tally(notes, quarter))
+      .filter_map(it => it.average_without(notes[at]))
+  ) == year_result(without(notes, at))
+
+  prove every quarter in all_quarters {
+    tally(notes, quarter).average_without(notes[at]) == quarter_average(without(notes, at), quarter)
+  } by {
+    tally_gives_the_average(notes, at, quarter)
+  }
+
+  prove identical(
+    all_quarters
+      .map(quarter => tally(notes, quarter))
+      .filter_map(it => it.average_without(notes[at])),
+    all_quarters.filter_map(quarter => quarter_average(without(notes, at), quarter)),
+  )
+}
+
+proof fn tally_gives_the_average(notes: [Observation], at: Int, quarter: Quarter) {
+  require 0 <= at < notes.size
+  claim tally(notes, quarter).average_without(notes[at])
+    == quarter_average(without(notes, at), quarter)
+
+  rest = in_quarter(without(notes, at), quarter)
+  is_own = quarter_of(notes[at].date) == quarter
+  prove identical(notes, notes[..at] + [notes[at]] + notes[at + 1..])
+  prove rest.size == tally(notes, quarter).count - (if is_own { 1 } else { 0 })
+  prove rest.sum(note => note.mark * 100)
+    == tally(notes, quarter).total - (if is_own { notes[at].mark * 100 } else { 0 })
 }
 
 data Tally { quarter: Quarter, count: Size, total: Int }
