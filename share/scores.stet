@@ -117,6 +117,22 @@ pub fn results_without_each(notes: [Observation]) -> List<Score?> {
   notes.map(note => mean(tallies.filter_map(it => it.average_without(note))))
 }
 
+data Tally { quarter: Quarter, count: Size, total: Int }
+
+fn tally(notes: [Observation], quarter: Quarter) -> Tally {
+  own = in_quarter(notes, quarter)
+  Tally { quarter, count: own.size, total: own.sum(note => note.mark * 100) }
+}
+
+fn Tally.average_without(self, note: Observation) -> Score? {
+  is_own = quarter_of(note.date) == @quarter
+  count = if is_own { @count - 1 } else { @count }
+  total = if is_own { @total - note.mark * 100 } else { @total }
+  if count == 0 { return none }
+  Score((2 * total + count) / (2 * count))
+}
+
+// Taking a note off its quarter's tally comes to the same as averaging the rest afresh.
 proof fn tallies_give_the_result(notes: [Observation], at: Int) {
   require 0 <= at < notes.size
   claim mean(
@@ -150,21 +166,6 @@ proof fn tally_gives_the_average(notes: [Observation], at: Int, quarter: Quarter
   prove rest.size == tally(notes, quarter).count - (if is_own { 1 } else { 0 })
   prove rest.sum(note => note.mark * 100)
     == tally(notes, quarter).total - (if is_own { notes[at].mark * 100 } else { 0 })
-}
-
-data Tally { quarter: Quarter, count: Size, total: Int }
-
-fn tally(notes: [Observation], quarter: Quarter) -> Tally {
-  own = in_quarter(notes, quarter)
-  Tally { quarter, count: own.size, total: own.sum(note => note.mark * 100) }
-}
-
-fn Tally.average_without(self, note: Observation) -> Score? {
-  is_own = quarter_of(note.date) == @quarter
-  count = if is_own { @count - 1 } else { @count }
-  total = if is_own { @total - note.mark * 100 } else { @total }
-  if count == 0 { return none }
-  Score((2 * total + count) / (2 * count))
 }
 
 pub data QualityFigures { quality: Quality, count: Size, averages: List<Score?>, result: Score? }

@@ -55,6 +55,14 @@ export mutation sign(
   seen: Seen<Text>,
   proposal: Proposal,
 ) -> Text {
+  claim if succeeds {
+    rules.saved_review(db, employee_id, result) is some(saved)
+      and saved.year == year
+      and saved.rating == proposal.rating
+      and saved.summary == proposal.summary
+      and (saved.reason is none or saved.reason == proposal.reason)
+  }
+
   notebook = access.open_as_manager(db, user, employee_id)
   current = notebooks.read_year(db, notebook, year)
   seen.check_unchanged(
@@ -86,7 +94,12 @@ export mutation sign(
     reason,
   }
 
+  spec written = review
   db.reviews.insert(notebook.key(id), notebook.seal(review))
+
+  // The rules about a new review aren't proved without this.
+  prove identical(rules.saved_review(db, employee_id, id), some(written))
+
   db.drafts.remove(notebook.draft_key(year))
   id
 }

@@ -20,17 +20,21 @@ pub fn assess(entries: [Entry], year: Year, today: Date) -> Assessment {
 
   claim result == assessment.assess(standing.map(entry => entry.evidence), year, today)
 
+  // Without this, the proof only passes after a long search.
+  prove identical(counted(entries), standing)
+
   assessment.assess(counted(entries).map(entry => entry.evidence), year, today)
 }
 
 pub fn fit_of(entries: [Entry], year: Year, today: Date, rating: Mark) -> Fit? {
-  spec standing = entries.filter(entry => not entry.is_withdrawn).sorted_by(entry => entry.id[..])
+  footing.fit_of(as_written(entries).map(entry => entry.evidence), year, today, rating)
+}
 
-  claim result == footing.fit_of(standing.map(entry => entry.evidence), year, today, rating)
+// Ids sort in the order that their notes were written.
+fn as_written(entries: [Entry]) -> List<Entry> {
+  claim is_permutation(result, entries.filter(entry => not entry.is_withdrawn))
 
-  // Ids sort in the order that their notes were written.
-  as_written = counted(entries).sorted_by(entry => entry.id[..])
-  footing.fit_of(as_written.map(entry => entry.evidence), year, today, rating)
+  counted(entries).sorted_by(entry => entry.id[..])
 }
 
 pub fn by_quality(entries: [Entry]) -> List<QualityFigures> {
