@@ -1,6 +1,6 @@
 # The Whole Year's Review
 
-A performance review notebook. Through the year, a manager writes short dated notes about an employee, each with a quality and a mark, and the employee can respond to them. The app averages each quarter by itself, gives the quarters equal weight, and sets that result beside the manager's rating. It points out missing and crowded quarters, notes that were marked in hindsight, and a rating that leans on the last six weeks. A signed review keeps the notes that it was based on.
+A performance review notebook. Through the year, a manager writes short dated notes about an employee, each with a quality and a mark, and the employee can respond to them. The app averages each quarter by itself, gives the quarters equal weight, and sets that result beside the manager's rating. It points out missing and crowded quarters, notes that were marked in hindsight, and a rating that leans or rests on the last six weeks, or hangs on one note. A rating with a red finding can't be signed without a reason. A signed review keeps the notes that it was based on.
 
     stet run --watch    # serves it at http://127.0.0.1:8081, and needs Node 22.15 or later
     stet prove          # proves the claims
@@ -28,25 +28,29 @@ Proved for every mutation, and checked again at each save. These are about chang
 - A new note, date or mark is recorded as marked on the day of that change, and nothing else moves that day. For every mutation, that's to within a day of the date in UTC. For adding and editing a note, it's the exact day in the server's time zone.
 - A note is never given a date from before last year.
 - An edited note says so, and has the day of its last edit, which nothing else moves. A note keeps the day that it was first written. Both days are as exact as the day that it's marked.
+- When a note's date or mark is first changed after its seven days, it keeps the ones that it had, and nothing changes those afterward. The days are counted as they are for deleting, below.
 - A withdrawn note is never edited or brought back.
 - A note that has a response, or is past its seven days, is never deleted or redated into another year. Nor is one from before its first day was saved. For every mutation, those days are counted in UTC with one to spare. For deleting and editing a note, they're exact, in the server's time zone.
 - A response keeps the note's wording from when it was written, and from when it was last edited.
 - Only my manager signs my review, and its date is within a day of the signing. It holds just the notes of its year, each with its response, and keeps the withdrawn ones apart. Its figures and findings are those that the counted ones gave on that date.
+- A review has a reason that isn't blank if its rating is off, leans on the last six weeks or rests on them, and otherwise has none.
 - Only I acknowledge my review. Neither it nor the acknowledgment is ever changed or removed.
 
-It's also proved that a call to disable the caller's own manager is refused, and the compiler checks that no other code disables an account.
+It's also proved that signing saves the year, rating and summary that were sent, and no reason but the signer's. So is that a call to disable the caller's own manager is refused, and the compiler checks that no other code disables an account.
 
 ### The figures
 Proved of the figures that the screens are given:
 - A quarter's average is the mean of its notes, and the year's result is the mean of the averages that are shown, each to the nearest hundredth. A missing quarter can't pull the result below the worst quarter. Each quality's averages and result are worked out in the same way.
 - A quarter is called missing just when it has begun and has no notes.
 - A quarter is called crowded, a note recent or marked in hindsight, and a rating off or leaning on the last six weeks, just when the limits in NOTES.md say so.
+- The earlier result is worked out in the same way, from just the notes before the last six weeks.
+- A rating rests on those weeks, hangs on one note or gets the green tick just when NOTES.md says so. So it never gets the tick if leaving out those weeks, or any one note, upsets it. Leaving out the note that's named does upset it, and gives the result that's shown. Which of several is named is only tested.
 - A notebook's figures, and those on the home screen, come from all of that year's notes except the withdrawn ones.
-- A signed review is sent with the figures and both lists of notes that were saved with it. A note is sent with its author's name and the days that it was written and last edited, and says whether it's edited or withdrawn.
+- A signed review is sent with the figures, the reason and both lists of notes that were saved with it. A note is sent with its author's name and the days that it was written and last edited, and says whether it's edited or withdrawn. Its original date and mark are sent just when they differ from the present ones.
 
-The proofs stop at the views. That a screen asks for the right person, year and day, counts the withdrawn notes, offers Delete, Withdraw or Disable when it should, and draws and words what it's given, is only tested. So is that the screen of a signed review works out no figures of its own. The words "six weeks" and "half a point" are the page's, and aren't saved with a review.
+The proofs stop at the views. That a screen asks for the right person, year and day, counts the withdrawn notes, offers Delete, Withdraw or Disable when it should, judges a proposed rating and asks for its reason, and draws and words what it's given, is only tested. So is that the screen of a signed review works out no figures of its own, and that the team table has the newest review's rating and finding. The words "six weeks" and "half a point" are the page's, and aren't saved with a review.
 
-Reviews from before figures were saved get theirs from today's arithmetic as they're loaded. That's tested, and `stet check` refuses a change to the arithmetic that would alter them. Reviews from before withdrawn notes were kept have none, which is tested on data that an earlier release saved.
+Reviews from before figures were saved get theirs from today's arithmetic as they're loaded, without the earlier result or the two findings that came with it. That's tested, and `stet check` refuses a change to the arithmetic that would alter them. Reviews from before withdrawn notes, earlier results or reasons were kept have none, and older drafts open with an empty reason. That's tested on data that earlier releases saved.
 
 ### Who can read what
 - It's proved that a notebook opens for its employee and their current manager, and for nobody else. The compiler checks that a query has no other way to look inside a note, a response, a review or a draft. That each query opens it with the real user and the saved list of managers is only tested, except for those below.
@@ -58,12 +62,12 @@ The rest is only tested: that the home screen's lists and the mutations' refusal
 ### Not proved
 Checked on every call: a note isn't dated later than the day that it was marked, only staff add an account or set someone else's name or address, an account's address never changes, and the server's date is within a day of UTC's.
 
-Only tested: that a valid note, edit, deletion, withdrawal, response, draft, signing or acknowledgment is accepted, that a review gets the year, rating and summary that were sent and the exact day of its signing, that a call to join sends no mail, who may disable whom by rank, the reminders and the news, the limits on sizes, that typing is kept, screens that are out of date, races, lost replies and crashes.
+Only tested: that a valid note, edit, deletion, withdrawal, response, draft, signing or acknowledgment is accepted, that a review gets the exact day of its signing, that a call to join sends no mail, who may disable whom by rank, the reminders and the news, the limits on sizes, that typing is kept, screens that are out of date, races, lost replies and crashes.
 
-The generated requests use fixed seeds, and don't get every route to save. `stet test` lists those that they miss, which have scenes that are written by hand.
+The generated requests use fixed seeds, and don't get every route to save. `stet test` lists those that they miss, which have scenes that are written by hand. The search about reviews fails if it saves no draft.
 
 ## Finding your way
-- share/ has the arithmetic. Start with scores.stet and assessment.stet.
+- share/ has the arithmetic. Start with scores.stet and assessment.stet. footing.stet says what a rating rests on, and when it needs a reason.
 - src/ is the server. state.stet and records.stet have what's saved, rules.stet has the rules for changing it, access.stet says who may see what, and privacy.stet has the proofs about leaks.
 - site/ is the page, which starts in site/src/app.stet. Its tests are in src/screens/.
 
