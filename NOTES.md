@@ -1,7 +1,7 @@
 # Notes
 
 ## Open questions
-None.
+- Should a signed review also say what its people are called now? By rule 11 it keeps the names that it was signed with, and it shows no others. So someone who has changed their name is still under the old one there, in print too.
 
 ## Rules that must always hold
 Who may see and do what:
@@ -9,7 +9,7 @@ Who may see and do what:
 | Person | May see | May do |
 |-|-|-|
 | A visitor | Nothing | Sign in, or choose a password by a mailed link |
-| Anyone who has joined | The requests that they've sent or been sent | Ask to be someone's manager |
+| Anyone who has joined | The requests that they've sent or been sent | Change their own name, and ask to be someone's manager |
 | An employee | Their own notes, responses, figures and signed reviews | Accept a manager, respond to a note, acknowledge a review |
 | Their manager | The same, and their own draft of a review | Write notes, propose a rating, sign a review, step down |
 | Staff and admins | The accounts, and who manages whom | Invite and disable people, and remove someone else's manager |
@@ -24,7 +24,7 @@ Who may see and do what:
 8. Each quarter is averaged by itself, and the quarters count equally, however many notes they have.
 9. A quarter without notes is shown as missing and left out of the average. It never counts as zero.
 10. Only my manager can sign my review, and it holds every note of its year, counted or withdrawn, with its response. Only the counted ones make its figures.
-11. A signed review never changes, and keeps its notes, responses, figures, findings and reason as they were when it was signed.
+11. A signed review never changes, and keeps its notes, responses, names, figures, findings and reason as they were when it was signed.
 12. Nobody learns anything of a draft of a review, or of its reason, but the manager who wrote it.
 13. A withdrawn note is never edited, and never counts again.
 14. Nobody can disable their own manager, not even an admin.
@@ -32,8 +32,17 @@ Who may see and do what:
 16. A rating that's off, leans on the last six weeks or rests on them is never signed without its signer's reason. Reviews from before reasons were kept have none.
 17. A rating never gets the green tick if leaving out the last six weeks, or any one note, upsets it. Reviews from before that was checked keep the finding that they were signed with.
 18. When a note's date or mark is changed after its seven days, it keeps the date and mark that it had before the first such change, for good.
+19. Once I've joined, nobody but me changes my name.
+20. A name never gives anyone access to anything, or takes any away.
 
 ## Other rules
+
+### Names
+- A name has up to 100 characters, isn't blank, and is shown as it was typed. Two people may share one.
+- Anyone can change their own under "Your account", as often as they like, with no password. Saving the present name changes nothing. Until someone has joined, inviting them again replaces theirs.
+- A new name is shown at once, on open screens and on earlier notes, responses and news too, but not in a review that's already signed.
+- A signed review keeps the names of its employee, its signer and its notes' authors. That covers its link on the Review tab, and its acknowledgment, even a later one. A review from before names were kept has those that its people joined under, since nobody could change theirs then.
+- A change of name isn't an edit, isn't listed under "Lately" and sends no mail. It doesn't stop anyone from signing, or from deleting or withdrawing a note, on a screen from before it.
 
 ### Managers
 - A manager asks, and the employee accepts. Staff can't appoint managers, or they could appoint themselves and read anyone's notes.
