@@ -10,6 +10,11 @@ pub type UserName = state.UserName
 
 pub fn name_of(db: State, user_id: Str) -> Text { db.names.get(user_id) else "" }
 
+// What a signed review calls someone, given the name that it `kept` for them.
+pub fn name_as_signed(db: State, user_id: Str, kept: Text?) -> Text {
+  kept else name_of(db, user_id)
+}
+
 export query my_id(user: User) -> Text { user.id }
 export query my_name(user: User, db: State) -> Text { name_of(db, user.id) }
 

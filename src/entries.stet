@@ -29,11 +29,11 @@ pub data Entry {
   may_respond: Bool = false,
 }
 
-spec fn shows(entry: Entry, db: State, id: Str, note: Note, response: Response?) -> Bool {
+spec fn shows(entry: Entry, id: Str, author: Str, note: Note, response: Response?) -> Bool {
   entry.id == id
     and entry.evidence.observation == note.observation
     and entry.evidence.marked_on == note.marked_on
-    and entry.author == account.name_of(db, note.author_id)
+    and entry.author == author
     and entry.written_on == note.written_on
     and entry.is_edited == note.is_edited
     and entry.edited_on == note.edited_on
@@ -50,12 +50,12 @@ spec fn shows(entry: Entry, db: State, id: Str, note: Note, response: Response?)
     and entry.response?.answered_again == response?.answered_again
 }
 
-fn entry_for(db: State, id: Str, note: Note, response: Response?) -> Entry {
-  claim shows(result, db, id, note, response)
+fn entry_for(id: Str, author: Str, note: Note, response: Response?) -> Entry {
+  claim shows(result, id, author, note, response)
 
   Entry {
     id,
-    author: account.name_of(db, note.author_id),
+    author,
     evidence: note.evidence(),
     written_on: note.written_on,
     is_edited: note.is_edited,
@@ -72,9 +72,9 @@ fn shown_response(response: Response) -> ShownResponse {
 }
 
 pub fn current(db: State, notebook: Notebook, id: Str, note: Note) -> Entry {
-  claim shows(result, db, id, note, notebook.response(db, id))
+  claim shows(result, id, account.name_of(db, note.author_id), note, notebook.response(db, id))
 
-  entry = entry_for(db, id, note, notebook.response(db, id))
+  entry = entry_for(id, account.name_of(db, note.author_id), note, notebook.response(db, id))
   Entry { ..entry, may_change: notebook.may_change(note), may_respond: notebook.is_own() }
 }
 
@@ -92,9 +92,16 @@ pub fn of_year(db: State, notebook: Notebook, year: Year) -> List<Entry> {
 }
 
 pub fn as_kept(db: State, notes: [KeptNote]) -> List<Entry> {
-  claim is_permutation(result, notes.map(kept => entry_for(db, kept.id, kept.note, kept.response)))
+  claim is_permutation(result, notes.map(kept => kept_entry(db, kept)))
 
-  latest_first(notes.map(kept => entry_for(db, kept.id, kept.note, kept.response)))
+  latest_first(notes.map(kept => kept_entry(db, kept)))
+}
+
+fn kept_entry(db: State, kept: KeptNote) -> Entry {
+  claim shows(result, kept.id, kept.author_name else result.author, kept.note, kept.response)
+
+  author = account.name_as_signed(db, kept.note.author_id, kept.author_name)
+  entry_for(kept.id, author, kept.note, kept.response)
 }
 
 fn latest_first(entries: [Entry]) -> List<Entry> {

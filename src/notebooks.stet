@@ -31,7 +31,7 @@ export query cover(user: User, db: State, now: Now, zone: ServerZone, employee_i
   }
 }
 
-// `result` and `fit` are as it was signed with them.
+// `result`, `fit` and `signer` are as it was signed with them.
 pub data ListedReview {
   key id: Text,
   rating: Mark,
@@ -80,7 +80,7 @@ pub fn reviews_of_year(db: State, notebook: Notebook, year: Int) -> List<ListedR
     rating: review.rating,
     result: review.result,
     fit: review.fit,
-    signer: account.name_of(db, review.signer_id),
+    signer: account.name_as_signed(db, review.signer_id, review.signer_name),
     signed_on: review.signed_on,
     is_acknowledged: notebook.acknowledgment(db, id) is not none,
   })

@@ -47,7 +47,7 @@ pub fn Response.last_answered(self) -> Observation { @answered_again else @answe
 pub data ReviewDraft { proposal: Proposal }
 
 // A review holds copies, so nothing that happens in the notebook afterward can reach them.
-pub data KeptNote { id: Text, note: Note, response: Response? }
+pub data KeptNote { id: Text, note: Note, response: Response?, author_name: Text? = none }
 
 // It keeps its figures and findings too, so a change to the arithmetic can't reach it either.
 pub fn figures_at_signing(
@@ -72,6 +72,7 @@ pub fn figures_at_signing(
 
 // `notes` are those that counted, and `withdrawn` are the rest of its year's. A review from before
 // those were kept has none. It has a `reason` only if its rating needed one when it was signed.
+// Its names, and its notes' `author_name`, are as they were at signing. Older reviews kept none.
 pub data Review {
   year: time.Year,
   rating: Mark,
@@ -83,6 +84,8 @@ pub data Review {
   figures: ReviewFigures,
   withdrawn: List<KeptNote> = [],
   reason: Words? = none,
+  employee_name: Text? = none,
+  signer_name: Text? = none,
 } where not notes.is_empty() and not summary.is_blank()
 
 pub Review is store.Row {
@@ -96,6 +99,7 @@ pub data Verdict {
   rating: Mark,
   summary: Summary,
   signer_id: Text,
+  signer_name: Text?,
   signed_on: Date,
   signed_at: Moment,
   result: Score?,
@@ -103,12 +107,13 @@ pub data Verdict {
 }
 
 pub fn Review.verdict(self) -> Verdict {
-  Review { year, rating, summary, signer_id, signed_on, signed_at, figures, .. } = self
+  Review { year, rating, summary, signer_id, signer_name, signed_on, signed_at, figures, .. } = self
   Verdict {
     year,
     rating,
     summary,
     signer_id,
+    signer_name,
     signed_on,
     signed_at,
     result: figures.assessed.result,

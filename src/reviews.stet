@@ -92,6 +92,8 @@ export mutation sign(
     figures,
     withdrawn,
     reason,
+    employee_name: db.names.get(employee_id),
+    signer_name: db.names.get(user.id),
   }
 
   spec written = review
@@ -117,7 +119,12 @@ fn notes_to_keep(db: State, notebook: Notebook, year: Year, are_withdrawn: Bool)
     ((_, note)) => note.observation.date.year == year and note.is_withdrawn == are_withdrawn
   )
 
-  kept = notes.map(((id, note)) => KeptNote { id, note, response: notebook.response(db, id) })
+  kept = notes.map(((id, note)) => KeptNote {
+    id,
+    note,
+    response: notebook.response(db, id),
+    author_name: db.names.get(note.author_id),
+  })
 
   // The rule makes a walk of its own, which finds the same notes and responses.
   spec wanted = rules.notes_of_year(db, notebook.employee_id, year, are_withdrawn)
@@ -154,6 +161,7 @@ pub data SignedReview {
   rating: Mark,
   summary: Text,
   reason: Text?,
+  employee: Text,
   signer: Text,
   signed_on: Date,
   entries: List<Entry>,
@@ -178,6 +186,8 @@ export query signed(
         == (saved.year, saved.rating, saved.signed_on)
       and result.summary == saved.summary
       and result.reason == saved.reason
+      and (saved.employee_name is none or result.employee == saved.employee_name)
+      and (saved.signer_name is none or result.signer == saved.signer_name)
       and result.entries == entries.as_kept(db, saved.notes)
       and result.withdrawn == entries.as_kept(db, saved.withdrawn)
   }
@@ -191,7 +201,8 @@ export query signed(
     rating: review.rating,
     summary: review.summary,
     reason: review.reason,
-    signer: account.name_of(db, review.signer_id),
+    employee: account.name_as_signed(db, employee_id, review.employee_name),
+    signer: account.name_as_signed(db, review.signer_id, review.signer_name),
     signed_on: review.signed_on,
     entries: entries.as_kept(db, review.notes),
     withdrawn: entries.as_kept(db, review.withdrawn),

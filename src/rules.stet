@@ -265,8 +265,9 @@ pub fn notes_of_year(
     }
   }
 
-  // And none is parted from its response.
+  // And none is parted from its response, or from its author's name.
   claim every kept in result { kept.response == saved_response(db, employee_id, kept.id) }
+  claim every kept in result { kept.author_name == db.names.row(kept.note.author_id) }
 
   saved_notes(db, employee_id)
     .filter(
@@ -276,11 +277,22 @@ pub fn notes_of_year(
       id,
       note,
       response: db.responses.get((employee_id, id)).map(it => copy inside(it)),
+      author_name: db.names.get(note.author_id),
     })
 }
 
 pub fn saved_notes(db: State, employee_id: Str) -> List<(Text, Note)> {
   db.notes.all().under(employee_id).to_list().map(((key, row)) => (key.1, copy inside(row)))
+}
+
+// Its notes' authors are left to `reviews_hold_their_notes`.
+pub fn reviews_keep_their_names(before: State, after: State) -> Bool {
+  after.reviews.all_changes(before.reviews, (key, _, new_review) => {
+    (employee_id, _) = key
+    review = inside(new_review else return true)
+    review.employee_name == before.names.get(employee_id)
+      and review.signer_name == before.names.get(review.signer_id)
+  })
 }
 
 pub fn reviews_keep_true_figures(before: State, after: State) -> Bool {

@@ -381,6 +381,29 @@ fn may_sign(before: State, notes: [KeptNote], withdrawn: [KeptNote]) -> Bool {
   passes(before, "mia", db => db.reviews.put(("eli", "new"), review))
 }
 
+test "a review keeps the names of its employee, its signer and its notes' authors" {
+  var before = sample_state()
+  for id in ["eli", "mia", "sam"] { before.names.put(id, "The real {id}") }
+  notes = all_notes(before)
+  review = Review {
+    ..inside(review_by("mia", notes)),
+    employee_name: "The real eli",
+    signer_name: "The real mia",
+  }
+
+  expect passes(before, "mia", db => db.reviews.put(("eli", "new"), Private("eli", review)))
+
+  name = each<Text?>(none, "The real mia", "The real eli")
+  for doctored in [
+    Review { ..review, employee_name: name },
+    Review { ..review, signer_name: name },
+    Review { ..review, notes: notes.map(it => KeptNote { ..it, author_name: name }) },
+  ] {
+    expect passes(before, "mia", db => db.reviews.put(("eli", "new"), Private("eli", doctored)))
+      == (doctored == review)
+  }
+}
+
 test "a review's figures are those of its notes" {
   notes = all_notes(sample_state())
   figures = each(

@@ -193,6 +193,10 @@ pub State is saved_state.Stored {
     kept_complete = tx.keeps_rule("a review holds every note of its year, as it stood", complete)
     proved require kept_complete
 
+    true_names = rules.reviews_keep_their_names(before, after)
+    kept_names = tx.keeps_rule("a review keeps the names that it's signed with", true_names)
+    proved require kept_names
+
     true_figures = rules.reviews_keep_true_figures(before, after)
     kept_figures = tx.keeps_rule("a review's figures are those of its notes", true_figures)
     proved require kept_figures

@@ -1,4 +1,4 @@
-// A signed review. It's drawn from the figures that it kept, so nothing here works any out.
+// A signed review. It's drawn from the names and figures that it kept, and works nothing out.
 import icons { Icon }
 import locale
 import ../../src/notebooks { Cover }
@@ -12,8 +12,9 @@ import ./quality_table { QualityTable }
 import ./year_chart { YearChart }
 
 view SignedReviewScreen(employee_id: Text, id: Text) at "/reviews/{employee_id}/{id}" in Shell {
-  live cover = await Server.notebooks.cover(employee_id)
+  live present_cover = await Server.notebooks.cover(employee_id)
   live review = await Server.reviews.signed(employee_id, id)
+  live cover = Cover { ..@present_cover, name: @review.employee }
   live assessed = @review.figures.assessed
 
   <title>"{@cover.name}'s {@review.year} review"</title>

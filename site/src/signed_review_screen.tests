@@ -5,7 +5,8 @@ import test_tabs { css, open_tab }
 
 const review_by_other_rules = `
   {
-    "year": 2026, "rating": 3, "summary": "Fine", "signer": "Mia", "signed_on": "2027-01-05",
+    "year": 2026, "rating": 3, "summary": "Fine", "signed_on": "2027-01-05",
+    "employee": "Elias", "signer": "Mia",
     "entries": [{
       "id": "n", "author": "Mia", "is_edited": false, "is_withdrawn": false,
       "may_change": false, "may_respond": false,
@@ -72,4 +73,9 @@ test "a signed review is drawn from the figures that it kept"
   expect tab.has_text(css(".findings"), "over 7 days later")
     and tab.is_visible("Marked 10 days later")
   expect tab.attribute(css(".recent-band"), "style") == "left: 75%; width: 25%;"
+}
+
+test "a signed review calls its employee what it kept, and not what their notebook does"
+    with test_tabs, Server = FakeServer {} {
+  expect open_tab("/reviews/eli/first").texts(css("h1")) == ["Elias's 2026 review"]
 }
