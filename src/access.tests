@@ -100,6 +100,7 @@ fn set_up_users(name: Str) -> Customer {
   take_back_a_note(manager, employee)
   fill_notebook(name, manager, employee)
   leave_an_errand(name, manager)
+  manager.rename(account.UserName("{name} Novak"))
 
   // This replaces the manager's cookie, so they sign in again below.
   manager.send(Server.account.change_password("a-password", "a-password"))

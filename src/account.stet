@@ -1,5 +1,5 @@
 // Joining, signing in, and a user's own account.
-import calls
+import calls { Edit }
 import server/backend { Password, Session, User }
 import ../share/joining { anyone_may_join }
 import ./account_mail
@@ -10,13 +10,17 @@ pub type UserName = state.UserName
 
 pub fn name_of(db: State, user_id: Str) -> Text { db.names.get(user_id) else "" }
 
-// What a signed review calls someone, given the name that it `kept` for them.
+// What a signed review calls someone, given the name that it `kept` for them. One that kept none
+// was signed before anyone could change theirs.
 pub fn name_as_signed(db: State, user_id: Str, kept: Text?) -> Text {
-  kept else name_of(db, user_id)
+  kept else db.joined_as.get(user_id) else name_of(db, user_id)
 }
 
 export query my_id(user: User) -> Text { user.id }
-export query my_name(user: User, db: State) -> Text { name_of(db, user.id) }
+
+export query my_name(user: User, db: State) -> UserName {
+  db.names.get(user.id) else panic("every account is added with its name")
+}
 
 export query is_staff(user: User) -> Bool { user.role >= Role.staff.rank() }
 export query is_admin(user: User) -> Bool { user.role >= Role.admin.rank() }
@@ -45,6 +49,16 @@ export mutation sign_in(edit session: Session, email: Text, password: Password) 
   safe to repeat
 
   backend.sign_in(edit session, email, password, database)
+}
+
+export mutation change_name(user: User, edit db: State, change: Edit<UserName>) -> UserName {
+  present = my_name(user, db)
+  name = change.over(present)
+  if name == present { return name }
+
+  if not db.joined_as.has(user.id) { db.joined_as.insert(user.id, present) }
+  db.names.put(user.id, name)
+  name
 }
 
 export mutation change_password(

@@ -6,7 +6,7 @@ import time { Year }
 import server/scenarios { TestClient }
 import ../share/marks { Mark, Observation, Proposal, Reason, Summary, Words }
 import ../share/scores { observed }
-import ./account { joined }
+import ./account { UserName, joined }
 import ./entries { Entry }
 import ./managing
 import ./notebooks
@@ -51,6 +51,12 @@ pub fn mia_and_eli() -> (Colleague, Colleague) {
 pub fn Colleague.refusal<T: Owned>(self, call: ExportCall<T>) -> Text {
   _ = @client.send(call) catch error { return error.message }
   "It wasn't refused."
+}
+
+pub fn Colleague.name(self) -> UserName { @send(Server.account.my_name()) }
+
+pub fn Colleague.rename(self, name: UserName) {
+  expect @send(Server.account.change_name(Edit.of(@name(), name))) == name
 }
 
 // Adds a note, and returns its id.

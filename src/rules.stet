@@ -40,6 +40,26 @@ pub fn accounts_are_own(before: State, after: State, tx: Tx) -> Bool {
     and after.addresses.all_changes(before.addresses, (id, _, _) => id == tx.user_id)
 }
 
+// Staff name someone by inviting them, and remove the name with the invitation.
+pub fn names_are_own_once_joined(before: State, after: State, tx: Tx) -> Bool {
+  after.names.all_changes(before.names, (id, _, _) => {
+    id == tx.user_id or tx.members.get(id)?.invited != false
+  })
+}
+
+// Otherwise a change of name would change the reviews that kept none.
+pub fn names_on_joining_are_kept(before: State, after: State, tx: Tx) -> Bool {
+  are_saved = after.names.all_changes(before.names, (id, old_name, _) => {
+    id != tx.user_id or old_name is none or after.joined_as.has(id)
+  })
+
+  are_true = after.joined_as.all_changes(before.joined_as, (id, old_name, name) => {
+    id == tx.user_id and old_name is none and name == before.names.get(id)
+  })
+
+  are_saved and are_true
+}
+
 // Otherwise strangers could fill the server. The admin from ADMIN_EMAIL adds themselves, as staff.
 pub fn accounts_are_added_by_staff(before: State, after: State, tx: Tx) -> Bool {
   if is_staff(tx) { return true }

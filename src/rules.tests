@@ -1,10 +1,13 @@
 // These tests break each rule on purpose. The mutations never do, so nothing else would notice if a
 // rule were weakened or removed.
 
+import system
+import server/members
 import ../share/footing
 import ../share/marks { DatedMark, Observation, Proposal, Words }
 import ../share/scores { day, observed }
 import ./records { Acknowledgment, Response, Review, ReviewDraft }
+import ./state { database }
 
 // Every change here is made at noon on this day, in UTC.
 const today = day("2027-01-05")
@@ -90,6 +93,45 @@ test "only staff can set someone else's name or address" {
   expect is_allowed("ann", db => db.names.put("ann", "Ann"))
   expect not is_allowed("bo", db => db.names.put("ann", "Ann"))
   expect is_allowed("bo", :staff, db => db.names.put("ann", "Ann"))
+}
+
+test "once I've joined, nobody but me changes my name"
+    with Fs, Disk, FileInfo, FileControl = system.FakeDisk.new() {
+  (has_joined, role) = (each(true, false), each(Role.staff, Role.admin))
+  var tx = saved_state.fake_tx("bo", today.start_of_day(), role.rank())
+  with saved_state.Store = database.open(state.store_options) {
+    password = if has_joined {
+      members.hash_password("a-password", database)
+    } else {
+      members.no_password()
+    }
+
+    id = members.add_account(edit tx, "ann@example.com", password, database).id
+
+    var before = State {}
+    before.names.put(id, "Ann")
+    var after = copy before
+    if each(true, false) { after.names.put(id, "Anne") } else { after.names.remove(id) }
+    saved_state.run_rules(before, after, edit tx)
+    expect (tx.broken_rule is not none) == has_joined
+  }
+}
+
+test "the name that I joined under is kept for good" {
+  var before = sample_state()
+  before.names.put("ann", "Ann")
+  kept = each<state.UserName?>(none, "Ann", "Anne")
+  expect passes(before, "ann", db => {
+    db.names.put("ann", "Anne")
+    if kept is some(name) { db.joined_as.put("ann", name) }
+  }) == (kept == "Ann")
+
+  expect not passes(before, "bo", :admin, db => db.joined_as.put("ann", "Ann"))
+
+  before.joined_as.put("ann", "Annie")
+  expect passes(before, "ann", db => db.names.put("ann", "Anne"))
+  expect not passes(before, "ann", db => db.joined_as.put("ann", "Ann"))
+  expect not passes(before, "ann", db => db.joined_as.remove("ann"))
 }
 
 test "an account keeps the address that it began with" {

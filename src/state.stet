@@ -30,6 +30,9 @@ pub type State {
   // By user id. Show these to others, and not email addresses.
   pub names: store.Table<Text, UserName> = store.Table(),
 
+  // The name that each person joined under, once they've changed it. Older reviews go by these.
+  pub joined_as: store.Table<Text, UserName> = store.Table(),
+
   // Email addresses in lower case, by user id. A query can't read them from the accounts.
   pub addresses: store.Table<Text, Text> = store.Table(),
 
@@ -101,6 +104,7 @@ pub State is saved_state.Stored {
     // A new table won't compile until it's listed here. Give it a rule in rules.stet.
     State {
       names: _,
+      joined_as: _,
       addresses: _,
       requests: _,
       managers: _,
@@ -113,6 +117,12 @@ pub State is saved_state.Stored {
 
     own_accounts = rules.accounts_are_own(before, after, tx)
     tx.guard_rule("only staff can set someone else's name or address", own_accounts)
+
+    own_names = rules.names_are_own_once_joined(before, after, tx)
+    tx.guard_rule("once I've joined, nobody but me changes my name", own_names)
+
+    first_names = rules.names_on_joining_are_kept(before, after, tx)
+    tx.guard_rule("the name that I joined under is kept for good", first_names)
 
     invited = rules.accounts_are_added_by_staff(before, after, tx)
     tx.guard_rule("only staff add an account", invited)

@@ -5,7 +5,7 @@ import calls { Seen }
 import test_tabs { css }
 import server/scenarios { anonymous, checkpoint, move_clock }
 import /share/scores { observed }
-import ../account { mailed_code, signed_in }
+import ../account { UserName, mailed_code, signed_in }
 import ../helpers { Colleague, address_of, signing }
 import ../main { play_in_zone }
 import ../notes
@@ -78,6 +78,26 @@ test "an older review says nothing about withdrawn notes, though the next one do
 
     tab.visit("/reviews/{eli.id}/{mia.send(signing(mia, eli))}")
     expect findings(tab).has("1 note was withdrawn") and tab.is_visible("I was on leave")
+  })
+}
+
+test "an older review keeps the names that it was signed with, though it saved none" {
+  play_on_old_data((mia, eli) => {
+    tab = eli.open_tab("/")
+    tab.click("Read and acknowledge your 2026 review")
+    as_signed = tab.texts(css("main"))
+    expect tab.is_visible("Eli's 2026 review") and tab.is_visible("Feb 1 · Mia · edited")
+    for round in 1..=2 {
+      mia.rename(UserName("Mia {round}"))
+      eli.rename(UserName("Eli {round}"))
+      tab.reload()
+      expect tab.texts(css("main")) == as_signed
+    }
+
+    tab.click("Open the notebook")
+    expect tab.has_text(css(".review-link"), "Signed by Mia on")
+    tab.visit("/reviews/{eli.id}/{mia.send(signing(mia, eli))}")
+    expect tab.is_visible("Eli 2's 2026 review") and tab.is_visible("Feb 1 · Mia 2 · edited")
   })
 }
 
