@@ -1,5 +1,5 @@
 // Changing a name by a direct call. screens/names.tests has what people then see.
-import calls { Edit }
+import calls { Edit, Seen }
 import tasks
 import server/scenarios { anonymous, checkpoint, power_loss, start, stored_rows, wait }
 import ./account { UserName, signed_in }
@@ -9,6 +9,7 @@ import ./helpers {
 import ./main { play }
 import ./managing
 import ./notebooks
+import ./notes
 import ./people { Person }
 import ./reviews
 
@@ -111,6 +112,19 @@ test "each review keeps the names that it was signed with" {
       == ["Eli, Mia, Sam, Sam", "Eli 1, Mia 1, Sam 1, Sam 1", "Eli 2, Mia 2, Sam 2, Sam 2"]
     expect eli.send(Server.notebooks.one_year(eli.id, 2026)).reviews.map(it => it.signer)
       == ["Mia 2", "Mia 1", "Mia"]
+  })
+}
+
+test "calls that were made up before a change of name aren't out of date" {
+  play(() => {
+    (mia, eli) = mia_and_eli()
+    _ = (mia.note(eli, "2026-04-01"), mia.note(eli, "2026-05-01"))
+    (entries, sign) = (mia.entries(eli), signing(mia, eli))
+    mia.rename("Mia Novak")
+    _ = mia.send(sign)
+    mia.send(Server.notes.delete(eli.id, Seen.of(entries[0])))
+    mia.send(Server.notes.withdraw(eli.id, Seen.of(entries[1])))
+    expect mia.entries(eli).map(it => it.is_withdrawn) == [true]
   })
 }
 

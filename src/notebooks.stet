@@ -68,7 +68,10 @@ pub fn read_year(db: State, notebook: Notebook, year: Year) -> NotebookYear {
 
   (notes, draft) = (entries.of_year(db, notebook, year), notebook.draft(db, year))
   reviews = reviews_of_year(db, notebook, year)
-  basis = json.encode(Basis { entries: notes, review_count: reviews.size, draft })
+
+  // A change to an author's name isn't a change to the year.
+  nameless = notes.map(entry => Entry { ..entry, author: "" })
+  basis = json.encode(Basis { entries: nameless, review_count: reviews.size, draft })
   NotebookYear { entries: notes, reviews, draft, fingerprint: codec.hex(sha256.sha256(basis)) }
 }
 

@@ -174,7 +174,7 @@ export mutation delete(
   id = seen.value.id
   notebook = access.open_as_manager(db, user, employee_id)
   saved = notebook.note_to_change(db, id)
-  seen.check_unchanged(entries.current(db, notebook, id, saved))
+  check_unchanged(seen, entries.current(db, notebook, id, saved))
   if reason_to_stay(db, notebook, id, saved, calendar.today(zone, now)) is some(reason) {
     advice = if saved.is_withdrawn { "" } else { " Withdraw it instead." }
     fail calls.invalid("{reason}, so it can't be deleted.{advice}")
@@ -194,10 +194,15 @@ export mutation withdraw(
   id = seen.value.id
   notebook = access.open_as_manager(db, user, employee_id)
   saved = notebook.note_to_change(db, id)
-  seen.check_unchanged(entries.current(db, notebook, id, saved))
+  check_unchanged(seen, entries.current(db, notebook, id, saved))
   if saved.is_withdrawn { return }
 
   db.notes.put(notebook.key(id), notebook.seal(Note { ..saved, is_withdrawn: true, saved_at: now }))
+}
+
+// A change to its author's name isn't a change to a note.
+fn check_unchanged(seen: Seen<Entry>, current: Entry) {
+  seen.check_unchanged(Entry { ..current, author: seen.value.author })
 }
 
 // Why a note can't be deleted or redated into another year, or none if it can.

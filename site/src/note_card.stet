@@ -44,7 +44,8 @@ pub view NoteCard(cover: Cover, entry: Entry, hindsight_days: Size) {
 }
 
 view NoteButtons(employee_id: Text, entry: Entry, today: Date) {
-  live decision = calls.deciding_on(entry)
+  // A change to its author's name isn't a change to the note.
+  live decision = calls.deciding_on(Entry { ..entry, author: "" })
   live day = locale.date(entry.evidence.observation.date, :month_and_day)
   var is_editing = false
 

@@ -79,7 +79,7 @@ pub view TeamTable(overview: Overview) {
   if @writing_about is some(row) {
     <NewNoteDialog
       employee_id={row.id}
-      name={row.name}
+      name={overview.reports.first_where(it => it.id == row.id)?.name else row.name}
       year={overview.year}
       today={overview.today}
       on.close={@writing_about = none}

@@ -136,3 +136,51 @@ test "a signed review reads the same after both its people change their names" {
     expect eli.open_tab("/").is_visible("Mia Novak signed your review")
   })
 }
+
+test "a new name doesn't stop a signing that began before it" {
+  play(() => {
+    ((mia, eli), noor) = (mia_and_eli(), colleague("Noor"))
+    _ = mia.note(eli, "2026-05-01")
+    mia.send(Server.managing.end(eli.id, mia.id))
+    start_managing(noor, eli)
+    tab = noor.open_tab("/notebooks/{eli.id}/2026?tab=review")
+    tab.click("3 Solid")
+    tab.type("Summary", "Steady")
+
+    mia.rename("Mia Novak")
+    eli.rename("Abe Stone")
+    noor.rename("Noor Aziz")
+    expect becomes_true(15s, () => header_name(tab) == "Noor Aziz")
+    tab.click("Sign the review")
+    tab.click("Sign")
+    expect tab.texts(css("h1")) == ["Abe Stone's 2026 review"]
+    expect bylines(tab) == ["May 1 · Mia Novak"]
+  })
+}
+
+test "a new name doesn't stop its owner from deleting or withdrawing a note that's on screen" {
+  (action, withdrawn) = each(("Delete", 0), ("Withdraw", 1))
+  play(() => {
+    (mia, eli) = mia_and_eli()
+    _ = mia.note(eli, "2026-05-01")
+    if action == "Withdraw" { eli.send(responding(eli, "No")) }
+    tab = mia.open_notebook(eli)
+    mia.rename("Mia Novak")
+    expect becomes_true(15s, () => bylines(tab) == ["May 1 · Mia Novak"])
+    tab.click("{action} the note of May 1")
+    tab.click(action)
+    expect tab.count(css(".note")) == withdrawn and tab.count(css(".withdrawn")) == withdrawn
+  })
+}
+
+test "a half-written note follows its subject's new name, and keeps what was typed" {
+  play(() => {
+    (mia, eli) = mia_and_eli()
+    tab = mia.open_tab("/")
+    tab.click("Write a note about Eli")
+    tab.type("What happened?", "Early again")
+    eli.rename("Abe Stone")
+    expect becomes_true(15s, () => tab.is_visible("A note about Abe Stone"))
+    expect tab.value("What happened?") == "Early again"
+  })
+}
