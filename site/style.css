@@ -30,6 +30,17 @@
   color: inherit;
   text-decoration: none;
 }
+.account-link .wide-only {
+  max-width: 16vw;
+  overflow: hidden;
+  text-overflow: ellipsis;
+  white-space: nowrap;
+}
+
+/* These can hold a name, which may be one word of 100 characters. */
+:is(main, dialog) :is(h1, h2, p), .acknowledgment, .review-link { overflow-wrap: anywhere }
+.name-cell { min-width: 6rem; white-space: normal; overflow-wrap: anywhere }
+
 .short-form { max-width: 28rem }
 
 .welcome {

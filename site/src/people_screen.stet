@@ -30,9 +30,9 @@ view PeopleScreen() at "/people" in Shell {
   live everyone = await Server.people.list()
   live is_admin = await Server.account.is_admin()
   live columns = [
-    data_table.column("person.name", "Name"),
+    data_table.column("person.name", "Name", cell_class: "name-cell"),
     data_table.column("person.email", "Email"),
-    data_table.column("manager", "Manager"),
+    data_table.column("manager", "Manager", cell_class: "name-cell"),
     data_table.column("person.role", "Role"),
     data_table.column("status", "Status", filter: true),
     data_table.actions_column("Actions"),

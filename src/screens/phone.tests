@@ -2,8 +2,12 @@ import test_tabs { css }
 import server/scenarios
 import /share/marks
 import /share/scores { observed }
-import ../helpers { mia_and_eli, responding, rewriting, signing }
+import ../account { UserName }
+import ../helpers {
+  colleague, mia_and_eli, responding, rewriting, signing, staff_member, start_managing,
+}
 import ../main { play }
+import ../reviews
 import ./sample_year { write_sample_year }
 
 test "every screen of a full year fits a phone" with scenarios, test_tabs {
@@ -43,6 +47,38 @@ test "every screen of a full year fits a phone" with scenarios, test_tabs {
       expect tab.is_visible("Leans on the last six weeks")
       expect not tab.overflows_horizontally(css(".team td:has(.signed-rating)"))
       expect not tab.overflows_horizontally(css(".team td:has(.strip)"))
+    }
+  })
+}
+
+test "the longest names fit every screen, from a phone to a desktop" with scenarios, test_tabs {
+  set_time_limit(2m)
+  play(() => {
+    (mia, eli) = (staff_member("mia"), colleague("Eli"))
+    start_managing(mia, eli)
+    _ = (mia.note(eli, "2026-05-01"), mia.note(eli, "2027-02-01"))
+    eli.send(responding(eli, "Thanks"))
+    for person in [mia, eli] { person.rename(UserName("é".repeat(100))) }
+    review_id = mia.send(signing(mia, eli, year: 2027))
+    eli.send(Server.reviews.acknowledge(review_id, ""))
+    notebook = "/notebooks/{eli.id}/2027"
+
+    for person in [mia, eli] {
+      tab = person.open_tab("/")
+      for path in [
+        Text("/account"),
+        "/",
+        "/people",
+        notebook,
+        "{notebook}?tab=review",
+        "/reviews/{eli.id}/{review_id}",
+      ] {
+        tab.visit(path)
+        for width in [320, 800, 1280] {
+          tab.resize(width, 740)
+          expect not tab.overflows_horizontally(css("html"))
+        }
+      }
     }
   })
 }
