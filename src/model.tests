@@ -6,7 +6,7 @@ import server/scenarios { kill, move_clock, start }
 import ../share/assessment { Fit }
 import ../share/marks { Mark, Proposal, Reason }
 import ../share/scores { Quarter, observed }
-import ./account { signed_in }
+import ./account { UserName, signed_in }
 import ./entries { Entry }
 import ./helpers { Colleague, colleague, not_your_notebook, start_managing }
 import ./main { play }
@@ -29,6 +29,7 @@ type Action =
   | sign(Mark)
   | sign_without_reason(Mark)
   | acknowledge
+  | rename(who: Person, after: Person)
   | hand_over
   | crash
   | wait_four_days
@@ -54,11 +55,14 @@ data ModelReview {
   reason: Text?,
   notes: List<ModelNote>,
   withdrawn: List<ModelNote>,
+  signer: Person,
+  names: List<Text>,
   is_acknowledged: Bool = false,
 }
 
 type Model {
   people: List<Colleague>,
+  names: List<Text> = Person.all.map(person => Text(person.name)),  // By person.
   manager: Person = :mia,
   notes: List<ModelNote> = [],  // Only those that count.
   withdrawn: List<ModelNote> = [],
@@ -89,6 +93,13 @@ test "it agrees on marks that are changed early and late, and on which ratings n
   ])
 }
 
+test "it agrees when people swap names around a handover and its reviews" with scenarios {
+  compare([
+    :write(2, 3), :sign(3), :rename(:sam, :mia), :rename(:mia, :eli), :withdraw_oldest, :hand_over,
+    :write(3, 4), :rename(:eli, :sam), :sign(4), :rename(:mia, :mia), :crash, :acknowledge,
+  ])
+}
+
 fn compare(actions: [Action]) {
   play(() => {
     var model = Model { people: Person.all.map(person => colleague(person.name)) }
@@ -110,6 +121,10 @@ fn Model.act(edit self, action: Action) {
       leaving.send(Server.managing.end(eli.id, leaving.id))
       @manager = if @manager is :mia { :sam } else { :mia }
       start_managing(@person(@manager), eli)
+    }
+    :rename(who, after) => {
+      @person(who).rename(UserName(after.name))
+      @names[Int(who)] = after.name
     }
     :crash => {
       kill()
@@ -185,6 +200,8 @@ fn Model.attempt(edit self, person: Person, action: Action) {
         reason,
         notes: @notes,
         withdrawn: @withdrawn,
+        signer: person,
+        names: @names,
       })
 
       @drafts[Int(person)] = Proposal {}
@@ -196,7 +213,7 @@ fn Model.attempt(edit self, person: Person, action: Action) {
         else return
       @reviews[@reviews.size - 1].is_acknowledged = true
     }
-    :hand_over | :crash | :wait_four_days => {}
+    :rename(_, _) | :hand_over | :crash | :wait_four_days => {}
   }
 }
 
@@ -226,7 +243,7 @@ fn Model.check_view(self, person: Person) {
 
   shown = reader.send(reading)
   expect shown.draft == @drafts[Int(person)]
-  expect are_shown(@notes, shown.entries.filter(it => not it.is_withdrawn))
+  expect are_shown(@notes, @names, shown.entries.filter(it => not it.is_withdrawn))
 
   overview = reader.send(Server.team.overview(2026))
   newest = copy (if person is :eli { overview.own } else { overview.reports[0] }).review
@@ -235,7 +252,10 @@ fn Model.check_view(self, person: Person) {
 
   for review in @reviews {
     signed = reader.send(Server.reviews.signed(eli.id, review.id))
-    expect are_shown(review.notes, signed.entries) and are_shown(review.withdrawn, signed.withdrawn)
+    expect are_shown(review.notes, review.names, signed.entries)
+    expect are_shown(review.withdrawn, review.names, signed.withdrawn)
+    expect signed.employee == review.names[Int(Person.eli)]
+    expect signed.signer == review.names[Int(review.signer)]
     expect signed.rating == review.rating
       and signed.figures.assessed.result == result_of(review.notes)
     expect signed.figures.assessed.earlier?.result == result_of(before_last_weeks(review.notes))
@@ -243,11 +263,11 @@ fn Model.check_view(self, person: Person) {
   }
 }
 
-fn are_shown(wanted: [ModelNote], shown: [Entry]) -> Bool {
-  shown
-      .sorted_by(it => it.id)
-      .map(it => (it.id, Text(it.response?.text else ""), it.original?.mark else 0))
-    == wanted.map(it => (it.id, Text(it.response else ""), it.shown_original() else 0))
+fn are_shown(wanted: [ModelNote], names: [Text], shown: [Entry]) -> Bool {
+  in_order = shown.sorted_by(it => it.id)
+  in_order.map(it => (it.id, Text(it.response?.text else ""), it.original?.mark else 0))
+      == wanted.map(it => (it.id, Text(it.response else ""), it.shown_original() else 0))
+    and in_order.map(it => it.author) == wanted.map(it => names[Int(it.author)])
 }
 
 fn ModelNote.shown_original(self) -> Mark? {
@@ -285,7 +305,9 @@ fn finding_in(fit: Fit?) -> Finding? {
 
 fn Model.errands(self, person: Person) -> List<Errand> {
   match @reviews.last() {
-    none if person == @manager and not @notes.is_empty() => [:sign(2026, @person(:eli).id, "eli")]
+    none if person == @manager and not @notes.is_empty() => [
+      :sign(2026, @person(:eli).id, @names[Int(Person.eli)]),
+    ]
     some(latest) if person is :eli and not latest.is_acknowledged => [:acknowledge(2026, latest.id)]
     else => []
   }

@@ -51,6 +51,10 @@ async function invite(admin, name) {
   return signIn(email);
 }
 
+async function rename(member, now) {
+  await member("account/change_name", { change: { was: await member("account/my_name"), now } });
+}
+
 async function fillYear(mia, eli, employee_id, year) {
   const observation = { date: `${year}-01-01`, quality: "craft", mark: 4, text: longest(1000) };
   const first = { ...observation, mark: 2 };
@@ -65,12 +69,15 @@ async function fillYear(mia, eli, employee_id, year) {
   await assert.rejects(mia("notes/add", { employee_id, observation }), /notebook is full/);
 
   // The first review counts every note, and the last has all but five as withdrawn. Every other
-  // rating is off.
+  // rating is off, and each review has its own names.
   for (let count = 0; count < 12; count++) {
+    const name = longest(99) + count.toString(16);
+    for (const member of [mia, eli]) await rename(member, name);
     const { entries, fingerprint } = await mia("notebooks/one_year", { employee_id, year });
     const proposal = { rating: 4 + (count % 2), summary: longest(4000), reason: longest(1000) };
     const id = await mia("reviews/sign", { employee_id, year, seen: fingerprint, proposal });
     const review = await eli("reviews/signed", { employee_id, id });
+    assert.deepEqual([review.employee, review.signer, review.entries[0].author], [name, name, name]);
     assert.equal(review.entries.length, 500 - 45 * count);
     assert.equal(review.withdrawn.length, 45 * count);
     if (proposal.rating === 5) assert.equal(review.reason, proposal.reason);
