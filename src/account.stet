@@ -13,6 +13,9 @@ pub fn name_of(db: State, user_id: Str) -> Text { db.names.get(user_id) else "" 
 // What a signed review calls someone, given the name that it `kept` for them. One that kept none
 // was signed before anyone could change theirs.
 pub fn name_as_signed(db: State, user_id: Str, kept: Text?) -> Text {
+  claim kept is none or result == kept
+  claim if kept is none and db.joined_as.row(user_id) is none { result == name_of(db, user_id) }
+
   kept else db.joined_as.get(user_id) else name_of(db, user_id)
 }
 
@@ -52,6 +55,16 @@ export mutation sign_in(edit session: Session, email: Text, password: Password) 
 }
 
 export mutation change_name(user: User, edit db: State, change: Edit<UserName>) -> UserName {
+  claim if succeeds { db.names.row(user.id) == result }
+  claim db.names.differs_only_at(old db.names, user.id)
+  claim identical(db, State { ..old db, names: db.names, joined_as: db.joined_as })
+  claim if fails or old db.names.row(user.id) == db.names.row(user.id) { identical(db, old db) }
+
+  // No review that's already signed calls anyone anything new.
+  claim every id: Text, kept: Text? {
+    name_as_signed(db, id, kept) == name_as_signed(old db, id, kept)
+  }
+
   present = my_name(user, db)
   name = change.over(present)
   if name == present { return name }

@@ -97,8 +97,24 @@ pub fn as_kept(db: State, notes: [KeptNote]) -> List<Entry> {
   latest_first(notes.map(kept => kept_entry(db, kept)))
 }
 
+// A review's notes depend on nothing else that's saved than what it calls people.
+pub proof fn kept_alike(first: State, second: State, notes: [KeptNote]) {
+  require every id: Text, name: Text? {
+    account.name_as_signed(first, id, name) == account.name_as_signed(second, id, name)
+  }
+
+  claim identical(as_kept(first, notes), as_kept(second, notes))
+
+  prove every kept in notes { identical(kept_entry(first, kept), kept_entry(second, kept)) }
+  prove identical(
+    notes.map(kept => kept_entry(first, kept)),
+    notes.map(kept => kept_entry(second, kept)),
+  )
+}
+
 fn kept_entry(db: State, kept: KeptNote) -> Entry {
-  claim shows(result, kept.id, kept.author_name else result.author, kept.note, kept.response)
+  spec as_signed = account.name_as_signed(db, kept.note.author_id, kept.author_name)
+  claim shows(result, kept.id, as_signed, kept.note, kept.response)
 
   author = account.name_as_signed(db, kept.note.author_id, kept.author_name)
   entry_for(kept.id, author, kept.note, kept.response)

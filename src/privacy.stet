@@ -1,13 +1,17 @@
 // Proves that what's hidden from a user makes no difference to what they're sent. Nothing calls
 // this. secrets.tests covers the rest, by trying every route.
+import calls { Edit }
 import time { Year }
 import server/backend { Now, ServerZone, User }
 import server/private_rows { Private }
 import ./access
+import ./account { UserName }
+import ./entries
 import ./news { Errand, NewsItem }
 import ./notebooks { Cover, NotebookYear }
 import ./records { ReviewDraft }
 import ./reviews { SignedReview }
+import ./rules
 import ./state { State }
 import ./team { Glance }
 
@@ -80,5 +84,48 @@ pub fn drafts_are_secret(
   before = outcome(() => reply_to(db, call))
   db.drafts.put(key, draft)
   after = outcome(() => reply_to(db, call))
+  proof_only(identical(before, after))
+}
+
+// Whatever anyone changes their name to, each notebook opens for the same people as before.
+pub fn names_give_no_access(
+  edit db: State,
+  call: Call,
+  renamer: User,
+  change: Edit<UserName>,
+) -> ProofOnly<Bool> fails nothing {
+  claim result
+
+  if call.query is :news | :errands { return proof_only(true) }
+
+  before = outcome(() => reply_to(db, call))
+  _ = account.change_name(renamer, edit db, change) catch _ { return proof_only(true) }
+  after = outcome(() => reply_to(db, call))
+  proof_only((before is :replied(_)) == (after is :replied(_)))
+}
+
+// Nor does it make any difference to what a signed review's readers are sent.
+pub fn names_rewrite_no_review(
+  edit db: State,
+  call: Call,
+  renamer: User,
+  change: Edit<UserName>,
+) -> ProofOnly<Bool> fails nothing {
+  claim result
+
+  Call { user, zone, employee_id, query, .. } = call
+  :signed(id) = query else return proof_only(true)
+  spec earlier = db
+  before = reviews.signed(user, db, zone, employee_id, id) catch _ { return proof_only(true) }
+  _ = account.change_name(renamer, edit db, change) catch _ { return proof_only(true) }
+  after = reviews.signed(user, db, zone, employee_id, id) catch _ { return proof_only(false) }
+  spec saved = rules.saved_review(db, employee_id, id) else never
+  proof entries.kept_alike(earlier, db, saved.notes)
+  proof entries.kept_alike(earlier, db, saved.withdrawn)
+  prove identical(before.entries, after.entries)
+  prove identical(before.withdrawn, after.withdrawn)
+  prove before.employee == after.employee and before.signer == after.signer
+  prove before.replaced_by == after.replaced_by
+  prove identical(before.acknowledgment, after.acknowledgment)
   proof_only(identical(before, after))
 }

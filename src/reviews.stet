@@ -186,8 +186,8 @@ export query signed(
         == (saved.year, saved.rating, saved.signed_on)
       and result.summary == saved.summary
       and result.reason == saved.reason
-      and (saved.employee_name is none or result.employee == saved.employee_name)
-      and (saved.signer_name is none or result.signer == saved.signer_name)
+      and result.employee == account.name_as_signed(db, employee_id, saved.employee_name)
+      and result.signer == account.name_as_signed(db, saved.signer_id, saved.signer_name)
       and result.entries == entries.as_kept(db, saved.notes)
       and result.withdrawn == entries.as_kept(db, saved.withdrawn)
   }
