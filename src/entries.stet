@@ -105,7 +105,6 @@ pub proof fn kept_alike(first: State, second: State, notes: [KeptNote]) {
 
   claim identical(as_kept(first, notes), as_kept(second, notes))
 
-  prove every kept in notes { identical(kept_entry(first, kept), kept_entry(second, kept)) }
   prove identical(
     notes.map(kept => kept_entry(first, kept)),
     notes.map(kept => kept_entry(second, kept)),

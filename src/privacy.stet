@@ -122,10 +122,5 @@ pub fn names_rewrite_no_review(
   spec saved = rules.saved_review(db, employee_id, id) else never
   proof entries.kept_alike(earlier, db, saved.notes)
   proof entries.kept_alike(earlier, db, saved.withdrawn)
-  prove identical(before.entries, after.entries)
-  prove identical(before.withdrawn, after.withdrawn)
-  prove before.employee == after.employee and before.signer == after.signer
-  prove before.replaced_by == after.replaced_by
-  prove identical(before.acknowledgment, after.acknowledgment)
   proof_only(identical(before, after))
 }
