@@ -1,6 +1,6 @@
 # The Whole Year's Review
 
-A performance review notebook. Through the year, a manager writes short dated notes about an employee, each with a quality and a mark, and the employee can respond to them. The app averages each quarter by itself, gives the quarters equal weight, and sets that result beside the manager's rating. It points out missing and crowded quarters, notes that were marked in hindsight, and a rating that leans or rests on the last six weeks, or hangs on one note. A rating with a red finding can't be signed without a reason. A signed review keeps the notes that it was based on.
+A performance review notebook. Through the year, a manager writes short dated notes about an employee, each with a quality and a mark, and the employee can respond to them. The app averages each quarter by itself, gives the quarters equal weight, and sets that result beside the manager's rating. It points out missing and crowded quarters, notes that were marked in hindsight, and a rating that leans or rests on the last six weeks, or hangs on one note. A rating with a red finding can't be signed without a reason. A signed review keeps the notes that it was based on, and the names that it was signed with.
 
     stet run --watch    # serves it at http://127.0.0.1:8081, and needs Node 22.15 or later
     stet prove          # proves the claims
@@ -14,7 +14,7 @@ To try it from an empty start:
 4. As the admin, go to "Home", choose "Add someone" and give Eli's address. As Eli, accept.
 5. As the admin, choose Eli and write a note. Notes can be dated last year too, so you can try a whole review at once.
 
-Joining is by invitation alone. Staff can invite people, disable them, and remove a manager who has left. Admins also give roles, and can demote or disable each other. Neither role opens anyone's notebook. NOTES.md has all the rules.
+Joining is by invitation alone. Staff can invite people, disable them, and remove a manager who has left. Admins also give roles, and can demote or disable each other. Neither role opens anyone's notebook. Once someone has joined, only they can change their name, under "Your account". NOTES.md has all the rules.
 
 Nobody can disable their own manager, though other staff can, by their ranks. So a lone admin has to appoint someone else to do it. The app can't tell whether two accounts are one person, so an admin who invites a second account of their own can disable or remove their manager from that.
 
@@ -32,11 +32,13 @@ Proved for every mutation, and checked again at each save. These are about chang
 - A withdrawn note is never edited or brought back.
 - A note that has a response, or is past its seven days, is never deleted or redated into another year. Nor is one from before its first day was saved. For every mutation, those days are counted in UTC with one to spare. For deleting and editing a note, they're exact, in the server's time zone.
 - A response keeps the note's wording from when it was written, and from when it was last edited.
-- Only my manager signs my review, and its date is within a day of the signing. It holds just the notes of its year, each with its response, and keeps the withdrawn ones apart. Its figures and findings are those that the counted ones gave on that date.
+- Only my manager signs my review, and its date is within a day of the signing. It holds just the notes of its year, each with its response, and keeps the withdrawn ones apart. It keeps my name, its signer's and its notes' authors' as they stood. Its figures and findings are those that the counted ones gave on that date.
 - A review has a reason that isn't blank if its rating is off, leans on the last six weeks or rests on them, and otherwise has none.
 - Only I acknowledge my review. Neither it nor the acknowledgment is ever changed or removed.
 
 It's also proved that signing saves the year, rating and summary that were sent, and no reason but the signer's. So is that a call to disable the caller's own manager is refused, and the compiler checks that no other code disables an account.
+
+A call to change my name is proved to save the name that it returns, and to alter nothing else in the app's own tables but its record of the names that people joined under. If my name stays the same, it alters nothing. Afterward, every signed review is sent just as it was before, even one that kept no names. That the name is the one that was typed, and that my password, role and sessions stay, is only tested.
 
 ### The figures
 Proved of the figures that the screens are given:
@@ -46,29 +48,30 @@ Proved of the figures that the screens are given:
 - The earlier result is worked out in the same way, from just the notes before the last six weeks.
 - A rating rests on those weeks, hangs on one note or gets the green tick just when NOTES.md says so. So it never gets the tick if leaving out those weeks, or any one note, upsets it. Leaving out the note that's named does upset it, and gives the result that's shown. Which of several is named is only tested.
 - A notebook's figures, and those on the home screen, come from all of that year's notes except the withdrawn ones.
-- A signed review is sent with the figures, the reason and both lists of notes that were saved with it. A note is sent with its author's name and the days that it was written and last edited, and says whether it's edited or withdrawn. Its original date and mark are sent just when they differ from the present ones.
+- A signed review is sent with the figures, the reason, the names and both lists of notes that were saved with it. A note is sent with its author's name, which in a notebook is the present one, and the days that it was written and last edited, and says whether it's edited or withdrawn. Its original date and mark are sent just when they differ from the present ones.
 
-The proofs stop at the views. That a screen asks for the right person, year and day, counts the withdrawn notes, offers Delete, Withdraw or Disable when it should, judges a proposed rating and asks for its reason, and draws and words what it's given, is only tested. So is that the screen of a signed review works out no figures of its own, and that the team table has the newest review's rating and finding. The words "six weeks" and "half a point" are the page's, and aren't saved with a review.
+The proofs stop at the views. That a screen asks for the right person, year and day, counts the withdrawn notes, offers Delete, Withdraw or Disable when it should, judges a proposed rating and asks for its reason, and draws and words what it's given, is only tested. So is that the screen of a signed review works out no figures of its own, that it and its link show the names that it kept, and that the team table has the newest review's rating and finding. The words "six weeks" and "half a point" are the page's, and aren't saved with a review.
 
-Reviews from before figures were saved get theirs from today's arithmetic as they're loaded, without the earlier result or the two findings that came with it. That's tested, and `stet check` refuses a change to the arithmetic that would alter them. Reviews from before withdrawn notes, earlier results or reasons were kept have none, and older drafts open with an empty reason. That's tested on data that earlier releases saved.
+Reviews from before figures were saved get theirs from today's arithmetic as they're loaded, without the earlier result or the two findings that came with it. That's tested, and `stet check` refuses a change to the arithmetic that would alter them. Reviews from before withdrawn notes, earlier results or reasons were kept have none, and older drafts open with an empty reason. Reviews from before names were kept show those that their people joined under. That's tested on data that earlier releases saved.
 
 ### Who can read what
 - It's proved that a notebook opens for its employee and their current manager, and for nobody else. The compiler checks that a query has no other way to look inside a note, a response, a review or a draft. That each query opens it with the real user and the saved list of managers is only tested, except for those below.
 - It's proved that anyone else who asks for a notebook, one of its years or one of its reviews gets the same answer, whatever is saved.
+- It's proved that a change of name makes no difference to who is sent a notebook, one of its years or one of its reviews. That a name doesn't decide who may write is only tested, beyond the rules under "What's saved".
 - It's proved that saving a draft changes nothing in the notebooks, reviews, news or errands that anyone else is sent, or in any one person's row of their home screen.
 
 The rest is only tested: that the home screen's lists and the mutations' refusals give nothing away, such as by a count. Those tests play a scene twice, differing in a note, a response, a draft, a review, an acknowledgment or an address. Between them, their outsiders include an admin, a former manager, and a new manager beside the old one's draft. Nothing checks how long a reply takes. The saved files aren't encrypted, so whoever runs the server can read them.
 
 ### Not proved
-Checked on every call: a note isn't dated later than the day that it was marked, only staff add an account or set someone else's name or address, an account's address never changes, and the server's date is within a day of UTC's.
+Checked on every call: a note isn't dated later than the day that it was marked, only staff add an account or set someone else's name or address, nobody else changes my name once I've joined, the name that I joined under is kept for good, an account's address never changes, and the server's date is within a day of UTC's.
 
-Only tested: that a valid note, edit, deletion, withdrawal, response, draft, signing or acknowledgment is accepted, that a review gets the exact day of its signing, that a call to join sends no mail, who may disable whom by rank, the reminders and the news, the limits on sizes, that typing is kept, screens that are out of date, races, lost replies and crashes.
+Only tested: that a valid name, note, edit, deletion, withdrawal, response, draft, signing or acknowledgment is accepted, that a review gets the exact day of its signing, that a call to join or a change of name sends no mail, that a new name reaches open screens and stops no signing, deletion or withdrawal, who may disable whom by rank, the reminders and the news, the limits on sizes, that typing is kept, screens that are out of date, races, lost replies and crashes.
 
 The generated requests use fixed seeds, and don't get every route to save. `stet test` lists those that they miss, which have scenes that are written by hand. The search about reviews fails if it saves no draft.
 
 ## Finding your way
 - share/ has the arithmetic. Start with scores.stet and assessment.stet. footing.stet says what a rating rests on, and when it needs a reason.
-- src/ is the server. state.stet and records.stet have what's saved, rules.stet has the rules for changing it, access.stet says who may see what, and privacy.stet has the proofs about leaks.
+- src/ is the server. state.stet and records.stet have what's saved, rules.stet has the rules for changing it, access.stet says who may see what, and privacy.stet has the proofs about leaks and names.
 - site/ is the page, which starts in site/src/app.stet. Its tests are in src/screens/.
 
 The page uses Stet's look, data tables, dialogs, menus, tabs, toasts, tooltips and icons. Stet has no chart, so that's drawn here. We left its combobox, since a list of people to pick from would show anyone who joins who else has, and six qualities fit in a plain select.

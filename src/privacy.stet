@@ -1,5 +1,6 @@
-// Proves that what's hidden from a user makes no difference to what they're sent. Nothing calls
-// this. secrets.tests covers the rest, by trying every route.
+// Proves that what's hidden from a user makes no difference to what they're sent, and that a
+// new name opens and rewrites nothing. Nothing calls this. secrets.tests covers the rest, by trying
+// every route.
 import calls { Edit }
 import time { Year }
 import server/backend { Now, ServerZone, User }
