@@ -98,6 +98,20 @@ test "a blank or long name is refused and stays in the form, and any other is sh
   })
 }
 
+test "a name that's changed in another tab meanwhile stops the first save, and not the next" {
+  play(() => {
+    eli = colleague("Eli")
+    tab = eli.open_tab("/account")
+    tab.type("Your name", "Abe")
+    eli.rename("Abe")
+    wait(each(0s, 15s))
+    tab.click("Save name")
+    expect tab.has_text(css("main"), "has changed since") and not tab.is_visible(saved)
+    tab.click("Save name")
+    expect tab.is_visible(saved) and eli.name() == "Abe"
+  })
+}
+
 test "a former manager's notes and requests follow her new name, which opens nothing" {
   play(() => {
     ((mia, eli), noor, cy) = (mia_and_eli(), colleague("Noor"), colleague("Cy"))
