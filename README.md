@@ -19,53 +19,70 @@ Joining is by invitation alone. Staff can invite people, disable them, and remov
 Nobody can disable their own manager, though other staff can, by their ranks. So a lone admin has to appoint someone else to do it. The app can't tell whether two accounts are one person, so an admin who invites a second account of their own can disable or remove their manager from that.
 
 ## What's proved and what's tested
-The proofs take the store's word for what it does with rows, and say nothing of a call that panics.
+The proofs trust Stet's store to keep what it's given, and say nothing of a call that panics. They don't cover the screens. REVIEWS.md has the known bugs.
 
 ### What's saved
-Proved for every mutation, and checked again at each save. These are about changes, so they don't vouch for rows that an earlier release saved.
-- Nobody becomes my manager unless they sent a request to my address and I accepted, and I can't remove my own.
+These are proved of every call that saves, and checked again at each save. They don't vouch for what an earlier release saved.
+- Nobody becomes my manager unless they sent a request to my address, and then only by something that I do. That it takes pressing Accept is only tested.
+- I can't remove my own manager.
 - Only my manager adds, edits or deletes notes about me, and only their own. Only I change my responses.
-- A new note, date or mark is recorded as marked on the day of that change, and nothing else moves that day. For every mutation, that's to within a day of the date in UTC. For adding and editing a note, it's the exact day in the server's time zone.
+- A note records the day that it was written, the day that it was last edited, and the day that its date or mark was last set. Nothing else moves those days, and an edited note says that it's edited.
 - A note is never given a date from before last year.
-- An edited note says so, and has the day of its last edit, which nothing else moves. A note keeps the day that it was first written. Both days are as exact as the day that it's marked.
-- When a note's date or mark is first changed after its seven days, it keeps the ones that it had, and nothing changes those afterward. The days are counted as they are for deleting, below.
+- When a note's date or mark is first changed after its seven days, it keeps the original ones for good.
 - A withdrawn note is never edited or brought back.
-- A note that has a response, or is past its seven days, is never deleted or redated into another year. Nor is one from before its first day was saved. For every mutation, those days are counted in UTC with one to spare. For deleting and editing a note, they're exact, in the server's time zone.
-- A response keeps the note's wording from when it was written, and from when it was last edited.
-- Only my manager signs my review, and its date is within a day of the signing. It holds just the notes of its year, each with its response, and keeps the withdrawn ones apart. It keeps my name, its signer's and its notes' authors' as they stood. Its figures and findings are those that the counted ones gave on that date.
-- A review has a reason that isn't blank if its rating is off, leans on the last six weeks or rests on them, and otherwise has none.
+- A note that has a response, or is past its seven days, is never deleted or moved to another year. An old note with no record of its first day counts as past them.
+- A response keeps the note's wording from when I wrote the response, and from when I last edited it.
+- Only my manager signs my review, and it records the day of signing.
+- A review holds all of its year's notes and no others, each with its response, and with the withdrawn ones apart. It keeps the names that I, its signer and its notes' authors had then.
+- A review's figures and findings are those that its counted notes gave on the day of signing.
+- A review has a reason that isn't blank if its rating is off, leans on the last six weeks or rests on them. Otherwise it has none.
 - Only I acknowledge my review. Neither it nor the acknowledgment is ever changed or removed.
 
-It's also proved that signing saves the year, rating and summary that were sent, and no reason but the signer's. So is that a call to disable the caller's own manager is refused, and the compiler checks that no other code disables an account.
+For adding, editing and deleting a note, the days above are proved exactly, in the server's time zone. For signing and any other call, they're proved to within a day.
 
-A call to change my name is proved to save the name that it returns, and to alter nothing else in the app's own tables but its record of the names that people joined under. If my name stays the same, it alters nothing. Afterward, every signed review is sent just as it was before, even one that kept no names. That the name is the one that was typed, and that my password, role and sessions stay, is only tested.
+These are proved of one call each:
+- Signing saves the year, rating and summary that were sent, and no reason but the signer's.
+- A call to disable my own manager is refused. The compiler checks that no other code disables an account.
+- Changing my name alters nobody else's, and no note, response, draft or manager. Every signed review is still sent just as it was, even an old one that kept no names. If my name stays the same, nothing is altered.
 
 ### The figures
-Proved of the figures that the screens are given:
-- A quarter's average is the mean of its notes, and the year's result is the mean of the averages that are shown, each to the nearest hundredth. A missing quarter can't pull the result below the worst quarter. Each quality's averages and result are worked out in the same way.
+The arithmetic is proved, for whatever notes it's given:
+- A quarter's average is the mean of its notes, and the year's result is the mean of those averages, each to the nearest hundredth. A missing quarter can't pull the result below the worst quarter.
+- Each quality's result is worked out in the same way. So is the earlier result, from just the notes before the last six weeks.
 - A quarter is called missing just when it has begun and has no notes.
-- A quarter is called crowded, a note recent or marked in hindsight, and a rating off or leaning on the last six weeks, just when the limits in NOTES.md say so.
-- The earlier result is worked out in the same way, from just the notes before the last six weeks.
-- A rating rests on those weeks, hangs on one note or gets the green tick just when NOTES.md says so. So it never gets the tick if leaving out those weeks, or any one note, upsets it. Leaving out the note that's named does upset it, and gives the result that's shown. Which of several is named is only tested.
-- A notebook's figures, and those on the home screen, come from all of that year's notes except the withdrawn ones.
-- A signed review is sent with the figures, the reason, the names and both lists of notes that were saved with it. A note is sent with its author's name, which in a notebook is the present one, and the days that it was written and last edited, and says whether it's edited or withdrawn. Its original date and mark are sent just when they differ from the present ones.
+- A quarter is called crowded, and a note recent or marked in hindsight, just when NOTES.md says so.
+- A rating is called off, leans or rests on the last six weeks, hangs on one note or gets the green tick just when NOTES.md says so. So it never gets the tick if leaving out those weeks, or any one note, upsets it.
+- If a rating hangs on one note, leaving out the note that's named does upset it, and gives the result that's shown. Which of several is named is only tested.
 
-The proofs stop at the views. That a screen asks for the right person, year and day, counts the withdrawn notes, offers Delete, Withdraw or Disable when it should, judges a proposed rating and asks for its reason, and draws and words what it's given, is only tested. So is that the screen of a signed review works out no figures of its own, that it and its link show the names that it kept, and that the team table has the newest review's rating and finding. The words "six weeks" and "half a point" are the page's, and aren't saved with a review.
+A signed review is proved to be sent with the figures, reason, names and notes that were saved with it.
 
-Reviews from before figures were saved get theirs from today's arithmetic as they're loaded, without the earlier result or the two findings that came with it. That's tested, and `stet check` refuses a change to the arithmetic that would alter them. Reviews from before withdrawn notes, earlier results or reasons were kept have none, and older drafts open with an empty reason. Reviews from before names were kept show those that their people joined under. That's tested on data that earlier releases saved.
+For a notebook and the home screen, the steps are proved: finding all of a year's notes, leaving the withdrawn ones out of the figures, and copying each note's days, original date and mark, and whether it's edited or withdrawn. That the server then sends those notes and figures, for the year that was asked for, is only tested.
+
+Reviews from before figures were saved get theirs from today's arithmetic as they're loaded, without the earlier result or the two findings that came with it. `stet check` refuses a change to the arithmetic that would alter them. Reviews from before withdrawn notes, earlier results or reasons were kept have none, and older drafts open with an empty reason. Reviews from before names were kept show those that their people joined under. How all these old reviews and drafts load is only tested.
 
 ### Who can read what
-- It's proved that a notebook opens for its employee and their current manager, and for nobody else. The compiler checks that a query has no other way to look inside a note, a response, a review or a draft. That each query opens it with the real user and the saved list of managers is only tested, except for those below.
-- It's proved that anyone else who asks for a notebook, one of its years or one of its reviews gets the same answer, whatever is saved.
-- It's proved that a change of name makes no difference to who is sent a notebook, one of its years or one of its reviews. That a name doesn't decide who may write is only tested, beyond the rules under "What's saved".
-- It's proved that saving a draft changes nothing in the notebooks, reviews, news or errands that anyone else is sent, or in any one person's row of their home screen.
+These are proved:
+- A notebook opens for its employee and their current manager, and for nobody else. Anyone else who asks for it, one of its years or one of its reviews gets the same answer, whatever is saved.
+- A change of name makes no difference to who can open them.
+- A saved draft makes no difference to the notebooks, reviews, news, reminders or rows of the team table that anyone else is sent. That saving it leaves no other trace for them is only tested.
 
-The rest is only tested: that the home screen's lists and the mutations' refusals give nothing away, such as by a count. Those tests play a scene twice, differing in a note, a response, a draft, a review, an acknowledgment or an address. Between them, their outsiders include an admin, a former manager, and a new manager beside the old one's draft. Nothing checks how long a reply takes. The saved files aren't encrypted, so whoever runs the server can read them.
+The compiler checks that a query has to open a notebook to look inside a note, a response, a review or a draft. That the home screen opens them as the real user is only tested.
+
+It's also only tested that the home screen's lists, and refusals to save, give nothing away, such as by a count. Those tests play a scene twice, with a different note, response, draft, review, acknowledgment or address, and compare what an outsider is sent. Their outsiders include an admin, a former manager, and a new manager beside the old one's draft. Nothing checks how long a reply takes. The saved files aren't encrypted, so whoever runs the server can read them.
 
 ### Not proved
-Checked on every call: a note isn't dated later than the day that it was marked, only staff add an account or set someone else's name or address, nobody else changes my name once I've joined, the name that I joined under is kept for good, an account's address never changes, and the server's date is within a day of UTC's.
+Checked on every call:
+- A note isn't dated later than the day that it was marked.
+- Only staff add an account or set someone else's name or address, and an account's address never changes.
+- Once I've joined, nobody else changes my name. The name that I joined under is kept for good.
+- The server's date is within a day of UTC's.
 
-Only tested: that a valid name, note, edit, deletion, withdrawal, response, draft, signing or acknowledgment is accepted, that a review gets the exact day of its signing, that a call to join or a change of name sends no mail, that a new name reaches open screens and stops no signing, deletion or withdrawal, who may disable whom by rank, the reminders and the news, the limits on sizes, that typing is kept, screens that are out of date, races, lost replies and crashes.
+Only tested:
+- **Saving:** that a valid name, note, edit, deletion, withdrawal, response, draft, signing or acknowledgment is accepted, and that a review gets the exact day of its signing.
+- **Names:** that the name I typed is the one that's saved, and the one that's shown outside signed reviews, on open screens too. That changing it keeps my password, role and sessions, makes no difference to what anyone may write, and stops no signing, deletion or withdrawal.
+- **Screens:** that each asks for the right person, year and day, and draws what it's sent. That includes counting withdrawn notes, offering Delete, Withdraw or Disable, judging a proposed rating and asking for its reason, and the rating and finding in the team table.
+- **A signed review's screen:** that it works out no figures of its own, and that it and its link show the names that it kept. The words "six weeks" and "half a point" are the page's, and aren't saved with a review.
+- **The rest:** that a call to join or a change of name sends no mail, who may disable whom by rank, the reminders and the news, the limits on sizes, that typing is kept, screens that are out of date, races, lost replies and crashes.
 
 The generated requests use fixed seeds, and don't get every route to save. `stet test` lists those that they miss, which have scenes that are written by hand. The search about reviews fails if it saves no draft.
 
