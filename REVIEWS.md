@@ -47,3 +47,39 @@ In a copy, I made five slips at once, and all 131 claims were still proved. None
 - People go on being shown under the names that they joined with.
 - Decline accepts the manager.
 - Saving a draft changes its author's name, which the employee would see.
+
+## January 8, 2027, a second review, of ddca150
+
+### What I tried
+I looked where the review above didn't, with the built server, Chromium, and scenes where days had to pass. These all came out right:
+- **An upgrade** from the first release (9fe0f9c), with a screen left open. Its three signed reviews read the same afterward, and its draft, invitation and request survived. That release then refuses a newer review's data, and doesn't misread it.
+- **Mail** through a relay that refuses one address, puts off another, and is down while the server is killed. Also addresses with capitals, `'`, `+` and `&`.
+- **The settings** for a proxy, the zone and a missing disk, and ADMIN_EMAIL set to a member's, an invitee's or a demoted admin's address.
+- **Damaged data.** It won't start if a file has lost saved changes or is missing, or if another server has the folder.
+- **The page:** slow and lost replies to a signing, signing out while offline and then going Back, a session that ends over an open form, other languages, and sorting and paging the team table. An employee's open screen is sent nothing when their manager saves a draft.
+- **A team of 20,** each with 500 long notes and 12 reviews. Each of the three queries that read their notebooks for the home screen took about 0.1 s, and a restart 0.7 s.
+
+`stet release` passes. I couldn't try its `--verify`, `stet deploy docker` or out/backup, since this machine doesn't have their tools.
+
+### Bugs
+In each, Mia manages Eli.
+
+**1. Staff can get into a notebook with a request that looks just like the real manager's.**
+- Input: Sam is staff, and gets the mail for a domain that looks like the company's. He invites "Mia" as `mia@exаmple.com`, where the "a" after the @ is the Cyrillic U+0430, and joins as her. He removes Eli's manager, and asks to manage him from the new account. Eli accepts.
+- Right answer: Eli can see that it isn't mia@example.com, or else the address is refused. The request tells him to "Go by that address", and that's all that keeps staff out of his notebook (rule 1).
+- What happened: the invitation was mailed to xn--exmple-4nf.com. Eli's request read "mia@exаmple.com asks to be your manager", and I couldn't tell it from the real Mia's, just beside it. Once he had accepted, Sam could read all his notes, and Eli's home screen said "Your manager is Mia." A Cyrillic letter before the @ is accepted too.
+
+**2. A signed review drops out of the notebook if its year has no notes left.**
+- Input: on March 1, 2027, Mia writes Eli's only note for 2026 and signs that year. He acknowledges it with "I dispute it". She deletes the note, as she may within its seven days, and writes eight for 2027. In January 2028 he looks for the review.
+- Right answer: his notebook still offers 2026, with the review on its Review tab. A signed review is kept whatever happens to its notes, and "a year never closes, since an appeal can come late".
+- What happened: the notebook offers only 2027 and 2028, and nothing on his home screen leads to 2026. The review is still saved, but he can only reach it by typing an address.
+
+### For the owner to decide
+I saw each of these. The rules allow them, but they could hurt someone.
+1. **An early review stands in for the whole year, with no reminder.** On March 1 Mia signed 2027 as a 2, from two notes. Each later quarter got a 5. In January 2028 she wasn't reminded to review it, and her team table read "4.25", "Acknowledged", "Rated 2" and a green "Agrees". Nothing there says that the rating covers just Q1.
+2. **A departing manager can have the last word for good.** Mia signed 2027 twelve times on March 1, each with a 1, and stepped down. Her successor is told "A year can't have more than 12 signed reviews", with ten months of it to go.
+3. **Nobody can withdraw a former manager's note,** even a false one or one in the wrong notebook. Her successor is told "Only its author can change a note", so it counts in every later review of its year unless she comes back.
+4. **A manager can sign without being shown a new response.** Eli responded "I was on sick leave" while Mia was on the Review tab, whose text didn't change at all. She was stopped once, with "this has changed since you opened it", which doesn't say what changed or where to look. Pressing again signs.
+5. **An employee's unsent words are kept less well than a manager's.** Eli half wrote a response, closed the tab, and came back two and a half days later. It was gone, with no notice, and so was a comment on a review. If he looks at the Review tab while writing a response, it's only quoted for him to copy, and a reload then loses it.
+6. **A reason can be published just after the form said that it wouldn't be.** Mia wrote one for a 1, and then chose a 3: "this will be left out of the review". Midnight passed while she was being asked to confirm, and the 3 came to rest on the last six weeks. She wasn't stopped, and the review gives her words about the 1 as the reason for the 3. The notes were a 3 of January 5, a 1 of January 19 and a 5 of February 20, and the night was March 1's.
+7. **A signed review dates a response in its reader's time zone,** and everything else in the server's. Read from far enough east, a review that was signed on January 8 holds a response of January 9.
