@@ -26,6 +26,22 @@ const first_draft_file: [u8] = embed "../../test/old_draft/state.0"
 const second_draft_file: [u8] = embed "../../test/old_draft/state.1"
 const end_draft_file: [u8] = embed "../../test/old_draft/state.end"
 
+// test/old_lookalike was saved on that day too, by the release whose last record is saved/0009. A
+// second "Mia", whose address has a Cyrillic letter, manages Cy and has asked Dee. The real Mia has
+// signed Eli's 2027 as a 2, from two notes.
+const first_lookalike_file: [u8] = embed "../../test/old_lookalike/state.0"
+const second_lookalike_file: [u8] = embed "../../test/old_lookalike/state.1"
+const end_lookalike_file: [u8] = embed "../../test/old_lookalike/state.end"
+
+pub fn play_on_old_lookalike(scene: fn()) {
+  files = [
+    ("data/state.0", first_lookalike_file),
+    ("data/state.1", second_lookalike_file),
+    ("data/state.end", end_lookalike_file),
+  ]
+  play_in_zone("UTC0", files: files, scene)
+}
+
 // This is the day after, so the notes would still be in their seven days if those were known.
 fn play_on_old_data(scene: fn(Colleague, Colleague)) {
   files = [
@@ -40,7 +56,7 @@ fn play_on_old_data(scene: fn(Colleague, Colleague)) {
 }
 
 // A scene can't check a real password's hash, so test/old_data.sh tries the old password.
-fn returning(name: Str) -> Colleague {
+pub fn returning(name: Str) -> Colleague {
   since = checkpoint()
   anonymous().send(Server.reset.send_link("{name}@example.com"))
   anonymous().send(Server.reset.set_password(mailed_code(name, since), "a-password"))

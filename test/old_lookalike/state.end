@@ -1,0 +1,2 @@
+
+496438317 20082 41 2 6684
