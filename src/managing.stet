@@ -16,6 +16,10 @@ pub data Requests { received: List<Asker>, sent: List<Text> }
 const max_waiting_requests = 100
 
 export query requests(user: User, db: State) -> Requests {
+  claim if succeeds {
+    every asker in result.received { asker.email.bytes.is_ascii() }
+  }
+
   received = access.askers(db, user)
     .map(id => Asker { id, name: account.name_of(db, id), email: db.address_of(id) })
 

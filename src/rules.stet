@@ -73,6 +73,30 @@ pub fn addresses_are_fixed(before: State, after: State, tx: Tx) -> Bool {
   })
 }
 
+// The admin from ADMIN_EMAIL adds themselves, and isn't invited.
+pub fn invitations_are_to_ascii(before: State, after: State, tx: Tx) -> Bool {
+  after.addresses.all_changes(before.addresses, (id, _, address) => {
+    id == tx.user_id or (address else return true).bytes.is_ascii()
+  })
+}
+
+// Any other address could look just like that of someone whom the employee trusts.
+pub fn new_managers_are_from_ascii(before: State, after: State) -> Bool {
+  in_requests = after.requests.all_changes(before.requests, (key, _, request) => {
+    request is none or is_from_ascii(after, key.1)
+  })
+
+  in_managers = after.managers.all_changes(before.managers, (_, _, manager_id) => {
+    is_from_ascii(after, manager_id else return true)
+  })
+
+  in_requests and in_managers
+}
+
+fn is_from_ascii(db: State, user_id: Str) -> Bool {
+  db.addresses.get(user_id) is some(address) and address.bytes.is_ascii()
+}
+
 pub fn requests_are_own(before: State, after: State, tx: Tx) -> Bool {
   after.requests.all_changes(before.requests, (key, _, request) => {
     (address, manager_id) = key

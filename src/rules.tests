@@ -60,7 +60,7 @@ fn acknowledgment(comment: Str) -> Private<Acknowledgment> {
 fn sample_state() -> State {
   var sample = State {}
   sample.managers.put("eli", "mia")
-  for id in ["ann", "eli", "sam"] { sample.addresses.put(id, "{id}@example.com") }
+  for id in ["ann", "eli", "mia", "sam"] { sample.addresses.put(id, "{id}@example.com") }
   for id in ["ann", "eli"] {
     sample.requests.put(("{id}@example.com", "sam"), state.Request {})
   }
@@ -143,6 +143,25 @@ test "an account keeps the address that it began with" {
 test "only staff add an account" {
   expect not is_allowed("bo", db => db.add_person("bo", "Bo", "bo@example.com"))
   expect is_allowed(each("ann", "bo"), :staff, db => db.add_person("bo", "Bo", "bo@example.com"))
+}
+
+test "nobody is invited at an address outside ASCII" {
+  expect not is_allowed("ann", :admin, db => db.add_person("bo", "Bo", "bö@example.com"))
+  expect is_allowed("bo", :admin, db => db.add_person("bo", "Admin", "bö@example.com"))
+}
+
+test "nobody asks or is accepted from an address outside ASCII, but they keep their team" {
+  var before = sample_state()
+  for id in ["mia", "sam"] { before.addresses.put(id, "{id}@ex\u{430}mple.com") }
+  expect not passes(before, "ann", db => db.managers.put("ann", "sam"))
+  expect not passes(
+    before,
+    "sam",
+    db => db.requests.put(("bo@example.com", "sam"), state.Request {}),
+  )
+  expect passes(before, "sam", db => db.requests.remove(("ann@example.com", "sam")))
+  expect passes(before, "mia", db => db.notes.put(("eli", "new"), note_by("mia")))
+  expect passes(before, "mia", db => db.managers.remove("eli"))
 }
 
 test "nobody asks or declines for someone else" {

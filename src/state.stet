@@ -130,6 +130,14 @@ pub State is saved_state.Stored {
     fixed_addresses = rules.addresses_are_fixed(before, after, tx)
     tx.guard_rule("an account keeps the address that it began with", fixed_addresses)
 
+    ascii_invitations = rules.invitations_are_to_ascii(before, after, tx)
+    tx.guard_rule("nobody is invited at an address outside ASCII", ascii_invitations)
+
+    ascii_managers = rules.new_managers_are_from_ascii(before, after)
+    kept_ascii =
+      tx.keeps_rule("nobody asks or is accepted from an address outside ASCII", ascii_managers)
+    proved require kept_ascii
+
     own_requests = rules.requests_are_own(before, after, tx)
     kept_requests = tx.keeps_rule("nobody asks or declines for someone else", own_requests)
     proved require kept_requests
