@@ -34,6 +34,7 @@ Who may see and do what:
 18. When a note's date or mark is changed after its seven days, it keeps the date and mark that it had before the first such change, for good.
 19. Once I've joined, nobody but me changes my name.
 20. A name never gives anyone access to anything, or takes any away.
+21. Nobody becomes my manager from an address with a character outside ASCII.
 
 ## Other rules
 
@@ -50,6 +51,8 @@ Who may see and do what:
 - A new manager reads the old one's notes, so that a review after a handover rests on the whole year.
 - A request goes to an email address, and waits there if its owner hasn't joined yet. The sender isn't told whether they have. No mail is sent, and a request isn't an invitation.
 - A request is headed by its sender's confirmed address. Their name is shown apart from that, since anyone can choose any.
+- An invitation to an address with a character outside ASCII is refused, and says why. A domain's ASCII form, such as xn--bcher-kva.de, is accepted, and is shown in that form.
+- An account that has such an address, from earlier or from ADMIN_EMAIL, keeps its sign-in and its team. It can't ask to manage anyone. Its waiting requests are neither shown to the people asked nor accepted, though it can still cancel them.
 - Stepping down hides the notebook at once. The manager's draft stays hidden from everyone, and is theirs again if they return.
 - Staff can still enable their own manager, and an admin can still change their role.
 - A few unusual addresses can have an account but can't be sent a request, such as one with a slash.

@@ -16,6 +16,8 @@ To try it from an empty start:
 
 Joining is by invitation alone. Staff can invite people, disable them, and remove a manager who has left. Admins also give roles, and can demote or disable each other. Neither role opens anyone's notebook. Once someone has joined, only they can change their name, under "Your account". NOTES.md has all the rules.
 
+An invitation's address has to be all ASCII, so that a letter from another alphabet can't pass for a colleague's. A lookalike such as examp1e.com is still possible, so read a request's address with care. An account that already has an address outside ASCII can't ask to manage anyone, but it keeps its team, so look for those under "People".
+
 Nobody can disable their own manager, though other staff can, by their ranks. So a lone admin has to appoint someone else to do it. The app can't tell whether two accounts are one person, so an admin who invites a second account of their own can disable or remove their manager from that.
 
 ## What's proved and what's tested

@@ -16,9 +16,15 @@ pub fn reports(db: State, user: User) -> List<Text> {
   db.managers.all_with_key(it => it.manager, user.id).keys()
 }
 
-// The ids of the people who have asked to be the user's manager.
+// An address outside ASCII can look just like someone else's. Staff can't invite one, but an older
+// account may have one, and so may the admin from ADMIN_EMAIL.
+pub fn may_become_manager(db: State, id: Str) -> Bool { db.address_of(id).bytes.is_ascii() }
+
+// The ids of the people who have asked to be the user's manager, and may be.
 pub fn askers(db: State, user: User) -> List<Text> {
-  db.requests.all().under(db.address_of(user.id)).keys().map(((_, manager_id)) => manager_id)
+  asked =
+    db.requests.all().under(db.address_of(user.id)).keys().map(((_, manager_id)) => manager_id)
+  asked.filter(id => may_become_manager(db, id))
 }
 
 pub fn addresses_asked(db: State, user: User) -> List<Text> {
@@ -30,9 +36,11 @@ pub fn check_may_accept(db: State, user: User, manager_id: Str) {
   claim succeeds
     == (manager_id != user.id
       and db.has_asked(manager_id, user.id)
+      and (db.addresses.row(manager_id) is some(address) and address.bytes.is_ascii())
       and db.managers.row(user.id) is none)
 
-  if manager_id == user.id or not db.has_asked(manager_id, user.id) {
+  is_open = db.has_asked(manager_id, user.id) and may_become_manager(db, manager_id)
+  if manager_id == user.id or not is_open {
     fail calls.not_found("That request is no longer open.")
   }
 

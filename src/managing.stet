@@ -28,6 +28,12 @@ export query requests(user: User, db: State) -> Requests {
 
 // This never looks for an account with that address, so it can't give away who has joined.
 export mutation ask(user: User, edit db: State, address: Email) {
+  if not access.may_become_manager(db, user.id) {
+    fail calls.forbidden(
+      "Your address has a character outside ASCII, which can look like someone else's, so you can't ask to manage anyone."
+    )
+  }
+
   if "{address}" == db.address_of(user.id) {
     fail calls.invalid("That's your own address. You can't be your own manager.", field: "address")
   }

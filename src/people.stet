@@ -67,6 +67,13 @@ fn manager_of(db: State, staff: Staff, employee_id: Str) -> Manager? {
 // Checking the mail settings needs a port, which a transaction can't use. So this returns `After`,
 // and Invitation's `save` is the transaction.
 export mutation invite(_: Staff, name: UserName, email: Text, role: Role) -> After<Invitation, ()> {
+  if not email.bytes.is_ascii() {
+    fail calls.invalid(
+      "Use an address with only ASCII characters. Others can look like someone else's.",
+      field: "email",
+    )
+  }
+
   account_mail.check_can_send()
   After(Invitation { name, email, role })
 }

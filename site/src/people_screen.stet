@@ -61,16 +61,30 @@ view PeopleScreen() at "/people" in Shell {
 }
 
 view InvitationForm(is_admin: Bool) {
+  fn invite(name: account.UserName, email: Text, role: Role) {
+    await Server.people.invite(name, email.trim(), role)
+  }
+
   <form
     class="card short-form"
     on.submit={
-      await Server.people.invite(form)
+      await invite(form)
       form.reset()
     }
   >
     <h2>"Invite someone"</h2>
     <Field label="Their name" name="name" required autocomplete="off"/>
-    <Field label="Their email" name="email" type="email" required autocomplete="off"/>
+    // With type="email", a browser would turn a lookalike domain into ASCII, which isn't refused.
+    <Field
+      label="Their email"
+      name="email"
+      inputmode="email"
+      required
+      autocomplete="off"
+      autocapitalize="off"
+      spellcheck="false"
+      data-never-store=""
+    />
     <label>
       "Their role"
       <select name="role">
