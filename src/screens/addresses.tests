@@ -71,3 +71,30 @@ test "a review from an earlier release gives both addresses too" {
     ]
   })
 }
+
+// Each address has to be the whole of its element, so that no name runs into it.
+test "whatever everyone calls themselves, each screen says whose it is" (name: UserName) {
+  set_time_limit(5m)
+  play(() => {
+    ((mia, eli), bo) = (mia_and_eli(), colleague("Bo"))
+    start_managing(mia, bo)
+    for person in [mia, eli, bo] { person.rename(name) }
+
+    tab = mia.open_tab("/")
+    for person in [eli, bo] {
+      _ = mia.note(person, "2026-05-01")
+      (address, row) = ("{person.address}", "tr:has(a[href*='{person.id}'])")
+      tab.visit("/?year=2026")
+      expect tab.texts(css("{row} .address")) == [address]
+      tab.click(css("{row} .tools > button", text: "Note"))
+      expect tab.texts(css("dialog .address")) == [address]
+      tab.click("Cancel")
+
+      tab.click(css("{row} .person"))
+      expect tab.texts(css("main > header .address")) == [address]
+      expect question_before_signing(tab) == ["Sign the 2026 review of {address} as 3, Solid?"]
+      tab.click("Sign")
+      expect tab.texts(css("main > header .address")) == [address, "mia@example.com"]
+    }
+  })
+}
