@@ -1,7 +1,7 @@
 # Notes
 
 ## Open questions
-- Should a signed review also say what its people are called now? By rule 11 it keeps the names that it was signed with, and it shows no others. So someone who has changed their name is still under the old one there, in print too.
+None.
 
 ## Rules that must always hold
 Who may see and do what:
@@ -35,15 +35,18 @@ Who may see and do what:
 19. Once I've joined, nobody but me changes my name.
 20. A name never gives anyone access to anything, or takes any away.
 21. Nobody becomes my manager from an address with a character outside ASCII.
+22. Whatever anyone calls themselves, I can tell whose notebook I'm writing in, and who signed a review.
 
 ## Other rules
 
 ### Names
 - A name has up to 100 characters, isn't blank, and is shown as it was typed. Two people may share one.
+- A manager is shown the employee's address with their name: in the team table, at the head of the notebook, in the form for a new note, and when asked to confirm a signing. It's set apart from the name, and no name alters how it reads.
 - Anyone can change their own under "Your account", as often as they like, with no password. Saving the present name changes nothing. Until someone has joined, inviting them again replaces theirs.
 - If a name is changed in another tab while it's being typed, the first save is stopped to say so, as with any other edit.
 - A new name is shown at once, on open screens and on earlier notes, responses and news too, but not in a review that's already signed.
 - A signed review keeps the names of its employee, its signer and its notes' authors. That covers its link on the Review tab, and its acknowledgment, even a later one. A review from before names were kept has those that its people joined under, since nobody could change theirs then.
+- A signed review never shows present names. Its head gives its employee's and its signer's addresses, in print and in older reviews too, since an address never changes.
 - A change of name isn't an edit, isn't listed under "Lately" and sends no mail. It doesn't stop anyone from signing, or from deleting or withdrawing a note, on a screen from before it.
 
 ### Managers

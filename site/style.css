@@ -41,6 +41,24 @@
 :is(main, dialog) :is(h1, h2, p), .acknowledgment, .review-link { overflow-wrap: anywhere }
 .name-cell { min-width: 6rem; white-space: normal; overflow-wrap: anywhere }
 
+/* A name's accents can be piled up without limit, so they're kept from covering an address. */
+.address {
+  position: relative;
+  display: flex;
+  align-items: center;
+  gap: .35rem;
+  width: fit-content;
+  margin-block: .25rem;
+  padding: .1rem .45rem;
+  border-radius: var(--radius);
+  background: var(--wash);
+  color: var(--foreground);
+  font-size: .85rem;
+  font-weight: 400;
+  print-color-adjust: exact;
+}
+dialog.confirm p { overflow: clip }
+
 .short-form { max-width: 28rem }
 
 .welcome {

@@ -13,9 +13,21 @@ import ./entries { Entry }
 import ./state { State }
 
 // `years` are the ones that have notes or can be given some, latest first.
-pub data Cover { id: Text, name: Text, manager: Text?, is_own: Bool, today: Date, years: List<Int> }
+pub data Cover {
+  id: Text,
+  name: Text,
+  address: Text,
+  manager: Text?,
+  is_own: Bool,
+  today: Date,
+  years: List<Int>,
+}
 
 export query cover(user: User, db: State, now: Now, zone: ServerZone, employee_id: Text) -> Cover {
+  claim if succeeds {
+    result.id == employee_id and result.address == db.addresses.row(employee_id)
+  }
+
   notebook = access.open(db, user, employee_id)
   today = zone.to_local(now).date
   var years = Set<Int>.of([today.year, today.year - 1])
@@ -24,6 +36,7 @@ export query cover(user: User, db: State, now: Now, zone: ServerZone, employee_i
   Cover {
     id: employee_id,
     name: account.name_of(db, employee_id),
+    address: db.address_of(employee_id),
     manager: db.managers.get(employee_id).map(id => account.name_of(db, id)),
     is_own: notebook.is_own(),
     today,

@@ -155,14 +155,16 @@ export mutation acknowledge(user: User, edit db: State, now: Now, id: Text, comm
 pub data ShownAcknowledgment { comment: Text, on: Date }
 
 // `entries` are the notes that counted. `replaced_by` is the id of that year's latest review,
-// unless it's this one.
+// unless it's this one. An address never changes, so a review doesn't have to keep its people's.
 pub data SignedReview {
   year: Year,
   rating: Mark,
   summary: Text,
   reason: Text?,
   employee: Text,
+  employee_address: Text,
   signer: Text,
+  signer_address: Text,
   signed_on: Date,
   entries: List<Entry>,
   withdrawn: List<Entry>,
@@ -188,6 +190,8 @@ export query signed(
       and result.reason == saved.reason
       and result.employee == account.name_as_signed(db, employee_id, saved.employee_name)
       and result.signer == account.name_as_signed(db, saved.signer_id, saved.signer_name)
+      and result.employee_address == db.addresses.row(employee_id)
+      and result.signer_address == db.addresses.row(saved.signer_id)
       and result.entries == entries.as_kept(db, saved.notes)
       and result.withdrawn == entries.as_kept(db, saved.withdrawn)
   }
@@ -202,7 +206,9 @@ export query signed(
     summary: review.summary,
     reason: review.reason,
     employee: account.name_as_signed(db, employee_id, review.employee_name),
+    employee_address: db.address_of(employee_id),
     signer: account.name_as_signed(db, review.signer_id, review.signer_name),
+    signer_address: db.address_of(review.signer_id),
     signed_on: review.signed_on,
     entries: entries.as_kept(db, review.notes),
     withdrawn: entries.as_kept(db, review.withdrawn),

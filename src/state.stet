@@ -27,7 +27,7 @@ pub RequestIndexes is store.Indexes<(Text, Text), Request> {
 }
 
 pub type State {
-  // By user id. Show these to others, and not email addresses.
+  // By user id. People may share a name, so show the address too wherever a mix-up would hurt.
   pub names: store.Table<Text, UserName> = store.Table(),
 
   // The name that each person joined under, once they've changed it. Older reviews go by these.

@@ -18,6 +18,7 @@ pub table Stage | label: Str {
 pub data Glance {
   key id: Text,
   name: Text,
+  address: Text,
   assessed: Assessment,
   last_note: Date?,
   stage: Stage,
@@ -45,7 +46,7 @@ pub fn glance(db: State, notebook: Notebook, year: Year, today: Date) -> Glance 
   spec counted = notebook.notes(db)
     .filter(((_, note)) => note.observation.date.year == year and not note.is_withdrawn)
 
-  claim result.id == notebook.employee_id
+  claim result.id == notebook.employee_id and result.address == db.addresses.row(result.id)
   claim result.assessed == assess(counted.map(((_, note)) => note.evidence()), year, today)
 
   evidence = notebook.counted_notes(db, year).map(((_, note)) => note.evidence())
@@ -54,6 +55,7 @@ pub fn glance(db: State, notebook: Notebook, year: Year, today: Date) -> Glance 
   Glance {
     id: notebook.employee_id,
     name: account.name_of(db, notebook.employee_id),
+    address: db.address_of(notebook.employee_id),
     assessed: assess(evidence, year, today),
     last_note: evidence.map(it => it.observation.date).max(),
     stage: stage(db, notebook, year, review),

@@ -8,11 +8,19 @@ import ../../share/marks { Observation, Quality, all_marks }
 import ../../share/scores { quarter_of }
 import ../../src/entries { Entry }
 import ../../src/notes
+import ./address_view { Address }
 import ./layout { Field }
 import ./mark_views { MarkChoice }
 
 // The date starts as today, unless the manager is looking at another year.
-pub view NewNoteDialog(employee_id: Text, name: Text, year: Int, today: Date, on.close) {
+pub view NewNoteDialog(
+  employee_id: Text,
+  name: Text,
+  address: Text,
+  year: Int,
+  today: Date,
+  on.close,
+) {
   var draft =
     Draft<Observation>.blank().preset((edit new) => if year == today.year { new.date.set(today) })
 
@@ -29,7 +37,7 @@ pub view NewNoteDialog(employee_id: Text, name: Text, year: Int, today: Date, on
         on.close()
       }
     >
-      <h2>"A note about {name}"</h2>
+      <hgroup><h2>"A note about {name}"</h2><Address address={address}/></hgroup>
       <NoteFields note={edit @draft}/>
       <drafts.Autosave name="note about {employee_id}"/>
       <p class="muted">"{name} can read this as soon as it's added."</p>

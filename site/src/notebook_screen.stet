@@ -3,6 +3,7 @@ import icons { Icon }
 import time { Year }
 import widgets/tabs
 import ../../src/notebooks { Cover }
+import ./address_view { Address }
 import ./figures
 import ./layout { Shell }
 import ./note_forms { NewNoteDialog }
@@ -69,6 +70,7 @@ view NotebookHeader(cover: Cover, year: Year) {
       <h1>
         if cover.is_own { "Your notebook" } else { {cover.name} }
       </h1>
+      if not cover.is_own { <Address address={cover.address}/> }
       <p class="readers"><Icon name={icons.lock}/>{readers(cover)}</p>
     </hgroup>
     <nav class="years" aria-label="Year">
@@ -88,6 +90,7 @@ view NotebookHeader(cover: Cover, year: Year) {
     <NewNoteDialog
       employee_id={cover.id}
       name={cover.name}
+      address={cover.address}
       year={year}
       today={cover.today}
       on.close={@is_writing = false}

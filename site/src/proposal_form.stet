@@ -36,8 +36,10 @@ pub view ProposalForm(cover: Cover, pages: NotebookYear, year: Assessment) {
   fn sign(proposal: Proposal) -> Text? {
     rating = proposal.final_rating()
     _ = final_reason(@fit, proposal.reason)  // The server judges this again, on its own day.
-    question = "Sign {cover.name}'s {year.year} review as {rating}, {mark_label(rating)}?"
-    detail = "They'll see your rating, any reason that it needs and your summary, beside these findings. A signed review can't be changed or deleted."
+
+    // A name can imitate an address or reverse the text after it, so it comes last, and apart.
+    question = "Sign the {year.year} review of {cover.address} as {rating}, {mark_label(rating)}?"
+    detail = "A signed review can't be changed or deleted. Your rating, any reason that it needs and your summary will be shown, beside these findings, to {cover.name}."
     if not await dialog.confirm(question, detail, accept: "Sign") { return none }
     await Server.reviews.sign(cover.id, year.year, @decision.seen, proposal)
   }

@@ -3,6 +3,7 @@ import icons { Icon }
 import locale
 import ../../src/notebooks { Cover }
 import ../../src/reviews { SignedReview }
+import ./address_view { Address }
 import ./comparison { Comparison }
 import ./findings { Findings }
 import ./layout { Shell }
@@ -21,7 +22,9 @@ view SignedReviewScreen(employee_id: Text, id: Text) at "/reviews/{employee_id}/
   <header>
     <hgroup>
       <h1>"{@cover.name}'s {@review.year} review"</h1>
+      <Address address={@review.employee_address}/>
       <p>"Signed by {@review.signer} on {locale.date(@review.signed_on, :long)}"</p>
+      <Address address={@review.signer_address}/>
     </hgroup>
     <a class="button ghost screen-only" href="/notebooks/{employee_id}/{@review.year}?tab=review">
       "Open the notebook"

@@ -7,6 +7,7 @@ const review_by_other_rules = `
   {
     "year": 2026, "rating": 3, "summary": "Fine", "signed_on": "2027-01-05",
     "employee": "Elias", "signer": "Mia",
+    "employee_address": "eli@example.com", "signer_address": "mia@example.com",
     "entries": [{
       "id": "n", "author": "Mia", "is_edited": false, "is_withdrawn": false,
       "may_change": false, "may_respond": false,
@@ -36,8 +37,12 @@ const review_by_other_rules = `
   }
   `
 
-const eli_cover =
-  `{"id": "eli", "name": "Eli", "is_own": true, "today": "2027-03-01", "years": [2027, 2026]}`
+const eli_cover = `
+  {
+    "id": "eli", "name": "Eli", "address": "eli@example.com", "is_own": true,
+    "today": "2027-03-01", "years": [2027, 2026]
+  }
+  `
 
 type FakeServer {}
 

@@ -10,18 +10,26 @@ import ../../share/scores { Score }
 import ../../src/managing
 import ../../src/notebooks { ListedReview }
 import ../../src/team { Glance, Overview }
+import ./address_view { Address }
 import ./figures { QuarterStrip, score_or_dash }
 import ./findings { FitBadge }
 import ./mark_views { MarkChip }
 import ./note_forms { NewNoteDialog }
 
-pub data TeamRow { id: Text, name: Text, result: Score?, last_note: Date?, review: Text }
+pub data TeamRow {
+  id: Text,
+  name: Text,
+  address: Text,
+  result: Score?,
+  last_note: Date?,
+  review: Text,
+}
 
 pub TeamRow is fields.Fields
 
 fn row_for(report: Glance) -> TeamRow {
-  Glance { id, name, assessed, last_note, stage, .. } = report
-  TeamRow { id, name, result: assessed.result, last_note, review: stage.label }
+  Glance { id, name, address, assessed, last_note, stage, .. } = report
+  TeamRow { id, name, address, result: assessed.result, last_note, review: stage.label }
 }
 
 pub view TeamTable(overview: Overview) {
@@ -44,7 +52,12 @@ pub view TeamTable(overview: Overview) {
   <data_table.Table table={@table} label="Your team" class="team">
     view cell(row, field) {
       match field {
-        "name" => <a class="person" href="/notebooks/{row.id}/{overview.year}">{row.name}</a>
+        "name" => {
+          <div>
+            <a class="person" href="/notebooks/{row.id}/{overview.year}">{row.name}</a>
+            <Address address={row.address}/>
+          </div>
+        }
         "quarters" => {
           for report in overview.reports if report.id == row.id {
             <QuarterStrip year={report.assessed}/>
@@ -80,6 +93,7 @@ pub view TeamTable(overview: Overview) {
     <NewNoteDialog
       employee_id={row.id}
       name={overview.reports.first_where(it => it.id == row.id)?.name else row.name}
+      address={row.address}
       year={overview.year}
       today={overview.today}
       on.close={@writing_about = none}

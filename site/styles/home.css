@@ -36,6 +36,7 @@
 
 .person { font: 700 1.1rem var(--font-heading); text-decoration: none; overflow-wrap: anywhere }
 .person:hover { text-decoration: underline }
+.team .address { max-width: 16rem }
 
 .review-cell { display: grid; justify-items: start; gap: .25rem }
 .signed-rating { display: flex; flex-wrap: wrap; align-items: center; gap: .25rem .4rem }

@@ -23,7 +23,8 @@ test "a manager asks someone, who is then invited, and accepts" {
     tab.click("Accept mia@example.com")
     expect tab.is_visible("Your manager is Mia.")
     expect becomes_true(15s, () => mias_tab.texts(css(".team .person")) == ["Eli"])
-    expect not mias_tab.has_text(css("main"), "@example.com")
+    expect not mias_tab.has_text(css("main"), "Waiting for them")
+    expect not mias_tab.has_text(css("main"), "typo@example.com")
   })
 }
 

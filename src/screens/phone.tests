@@ -82,3 +82,38 @@ test "the longest names fit every screen, from a phone to a desktop" with scenar
     }
   })
 }
+
+test "an address of 60 characters fits a phone, on a line of its own" with scenarios, test_tabs {
+  set_time_limit(2m)
+  play(() => {
+    (mia, eli) = (colleague("m".repeat(48)), colleague("w".repeat(48)))
+    start_managing(mia, eli)
+    _ = mia.note(eli, "2026-05-01")
+    eli.rename("Bo\u{202E}")
+    review_id = mia.send(signing(mia, eli))
+
+    tab = mia.open_tab("/")
+    for (path, name) in [
+      (Text("/?year=2026"), ".person"),
+      ("/reviews/{eli.id}/{review_id}", "h1"),
+      ("/notebooks/{eli.id}/2026?tab=review", "h1"),
+    ] {
+      tab.visit(path)
+      for width in [1280, 800, 320] {
+        tab.resize(width, 740)
+        expect not tab.overflows_horizontally(css("html"))
+        (above, address) = (tab.bounding_box(css(name)), tab.bounding_boxes(css(".address"))[0])
+        expect address.y >= above.y + above.height and address.x + address.width <= F64(width)
+      }
+    }
+
+    tab.click("Write a note")
+    expect not tab.overflows_horizontally(css("dialog"))
+    tab.click("Cancel")
+    tab.click("Review this year again")
+    tab.click("3 Solid")
+    tab.type("Summary", "Steady")
+    tab.click("Sign the review")
+    expect not tab.overflows_horizontally(css("dialog"))
+  })
+}
