@@ -198,3 +198,22 @@ test "a half-written note follows its subject's new name, and keeps what was typ
     expect tab.value("What happened?") == "Early again"
   })
 }
+
+// The text around an element can't be reversed by what's in it, if it's a <bdi> in a box of its
+// own.
+test "a name that reverses the text after it reaches nothing else in a signed review" {
+  play(() => {
+    (mia, eli) = mia_and_eli()
+    for person in [mia, eli] { person.rename("Bo\u{202E}") }
+    _ = mia.note(eli, "2026-05-01")
+    eli.send(responding(eli, "Thanks"))
+    id = mia.send(signing(mia, eli))
+    if each(true, false) { eli.send(Server.reviews.acknowledge(id, "Fair")) }
+
+    tab = mia.open_tab("/reviews/{eli.id}/{id}")
+    expect tab.texts(css("main"))[0].split_text("\u{202E}").list().size - 1 == 6
+    expect tab.texts(css("main bdi")) == List<Text>.filled(6, "Bo\u{202E}")
+    tab.click("Open the notebook")
+    expect tab.texts(css(".review-link bdi")) == ["Bo\u{202E}"]
+  })
+}
