@@ -46,7 +46,7 @@ Who may see and do what:
 - If a name is changed in another tab while it's being typed, the first save is stopped to say so, as with any other edit.
 - A new name is shown at once, on open screens and on earlier notes, responses and news too, but not in a review that's already signed.
 - A signed review keeps the names of its employee, its signer and its notes' authors. That covers its link on the Review tab, and its acknowledgment, even a later one. A review from before names were kept has those that its people joined under, since nobody could change theirs then.
-- A signed review never shows present names. Its head gives its employee's and its signer's addresses, in print and in older reviews too, since an address never changes.
+- A signed review never shows present names. Its head gives its employee's and its signer's addresses, in print and in older reviews too, since an address never changes. No name in it can reverse the text around it.
 - A change of name isn't an edit, isn't listed under "Lately" and sends no mail. It doesn't stop anyone from signing, or from deleting or withdrawing a note, on a screen from before it.
 
 ### Managers

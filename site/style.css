@@ -41,6 +41,9 @@
 :is(main, dialog) :is(h1, h2, p), .acknowledgment, .review-link { overflow-wrap: anywhere }
 .name-cell { min-width: 6rem; white-space: normal; overflow-wrap: anywhere }
 
+/* Without a box of its own, a name could end its own isolation, by U+2069. */
+bdi { display: inline-block; max-width: 100% }
+
 /* A name's accents can be piled up without limit, so they're kept from covering an address. */
 .address {
   position: relative;

@@ -20,7 +20,7 @@ pub view NoteCard(cover: Cover, entry: Entry, hindsight_days: Size) {
       <MarkChip mark={@note.mark}/>
       <span class="badge">{@note.quality.label}</span>
       <span class="muted byline">
-        "{locale.date(@note.date, :month_and_day)} · {entry.author}"
+        "{locale.date(@note.date, :month_and_day)} · "<bdi>{entry.author}</bdi>
         if entry.is_edited { " · edited" }
         if entry.edited_on is some(day) { " on {locale.date(day, :long)}" }
       </span>

@@ -15,7 +15,7 @@ pub view ResponseArea(entry: Entry, name: Text, may_respond: Bool) {
   if entry.response is some(response) {
     <div class="response">
       <div class="note-head">
-        <strong class="byline">"{name} responded"</strong>
+        <strong class="byline"><bdi>{name}</bdi>" responded"</strong>
         <span class="muted byline">{locale.moment_date(response.saved_at)}</span>
         if may_respond and not @is_writing {
           <div class="tools">

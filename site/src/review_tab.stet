@@ -38,7 +38,7 @@ pub view ReviewTab(cover: Cover, pages: NotebookYear, year: Assessment, edit is_
 view ReviewLink(employee_id: Text, review: ListedReview, is_replaced: Bool) {
   <a class="card row review-link" href="/reviews/{employee_id}/{review.id}">
     <MarkChip mark={review.rating}/>
-    <span>"Signed by {review.signer} on {locale.date(review.signed_on)}"</span>
+    <span>"Signed by "<bdi>{review.signer}</bdi>" on {locale.date(review.signed_on)}"</span>
     if is_replaced {
       <span class="badge">"Replaced"</span>
     } else if review.is_acknowledged {

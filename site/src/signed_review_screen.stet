@@ -21,9 +21,9 @@ view SignedReviewScreen(employee_id: Text, id: Text) at "/reviews/{employee_id}/
   <title>"{@cover.name}'s {@review.year} review"</title>
   <header>
     <hgroup>
-      <h1>"{@cover.name}'s {@review.year} review"</h1>
+      <h1><bdi>{@cover.name}</bdi>"'s {@review.year} review"</h1>
       <Address address={@review.employee_address}/>
-      <p>"Signed by {@review.signer} on {locale.date(@review.signed_on, :long)}"</p>
+      <p>"Signed by "<bdi>{@review.signer}</bdi>" on {locale.date(@review.signed_on, :long)}"</p>
       <Address address={@review.signer_address}/>
     </hgroup>
     <a class="button ghost screen-only" href="/notebooks/{employee_id}/{@review.year}?tab=review">
@@ -53,7 +53,7 @@ view SignedReviewScreen(employee_id: Text, id: Text) at "/reviews/{employee_id}/
       />
     </div>
     <div class="card stack">
-      <h2>"{@review.signer}'s summary"</h2>
+      <h2><bdi>{@review.signer}</bdi>"'s summary"</h2>
       <p class="words summary">{@review.summary}</p>
       <Acknowledgment cover={@cover} id={id} review={@review}/>
     </div>
@@ -94,7 +94,7 @@ view WithdrawnNotes(cover: Cover, review: SignedReview) {
 view Acknowledgment(cover: Cover, id: Text, review: SignedReview) {
   <div class="stack acknowledgment">
     if review.acknowledgment is some(acknowledgment) {
-      <strong>"Acknowledged by {cover.name} on {locale.date(acknowledgment.on, :long)}"</strong>
+      <strong>"Acknowledged by "<bdi>{cover.name}</bdi>" on {locale.date(acknowledgment.on, :long)}"</strong>
       if not acknowledgment.comment.is_blank() {
         <p class="words summary">{acknowledgment.comment}</p>
       }
@@ -111,7 +111,7 @@ view Acknowledgment(cover: Cover, id: Text, review: SignedReview) {
         <button class="primary">"Acknowledge"</button>
       </form>
     } else {
-      <p class="muted">"{cover.name} hasn't acknowledged this yet."</p>
+      <p class="muted"><bdi>{cover.name}</bdi>" hasn't acknowledged this yet."</p>
     }
   </div>
 }

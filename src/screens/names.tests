@@ -199,8 +199,7 @@ test "a half-written note follows its subject's new name, and keeps what was typ
   })
 }
 
-// The text around an element can't be reversed by what's in it, if it's a <bdi> in a box of its
-// own.
+// Tests can't see the order that text is drawn in, so this checks that every name is in a <bdi>.
 test "a name that reverses the text after it reaches nothing else in a signed review" {
   play(() => {
     (mia, eli) = mia_and_eli()
