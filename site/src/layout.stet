@@ -57,7 +57,7 @@ pub view Shell(children: view()) in Layout {
           </a>
         }
       </nav>
-      <div class="row">
+      <div class="row screen-only">
         <a class="account-link" href="/account" aria-label="Your account">
           <Avatar name={@name}/>
           <span class="wide-only">{@name}</span>

@@ -47,8 +47,9 @@ test "a review that's signed under someone else's name gives its signer's addres
     id = noor.send(signing(noor, eli))
     noor.rename("Noor")
 
-    tab = eli.open_tab("/reviews/{eli.id}/{id}")
-    tab.set_printing(each(false, true))
+    (tab, is_printing) = (noor.open_tab("/reviews/{eli.id}/{id}"), each(false, true))
+    tab.set_printing(is_printing)
+    expect tab.is_visible("Noor") == not is_printing  // This is the reader's, in the top bar.
     expect head(tab) == [
       "Eli's 2026 review",
       "eli@example.com",
