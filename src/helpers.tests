@@ -3,10 +3,10 @@ import calls { Edit, ExportCall, Seen }
 import email { Email }
 import test_tabs { BrowserTab }
 import time { Year }
-import server/scenarios { TestClient }
+import server/scenarios { TestClient, move_clock }
 import ../share/marks { Mark, Observation, Proposal, Reason, Summary, Words }
-import ../share/scores { observed }
-import ./account { UserName, joined }
+import ../share/scores { day, observed }
+import ./account { UserName, joined, signed_in }
 import ./entries { Entry }
 import ./managing
 import ./notebooks
@@ -45,6 +45,16 @@ pub fn mia_and_eli() -> (Colleague, Colleague) {
   (mia, eli) = (colleague("Mia"), colleague("Eli"))
   start_managing(mia, eli)
   (mia, eli)
+}
+
+// Moves on to a time of that day, in UTC, and signs them in again, since sessions run out.
+pub fn Colleague.on(self, date: Str, at: Duration = 9h) -> Colleague {
+  move_clock(day(date).start_of_day() + at - Clock.now())
+  @signed_in_again()
+}
+
+pub fn Colleague.signed_in_again(self) -> Colleague {
+  Colleague { ..self, client: signed_in(@address.local_part) }
 }
 
 // Returns what the person is told when the server refuses their call.

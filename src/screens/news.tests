@@ -6,7 +6,7 @@ import ./sample_year { write_sample_year }
 
 with scenarios, test_tabs
 
-fn errands(person: Colleague) -> List<Text> { person.open_tab("/").texts(css(".errands a")) }
+pub fn errands(person: Colleague) -> List<Text> { person.open_tab("/").texts(css(".errands a")) }
 
 test "last year's review waits for the manager, and then for the employee" {
   play(() => {

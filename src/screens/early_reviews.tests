@@ -1,0 +1,61 @@
+// A review that's signed before October 1 of its own year covers only part of it.
+import test_tabs { css }
+import server/scenarios
+import ../helpers { Colleague, colleague, mia_and_eli, signing, start_managing }
+import ../main { play }
+import ./footing { about_rating }
+import ./home { signed_ratings }
+import ./news as news_scenes { errands }
+import ./old_data { play_on_old_lookalike, returning }
+
+with scenarios, test_tabs
+
+fn ratings(manager: Colleague) -> List<Text> { signed_ratings(manager.open_tab("/?year=2027")) }
+
+test "a review that's signed in March is labeled, and its year still has to be reviewed" {
+  play(() => {
+    (in_march, eli) = mia_and_eli()
+    for date in ["2027-01-05", "2027-01-10"] { _ = in_march.note(eli, date, 2) }
+    early_id = in_march.send(signing(in_march, eli, rating: 2, year: 2027))
+    expect ratings(in_march) == ["2 Falls short", "Part of the year"]
+
+    mia = in_march.on("2028-01-15")
+    for date in ["2027-05-01", "2027-08-01", "2027-11-01"] { _ = mia.note(eli, date, 5) }
+    expect mia.open_tab("/?year=2027").texts(css(".team td strong")) == ["4.25"]
+    expect ratings(mia) == ["2 Falls short", "Part of the year"]
+    expect errands(mia) == ["Review Eli's 2027"]
+
+    _ = mia.send(signing(mia, eli, rating: 4, year: 2027))
+    expect ratings(mia) == ["4 Strong", "Agrees"] and errands(mia).is_empty()
+    expect about_rating(mia.open_tab("/reviews/{eli.id}/{early_id}"))[0] == "is-success"
+  })
+}
+
+test "September 30 is part of the year and October 1 isn't, and twelve reviews end the reminder" {
+  bos_count = each(1, 11, 12)
+  play(() => {
+    ((in_march, eli), bo) = (mia_and_eli(), colleague("Bo"))
+    start_managing(in_march, bo)
+    for date in ["2027-01-05", "2027-01-10"] {
+      _ = (in_march.note(bo, date, 3), in_march.note(eli, date, 3))
+    }
+
+    var mia = in_march.on("2027-09-30")
+    for _ in 0..bos_count { _ = mia.send(signing(mia, bo, rating: 5, year: 2027)) }
+    mia = mia.on("2027-10-01")
+    _ = mia.send(signing(mia, eli, rating: 3, year: 2027))
+    expect ratings(mia)
+      == ["5 Outstanding", "Above the result", "Part of the year", "3 Solid", "Agrees"]
+
+    wanted: List<Text> = if bos_count < 12 { ["Review Bo's 2027"] } else { [] }
+    expect errands(mia.on("2028-01-15")) == wanted
+  })
+}
+
+test "that goes for a review from an earlier release, which keeps its finding" {
+  play_on_old_lookalike(() => {
+    mia = returning("mia").on("2028-01-15")
+    expect ratings(mia) == ["2 Falls short", "Rests on the last six weeks", "Part of the year"]
+    expect errands(mia) == ["Review Eli's 2027"]
+  })
+}
