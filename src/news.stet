@@ -82,14 +82,29 @@ export query errands(user: User, db: State, now: Now, zone: ServerZone) -> List<
   last_year = zone.to_local(now).date.year - 1
   var waiting = to_acknowledge(db, access.open(db, user, user.id))
   for id in access.reports(db, user) {
-    notebook = access.open(db, user, id)
-    if notebook.counted_notes(db, last_year).is_empty() { continue }
-    if notebooks.reviews_of_year(db, notebook, last_year).is_empty() {
+    if awaits_review(db, access.open(db, user, id), last_year) {
       waiting.push(:sign(last_year, id, account.name_of(db, id)))
     }
   }
 
   waiting
+}
+
+// The claims spell out the limits, so that a slip in the code's own is noticed.
+fn awaits_review(db: State, notebook: Notebook, year: Int) -> Bool {
+  spec signed = notebook.reviews(db).filter(((_, review)) => review.year == year)
+  spec can_sign = not notebook.counted_notes(db, year).is_empty() and signed.size < 12
+
+  // Nobody is reminded of a review that they couldn't sign.
+  claim can_sign or not result
+
+  // Otherwise the reminder lasts until a review has seen some of the year's last quarter.
+  claim if can_sign {
+    result == (every (_, review) in signed { (review.signed_on.year, review.signed_on.month) <= (year, 9) })
+  }
+
+  if notebook.counted_notes(db, year).is_empty() { return false }
+  notebooks.reviews_of_year(db, notebook, year).is_empty()
 }
 
 fn to_acknowledge(db: State, notebook: Notebook) -> List<Errand> {

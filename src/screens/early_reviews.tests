@@ -1,8 +1,9 @@
 // A review that's signed before October 1 of its own year covers only part of it.
 import test_tabs { css }
 import server/scenarios
+import /share/marks { Mark }
 import ../helpers { Colleague, colleague, mia_and_eli, signing, start_managing }
-import ../main { play }
+import ../main { play, play_in_zone }
 import ./footing { about_rating }
 import ./home { signed_ratings }
 import ./news as news_scenes { errands }
@@ -57,5 +58,41 @@ test "that goes for a review from an earlier release, which keeps its finding" {
     mia = returning("mia").on("2028-01-15")
     expect ratings(mia) == ["2 Falls short", "Rests on the last six weeks", "Part of the year"]
     expect errands(mia) == ["Review Eli's 2027"]
+  })
+}
+
+// When a review is signed, from the midnight that begins October 1 in the server's zone.
+table When    | after_midnight: Duration {
+  in_spring   | 24h * -150
+  just_before | -1m
+  just_after  | 1m
+  in_december | 24h * 80
+  in_january  | 24h * 100
+}
+
+type Signings = List<(When, Mark)> where it.size <= 4
+
+test "only a review that has seen October gets the tick or ends the reminder, in any zone" (
+  signings: Signings,
+  is_east: Bool,
+) {
+  set_time_limit(5m)
+  (zone, midnight) = if is_east { ("EAST-14", -14h) } else { ("WEST12", 12h) }
+  play_in_zone(zone, () => {
+    (in_march, eli) = mia_and_eli()
+    for date in ["2027-01-05", "2027-01-10"] { _ = in_march.note(eli, date, 3) }
+
+    var has_seen_october = false
+    for i, (when, rating) in signings.sorted_by(it => it.0.after_midnight) {
+      mia = in_march.on("2027-10-01", at: midnight + when.after_midnight + 5s * i)
+      _ = mia.send(signing(mia, eli, rating: rating, year: 2027))
+      has_seen_october = when is :just_after | :in_december | :in_january
+      labels = ratings(mia)
+      expect labels.has("Part of the year") == not has_seen_october
+      expect labels.has("Agrees") == (has_seen_october and rating == 3)
+      expect labels.any(label => label.ends_with("the result")) == (rating != 3)
+    }
+
+    expect errands(in_march.on("2028-02-01")).is_empty() == has_seen_october
   })
 }
