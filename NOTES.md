@@ -96,11 +96,12 @@ Who may see and do what:
 - If a year's last note stops counting, its draft can still be read and discarded, but not saved again or signed.
 - Signing is refused if the year's notes, responses, reviews or draft have changed since the manager saw them.
 - A year can be reviewed before it's over, and again later, up to 12 times. The newest review stands, and the earlier ones stay readable.
+- A review that's signed before October 1 of its own year, in the server's time zone, covers only part of it. That goes for older reviews too. Its own figures and findings stay as they were signed.
 - A year never closes, since an appeal can come late. A manager can change their own marks in any year, and sign a review that replaces a predecessor's.
 - The employee can acknowledge each review once, with a comment if they like. That's final too.
 - Signing doesn't lock the notebook. Later changes move the notebook's figures, and not the review's.
 
 ### The home screen
-- The team table shows the rating of each person's newest signed review of that year, with a short label for its finding as signed, even while a new draft is open.
-- It reminds a manager of anyone whose last year has notes but no review, and an employee of a year's latest review until they acknowledge it.
+- The team table shows the rating of each person's newest signed review of that year, with a short label for its finding as signed, even while a new draft is open. A review that covers only part of its year is labeled "Part of the year", in place of "Agrees" or beside any other finding.
+- It reminds a manager of anyone whose last year has notes that count but no review, or only reviews that cover part of it, unless it has all 12. It reminds an employee of a year's latest review until they acknowledge it.
 - It lists the last eight things that the user's managers have done in their notebook, or that their reports have done in theirs. Deletions aren't listed.

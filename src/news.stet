@@ -5,6 +5,7 @@ import server/backend { Now, ServerZone, User }
 import ./access { Notebook }
 import ./account
 import ./notebooks
+import ./reviews { max_reviews_a_year }
 import ./state { State }
 
 pub type Happening = noted | edited | withdrew | responded | signed | acknowledged
@@ -104,7 +105,8 @@ fn awaits_review(db: State, notebook: Notebook, year: Int) -> Bool {
   }
 
   if notebook.counted_notes(db, year).is_empty() { return false }
-  notebooks.reviews_of_year(db, notebook, year).is_empty()
+  listed = notebooks.reviews_of_year(db, notebook, year)
+  listed.size < max_reviews_a_year and listed.all(review => review.is_partial)
 }
 
 fn to_acknowledge(db: State, notebook: Notebook) -> List<Errand> {

@@ -52,6 +52,7 @@ pub data ListedReview {
   fit: Fit?,
   signer: Text,
   signed_on: Date,
+  is_partial: Bool,
   is_acknowledged: Bool,
 }
 
@@ -98,6 +99,7 @@ pub fn reviews_of_year(db: State, notebook: Notebook, year: Int) -> List<ListedR
     fit: review.fit,
     signer: account.name_as_signed(db, review.signer_id, review.signer_name),
     signed_on: review.signed_on,
+    is_partial: review.is_partial(),
     is_acknowledged: notebook.acknowledgment(db, id) is not none,
   })
 }

@@ -121,5 +121,8 @@ pub fn Review.verdict(self) -> Verdict {
   }
 }
 
+// Whether it was signed too early to cover more than part of its year.
+pub fn Verdict.is_partial(self) -> Bool { @signed_on < Date { year: @year, month: 10, day: 1 } }
+
 // This says that the employee has read their review, and not that they agree with it.
 pub data Acknowledgment { comment: Summary, saved_at: Moment }

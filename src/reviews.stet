@@ -16,7 +16,7 @@ import ./state { State }
 import ../share/assessment { ReviewFigures }
 
 // Each review copies a year's notes, so there has to be some limit.
-const max_reviews_a_year = 12
+pub const max_reviews_a_year = 12
 
 export mutation save_draft(
   user: User,

@@ -107,7 +107,10 @@ view SignedRating(review: ListedReview?) {
   <div class="signed-rating">
     <small class="muted">"Rated"</small>
     <MarkChip mark={signed.rating}/>
-    <FitBadge rating={signed.rating} result={signed.result} fit={signed.fit}/>
+    if not (signed.is_partial and signed.fit is some(:supported)) {
+      <FitBadge rating={signed.rating} result={signed.result} fit={signed.fit}/>
+    }
+    if signed.is_partial { <span class="badge warning">"Part of the year"</span> }
   </div>
 }
 
