@@ -1,10 +1,11 @@
 // Discarding a draft of a review, with whatever has been typed over it.
-import calls { Edit }
+import calls { Edit, Seen }
 import test_tabs { BrowserTab, css }
 import server/scenarios { wait }
 import /share/marks { Proposal }
-import ../helpers { Colleague, mia_and_eli }
+import ../helpers { Colleague, mia_and_eli, signing }
 import ../main { play }
+import ../notes
 import ../reviews
 import ./footing { open_review }
 import ./signing as signing_scenes { sign }
@@ -12,6 +13,7 @@ import ./signing as signing_scenes { sign }
 with scenarios, test_tabs
 
 const reason = "Reason for this rating"
+const notes_tab = css("[role=tab]", text: "Notes")
 
 fn with_angry_words(mia: Colleague, eli: Colleague) -> BrowserTab {
   _ = mia.note(eli, "2026-04-01", 3)
@@ -19,11 +21,15 @@ fn with_angry_words(mia: Colleague, eli: Colleague) -> BrowserTab {
   tab.click("3 Solid")
   tab.type("Summary", "First try")
   tab.click("Save draft")
+  type_angry_words(tab)
+  tab
+}
+
+fn type_angry_words(tab: BrowserTab) {
   tab.click("1 Poor")
   tab.type(reason, "Because")
   tab.type("Summary", "Angry words")
   wait(3s)
-  tab
 }
 
 fn has_angry_words(tab: BrowserTab) -> Bool {
@@ -34,6 +40,10 @@ fn has_angry_words(tab: BrowserTab) -> Bool {
 
 fn expect_empty_form(tab: BrowserTab) {
   expect tab.value("Summary") == "" and tab.count(css(".reason-field, input:checked")) == 0
+  expect_no_words(tab)
+}
+
+fn expect_no_words(tab: BrowserTab) {
   for words in ["First try", "Because", "Angry words"] { expect not tab.screen().contains(words) }
 }
 
@@ -74,5 +84,58 @@ test "what's typed stays if the discard is refused" {
     expect tab.has_text(css("body"), "has changed since") and has_angry_words(tab)
     tab.reload()
     expect has_angry_words(tab)
+  })
+}
+
+// In the last two, the form leaves the screen as soon as its draft has gone.
+type YearState = unsigned | signed | without_notes
+type Beforehand = nothing | reload | reopen | look_at_notes
+type Meanwhile = nothing | lost_reply | look_at_notes | go_home
+
+test "however a draft is discarded, the next form is empty and nothing is quoted" {
+  set_time_limit(5m)
+  (state, beforehand, meanwhile) = (each(YearState.all), each(Beforehand.all), each(Meanwhile.all))
+  play(() => {
+    (mia, eli) = mia_and_eli()
+    id = mia.note(eli, "2026-04-01", 3)
+    if state is :signed { _ = mia.send(signing(mia, eli)) }
+    saving = Edit.of(Proposal {}, Proposal { rating: 3, summary: "First try" })
+    _ = mia.send(Server.reviews.save_draft(eli.id, 2026, saving))
+    var tab = open_review(mia, eli)
+    type_angry_words(tab)
+    if state is :without_notes {
+      mia.send(Server.notes.delete(eli.id, Seen.of(mia.entry(eli, id))))
+      wait(15s)
+    }
+
+    match beforehand {
+      :nothing => {}
+      :reload => tab.reload()
+      :reopen => {
+        tab.close()
+        tab = open_review(mia, eli)
+      }
+      :look_at_notes => {
+        tab.click(notes_tab)
+        tab.click("Review")
+      }
+    }
+
+    expect has_angry_words(tab)
+    tab.click("Discard draft")
+    if meanwhile is :lost_reply { tab.set_network(:lost_reply(1)) }
+    if meanwhile is :look_at_notes | :go_home { tab.set_network(:late_request(5s)) }
+    tab.click("Discard")
+    tab.set_network(:ok)
+    if meanwhile is :look_at_notes { tab.click(notes_tab) }
+    if meanwhile is :go_home { tab.click("Home") }
+    wait(45s)
+    expect_no_words(tab)
+
+    _ = mia.note(eli, "2026-05-01", 3)
+    tab.visit("/notebooks/{eli.id}/2026?tab=review")
+    tab.reload()
+    if state is :signed { tab.click("Review this year again") }
+    expect_empty_form(tab)
   })
 }
