@@ -18,19 +18,11 @@ import ./mark_views { MarkChoice }
 // The comparison follows the rating as it's chosen, before anything is saved.
 pub view ProposalForm(cover: Cover, pages: NotebookYear, year: Assessment) {
   var draft = Draft.of(pages.draft)
-  var discard_count = 0  // The form starts afresh whenever this changes.
   var is_signing = false
   live proposed = @draft.rating.value() else none
   live fit = fit_of(pages.entries, year.year, cover.today, try @proposed)
   live decision = calls.deciding_on(pages.fingerprint)
   live saved_draft = calls.deciding_on(pages.draft)
-
-  fn discard() {
-    if await dialog.confirm("Discard your draft?", accept: "Discard", is_destructive: true) {
-      await Server.reviews.discard_draft(cover.id, year.year, @saved_draft.seen)
-      @discard_count += 1
-    }
-  }
 
   // Returns the review's id, or none if the manager thinks better of it.
   fn sign(proposal: Proposal) -> Text? {
@@ -57,7 +49,7 @@ pub view ProposalForm(cover: Cover, pages: NotebookYear, year: Assessment) {
     <form
       class="card"
       edits={edit @draft}
-      key={@discard_count}
+      key={cover.id}
       on.submit={
         if not @is_signing {
           await Server.reviews.save_draft(cover.id, year.year, form)
@@ -94,7 +86,12 @@ pub view ProposalForm(cover: Cover, pages: NotebookYear, year: Assessment) {
       <p class="muted">"{cover.name} can't see this until you sign it."</p>
       <footer>
         if not pages.draft.is_blank() {
-          <button type="button" class="ghost" on.click={await discard()}>"Discard draft"</button>
+          <button type="button" class="ghost" on.click={
+            if await dialog.confirm("Discard your draft?", accept: "Discard", is_destructive: true) {
+              await Server.reviews.discard_draft(cover.id, year.year, @saved_draft.seen)
+              form.reset()
+            }
+          }>"Discard draft"</button>
         }
         <button on.click={@is_signing = false}>"Save draft"</button>
         <button class="primary" on.click={@is_signing = true}>"Sign the review"</button>
