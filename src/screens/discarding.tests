@@ -139,3 +139,28 @@ test "however a draft is discarded, the next form is empty and nothing is quoted
     expect_empty_form(tab)
   })
 }
+
+test "words that the form quotes from another tab go too, and a half-written note stays" {
+  play(() => {
+    (mia, eli) = mia_and_eli()
+    other = with_angry_words(mia, eli)
+    tab = open_review(mia, eli)
+    is_closed = each(true, false)
+    if is_closed { other.close() }
+    tab.click("Write a note")
+    tab.type("What happened?", "Half a thought")
+    tab.press("escape")
+    wait(5s)
+    expect tab.has_text(css("form"), "Angry words")
+
+    tab.click("Discard draft")
+    tab.click(css("dialog button", text: "Discard"))
+    wait(15s)
+    expect_empty_form(tab)
+    tab.reload()
+    expect_empty_form(tab)
+    if not is_closed { expect_empty_form(other) }
+    tab.click("Write a note")
+    expect tab.value("What happened?") == "Half a thought"
+  })
+}
