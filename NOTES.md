@@ -67,6 +67,7 @@ Who may see and do what:
 - A note can be deleted, or redated into another year, only while it has no response, and only on the day that it was first written or in the seven days after, in the server's time zone. No edit restarts those days. A note from before that day was saved counts as past them.
 - Where a note can't be deleted, its author is offered Withdraw: it stays readable and stops counting. Withdrawing it again changes nothing. If its response is deleted within its seven days, it can be deleted too.
 - A half-written note or edit stays on the manager's device until they save it, press Cancel or sign out. Escape only puts it aside.
+- Unsent words, in any form, may be erased when a session ends by itself, as they are at a sign-out.
 - An edited note says on which day it was last edited, or just "edited" if that was before such days were saved. Withdrawing isn't an edit, and nor is saving a note unchanged.
 - Changing a note's date or its mark counts as marking it afresh on that day. Changing its words or its quality doesn't.
 - A note's original date and mark are both shown whenever either differs from the present one, in the notebook and in a review, even if the note is withdrawn. Only the present ones count. A change from before originals were kept left none.
@@ -93,6 +94,7 @@ Who may see and do what:
 - A reason has up to 1,000 characters, isn't blank, and is apart from the summary. The form asks for it as soon as a rating that needs one is chosen, and the server judges the need on the day of signing.
 - A signed review shows its reason under the finding, in print too. One that isn't needed is left out of the review. A draft keeps it whatever its rating, and the form goes on showing it, and says that it will be left out.
 - A review lists its withdrawn notes apart, and says beside its findings how many there are, if any. That number is shown before signing too. They enter no other finding. A review from before they were kept says nothing about them.
+- Discarding a draft leaves the form empty, with no rating, reason or summary, whether those were saved or only typed, in any tab of that browser. None of it comes back. If the manager doesn't confirm, or the discard is refused, their typing stays.
 - If a year's last note stops counting, its draft can still be read and discarded, but not saved again or signed.
 - Signing is refused if the year's notes, responses, reviews or draft have changed since the manager saw them.
 - A year can be reviewed before it's over, and again later, up to 12 times. The newest review stands, and the earlier ones stay readable.

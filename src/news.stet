@@ -101,7 +101,9 @@ fn awaits_review(db: State, notebook: Notebook, year: Int) -> Bool {
 
   // Otherwise the reminder lasts until a review has seen some of the year's last quarter.
   claim if can_sign {
-    result == (every (_, review) in signed { (review.signed_on.year, review.signed_on.month) <= (year, 9) })
+    result == (every (_, review) in signed {
+      (review.signed_on.year, review.signed_on.month) <= (year, 9)
+    })
   }
 
   if notebook.counted_notes(db, year).is_empty() { return false }

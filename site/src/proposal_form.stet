@@ -24,6 +24,19 @@ pub view ProposalForm(cover: Cover, pages: NotebookYear, year: Assessment) {
   live decision = calls.deciding_on(pages.fingerprint)
   live saved_draft = calls.deciding_on(pages.draft)
 
+  // Returns false if the manager thinks better of it.
+  fn discard() -> Bool {
+    if not await dialog.confirm("Discard your draft?", accept: "Discard", is_destructive: true) {
+      return false
+    }
+
+    // Each tab keeps its own typing for this form, and a reset only erases this tab's.
+    typed = drafts.all.filter(it => it.has_form)
+    await Server.reviews.discard_draft(cover.id, year.year, @saved_draft.seen)
+    for kept in typed { drafts.discard(kept) }
+    true
+  }
+
   // Returns the review's id, or none if the manager thinks better of it.
   fn sign(proposal: Proposal) -> Text? {
     rating = proposal.final_rating()
@@ -86,12 +99,9 @@ pub view ProposalForm(cover: Cover, pages: NotebookYear, year: Assessment) {
       <p class="muted">"{cover.name} can't see this until you sign it."</p>
       <footer>
         if not pages.draft.is_blank() {
-          <button type="button" class="ghost" on.click={
-            if await dialog.confirm("Discard your draft?", accept: "Discard", is_destructive: true) {
-              await Server.reviews.discard_draft(cover.id, year.year, @saved_draft.seen)
-              form.reset()
-            }
-          }>"Discard draft"</button>
+          <button type="button" class="ghost" on.click={if await discard() { form.reset() }}>
+            "Discard draft"
+          </button>
         }
         <button on.click={@is_signing = false}>"Save draft"</button>
         <button class="primary" on.click={@is_signing = true}>"Sign the review"</button>

@@ -94,7 +94,9 @@ view WithdrawnNotes(cover: Cover, review: SignedReview) {
 view Acknowledgment(cover: Cover, id: Text, review: SignedReview) {
   <div class="stack acknowledgment">
     if review.acknowledgment is some(acknowledgment) {
-      <strong>"Acknowledged by "<bdi>{cover.name}</bdi>" on {locale.date(acknowledgment.on, :long)}"</strong>
+      <strong>
+        "Acknowledged by "<bdi>{cover.name}</bdi>" on {locale.date(acknowledgment.on, :long)}"
+      </strong>
       if not acknowledgment.comment.is_blank() {
         <p class="words summary">{acknowledgment.comment}</p>
       }

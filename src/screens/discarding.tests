@@ -3,7 +3,7 @@ import calls { Edit, Seen }
 import test_tabs { BrowserTab, css }
 import server/scenarios { wait }
 import /share/marks { Proposal }
-import ../helpers { Colleague, mia_and_eli, signing }
+import ../helpers { Colleague, colleague, mia_and_eli, signing, start_managing }
 import ../main { play }
 import ../notes
 import ../reviews
@@ -162,5 +162,23 @@ test "words that the form quotes from another tab go too, and a half-written not
     if not is_closed { expect_empty_form(other) }
     tab.click("Write a note")
     expect tab.value("What happened?") == "Half a thought"
+  })
+}
+
+test "what's typed for another person or another year stays" {
+  play(() => {
+    ((mia, eli), bo) = (mia_and_eli(), colleague("Bo"))
+    start_managing(mia, bo)
+    (about, year) = each((bo, 2026), (eli, 2027))
+    _ = mia.note(about, "{year}-01-05")
+    other = open_review(mia, about, year)
+    other.type("Summary", "Half a thought")
+
+    tab = with_angry_words(mia, eli)
+    tab.click("Discard draft")
+    tab.click("Discard")
+    wait(15s)
+    other.reload()
+    expect other.value("Summary") == "Half a thought"
   })
 }
