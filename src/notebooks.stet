@@ -10,6 +10,7 @@ import ../share/scores { Score }
 import ./access { Notebook }
 import ./account
 import ./entries { Entry }
+import ./rules { saved_review }
 import ./state { State }
 
 // `years` are the ones that have notes or can be given some, latest first.
@@ -26,6 +27,13 @@ pub data Cover {
 export query cover(user: User, db: State, now: Now, zone: ServerZone, employee_id: Text) -> Cover {
   claim if succeeds {
     result.id == employee_id and result.address == db.addresses.row(employee_id)
+  }
+
+  // No signed review is out of reach: its year is offered here, and `one_year` lists it.
+  claim if succeeds {
+    every id: Text {
+      if saved_review(db, employee_id, id) is some(review) { result.years.has(review.year) }
+    }
   }
 
   notebook = access.open(db, user, employee_id)
@@ -72,6 +80,14 @@ export query one_year(user: User, db: State, employee_id: Text, year: Year) -> N
   claim succeeds == (user.id == employee_id or db.manages(user.id, employee_id))
   claim if succeeds {
     every entry in result.entries { entry.evidence.observation.date.year == year }
+  }
+
+  claim if succeeds {
+    every id: Text {
+      if saved_review(db, employee_id, id)?.year == year {
+        any listed in result.reviews { listed.id == id }
+      }
+    }
   }
 
   read_year(db, access.open(db, user, employee_id), year)

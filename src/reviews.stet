@@ -180,6 +180,10 @@ export query signed(
   employee_id: Text,
   id: Text,
 ) -> SignedReview {
+  claim succeeds
+    == ((user.id == employee_id or db.manages(user.id, employee_id))
+      and rules.saved_review(db, employee_id, id) is not none)
+
   // It's sent as it was saved, whatever the notebook or the arithmetic says by now.
   claim if succeeds {
     rules.saved_review(db, employee_id, id) is some(saved)
