@@ -36,6 +36,7 @@ Who may see and do what:
 20. A name never gives anyone access to anything, or takes any away.
 21. Nobody becomes my manager from an address with a character outside ASCII.
 22. Whatever anyone calls themselves, I can tell whose notebook I'm writing in, and who signed a review.
+23. Every signed review can be reached from its notebook, for good.
 
 ## Other rules
 
@@ -64,6 +65,7 @@ Who may see and do what:
 ### Notes and responses
 - A note has a date, one of six qualities, a mark from 1 to 5, and up to 1,000 characters. A response has up to 1,000 too, and a note has at most one.
 - A note can be dated from January 1 of last year up to today, in the server's time zone. An older note can keep its date through an edit. A notebook holds 500 notes a year, including the withdrawn ones.
+- A notebook offers both people this year, last year, and any other that has a note or a signed review. A draft doesn't count.
 - A note can be deleted, or redated into another year, only while it has no response, and only on the day that it was first written or in the seven days after, in the server's time zone. No edit restarts those days. A note from before that day was saved counts as past them.
 - Where a note can't be deleted, its author is offered Withdraw: it stays readable and stops counting. Withdrawing it again changes nothing. If its response is deleted within its seven days, it can be deleted too.
 - A half-written note or edit stays on the manager's device until they save it, press Cancel or sign out. Escape only puts it aside.

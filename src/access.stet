@@ -7,6 +7,7 @@ import server/private_rows { Private, Reader }
 import ../share/marks { Proposal }
 import ./records { Acknowledgment, Note, Response, Review, Verdict }
 import ./roles
+import ./rules
 import ./state { State }
 
 // ## Managers
@@ -109,7 +110,7 @@ pub fn Notebook.notes(self, db: State) -> List<(Text, Note)> {
 
   claim result.size == db.notes.count_under(@employee_id)
 
-  db.notes.all().under(@employee_id).to_list().map(((key, row)) => (key.1, @inside(row)))
+  db.notes.all().under(@employee_id).to_list().map(((key, row)) => (key.1, copy @inside(row)))
 }
 
 spec fn Notebook.saved_note(self, db: State, id: Text) -> Note? {
@@ -145,7 +146,14 @@ pub fn Notebook.response(self, db: State, note_id: Str) -> Response? {
 
 // Every signed review, with its id, in the order that they were signed.
 pub fn Notebook.reviews(self, db: State) -> List<(Text, Verdict)> {
-  db.reviews.all().under(@employee_id).map(row => (row.key().1, @inside(row.value()).verdict()))
+  claim every id: Text {
+    if rules.saved_review(db, @employee_id, id) is some(review) {
+      result.has((id, review.verdict()))
+    }
+  }
+
+  keys = db.reviews.all().under(@employee_id).keys()
+  keys.map(key => (key.1, db.reviews.read(key, row => @inside(row).verdict()) else never))
 }
 
 pub fn Notebook.review(self, db: State, id: Str) -> Review {
@@ -166,8 +174,10 @@ pub fn Notebook.draft(self, db: State, year: Year) -> Proposal {
 
 pub fn Notebook.seal<T>(self, take row: T) -> Private<T> { Private(@employee_id, row) }
 
-fn Notebook.unseal<T: Copy>(self, stored: Private<T>?) -> T? { @inside(try stored) }
+fn Notebook.unseal<T: Copy>(self, stored: Private<T>?) -> T? { copy @inside(try stored) }
 
-fn Notebook.inside<T: Copy>(self, row: Private<T>) -> T {
-  copy (row.read(@reader) else panic("a notebook's rows are saved under their owner's id"))
+fn Notebook.inside<T>(self, row: Private<T>) -> read T {
+  from row
+
+  row.read(@reader) else panic("a notebook's rows are saved under their owner's id")
 }

@@ -13,7 +13,7 @@ import ./entries { Entry }
 import ./rules { saved_review }
 import ./state { State }
 
-// `years` are the ones that have notes or can be given some, latest first.
+// `years` are the ones that have notes or a signed review, or can be given notes, latest first.
 pub data Cover {
   id: Text,
   name: Text,
@@ -25,6 +25,7 @@ pub data Cover {
 }
 
 export query cover(user: User, db: State, now: Now, zone: ServerZone, employee_id: Text) -> Cover {
+  claim succeeds == (user.id == employee_id or db.manages(user.id, employee_id))
   claim if succeeds {
     result.id == employee_id and result.address == db.addresses.row(employee_id)
   }
@@ -38,8 +39,15 @@ export query cover(user: User, db: State, now: Now, zone: ServerZone, employee_i
 
   notebook = access.open(db, user, employee_id)
   today = zone.to_local(now).date
-  var years = Set<Int>.of([today.year, today.year - 1])
-  for (_, note) in notebook.notes(db) { years.add(note.year()) }
+  var years: List<Int> = [today.year, today.year - 1]
+  years += notebook.notes(db).map(((_, note)) => Int(note.year()))
+  years += notebook.reviews(db).map(((_, review)) => Int(review.year))
+  prove every id: Text {
+    if saved_review(db, employee_id, id) is some(review) { years.has(review.year) }
+  }
+
+  years.sort()
+  years.dedup()
 
   Cover {
     id: employee_id,
@@ -48,7 +56,7 @@ export query cover(user: User, db: State, now: Now, zone: ServerZone, employee_i
     manager: db.managers.get(employee_id).map(id => account.name_of(db, id)),
     is_own: notebook.is_own(),
     today,
-    years: years.into_list().sorted().reversed(),
+    years: years.reversed(),
   }
 }
 
@@ -95,6 +103,7 @@ export query one_year(user: User, db: State, employee_id: Text, year: Year) -> N
 
 pub fn read_year(db: State, notebook: Notebook, year: Year) -> NotebookYear {
   claim result.entries == entries.of_year(db, notebook, year)
+  claim result.reviews == reviews_of_year(db, notebook, year)
 
   (notes, draft) = (entries.of_year(db, notebook, year), notebook.draft(db, year))
   reviews = reviews_of_year(db, notebook, year)
@@ -107,6 +116,10 @@ pub fn read_year(db: State, notebook: Notebook, year: Year) -> NotebookYear {
 
 // The latest comes first.
 pub fn reviews_of_year(db: State, notebook: Notebook, year: Int) -> List<ListedReview> {
+  claim every (id, review) in notebook.reviews(db) {
+    review.year != year or (any listed in result { listed.id == id })
+  }
+
   signed = notebook.reviews(db).filter(((_, review)) => review.year == year)
   signed.reversed().map(((id, review)) => ListedReview {
     id,
