@@ -249,6 +249,7 @@ fn Model.check_view(self, person: Person) {
   newest = copy (if person is :eli { overview.own } else { overview.reports[0] }).review
   expect newest?.rating == @reviews.last()?.rating
   expect finding_in(newest?.fit) == @reviews.last()?.finding
+  expect newest?.is_partial != true  // They're all signed after their year has ended.
 
   for review in @reviews {
     signed = reader.send(Server.reviews.signed(eli.id, review.id))
@@ -256,6 +257,8 @@ fn Model.check_view(self, person: Person) {
     expect are_shown(review.withdrawn, review.names, signed.withdrawn)
     expect signed.employee == review.names[Int(Person.eli)]
     expect signed.signer == review.names[Int(review.signer)]
+    expect signed.employee_address == "eli@example.com"
+    expect signed.signer_address == "{review.signer.name}@example.com"
     expect signed.rating == review.rating
       and signed.figures.assessed.result == result_of(review.notes)
     expect signed.figures.assessed.earlier?.result == result_of(before_last_weeks(review.notes))

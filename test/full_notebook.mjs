@@ -97,11 +97,15 @@ try {
   const employee_id = await eli("account/my_id");
   for (const year of years) await fillYear(mia, eli, employee_id, year);
 
+  const { address, years: offered } = await mia("notebooks/cover", { employee_id });
+  assert.deepEqual([address, offered], ["eli@example.com", [thisYear, thisYear - 1]]);
+
   console.time("the home screen's queries");
   const [report] = (await mia("team/overview", { year: thisYear })).reports;
   assert.deepEqual([report.assessed.result, report.review.rating, report.review.fit], [400, 5, "off"]);
   assert.equal((await eli("news/latest")).length, 8);
   assert.equal((await eli("news/errands")).length, years.length);
+  assert.deepEqual(await mia("news/errands"), []);
   console.timeEnd("the home screen's queries");
 } finally {
   server.kill();
