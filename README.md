@@ -1,6 +1,6 @@
 # The Whole Year's Review
 
-A performance review notebook. Through the year, a manager writes short dated notes about an employee, each with a quality and a mark, and the employee can respond to them. The app averages each quarter by itself, gives the quarters equal weight, and sets that result beside the manager's rating. It points out missing and crowded quarters, notes that were marked in hindsight, and a rating that leans or rests on the last six weeks, or hangs on one note. A rating with a red finding can't be signed without a reason. A signed review keeps the notes that it was based on, and the names that it was signed with.
+A performance review notebook. Through the year, a manager writes short dated notes about an employee, each with a quality and a mark, and the employee can respond to them. The app averages each quarter by itself, gives the quarters equal weight, and sets that result beside the manager's rating. It points out missing and crowded quarters, notes that were marked in hindsight, and a rating that leans or rests on the last six weeks, or hangs on one note. A rating with a red finding can't be signed without a reason. A signed review keeps the notes that it was based on, and the names that it was signed with. People may share a name, so a manager sees each employee's address beside it, and a signed review gives both people's.
 
     stet run --watch    # serves it at http://127.0.0.1:8081, and needs Node 22.15 or later
     stet prove          # proves the claims
@@ -21,11 +21,12 @@ An invitation's address has to be all ASCII, so that a letter from another alpha
 Nobody can disable their own manager, though other staff can, by their ranks. So a lone admin has to appoint someone else to do it. The app can't tell whether two accounts are one person, so an admin who invites a second account of their own can disable or remove their manager from that.
 
 ## What's proved and what's tested
-The proofs trust Stet's store to keep what it's given, and say nothing of a call that panics. They don't cover the screens. REVIEWS.md has the known bugs.
+The proofs trust Stet's store to keep what it's given, and say nothing of a call that panics. They don't cover the screens. REVIEWS.md has what reviewers have found, and what's still open.
 
 ### What's saved
 These are proved of every call that saves, and checked again at each save. They don't vouch for what an earlier release saved.
 - Nobody becomes my manager unless they sent a request to my address, and then only by something that I do. That it takes pressing Accept is only tested.
+- Nobody asks to be my manager, or becomes it, from an address with a character outside ASCII.
 - I can't remove my own manager.
 - Only my manager adds, edits or deletes notes about me, and only their own. Only I change my responses.
 - A note records the day that it was written, the day that it was last edited, and the day that its date or mark was last set. Nothing else moves those days, and an edited note says that it's edited.
@@ -62,6 +63,14 @@ For a notebook and the home screen, the steps are proved: finding all of a year'
 
 Reviews from before figures were saved get theirs from today's arithmetic as they're loaded, without the earlier result or the two findings that came with it. `stet check` refuses a change to the arithmetic that would alter them. Reviews from before withdrawn notes, earlier results or reasons were kept have none, and older drafts open with an empty reason. Reviews from before names were kept show those that their people joined under. How all these old reviews and drafts load is only tested.
 
+### Addresses, reminders and years
+These are proved of what the server sends:
+- I'm never sent a request from an address outside ASCII.
+- A notebook and a row of the team table come with their employee's address, and a signed review with its employee's and its signer's.
+- Every signed review's year is among those that its notebook offers, that year lists it, and it opens for the employee and their current manager.
+
+It's proved that a year needs reviewing just when it has a note that counts, fewer than 12 reviews, and none that was signed on or after its October 1. That the home screen asks this of last year, for each of my team, is only tested. So is the label "Part of the year".
+
 ### Who can read what
 These are proved:
 - A notebook opens for its employee and their current manager, and for nobody else. Anyone else who asks for it, one of its years or one of its reviews gets the same answer, whatever is saved.
@@ -76,15 +85,16 @@ It's also only tested that the home screen's lists, and refusals to save, give n
 Checked on every call:
 - A note isn't dated later than the day that it was marked.
 - Only staff add an account or set someone else's name or address, and an account's address never changes.
+- Nobody is invited at an address outside ASCII.
 - Once I've joined, nobody else changes my name. The name that I joined under is kept for good.
 - The server's date is within a day of UTC's.
 
 Only tested:
 - **Saving:** that a valid name, note, edit, deletion, withdrawal, response, draft, signing or acknowledgment is accepted, and that a review gets the exact day of its signing.
 - **Names:** that the name I typed is the one that's saved, and the one that's shown outside signed reviews, on open screens too. That changing it keeps my password, role and sessions, makes no difference to what anyone may write, and stops no signing, deletion or withdrawal.
-- **Screens:** that each asks for the right person, year and day, and draws what it's sent. That includes counting withdrawn notes, offering Delete, Withdraw or Disable, judging a proposed rating and asking for its reason, and the rating and finding in the team table.
+- **Screens:** that each asks for the right person, year and day, and draws what it's sent. That includes counting withdrawn notes, offering Delete, Withdraw or Disable, judging a proposed rating and asking for its reason, the rating and finding in the team table, and each address being apart from its name. That a name can't reverse an address, or the text of a signed review, was checked in pictures, and the tests only check the markup that prevents it.
 - **A signed review's screen:** that it works out no figures of its own, and that it and its link show the names that it kept. The words "six weeks" and "half a point" are the page's, and aren't saved with a review.
-- **The rest:** that a call to join or a change of name sends no mail, who may disable whom by rank, the reminders and the news, the limits on sizes, that typing is kept, screens that are out of date, races, lost replies and crashes.
+- **The rest:** that a call to join or a change of name sends no mail, who may disable whom by rank, the reminders and the news, the limits on sizes, that typing is kept, that a discarded draft's is erased, screens that are out of date, races, lost replies and crashes.
 
 The generated requests use fixed seeds, and don't get every route to save. `stet test` lists those that they miss, which have scenes that are written by hand. The search about reviews fails if it saves no draft.
 

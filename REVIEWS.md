@@ -1,5 +1,9 @@
 # Reviews
 
+Each review is as it was written. Of its findings, these have since been dealt with:
+- **The first review:** bugs 2 and 3 are fixed, though outside a signed review a name can still reverse the rest of its sentence. The rules now allow bug 1. Addresses are shown for cases 1, 3 and 4, and case 8's addresses outside ASCII can no longer be invited.
+- **The second review:** both bugs and case 1 are fixed.
+
 ## January 8, 2027, of 14b633c
 
 ### What I tried
