@@ -1,7 +1,7 @@
 # Notes
 
 ## Open questions
-None.
+- Should an account whose address is outside ASCII be marked where its address is shown? It keeps its team, so a review that it signs can still seem to be from the colleague whose address it looks like. Nothing marks it today.
 
 ## Rules that must always hold
 Who may see and do what:

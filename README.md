@@ -65,7 +65,7 @@ Reviews from before figures were saved get theirs from today's arithmetic as the
 
 ### Addresses, reminders and years
 These are proved of what the server sends:
-- I'm never sent a request from an address outside ASCII.
+- I'm never sent a request from an address outside ASCII. That I'm sent the others is only tested.
 - A notebook and a row of the team table come with their employee's address, and a signed review with its employee's and its signer's.
 - Every signed review's year is among those that its notebook offers, that year lists it, and it opens for the employee and their current manager.
 
