@@ -36,7 +36,6 @@
 
 .person { font: 700 1.1rem var(--font-heading); text-decoration: none; overflow-wrap: anywhere }
 .person:hover { text-decoration: underline }
-.team .address { max-width: 16rem }
 
 .review-cell { display: grid; justify-items: start; gap: .25rem }
 .signed-rating { display: flex; flex-wrap: wrap; align-items: center; gap: .25rem .4rem }
@@ -71,6 +70,11 @@
 .news div { flex: 1 1 0; min-width: 0 }
 .news a { font-weight: 600; text-decoration: none }
 .news small { overflow: hidden; text-overflow: ellipsis; white-space: nowrap }
+
+@media (width > 68rem) {
+  .team .address { width: max-content; max-width: min(16rem, 18vw) }
+  .team .strip { grid-template-columns: repeat(4, minmax(max-content, 5.4rem)) }
+}
 
 @media (max-width: 68rem) {
   .team .strip { grid-template-columns: repeat(2, minmax(max-content, 5.4rem)) }
