@@ -148,3 +148,15 @@ test "each other finding has a label of its own in the team's table" {
       == ["4 Strong", "Above the result", "3 Solid", "Below the result"]
   })
 }
+
+test "a row of the team's table has a draft, an early rating and its finding, in that order" {
+  play(() => {
+    (mia, eli) = mia_and_eli()
+    _ = mia.note(eli, "2027-01-05", 3)
+    _ = mia.send(signing(mia, eli, rating: 3, year: 2027))
+    draft = Edit.of(Proposal {}, Proposal { rating: 5 })
+    _ = mia.send(Server.reviews.save_draft(eli.id, 2027, draft))
+    expect mia.open_tab("/").texts(css(".review-cell > a, .signed-rating > *"))
+      == ["Draft", "Rated", "3 Solid", "Hangs on one note", "Part of the year"]
+  })
+}

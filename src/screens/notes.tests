@@ -3,7 +3,7 @@ import server/scenarios { becomes_true, move_clock, wait }
 import /share/marks { Observation }
 import /share/scores { observed }
 import ../account { signed_in }
-import ../helpers { Colleague, colleague, mia_and_eli, not_your_notebook, signing }
+import ../helpers { Colleague, colleague, mia_and_eli, not_your_notebook, responding, signing }
 import ../main { play }
 import ../managing
 import ../notes
@@ -155,6 +155,20 @@ test "notes are listed under their quarters, and a search doesn't change the fig
     expect tab.texts(css(".note .words")) == ["Seen on 2026-03-31"]
     expect tab.texts(css(".quarter-heading > *")).join(", ")
       == "Q4, 4.00 from 1 note, Q3, Missing, Q2, Missing, Q1, 3.50 from 2 notes"
+  })
+}
+
+test "a search finds a note by its response, whatever its case and the spaces around it" {
+  play(() => {
+    (mia, eli) = mia_and_eli()
+    _ = (mia.note(eli, "2026-02-01", 4), mia.note(eli, "2026-05-01", 2))
+    eli.send(responding(eli, "I was on leave"))
+
+    tab = mia.open_notebook(eli)
+    tab.type("Search the notes", " LEAVE ")
+    expect tab.texts(css(".note .words")) == ["Seen on 2026-05-01", "I was on leave"]
+    expect tab.texts(css(".quarter:last-child :is(h3, small, p)"))
+      == ["Q1", "4.00 from 1 note", "None of this quarter's notes match."]
   })
 }
 

@@ -50,6 +50,24 @@ test "the result stands beside the proposed rating, with what it rests on" {
   })
 }
 
+test "a 4 that a burst of late 5s supports gets five findings, in order" {
+  play(() => {
+    (mia, eli) = mia_and_eli()
+    for date in ["02-01", "05-01"] { _ = mia.note(eli, "2026-{date}", 3) }
+    for date in ["12-01", "12-08", "12-15", "12-22"] { _ = mia.note(eli, "2026-{date}", 5) }
+    tab = mia.open_tab("/notebooks/{eli.id}/2026?tab=review")
+    tab.click("4 Strong")
+    expect tab.texts(css(".lane > b")) == ["3.67", "3.00", "4", "5.00"]
+    expect findings(tab) == [
+      "The rating rests on the last six weeks",
+      "Q3 is missing",
+      "Q4 is crowded",
+      "Most notes are from the last six weeks",
+      "Marked in hindsight: 6 of 6 notes",
+    ]
+  })
+}
+
 test "each quality gives its own quarters equal weight" {
   play(() => {
     (mia, eli) = mia_and_eli()

@@ -1,6 +1,6 @@
 import calls { Seen }
 import test_tabs { css }
-import server/scenarios
+import server/scenarios { move_clock }
 import /share/marks { Words }
 import ../account { signed_in }
 import ../helpers { Colleague, mia_and_eli, not_your_notebook, responding, signing }
@@ -86,5 +86,24 @@ test "both people see how many of the year's notes are withdrawn before it's sig
 
     signed = eli.open_tab("/reviews/{eli.id}/{mia.send(signing(mia, eli, year: 2027))}")
     expect not signed.screen().lower_ascii().contains("withdrawn")
+  })
+}
+
+test "a review keeps a response that came after its note was withdrawn" {
+  play(() => {
+    (mia, eli) = mia_and_eli()
+    (_, one) = (mia.note(eli, "2026-02-01", 4), mia.note(eli, "2026-05-01", 1))
+    move_clock(24h * 8)
+    mia.withdraw(eli, one)
+    tab = eli.open_notebook(eli)
+    tab.click("Respond to the note of May 1")
+    tab.type("Your response", "Thank you")
+    tab.click("Attach response")
+
+    tab.visit("/reviews/{eli.id}/{mia.send(signing(mia, eli, rating: 4))}")
+    expect tab.texts(css(".whole-year > b")) == ["4.00"]
+    expect findings(tab).has("1 note was withdrawn")
+    expect tab.texts(css(".quarter .words")) == ["Seen on 2026-02-01"]
+    expect tab.texts(css(".withdrawn-notes .words")) == ["Seen on 2026-05-01", "Thank you"]
   })
 }
