@@ -4,10 +4,9 @@ import server/request_search
 import server/scenarios { stored_rows }
 import ../share/marks { Observation, Proposal }
 import ../share/scores { observed }
-import ./account { joined, signed_in }
+import ./account { signed_in }
 import ./helpers {
-  Colleague, colleague, invitee, mia_and_eli, responding, rewriting, signing, staff_member,
-  start_managing,
+  Colleague, colleague, mia_and_eli, responding, rewriting, signing, start_managing,
 }
 import ./main { play }
 import ./people { invited }
@@ -87,9 +86,9 @@ const only_for_admins = """
 // This is called for each of two teams, on one server. If the test can't make an export work, it
 // prints a line to add here, and a release waits for that.
 fn set_up_users(name: Str) -> Customer {
-  (signed_out, admin) = (joined("old-{name}"), signed_in("admin"))
+  (signed_out, admin) = (invited("old-{name}").0, signed_in("admin"))
   expect signed_out.post("/_calls/sign_out", "").status() == 204
-  ((clerk, _), leaver) = (invited("clerk-{name}", :staff), staff_member("left-{name}"))
+  ((clerk, _), leaver) = (invited("clerk-{name}", :staff), colleague("left-{name}", :staff))
 
   (manager, employee) = (colleague(name), colleague("employee-{name}"))
   start_managing(leaver, manager)
@@ -138,7 +137,7 @@ fn fill_notebook(name: Str, manager: Colleague, employee: Colleague) {
 }
 
 fn leave_an_errand(name: Str, manager: Colleague) {
-  report = invitee("report-{name}")
+  report = colleague("report-{name}")
   start_managing(manager, report)
   _ = manager.note(report, "2026-05-01")
   _ = manager.send(Server.news.errands())

@@ -6,7 +6,7 @@ import time { Year }
 import server/scenarios { TestClient, move_clock }
 import ../share/marks { Mark, Observation, Proposal, Reason, Summary, Words }
 import ../share/scores { day, observed }
-import ./account { UserName, joined, signed_in }
+import ./account { UserName, signed_in }
 import ./entries { Entry }
 import ./managing
 import ./notebooks
@@ -20,19 +20,16 @@ pub data Colleague { client: TestClient, id: Text, address: Email }
 
 pub fn address_of(name: Str) -> Email { Email.read("{name}@example.com") else never }
 
-pub fn colleague(name: Str) -> Colleague {
-  client = joined(name)
-  Colleague { client, id: client.send(Server.account.my_id()), address: address_of(name) }
-}
-
-pub fn staff_member(name: Str) -> Colleague { invitee(name, :staff) }
-
-pub fn invitee(name: Str, role: Role = :member) -> Colleague {
+// Someone whom the admin has invited, and who has signed in.
+pub fn colleague(name: Str, role: Role = :member) -> Colleague {
   (client, id) = invited(name, role)
   Colleague { client, id, address: address_of(name) }
 }
 
+// `Server.FILE.NAME(…)` makes the call that the page would. This sends it and returns the result,
+// or fails as it would on the page. A client's `post_call` returns the whole reply.
 pub fn Colleague.send<T: Owned>(self, call: ExportCall<T>) -> T { @client.send(call) }
+
 pub fn Colleague.open_tab(self, path: Str) -> BrowserTab { @client.open_tab(path) }
 
 pub fn start_managing(manager: Colleague, employee: Colleague) {

@@ -1,6 +1,6 @@
 import tasks
 import server/scenarios
-import ./helpers { Colleague, address_of, colleague, mia_and_eli, staff_member, start_managing }
+import ./helpers { Colleague, address_of, colleague, mia_and_eli, start_managing }
 import ./main { play }
 import ./team
 
@@ -67,7 +67,7 @@ test "a handover takes the old manager, the new one and the employee" {
 
 test "staff can remove anyone's manager but their own" {
   play(() => {
-    ((mia, eli), hal) = (mia_and_eli(), staff_member("hal"))
+    ((mia, eli), hal) = (mia_and_eli(), colleague("hal", :staff))
     start_managing(mia, hal)
     expect hal.refusal(Server.managing.end(hal.id, mia.id)) == "You can't remove your own manager."
     hal.send(Server.managing.end(eli.id, mia.id))

@@ -3,9 +3,7 @@ import calls { Edit, Seen }
 import tasks
 import server/scenarios { anonymous, checkpoint, power_loss, start, stored_rows, wait }
 import ./account { UserName, signed_in }
-import ./helpers {
-  colleague, invitee, mia_and_eli, not_your_notebook, responding, signing, start_managing,
-}
+import ./helpers { colleague, mia_and_eli, not_your_notebook, responding, signing, start_managing }
 import ./main { play }
 import ./managing
 import ./notebooks
@@ -17,7 +15,7 @@ with scenarios
 
 test "a new name is all that changes in an account, and no mail is sent" {
   play(() => {
-    (mia, eli, bo) = (colleague("Mia"), invitee("eli", :staff), colleague("Bo"))
+    (mia, eli, bo) = (colleague("Mia"), colleague("eli", :staff), colleague("Bo"))
     start_managing(mia, eli)
     start_managing(eli, bo)
     before = eli.send(Server.people.list())

@@ -1,7 +1,7 @@
 import test_tabs { open_tab }
 import server/scenarios { TestClient, anonymous, checkpoint }
 import ./account { mailed_code, signed_in }
-import ./helpers { invitee, signing, start_managing }
+import ./helpers { colleague, signing, start_managing }
 import ./main { play }
 import ./people
 import ./reset
@@ -66,7 +66,7 @@ test "neither staff nor an admin can disable their own manager, but another admi
     with scenarios {
   (elis_role, mias_role) = each((Role.staff, Role.member), (Role.admin, Role.admin))
   play(() => {
-    (mia, eli) = (invitee("mia", mias_role), invitee("eli", elis_role))
+    (mia, eli) = (colleague("mia", mias_role), colleague("eli", elis_role))
     start_managing(mia, eli)
     disabling = Server.people.set_disabled(mia.id, true)
     expect eli.refusal(disabling) == "You can't disable your own manager."
@@ -82,7 +82,7 @@ test "whatever their ranks, nothing that I do to my manager's account shuts them
     with scenarios {
   (elis_role, mias_role) = (each(Role.all), each(Role.all))
   play(() => {
-    (mia, eli) = (invitee("mia", mias_role), invitee("eli", elis_role))
+    (mia, eli) = (colleague("mia", mias_role), colleague("eli", elis_role))
     start_managing(mia, eli)
     for call in [
       Server.people.set_disabled(mia.id, true),

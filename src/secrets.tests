@@ -7,7 +7,7 @@ import ../share/marks { Proposal, Words }
 import ../share/scores { observed }
 import ./account { signed_in }
 import ./helpers {
-  Colleague, address_of, colleague, invitee, mia_and_eli, responding, signing, start_managing,
+  Colleague, address_of, colleague, mia_and_eli, responding, signing, start_managing,
 }
 import ./main { play }
 import ./managing
@@ -44,7 +44,7 @@ fn fingerprint_for(reader: Colleague, about: Colleague) -> Text {
 test "only staff can tell what a member's email address is" with scenarios {
   set_time_limit(5m)
   two_worlds.run(play, worlds => {
-    (admin, bo) = (signed_in("admin"), invitee("bo"))
+    (admin, bo) = (signed_in("admin"), colleague("bo"))
     outsiders = [copy bo.client, anonymous()]
     _ = worlds.secretly_either(
       owner: admin,

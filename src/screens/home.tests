@@ -2,7 +2,7 @@ import calls { Edit, Seen }
 import test_tabs { BrowserTab, css, open_tab }
 import server/scenarios { kill, start }
 import /share/marks { Proposal }
-import ../account { join_by_form }
+import ../account { sign_in_by_form }
 import ../helpers { Colleague, colleague, mia_and_eli, signing, start_managing }
 import ../main { play }
 import ../news
@@ -17,8 +17,8 @@ with scenarios, test_tabs
 
 test "a newcomer manages nobody, and a sign-out clears every tab" {
   play(() => {
-    tab = open_tab("/")
-    join_by_form(tab, "ann")
+    (_, tab) = (colleague("ann"), open_tab("/"))
+    sign_in_by_form(tab, "ann", "a-password")
     expect tab.is_visible("You don't manage anyone yet.")
     open_tab("/").click("Sign out")
     expect tab.is_visible("Sign in") and not tab.is_visible("You don't manage anyone yet.")

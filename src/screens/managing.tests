@@ -1,7 +1,7 @@
 import test_tabs { css, open_tab }
 import server/scenarios { becomes_true }
-import ../account { UserName, join_by_form, signed_in }
-import ../helpers { colleague, invitee, mia_and_eli, staff_member, start_managing }
+import ../account { UserName, sign_in_by_form, signed_in }
+import ../helpers { colleague, mia_and_eli, start_managing }
 import ../main { play }
 import ../managing
 import ../people { invited }
@@ -18,8 +18,8 @@ test "a manager asks someone, who is then invited, and accepts" {
     }
 
     mias_tab.click("Cancel the request to typo@example.com")
-    tab = open_tab("/")
-    join_by_form(tab, "Eli")
+    (_, tab) = (colleague("Eli"), open_tab("/"))
+    sign_in_by_form(tab, "Eli", "a-password")
     tab.click("Accept mia@example.com")
     expect tab.is_visible("Your manager is Mia.")
     expect becomes_true(15s, () => mias_tab.texts(css(".team .person")) == ["Eli"])
@@ -64,7 +64,7 @@ test "staff remove a manager who has left" {
 
 test "staff aren't offered Disable for their own manager, but can enable them" {
   play(() => {
-    (mia, eli) = (invitee("mia"), staff_member("eli"))
+    (mia, eli) = (colleague("mia"), colleague("eli", :staff))
     tab = eli.open_tab("/people")
     expect tab.is_visible("Change mia@example.com")
     start_managing(mia, eli)
@@ -81,7 +81,7 @@ test "staff aren't offered Disable for their own manager, but can enable them" {
 
 test "an admin is offered their own manager's roles, but not Disable" {
   play(() => {
-    (mia, eli) = (invitee("mia", :admin), invitee("eli", :admin))
+    (mia, eli) = (colleague("mia", :admin), colleague("eli", :admin))
     start_managing(mia, eli)
     tab = eli.open_tab("/people")
     tab.click("Change mia@example.com")

@@ -3,9 +3,7 @@ import server/scenarios
 import /share/marks
 import /share/scores { observed }
 import ../account { UserName }
-import ../helpers {
-  colleague, mia_and_eli, responding, rewriting, signing, staff_member, start_managing,
-}
+import ../helpers { colleague, mia_and_eli, responding, rewriting, signing, start_managing }
 import ../main { play }
 import ../reviews
 import ./sample_year { write_sample_year }
@@ -54,7 +52,7 @@ test "every screen of a full year fits a phone" with scenarios, test_tabs {
 test "the longest names fit every screen, from a phone to a desktop" with scenarios, test_tabs {
   set_time_limit(2m)
   play(() => {
-    (mia, eli) = (staff_member("mia"), colleague("Eli"))
+    (mia, eli) = (colleague("mia", :staff), colleague("Eli"))
     start_managing(mia, eli)
     _ = (mia.note(eli, "2026-05-01"), mia.note(eli, "2027-02-01"))
     eli.send(responding(eli, "Thanks"))
