@@ -5,9 +5,7 @@ import server/scenarios { stored_rows }
 import ../share/marks { Observation, Proposal }
 import ../share/scores { observed }
 import ./account { signed_in }
-import ./helpers {
-  Colleague, colleague, mia_and_eli, responding, rewriting, signing, start_managing,
-}
+import ./helpers { Colleague, colleague, drafting, responding, rewriting, signing, start_managing }
 import ./main { play }
 import ./people { invited }
 import ./managing
@@ -70,7 +68,7 @@ fn set_up_review(name: Str) -> Customer {
   start_managing(manager, employee)
   _ = manager.note(employee, "2026-05-01")
   draft = Proposal { rating: 4, reason: "A reason by {name}" }
-  _ = manager.send(Server.reviews.save_draft(employee.id, 2026, Edit.of(Proposal {}, draft)))
+  manager.save_draft(employee, draft)
   manager.send(Server.reviews.discard_draft(employee.id, 2026, Seen.of(draft)))
   _ = manager.send(signing(manager, employee))
   _ = manager.entries(employee)
@@ -94,7 +92,7 @@ fn set_up_users(name: Str) -> Customer {
   start_managing(leaver, manager)
   take_back_requests(manager, employee)
   start_managing(manager, employee)
-  manager.send(Server.managing.end(employee.id, manager.id))
+  manager.step_down(employee)
   start_managing(manager, employee)
   take_back_a_note(manager, employee)
   fill_notebook(name, manager, employee)
@@ -126,7 +124,7 @@ fn fill_notebook(name: Str, manager: Colleague, employee: Colleague) {
   _ = manager.send(signing(manager, employee, summary: summary, year: 2027))
 
   draft = Proposal { rating: 3, summary, reason }
-  saving = Server.reviews.save_draft(employee.id, 2027, Edit.of(Proposal {}, draft))
+  saving = drafting(employee, draft, 2027)
   _ = manager.send(saving)
   manager.send(Server.reviews.discard_draft(employee.id, 2027, Seen.of(draft)))
   _ = manager.send(saving)
@@ -158,7 +156,7 @@ fn take_back_a_note(manager: Colleague, employee: Colleague) {
   employee.send(responding(employee, "No"))
   seen = Seen.of(observed("2026-05-01", 2))
   _ = employee.send(Server.responses.update(id, seen, Edit<marks.Words>.of("No", "Not me")))
-  manager.send(Server.notes.withdraw(employee.id, Seen.of(manager.entries(employee)[0])))
+  manager.withdraw(employee, id)
   employee.send(Server.responses.delete(id, Seen<marks.Words>.of("Not me")))
-  manager.send(Server.notes.delete(employee.id, Seen.of(manager.entries(employee)[0])))
+  manager.delete(employee, id)
 }

@@ -37,6 +37,10 @@ pub fn start_managing(manager: Colleague, employee: Colleague) {
   employee.send(Server.managing.accept(manager.id))
 }
 
+pub fn Colleague.step_down(self, employee: Colleague) {
+  @send(Server.managing.end(employee.id, @id))
+}
+
 // Mia manages Eli.
 pub fn mia_and_eli() -> (Colleague, Colleague) {
   (mia, eli) = (colleague("Mia"), colleague("Eli"))
@@ -84,6 +88,10 @@ pub fn Colleague.withdraw(self, about: Colleague, id: Str, year: Year = 2026) {
   @send(Server.notes.withdraw(about.id, Seen.of(@entry(about, id, year))))
 }
 
+pub fn Colleague.delete(self, about: Colleague, id: Str, year: Year = 2026) {
+  @send(Server.notes.delete(about.id, Seen.of(@entry(about, id, year))))
+}
+
 // The call that replaces the latest note.
 pub fn rewriting(about: Colleague, observation: Observation) -> ExportCall<Observation> {
   entry = copy about.entries(about)[0]
@@ -96,6 +104,20 @@ pub const not_your_notebook = "Only an employee and their manager can open a not
 pub fn responding(employee: Colleague, text: Words, year: Year = 2026) -> ExportCall<()> {
   entry = copy employee.entries(employee, year)[0]
   Server.responses.add(entry.id, Seen.of(entry.evidence.observation), text)
+}
+
+// The call that saves a draft, from a form that began with `over`.
+pub fn drafting(
+  about: Colleague,
+  draft: Proposal,
+  year: Year = 2026,
+  over: Proposal = Proposal {},
+) -> ExportCall<Proposal> {
+  Server.reviews.save_draft(about.id, year, Edit.of(over, draft))
+}
+
+pub fn Colleague.save_draft(self, about: Colleague, draft: Proposal, year: Year = 2026) {
+  _ = @send(drafting(about, draft, year))
 }
 
 // The call that signs a year as the manager would see it now.

@@ -8,9 +8,8 @@ import ../share/marks { Mark, Proposal, Reason }
 import ../share/scores { Quarter, observed }
 import ./account { UserName, signed_in }
 import ./entries { Entry }
-import ./helpers { Colleague, colleague, not_your_notebook, start_managing }
+import ./helpers { Colleague, colleague, drafting, not_your_notebook, start_managing }
 import ./main { play }
-import ./managing
 import ./news { Errand }
 import ./notebooks
 import ./notes
@@ -118,7 +117,7 @@ fn Model.act(edit self, action: Action) {
   match action {
     :hand_over => {
       (leaving, eli) = (@person(@manager), @person(:eli))
-      leaving.send(Server.managing.end(eli.id, leaving.id))
+      leaving.step_down(eli)
       @manager = if @manager is :mia { :sam } else { :mia }
       start_managing(@person(@manager), eli)
     }
@@ -180,7 +179,7 @@ fn Model.attempt(edit self, person: Person, action: Action) {
     }
     :save_draft(rating) => {
       draft = Proposal { rating, reason: "Perhaps a {rating}" }
-      saving = Server.reviews.save_draft(eli.id, 2026, Edit.of(@drafts[Int(person)], draft))
+      saving = drafting(eli, draft, over: @drafts[Int(person)])
       _ = send(caller, saving, is_allowed: may_review) else return
       @drafts[Int(person)] = draft
     }

@@ -5,7 +5,6 @@ import server/scenarios { anonymous, checkpoint, power_loss, start, stored_rows,
 import ./account { UserName, signed_in }
 import ./helpers { colleague, mia_and_eli, not_your_notebook, responding, signing, start_managing }
 import ./main { play }
-import ./managing
 import ./notebooks
 import ./notes
 import ./people { Person }
@@ -88,7 +87,7 @@ test "each review keeps the names that it was signed with" {
     sam.withdraw(eli, sam.note(eli, "2026-04-01"))
     _ = sam.note(eli, "2026-05-01")
     eli.send(responding(eli, "No"))
-    sam.send(Server.managing.end(eli.id, sam.id))
+    sam.step_down(eli)
     start_managing(mia, eli)
 
     var ids = List<Text>()

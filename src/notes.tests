@@ -5,7 +5,6 @@ import ./helpers {
   colleague, mia_and_eli, not_your_notebook, responding, rewriting, signing, start_managing,
 }
 import ./main { play, play_in_zone }
-import ./managing
 import ./news
 import ./notebooks
 import ./reviews
@@ -58,7 +57,7 @@ test "a new manager reads the old one's notes but can't change them, and the old
   play(() => {
     ((mia, eli), sam) = (mia_and_eli(), colleague("Sam"))
     _ = mia.note(eli, "2026-05-01")
-    mia.send(Server.managing.end(eli.id, mia.id))
+    mia.step_down(eli)
     start_managing(sam, eli)
 
     (entry, rewrite) = (copy sam.entries(eli)[0], rewriting(eli, observed("2026-05-01", 1)))
@@ -165,7 +164,7 @@ test "a note can be deleted or leave its year for seven days, which no edit rest
     }
 
     move_clock(24h)
-    mia.send(Server.notes.delete(eli.id, Seen.of(mia.entry(eli, ids[0]))))
+    mia.delete(eli, ids[0])
 
     move_clock(24h)
     entry = mia.entry(eli, ids[1])
@@ -216,13 +215,13 @@ test "a note with a response can only be redated within its year" {
 test "withdrawing a note again doesn't change it, or make it news again" {
   play(() => {
     (mia, eli) = mia_and_eli()
-    _ = mia.note(eli, "2026-05-01")
+    id = mia.note(eli, "2026-05-01")
     eli.send(responding(eli, "Not me"))
-    mia.send(Server.notes.withdraw(eli.id, Seen.of(mia.entries(eli)[0])))
+    mia.withdraw(eli, id)
     earlier = eli.send(Server.news.latest())
 
     move_clock(24h)
-    mia.send(Server.notes.withdraw(eli.id, Seen.of(mia.entries(eli)[0])))
+    mia.withdraw(eli, id)
     expect eli.send(Server.news.latest()) == earlier
   })
 }

@@ -51,12 +51,12 @@ test "a response is to the wording that the employee saw, and keeps it" {
 test "a note with a response can't be deleted, but can be withdrawn for good" {
   play(() => {
     (mia, eli) = mia_and_eli()
-    _ = mia.note(eli, "2026-05-01")
+    id = mia.note(eli, "2026-05-01")
     eli.send(responding(eli, "That wasn't me"))
-    seen = Seen.of(mia.entries(eli)[0])
-    expect mia.refusal(Server.notes.delete(eli.id, seen)).contains("Withdraw it instead")
+    deleting = Server.notes.delete(eli.id, Seen.of(mia.entry(eli, id)))
+    expect mia.refusal(deleting).contains("Withdraw it instead")
 
-    mia.send(Server.notes.withdraw(eli.id, seen))
+    mia.withdraw(eli, id)
     entry = copy eli.entries(eli)[0]
     expect entry.is_withdrawn and entry.response?.text == "That wasn't me"
     expect mia.refusal(rewriting(eli, observed("2026-05-01", 1))).contains("withdrawn")

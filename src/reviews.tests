@@ -2,10 +2,9 @@ import tasks
 import server/scenarios { move_clock, power_loss, start }
 import ../share/scores { day, observed }
 import ./helpers {
-  colleague, mia_and_eli, not_your_notebook, responding, rewriting, signing, start_managing,
+  colleague, drafting, mia_and_eli, not_your_notebook, responding, signing, start_managing,
 }
 import ./main { play, play_in_zone }
-import ./managing
 import ./notes
 import ./responses
 
@@ -16,8 +15,8 @@ test "a signed review keeps its notes through edits, deletions and a power cut" 
     (mia, eli) = mia_and_eli()
     (march, june) = (mia.note(eli, "2026-03-01", 2), mia.note(eli, "2026-06-01", 4))
     eli.send(responding(eli, "Thanks"))
-    _ = (mia.note(eli, "2027-01-01"), mia.note(eli, "2026-09-01"))
-    mia.send(Server.notes.withdraw(eli.id, Seen.of(mia.entries(eli)[0])))
+    _ = mia.note(eli, "2027-01-01")
+    mia.withdraw(eli, mia.note(eli, "2026-09-01"))
 
     reading = Server.reviews.signed(eli.id, mia.send(signing(mia, eli)))
     as_signed = eli.send(reading)
@@ -25,7 +24,7 @@ test "a signed review keeps its notes through edits, deletions and a power cut" 
     expect as_signed.entries[0].response?.text == "Thanks"
 
     eli.send(Server.responses.delete(june, Seen<marks.Words>.of("Thanks")))
-    mia.send(Server.notes.delete(eli.id, Seen.of(mia.entries(eli)[1])))
+    mia.delete(eli, june)
     lowering = Edit.of(observed("2026-03-01", 2), observed("2026-03-01", 1))
     _ = mia.send(Server.notes.update(eli.id, march, lowering))
     _ = mia.note(eli, "2026-12-01")
@@ -40,8 +39,7 @@ test "a review has the verdict that was sent, and the server's own day in the fa
   play_in_zone(zone, () => {
     (mia, eli) = mia_and_eli()
     _ = mia.note(eli, "2026-05-01")
-    draft = Edit.of(Proposal {}, Proposal { rating: 2, summary: "Unsure" })
-    _ = mia.send(Server.reviews.save_draft(eli.id, 2026, draft))
+    mia.save_draft(eli, Proposal { rating: 2, summary: "Unsure" })
     move_clock(later)
 
     review = eli.send(Server.reviews.signed(eli.id, mia.send(signing(mia, eli))))
@@ -96,12 +94,12 @@ test "a draft is hidden from the employee, and from the next manager" {
     _ = mia.note(eli, "2026-03-01")
     (draft, reading) =
       (Proposal { rating: 2, summary: "Unsure" }, Server.notebooks.one_year(eli.id, 2026))
-    saving = Server.reviews.save_draft(eli.id, 2026, Edit.of(Proposal {}, draft))
+    saving = drafting(eli, draft)
     expect eli.refusal(saving) == "Only your manager can do that."
     _ = mia.send(saving)
     expect mia.send(reading).draft == draft and eli.send(reading).draft == Proposal {}
 
-    mia.send(Server.managing.end(eli.id, mia.id))
+    mia.step_down(eli)
     start_managing(sam, eli)
     expect sam.send(reading).draft == Proposal {}
   })

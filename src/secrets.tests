@@ -6,9 +6,7 @@ import server/two_worlds
 import ../share/marks { Proposal, Words }
 import ../share/scores { observed }
 import ./account { signed_in }
-import ./helpers {
-  Colleague, address_of, colleague, mia_and_eli, responding, signing, start_managing,
-}
+import ./helpers { Colleague, address_of, colleague, drafting, mia_and_eli, responding, signing, start_managing }
 import ./main { play }
 import ./managing
 import ./notebooks
@@ -31,7 +29,7 @@ fn pry(outsiders: [TestClient], about: Colleague, note_id: Text, fingerprint: Te
       Server.responses.update(note_id, Seen.of(note), Edit<Words>.of("No", "No"))
     )
     _ = outsider.post_call(Server.responses.delete(note_id, Seen<Words>.of("No")))
-    _ = outsider.post_call(Server.reviews.save_draft(about.id, 2026, Edit.of(harsh, kinder)))
+    _ = outsider.post_call(drafting(about, kinder, over: harsh))
     _ = outsider.post_call(Server.reviews.discard_draft(about.id, 2026, Seen.of(harsh)))
     _ = outsider.post_call(Server.reviews.sign(about.id, 2026, Seen.of(fingerprint), harsh))
   }
@@ -83,7 +81,7 @@ test "an employee can't tell that their manager has a draft" with scenarios {
   two_worlds.run(play, worlds => {
     (mia, eli) = mia_and_eli()
     (note_id, fingerprint) = (mia.note(eli, "2026-05-01"), fingerprint_for(eli, eli))
-    saving = Server.reviews.save_draft(eli.id, 2026, Edit.of(Proposal {}, harsh))
+    saving = drafting(eli, harsh)
     _ = worlds.secretly(
       owner: mia.client,
       outsiders: [eli.client],
@@ -107,7 +105,7 @@ fn after_a_handover() -> Office {
   (mia, eli, sam) = (colleague("Mia"), colleague("Eli"), colleague("Sam"))
   start_managing(sam, eli)
   note_id = sam.note(eli, "2026-05-01")
-  sam.send(Server.managing.end(eli.id, sam.id))
+  sam.step_down(eli)
   start_managing(mia, eli)
   fingerprint = fingerprint_for(mia, eli)
   Office { mia, eli, sam, note_id, fingerprint }
@@ -168,7 +166,7 @@ test "a former manager can't tell that their review has been acknowledged, and n
     office = after_a_handover()
     Office { mia, eli, .. } = office
     acknowledging = Server.reviews.acknowledge(mia.send(signing(mia, eli)), "Unfair")
-    mia.send(Server.managing.end(eli.id, mia.id))
+    mia.step_down(eli)
 
     outsiders = [copy mia.client, signed_in("admin")]
     _ = worlds.secretly(owner: eli.client, outsiders, () => eli.client.post_call(acknowledging))
@@ -182,12 +180,12 @@ test "a new manager can't tell that the old one left a draft, and nor can the em
   two_worlds.run(play, worlds => {
     office = after_a_handover()
     Office { mia, eli, sam, .. } = office
-    saving = Server.reviews.save_draft(eli.id, 2026, Edit.of(Proposal {}, harsh))
+    saving = drafting(eli, harsh)
     outsiders = [copy sam.client, copy eli.client]
     _ = worlds.secretly(owner: mia.client, outsiders, () => mia.client.post_call(saving))
     _ = mia.entries(eli)
 
-    mia.send(Server.managing.end(eli.id, mia.id))
+    mia.step_down(eli)
     start_managing(sam, eli)
     _ = (sam.send(Server.team.overview(2026)), sam.send(Server.news.errands()))
     pry(outsiders, eli, office.note_id, fingerprint_for(sam, eli))

@@ -4,7 +4,6 @@ import server/scenarios
 import ../account { UserName }
 import ../helpers { colleague, mia_and_eli, signing, start_managing }
 import ../main { play }
-import ../managing
 import ./old_data { play_on_old_lookalike, returning }
 
 with scenarios, test_tabs
@@ -40,7 +39,7 @@ fn head(tab: BrowserTab) -> List<Text> { tab.texts(css("main > header :is(h1, p)
 test "a review that's signed under someone else's name gives its signer's address, in print too" {
   play(() => {
     ((mia, eli), noor) = (mia_and_eli(), colleague("Noor"))
-    mia.send(Server.managing.end(eli.id, mia.id))
+    mia.step_down(eli)
     start_managing(noor, eli)
     noor.rename("Mia")
     _ = noor.note(eli, "2026-05-01")

@@ -1,12 +1,9 @@
 // Discarding a draft of a review, with whatever has been typed over it.
-import calls { Edit, Seen }
 import test_tabs { BrowserTab, css }
 import server/scenarios { wait }
 import /share/marks { Proposal }
-import ../helpers { Colleague, colleague, mia_and_eli, signing, start_managing }
+import ../helpers { Colleague, colleague, drafting, mia_and_eli, signing, start_managing }
 import ../main { play }
-import ../notes
-import ../reviews
 import ./footing { open_review }
 import ./signing as signing_scenes { sign }
 
@@ -75,10 +72,9 @@ test "what's typed stays if the discard is refused" {
   play(() => {
     (mia, eli) = mia_and_eli()
     tab = with_angry_words(mia, eli)
-    saved = Proposal { rating: 3, summary: "First try" }
-    elsewhere = Edit.of(saved, Proposal { ..saved, summary: "Second try" })
     tab.click("Discard draft")
-    _ = mia.send(Server.reviews.save_draft(eli.id, 2026, elsewhere))
+    saved = Proposal { rating: 3, summary: "First try" }
+    _ = mia.send(drafting(eli, Proposal { ..saved, summary: "Second try" }, over: saved))
     wait(each(0s, 15s))
     tab.click("Discard")
     expect tab.has_text(css("body"), "has changed since") and has_angry_words(tab)
@@ -99,12 +95,11 @@ test "however a draft is discarded, the next form is empty and nothing is quoted
     (mia, eli) = mia_and_eli()
     id = mia.note(eli, "2026-04-01", 3)
     if state is :signed { _ = mia.send(signing(mia, eli)) }
-    saving = Edit.of(Proposal {}, Proposal { rating: 3, summary: "First try" })
-    _ = mia.send(Server.reviews.save_draft(eli.id, 2026, saving))
+    mia.save_draft(eli, Proposal { rating: 3, summary: "First try" })
     var tab = open_review(mia, eli)
     type_angry_words(tab)
     if state is :without_notes {
-      mia.send(Server.notes.delete(eli.id, Seen.of(mia.entry(eli, id))))
+      mia.delete(eli, id)
       wait(15s)
     }
 

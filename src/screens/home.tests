@@ -1,4 +1,3 @@
-import calls { Edit, Seen }
 import test_tabs { BrowserTab, css, open_tab }
 import server/scenarios { kill, start }
 import /share/marks { Proposal }
@@ -7,7 +6,6 @@ import ../helpers { Colleague, colleague, mia_and_eli, signing, start_managing }
 import ../main { play }
 import ../news
 import ../notebooks
-import ../notes
 import ../reviews
 import ../team
 import ./reasons { launch }
@@ -30,8 +28,7 @@ test "a manager sees each person's quarters and result, and each sees their own"
     ((mia, eli), bo) = (mia_and_eli(), colleague("Bo"))
     start_managing(mia, bo)
     write_sample_year(mia, eli)
-    _ = mia.note(eli, "2026-12-31", 1)
-    mia.send(Server.notes.withdraw(eli.id, Seen.of(mia.entries(eli)[0])))
+    mia.withdraw(eli, mia.note(eli, "2026-12-31", 1))
 
     (tab, quarters) =
       (mia.open_tab("/"), "Q1 2.67 3 notes Q2 2.50 2 notes Q3 – missing Q4 4.50 6, crowded")
@@ -73,9 +70,7 @@ test "the team's table follows a review from its draft to its acknowledgment" {
     (mia, eli) = mia_and_eli()
     _ = mia.note(eli, "2026-05-01")
     expect mia.open_tab("/?year=2026").is_visible("Not started")
-    _ = mia.send(
-      Server.reviews.save_draft(eli.id, 2026, Edit.of(Proposal {}, Proposal { rating: 3 }))
-    )
+    mia.save_draft(eli, Proposal { rating: 3 })
     expect mia.open_tab("/?year=2026").is_visible("Draft")
     id = mia.send(signing(mia, eli))
     expect mia.open_tab("/?year=2026").is_visible("Signed")
@@ -113,7 +108,7 @@ test "the team's table has the newest signed rating and its finding, even beside
     mia.withdraw(eli, five)
     without_draft = all_that_is_sent(eli, first)
     draft = Proposal { rating: 5, reason: "Nobody else could have done it" }
-    _ = mia.send(Server.reviews.save_draft(eli.id, 2026, Edit.of(Proposal {}, draft)))
+    mia.save_draft(eli, draft)
     kill()
     start([])
     expect all_that_is_sent(eli, first) == without_draft
@@ -154,8 +149,7 @@ test "a row of the team's table has a draft, an early rating and its finding, in
     (mia, eli) = mia_and_eli()
     _ = mia.note(eli, "2027-01-05", 3)
     _ = mia.send(signing(mia, eli, rating: 3, year: 2027))
-    draft = Edit.of(Proposal {}, Proposal { rating: 5 })
-    _ = mia.send(Server.reviews.save_draft(eli.id, 2027, draft))
+    mia.save_draft(eli, Proposal { rating: 5 }, 2027)
     expect mia.open_tab("/").texts(css(".review-cell > a, .signed-rating > *"))
       == ["Draft", "Rated", "3 Solid", "Hangs on one note", "Part of the year"]
   })

@@ -1,8 +1,7 @@
-import calls { Edit }
 import test_tabs { BrowserTab, css }
 import server/scenarios { becomes_true, kill, move_clock, start, wait }
 import /share/marks { Proposal }
-import ../account { UserName, signed_in }
+import ../account { signed_in }
 import ../helpers { colleague, mia_and_eli, not_your_notebook, responding, signing, start_managing }
 import ../main { play }
 import ../managing
@@ -63,8 +62,7 @@ test "a manager's team, reminder and notebook follow a new name, and her draft s
     start_managing(mia, bo)
     _ = mia.note(eli, "2026-05-01")
     eli.send(responding(eli, "Thanks"))
-    draft = Proposal { rating: 3, summary: "Eli was steady" }
-    _ = mia.send(Server.reviews.save_draft(eli.id, 2026, Edit.of(Proposal {}, draft)))
+    mia.save_draft(eli, Proposal { rating: 3, summary: "Eli was steady" })
     tab = mia.open_tab("/")
     expect tab.texts(css(".team .person")) == ["Bo", "Eli"]
 
@@ -116,7 +114,7 @@ test "a former manager's notes and requests follow her new name, which opens not
   play(() => {
     ((mia, eli), noor, cy) = (mia_and_eli(), colleague("Noor"), colleague("Cy"))
     _ = mia.note(eli, "2026-05-01")
-    mia.send(Server.managing.end(eli.id, mia.id))
+    mia.step_down(eli)
     start_managing(noor, eli)
     mia.send(Server.managing.ask(cy.address))
     mia.rename("Mia Novak")
@@ -155,7 +153,7 @@ test "a new name doesn't stop a signing that began before it" {
   play(() => {
     ((mia, eli), noor) = (mia_and_eli(), colleague("Noor"))
     _ = mia.note(eli, "2026-05-01")
-    mia.send(Server.managing.end(eli.id, mia.id))
+    mia.step_down(eli)
     start_managing(noor, eli)
     tab = noor.open_tab("/notebooks/{eli.id}/2026?tab=review")
     tab.click("3 Solid")

@@ -1,10 +1,9 @@
-import calls { Edit, Seen }
+import calls { Edit }
 import test_tabs { css }
 import server/scenarios { move_clock }
 import /share/scores { observed }
 import ../helpers { Colleague, mia_and_eli, responding, signing }
 import ../main { play }
-import ../managing
 import ../notes
 import ./sample_year { write_sample_year }
 
@@ -54,7 +53,7 @@ test "an edit or a withdrawal brings a note to the top of the news, and a deleti
     new_mark = Edit.of(observed("2026-02-01", 3), observed("2026-02-01", 4))
     _ = mia.send(Server.notes.update(eli.id, ids[0], new_mark))
     move_clock(1h)
-    mia.send(Server.notes.delete(eli.id, Seen.of(mia.entry(eli, ids[2]))))
+    mia.delete(eli, ids[2])
     move_clock(24h * 8)
     mia.withdraw(eli, ids[1])
 
@@ -73,7 +72,7 @@ test "with no manager, an employee can still respond, and is reminded of each ye
     _ = (mia.note(eli, "2026-05-01"), mia.note(eli, "2027-01-05"))
     _ = mia.send(signing(mia, eli, rating: 3))
     _ = mia.send(signing(mia, eli, rating: 3, year: 2027))
-    mia.send(Server.managing.end(eli.id, mia.id))
+    mia.step_down(eli)
 
     tab = eli.open_notebook(eli)
     expect tab.is_visible("You have no manager, so only you can read this.")

@@ -5,7 +5,6 @@ import /share/scores { observed }
 import ../account { signed_in }
 import ../helpers { Colleague, colleague, mia_and_eli, not_your_notebook, responding, signing }
 import ../main { play }
-import ../managing
 import ../notes
 
 with scenarios, test_tabs
@@ -179,7 +178,7 @@ test "a stranger is told why a link doesn't open, and so is a manager who has ju
     expect colleague("Sam").open_notebook(eli).is_visible(not_your_notebook)
     tab = mia.open_notebook(eli)
     expect tab.is_visible("Seen on 2026-03-31")
-    mia.send(Server.managing.end(eli.id, mia.id))
+    mia.step_down(eli)
     expect becomes_true(15s, () => tab.is_visible(not_your_notebook))
     expect not tab.is_visible("Seen on 2026-03-31")
   })

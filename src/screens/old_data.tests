@@ -4,7 +4,6 @@
 import calls { Seen }
 import test_tabs { css }
 import server/scenarios { anonymous, checkpoint, move_clock }
-import /share/scores { observed }
 import ../account { UserName, mailed_code, signed_in }
 import ../helpers { Colleague, address_of, signing }
 import ../main { play_in_zone }

@@ -1,5 +1,4 @@
 // The reason that a red finding about a rating calls for.
-import calls { Edit }
 import test_tabs { css }
 import time { Year }
 import server/scenarios { kill, move_clock, start, wait }
@@ -188,8 +187,7 @@ test "a draft keeps its reason through a restart, even if that's all it has" {
   play(() => {
     (mia, eli) = mia_and_eli()
     _ = write_lifted_year(mia, eli)
-    draft = Proposal { rating: each<Mark?>(none, 5), reason: launch }
-    _ = mia.send(Server.reviews.save_draft(eli.id, 2026, Edit.of(Proposal {}, draft)))
+    mia.save_draft(eli, Proposal { rating: each<Mark?>(none, 5), reason: launch })
     kill()
     start([])
 

@@ -1,5 +1,5 @@
 import test_tabs { css }
-import server/scenarios { becomes_true, wait }
+import server/scenarios { wait }
 import /share/scores { observed }
 import ../helpers { mia_and_eli, responding, rewriting, signing }
 import ../main { play }

@@ -1,12 +1,9 @@
-import calls { Edit, Seen }
 import test_tabs { BrowserTab, css }
 import server/scenarios
 import /share/marks { Proposal }
 import /share/scores { observed }
 import ../helpers { mia_and_eli, rewriting, signing }
 import ../main { play }
-import ../notes
-import ../reviews
 import ./chart { position }
 import ./sample_year { write_sample_year }
 
@@ -162,16 +159,14 @@ type Fate = kept | deleted | withdrawn | moved_to_next_year
 test "a saved draft is shown, whatever notes and reviews its year has" {
   play(() => {
     (mia, eli) = mia_and_eli()
-    _ = mia.note(eli, "2026-01-05")
+    id = mia.note(eli, "2026-01-05")
     if each(false, true) { _ = mia.send(signing(mia, eli)) }
-    draft = Edit.of(Proposal {}, Proposal { summary: "Not sure yet" })
-    _ = mia.send(Server.reviews.save_draft(eli.id, 2026, draft))
+    mia.save_draft(eli, Proposal { summary: "Not sure yet" })
 
-    seen = Seen.of(mia.entries(eli)[0])
     match each(Fate.all) {
       :kept => {}
-      :deleted => mia.send(Server.notes.delete(eli.id, seen))
-      :withdrawn => mia.send(Server.notes.withdraw(eli.id, seen))
+      :deleted => mia.delete(eli, id)
+      :withdrawn => mia.withdraw(eli, id)
       :moved_to_next_year => { _ = mia.send(rewriting(eli, observed("2027-01-05", 3))) }
     }
 

@@ -1,12 +1,9 @@
 // The years that a notebook offers.
-import calls { Edit, Seen }
 import test_tabs { css }
 import server/scenarios
 import /share/marks { Proposal }
 import ../helpers { colleague, mia_and_eli, signing, start_managing }
 import ../main { play }
-import ../notes
-import ../reviews
 
 with scenarios, test_tabs
 
@@ -16,11 +13,8 @@ test "a year stays in the notebook for its signed review, but not for a draft" {
     start_managing(mia, bo)
     for person in [eli, bo] { _ = mia.note(person, "2026-05-01") }
     _ = mia.send(signing(mia, eli))
-    draft = Edit.of(Proposal {}, Proposal { rating: 3 })
-    _ = mia.send(Server.reviews.save_draft(bo.id, 2026, draft))
-    for person in [eli, bo] {
-      mia.send(Server.notes.delete(person.id, Seen.of(mia.entries(person)[0])))
-    }
+    mia.save_draft(bo, Proposal { rating: 3 })
+    for person in [eli, bo] { mia.delete(person, mia.entries(person)[0].id) }
 
     for reader in [mia.on("2028-01-15"), eli.signed_in_again()] {
       tab = reader.open_notebook(eli, 2028)
