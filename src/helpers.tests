@@ -133,6 +133,18 @@ pub fn signing(
   Server.reviews.sign(about.id, year, seen, Proposal { rating, summary, reason })
 }
 
+pub fn notebook_path(about: Colleague, year: Year = 2026) -> Text { "/notebooks/{about.id}/{year}" }
+
+pub fn review_tab_path(about: Colleague, year: Year = 2026) -> Text {
+  "{notebook_path(about, year)}?tab=review"
+}
+
+pub fn signed_review_path(about: Colleague, id: Str) -> Text { "/reviews/{about.id}/{id}" }
+
 pub fn Colleague.open_notebook(self, about: Colleague, year: Year = 2026) -> BrowserTab {
-  @open_tab("/notebooks/{about.id}/{year}")
+  @open_tab(notebook_path(about, year))
+}
+
+pub fn Colleague.open_review_tab(self, about: Colleague, year: Year = 2026) -> BrowserTab {
+  @open_tab(review_tab_path(about, year))
 }

@@ -6,7 +6,9 @@ import server/two_worlds
 import ../share/marks { Proposal, Words }
 import ../share/scores { observed }
 import ./account { signed_in }
-import ./helpers { Colleague, address_of, colleague, drafting, mia_and_eli, responding, signing, start_managing }
+import ./helpers {
+  Colleague, address_of, colleague, drafting, mia_and_eli, responding, signing, start_managing,
+}
 import ./main { play }
 import ./managing
 import ./notebooks

@@ -2,7 +2,7 @@
 import test_tabs { BrowserTab, css }
 import server/scenarios
 import ../account { UserName }
-import ../helpers { colleague, mia_and_eli, signing, start_managing }
+import ../helpers { colleague, mia_and_eli, signed_review_path, signing, start_managing }
 import ../main { play }
 import ./old_data { play_on_old_lookalike, returning }
 
@@ -46,7 +46,7 @@ test "a review that's signed under someone else's name gives its signer's addres
     id = noor.send(signing(noor, eli))
     noor.rename("Noor")
 
-    (tab, is_printing) = (noor.open_tab("/reviews/{eli.id}/{id}"), each(false, true))
+    (tab, is_printing) = (noor.open_tab(signed_review_path(eli, id)), each(false, true))
     tab.set_printing(is_printing)
     expect tab.is_visible("Noor") == not is_printing  // This is the reader's, in the top bar.
     expect head(tab) == [

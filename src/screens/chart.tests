@@ -1,16 +1,11 @@
-import test_tabs { BrowserTab, css }
+import test_tabs { css }
 import server/scenarios
 import ../helpers { mia_and_eli }
 import ../main { play }
+import ./page_helpers { position }
 import ./sample_year { write_sample_year }
 
 with scenarios, test_tabs
-
-// The percentages in an element's style, in order.
-pub fn position(tab: BrowserTab, selector: Str) -> List<F64> {
-  style = tab.attribute(css(selector), "style") else panic("it has no style")
-  style.replace(":", "%").split('%').list().filter_map(part => part.trim().to_float())
-}
 
 test "the chart shows each quarter's figures, and puts each line and dot in its place" {
   play(() => {

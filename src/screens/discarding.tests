@@ -2,19 +2,19 @@
 import test_tabs { BrowserTab, css }
 import server/scenarios { wait }
 import /share/marks { Proposal }
-import ../helpers { Colleague, colleague, drafting, mia_and_eli, signing, start_managing }
+import ../helpers {
+  Colleague, colleague, drafting, mia_and_eli, review_tab_path, signing, start_managing,
+}
 import ../main { play }
-import ./footing { open_review }
-import ./signing as signing_scenes { sign }
+import ./page_helpers { notes_tab, sign }
 
 with scenarios, test_tabs
 
 const reason = "Reason for this rating"
-const notes_tab = css("[role=tab]", text: "Notes")
 
 fn with_angry_words(mia: Colleague, eli: Colleague) -> BrowserTab {
   _ = mia.note(eli, "2026-04-01", 3)
-  tab = open_review(mia, eli)
+  tab = mia.open_review_tab(eli)
   tab.click("3 Solid")
   tab.type("Summary", "First try")
   tab.click("Save draft")
@@ -96,7 +96,7 @@ test "however a draft is discarded, the next form is empty and nothing is quoted
     id = mia.note(eli, "2026-04-01", 3)
     if state is :signed { _ = mia.send(signing(mia, eli)) }
     mia.save_draft(eli, Proposal { rating: 3, summary: "First try" })
-    var tab = open_review(mia, eli)
+    var tab = mia.open_review_tab(eli)
     type_angry_words(tab)
     if state is :without_notes {
       mia.delete(eli, id)
@@ -108,7 +108,7 @@ test "however a draft is discarded, the next form is empty and nothing is quoted
       :reload => tab.reload()
       :reopen => {
         tab.close()
-        tab = open_review(mia, eli)
+        tab = mia.open_review_tab(eli)
       }
       :look_at_notes => {
         tab.click(notes_tab)
@@ -128,7 +128,7 @@ test "however a draft is discarded, the next form is empty and nothing is quoted
     expect_no_words(tab)
 
     _ = mia.note(eli, "2026-05-01", 3)
-    tab.visit("/notebooks/{eli.id}/2026?tab=review")
+    tab.visit(review_tab_path(eli))
     tab.reload()
     if state is :signed { tab.click("Review this year again") }
     expect_empty_form(tab)
@@ -139,7 +139,7 @@ test "words that the form quotes from another tab go too, and a half-written not
   play(() => {
     (mia, eli) = mia_and_eli()
     other = with_angry_words(mia, eli)
-    tab = open_review(mia, eli)
+    tab = mia.open_review_tab(eli)
     is_closed = each(true, false)
     if is_closed { other.close() }
     tab.click("Write a note")
@@ -166,7 +166,7 @@ test "what's typed for another person or another year stays" {
     start_managing(mia, bo)
     (about, year) = each((bo, 2026), (eli, 2027))
     _ = mia.note(about, "{year}-01-05")
-    other = open_review(mia, about, year)
+    other = mia.open_review_tab(about, year)
     other.type("Summary", "Half a thought")
 
     tab = with_angry_words(mia, eli)

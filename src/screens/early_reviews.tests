@@ -2,12 +2,10 @@
 import test_tabs { css }
 import server/scenarios
 import /share/marks { Mark }
-import ../helpers { Colleague, colleague, mia_and_eli, signing, start_managing }
+import ../helpers { Colleague, colleague, mia_and_eli, signed_review_path, signing, start_managing }
 import ../main { play, play_in_zone }
-import ./footing { about_rating }
-import ./home { signed_ratings }
-import ./news as news_scenes { errands }
 import ./old_data { play_on_old_lookalike, returning }
+import ./page_helpers { about_rating, errands, signed_ratings }
 
 with scenarios, test_tabs
 
@@ -28,7 +26,7 @@ test "a review that's signed in March is labeled, and its year still has to be r
 
     _ = mia.send(signing(mia, eli, rating: 4, year: 2027))
     expect ratings(mia) == ["4 Strong", "Agrees"] and errands(mia).is_empty()
-    expect about_rating(mia.open_tab("/reviews/{eli.id}/{early_id}"))[0] == "is-success"
+    expect about_rating(mia.open_tab(signed_review_path(eli, early_id)))[0] == "is-success"
   })
 }
 

@@ -1,4 +1,4 @@
-import test_tabs { BrowserTab, css, open_tab }
+import test_tabs { css, open_tab }
 import server/scenarios { kill, start }
 import /share/marks { Proposal }
 import ../account { sign_in_by_form }
@@ -8,8 +8,8 @@ import ../news
 import ../notebooks
 import ../reviews
 import ../team
-import ./reasons { launch }
-import ./sample_year { write_lifted_year, write_sample_year }
+import ./page_helpers { sign, signed_ratings }
+import ./sample_year { launch, write_lifted_year, write_sample_year }
 
 with scenarios, test_tabs
 
@@ -79,10 +79,6 @@ test "the team's table follows a review from its draft to its acknowledgment" {
   })
 }
 
-pub fn signed_ratings(tab: BrowserTab) -> List<Text> {
-  tab.texts(css(".signed-rating > :is(.mark-chip, .badge)"))
-}
-
 // Every query that an employee's screens make about their year, as it's sent.
 fn all_that_is_sent(eli: Colleague, review_id: Text) -> List<Text> {
   [
@@ -119,8 +115,7 @@ test "the team's table has the newest signed rating and its finding, even beside
     expect tab.value("Reason for this rating") == draft.reason
     tab.click("3 Solid")
     tab.type("Summary", "A steady year")
-    tab.click("Sign the review")
-    tab.click("Sign")
+    sign(tab)
     expect tab.address().starts_with("/reviews/") and tab.count(css(".reason")) == 0
 
     tab.visit("/?year=2026")

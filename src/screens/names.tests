@@ -2,10 +2,14 @@ import test_tabs { BrowserTab, css }
 import server/scenarios { becomes_true, kill, move_clock, start, wait }
 import /share/marks { Proposal }
 import ../account { signed_in }
-import ../helpers { colleague, mia_and_eli, not_your_notebook, responding, signing, start_managing }
+import ../helpers {
+  colleague, mia_and_eli, not_your_notebook, notebook_path, responding, signed_review_path, signing,
+  start_managing,
+}
 import ../main { play }
 import ../managing
 import ../reviews
+import ./page_helpers { notes_tab, sign }
 
 with scenarios, test_tabs
 
@@ -46,7 +50,7 @@ test "an open notebook follows its manager's new name, which isn't an edit or ne
     eli.send(responding(eli, "Thanks", 2027))
     move_clock(24h * 29)
 
-    tab = signed_in("Eli").open_tab("/notebooks/{eli.id}/2027")
+    tab = signed_in("Eli").open_tab(notebook_path(eli, 2027))
     save_name(signed_in("Mia").open_tab("/account"), "Mia Novak")
     expect becomes_true(15s, () => tab.is_visible("Only you and Mia Novak can read this."))
     expect bylines(tab) == ["Feb 20 · Mia Novak"] and tab.count(css(".note .warning")) == 0
@@ -71,7 +75,7 @@ test "a manager's team, reminder and notebook follow a new name, and her draft s
     tab.click("Review Abe Stone's 2026")
     expect tab.texts(css("h1")) == ["Abe Stone"]
     expect tab.is_checked("3 Solid") and tab.value("Summary") == "Eli was steady"
-    tab.click(css("[role=tab]", text: "Notes"))
+    tab.click(notes_tab)
     expect tab.is_visible("Abe Stone responded")
   })
 }
@@ -137,7 +141,7 @@ test "a signed review reads the same after both its people change their names" {
     eli.send(responding(eli, "Thanks"))
     id = mia.send(signing(mia, eli))
     if each(true, false) { eli.send(Server.reviews.acknowledge(id, "Fair")) }
-    tab = mia.open_tab("/reviews/{eli.id}/{id}")
+    tab = mia.open_tab(signed_review_path(eli, id))
     as_signed = tab.texts(css("main"))
     expect tab.is_visible("Signed by Mia on March 1, 2027") and tab.is_visible("Eli responded")
 
@@ -155,7 +159,7 @@ test "a new name doesn't stop a signing that began before it" {
     _ = mia.note(eli, "2026-05-01")
     mia.step_down(eli)
     start_managing(noor, eli)
-    tab = noor.open_tab("/notebooks/{eli.id}/2026?tab=review")
+    tab = noor.open_review_tab(eli)
     tab.click("3 Solid")
     tab.type("Summary", "Steady")
 
@@ -163,8 +167,7 @@ test "a new name doesn't stop a signing that began before it" {
     eli.rename("Abe Stone")
     noor.rename("Noor Aziz")
     expect becomes_true(15s, () => header_name(tab) == "Noor Aziz")
-    tab.click("Sign the review")
-    tab.click("Sign")
+    sign(tab)
     expect tab.texts(css("h1")) == ["Abe Stone's 2026 review"]
     expect bylines(tab) == ["May 1 · Mia Novak"]
   })
@@ -207,7 +210,7 @@ test "a name that reverses the text after it reaches nothing else in a signed re
     id = mia.send(signing(mia, eli))
     if each(true, false) { eli.send(Server.reviews.acknowledge(id, "Fair")) }
 
-    tab = mia.open_tab("/reviews/{eli.id}/{id}")
+    tab = mia.open_tab(signed_review_path(eli, id))
     expect tab.texts(css("main"))[0].split_text("\u{202E}").list().size - 1 == 6
     expect tab.texts(css("main bdi")) == List<Text>.filled(6, "Bo\u{202E}")
     tab.click("Open the notebook")

@@ -2,14 +2,13 @@ import calls { Edit }
 import test_tabs { css }
 import server/scenarios { move_clock }
 import /share/scores { observed }
-import ../helpers { Colleague, mia_and_eli, responding, signing }
+import ../helpers { mia_and_eli, responding, signing }
 import ../main { play }
 import ../notes
+import ./page_helpers { errands }
 import ./sample_year { write_sample_year }
 
 with scenarios, test_tabs
-
-pub fn errands(person: Colleague) -> List<Text> { person.open_tab("/").texts(css(".errands a")) }
 
 test "last year's review waits for the manager, and then for the employee" {
   play(() => {

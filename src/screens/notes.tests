@@ -3,7 +3,9 @@ import server/scenarios { becomes_true, move_clock, wait }
 import /share/marks { Observation }
 import /share/scores { observed }
 import ../account { signed_in }
-import ../helpers { Colleague, colleague, mia_and_eli, not_your_notebook, responding, signing }
+import ../helpers {
+  Colleague, colleague, mia_and_eli, not_your_notebook, responding, signed_review_path, signing,
+}
 import ../main { play }
 import ../notes
 
@@ -95,7 +97,7 @@ test "a note that's reworded in December says so, even once it's withdrawn and i
     expect tab.texts(css(".withdrawn .byline")) == [edited]
 
     move_clock(24h)
-    tab.visit("/reviews/{eli.id}/{mia.send(signing(mia, eli, year: 2027))}")
+    tab.visit(signed_review_path(eli, mia.send(signing(mia, eli, year: 2027))))
     expect tab.is_visible("Signed by Mia on December 10, 2027")
     expect tab.texts(css(".byline")) == [other, edited]
   })

@@ -5,13 +5,12 @@ import calls { Seen }
 import test_tabs { css }
 import server/scenarios { anonymous, checkpoint, move_clock }
 import ../account { UserName, mailed_code, signed_in }
-import ../helpers { Colleague, address_of, signing }
+import ../helpers { Colleague, address_of, signed_review_path, signing }
 import ../main { play_in_zone }
 import ../notes
 import ../reset
-import ./footing { about_rating, lifted_by_december, results }
-import ./home { signed_ratings }
-import ./review { findings }
+import ./page_helpers { about_rating, findings, results, sign, signed_ratings }
+import ./sample_year { lifted_by_december }
 
 with scenarios, test_tabs
 
@@ -91,7 +90,7 @@ test "an older review says nothing about withdrawn notes, though the next one do
     expect tab.texts(css(".note :is(.byline, .words)")) == ["Feb 1 · Mia · edited", "Very neat"]
     expect not tab.screen().lower_ascii().contains("withdrawn")
 
-    tab.visit("/reviews/{eli.id}/{mia.send(signing(mia, eli))}")
+    tab.visit(signed_review_path(eli, mia.send(signing(mia, eli))))
     expect findings(tab).has("1 note was withdrawn") and tab.is_visible("I was on leave")
   })
 }
@@ -111,7 +110,7 @@ test "an older review keeps the names that it was signed with, though it saved n
 
     tab.click("Open the notebook")
     expect tab.has_text(css(".review-link"), "Signed by Mia on")
-    tab.visit("/reviews/{eli.id}/{mia.send(signing(mia, eli))}")
+    tab.visit(signed_review_path(eli, mia.send(signing(mia, eli))))
     expect tab.is_visible("Eli 2's 2026 review") and tab.is_visible("Feb 1 · Mia 2 · edited")
   })
 }
@@ -145,8 +144,7 @@ test "an older review still agrees, though its year's older draft now needs a re
     expect tab.has_text(css("form"), "so give a reason before you sign.")
 
     tab.type("Reason for this rating", "The launch")
-    tab.click("Sign the review")
-    tab.click("Sign")
+    sign(tab)
     expect tab.texts(css(".reason .words")) == ["The launch"]
   })
 }

@@ -3,9 +3,9 @@ import test_tabs { css }
 import server/scenarios { move_clock }
 import /share/marks { DatedMark, Observation }
 import /share/scores { day, observed }
-import ../helpers { Colleague, mia_and_eli, rewriting, signing }
+import ../helpers { Colleague, mia_and_eli, rewriting, signed_review_path, signing }
 import ../main { play, play_in_zone }
-import ./footing { about_rating }
+import ./page_helpers { about_rating }
 
 with scenarios, test_tabs
 
@@ -29,7 +29,7 @@ test "a note keeps what it had before its first late change, and shows that when
       expect originals(mia, eli) == first_five and originals(eli, eli) == first_five
     }
 
-    signed = eli.open_tab("/reviews/{eli.id}/{mia.send(signing(mia, eli, rating: 3))}")
+    signed = eli.open_tab(signed_review_path(eli, mia.send(signing(mia, eli, rating: 3))))
     for tab in [eli.open_notebook(eli), copy signed] {
       expect tab.texts(css(".quarter-heading > *"))[4..]
         == ["Q2", "3.00 from 1 note", "Q1", "Missing"]
@@ -49,7 +49,7 @@ test "a note keeps what it had before its first late change, and shows that when
     expect originals(eli, eli) == first_five
 
     _ = mia.note(eli, "2026-08-01")
-    signed.visit("/reviews/{eli.id}/{mia.send(signing(mia, eli))}")
+    signed.visit(signed_review_path(eli, mia.send(signing(mia, eli))))
     expect signed.texts(css(".withdrawn-notes .original")) == first_five
   })
 }

@@ -3,7 +3,10 @@ import server/scenarios
 import /share/marks
 import /share/scores { observed }
 import ../account { UserName }
-import ../helpers { colleague, mia_and_eli, responding, rewriting, signing, start_managing }
+import ../helpers {
+  colleague, mia_and_eli, notebook_path, responding, review_tab_path, rewriting, signed_review_path,
+  signing, start_managing,
+}
 import ../main { play }
 import ../reviews
 import ./sample_year { write_sample_year }
@@ -21,15 +24,14 @@ test "every screen of a full year fits a phone" with scenarios, test_tabs {
     eli.send(responding(eli, "I was on leave"))
     mia.withdraw(eli, withdrawn_id)
     review_id = mia.send(signing(mia, eli, reason: marks.Reason("x".repeat(1_000))))
-    notebook = "/notebooks/{eli.id}/2026"
 
     tab = mia.open_tab("/")
     tab.resize(360, 740)
     for path in [
       Text("/?year=2026"),
-      "/reviews/{eli.id}/{review_id}",
-      notebook,
-      "{notebook}?tab=review",
+      signed_review_path(eli, review_id),
+      notebook_path(eli),
+      review_tab_path(eli),
     ] {
       tab.visit(path)
       expect not tab.overflows_horizontally(css("html"))
@@ -59,7 +61,6 @@ test "the longest names fit every screen, from a phone to a desktop" with scenar
     for person in [mia, eli] { person.rename(UserName("é".repeat(100))) }
     review_id = mia.send(signing(mia, eli, year: 2027))
     eli.send(Server.reviews.acknowledge(review_id, ""))
-    notebook = "/notebooks/{eli.id}/2027"
 
     for person in [mia, eli] {
       tab = person.open_tab("/")
@@ -67,9 +68,9 @@ test "the longest names fit every screen, from a phone to a desktop" with scenar
         Text("/account"),
         "/",
         "/people",
-        notebook,
-        "{notebook}?tab=review",
-        "/reviews/{eli.id}/{review_id}",
+        notebook_path(eli, 2027),
+        review_tab_path(eli, 2027),
+        signed_review_path(eli, review_id),
       ] {
         tab.visit(path)
         for width in [320, 800, 1280] {
@@ -93,8 +94,8 @@ test "an address of 60 characters fits a phone, on a line of its own" with scena
     tab = mia.open_tab("/")
     for (path, name) in [
       (Text("/?year=2026"), ".person"),
-      ("/reviews/{eli.id}/{review_id}", "h1"),
-      ("/notebooks/{eli.id}/2026?tab=review", "h1"),
+      (signed_review_path(eli, review_id), "h1"),
+      (review_tab_path(eli), "h1"),
     ] {
       tab.visit(path)
       for width in [1280, 800, 320] {

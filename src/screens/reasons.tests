@@ -8,15 +8,13 @@ import ../helpers { Colleague, mia_and_eli, not_your_notebook, signing }
 import ../main { play }
 import ../notebooks
 import ../reviews
-import ./footing { about_rating, lifted_by_december, open_review }
-import ./sample_year { write_lifted_year }
-import ./signing as signing_scenes { sign }
+import ./page_helpers { about_rating, sign }
+import ./sample_year { launch, lifted_by_december, write_lifted_year }
 
 with scenarios, test_tabs
 
 const field = "Reason for this rating"
 const until_midnight = 15h  // A scene starts at 09:00.
-pub const launch = "The December launch was half a year's work"
 
 fn review_count(eli: Colleague, year: Year = 2026) -> Int {
   eli.send(Server.notebooks.one_year(eli.id, year)).reviews.size
@@ -26,7 +24,7 @@ test "a red rating is refused without a reason, on the screen and by a direct ca
   play(() => {
     (mia, eli) = mia_and_eli()
     _ = write_lifted_year(mia, eli)
-    tab = open_review(mia, eli)
+    tab = mia.open_review_tab(eli)
     expect tab.count(css(".reason-field")) == 0
     tab.type("Summary", "A good year")
 
@@ -55,7 +53,7 @@ test "after a refusal, the manager can still save a draft or sign a rating that 
   play(() => {
     (mia, eli) = mia_and_eli()
     _ = mia.note(eli, "2026-05-01", 3)
-    tab = open_review(mia, eli)
+    tab = mia.open_review_tab(eli)
     tab.click("5 Outstanding")
     tab.type(field, each("", " "))
     tab.type("Summary", "A good year")
@@ -75,7 +73,7 @@ test "a reason has up to 1,000 characters" {
   play(() => {
     (mia, eli) = mia_and_eli()
     _ = write_lifted_year(mia, eli)
-    tab = open_review(mia, eli)
+    tab = mia.open_review_tab(eli)
     tab.click("4 Strong")
     tab.type("Summary", "A good year")
     tab.type(field, "é".repeat(1_001))
@@ -96,7 +94,7 @@ test "the employee reads the reason under the finding, in print too, and an admi
   play(() => {
     (mia, eli) = mia_and_eli()
     _ = write_lifted_year(mia, eli)
-    mias_tab = open_review(mia, eli)
+    mias_tab = mia.open_review_tab(eli)
     mias_tab.click("4 Strong")
     mias_tab.type(field, launch)
     mias_tab.type("Summary", "A good year")
@@ -120,7 +118,7 @@ test "a rating that hangs on one note needs no reason, and one that's sent is le
   play(() => {
     (mia, eli) = mia_and_eli()
     _ = write_lifted_year(mia, eli, "2026-11-19")
-    tab = open_review(mia, eli)
+    tab = mia.open_review_tab(eli)
     tab.type("Summary", "A good year")
     if each(false, true) {
       tab.click("5 Outstanding")
@@ -148,7 +146,7 @@ test "a need that arises at midnight is explained by the server, and what was ty
     }
 
     move_clock(until_midnight - 10s)
-    tab = open_review(mia, eli, 2027)
+    tab = mia.open_review_tab(eli, 2027)
     tab.click("3 Solid")
     tab.type("Summary", "Up and down")
     expect tab.count(css(".reason-field")) == 0
@@ -171,7 +169,7 @@ test "a need that lapses at midnight doesn't stop the signing" {
     (mia, eli) = mia_and_eli()
     _ = (mia.note(eli, "2027-01-18", 2), mia.note(eli, "2027-01-19", 4))
     move_clock(until_midnight - 10s)
-    tab = open_review(mia, eli, 2027)
+    tab = mia.open_review_tab(eli, 2027)
     tab.click("3 Solid")
     tab.type("Summary", "Up and down")
     expect tab.count(css(".reason-field")) == 1
@@ -191,7 +189,7 @@ test "a draft keeps its reason through a restart, even if that's all it has" {
     kill()
     start([])
 
-    tab = open_review(mia, eli)
+    tab = mia.open_review_tab(eli)
     expect tab.value(field) == launch and tab.is_visible("Discard draft")
     expect eli.send(Server.notebooks.one_year(eli.id, 2026)).draft == Proposal {}
   })

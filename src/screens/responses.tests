@@ -1,7 +1,7 @@
 import test_tabs { css }
 import server/scenarios { wait }
 import /share/scores { observed }
-import ../helpers { mia_and_eli, responding, rewriting, signing }
+import ../helpers { mia_and_eli, responding, rewriting, signed_review_path, signing }
 import ../main { play }
 
 with scenarios, test_tabs
@@ -76,7 +76,7 @@ test "agreeing with a kinder note doesn't become a confession when the note is c
     tab.click("Save response")
     _ = mia.send(rewriting(eli, observed("2026-05-01", 1)))
 
-    tab.visit("/reviews/{eli.id}/{mia.send(signing(mia, eli))}")
+    tab.visit(signed_review_path(eli, mia.send(signing(mia, eli))))
     expect tab.is_visible("I agree") and tab.has_text(css(".response"), "It was 5 (Outstanding)")
     expect tab.has_text(css(".response"), "An earlier version of this response answered 1 (Poor)")
   })

@@ -1,15 +1,13 @@
-import test_tabs { BrowserTab, css }
+import test_tabs { css }
 import server/scenarios
 import /share/marks { Proposal }
 import /share/scores { observed }
-import ../helpers { mia_and_eli, rewriting, signing }
+import ../helpers { mia_and_eli, review_tab_path, rewriting, signing }
 import ../main { play }
-import ./chart { position }
+import ./page_helpers { findings, notes_tab, position }
 import ./sample_year { write_sample_year }
 
 with scenarios, test_tabs
-
-pub fn findings(tab: BrowserTab) -> List<Text> { tab.texts(css(".findings strong")) }
 
 test "the result stands beside the proposed rating, with what it rests on" {
   play(() => {
@@ -52,7 +50,7 @@ test "a 4 that a burst of late 5s supports gets five findings, in order" {
     (mia, eli) = mia_and_eli()
     for date in ["02-01", "05-01"] { _ = mia.note(eli, "2026-{date}", 3) }
     for date in ["12-01", "12-08", "12-15", "12-22"] { _ = mia.note(eli, "2026-{date}", 5) }
-    tab = mia.open_tab("/notebooks/{eli.id}/2026?tab=review")
+    tab = mia.open_review_tab(eli)
     tab.click("4 Strong")
     expect tab.texts(css(".lane > b")) == ["3.67", "3.00", "4", "5.00"]
     expect findings(tab) == [
@@ -85,7 +83,7 @@ test "each quality gives its own quarters equal weight" {
 test "an empty year, an even year and a year that has just begun each say what they are" {
   play(() => {
     (mia, eli) = mia_and_eli()
-    tab = mia.open_tab("/notebooks/{eli.id}/2026?tab=review")
+    tab = mia.open_review_tab(eli)
     expect tab.is_visible("A review is built from notes, and 2026 has none that count.")
 
     for date in ["2026-01-05", "2026-04-05", "2026-07-05", "2026-12-05", "2027-02-20"] {
@@ -94,7 +92,7 @@ test "an empty year, an even year and a year that has just begun each say what t
 
     tab.reload()
     expect findings(tab) == ["All four quarters are covered", "Marked in hindsight: 4 of 4 notes"]
-    tab.visit("/notebooks/{eli.id}/2027?tab=review")
+    tab.visit(review_tab_path(eli, 2027))
     expect findings(tab)
       == ["Q2, Q3, and Q4 are still to come", "Everything rests on the last six weeks"]
   })
@@ -104,10 +102,10 @@ test "a draft survives a look at the notes, and once it's saved it's on the mana
   play(() => {
     (mia, eli) = mia_and_eli()
     _ = mia.note(eli, "2026-01-05")
-    address = "/notebooks/{eli.id}/2026?tab=review"
+    address = review_tab_path(eli)
     tab = mia.open_tab(address)
     tab.type("Summary", "Not sure yet")
-    tab.click(css("[role=tab]", text: "Notes"))
+    tab.click(notes_tab)
     tab.click("Review")
     tab.click("Save draft")
     expect mia.client.open_tab(address, browser: "phone").value("Summary") == "Not sure yet"
@@ -119,7 +117,7 @@ test "a manager discards a draft, and can then save another" {
   play(() => {
     (mia, eli) = mia_and_eli()
     _ = mia.note(eli, "2026-01-05")
-    tab = mia.open_tab("/notebooks/{eli.id}/2026?tab=review")
+    tab = mia.open_review_tab(eli)
     tab.click("2 Falls short")
     tab.click("Save draft")
     tab.type("Summary", "Unsaved")
@@ -137,10 +135,10 @@ test "a draft can be read and discarded after its year's last note is deleted" {
   play(() => {
     (mia, eli) = mia_and_eli()
     _ = mia.note(eli, "2026-01-05")
-    tab = mia.open_tab("/notebooks/{eli.id}/2026?tab=review")
+    tab = mia.open_review_tab(eli)
     tab.type("Summary", "Not sure yet")
     tab.click("Save draft")
-    tab.click(css("[role=tab]", text: "Notes"))
+    tab.click(notes_tab)
     tab.click("Delete the note of Jan 5")
     tab.click("Delete")
 
@@ -170,6 +168,6 @@ test "a saved draft is shown, whatever notes and reviews its year has" {
       :moved_to_next_year => { _ = mia.send(rewriting(eli, observed("2027-01-05", 3))) }
     }
 
-    expect mia.open_tab("/notebooks/{eli.id}/2026?tab=review").value("Summary") == "Not sure yet"
+    expect mia.open_review_tab(eli).value("Summary") == "Not sure yet"
   })
 }

@@ -42,3 +42,12 @@ pub fn write_lifted_year(
   _ = manager.note(employee, "2026-09-10", 4)
   manager.note(employee, date, 5)
 }
+
+// The finding about a 4 for that year, as `about_rating` reads it, and a reason for giving one.
+pub const lifted_by_december: List<Text> = [
+  "is-danger",
+  "The rating rests on the last six weeks",
+  "The year's result is 3.58, but without those weeks the result is 3.11.",
+]
+
+pub const launch = "The December launch was half a year's work"

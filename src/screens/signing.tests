@@ -2,9 +2,9 @@ import test_tabs { BrowserTab, css }
 import server/scenarios { move_clock, wait }
 import /share/scores { observed }
 import ../account { signed_in }
-import ../helpers { Colleague, mia_and_eli, responding, rewriting, signing }
+import ../helpers { Colleague, mia_and_eli, responding, rewriting, signed_review_path, signing }
 import ../main { play }
-import ./review { findings }
+import ./page_helpers { findings, sign }
 import ./sample_year { write_sample_year }
 
 with scenarios, test_tabs
@@ -16,11 +16,6 @@ fn ready_to_sign(manager: Colleague, employee: Colleague) -> BrowserTab {
   tab.type("Reason for this rating", "The strike was a test like no other")
   tab.type("Summary", "What a December")
   tab
-}
-
-pub fn sign(tab: BrowserTab) {
-  tab.click("Sign the review")
-  tab.click("Sign")
 }
 
 test "a manager signs, the review outlasts an edit, and the employee acknowledges it" {
@@ -99,7 +94,7 @@ test "a review that's signed early goes on showing the year as it stood that day
     _ = mia.note(eli, "2027-02-20", 4)
     id = mia.send(signing(mia, eli, year: 2027))
     move_clock(24h * 400)
-    expect findings(signed_in("Eli").open_tab("/reviews/{eli.id}/{id}")) == [
+    expect findings(signed_in("Eli").open_tab(signed_review_path(eli, id))) == [
       "The rating rests on the last six weeks",
       "Q2, Q3, and Q4 are still to come",
       "Everything rests on the last six weeks",

@@ -1,7 +1,7 @@
 // Add each new form that takes someone's words to this table.
 import test_tabs { BrowserTab, css }
 import server/scenarios { wait }
-import ../helpers { mia_and_eli, responding, signing }
+import ../helpers { mia_and_eli, responding, signed_review_path, signing }
 import ../main { play }
 
 with scenarios, test_tabs
@@ -27,8 +27,8 @@ fn begin_typing(form: Form) -> BrowserTab {
   tab = match form {
     :new_note | :edited_note => mia.open_notebook(eli)
     :new_response | :edited_response => eli.open_notebook(eli)
-    :summary | :reason => mia.open_tab("/notebooks/{eli.id}/2026?tab=review")
-    :comment => eli.open_tab("/reviews/{eli.id}/{review_id}")
+    :summary | :reason => mia.open_review_tab(eli)
+    :comment => eli.open_tab(signed_review_path(eli, review_id))
   }
 
   tab.click(form.opener)

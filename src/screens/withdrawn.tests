@@ -3,10 +3,13 @@ import test_tabs { css }
 import server/scenarios { move_clock }
 import /share/marks { Words }
 import ../account { signed_in }
-import ../helpers { Colleague, mia_and_eli, not_your_notebook, responding, signing }
+import ../helpers {
+  Colleague, mia_and_eli, not_your_notebook, responding, review_tab_path, signed_review_path,
+  signing,
+}
 import ../main { play }
 import ../responses
-import ./review { findings }
+import ./page_helpers { findings }
 
 with scenarios, test_tabs
 
@@ -22,7 +25,7 @@ test "a review shows a disputed note that was withdrawn and written again, with 
   play(() => {
     (mia, eli) = mia_and_eli()
     _ = rewrite_a_disputed_note(mia, eli)
-    address = "/reviews/{eli.id}/{mia.send(signing(mia, eli, rating: 3))}"
+    address = signed_review_path(eli, mia.send(signing(mia, eli, rating: 3)))
     for reader in [copy mia, copy eli] {
       tab = reader.open_tab(address)
       expect tab.texts(css(".withdrawn-notes .words")) == ["Seen on 2026-12-20", "I was on leave"]
@@ -50,7 +53,7 @@ test "each review keeps the withdrawn notes of its own day, and needs one that c
   play(() => {
     (mia, eli) = mia_and_eli()
     (four, one, two) = rewrite_a_disputed_note(mia, eli)
-    tab = eli.open_tab("/reviews/{eli.id}/{mia.send(signing(mia, eli, rating: 3))}")
+    tab = eli.open_tab(signed_review_path(eli, mia.send(signing(mia, eli, rating: 3))))
     as_signed = tab.screen()
 
     eli.send(Server.responses.delete(one, Seen<Words>.of("I was on leave")))
@@ -58,7 +61,7 @@ test "each review keeps the withdrawn notes of its own day, and needs one that c
     tab.reload()
     expect tab.screen() == as_signed and tab.is_visible("I was on leave")
 
-    tab.visit("/reviews/{eli.id}/{mia.send(signing(mia, eli, rating: 2))}")
+    tab.visit(signed_review_path(eli, mia.send(signing(mia, eli, rating: 2))))
     expect tab.texts(css(".lane > b")) == ["2.00", "–", "2", "2.00"]
     expect findings(tab)[1..] == [
       "Q1, Q2, and Q3 are missing",
@@ -78,13 +81,13 @@ test "both people see how many of the year's notes are withdrawn before it's sig
     (mia, eli) = mia_and_eli()
     _ = (rewrite_a_disputed_note(mia, eli), mia.note(eli, "2027-01-05"))
     for reader in [copy mia, copy eli] {
-      tab = reader.open_tab("/notebooks/{eli.id}/2026?tab=review")
+      tab = reader.open_review_tab(eli)
       expect findings(tab).has("1 note was withdrawn")
-      tab.visit("/notebooks/{eli.id}/2027?tab=review")
+      tab.visit(review_tab_path(eli, 2027))
       expect not tab.has_text(css(".findings"), "withdrawn")
     }
 
-    signed = eli.open_tab("/reviews/{eli.id}/{mia.send(signing(mia, eli, year: 2027))}")
+    signed = eli.open_tab(signed_review_path(eli, mia.send(signing(mia, eli, year: 2027))))
     expect not signed.screen().lower_ascii().contains("withdrawn")
   })
 }
@@ -100,7 +103,7 @@ test "a review keeps a response that came after its note was withdrawn" {
     tab.type("Your response", "Thank you")
     tab.click("Attach response")
 
-    tab.visit("/reviews/{eli.id}/{mia.send(signing(mia, eli, rating: 4))}")
+    tab.visit(signed_review_path(eli, mia.send(signing(mia, eli, rating: 4))))
     expect tab.texts(css(".whole-year > b")) == ["4.00"]
     expect findings(tab).has("1 note was withdrawn")
     expect tab.texts(css(".quarter .words")) == ["Seen on 2026-02-01"]
