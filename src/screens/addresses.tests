@@ -4,7 +4,7 @@ import server/scenarios
 import ../account { UserName }
 import ../helpers { colleague, mia_and_eli, signed_review_path, signing, start_managing }
 import ../main { play }
-import ./old_data { play_on_old_lookalike, returning }
+import ./old_folders { old_lookalike, play_on, returning }
 
 with scenarios, test_tabs
 
@@ -60,7 +60,7 @@ test "a review that's signed under someone else's name gives its signer's addres
 }
 
 test "a review from an earlier release gives both addresses too" {
-  play_on_old_lookalike(() => {
+  play_on(old_lookalike, () => {
     tab = returning("eli").open_tab("/")
     tab.click("Read and acknowledge your 2027 review")
     expect head(tab) == [

@@ -4,7 +4,7 @@ import server/scenarios
 import /share/marks { Mark }
 import ../helpers { Colleague, colleague, mia_and_eli, signed_review_path, signing, start_managing }
 import ../main { play, play_in_zone }
-import ./old_data { play_on_old_lookalike, returning }
+import ./old_folders { old_lookalike, play_on, returning }
 import ./page_helpers { about_rating, errands, signed_ratings }
 
 with scenarios, test_tabs
@@ -52,7 +52,7 @@ test "September 30 is part of the year and October 1 isn't, and twelve reviews e
 }
 
 test "that goes for a review from an earlier release, which keeps its finding" {
-  play_on_old_lookalike(() => {
+  play_on(old_lookalike, () => {
     mia = returning("mia").on("2028-01-15")
     expect ratings(mia) == ["2 Falls short", "Rests on the last six weeks", "Part of the year"]
     expect errands(mia) == ["Review Eli's 2027"]

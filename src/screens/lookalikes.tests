@@ -7,7 +7,7 @@ import ../main { play }
 import ../managing
 import ../people
 import ../reset
-import ./old_data { play_on_old_lookalike, returning }
+import ./old_folders { old_lookalike, play_on, returning }
 
 with scenarios, test_tabs
 
@@ -52,7 +52,7 @@ fn returning_lookalike() -> TestClient {
 }
 
 test "an account that already has one keeps its team, and can't add to it" {
-  play_on_old_lookalike(() => {
+  play_on(old_lookalike, () => {
     _ = returning("admin")  // to invite Noor
     (lookalike, dee, noor) = (returning_lookalike(), returning("dee"), colleague("Noor"))
     tab = lookalike.open_tab("/?year=2026")

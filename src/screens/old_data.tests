@@ -1,65 +1,23 @@
-// test/old_data was saved by the release whose last record is saved/0004. Mia and Eli joined by
-// themselves. On January 8, 2027 she edited one note, withdrew another that he had answered, and
-// then signed.
+// What earlier releases saved, as it's shown today. old_folders.tests says what's in each folder.
 import calls { Seen }
 import test_tabs { css }
-import server/scenarios { anonymous, checkpoint, move_clock }
-import ../account { UserName, mailed_code, signed_in }
-import ../helpers { Colleague, address_of, signed_review_path, signing }
-import ../main { play_in_zone }
+import server/scenarios { move_clock }
+import ../account { UserName }
+import ../helpers { Colleague, signed_review_path, signing }
 import ../notes
-import ../reset
+import ./old_folders { old_data, old_draft, play_on, returning }
 import ./page_helpers { about_rating, findings, results, sign, signed_ratings }
 import ./sample_year { lifted_by_december }
 
 with scenarios, test_tabs
 
-const first_file: [u8] = embed "../../test/old_data/state.0"
-const second_file: [u8] = embed "../../test/old_data/state.1"
-const end_file: [u8] = embed "../../test/old_data/state.end"
-
-// test/old_draft was saved on the same day, by the release whose last record is saved/0005. It has
-// the notes of `write_lifted_year`, a signed 4 for them, and a later draft.
-const first_draft_file: [u8] = embed "../../test/old_draft/state.0"
-const second_draft_file: [u8] = embed "../../test/old_draft/state.1"
-const end_draft_file: [u8] = embed "../../test/old_draft/state.end"
-
-// test/old_lookalike was saved on that day too, by the release whose last record is saved/0009. A
-// second "Mia", whose address has a Cyrillic letter, manages Cy and has asked Dee. The real Mia has
-// signed Eli's 2027 as a 2, from two notes.
-const first_lookalike_file: [u8] = embed "../../test/old_lookalike/state.0"
-const second_lookalike_file: [u8] = embed "../../test/old_lookalike/state.1"
-const end_lookalike_file: [u8] = embed "../../test/old_lookalike/state.end"
-
-pub fn play_on_old_lookalike(scene: fn()) {
-  files = [
-    ("data/state.0", first_lookalike_file),
-    ("data/state.1", second_lookalike_file),
-    ("data/state.end", end_lookalike_file),
-  ]
-  play_in_zone("UTC0", files: files, scene)
-}
-
-// This is the day after, so the notes would still be in their seven days if those were known.
+// This is the day after it was saved, so the notes would still be in their seven days if those were
+// known.
 fn play_on_old_data(scene: fn(Colleague, Colleague)) {
-  files = [
-    ("data/state.0", first_file),
-    ("data/state.1", second_file),
-    ("data/state.end", end_file),
-  ]
-  play_in_zone("UTC0", files: files, () => {
+  play_on(old_data, () => {
     move_clock(24h * -51)
     scene(returning("Mia"), returning("Eli"))
   })
-}
-
-// A scene can't check a real password's hash, so test/old_data.sh tries the old password.
-pub fn returning(name: Str) -> Colleague {
-  since = checkpoint()
-  anonymous().send(Server.reset.send_link("{name}@example.com"))
-  anonymous().send(Server.reset.set_password(mailed_code(name, since), "a-password"))
-  client = signed_in(name)
-  Colleague { client, id: client.send(Server.account.my_id()), address: address_of(name) }
 }
 
 test "an older note is edited on no known day, and can be withdrawn but not deleted" {
@@ -116,12 +74,7 @@ test "an older review keeps the names that it was signed with, though it saved n
 }
 
 test "an older review still agrees, though its year's older draft now needs a reason" {
-  files = [
-    ("data/state.0", first_draft_file),
-    ("data/state.1", second_draft_file),
-    ("data/state.end", end_draft_file),
-  ]
-  play_in_zone("UTC0", files: files, () => {
+  play_on(old_draft, () => {
     (mia, eli) = (returning("mia"), returning("eli"))
     signed = eli.open_tab("/")
     signed.click("Read and acknowledge your 2026 review")
