@@ -1,33 +1,10 @@
-// Notes as the page is sent them.
-import time { Date, Year }
-import ../share/assessment { Evidence }
-import ../share/marks { DatedMark, Observation, Words }
+// Turns saved notes into the entries that the page is sent.
+import time { Year }
+import ../share/entry { Entry, ShownResponse }
 import ./access { Notebook }
 import ./account
 import ./records { KeptNote, Note, Response }
 import ./state { State }
-
-pub data ShownResponse {
-  text: Words,
-  answered: Observation,
-  answered_again: Observation?,
-  saved_at: Moment,
-}
-
-// `original` is only sent while it differs from the note's present date and mark.
-pub data Entry {
-  key id: Text,
-  author: Text,
-  evidence: Evidence,
-  written_on: Date?,
-  is_edited: Bool,
-  edited_on: Date?,
-  original: DatedMark?,
-  is_withdrawn: Bool,
-  response: ShownResponse?,
-  may_change: Bool = false,
-  may_respond: Bool = false,
-}
 
 spec fn shows(entry: Entry, id: Str, author: Str, note: Note, response: Response?) -> Bool {
   entry.id == id

@@ -4,10 +4,10 @@ import email { Email }
 import test_tabs { BrowserTab }
 import time { Year }
 import server/scenarios { TestClient, move_clock }
+import ../share/entry { Entry }
 import ../share/marks { Mark, Observation, Proposal, Reason, Summary, Words }
 import ../share/scores { day, observed }
 import ./account { UserName, signed_in }
-import ./entries { Entry }
 import ./managing
 import ./notebooks
 import ./notes

@@ -4,10 +4,10 @@
 import calls { Edit, ExportCall, Seen }
 import server/scenarios { kill, move_clock, start }
 import ../share/assessment { Fit }
+import ../share/entry { Entry }
 import ../share/marks { Mark, Proposal, Reason }
 import ../share/scores { Quarter, observed }
 import ./account { UserName, signed_in }
-import ./entries { Entry }
 import ./helpers { Colleague, colleague, drafting, not_your_notebook, start_managing }
 import ./main { play }
 import ./news { Errand }

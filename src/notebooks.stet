@@ -5,11 +5,12 @@ import sha256
 import time { Date, Year }
 import server/backend { Now, ServerZone, User }
 import ../share/assessment { Fit }
+import ../share/entry { Entry }
 import ../share/marks { Mark, Proposal }
 import ../share/scores { Score }
 import ./access { Notebook }
 import ./account
-import ./entries { Entry }
+import ./entries
 import ./rules { saved_review }
 import ./state { State }
 
@@ -107,9 +108,7 @@ pub fn read_year(db: State, notebook: Notebook, year: Year) -> NotebookYear {
 
   (notes, draft) = (entries.of_year(db, notebook, year), notebook.draft(db, year))
   reviews = reviews_of_year(db, notebook, year)
-
-  // A change to an author's name isn't a change to the year.
-  nameless = notes.map(entry => Entry { ..entry, author: "" })
+  nameless = notes.map(entry => entry.without_name())
   basis = json.encode(Basis { entries: nameless, review_count: reviews.size, draft })
   NotebookYear { entries: notes, reviews, draft, fingerprint: codec.hex(sha256.sha256(basis)) }
 }

@@ -2,11 +2,12 @@
 import calls { Edit, Seen }
 import time { Date }
 import server/backend { Now, ServerZone, Tx, User }
+import ../share/entry { Entry }
 import ../share/first_week { is_in_first_week }
 import ../share/marks { DatedMark, Observation }
 import ./access { Notebook }
 import ./calendar
-import ./entries { Entry }
+import ./entries
 import ./records { Note }
 import ./rules { saved_note, saved_response }
 import ./state { State }
@@ -200,9 +201,8 @@ export mutation withdraw(
   db.notes.put(notebook.key(id), notebook.seal(Note { ..saved, is_withdrawn: true, saved_at: now }))
 }
 
-// A change to its author's name isn't a change to a note.
 fn check_unchanged(seen: Seen<Entry>, current: Entry) {
-  seen.check_unchanged(Entry { ..current, author: seen.value.author })
+  Seen.of(seen.value.without_name()).check_unchanged(current.without_name())
 }
 
 // Why a note can't be deleted or redated into another year, or none if it can.

@@ -3,12 +3,13 @@ import calls { Edit, Seen }
 import time { Date, Year }
 import server/backend { Now, ServerZone, Tx, User }
 import server/private_rows { Private }
+import ../share/entry { Entry }
 import ../share/footing
 import ../share/marks { Mark, Proposal, Summary }
 import ./access { Notebook }
 import ./account
 import ./calendar
-import ./entries { Entry }
+import ./entries
 import ./notebooks
 import ./records { Acknowledgment, KeptNote, Review, ReviewDraft }
 import ./rules

@@ -1,10 +1,10 @@
 // The figures that several screens show, and the words for them.
 import time { Date, Year }
 import ../../share/assessment { Assessment, Coverage, Fit }
+import ../../share/entry { Entry }
 import ../../share/footing
 import ../../share/marks { Mark }
 import ../../share/scores { QualityFigures, Score, score_text }
-import ../../src/entries { Entry }
 
 pub fn counted(entries: [Entry]) -> List<Entry> {
   claim every entry in result { entries.has(entry) and not entry.is_withdrawn }

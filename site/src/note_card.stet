@@ -3,9 +3,9 @@ import calls
 import locale
 import time { Date }
 import widgets/dialog
+import ../../share/entry { Entry }
 import ../../share/first_week { is_in_first_week }
 import ../../share/marks { mark_label }
-import ../../src/entries { Entry }
 import ../../src/notebooks { Cover }
 import ../../src/notes
 import ./mark_views { MarkChip }
@@ -44,8 +44,7 @@ pub view NoteCard(cover: Cover, entry: Entry, hindsight_days: Size) {
 }
 
 view NoteButtons(employee_id: Text, entry: Entry, today: Date) {
-  // A change to its author's name isn't a change to the note.
-  live decision = calls.deciding_on(Entry { ..entry, author: "" })
+  live decision = calls.deciding_on(entry.without_name())
   live day = locale.date(entry.evidence.observation.date, :month_and_day)
   var is_editing = false
 

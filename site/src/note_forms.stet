@@ -4,9 +4,9 @@ import editing { Draft }
 import time { Date }
 import widgets/dialog
 import widgets/toasts
+import ../../share/entry { Entry }
 import ../../share/marks { Observation, Quality, all_marks }
 import ../../share/scores { quarter_of }
-import ../../src/entries { Entry }
 import ../../src/notes
 import ./address_view { Address }
 import ./layout { Field }

@@ -1,9 +1,9 @@
 // A year's notes under their quarters, latest first.
 import text_search
 import ../../share/assessment { Assessment, QuarterFigures }
+import ../../share/entry { Entry }
 import ../../share/marks { Quality }
 import ../../share/scores { quarter_of, score_text }
-import ../../src/entries { Entry }
 import ../../src/notebooks { Cover }
 import ./figures { CoverageBadge, note_count }
 import ./note_card { NoteCard }

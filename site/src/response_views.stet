@@ -4,8 +4,8 @@ import editing { Draft }
 import icons { Icon }
 import locale
 import widgets/dialog
+import ../../share/entry { Entry, ShownResponse }
 import ../../share/marks { Observation, mark_label }
-import ../../src/entries { Entry, ShownResponse }
 import ../../src/responses
 
 pub view ResponseArea(entry: Entry, name: Text, may_respond: Bool) {

@@ -3,8 +3,8 @@
 import locale
 import time { Date }
 import ../../share/assessment { Assessment, QuarterFigures }
+import ../../share/entry { Entry }
 import ../../share/marks { all_marks, mark_label }
-import ../../src/entries { Entry }
 import ./figures { CoverageBadge, counted, note_count, score_or_dash }
 
 pub view YearChart(entries: List<Entry>, year: Assessment, on.pick: Text) {
