@@ -1,4 +1,4 @@
-// One note, with whatever the reader may do to it.
+// One note, and the buttons with which its author changes it.
 import calls
 import locale
 import time { Date }
@@ -6,13 +6,18 @@ import widgets/dialog
 import ../../share/entry { Entry }
 import ../../share/first_week { is_in_first_week }
 import ../../share/marks { mark_label }
-import ../../src/notebooks { Cover }
 import ../../src/notes
 import ./mark_views { MarkChip }
 import ./note_forms { EditNoteDialog }
 import ./response_views { ResponseArea }
 
-pub view NoteCard(cover: Cover, entry: Entry, hindsight_days: Size) {
+// `children` ends its first line. A notebook puts the note's buttons there.
+pub view NoteCard(
+  entry: Entry,
+  employee_name: Text,
+  hindsight_days: Size,
+  children: view() = view() {},
+) {
   live note = entry.evidence.observation
 
   <li class="note" class.withdrawn={entry.is_withdrawn} id="note-{entry.id}" tabindex="-1">
@@ -29,9 +34,7 @@ pub view NoteCard(cover: Cover, entry: Entry, hindsight_days: Size) {
       } else if entry.evidence.is_hindsight(hindsight_days) {
         <span class="badge warning">"Marked {entry.evidence.delay()} days later"</span>
       }
-      if entry.may_change {
-        <NoteButtons employee_id={cover.id} entry={entry} today={cover.today}/>
-      }
+      children()
     </div>
     <p class="words">{@note.text}</p>
     if entry.original is some(was) {
@@ -39,11 +42,11 @@ pub view NoteCard(cover: Cover, entry: Entry, hindsight_days: Size) {
         "Originally a {was.mark} ({mark_label(was.mark)}), dated {locale.date(was.date, :month_and_day)}"
       </p>
     }
-    <ResponseArea entry={entry} name={cover.name} may_respond={entry.may_respond}/>
+    <ResponseArea entry={entry} name={employee_name} may_respond={entry.may_respond}/>
   </li>
 }
 
-view NoteButtons(employee_id: Text, entry: Entry, today: Date) {
+pub view NoteButtons(employee_id: Text, entry: Entry, today: Date) {
   live decision = calls.deciding_on(entry.without_name())
   live day = locale.date(entry.evidence.observation.date, :month_and_day)
   var is_editing = false

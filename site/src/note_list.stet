@@ -6,7 +6,7 @@ import ../../share/marks { Quality }
 import ../../share/scores { quarter_of, score_text }
 import ../../src/notebooks { Cover }
 import ./figures { CoverageBadge, note_count }
-import ./note_card { NoteCard }
+import ./note_card { NoteButtons, NoteCard }
 
 pub data NoteFilter { search: Text = "", quality: Quality? = none }
 
@@ -32,7 +32,11 @@ pub view SearchableNotes(
       </select>
     </div>
   }
-  <NoteList cover={cover} entries={@found} year={year}/>
+  <NoteList entries={@found} employee_name={cover.name} year={year}>
+    view buttons(entry) {
+      if entry.may_change { <NoteButtons employee_id={cover.id} entry={entry} today={cover.today}/> }
+    }
+  </NoteList>
 }
 
 fn NoteFilter.matches(self, entry: Entry) -> Bool {
@@ -42,7 +46,12 @@ fn NoteFilter.matches(self, entry: Entry) -> Bool {
 }
 
 // A quarter's figures are for all its notes, even if `entries` has only some.
-pub view NoteList(cover: Cover, entries: List<Entry>, year: Assessment) {
+pub view NoteList(
+  entries: List<Entry>,
+  employee_name: Text,
+  year: Assessment,
+  buttons: view(Entry) = view(_) {},
+) {
   for figures in year.quarters.reversed() if figures.coverage is not :to_come {
     listed = entries.filter(entry => quarter_of(entry.evidence.observation.date) == figures.quarter)
     <div class="quarter">
@@ -50,7 +59,9 @@ pub view NoteList(cover: Cover, entries: List<Entry>, year: Assessment) {
       if not listed.is_empty() {
         <ul class="notes">
           for entry in listed {
-            <NoteCard cover={cover} entry={entry} hindsight_days={year.hindsight_days}/>
+            <NoteCard entry={entry} employee_name={employee_name} hindsight_days={year.hindsight_days}>
+              buttons(entry)
+            </NoteCard>
           }
         </ul>
       } else if figures.coverage is :missing {

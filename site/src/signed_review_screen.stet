@@ -1,7 +1,7 @@
 // A signed review. It's drawn from the names and figures that it kept, and works nothing out.
 import icons { Icon }
 import locale
-import ../../src/notebooks { Cover }
+import ../../src/notebooks
 import ../../src/reviews { SignedReview }
 import ./address_view { Address }
 import ./comparison { Comparison }
@@ -13,15 +13,14 @@ import ./quality_table { QualityTable }
 import ./year_chart { YearChart }
 
 view SignedReviewScreen(employee_id: Text, id: Text) at "/reviews/{employee_id}/{id}" in Shell {
-  live present_cover = await Server.notebooks.cover(employee_id)
+  live cover = await Server.notebooks.cover(employee_id)
   live review = await Server.reviews.signed(employee_id, id)
-  live cover = Cover { ..@present_cover, name: @review.employee }
   live assessed = @review.figures.assessed
 
-  <title>"{@cover.name}'s {@review.year} review"</title>
+  <title>"{@review.employee}'s {@review.year} review"</title>
   <header>
     <hgroup>
-      <h1><bdi>{@cover.name}</bdi>"'s {@review.year} review"</h1>
+      <h1><bdi>{@review.employee}</bdi>"'s {@review.year} review"</h1>
       <Address address={@review.employee_address}/>
       <p>"Signed by "<bdi>{@review.signer}</bdi>" on {locale.date(@review.signed_on, :long)}"</p>
       <Address address={@review.signer_address}/>
@@ -55,7 +54,7 @@ view SignedReviewScreen(employee_id: Text, id: Text) at "/reviews/{employee_id}/
     <div class="card stack">
       <h2><bdi>{@review.signer}</bdi>"'s summary"</h2>
       <p class="words summary">{@review.summary}</p>
-      <Acknowledgment cover={@cover} id={id} review={@review}/>
+      <Acknowledgment id={id} review={@review} is_own={@cover.is_own}/>
     </div>
   </div>
   <YearChart entries={@review.entries} year={@assessed} on.pick={Window.focus("note-{value}")}/>
@@ -68,12 +67,12 @@ view SignedReviewScreen(employee_id: Text, id: Text) at "/reviews/{employee_id}/
       <h2>"The notes that it was based on"</h2>
       <p>"They're kept as they were at signing, whatever has changed in the notebook since."</p>
     </hgroup>
-    <NoteList cover={@cover} entries={@review.entries} year={@assessed}/>
+    <NoteList entries={@review.entries} employee_name={@review.employee} year={@assessed}/>
   </section>
-  <WithdrawnNotes cover={@cover} review={@review}/>
+  <WithdrawnNotes review={@review}/>
 }
 
-view WithdrawnNotes(cover: Cover, review: SignedReview) {
+view WithdrawnNotes(review: SignedReview) {
   if review.withdrawn.is_empty() { return }
 
   hindsight_days = review.figures.assessed.hindsight_days
@@ -85,22 +84,22 @@ view WithdrawnNotes(cover: Cover, review: SignedReview) {
     </hgroup>
     <ul class="notes">
       for entry in review.withdrawn {
-        <NoteCard cover={cover} entry={entry} hindsight_days={hindsight_days}/>
+        <NoteCard entry={entry} employee_name={review.employee} hindsight_days={hindsight_days}/>
       }
     </ul>
   </section>
 }
 
-view Acknowledgment(cover: Cover, id: Text, review: SignedReview) {
+view Acknowledgment(id: Text, review: SignedReview, is_own: Bool) {
   <div class="stack acknowledgment">
     if review.acknowledgment is some(acknowledgment) {
       <strong>
-        "Acknowledged by "<bdi>{cover.name}</bdi>" on {locale.date(acknowledgment.on, :long)}"
+        "Acknowledged by "<bdi>{review.employee}</bdi>" on {locale.date(acknowledgment.on, :long)}"
       </strong>
       if not acknowledgment.comment.is_blank() {
         <p class="words summary">{acknowledgment.comment}</p>
       }
-    } else if cover.is_own {
+    } else if is_own {
       <form on.submit={await Server.reviews.acknowledge(id, form)}>
         <div>
           <label>
@@ -113,7 +112,7 @@ view Acknowledgment(cover: Cover, id: Text, review: SignedReview) {
         <button class="primary">"Acknowledge"</button>
       </form>
     } else {
-      <p class="muted"><bdi>{cover.name}</bdi>" hasn't acknowledged this yet."</p>
+      <p class="muted"><bdi>{review.employee}</bdi>" hasn't acknowledged this yet."</p>
     }
   </div>
 }
