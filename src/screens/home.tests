@@ -1,5 +1,5 @@
 import test_tabs { css, open_tab }
-import server/scenarios { kill, start }
+import server/scenarios { becomes_true, kill, start }
 import /share/marks { Proposal }
 import ../account { sign_in_by_form }
 import ../helpers { Colleague, colleague, mia_and_eli, signing, start_managing }
@@ -147,5 +147,40 @@ test "a row of the team's table has a draft, an early rating and its finding, in
     mia.save_draft(eli, Proposal { rating: 5 }, 2027)
     expect mia.open_tab("/").texts(css(".review-cell > a, .signed-rating > *"))
       == ["Draft", "Rated", "3 Solid", "Hangs on one note", "Part of the year"]
+  })
+}
+
+test "the team's table sorts by each column, and by a review's label as it's spelled" {
+  play(() => {
+    ((mia, eli), bo, cy) = (mia_and_eli(), colleague("Bo"), colleague("Cy"))
+    for person in [bo, cy] { start_managing(mia, person) }
+    _ = (mia.note(bo, "2026-03-01", 5), mia.note(cy, "2026-09-01", 4))
+    _ = mia.note(eli, "2026-05-01", 2)
+    mia.save_draft(eli, Proposal { rating: 2 })
+    _ = mia.send(signing(mia, cy))
+
+    tab = mia.open_tab("/?year=2026")
+    for (column, order) in [
+      ("Result", "Eli Cy Bo"),
+      ("Last note", "Bo Eli Cy"),
+      ("Review", "Eli Bo Cy"),
+      ("Name", "Bo Cy Eli"),
+    ] {
+      tab.click(css("th button", text: column))
+      expect tab.texts(css(".team .person")).join(" ") == order
+    }
+  })
+}
+
+test "a half-written note stays open if its subject leaves the team" {
+  play(() => {
+    ((mia, eli), bo) = (mia_and_eli(), colleague("Bo"))
+    start_managing(mia, bo)
+    tab = mia.open_tab("/")
+    tab.click("Write a note about Eli")
+    tab.type("What happened?", "Early again")
+    mia.step_down(eli)
+    expect becomes_true(15s, () => tab.count(css(".team .person")) == 1)
+    expect tab.is_visible("A note about Eli") and tab.value("What happened?") == "Early again"
   })
 }
