@@ -2,11 +2,9 @@
 import fields
 import icons { Icon }
 import locale
-import time { Date }
 import extra/data_table
 import widgets/dialog
 import widgets/menus
-import ../../share/scores { Score }
 import ../../src/managing
 import ../../src/notebooks { ListedReview }
 import ../../src/team { Glance, Overview }
@@ -16,84 +14,72 @@ import ./findings { FitBadge }
 import ./mark_views { MarkChip }
 import ./note_forms { NewNoteDialog }
 
-pub data TeamRow {
-  id: Text,
-  name: Text,
-  address: Text,
-  result: Score?,
-  last_note: Date?,
-  review: Text,
-}
+// The table sorts a stage by its label.
+pub data TeamRow { report: Glance, stage: Text }
 
 pub TeamRow is fields.Fields
 
-fn row_for(report: Glance) -> TeamRow {
-  Glance { id, name, address, assessed, last_note, stage, .. } = report
-  TeamRow { id, name, address, result: assessed.result, last_note, review: stage.label }
-}
-
 pub view TeamTable(overview: Overview) {
-  var writing_about: TeamRow? = none
+  var writing_about: Glance? = none
   live columns = [
-    data_table.column("name", "Name", cell_class: "wrap"),
+    data_table.column("report.name", "Name", cell_class: "wrap"),
     data_table.column("quarters", "Quarters", has_data: false),
-    data_table.column("result", "Result"),
-    data_table.column("last_note", "Last note"),
-    data_table.column("review", "Review"),
+    data_table.column("report.assessed.result", "Result"),
+    data_table.column("report.last_note", "Last note"),
+    data_table.column("stage", "Review"),
     data_table.actions_column("Actions", 130),
   ]
   live table = data_table.table(
-    overview.reports.map(it => row_for(it)),
-    row => row.id,
+    overview.reports.map(report => TeamRow { report, stage: report.stage.label }),
+    row => row.report.id,
     @columns,
-    default_sort: "name",
+    default_sort: "report.name",
   )
 
   <data_table.Table table={@table} label="Your team" class="team">
     view cell(row, field) {
+      report = row.report
+
       match field {
-        "name" => {
+        "report.name" => {
           <div>
-            <a class="person" href="/notebooks/{row.id}/{overview.year}">{row.name}</a>
-            <Address address={row.address}/>
+            <a class="person" href="/notebooks/{report.id}/{overview.year}">{report.name}</a>
+            <Address address={report.address}/>
           </div>
         }
-        "quarters" => {
-          for report in overview.reports if report.id == row.id {
-            <QuarterStrip year={report.assessed}/>
-          }
-        }
-        "result" => <strong>{score_or_dash(row.result)}</strong>
-        "last_note" => "{row.last_note.map(day => locale.relative_date(day, overview.today)) else "–"}"
-        "review" => {
+        "quarters" => <QuarterStrip year={report.assessed}/>
+        "report.assessed.result" => <strong>{score_or_dash(report.assessed.result)}</strong>
+        "report.last_note" => "{report.last_note.map(day => locale.relative_date(day, overview.today)) else "–"}"
+        "stage" => {
           <div class="review-cell">
-            <a href="/notebooks/{row.id}/{overview.year}?tab=review">{row.review}</a>
-            for report in overview.reports if report.id == row.id {
-              <SignedRating review={report.review}/>
-            }
+            <a href="/notebooks/{report.id}/{overview.year}?tab=review">{row.stage}</a>
+            <SignedRating review={report.review}/>
           </div>
         }
         else => {
           <div class="tools">
             <button
               class="ghost small"
-              aria-label="Write a note about {row.name}"
-              on.click={@writing_about = row}
+              aria-label="Write a note about {report.name}"
+              on.click={@writing_about = report}
             >
               <Icon name={icons.pen_line}/>"Note"
             </button>
-            <ReportMenu row={row} manager_id={overview.own.id}/>
+            <ReportMenu report={report} manager_id={overview.own.id}/>
           </div>
         }
       }
     }
   </data_table.Table>
   if @table.page_count > 1 { <data_table.Footer table={@table}/> }
-  if @writing_about is some(row) {
+
+  // This is outside the row, so that it stays open if they move to another page or leave the team.
+  if @writing_about is some(chosen) {
+    report = overview.reports.first_where(it => it.id == chosen.id) else chosen
     <NewNoteDialog
-      employee_id={row.id}
-      name={overview.reports.first_where(it => it.id == row.id)?.name else row.name}
-      address={row.address}
+      employee_id={report.id}
+      name={report.name}
+      address={report.address}
       year={overview.year}
       today={overview.today}
       on.close={@writing_about = none}
@@ -114,16 +100,16 @@ view SignedRating(review: ListedReview?) {
   </div>
 }
 
-view ReportMenu(row: TeamRow, manager_id: Text) {
+view ReportMenu(report: Glance, manager_id: Text) {
   fn step_down() {
-    question = "Step down as {row.name}'s manager?"
+    question = "Step down as {report.name}'s manager?"
     detail = "You won't be able to read their notebook. Your notes stay in it, for them and their next manager."
     if await dialog.confirm(question, detail, accept: "Step down", is_destructive: true) {
-      await Server.managing.end(row.id, manager_id)
+      await Server.managing.end(report.id, manager_id)
     }
   }
 
-  <menus.Menu class="ghost icon small" aria-label="More for {row.name}">
+  <menus.Menu class="ghost icon small" aria-label="More for {report.name}">
     view label() { <Icon name={icons.ellipsis}/> }
     <menus.MenuItem on.click={await step_down()}>"Step down as their manager"</menus.MenuItem>
   </menus.Menu>
