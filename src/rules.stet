@@ -32,7 +32,7 @@ pub spec fn saved_review(db: State, employee_id: Text, id: Text) -> Review? {
   copy inside(try db.reviews.row((employee_id, id)))
 }
 
-// ## Accounts and managers
+// ## Accounts
 
 pub fn accounts_are_own(before: State, after: State, tx: Tx) -> Bool {
   if is_staff(tx) { return true }
@@ -80,6 +80,8 @@ pub fn invitations_are_to_ascii(before: State, after: State, tx: Tx) -> Bool {
   })
 }
 
+// ## Managers
+
 // Any other address could look just like that of someone whom the employee trusts.
 pub fn new_managers_are_from_ascii(before: State, after: State) -> Bool {
   in_requests = after.requests.all_changes(before.requests, (key, _, request) => {
@@ -120,7 +122,7 @@ pub fn managers_are_not_dropped(before: State, after: State, tx: Tx) -> Bool {
   })
 }
 
-// ## Notes and responses
+// ## Notes
 
 pub fn notes_are_the_managers(before: State, after: State, tx: Tx) -> Bool {
   after.notes.all_changes(before.notes, (key, old_note, new_note) => {
@@ -130,6 +132,15 @@ pub fn notes_are_the_managers(before: State, after: State, tx: Tx) -> Bool {
       and is_written_by(new_note, tx.user_id)
       and belongs_to(new_note, employee_id)
   })
+}
+
+// These two are true of a row that isn't there.
+fn is_written_by(note: Private<Note>?, author_id: Str) -> Bool {
+  inside(note else return true).author_id == author_id
+}
+
+fn belongs_to<T>(row: Private<T>?, owner_id: Str) -> Bool {
+  (row else return true).owner == owner_id
 }
 
 // Otherwise a mark that's given in hindsight could pass for one that was given at the time.
@@ -227,6 +238,8 @@ pub fn withdrawals_are_final(before: State, after: State) -> Bool {
   })
 }
 
+// ## Responses
+
 pub fn responses_are_the_employees(before: State, after: State, tx: Tx) -> Bool {
   after.responses.all_changes(before.responses, (key, _, response) => {
     (employee_id, _) = key
@@ -254,15 +267,6 @@ pub fn responses_answer_the_note_as_it_stands(before: State, after: State) -> Bo
     wording = inside(response else return true).last_answered()
     after.notes.get(key) is some(note) and wording == inside(note).observation
   })
-}
-
-// These two are true of a row that isn't there.
-fn is_written_by(note: Private<Note>?, author_id: Str) -> Bool {
-  inside(note else return true).author_id == author_id
-}
-
-fn belongs_to<T>(row: Private<T>?, owner_id: Str) -> Bool {
-  (row else return true).owner == owner_id
 }
 
 // ## Reviews

@@ -99,7 +99,8 @@ pub State is saved_state.Stored {
   staff_role = Role.staff.rank()  // The lowest rank for an export that takes `Staff`.
 
   // This runs after every change, and nothing is saved if a rule is broken. Each `proved require`
-  // has `stet prove` show that no mutation can break that rule.
+  // has `stet prove` show that no mutation can break that rule, and takes the name of the function
+  // in rules.stet that says what it means.
   fn rules(before: State, after: State, edit tx: saved_state.Tx) {
     // A new table won't compile until it's listed here. Give it a rule in rules.stet.
     State {
@@ -115,116 +116,175 @@ pub State is saved_state.Stored {
       drafts: _,
     } = after
 
-    own_accounts = rules.accounts_are_own(before, after, tx)
-    tx.guard_rule("only staff can set someone else's name or address", own_accounts)
+    // ## Accounts
+    // These six are only guarded. Whether an id is new, who has joined and which address is saved
+    // are up to Stet's accounts, which a proof can't see into. Just the two that begin "only staff"
+    // could be proved without knowing that.
 
-    own_names = rules.names_are_own_once_joined(before, after, tx)
-    tx.guard_rule("once I've joined, nobody but me changes my name", own_names)
+    tx.guard_rule(
+      "only staff can set someone else's name or address",
+      rules.accounts_are_own(before, after, tx),
+    )
 
-    first_names = rules.names_on_joining_are_kept(before, after, tx)
-    tx.guard_rule("the name that I joined under is kept for good", first_names)
+    tx.guard_rule(
+      "once I've joined, nobody but me changes my name",
+      rules.names_are_own_once_joined(before, after, tx),
+    )
 
-    invited = rules.accounts_are_added_by_staff(before, after, tx)
-    tx.guard_rule("only staff add an account", invited)
+    tx.guard_rule(
+      "the name that I joined under is kept for good",
+      rules.names_on_joining_are_kept(before, after, tx),
+    )
 
-    fixed_addresses = rules.addresses_are_fixed(before, after, tx)
-    tx.guard_rule("an account keeps the address that it began with", fixed_addresses)
+    tx.guard_rule("only staff add an account", rules.accounts_are_added_by_staff(before, after, tx))
 
-    ascii_invitations = rules.invitations_are_to_ascii(before, after, tx)
-    tx.guard_rule("nobody is invited at an address outside ASCII", ascii_invitations)
+    tx.guard_rule(
+      "an account keeps the address that it began with",
+      rules.addresses_are_fixed(before, after, tx),
+    )
 
-    ascii_managers = rules.new_managers_are_from_ascii(before, after)
-    kept_ascii =
-      tx.keeps_rule("nobody asks or is accepted from an address outside ASCII", ascii_managers)
-    proved require kept_ascii
+    tx.guard_rule(
+      "nobody is invited at an address outside ASCII",
+      rules.invitations_are_to_ascii(before, after, tx),
+    )
 
-    own_requests = rules.requests_are_own(before, after, tx)
-    kept_requests = tx.keeps_rule("nobody asks or declines for someone else", own_requests)
-    proved require kept_requests
+    // ## Managers
 
-    accepted = rules.managers_are_accepted(before, after, tx)
-    kept_accepted = tx.keeps_rule("my manager asked, I accepted, and it isn't me", accepted)
-    proved require kept_accepted
+    new_managers_are_from_ascii = tx.keeps_rule(
+      "nobody asks or is accepted from an address outside ASCII",
+      rules.new_managers_are_from_ascii(before, after),
+    )
+    proved require new_managers_are_from_ascii
 
-    not_dropped = rules.managers_are_not_dropped(before, after, tx)
-    kept_managers = tx.keeps_rule("my manager steps down, or other staff remove them", not_dropped)
-    proved require kept_managers
+    requests_are_own = tx.keeps_rule(
+      "nobody asks or declines for someone else",
+      rules.requests_are_own(before, after, tx),
+    )
+    proved require requests_are_own
 
-    own_notes = rules.notes_are_the_managers(before, after, tx)
-    kept_notes = tx.keeps_rule("only my manager changes notes, and only their own", own_notes)
-    proved require kept_notes
+    managers_are_accepted = tx.keeps_rule(
+      "my manager asked, I accepted, and it isn't me",
+      rules.managers_are_accepted(before, after, tx),
+    )
+    proved require managers_are_accepted
 
-    true_dates = rules.marks_are_dated_truly(before, after, tx)
-    kept_dates = tx.keeps_rule("a note says when its date or mark was last set", true_dates)
-    proved require kept_dates
+    managers_are_not_dropped = tx.keeps_rule(
+      "my manager steps down, or other staff remove them",
+      rules.managers_are_not_dropped(before, after, tx),
+    )
+    proved require managers_are_not_dropped
 
-    recent_dates = rules.dates_are_from_this_year_or_last(before, after)
-    kept_years = tx.keeps_rule("a note is only given a date from this year or last", recent_dates)
-    proved require kept_years
+    // ## Notes
 
-    shown_edits = rules.edits_are_shown(before, after)
-    kept_edits = tx.keeps_rule("an edited note says so", shown_edits)
-    proved require kept_edits
+    notes_are_the_managers = tx.keeps_rule(
+      "only my manager changes notes, and only their own",
+      rules.notes_are_the_managers(before, after, tx),
+    )
+    proved require notes_are_the_managers
 
-    dated_edits = rules.edits_are_dated_truly(before, after, tx)
-    kept_edit_days = tx.keeps_rule("a note says on which day it was last edited", dated_edits)
-    proved require kept_edit_days
+    marks_are_dated_truly = tx.keeps_rule(
+      "a note says when its date or mark was last set",
+      rules.marks_are_dated_truly(before, after, tx),
+    )
+    proved require marks_are_dated_truly
 
-    first_days = rules.notes_keep_their_first_day(before, after, tx)
-    kept_first_days = tx.keeps_rule("a note keeps the day that it was first written", first_days)
-    proved require kept_first_days
+    dates_are_from_this_year_or_last = tx.keeps_rule(
+      "a note is only given a date from this year or last",
+      rules.dates_are_from_this_year_or_last(before, after),
+    )
+    proved require dates_are_from_this_year_or_last
 
-    originals = rules.originals_are_kept(before, after, tx)
-    kept_originals = tx.keeps_rule("a note that's changed late keeps its original", originals)
-    proved require kept_originals
+    edits_are_shown = tx.keeps_rule("an edited note says so", rules.edits_are_shown(before, after))
+    proved require edits_are_shown
 
-    in_year = rules.notes_stay_in_their_year(before, after, tx)
-    kept_in_year =
-      tx.keeps_rule("a note stays in its year once it's answered or a week old", in_year)
-    proved require kept_in_year
+    edits_are_dated_truly = tx.keeps_rule(
+      "a note says on which day it was last edited",
+      rules.edits_are_dated_truly(before, after, tx),
+    )
+    proved require edits_are_dated_truly
 
-    final_withdrawals = rules.withdrawals_are_final(before, after)
-    kept_withdrawn = tx.keeps_rule("a withdrawn note stays as it was", final_withdrawals)
-    proved require kept_withdrawn
+    notes_keep_their_first_day = tx.keeps_rule(
+      "a note keeps the day that it was first written",
+      rules.notes_keep_their_first_day(before, after, tx),
+    )
+    proved require notes_keep_their_first_day
 
-    own_responses = rules.responses_are_the_employees(before, after, tx)
-    kept_responses = tx.keeps_rule("only I can change my responses", own_responses)
-    proved require kept_responses
+    originals_are_kept = tx.keeps_rule(
+      "a note that's changed late keeps its original",
+      rules.originals_are_kept(before, after, tx),
+    )
+    proved require originals_are_kept
 
-    answered_stay = rules.answered_notes_stay(before, after)
-    kept_answered = tx.keeps_rule("a response keeps the note that it answered", answered_stay)
-    proved require kept_answered
+    notes_stay_in_their_year = tx.keeps_rule(
+      "a note stays in its year once it's answered or a week old",
+      rules.notes_stay_in_their_year(before, after, tx),
+    )
+    proved require notes_stay_in_their_year
 
-    up_to_date = rules.responses_answer_the_note_as_it_stands(before, after)
-    kept_wording = tx.keeps_rule("my words are saved with the note as it stood then", up_to_date)
-    proved require kept_wording
+    withdrawals_are_final =
+      tx.keeps_rule("a withdrawn note stays as it was", rules.withdrawals_are_final(before, after))
+    proved require withdrawals_are_final
 
-    own_drafts = rules.drafts_are_own(before, after, tx)
-    kept_drafts = tx.keeps_rule("a draft belongs to whoever wrote it", own_drafts)
-    proved require kept_drafts
+    // ## Responses
 
-    final_reviews = rules.reviews_are_signed_for_good(before, after, tx)
-    kept_reviews = tx.keeps_rule("only my manager signs a review, and it's final", final_reviews)
-    proved require kept_reviews
+    responses_are_the_employees = tx.keeps_rule(
+      "only I can change my responses",
+      rules.responses_are_the_employees(before, after, tx),
+    )
+    proved require responses_are_the_employees
 
-    complete = rules.reviews_hold_their_notes(before, after)
-    kept_complete = tx.keeps_rule("a review holds every note of its year, as it stood", complete)
-    proved require kept_complete
+    answered_notes_stay = tx.keeps_rule(
+      "a response keeps the note that it answered",
+      rules.answered_notes_stay(before, after),
+    )
+    proved require answered_notes_stay
 
-    true_names = rules.reviews_keep_their_names(before, after)
-    kept_names = tx.keeps_rule("a review keeps the names that it's signed with", true_names)
-    proved require kept_names
+    responses_answer_the_note_as_it_stands = tx.keeps_rule(
+      "my words are saved with the note as it stood then",
+      rules.responses_answer_the_note_as_it_stands(before, after),
+    )
+    proved require responses_answer_the_note_as_it_stands
 
-    true_figures = rules.reviews_keep_true_figures(before, after)
-    kept_figures = tx.keeps_rule("a review's figures are those of its notes", true_figures)
-    proved require kept_figures
+    // ## Reviews
 
-    has_reasons = rules.red_ratings_have_reasons(before, after)
-    kept_reasons = tx.keeps_rule("a review has a reason just if its rating needs one", has_reasons)
-    proved require kept_reasons
+    drafts_are_own =
+      tx.keeps_rule("a draft belongs to whoever wrote it", rules.drafts_are_own(before, after, tx))
+    proved require drafts_are_own
 
-    final_comments = rules.acknowledgments_are_final(before, after, tx)
-    kept_comments = tx.keeps_rule("only I acknowledge my review, and it's final", final_comments)
-    proved require kept_comments
+    reviews_are_signed_for_good = tx.keeps_rule(
+      "only my manager signs a review, and it's final",
+      rules.reviews_are_signed_for_good(before, after, tx),
+    )
+    proved require reviews_are_signed_for_good
+
+    reviews_hold_their_notes = tx.keeps_rule(
+      "a review holds every note of its year, as it stood",
+      rules.reviews_hold_their_notes(before, after),
+    )
+    proved require reviews_hold_their_notes
+
+    reviews_keep_their_names = tx.keeps_rule(
+      "a review keeps the names that it's signed with",
+      rules.reviews_keep_their_names(before, after),
+    )
+    proved require reviews_keep_their_names
+
+    reviews_keep_true_figures = tx.keeps_rule(
+      "a review's figures are those of its notes",
+      rules.reviews_keep_true_figures(before, after),
+    )
+    proved require reviews_keep_true_figures
+
+    red_ratings_have_reasons = tx.keeps_rule(
+      "a review has a reason just if its rating needs one",
+      rules.red_ratings_have_reasons(before, after),
+    )
+    proved require red_ratings_have_reasons
+
+    acknowledgments_are_final = tx.keeps_rule(
+      "only I acknowledge my review, and it's final",
+      rules.acknowledgments_are_final(before, after, tx),
+    )
+    proved require acknowledgments_are_final
   }
 }
