@@ -247,18 +247,12 @@ pub fn responses_are_the_employees(before: State, after: State, tx: Tx) -> Bool 
   })
 }
 
-pub fn answered_notes_stay(before: State, after: State) -> Bool {
-  none_deleted = after.notes.all_changes(before.notes, (key, _, note) => {
-    note is not none or not after.responses.has(key)
-  })
-
-  wording_is_kept = after.responses.all_changes(before.responses, (key, old_response, response) => {
+pub fn responses_keep_their_first_wording(before: State, after: State) -> Bool {
+  after.responses.all_changes(before.responses, (key, old_response, response) => {
     answered = inside(response else return true).answered
     if old_response is some(earlier) { return answered == inside(earlier).answered }
     after.notes.get(key) is some(note) and answered == inside(note).observation
   })
-
-  none_deleted and wording_is_kept
 }
 
 // Otherwise what I said about one wording could be shown as my answer to another.

@@ -354,8 +354,23 @@ test "only I can change my responses" {
   }
 }
 
-test "a response keeps the note that it answered" {
+test "no change deletes a note from under a response, whether that's old, edited or new" {
   expect not is_allowed("mia", db => db.notes.remove(("eli", "answered")))
+
+  // Only someone who managed themselves could change a note and its response at once.
+  (id, has_response) = each(("answered", true), ("by mia", false))
+  var before = sample_state()
+  before.managers.put("eli", "eli")
+  before.notes.put(("eli", id), note_by("eli"))
+  expect passes(before, "eli", db => db.notes.remove(("eli", id))) == not has_response
+  expect passes(before, "eli", db => db.responses.put(("eli", id), response("Yes")))
+  expect not passes(before, "eli", db => {
+    db.responses.put(("eli", id), response("Yes"))
+    db.notes.remove(("eli", id))
+  })
+}
+
+test "a response keeps the wording that it first answered" {
   expect not is_allowed("eli", db => db.responses.put(("eli", "no note"), response("Yes")))
   for note_id in ["answered", "by mia"] {
     expect not is_allowed(

@@ -233,11 +233,11 @@ pub State is saved_state.Stored {
     )
     proved require responses_are_the_employees
 
-    answered_notes_stay = tx.keeps_rule(
-      "a response keeps the note that it answered",
-      rules.answered_notes_stay(before, after),
+    responses_keep_their_first_wording = tx.keeps_rule(
+      "a response keeps the wording that it first answered",
+      rules.responses_keep_their_first_wording(before, after),
     )
-    proved require answered_notes_stay
+    proved require responses_keep_their_first_wording
 
     responses_answer_the_note_as_it_stands = tx.keeps_rule(
       "my words are saved with the note as it stood then",
