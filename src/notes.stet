@@ -119,38 +119,9 @@ export mutation update(
   if observation == saved.observation { return observation }
 
   today = calendar.today(zone, now)
-  check_has_happened(observation.date, today)
-  if observation.date != saved.observation.date { check_is_recent(observation.date, today) }
-  if observation.date.year != saved.year() {
-    if reason_to_stay(db, notebook, id, saved, today) is some(reason) {
-      fail calls.invalid("{reason}, so its date has to stay in {saved.year()}.", field: "date")
-    }
+  check_new_date(db, notebook, id, saved, observation.date, today)
 
-    check_has_room(db, notebook, observation.date.year)
-  }
-
-  // Otherwise a mark that's lowered in December would pass for one that was given in March.
-  is_remarked =
-    observation.date != saved.observation.date or observation.mark != saved.observation.mark
-  marked_on = if is_remarked { today } else { saved.marked_on }
-  is_first_late_change =
-    is_remarked and saved.original is none and not is_in_first_week(saved.written_on, today)
-  original = if is_first_late_change {
-    some(saved.observation.dated_mark())
-  } else {
-    saved.original
-  }
-
-  note = Note {
-    ..saved,
-    observation,
-    marked_on,
-    saved_at: now,
-    is_edited: true,
-    edited_on: today,
-    original,
-  }
-
+  note = after_edit(saved, observation, now, today)
   spec written = note
   db.notes.put(notebook.key(id), notebook.seal(note))
 
@@ -158,6 +129,24 @@ export mutation update(
   prove identical(saved_note(db, employee_id, id), some(written))
 
   observation
+}
+
+fn after_edit(saved: Note, observation: Observation, now: Moment, today: Date) -> Note {
+  earlier = saved.observation.dated_mark()
+  is_remarked = observation.dated_mark() != earlier
+  is_first_late_change =
+    is_remarked and saved.original is none and not is_in_first_week(saved.written_on, today)
+
+  Note {
+    ..saved,
+    observation,
+    // Otherwise a mark that's lowered in December would pass for one that was given in March.
+    marked_on: if is_remarked { today } else { saved.marked_on },
+    saved_at: now,
+    is_edited: true,
+    edited_on: today,
+    original: if is_first_late_change { some(earlier) } else { saved.original },
+  }
 }
 
 export mutation delete(
@@ -213,6 +202,19 @@ fn reason_to_stay(db: State, notebook: Notebook, id: Str, note: Note, today: Dat
   }
 
   none
+}
+
+// Refuses an edit that gives a saved note a date that it can't have.
+fn check_new_date(db: State, notebook: Notebook, id: Str, saved: Note, date: Date, today: Date) {
+  check_has_happened(date, today)
+  if date != saved.observation.date { check_is_recent(date, today) }
+  if date.year == saved.year() { return }
+
+  if reason_to_stay(db, notebook, id, saved, today) is some(reason) {
+    fail calls.invalid("{reason}, so its date has to stay in {saved.year()}.", field: "date")
+  }
+
+  check_has_room(db, notebook, date.year)
 }
 
 fn check_has_happened(date: Date, today: Date) {
