@@ -15,27 +15,18 @@ import ./figures { fit_of, withdrawn_count }
 import ./findings { Findings }
 import ./mark_views { MarkChoice }
 
+// Which of the form's two buttons sent it. Each is a field named `button` once it's pressed.
+type Button = save | sign
+
+fn pressed(button: Button) -> Button { button }
+
 // The comparison follows the rating as it's chosen, before anything is saved.
 pub view ProposalForm(cover: Cover, pages: NotebookYear, year: Assessment) {
   var draft = Draft.of(pages.draft)
-  var is_signing = false
   live proposed = @draft.rating.value() else none
   live fit = fit_of(pages.entries, year.year, cover.today, try @proposed)
   live decision = calls.deciding_on(pages.fingerprint)
   live saved_draft = calls.deciding_on(pages.draft)
-
-  // Returns false if the manager thinks better of it.
-  fn discard() -> Bool {
-    if not await dialog.confirm("Discard your draft?", accept: "Discard", is_destructive: true) {
-      return false
-    }
-
-    // Each tab keeps its own typing for this form, and a reset only erases this tab's.
-    typed = drafts.all.filter(it => it.has_form)
-    await Server.reviews.discard_draft(cover.id, year.year, @saved_draft.seen)
-    for kept in typed { drafts.discard(kept) }
-    true
-  }
 
   // Returns the review's id, or none if the manager thinks better of it.
   fn sign(proposal: Proposal) -> Text? {
@@ -64,16 +55,19 @@ pub view ProposalForm(cover: Cover, pages: NotebookYear, year: Assessment) {
       edits={edit @draft}
       key={cover.id}
       on.submit={
-        if not @is_signing {
-          await Server.reviews.save_draft(cover.id, year.year, form)
-          toasts.show("Draft saved.", kind: :success)
-          return
+        // allow(unchecked-edit): this only reads which button was pressed.
+        match pressed(form) {
+          :save => {
+            await Server.reviews.save_draft(cover.id, year.year, form)
+            toasts.show("Draft saved.", kind: :success)
+          }
+          :sign => {
+            // allow(unchecked-edit): the fingerprint covers the saved draft that signing removes.
+            id = (await sign(form)) else return
+            form.reset()
+            router.push("/reviews/{cover.id}/{id}")
+          }
         }
-
-        // allow(unchecked-edit): the fingerprint covers the saved draft that signing removes.
-        id = (await sign(form)) else return
-        form.reset()
-        router.push("/reviews/{cover.id}/{id}")
       }
     >
       <fieldset class="mark-picker">
@@ -99,16 +93,36 @@ pub view ProposalForm(cover: Cover, pages: NotebookYear, year: Assessment) {
       <p class="muted">"{cover.name} can't see this until you sign it."</p>
       <footer>
         if not pages.draft.is_blank() {
-          <button type="button" class="ghost" on.click={if await discard() { form.reset() }}>
+          <button
+            type="button"
+            class="ghost"
+            on.click={
+              if not await confirm_discarding() { return }
+              typed = typing_for_this_review()  // The call can take the form off the screen.
+              await Server.reviews.discard_draft(cover.id, year.year, @saved_draft.seen)
+              for kept in typed { drafts.discard(kept) }
+              form.reset()
+            }
+          >
             "Discard draft"
           </button>
         }
-        <button on.click={@is_signing = false}>"Save draft"</button>
-        <button class="primary" on.click={@is_signing = true}>"Sign the review"</button>
+        <button name="button" value="save">"Save draft"</button>
+        <button name="button" value="sign" class="primary">"Sign the review"</button>
       </footer>
     </form>
   </div>
 }
+
+fn confirm_discarding() -> Bool {
+  await dialog.confirm("Discard your draft?", accept: "Discard", is_destructive: true)
+}
+
+// Each tab keeps its own typing, and a reset only erases this tab's. `has_form` picks the typing
+// whose form is on the screen now, which leaves out other people's reviews and other years. It
+// leaves out notes too, since their forms are in dialogs, which are shut while a draft is
+// discarded.
+fn typing_for_this_review() -> List<drafts.Summary> { drafts.all.filter(it => it.has_form) }
 
 // A reason that's been typed stays in sight, since the draft keeps it whatever the rating is.
 view ReasonField(edit reason: Draft<Reason>, objection: Text?) {

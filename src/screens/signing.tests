@@ -65,6 +65,18 @@ test "signing is stopped by a blank summary, and once by a response that has jus
   })
 }
 
+test "Enter saves a draft and doesn't sign, even after a signing was called off" {
+  play(() => {
+    (mia, eli) = mia_and_eli()
+    _ = mia.note(eli, "2026-05-01")
+    tab = ready_to_sign(mia, eli)
+    tab.click("Sign the review")
+    tab.click("Cancel")
+    tab.press_in("5 Outstanding", "enter")
+    expect tab.is_visible("Draft saved.") and tab.count(css("dialog")) == 0
+  })
+}
+
 test "a second review starts blank, and the first says that it's been replaced" {
   play(() => {
     (mia, eli) = mia_and_eli()
