@@ -156,6 +156,18 @@ pub fn Notebook.reviews(self, db: State) -> List<(Text, Verdict)> {
   keys.map(key => (key.1, db.reviews.read(key, row => @inside(row).verdict()) else never))
 }
 
+// The review that stands for each year, with its id. The years are in the order that they were
+// first signed.
+pub fn Notebook.newest_reviews(self, db: State) -> Map<Int, (Text, Verdict)> {
+  var newest = Map<Int, (Text, Verdict)>()
+  for (id, review) in take @reviews(db) {
+    year = review.year
+    newest[year] = (id, review)
+  }
+
+  newest
+}
+
 pub fn Notebook.review(self, db: State, id: Str) -> Review {
   @unseal(db.reviews.get(@key(id))) else fail calls.not_found("There's no such review.")
 }

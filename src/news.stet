@@ -112,9 +112,8 @@ fn awaits_review(db: State, notebook: Notebook, year: Int) -> Bool {
 }
 
 fn to_acknowledge(db: State, notebook: Notebook) -> List<Errand> {
-  var latest_ids = Map<Int, Text>(), waiting = List<Errand>()
-  for (id, review) in notebook.reviews(db) { latest_ids[review.year] = id }
-  for year, id in latest_ids {
+  var waiting = List<Errand>()
+  for year, (id, _) in notebook.newest_reviews(db) {
     if notebook.acknowledgment(db, id) is none { waiting.push(:acknowledge(year, id)) }
   }
 

@@ -11,6 +11,7 @@ import ../share/scores { Score }
 import ./access { Notebook }
 import ./account
 import ./entries
+import ./records { Verdict }
 import ./rules { saved_review }
 import ./state { State }
 
@@ -113,14 +114,18 @@ pub fn read_year(db: State, notebook: Notebook, year: Year) -> NotebookYear {
   NotebookYear { entries: notes, reviews, draft, fingerprint: codec.hex(sha256.sha256(basis)) }
 }
 
-// The latest comes first.
+// The newest comes first.
 pub fn reviews_of_year(db: State, notebook: Notebook, year: Int) -> List<ListedReview> {
   claim every (id, review) in notebook.reviews(db) {
     review.year != year or (any listed in result { listed.id == id })
   }
 
   signed = notebook.reviews(db).filter(((_, review)) => review.year == year)
-  signed.reversed().map(((id, review)) => ListedReview {
+  signed.reversed().map(((id, review)) => as_listed(db, notebook, id, review))
+}
+
+pub fn as_listed(db: State, notebook: Notebook, id: Str, review: Verdict) -> ListedReview {
+  ListedReview {
     id,
     rating: review.rating,
     result: review.result,
@@ -129,5 +134,5 @@ pub fn reviews_of_year(db: State, notebook: Notebook, year: Int) -> List<ListedR
     signed_on: review.signed_on,
     is_partial: review.is_partial(),
     is_acknowledged: notebook.acknowledgment(db, id) is not none,
-  })
+  }
 }

@@ -155,7 +155,7 @@ export mutation acknowledge(user: User, edit db: State, now: Now, id: Text, comm
 
 pub data ShownAcknowledgment { comment: Text, on: Date }
 
-// `entries` are the notes that counted. `replaced_by` is the id of that year's latest review,
+// `entries` are the notes that counted. `replaced_by` is the id of that year's newest review,
 // unless it's this one. An address never changes, so a review doesn't have to keep its people's.
 pub data SignedReview {
   year: Year,
@@ -203,7 +203,8 @@ export query signed(
 
   notebook = access.open(db, user, employee_id)
   review = notebook.review(db, id)
-  latest_id = notebook.reviews(db).last_where(((_, it)) => it.year == review.year)?.0
+  newest = notebook.newest_reviews(db)
+  newest_id = newest.get(review.year)?.0
 
   SignedReview {
     year: review.year,
@@ -220,6 +221,6 @@ export query signed(
     figures: review.figures,
     acknowledgment: notebook.acknowledgment(db, id)
       .map(it => ShownAcknowledgment { comment: it.comment, on: zone.to_local(it.saved_at).date }),
-    replaced_by: if latest_id == id { none } else { latest_id },
+    replaced_by: if newest_id == id { none } else { newest_id },
   }
 }

@@ -50,7 +50,8 @@ pub fn glance(db: State, notebook: Notebook, year: Year, today: Date) -> Glance 
   claim result.assessed == assess(counted.map(((_, note)) => note.evidence()), year, today)
 
   evidence = notebook.counted_notes(db, year).map(((_, note)) => note.evidence())
-  review = copy notebooks.reviews_of_year(db, notebook, year).first()
+  newest = notebook.newest_reviews(db)
+  review = newest.get(year).map(((id, verdict)) => notebooks.as_listed(db, notebook, id, verdict))
 
   Glance {
     id: notebook.employee_id,
@@ -66,7 +67,7 @@ pub fn glance(db: State, notebook: Notebook, year: Year, today: Date) -> Glance 
 fn stage(db: State, notebook: Notebook, year: Year, review: ListedReview?) -> Stage {
   if not notebook.draft(db, year).is_blank() { return :drafted }
   match review {
-    some(latest) => if latest.is_acknowledged { :acknowledged } else { :signed }
+    some(newest) => if newest.is_acknowledged { :acknowledged } else { :signed }
     none => :not_started
   }
 }
