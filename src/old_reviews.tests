@@ -31,11 +31,13 @@ test "a review that was saved without figures gets the ones that it showed" {
 
   expect review.notes == notes and review.rating == 5 and review.summary == "Good"
 
-  year = review.figures.assessed
-  expect year.quarters.map(it => it.coverage) == [:covered, :missing, :crowded, :to_come]
-  expect year.quarters.filter_map(it => it.average) == [200, 425] and year.result == 313
-  expect year.recent_count == 2 and year.recent_average == 500 and not year.is_mostly_recent
-  expect year.hindsight_count == 1 and year.earlier is none
+  assessed = review.figures.assessed
+  expect assessed.quarters.map(it => it.coverage) == [:covered, :missing, :crowded, :to_come]
+  expect assessed.quarters.filter_map(it => it.average) == [200, 425] and assessed.result == 313
+  expect assessed.recent_count == 2
+    and assessed.recent_average == 500
+    and not assessed.is_mostly_recent
+  expect assessed.hindsight_count == 1 and assessed.earlier is none
   expect review.figures.fit is some(:leans_on_recent_weeks)
   expect review.figures.qualities.map(it => it.count) == [5, 0, 0, 0, 0, 0]
 }

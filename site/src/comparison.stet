@@ -6,16 +6,16 @@ import ../../share/scores { Score, score_text }
 import ./figures { note_count, score_or_dash }
 
 // Without a `rating_label`, there's no line for a rating.
-pub view Comparison(year: Assessment, rating: Mark? = none, rating_label: Text? = none) {
+pub view Comparison(assessed: Assessment, rating: Mark? = none, rating_label: Text? = none) {
   <div class="comparison">
     <Lane
       class="whole-year"
       label="The whole year"
-      detail={working(year)}
-      figure={score_or_dash(year.result)}
-      at={year.result}
+      detail={working(assessed)}
+      figure={score_or_dash(assessed.result)}
+      at={assessed.result}
     />
-    if year.earlier is some(earlier) {
+    if assessed.earlier is some(earlier) {
       <Lane
         class="earlier-result"
         label="The earlier result"
@@ -36,9 +36,9 @@ pub view Comparison(year: Assessment, rating: Mark? = none, rating_label: Text? 
     <Lane
       class="recent"
       label="The last six weeks"
-      detail={note_count(year.recent_count)}
-      figure={score_or_dash(year.recent_average)}
-      at={year.recent_average}
+      detail={note_count(assessed.recent_count)}
+      figure={score_or_dash(assessed.recent_average)}
+      at={assessed.recent_average}
     />
     <div class="ticks" aria-hidden="true">
       for mark in all_marks { <span>"{mark}"</span> }
@@ -57,8 +57,9 @@ view Lane(label: Str, detail: Str, figure: Str, at: Score?, ...div) {
 }
 
 // The sum behind the result, so that anyone can check it.
-fn working(year: Assessment) -> Text {
-  averages = year.quarters.filter_map(figures => figures.average).map(score => score_text(score))
+fn working(assessed: Assessment) -> Text {
+  averages =
+    assessed.quarters.filter_map(figures => figures.average).map(score => score_text(score))
   match averages.size {
     0 => "No quarter has notes"
     1 => "From just one quarter"

@@ -58,9 +58,9 @@ pub view CoverageBadge(coverage: Coverage) {
   }
 }
 
-pub view QuarterStrip(year: Assessment) {
+pub view QuarterStrip(assessed: Assessment) {
   <ol class="strip">
-    for figures in year.quarters {
+    for figures in assessed.quarters {
       <li class="is-{figures.coverage.name}">
         <b>"Q{figures.quarter} {score_or_dash(figures.average)}"</b>
         <small>

@@ -11,14 +11,14 @@ type Tone = success | warning | danger
 data Finding { key title: Text, detail: Text, tone: Tone = :warning, reason: Text? = none }
 
 pub view Findings(
-  year: Assessment,
+  assessed: Assessment,
   withdrawn_count: Int,
   rating: Mark? = none,
   fit: Fit? = none,
   reason: Text? = none,
 ) {
   live about_counted =
-    about_rating(year, rating, fit, reason) + about_quarters(year) + about_timing(year)
+    about_rating(assessed, rating, fit, reason) + about_quarters(assessed) + about_timing(assessed)
 
   <ul class="findings">
     for finding in @about_counted + about_withdrawn(withdrawn_count) {
@@ -53,8 +53,13 @@ pub view FitBadge(rating: Mark, result: Score?, fit: Fit?) {
   }
 }
 
-fn about_rating(year: Assessment, proposed: Mark?, judged: Fit?, reason: Text?) -> List<Finding> {
-  (some(rating), some(fit), some(score)) = (proposed, judged, year.result) else return []
+fn about_rating(
+  assessed: Assessment,
+  proposed: Mark?,
+  judged: Fit?,
+  reason: Text?,
+) -> List<Finding> {
+  (some(rating), some(fit), some(score)) = (proposed, judged, assessed.result) else return []
   gap = rating * 100 - score
   side = if gap > 0 { "above" } else { "below" }
   distance = "A {rating} is {score_text(gap.abs())} {side} the year's {score_text(score)}"
@@ -72,12 +77,12 @@ fn about_rating(year: Assessment, proposed: Mark?, judged: Fit?, reason: Text?) 
     }
     :leans_on_recent_weeks => Finding {
       title: "The rating leans on the last six weeks",
-      detail: "{distance}, and those weeks average {score_or_dash(year.recent_average)}.",
+      detail: "{distance}, and those weeks average {score_or_dash(assessed.recent_average)}.",
       tone: :danger,
     }
     :rests_on_recent_weeks => Finding {
       title: "The rating rests on the last six weeks",
-      detail: "The year's result is {score_text(score)}, but without those weeks {what_is_left(year.earlier?.result)}.",
+      detail: "The year's result is {score_text(score)}, but without those weeks {what_is_left(assessed.earlier?.result)}.",
       tone: :danger,
     }
     :hangs_on_one_note(note) => Finding {
@@ -94,26 +99,26 @@ fn what_is_left(left: Score?) -> Text {
   "the result is {score_text(score)}"
 }
 
-fn about_quarters(year: Assessment) -> List<Finding> {
+fn about_quarters(assessed: Assessment) -> List<Finding> {
   var found = List<Finding>()
-  if subject(year, :missing) is some(they_are) {
+  if subject(assessed, :missing) is some(they_are) {
     found.push(Finding {
       title: "{they_are} missing",
       detail: "A quarter without notes is left out of the average, so the result says nothing about it.",
     })
   }
 
-  if subject(year, :to_come) is some(they_are) {
+  if subject(assessed, :to_come) is some(they_are) {
     found.push(Finding {
       title: "{they_are} still to come",
-      detail: "This covers only part of {year.year}.",
+      detail: "This covers only part of {assessed.year}.",
     })
   }
 
-  for figures in year.quarters_that_are(:crowded) {
+  for figures in assessed.quarters_that_are(:crowded) {
     found.push(Finding {
       title: "Q{figures.quarter} is crowded",
-      detail: "It has {figures.count} of {note_count(year.count)}, but counts as just one quarter.",
+      detail: "It has {figures.count} of {note_count(assessed.count)}, but counts as just one quarter.",
     })
   }
 
@@ -128,31 +133,31 @@ fn about_quarters(year: Assessment) -> List<Finding> {
 }
 
 // The start of a sentence about the quarters with this coverage, such as "Q1 and Q3 are".
-fn subject(year: Assessment, coverage: Coverage) -> Text? {
-  names = year.quarters_that_are(coverage).map(figures => "Q{figures.quarter}")
+fn subject(assessed: Assessment, coverage: Coverage) -> Text? {
+  names = assessed.quarters_that_are(coverage).map(figures => "Q{figures.quarter}")
   if names.is_empty() { return none }
   "{locale.list(names)} {if names.size == 1 { "is" } else { "are" }}"
 }
 
-fn about_timing(year: Assessment) -> List<Finding> {
+fn about_timing(assessed: Assessment) -> List<Finding> {
   var found = List<Finding>()
-  if year.is_mostly_recent {
-    is_all = year.recent_count == year.count
+  if assessed.is_mostly_recent {
+    is_all = assessed.recent_count == assessed.count
     found.push(Finding {
       title: if is_all {
         "Everything rests on the last six weeks"
       } else {
         "Most notes are from the last six weeks"
       },
-      detail: "The weeks up to {locale.date(year.last_day)} have {year.recent_count} of {note_count(year.count)}.",
+      detail: "The weeks up to {locale.date(assessed.last_day)} have {assessed.recent_count} of {note_count(assessed.count)}.",
       tone: if is_all { :danger } else { :warning },
     })
   }
 
-  if year.hindsight_count > 0 {
+  if assessed.hindsight_count > 0 {
     found.push(Finding {
-      title: "Marked in hindsight: {year.hindsight_count} of {note_count(year.count)}",
-      detail: "A mark that's given over {year.hindsight_days} days later can be colored by what came after.",
+      title: "Marked in hindsight: {assessed.hindsight_count} of {note_count(assessed.count)}",
+      detail: "A mark that's given over {assessed.hindsight_days} days later can be colored by what came after.",
     })
   }
 

@@ -63,7 +63,7 @@ view OwnYear(overview: Overview) {
       }
     </hgroup>
     if overview.manager is not none or @assessed.count > 0 {
-      <QuarterStrip year={@assessed}/>
+      <QuarterStrip assessed={@assessed}/>
       <p class="own-result">
         <b>{score_or_dash(@assessed.result)}</b> <small class="muted">
           {note_count(@assessed.count)}

@@ -29,7 +29,7 @@ pub view News(items: List<NewsItem>) {
       for item in items key item.id {
         <li>
           <div>
-            <a href={address_of(item)}>"{item.who} {describe(item.what)}"</a>
+            <a href={link_to(item)}>"{item.who} {describe(item.what)}"</a>
             <small>{item.words}</small>
           </div>
           <RelativeTime class="muted" at={item.at}/>
@@ -48,7 +48,7 @@ table describe(what: Happening) -> Str {
   :acknowledged => "acknowledged their review"
 }
 
-fn address_of(item: NewsItem) -> Href {
+fn link_to(item: NewsItem) -> Href {
   if item.what is :signed | :acknowledged { return "/reviews/{item.employee_id}/{item.id}" }
   "/notebooks/{item.employee_id}/{item.year}#note-{item.id}"
 }

@@ -13,7 +13,7 @@ pub data NoteFilter { search: Text = "", quality: Quality? = none }
 pub view SearchableNotes(
   cover: Cover,
   entries: List<Entry>,
-  year: Assessment,
+  assessed: Assessment,
   edit filter: NoteFilter,
 ) {
   live found = entries.filter(entry => @filter.matches(entry))
@@ -32,9 +32,11 @@ pub view SearchableNotes(
       </select>
     </div>
   }
-  <NoteList entries={@found} employee_name={cover.name} year={year}>
+  <NoteList entries={@found} employee_name={cover.name} assessed={assessed}>
     view buttons(entry) {
-      if entry.may_change { <NoteButtons employee_id={cover.id} entry={entry} today={cover.today}/> }
+      if entry.may_change {
+        <NoteButtons employee_id={cover.id} entry={entry} today={cover.today}/>
+      }
     }
   </NoteList>
 }
@@ -49,17 +51,21 @@ fn NoteFilter.matches(self, entry: Entry) -> Bool {
 pub view NoteList(
   entries: List<Entry>,
   employee_name: Text,
-  year: Assessment,
+  assessed: Assessment,
   buttons: view(Entry) = view(_) {},
 ) {
-  for figures in year.quarters.reversed() if figures.coverage is not :to_come {
+  for figures in assessed.quarters.reversed() if figures.coverage is not :to_come {
     listed = entries.filter(entry => quarter_of(entry.evidence.observation.date) == figures.quarter)
     <div class="quarter">
       <QuarterHeading figures={figures}/>
       if not listed.is_empty() {
         <ul class="notes">
           for entry in listed {
-            <NoteCard entry={entry} employee_name={employee_name} hindsight_days={year.hindsight_days}>
+            <NoteCard
+              entry={entry}
+              employee_name={employee_name}
+              hindsight_days={assessed.hindsight_days}
+            >
               buttons(entry)
             </NoteCard>
           }

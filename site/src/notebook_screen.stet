@@ -47,15 +47,20 @@ view NotebookScreen(
   </tabs.Tabs>
   <tabs.Panel id="notebook" class="stack">
     if @tab is :review {
-      <ReviewTab cover={@cover} pages={@pages} year={@assessed} is_revising={edit @is_revising}/>
+      <ReviewTab
+        cover={@cover}
+        pages={@pages}
+        assessed={@assessed}
+        is_revising={edit @is_revising}
+      />
     }
-    <YearChart entries={@pages.entries} year={@assessed} on.pick={show_note(value)}/>
+    <YearChart entries={@pages.entries} assessed={@assessed} on.pick={show_note(value)}/>
     match @tab {
       :notes => <SearchableNotes
         cover={@cover}
         filter={edit @filter}
         entries={@pages.entries}
-        year={@assessed}
+        assessed={@assessed}
       />
       :review => <QualityTable qualities={figures.by_quality(@pages.entries)}/>
     }

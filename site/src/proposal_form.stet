@@ -21,10 +21,10 @@ type Button = save | sign
 fn pressed(button: Button) -> Button { button }
 
 // The comparison follows the rating as it's chosen, before anything is saved.
-pub view ProposalForm(cover: Cover, pages: NotebookYear, year: Assessment) {
+pub view ProposalForm(cover: Cover, pages: NotebookYear, assessed: Assessment) {
   var draft = Draft.of(pages.draft)
   live proposed = @draft.rating.value() else none
-  live fit = fit_of(pages.entries, year.year, cover.today, try @proposed)
+  live fit = fit_of(pages.entries, assessed.year, cover.today, try @proposed)
   live decision = calls.deciding_on(pages.fingerprint)
   live saved_draft = calls.deciding_on(pages.draft)
 
@@ -34,17 +34,18 @@ pub view ProposalForm(cover: Cover, pages: NotebookYear, year: Assessment) {
     _ = final_reason(@fit, proposal.reason)  // The server judges this again, on its own day.
 
     // A name can imitate an address or reverse the text after it, so it comes last, and apart.
-    question = "Sign the {year.year} review of {cover.address} as {rating}, {mark_label(rating)}?"
+    question =
+      "Sign the {assessed.year} review of {cover.address} as {rating}, {mark_label(rating)}?"
     detail = "A signed review can't be changed or deleted. Your rating, any reason that it needs and your summary will be shown, beside these findings, to {cover.name}."
     if not await dialog.confirm(question, detail, accept: "Sign") { return none }
-    await Server.reviews.sign(cover.id, year.year, @decision.seen, proposal)
+    await Server.reviews.sign(cover.id, assessed.year, @decision.seen, proposal)
   }
 
   <div class="worksheet">
     <div class="card stack">
-      <Comparison year={year} rating={@proposed} rating_label="Proposed rating"/>
+      <Comparison assessed={assessed} rating={@proposed} rating_label="Proposed rating"/>
       <Findings
-        year={year}
+        assessed={assessed}
         withdrawn_count={withdrawn_count(pages.entries)}
         rating={@proposed}
         fit={@fit}
@@ -58,7 +59,7 @@ pub view ProposalForm(cover: Cover, pages: NotebookYear, year: Assessment) {
         // allow(unchecked-edit): this only reads which button was pressed.
         match pressed(form) {
           :save => {
-            await Server.reviews.save_draft(cover.id, year.year, form)
+            await Server.reviews.save_draft(cover.id, assessed.year, form)
             toasts.show("Draft saved.", kind: :success)
           }
           :sign => {
@@ -99,7 +100,7 @@ pub view ProposalForm(cover: Cover, pages: NotebookYear, year: Assessment) {
             on.click={
               if not await confirm_discarding() { return }
               typed = typing_for_this_review()  // The call can take the form off the screen.
-              await Server.reviews.discard_draft(cover.id, year.year, @saved_draft.seen)
+              await Server.reviews.discard_draft(cover.id, assessed.year, @saved_draft.seen)
               for kept in typed { drafts.discard(kept) }
               form.reset()
             }

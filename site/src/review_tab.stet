@@ -9,18 +9,23 @@ import ./findings { Findings }
 import ./mark_views { MarkChip }
 import ./proposal_form { ProposalForm }
 
-pub view ReviewTab(cover: Cover, pages: NotebookYear, year: Assessment, edit is_revising: Bool) {
+pub view ReviewTab(
+  cover: Cover,
+  pages: NotebookYear,
+  assessed: Assessment,
+  edit is_revising: Bool,
+) {
   live wants_form = pages.reviews.is_empty() or not pages.draft.is_blank() or @is_revising
 
   for i, review in pages.reviews {
     <ReviewLink employee_id={cover.id} review={review} is_replaced={i > 0}/>
   }
-  if year.count == 0 {
-    <p class="empty">"A review is built from notes, and {year.year} has none that count."</p>
+  if assessed.count == 0 {
+    <p class="empty">"A review is built from notes, and {assessed.year} has none that count."</p>
     if pages.draft.is_blank() { return }
   }
   if @wants_form and not cover.is_own {
-    <ProposalForm cover={cover} pages={pages} year={year}/>
+    <ProposalForm cover={cover} pages={pages} assessed={assessed}/>
   } else {
     <div class="row">
       <h2>"As the notes stand today"</h2>
@@ -29,8 +34,8 @@ pub view ReviewTab(cover: Cover, pages: NotebookYear, year: Assessment, edit is_
       }
     </div>
     <div class="card worksheet">
-      <Comparison year={year}/>
-      <Findings year={year} withdrawn_count={withdrawn_count(pages.entries)}/>
+      <Comparison assessed={assessed}/>
+      <Findings assessed={assessed} withdrawn_count={withdrawn_count(pages.entries)}/>
     </div>
   }
 }

@@ -42,9 +42,9 @@ view SignedReviewScreen(employee_id: Text, id: Text) at "/reviews/{employee_id}/
   }
   <div class="worksheet">
     <div class="card stack">
-      <Comparison year={@assessed} rating={@review.rating} rating_label="Signed rating"/>
+      <Comparison assessed={@assessed} rating={@review.rating} rating_label="Signed rating"/>
       <Findings
-        year={@assessed}
+        assessed={@assessed}
         withdrawn_count={@review.withdrawn.size}
         rating={@review.rating}
         fit={@review.figures.fit}
@@ -57,7 +57,7 @@ view SignedReviewScreen(employee_id: Text, id: Text) at "/reviews/{employee_id}/
       <Acknowledgment id={id} review={@review} is_own={@cover.is_own}/>
     </div>
   </div>
-  <YearChart entries={@review.entries} year={@assessed} on.pick={Window.focus("note-{value}")}/>
+  <YearChart entries={@review.entries} assessed={@assessed} on.pick={Window.focus("note-{value}")}/>
   <section>
     <h2>"By quality"</h2>
     <QualityTable qualities={@review.figures.qualities}/>
@@ -67,7 +67,7 @@ view SignedReviewScreen(employee_id: Text, id: Text) at "/reviews/{employee_id}/
       <h2>"The notes that it was based on"</h2>
       <p>"They're kept as they were at signing, whatever has changed in the notebook since."</p>
     </hgroup>
-    <NoteList entries={@review.entries} employee_name={@review.employee} year={@assessed}/>
+    <NoteList entries={@review.entries} employee_name={@review.employee} assessed={@assessed}/>
   </section>
   <WithdrawnNotes review={@review}/>
 }

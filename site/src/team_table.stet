@@ -47,7 +47,7 @@ pub view TeamTable(overview: Overview) {
             <Address address={report.address}/>
           </div>
         }
-        "quarters" => <QuarterStrip year={report.assessed}/>
+        "quarters" => <QuarterStrip assessed={report.assessed}/>
         "report.assessed.result" => <strong>{score_or_dash(report.assessed.result)}</strong>
         "report.last_note" => "{report.last_note.map(day => locale.relative_date(day, overview.today)) else "–"}"
         "stage" => {

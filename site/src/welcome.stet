@@ -22,8 +22,8 @@ pub view Welcome() {
       <figcaption class="muted">
         "For example, an ordinary year with a dazzling December:"
       </figcaption>
-      <QuarterStrip year={@example}/>
-      <Comparison year={@example} rating={5} rating_label="Proposed rating"/>
+      <QuarterStrip assessed={@example}/>
+      <Comparison assessed={@example} rating={5} rating_label="Proposed rating"/>
     </figure>
   </main>
 }

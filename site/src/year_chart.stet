@@ -7,12 +7,12 @@ import ../../share/entry { Entry }
 import ../../share/marks { all_marks, mark_label }
 import ./figures { CoverageBadge, counted, note_count, score_or_dash }
 
-pub view YearChart(entries: List<Entry>, year: Assessment, on.pick: Text) {
+pub view YearChart(entries: List<Entry>, assessed: Assessment, on.pick: Text) {
   live dots = counted(entries).reversed()
 
-  <figure class="chart" aria-label="The marks of {year.year}, by date">
+  <figure class="chart" aria-label="The marks of {assessed.year}, by date">
     <div class="chart-heads">
-      for figures in year.quarters { <QuarterHead figures={figures}/> }
+      for figures in assessed.quarters { <QuarterHead figures={figures}/> }
     </div>
     <div class="plot">
       for mark in all_marks {
@@ -20,8 +20,8 @@ pub view YearChart(entries: List<Entry>, year: Assessment, on.pick: Text) {
           "{mark}"
         </span>
       }
-      <RecentBand year={year}/>
-      for figures in year.quarters {
+      <RecentBand assessed={assessed}/>
+      for figures in assessed.quarters {
         <div class="plot-quarter is-{figures.coverage.name}">
           if figures.average is some(average) {
             <div class="average-line" style.bottom="{height_of(average)}%"></div>
@@ -52,16 +52,16 @@ view QuarterHead(figures: QuarterFigures) {
   </div>
 }
 
-view RecentBand(year: Assessment) {
-  if year.last_day.year != year.year { return }
+view RecentBand(assessed: Assessment) {
+  if assessed.last_day.year != assessed.year { return }
 
-  first_day = year.last_day.plus_days(1 - year.recent_days) else return
-  start = if first_day.year < year.year { 0.0 } else { across(first_day, 0.0) }
+  first_day = assessed.last_day.plus_days(1 - assessed.recent_days) else return
+  start = if first_day.year < assessed.year { 0.0 } else { across(first_day, 0.0) }
 
   <div
     class="recent-band"
     style.left="{start.round_to(1)}%"
-    style.width="{(across(year.last_day, 1.0) - start).round_to(1)}%"
+    style.width="{(across(assessed.last_day, 1.0) - start).round_to(1)}%"
   >
     <span>"Last six weeks"</span>
   </div>
