@@ -3,7 +3,7 @@
 import ../../share/assessment { Assessment }
 import ../../share/marks { Mark, all_marks, mark_label }
 import ../../share/scores { Score, score_text }
-import ./figures { note_count, score_or_dash }
+import ./figure_views { note_count, score_or_dash }
 
 // Without a `rating_label`, there's no line for a rating.
 pub view Comparison(assessed: Assessment, rating: Mark? = none, rating_label: Text? = none) {

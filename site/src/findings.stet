@@ -4,7 +4,7 @@ import locale
 import ../../share/assessment { Assessment, Coverage, Fit }
 import ../../share/marks { Mark }
 import ../../share/scores { Score, score_text }
-import ./figures { note_count, score_or_dash }
+import ./figure_views { note_count, score_or_dash }
 
 type Tone = success | warning | danger
 

@@ -3,7 +3,7 @@ import time { Year }
 import ../../src/managing
 import ../../src/news
 import ../../src/team { Overview }
-import ./figures { QuarterStrip, note_count, score_or_dash }
+import ./figure_views { QuarterStrip, note_count, score_or_dash }
 import ./layout { Shell }
 import ./news_views { Errands, News }
 import ./requests { AskButton, ReceivedRequest, SentRequests }

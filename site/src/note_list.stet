@@ -5,7 +5,7 @@ import ../../share/entry { Entry }
 import ../../share/marks { Quality }
 import ../../share/scores { quarter_of, score_text }
 import ../../src/notebooks { Cover }
-import ./figures { CoverageBadge, note_count }
+import ./figure_views { CoverageBadge, note_count }
 import ./note_card { NoteButtons, NoteCard }
 
 pub data NoteFilter { search: Text = "", quality: Quality? = none }

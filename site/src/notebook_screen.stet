@@ -4,7 +4,7 @@ import time { Year }
 import widgets/tabs
 import ../../src/notebooks { Cover }
 import ./address_view { Address }
-import ./figures
+import ./entry_figures { assess_entries, qualities_in }
 import ./layout { Shell }
 import ./note_forms { NewNoteDialog }
 import ./note_list { NoteFilter, SearchableNotes }
@@ -24,7 +24,7 @@ view NotebookScreen(
 ) at "/notebooks/{id}/{year}" in Shell {
   live cover = await Server.notebooks.cover(id)
   live pages = await Server.notebooks.one_year(id, year)
-  live assessed = figures.assess(@pages.entries, year, @cover.today)
+  live assessed = assess_entries(@pages.entries, year, @cover.today)
   var filter = NoteFilter {}
   var is_revising = false
 
@@ -62,7 +62,7 @@ view NotebookScreen(
         entries={@pages.entries}
         assessed={@assessed}
       />
-      :review => <QualityTable qualities={figures.by_quality(@pages.entries)}/>
+      :review => <QualityTable qualities={qualities_in(@pages.entries)}/>
     }
   </tabs.Panel>
 }

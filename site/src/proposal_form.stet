@@ -11,7 +11,7 @@ import ../../share/marks { Proposal, Reason, all_marks, mark_label }
 import ../../src/notebooks { Cover, NotebookYear }
 import ../../src/reviews
 import ./comparison { Comparison }
-import ./figures { fit_of, withdrawn_count }
+import ./entry_figures { fit_to_entries, withdrawn_count }
 import ./findings { Findings }
 import ./mark_views { MarkChoice }
 
@@ -24,7 +24,7 @@ fn pressed(button: Button) -> Button { button }
 pub view ProposalForm(cover: Cover, pages: NotebookYear, assessed: Assessment) {
   var draft = Draft.of(pages.draft)
   live proposed = @draft.rating.value() else none
-  live fit = fit_of(pages.entries, assessed.year, cover.today, try @proposed)
+  live fit = fit_to_entries(pages.entries, assessed.year, cover.today, try @proposed)
   live decision = calls.deciding_on(pages.fingerprint)
   live saved_draft = calls.deciding_on(pages.draft)
 

@@ -2,7 +2,7 @@
 import fields
 import extra/data_table
 import ../../share/scores { QualityFigures, Score }
-import ./figures { score_or_dash }
+import ./figure_views { score_or_dash }
 
 pub data QualityRow {
   quality: Text,

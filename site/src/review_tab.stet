@@ -4,7 +4,7 @@ import locale
 import ../../share/assessment { Assessment }
 import ../../src/notebooks { Cover, ListedReview, NotebookYear }
 import ./comparison { Comparison }
-import ./figures { withdrawn_count }
+import ./entry_figures { withdrawn_count }
 import ./findings { Findings }
 import ./mark_views { MarkChip }
 import ./proposal_form { ProposalForm }

@@ -9,7 +9,7 @@ import ../../src/managing
 import ../../src/notebooks { ListedReview }
 import ../../src/team { Glance, Overview }
 import ./address_view { Address }
-import ./figures { QuarterStrip, score_or_dash }
+import ./figure_views { QuarterStrip, score_or_dash }
 import ./findings { FitBadge }
 import ./mark_views { MarkChip }
 import ./note_forms { NewNoteDialog }

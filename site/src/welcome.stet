@@ -3,7 +3,7 @@ import time { Date }
 import ../../share/assessment { Assessment, Evidence, assess }
 import ../../share/marks { Mark, Observation }
 import ./comparison { Comparison }
-import ./figures { QuarterStrip }
+import ./figure_views { QuarterStrip }
 import ./layout { app_name }
 import ./sign_in { SignInForm }
 

@@ -5,7 +5,8 @@ import time { Date }
 import ../../share/assessment { Assessment, QuarterFigures }
 import ../../share/entry { Entry }
 import ../../share/marks { all_marks, mark_label }
-import ./figures { CoverageBadge, counted, note_count, score_or_dash }
+import ./entry_figures { counted }
+import ./figure_views { CoverageBadge, note_count, score_or_dash }
 
 pub view YearChart(entries: List<Entry>, assessed: Assessment, on.pick: Text) {
   live dots = counted(entries).reversed()

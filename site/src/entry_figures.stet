@@ -1,10 +1,10 @@
-// The figures that several screens show, and the words for them.
+// Runs share/'s arithmetic on a notebook's entries, leaving out the withdrawn ones.
 import time { Date, Year }
-import ../../share/assessment { Assessment, Coverage, Fit }
+import ../../share/assessment { Assessment, Fit }
 import ../../share/entry { Entry }
 import ../../share/footing
 import ../../share/marks { Mark }
-import ../../share/scores { QualityFigures, Score, score_text }
+import ../../share/scores { QualityFigures }
 
 pub fn counted(entries: [Entry]) -> List<Entry> {
   claim every entry in result { entries.has(entry) and not entry.is_withdrawn }
@@ -15,7 +15,7 @@ pub fn counted(entries: [Entry]) -> List<Entry> {
 
 pub fn withdrawn_count(entries: [Entry]) -> Int { entries.count(entry => entry.is_withdrawn) }
 
-pub fn assess(entries: [Entry], year: Year, today: Date) -> Assessment {
+pub fn assess_entries(entries: [Entry], year: Year, today: Date) -> Assessment {
   spec standing = entries.filter(entry => not entry.is_withdrawn)
 
   claim result == assessment.assess(standing.map(entry => entry.evidence), year, today)
@@ -26,7 +26,7 @@ pub fn assess(entries: [Entry], year: Year, today: Date) -> Assessment {
   assessment.assess(counted(entries).map(entry => entry.evidence), year, today)
 }
 
-pub fn fit_of(entries: [Entry], year: Year, today: Date, rating: Mark) -> Fit? {
+pub fn fit_to_entries(entries: [Entry], year: Year, today: Date, rating: Mark) -> Fit? {
   footing.fit_of(as_written(entries).map(entry => entry.evidence), year, today, rating)
 }
 
@@ -37,41 +37,10 @@ fn as_written(entries: [Entry]) -> List<Entry> {
   counted(entries).sorted_by(entry => entry.id[..])
 }
 
-pub fn by_quality(entries: [Entry]) -> List<QualityFigures> {
+pub fn qualities_in(entries: [Entry]) -> List<QualityFigures> {
   spec standing = entries.filter(entry => not entry.is_withdrawn)
 
   claim result == scores.by_quality(standing.map(entry => entry.evidence.observation))
 
   scores.by_quality(counted(entries).map(entry => entry.evidence.observation))
-}
-
-pub fn score_or_dash(score: Score?) -> Text { score_text(score else return "–") }
-
-pub fn note_count(count: Int) -> Text { count.with_noun("note", "notes") }
-
-pub view CoverageBadge(coverage: Coverage) {
-  match coverage {
-    :to_come => <span class="badge">"To come"</span>
-    :missing => <span class="badge danger">"Missing"</span>
-    :crowded => <span class="badge warning">"Crowded"</span>
-    :covered => {}
-  }
-}
-
-pub view QuarterStrip(assessed: Assessment) {
-  <ol class="strip">
-    for figures in assessed.quarters {
-      <li class="is-{figures.coverage.name}">
-        <b>"Q{figures.quarter} {score_or_dash(figures.average)}"</b>
-        <small>
-          match figures.coverage {
-            :to_come => "to come"
-            :missing => "missing"
-            :covered => "{note_count(figures.count)}"
-            :crowded => "{figures.count}, crowded"
-          }
-        </small>
-      </li>
-    }
-  </ol>
 }
