@@ -1,19 +1,40 @@
 # The Whole Year's Review
 
-A performance review notebook. Through the year, a manager writes short dated notes about an employee, each with a quality and a mark, and the employee can respond to them. The app averages each quarter by itself, gives the quarters equal weight, and sets that result beside the manager's rating. It points out missing and crowded quarters, notes that were marked in hindsight, and a rating that leans or rests on the last six weeks, or hangs on one note. A rating with a red finding can't be signed without a reason. A signed review keeps the notes that it was based on, and the names that it was signed with. People may share a name, so a manager sees each employee's address beside it, and a signed review gives both people's.
+This web app is a notebook for fair performance reviews. Through the year, a manager writes short dated notes about an employee, each with a quality and a mark from 1 to 5. The employee can respond to them, and only those two can open the notebook.
 
-    stet run --watch    # serves it at http://127.0.0.1:8081, and needs Node 22.15 or later
-    stet prove          # proves the claims
-    stet test --scripts
-    slow/both_years.sh  # tries the largest notebook
+At review time, the app averages each quarter by itself and gives the quarters equal weight. It sets that result beside the manager's rating, and points out what's thin, such as an empty quarter or a rating that rests on the last six weeks. A signed review keeps the notes that it was based on.
 
-To try it from an empty start:
-1. Start it with an admin: `ADMIN_EMAIL=admin@example.com ADMIN_PASSWORD=try-the-whole-year stet run --watch`.
-2. Open http://127.0.0.1:8081, and sign in with those. Under "People", invite Eli as eli@example.com.
+## Trying it
+These steps go from an empty start to a signed review, and give the same figures on any day. You need Stet, and Node 22.15 or later.
+
+1. Start the app with an admin, who will also be the manager:
+
+       ADMIN_EMAIL=admin@example.com ADMIN_PASSWORD=try-the-whole-year stet run --watch
+
+2. Open http://127.0.0.1:8081, and sign in with that address and password. Under "People", invite Eli as eli@example.com.
 3. `stet run` prints the mail that it would send. Open its link in a second browser or a private window, choose a password, and sign in as Eli.
-4. As the admin, go to "Home", choose "Add someone" and give Eli's address. As Eli, accept.
-5. As the admin, choose Eli and write a note. Notes can be dated last year too, so you can try a whole review at once.
+4. As the admin, go to "Home", choose "Add someone" and give Eli's address. As Eli, choose "Accept".
+5. As the admin, choose Eli, and then choose last year at the top of his notebook. Use "Write a note" to add these six, all dated last year.
 
+   | What happened? | When | Quality | Mark |
+   |-|-|-|-|
+   | Sent every report on time. | February 1 | Reliability | 3 Solid |
+   | Wrote a clear audit. | May 1 | Craft | 3 Solid |
+   | Found a new carrier in a day. | November 21 | Initiative | 5 Outstanding |
+   | Covered two shifts. | November 24 | Teamwork | 5 Outstanding |
+   | Missed no order in the rush. | November 27 | Reliability | 5 Outstanding |
+   | Fit the plan on one page. | November 30 | Communication | 5 Outstanding |
+
+6. Open the "Review" tab, and propose "4 Strong". Q1 and Q2 average 3.00 and Q4 averages 5.00, so the whole year is **3.67**. The last six weeks average **5.00**, and the earlier result, which leaves them out, is **3.00**. The app lists these findings:
+   - The rating rests on the last six weeks
+   - Q3 is missing
+   - Q4 is crowded
+   - Most notes are from the last six weeks
+   - Marked in hindsight: 6 of 6 notes
+7. The first finding is red, so the form asks for a reason. Type "November was the real test." there, and "A steady year with a strong finish." as the summary. Choose "Sign the review", and then "Sign".
+8. As Eli, follow the reminder on the home screen. The signed review has the same figures and findings, the reason and all six notes. Choose "Acknowledge".
+
+## Accounts
 Joining is by invitation alone. Staff can invite people, disable them, and remove a manager who has left. Admins also give roles, and can demote or disable each other. Neither role opens anyone's notebook. Once someone has joined, only they can change their name, under "Your account". NOTES.md has all the rules.
 
 An invitation's address has to be all ASCII, so that a letter from another alphabet can't pass for a colleague's. A lookalike such as examp1e.com is still possible, so read a request's address with care. An account that already has an address outside ASCII can't ask to manage anyone, but it keeps its team, so look for those under "People".
@@ -99,6 +120,10 @@ Only tested:
 The generated requests use fixed seeds, and don't get every route to save. `stet test` lists those that they miss, which have scenes that are written by hand. The search about reviews fails if it saves no draft.
 
 ## Finding your way
+    stet prove          # proves the claims
+    stet test --scripts # runs the tests
+    slow/both_years.sh  # tries the largest notebook
+
 - share/ has the arithmetic. Start with scores.stet and assessment.stet. footing.stet says what a rating rests on, and when it needs a reason.
 - src/ is the server. state.stet and records.stet have what's saved, rules.stet has the rules for changing it, access.stet says who may see what, and privacy.stet has the proofs about leaks and names.
 - site/ is the page, which starts in site/src/app.stet. Its tests are in src/screens/.
