@@ -65,7 +65,7 @@ Days are counted in the server's time zone.
 - An edited note says on which day it was last edited. Withdrawing isn't an edit, and nor is saving a note unchanged.
 - Changing a note's date or its mark counts as marking it afresh on that day. Changing its words or its quality doesn't.
 - A note's original date and mark are both shown whenever either differs from the present one, in the notebook and in a review, even if the note is withdrawn. Only the present ones count.
-- A half-written note or edit stays on the manager's device until they save it, press Cancel or sign out. Escape only puts it aside. Unsent words, in any form, may also be erased when a session ends by itself.
+- A half-written note or edit stays on the manager's device until they save it, press Cancel or sign out. Escape only puts it aside. A session that ends by itself may erase it too.
 
 ### Figures and findings
 - A year is a calendar year, in calendar quarters. A quarter that hasn't begun is shown as still to come, and not as missing.

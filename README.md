@@ -35,14 +35,32 @@ These steps go from an empty start to a signed review, and give the same figures
 8. As Eli, follow the reminder on the home screen. The signed review has the same figures and findings, the reason and all six notes. Choose "Acknowledge".
 
 ## Accounts
-Joining is by invitation alone. Staff can invite people, disable them, and remove a manager who has left. Admins also give roles, and can demote or disable each other. Neither role opens anyone's notebook. Once someone has joined, only they can change their name, under "Your account". NOTES.md has all the rules.
+Joining is by invitation alone. Staff can invite people, disable those of a lower rank, and remove a manager who has left. Admins also give roles, and can demote or disable each other. Neither role opens anyone's notebook. Nobody can disable or remove their own manager, so a lone admin has to appoint someone else to do it. Everyone can change their own name and password under "Your account".
 
-An invitation's address has to be all ASCII, so that a letter from another alphabet can't pass for a colleague's. A lookalike such as examp1e.com is still possible, so read a request's address with care. An account that already has an address outside ASCII can't ask to manage anyone, but it keeps its team, so look for those under "People".
+## Known limits
+**Telling people apart**
+- Names aren't checked, so go by addresses. A former manager's new name appears on their old notes, and a signed review keeps whatever names people had at that moment. Outside a signed review, a name with a right-to-left override can reverse the rest of its sentence.
+- A lookalike address such as examp1e.com is possible. An account with an address outside ASCII, from an earlier release or ADMIN_EMAIL, keeps its sign-in and its team and isn't marked, so its reviews can seem to be a colleague's. Look for those under "People".
+- An admin can invite a second account of their own, and disable or remove their manager from that.
+- A disabled person's request to manage someone can still be accepted. A few addresses, such as one with a slash, can have an account but can't be sent a request.
 
-Nobody can disable their own manager, though other staff can, by their ranks. So a lone admin has to appoint someone else to do it. The app can't tell whether two accounts are one person, so an admin who invites a second account of their own can disable or remove their manager from that.
+**What can't be undone**
+- Nobody can withdraw a former manager's note, even a false one. It counts in every later review of its year.
+- A note in the wrong notebook can only be reworded and withdrawn once it's answered or past its seven days, and a response goes on quoting its old words. Otherwise, words that an edit replaces aren't kept.
+- A departing manager can use up a year's 12 reviews, and leave their successor none.
+
+**Signing**
+- A manager who is stopped because the year has changed isn't told what changed, and can press again without reading a new response.
+- If a rating comes to need a reason at midnight, during the signing, a reason that was typed for another rating is published.
+- A reason, a summary or a name can look blank, since a character such as the empty Braille cell is accepted.
+- A signed review dates a response in its reader's time zone, so that can seem to come after the signing.
+
+**Words that are lost or left behind**
+- Unsent words can be lost when a session ends, and an employee's unsent response or comment may not outlast a closed tab. Discarding a draft doesn't erase what was typed on another device.
+- The saved files aren't encrypted. Whoever runs the server can read them, including a deleted note's words.
 
 ## What's proved and what's tested
-The proofs trust Stet's store to keep what it's given, and say nothing of a call that panics. They don't cover the screens. REVIEWS.md has what reviewers have found, and what's still open.
+The proofs trust Stet's store to keep what it's given, and say nothing of a call that panics. They don't cover the screens.
 
 ### What's saved
 These are proved of every call that saves, and checked again at each save. They don't vouch for what an earlier release saved.
