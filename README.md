@@ -60,93 +60,44 @@ Joining is by invitation alone. Staff can invite people, disable those of a lowe
 - The saved files aren't encrypted. Whoever runs the server can read them, including a deleted note's words.
 
 ## What's proved and what's tested
-The proofs trust Stet's store to keep what it's given, and say nothing of a call that panics. They don't cover the screens.
+NOTES.md has the rules that this page doesn't give. Below, "I" am an employee.
 
-### What's saved
-These are proved of every call that saves, and checked again at each save. They don't vouch for what an earlier release saved.
-- Nobody becomes my manager unless they sent a request to my address, and then only by something that I do. That it takes pressing Accept is only tested.
-- Nobody asks to be my manager, or becomes it, from an address with a character outside ASCII.
-- I can't remove my own manager.
-- Only my manager adds, edits or deletes notes about me, and only their own. Only I change my responses.
-- A note records the day that it was written, the day that it was last edited, and the day that its date or mark was last set. Nothing else moves those days, and an edited note says that it's edited.
-- A note is never given a date from before last year.
-- When a note's date or mark is first changed after its seven days, it keeps the original ones for good.
-- A withdrawn note is never edited or brought back.
-- A note that has a response, or is past its seven days, is never deleted or moved to another year. An old note with no record of its first day counts as past them.
-- A response keeps the note's wording from when I wrote the response, and from when I last edited it.
-- Only my manager signs my review, and it records the day of signing.
-- A review holds all of its year's notes and no others, each with its response, and with the withdrawn ones apart. It keeps the names that I, its signer and its notes' authors had then.
-- A review's figures and findings are those that its counted notes gave on the day of signing.
-- A review has a reason that isn't blank if its rating is off, leans on the last six weeks or rests on them. Otherwise it has none.
-- Only I acknowledge my review. Neither it nor the acknowledgment is ever changed or removed.
+### Proved
+The proofs cover the server and the arithmetic. They trust Stet's store to keep what it's given, and say nothing of the screens, of a call that panics, or of what an earlier release saved.
 
-For adding, editing and deleting a note, the days above are proved exactly, in the server's time zone. For signing and any other call, they're proved to within a day.
+- **Privacy.** My notebook opens for me and my current manager, whatever anyone is called. Anyone else who asks for it gets the same answer, whatever is saved. A saved draft makes no difference to the notebooks, reviews, news, reminders or team rows that anyone but its author is sent.
+- **Managers.** Nobody becomes my manager unless they asked from an ASCII address, and then only by something that I do. I can't remove or disable my own manager.
+- **Notes.** Only my manager changes notes about me, and only their own. A note records the days that it was written, last edited and last marked, and keeps its original date and mark if they're changed after its seven days. One that's answered or past those days never leaves its year, and a withdrawn one is never edited or brought back.
+- **Responses.** Only I change my responses, and each keeps the wording that it answered.
+- **Figures.** For whatever notes they're given, the quarters' averages, the year's result, the earlier result and each quality's result are right to the nearest hundredth. A quarter is called missing or crowded, a note recent or hindsight, and a rating agreeing or not, just as NOTES.md says.
+- **Signing.** Only my manager signs my review. It holds all of its year's notes with their responses, the figures that the counted ones gave and the names of that moment. It has a reason just if its rating needs one.
+- **Signed reviews.** A signed review is never changed or removed, and only I acknowledge it. My notebook always offers it, and it's sent as it was saved, with both people's addresses, whoever changes their name.
 
-These are proved of one call each:
-- Signing saves the year, rating and summary that were sent, and no reason but the signer's.
-- A call to disable my own manager is refused. The compiler checks that no other code disables an account.
-- Changing my name alters nobody else's, and no note, response, draft or manager. Every signed review is still sent just as it was, even an old one that kept no names. If my name stays the same, nothing is altered.
+### Checked on every call
+The server refuses to save a change that breaks one of these, but they aren't proved.
 
-### The figures
-The arithmetic is proved, for whatever notes it's given:
-- A quarter's average is the mean of its notes, and the year's result is the mean of those averages, each to the nearest hundredth. A missing quarter can't pull the result below the worst quarter.
-- Each quality's result is worked out in the same way. So is the earlier result, from just the notes before the last six weeks.
-- A quarter is called missing just when it has begun and has no notes.
-- A quarter is called crowded, and a note recent or marked in hindsight, just when NOTES.md says so.
-- A rating is called off, leans or rests on the last six weeks, hangs on one note or gets the green tick just when NOTES.md says so. So it never gets the tick if leaving out those weeks, or any one note, upsets it.
-- If a rating hangs on one note, leaving out the note that's named does upset it, and gives the result that's shown. Which of several is named is only tested.
-
-A signed review is proved to be sent with the figures, reason, names and notes that were saved with it.
-
-For a notebook and the home screen, the steps are proved: finding all of a year's notes, leaving the withdrawn ones out of the figures, and copying each note's days, original date and mark, and whether it's edited or withdrawn. That the server then sends those notes and figures, for the year that was asked for, is only tested.
-
-Reviews from before figures were saved get theirs from today's arithmetic as they're loaded, without the earlier result or the two findings that came with it. `stet check` refuses a change to the arithmetic that would alter them. Reviews from before withdrawn notes, earlier results or reasons were kept have none, and older drafts open with an empty reason. Reviews from before names were kept show those that their people joined under. How all these old reviews and drafts load is only tested.
-
-### Addresses, reminders and years
-These are proved of what the server sends:
-- I'm never sent a request from an address outside ASCII. That I'm sent the others is only tested.
-- A notebook and a row of the team table come with their employee's address, and a signed review with its employee's and its signer's.
-- Every signed review's year is among those that its notebook offers, that year lists it, and it opens for the employee and their current manager.
-
-It's proved that a year needs reviewing just when it has a note that counts, fewer than 12 reviews, and none that was signed on or after its October 1. That the home screen asks this of last year, for each of my team, is only tested. So is the label "Part of the year".
-
-### Who can read what
-These are proved:
-- A notebook opens for its employee and their current manager, and for nobody else. Anyone else who asks for it, one of its years or one of its reviews gets the same answer, whatever is saved.
-- A change of name makes no difference to who can open them.
-- A saved draft makes no difference to the notebooks, reviews, news, reminders or rows of the team table that anyone else is sent. That saving it leaves no other trace for them is only tested.
-
-The compiler checks that a query has to open a notebook to look inside a note, a response, a review or a draft. That the home screen opens them as the real user is only tested.
-
-It's also only tested that the home screen's lists, and refusals to save, give nothing away, such as by a count. Those tests play a scene twice, with a different note, response, draft, review, acknowledgment or address, and compare what an outsider is sent. Their outsiders include an admin, a former manager, and a new manager beside the old one's draft. Nothing checks how long a reply takes. The saved files aren't encrypted, so whoever runs the server can read them.
-
-### Not proved
-Checked on every call:
+- Only staff add an account, nobody is invited at an address outside ASCII, and an address never changes.
+- Once I've joined, nobody else changes my name, and the one that I joined under is kept.
 - A note isn't dated later than the day that it was marked.
-- Only staff add an account or set someone else's name or address, and an account's address never changes.
-- Nobody is invited at an address outside ASCII.
-- Once I've joined, nobody else changes my name. The name that I joined under is kept for good.
-- The server's date is within a day of UTC's.
 
-Only tested:
-- **Saving:** that a valid name, note, edit, deletion, withdrawal, response, draft, signing or acknowledgment is accepted, and that a review gets the exact day of its signing.
-- **Names:** that the name I typed is the one that's saved, and the one that's shown outside signed reviews, on open screens too. That changing it keeps my password, role and sessions, makes no difference to what anyone may write, and stops no signing, deletion or withdrawal.
-- **Screens:** that each asks for the right person, year and day, and draws what it's sent. That includes counting withdrawn notes, offering Delete, Withdraw or Disable, judging a proposed rating and asking for its reason, the rating and finding in the team table, and each address being apart from its name. That a name can't reverse an address, or the text of a signed review, was checked in pictures, and the tests only check the markup that prevents it.
-- **A signed review's screen:** that it works out no figures of its own, and that it and its link show the names that it kept. The words "six weeks" and "half a point" are the page's, and aren't saved with a review.
-- **The rest:** that a call to join or a change of name sends no mail, who may disable whom by rank, the reminders and the news, the limits on sizes, that typing is kept, that a discarded draft's is erased, screens that are out of date, races, lost replies and crashes.
+### Only tested
+- Each screen asks for the right person, year and day, and draws what it's sent. That includes Accept being the button that accepts, and a signed review working out no figures of its own.
+- A notebook and the home screen are sent the right notes, figures, names, reminders and news. Some of the steps behind them are proved, but not the whole.
+- The home screen's lists, refusals to save and the saving of a draft give nothing away to an outsider. Nothing checks how long a reply takes.
+- A valid change is accepted, a review gets the exact day of its signing, and the right note is named when a rating hangs on several.
+- Reviews, notes and drafts from earlier releases still load.
+- The limits on sizes and ranks hold, typing is kept or discarded as it should be, and races, lost replies, crashes and screens that are out of date do no harm.
 
-The generated requests use fixed seeds, and don't get every route to save. `stet test` lists those that they miss, which have scenes that are written by hand. The search about reviews fails if it saves no draft.
+For a name that could reverse the text around it, the tests only check the markup that prevents it. The tests' generated requests don't get every route to save. `stet test` lists those that they miss, which have tests that are written by hand.
 
 ## Finding your way
-    stet prove          # proves the claims
-    stet test --scripts # runs the tests
-    slow/both_years.sh  # tries the largest notebook
-
 - share/ has the arithmetic. Start with scores.stet and assessment.stet. footing.stet says what a rating rests on, and when it needs a reason.
 - src/ is the server. state.stet and records.stet have what's saved, rules.stet has the rules for changing it, access.stet says who may see what, and privacy.stet has the proofs about leaks and names.
 - site/ is the page, which starts in site/src/app.stet. Its tests are in src/screens/.
 
-The page uses Stet's look, data tables, dialogs, menus, tabs, toasts, tooltips and icons. Stet has no chart, so that's drawn here. We left its combobox, since a list of people to pick from would show anyone who joins who else has, and six qualities fit in a plain select.
+`stet prove` proves the claims, `stet test --scripts` runs the tests, and slow/both_years.sh tries the largest notebook. Read AGENTS.md before you change anything.
+
+The page uses Stet's look, data tables, dialogs, menus, tabs, toasts, tooltips and icons. Stet has no chart, so that's drawn here. We left its combobox, since a list of people to pick from would show every member who else has joined, and six qualities fit in a plain select.
 
 ## Putting it online
 Stet's pages are experimental, and `stet doc KNOWN.pages` lists their known bugs.
