@@ -39,10 +39,9 @@ Who may see and do what:
 19. A signed review never changes. It keeps its notes, responses, names, figures, findings and reason as they were when it was signed, and it can be reached from its notebook for good.
 
 ## Other rules
-Days are counted in the server's time zone.
 
 ### Names and addresses
-- A name has up to 100 characters, isn't blank, and is shown as it was typed. Its owner can change it as often as they like, with no password. Until they've joined, inviting them again replaces it.
+- A name has up to 100 characters, isn't blank, and is shown as it was typed. Two people may share one. Its owner can change it as often as they like, with no password. Until they've joined, inviting them again replaces it.
 - A new name is shown at once, on open screens and on earlier notes, responses and news too. It isn't an edit or news, sends no mail, and doesn't stop anyone from signing, deleting or withdrawing on a screen from before it. Saving the present name changes nothing.
 - If a name is changed in another tab while it's being typed, the first save is stopped to say so, as with any other edit.
 - A signed review never shows present names. It has those that its employee, its signer and its notes' authors had at signing, and so do its link on the Review tab and its acknowledgment, even a later one. No name in it can reverse the text around it.

@@ -63,7 +63,7 @@ Joining is by invitation alone. Staff can invite people, disable those of a lowe
 NOTES.md has the rules that this page doesn't give. Below, "I" am an employee.
 
 ### Proved
-The proofs cover the server and the arithmetic. They trust Stet's store to keep what it's given, and say nothing of the screens, of a call that panics, or of what an earlier release saved.
+The proofs are about the server and the arithmetic. They trust Stet's store to keep what it's given, and say nothing of the screens, of a call that panics, or of what an earlier release saved. A day is proved exactly when a note is added, edited or deleted, and otherwise to within a day.
 
 - **Privacy.** My notebook opens for me and my current manager, whatever anyone is called. Anyone else who asks for it gets the same answer, whatever is saved. A saved draft makes no difference to the notebooks, reviews, news, reminders or team rows that anyone but its author is sent.
 - **Managers.** Nobody becomes my manager unless they asked from an ASCII address, and then only by something that I do. I can't remove or disable my own manager.
