@@ -22,8 +22,10 @@ pub fn address_of(name: Str) -> Email { Email.read("{name}@example.com") else ne
 
 // Someone whom the admin has invited, and who has signed in.
 pub fn colleague(name: Str, role: Role = :member) -> Colleague {
-  (client, id) = invited(name, role)
-  Colleague { client, id, address: address_of(name) }
+  (client, _) = invited(name, role)
+
+  // They ask for their id themselves, so that access.tests knows that it's theirs.
+  Colleague { client, id: client.send(Server.account.my_id()), address: address_of(name) }
 }
 
 // `Server.FILE.NAME(…)` makes the call that the page would. This sends it and returns the result,
