@@ -49,6 +49,9 @@ pub fn glance(db: State, notebook: Notebook, year: Year, today: Date) -> Glance 
   claim result.id == notebook.employee_id and result.address == db.addresses.row(result.id)
   claim result.assessed == assess(counted.map(((_, note)) => note.evidence()), year, today)
 
+  // Without this, the proof only passes after a long search.
+  prove identical(notebook.counted_notes(db, year), counted)
+
   evidence = notebook.counted_notes(db, year).map(((_, note)) => note.evidence())
   newest = notebook.newest_reviews(db)
   review = newest.get(year).map(((id, verdict)) => notebooks.as_listed(db, notebook, id, verdict))
