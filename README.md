@@ -9,9 +9,9 @@ These steps go from an empty start to a signed review, and give the same figures
 
 1. Start the app with an admin, who will also be the manager:
 
-       ADMIN_EMAIL=admin@example.com ADMIN_PASSWORD=try-the-whole-year stet run --watch
+       ADMIN_EMAIL=admin@example.com ADMIN_PASSWORD=try-the-whole-year stet run
 
-2. Open http://127.0.0.1:8081, and sign in with that address and password. Under "People", invite Eli as eli@example.com.
+2. Open http://127.0.0.1:8080, and sign in with that address and password. Under "People", invite Eli as eli@example.com.
 3. `stet run` prints the mail that it would send. Open its link in a second browser or a private window, choose a password, and sign in as Eli.
 4. As the admin, go to "Home", choose "Add someone" and give Eli's address. As Eli, choose "Accept".
 5. As the admin, choose Eli, and then choose last year at the top of his notebook. Use "Write a note" to add these six, all dated last year.
@@ -95,7 +95,7 @@ For a name that could reverse the text around it, the tests only check the marku
 - src/ is the server. state.stet and records.stet have what's saved, rules.stet has the rules for changing it, access.stet says who may see what, and privacy.stet has the proofs about leaks and names.
 - site/ is the page, which starts in site/src/app.stet. Its tests are in src/screens/.
 
-`stet prove` proves the claims, `stet test --scripts` runs the tests, and slow/both_years.sh tries the largest notebook. Read AGENTS.md before you change anything.
+`stet prove` proves the claims, `stet test --scripts` runs the tests, and slow/both_years.sh tries the largest notebook. While you edit, `stet run --watch` serves the app at http://127.0.0.1:8081. Its mailed links still say 8080, where the page may be blank, so change their port. Read AGENTS.md before you change anything.
 
 The page uses Stet's look, data tables, dialogs, menus, tabs, toasts, tooltips and icons. Stet has no chart, so that's drawn here. We left its combobox, since a list of people to pick from would show every member who else has joined, and six qualities fit in a plain select.
 
