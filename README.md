@@ -46,7 +46,7 @@ Joining is by invitation alone. Staff can invite people, disable those of a lowe
 
 **What can't be undone**
 - Nobody can withdraw a former manager's note, even a false one. It counts in every later review of its year.
-- A note in the wrong notebook can only be reworded and withdrawn once it's answered or past its seven days, and a response goes on quoting its old words. Otherwise, words that an edit replaces aren't kept.
+- Once a note is answered or past its seven days, nobody can remove it, even from the wrong notebook. Its author can reword and withdraw it, but a response goes on quoting the old words. Apart from that and a signed review, nothing shows the words that an edit replaces.
 - A departing manager can use up a year's 12 reviews, and leave their successor none.
 
 **Signing**
